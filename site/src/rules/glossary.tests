@@ -1,0 +1,9 @@
+test "no phrase is given two meanings" {
+  listed = Term.all.sum(term => spellings(term).split_text(", ").list().size)
+  expect standard.size == listed + fillers.split_text(", ").list().size
+}
+
+test "a qualifier needs the word that it changes" {
+  expect only_qualifies("NO") and only_qualifies("ON REQUEST")
+  expect not only_qualifies("SV ON REQUEST")
+}

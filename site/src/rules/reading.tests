@@ -1,0 +1,67 @@
+fn terms_in(text: Str, taught: Glossary = Glossary()) -> List<Term> {
+  facts_of(read(text, taught), []).terms
+}
+
+fn unread_in(text: Str, taught: Glossary = Glossary()) -> List<Text> {
+  facts_of(read(text, taught), []).unread
+}
+
+fn lesson(phrase: Str, terms: Terms) -> Glossary {
+  var taught = Glossary()
+  taught[phrase] = terms
+  taught
+}
+
+test "abbreviations are expanded, whatever their case and punctuation" {
+  expect terms_in("DBL DLX SV BB") == [:double, :deluxe, :sea_view, :breakfast]
+  expect terms_in("Twin room (garden\u{a0}view), B&B – non-ref.")
+    == [:twin, :garden_view, :breakfast, :non_refundable]
+  expect read(" / ", Glossary()).is_empty()
+}
+
+test "the longest phrase wins" {
+  expect terms_in("JR SUITE partial sea view") == [:junior_suite, :side_sea_view]
+  expect terms_in("DBL/TWN no balcony") == [:double_or_twin, :no_balcony]
+  expect terms_in("breakfast not included") == [:room_only]
+}
+
+test "a word that might take a promise back stays unread" {
+  expect unread_in("DBL NO SV") == ["NO"]
+  expect unread_in("DBL SV on request") == ["ON", "REQUEST"]
+  expect unread_in("DBL SV* BB?") == ["SV*", "BB?"]
+}
+
+test "a lesson comes before the standard glossary" {
+  expect terms_in("DBL SV", taught: lesson("SV", [:side_sea_view])) == [:double, :side_sea_view]
+  expect terms_in("DBL SV RQ", taught: lesson("SV RQ", [])) == [:double]
+  expect terms_in("dzmb", taught: lesson("DZMB", [:double, :sea_view])) == [:double, :sea_view]
+}
+
+test "a standard phrase doesn't swallow a word that was taught" {
+  taught = lesson("SV", [:city_view])
+  expect terms_in("PARTIAL SV", taught: taught) == [:city_view]
+  expect unread_in("PARTIAL SV", taught: taught) == ["PARTIAL"]
+}
+
+test "an answer takes the place of what was written about its aspect" {
+  expect facts_of(read("DBL/TWN SV", Glossary()), [:twin]).terms == [:sea_view, :twin]
+}
+
+test "every standard phrase reads back whole, and none only qualifies" {
+  for phrase, terms in glossary.standard {
+    expect read(phrase, Glossary()) == [Piece { phrase, source: :standard, terms }]
+    expect not glossary.only_qualifies(phrase)
+  }
+}
+
+type Word = no | partial | sea | view | sv | dbl | twn | or_else | xyz
+
+test "each word is in just one piece, in order" (words: List<Word>, taught_words: List<Word>) {
+  text = words.map(word => unicode.upper(word.name)).join(" ").replace("_", " ")
+  phrase = taught_words.map(word => unicode.upper(word.name)).join(" ")
+  expect read(text, lesson(phrase, [:suite])).map(piece => piece.phrase).join(" ") == text
+}
+
+test "any text can be read" (text: Text) {
+  expect read(text, Glossary()).map(piece => piece.phrase).join(" ") == words_of(text).join(" ")
+}
