@@ -1,0 +1,105 @@
+// Decides whether an offer can be sold as a catalog room.
+import json { Json }
+import ./guest
+import ./reading { Facts }
+import ./terms { Aspect, Term, Terms }
+
+pub table Verdict | label: Str  | is_mapping: Bool {
+  equal           | "Equal"     | true
+  better          | "Better"    | true
+  different       | "Different" | false
+  unclear         | "Unclear"   | false
+}
+
+pub Verdict is Json
+
+// What an offer says about one aspect.
+pub type Stated = nothing | one(Term) | conflict(Term, Term)
+
+pub fn stated(facts: Facts, aspect: Aspect) -> Stated {
+  first = facts.terms.first_where(term => term.aspect == aspect) else return :nothing
+  other = facts.terms.first_where(term => term.aspect == aspect and term != first)
+  if other is some(second) { :conflict(first, second) } else { :one(first) }
+}
+
+// How an offer measures up to a room in one aspect. The distance says how unlike that makes them.
+pub table Outcome | label: Str     | is_kept: Bool | distance: Int {
+  same            | "Same"         | true          | 0
+  not_promised    | "Not promised" | true          | 0
+  upgrade         | "Upgrade"      | true          | 2
+  too_loose       | "Too loose"    | false         | 2
+  conflict        | "Says both"    | false         | 3
+  unstated        | "Unstated"     | false         | 3
+  lacking         | "Lacking"      | false         | 5
+}
+
+// Whether the supplier could settle the matter by answering a question.
+pub fn Outcome.is_open(self) -> Bool { not @is_kept and self != :lacking }
+
+pub fn outcome(facts: Facts, promises: Terms, aspect: Aspect) -> Outcome {
+  offered = stated(facts, aspect)
+  promise = terms.term_for(promises, aspect) else {
+    return if offered is :one(term) and term.rank > 0 { :upgrade } else { :not_promised }
+  }
+
+  match offered {
+    :nothing => :unstated
+    :conflict(_, _) => :conflict
+    :one(term) if term == promise => :same
+    :one(term) if term.keeps(promise) => :upgrade
+    :one(term) if term.leaves_open(promise) => :too_loose
+    :one(_) => :lacking
+  }
+}
+
+// The first rule. Every word of the offer is understood, and for each of the room's promises the
+// offer states one thing, which is that or better.
+pub spec fn is_safe_to_sell(facts: Facts, promises: [Term]) -> Bool {
+  facts.unread.is_empty() and every promise in promises {
+    any term in facts.terms {
+      term.keeps(promise)
+        and every other in facts.terms { other.aspect != promise.aspect or other == term }
+    }
+  }
+}
+
+// The offer has something that's worth having, and that the room doesn't promise.
+pub spec fn has_more(facts: Facts, promises: [Term]) -> Bool {
+  any term in facts.terms {
+    term.rank > 0
+      and not promises.has(term)
+      and every other in facts.terms { other.aspect != term.aspect or other == term }
+  }
+}
+
+pub fn judge(facts: Facts, promises: Terms) -> Verdict {
+  claim result.is_mapping == is_safe_to_sell(facts, promises)
+  claim if result.is_mapping { (result == :better) == has_more(facts, promises) }
+
+  if Aspect.all.any(aspect => outcome(facts, promises, aspect) == :lacking) { return :different }
+  if Aspect.all.any(aspect => outcome(facts, promises, aspect).is_open()) { return :unclear }
+
+  // An unread word could take back any of the promises, as the NO of "NO SV" does.
+  if not facts.unread.is_empty() { return :unclear }
+
+  has_upgrade = Aspect.all.any(aspect => outcome(facts, promises, aspect) == :upgrade)
+  if has_upgrade { :better } else { :equal }
+}
+
+// Whatever the room lets a guest count on, the offer that's sold as it does too.
+pub proof fn no_guest_is_let_down(facts: Facts, promises: Terms, wish: guest.Wish) {
+  claim if judge(facts, promises).is_mapping and promises.any(term => guest.grants(term, wish)) {
+    facts.terms.any(term => guest.grants(term, wish))
+  }
+}
+
+// The second rule. If one room is sold as another as an upgrade, the other is never sold as it.
+pub proof fn no_upgrade_runs_backward(a: Facts, b: Facts) {
+  require terms.has_one_each(a.terms) and terms.has_one_each(b.terms)
+  claim if judge(a, b.terms) == :better { not judge(b, a.terms).is_mapping }
+}
+
+// How unlike a room an offer is. It's 0 if they're equal.
+pub fn distance(facts: Facts, promises: Terms) -> Int {
+  Aspect.all.sum(aspect => aspect.weight * outcome(facts, promises, aspect).distance)
+}

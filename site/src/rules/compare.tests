@@ -1,0 +1,46 @@
+const sea_double: Terms = [:deluxe, :double, :sea_view, :breakfast]
+
+fn facts_in(text: Str) -> Facts { reading.facts_of(reading.read(text, Map()), []) }
+
+fn verdict_on(text: Str, promises: Terms = sea_double) -> Verdict {
+  judge(facts_in(text), promises)
+}
+
+test "an offer that says the same things is equal" {
+  expect verdict_on("DBL DLX SV BB") == :equal
+  expect verdict_on("BB SV DBL DLX double") == :equal
+}
+
+test "the least of something that the room doesn't mention is no upgrade" {
+  expect verdict_on("DBL DLX SV BB NRF NO BALC") == :equal
+  expect verdict_on("DBL DLX SV BB BALC") == :better
+}
+
+test "an upgrade works in one direction" {
+  expect verdict_on("DBL DLX SV HB") == :better
+  expect verdict_on("DBL DLX SV BB", promises: [:deluxe, :double, :sea_view, :half_board])
+    == :different
+}
+
+test "more of one thing doesn't make up for less of another" {
+  expect verdict_on("KING SUITE GV AI") == :different
+}
+
+test "what's unstated, loose, doubled or unread is unclear" {
+  expect outcome(facts_in("DBL DLX SV"), sea_double, :meals) == :unstated
+  expect outcome(facts_in("DBL/TWN DLX SV BB"), sea_double, :beds) == :too_loose
+  expect outcome(facts_in("DBL DLX SV/GV BB"), sea_double, :outlook) == :conflict
+  for text in ["DBL DLX SV", "DBL/TWN DLX SV BB", "DBL DLX SV/GV BB", "DBL DLX NO SV BB", ""] {
+    expect verdict_on(text) == :unclear
+  }
+}
+
+test "even the least has to be stated, if the room lists it" {
+  expect verdict_on("DBL", promises: [:double, :room_only]) == :unclear
+}
+
+test "a missing view is further off than a missing meal" {
+  expect distance(facts_in("DBL DLX SV BB"), sea_double) == 0
+  expect distance(facts_in("DBL DLX SV RO"), sea_double) == 10
+  expect distance(facts_in("DBL DLX GV BB"), sea_double) == 15
+}
