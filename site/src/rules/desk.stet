@@ -1,0 +1,134 @@
+// All that an agent has entered: the catalog, the offers, the lessons and the verdicts. Whether a
+// verdict still stands isn't kept here. review.stet works that out afresh, so it can't go stale.
+import json { Json }
+import ./compare { Verdict }
+import ./glossary { Glossary }
+import ./reading { Facts, Piece }
+import ./terms { Aspect, Term, Terms }
+
+pub data Room { key id: Int, hotel: Text, name: Text, promises: Terms }
+
+pub data Offer {
+  key id: Int,
+  supplier: Text,
+  hotel: Text,
+  code: Text,
+  text: Text,
+  answers: Terms = [],
+  decision: Decision? = none,
+}
+
+// An agent's verdict, with what the page had found at the time: its own verdict on that room, and
+// the rooms that the offer could have been sold as.
+pub data Decision {
+  verdict: Verdict,
+  room_id: Int,
+  note: Text,
+  found: Verdict,
+  fitting_ids: List<Int>,
+}
+
+pub type Desk {
+  pub readonly rooms: List<Room> = [],
+  pub readonly offers: List<Offer> = [],
+  // What has been taught, by the supplier's name.
+  pub readonly lessons: Map<Text, Glossary> = Map(),
+  next_id: Int = 1,
+}
+
+pub Desk is Json
+
+pub fn Desk.new() -> Desk { Desk {} }
+
+fn Desk.new_id(edit self) -> Int {
+  @next_id += 1
+  @next_id - 1
+}
+
+pub fn Desk.add_room(edit self, hotel: Str, name: Str, promises: Terms) -> ignorable Int {
+  id = @new_id()
+  @rooms.push(Room { id, hotel, name, promises })
+  id
+}
+
+pub fn Desk.add_offer(edit self, supplier: Str, hotel: Str, code: Str, text: Str) -> ignorable Int {
+  id = @new_id()
+  @offers.push(Offer { id, supplier, hotel, code, text })
+  id
+}
+
+pub fn Desk.taught(self, supplier: Str) -> Glossary { @lessons.get(supplier) else Glossary() }
+
+// Every description is read through here.
+pub fn Desk.read(self, supplier: Str, text: Str) -> List<Piece> {
+  reading.read(text, @taught(supplier))
+}
+
+pub fn Desk.facts(self, offer: Offer) -> Facts {
+  reading.facts_of(@read(offer.supplier, offer.text), offer.answers)
+}
+
+pub fn Desk.teach(edit self, supplier: Str, phrase: Str, meaning: Terms) {
+  // The third rule. No other supplier's text, present or future, is read any differently.
+  claim every other: Text, text: Text {
+    other == supplier or @read(other, text) == (old self).read(other, text)
+  }
+
+  claim @taught(supplier).get(phrase) == meaning
+  claim identical(self, Desk { ..old self, lessons: @lessons })
+
+  @lessons.get_or_insert(supplier, Glossary())[phrase] = meaning
+}
+
+pub fn Desk.forget(edit self, supplier: Str, phrase: Str) {
+  claim every other: Text, text: Text {
+    other == supplier or @read(other, text) == (old self).read(other, text)
+  }
+
+  claim not @taught(supplier).has(phrase)
+  claim identical(self, Desk { ..old self, lessons: @lessons })
+
+  if edit @lessons.get(supplier) is some(taught) { taught.retain((known, _) => known != phrase) }
+}
+
+// An agent may always doubt an offer, but can only map it as the facts allow.
+pub fn may_mark(verdict: Verdict, found: Verdict) -> Bool {
+  not verdict.is_mapping or verdict == found
+}
+
+// `gone` means that the offer or the room has been removed, as it may be in another tab.
+pub type Refusal = gone | unsupported
+
+pub fn Desk.mark(edit self, offer_id: Int, room_id: Int, verdict: Verdict, note: Str = "") {
+  claim if fails { identical(self, old self) }
+
+  at = @offers.find_where(offer => offer.id == offer_id) else fail Refusal.gone
+  facts = @facts(@offers[at])
+  rooms = @rooms.filter(room => room.hotel == @offers[at].hotel)
+  chosen = rooms.first_where(room => room.id == room_id) else fail Refusal.gone
+  found = compare.judge(facts, chosen.promises)
+  if not may_mark(verdict, found) { fail Refusal.unsupported }
+
+  fitting = rooms.filter(room => compare.judge(facts, room.promises).is_mapping)
+  fitting_ids = fitting.map(room => room.id)
+  @offers[at].decision = Decision { verdict, room_id, note, found, fitting_ids }
+}
+
+pub fn Desk.unmark(edit self, offer_id: Int) {
+  for edit offer in @offers {
+    if offer.id == offer_id { offer.decision = none }
+  }
+}
+
+// Records what the supplier said when they were asked about one offer.
+pub fn Desk.answer(edit self, offer_id: Int, term: Term) {
+  for edit offer in @offers {
+    if offer.id == offer_id { offer.answers = terms.with_term(offer.answers, term) }
+  }
+}
+
+pub fn Desk.drop_answer(edit self, offer_id: Int, aspect: Aspect) {
+  for edit offer in @offers {
+    if offer.id == offer_id { offer.answers = terms.without(offer.answers, aspect) }
+  }
+}
