@@ -1,0 +1,13 @@
+import test_tabs { BrowserTab, css }
+
+// Opens the offer that has this text.
+pub fn open_offer(tab: BrowserTab, text: Str) { tab.click(css(".offer code", text: text)) }
+
+// The descriptions in the queue's list "Waiting" or "Decided".
+pub fn listed(tab: BrowserTab, list: Str) -> List<Text> {
+  tab.texts(css("ul[aria-label={list}] code"))
+}
+
+pub fn shown_offer(tab: BrowserTab) -> Text { tab.texts(css(".source code")).join("") }
+
+pub fn shown_room(tab: BrowserTab) -> Text { tab.texts(css(".rooms [aria-pressed=true]")).join("") }

@@ -1,0 +1,63 @@
+// An offer beside a catalog room, aspect by aspect.
+import ../parts/marks { AspectIcon, VerdictIcon }
+import ../rules/compare { Outcome }
+import ../rules/review { Candidate, Review }
+import ../rules/terms { Aspect }
+import ../rules/wording
+import ./cursor
+
+pub view RoomPicker(review: Review, shown: Candidate) {
+  <div class="rooms" role="group" aria-label="Catalog rooms, likeliest first">
+    <small>"Likeliest first"</small>
+    for candidate in review.candidates key candidate.room.id {
+      room = candidate.room
+      <button
+        class="small"
+        data-verdict={candidate.found.name}
+        aria-label="{room.name}: {candidate.found.label}"
+        aria-pressed={room.id == shown.room.id}
+        on.click={cursor.pick_room(room.id)}
+      >
+        <VerdictIcon verdict={candidate.found}/>{room.name}
+      </button>
+    }
+  </div>
+}
+
+pub view Comparison(review: Review, candidate: Candidate) {
+  <section class="comparison" aria-label="Comparison">
+    <div class="sides">
+      <figure>
+        <figcaption><small>"The offer from"</small> <b>{review.offer.supplier}</b></figcaption>
+      </figure>
+      <div class="seal" data-verdict={candidate.found.name}>
+        <span><VerdictIcon verdict={candidate.found}/></span>
+        "Looks {candidate.found.name}"
+      </div>
+      <figure>
+        <figcaption><small>"Our catalog's"</small> <b>{candidate.room.name}</b></figcaption>
+      </figure>
+    </div>
+    <ul>
+      for aspect in Aspect.all {
+        <AspectRow review={review} candidate={candidate} aspect={aspect}/>
+      }
+    </ul>
+  </section>
+}
+
+view AspectRow(review: Review, candidate: Candidate, aspect: Aspect) {
+  outcome = compare.outcome(review.facts, candidate.room.promises, aspect)
+  promise = terms.term_for(candidate.room.promises, aspect)
+
+  <li data-outcome={outcome.name} data-aspect={aspect.name}>
+    <span class="aspect"><AspectIcon aspect={aspect}/>{aspect.label}</span>
+    <span class="offered" class.silent={compare.stated(review.facts, aspect) == :nothing}>
+      {wording.offered(review.facts, aspect)}
+    </span>
+    <span class="outcome">
+      if outcome != :not_promised { {outcome.label} }
+    </span>
+    <span class="promised" class.silent={promise is none}>{promise?.label else "No promise"}</span>
+  </li>
+}

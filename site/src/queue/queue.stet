@@ -1,0 +1,45 @@
+// The queue's screen: the list of offers, and the one that's being reviewed.
+import ../parts/marks { StatusBadge }
+import ../rules/review { Review }
+import ./comparison { Comparison, RoomPicker }
+import ./cursor
+import ./gloss { Gloss }
+
+pub view Queue() {
+  <div class="queue">
+    <aside aria-label="Offers">
+      <OfferList title="Waiting" reviews={cursor.waiting}/>
+      <OfferList title="Decided" reviews={cursor.decided}/>
+    </aside>
+    if cursor.current is some(review) {
+      <article aria-label="Offer under review">
+        <Gloss review={review}/>
+        if cursor.candidate is some(candidate) {
+          <RoomPicker review={review} shown={candidate}/>
+          <Comparison review={review} candidate={candidate}/>
+        }
+      </article>
+    }
+  </div>
+}
+
+view OfferList(title: Str, reviews: [Review]) {
+  if reviews.is_empty() { return }
+  <h2>"{title} " <span>{reviews.size}</span></h2>
+  <ul aria-label={title}>
+    for review in reviews key review.offer.id row_height 58 {
+      offer = review.offer
+      <li>
+        <button
+          class="plain offer"
+          aria-current={cursor.current?.offer.id == offer.id}
+          on.click={cursor.select(offer.id)}
+        >
+          <code>{offer.text}</code>
+          <small>"{offer.supplier} · {offer.hotel}"</small>
+          if review.status != :open { <StatusBadge status={review.status}/> }
+        </button>
+      </li>
+    }
+  </ul>
+}
