@@ -66,6 +66,13 @@ code { padding: 0; border: 0; background: none; font-family: var(--font-code) }
 .masthead h1 { display: flex; align-items: center; gap: 0.55rem; font-size: 1.35rem; white-space: nowrap }
 .masthead h1 svg { color: var(--brass) }
 
+.tools { display: flex; align-items: center; gap: 0.15rem; margin-inline-start: auto }
+.tools > button { color: inherit }
+.tools > button:hover:enabled { background: #ffffff22 }
+
+/* In the usual corner, toasts would cover the verdict's controls. */
+.toasts { --toasts-inset: auto auto 0.75rem 0.75rem; max-width: 18rem; overflow-wrap: anywhere }
+
 @media (width < 900px) {
   .app { height: auto; min-height: 100dvh }
   .app > main { overflow: visible }

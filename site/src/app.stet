@@ -1,12 +1,42 @@
 // A queue for deciding whether a supplier's hotel room can be sold as one of the catalog's.
 import icons { Icon }
+import widgets/toasts
+import widgets/tooltips
+import ./queue/cursor
 import ./queue/queue { Queue }
+import ./state
 
 view Page() {
   <div class="app">
     <header class="masthead">
       <h1><Icon name={icons.key_round}/>"Is It the Same Room?"</h1>
+      <Tools/>
     </header>
     <main><Queue/></main>
+    <toasts.ToastList/>
+    <tooltips.Tooltips/>
+  </div>
+}
+
+view Tools() {
+  <div class="tools">
+    <button
+      class="ghost icon"
+      aria-label="Undo"
+      data-tip="Undo"
+      disabled={not state.can_undo}
+      on.click={cursor.undo()}
+    >
+      <Icon name={icons.undo_2}/>
+    </button>
+    <button
+      class="ghost icon"
+      aria-label="Redo"
+      data-tip="Redo"
+      disabled={not state.can_redo}
+      on.click={cursor.redo()}
+    >
+      <Icon name={icons.redo_2}/>
+    </button>
   </div>
 }

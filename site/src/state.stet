@@ -1,6 +1,38 @@
-// The desk, and all that follows from it.
+// The desk, which is saved in the browser, and all that follows from it.
+import storage
+import extra/undo
+import ./rules/desk { Desk }
 import ./rules/review
 import ./rules/sample
 
-pub live desk = sample.sample_desk()
+var history = undo.History<Desk>.new(max_steps: 100)
+
+// Undo would erase another tab's work, so it starts over when there is any.
+live store =
+  storage.slot("desk", sample.sample_desk(), area: :unsent, on.outside_change: @history.clear())
+
+pub live desk = @store.value
 pub live reviews = review.reviews(@desk)
+pub live can_undo = @history.can_undo()
+pub live can_redo = @history.can_redo()
+
+// Saves a change, as one step for Undo.
+pub fn change<E>(make_change: pure fn(edit Desk) fails E) fails E {
+  before = @store.change(desk => {
+    unchanged = copy desk
+    make_change(edit desk)
+    unchanged
+  })
+
+  if before != @desk { @history.record(before) }
+}
+
+pub fn undo() {
+  var restored = copy @desk
+  if @history.undo(edit restored) { @store.set(restored) }
+}
+
+pub fn redo() {
+  var restored = copy @desk
+  if @history.redo(edit restored) { @store.set(restored) }
+}

@@ -1,30 +1,77 @@
-// Which offer the agent is looking at, and beside which room.
+// Which offer the agent is looking at, beside which room, and what they can do with it.
+import widgets/toasts
+import ../rules/compare { Verdict }
+import ../rules/desk { Offer }
 import ../rules/review { Candidate, Review }
 import ../state
 
-var selected_id: Int? = none
+// The offer that was chosen, with the room and the note that have been chosen for it since.
+data Choice { offer_id: Int, room_id: Int? = none, note: Text? = none }
 
-// The room that was picked by hand, after the id of the offer that it was picked for.
-var picked: (Int, Int)? = none
+var choice: Choice? = none
 
 pub live waiting = state.reviews.filter(review => review.is_waiting())
 pub live decided = state.reviews.filter(review => not review.is_waiting())
 
 pub live current: Review? =
-  state.reviews.first_where(review => review.offer.id == @selected_id) else @waiting.first()
+  state.reviews.first_where(review => review.offer.id == @choice?.offer_id) else @waiting.first()
 
-pub live candidate: Candidate? = shown_beside(try @current, @picked)
+// What was chosen for an offer that has gone mustn't apply to the one that's shown in its place.
+live held: Choice? = choice_for(try @current, @choice)
 
-fn shown_beside(review: Review, picked: (Int, Int)?) -> Candidate? {
-  if picked is some((offer_id, room_id)) and offer_id == review.offer.id {
-    return review.candidate(room_id) else review.shown()
-  }
+pub live candidate: Candidate? = shown_beside(try @current, @held?.room_id)
+pub live note: Text = @held?.note else @current?.offer.decision?.note else ""
 
-  review.shown()
+fn choice_for(review: Review, choice: Choice?) -> Choice {
+  if choice is some(made) and made.offer_id == review.offer.id { return made }
+  Choice { offer_id: review.offer.id }
 }
 
-pub fn select(offer_id: Int?) { (@selected_id, @picked) = (offer_id, none) }
+fn shown_beside(review: Review, room_id: Int?) -> Candidate? {
+  if room_id is some(id) { review.candidate(id) else review.shown() } else { review.shown() }
+}
 
-pub fn pick_room(room_id: Int) {
-  if @current is some(review) { @picked = (review.offer.id, room_id) }
+pub fn select(offer_id: Int?) { @choice = offer_id.map(id => Choice { offer_id: id }) }
+
+pub fn pick_room(room_id: Int) { @choice = @held.map(held => Choice { ..held, room_id }) }
+
+pub fn set_note(note: Str) { @choice = @held.map(held => Choice { ..held, note }) }
+
+// Gives a verdict on the offer that's shown, and goes on to the next one that's waiting.
+pub fn mark(verdict: Verdict) {
+  offer = copy (@current?.offer else return)
+  room = copy (@candidate?.room else return)
+  typed = Text(@note.trim())
+  state.change(desk => desk.mark(offer.id, room.id, verdict, note: typed)) catch _ {
+    toasts.show("This offer can't be marked {verdict.name} for {room.name}.", kind: :warning)
+    return
+  }
+
+  outcome = if verdict.is_mapping { "is sold as {room.name}" } else { "is marked {verdict.name}" }
+  toasts.show("{offer.text} {outcome}.", duration: 2.5s)
+  select(@waiting.first_where(review => review.offer.id > offer.id)?.offer.id)
+}
+
+pub fn unmark() {
+  id = @current?.offer.id else return
+  state.change(desk => desk.unmark(id))
+  select(id)
+}
+
+pub fn undo() {
+  before = copy state.desk.offers
+  state.undo()
+  select_changed(before)
+}
+
+pub fn redo() {
+  before = copy state.desk.offers
+  state.redo()
+  select_changed(before)
+}
+
+fn select_changed(before: [Offer]) {
+  for at, offer in state.desk.offers {
+    if before.get(at) != offer { return select(offer.id) }
+  }
 }

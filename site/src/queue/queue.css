@@ -36,6 +36,10 @@ article {
   padding: 1rem max(1.5rem, 50% - 44rem) 0;
 }
 
+.all-clear { align-items: center; justify-content: center; padding-block: 3rem; text-align: center }
+.all-clear > :global(svg) { width: 4.5rem; height: 4.5rem; color: var(--warning-mark); stroke-width: 1.25 }
+.all-clear h2 { font-size: 1.8rem }
+
 @media (width < 900px) {
   .queue { grid-template-columns: minmax(0, 1fr); height: auto }
   aside { order: 1; border: 0 }

@@ -1,9 +1,11 @@
 // The queue's screen: the list of offers, and the one that's being reviewed.
+import icons { Icon }
 import ../parts/marks { StatusBadge }
 import ../rules/review { Review }
 import ./comparison { Comparison, RoomPicker }
 import ./cursor
 import ./gloss { Gloss }
+import ./verdicts { Standing, VerdictBar }
 
 pub view Queue() {
   <div class="queue">
@@ -14,13 +16,29 @@ pub view Queue() {
     if cursor.current is some(review) {
       <article aria-label="Offer under review">
         <Gloss review={review}/>
+        <Standing review={review}/>
         if cursor.candidate is some(candidate) {
           <RoomPicker review={review} shown={candidate}/>
           <Comparison review={review} candidate={candidate}/>
+          <VerdictBar review={review} candidate={candidate}/>
         }
       </article>
+    } else {
+      <AllClear/>
     }
   </div>
+}
+
+view AllClear() {
+  mapped = cursor.decided.count(review => review.sold_as() is not none)
+
+  <article class="all-clear">
+    <Icon name={icons.concierge_bell}/>
+    <h2>"Nothing is waiting"</h2>
+    <p>
+      "{mapped} of {cursor.decided.size.with_noun("offer", "offers")} can be sold from the catalog."
+    </p>
+  </article>
 }
 
 view OfferList(title: Str, reviews: [Review]) {

@@ -102,4 +102,11 @@ pub proof fn no_upgrade_runs_backward(a: Facts, b: Facts) {
 // How unlike a room an offer is. It's 0 if they're equal.
 pub fn distance(facts: Facts, promises: Terms) -> Int {
   Aspect.all.sum(aspect => aspect.weight * outcome(facts, promises, aspect).distance)
+    + promises.sum(promise => ranks_above(facts, promise))
+}
+
+// A large upgrade gives more away than a small one, so it's further off.
+fn ranks_above(facts: Facts, promise: Term) -> Int {
+  :one(term) = stated(facts, promise.aspect) else return 0
+  if term.keeps(promise) { term.rank - promise.rank } else { 0 }
 }

@@ -44,3 +44,8 @@ test "a missing view is further off than a missing meal" {
   expect distance(facts_in("DBL DLX SV RO"), sea_double) == 10
   expect distance(facts_in("DBL DLX GV BB"), sea_double) == 15
 }
+
+test "a large upgrade is further off than a small one" {
+  expect distance(facts_in("DBL DLX SV HB"), sea_double) == 5
+  expect distance(facts_in("DBL DLX SV AI"), sea_double) == 7
+}

@@ -87,6 +87,11 @@ pub fn Review.candidate(self, room_id: Int) -> Candidate? {
   @candidates.first_where(candidate => candidate.room.id == room_id)
 }
 
+// The likeliest of the rooms that the offer could be sold as.
+pub fn Review.best_fit(self) -> Candidate? {
+  @candidates.first_where(candidate => candidate.found.is_mapping)
+}
+
 // The room to show beside the offer, until the agent picks another.
 pub fn Review.shown(self) -> Candidate? {
   if @status is :settled(_, room) { @candidate(room.id) } else { @candidates.first() }

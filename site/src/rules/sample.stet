@@ -46,7 +46,7 @@ fn add_offers(edit desk: Desk) {
   desk.add_offer(bedbridge, miramar, "BR-103", "STD DBL RO NRF")
   desk.add_offer(viaggi, alpenhof, "VN-71", "MATR SUP VM BALC HB")
   desk.add_offer(bedbridge, miramar, "BR-104", "SUP DBL/TWN GV")
-  desk.add_offer(costa, miramar, "CC-22", "JR SUITE KING SV TERR AD")
+  desk.add_offer(costa, miramar, "CC-22", "JR SUITE KING SEAFRONT TERR AD")
   desk.add_offer(costa, miramar, "CC-23", "DBL DLX VM BALC AD FC48")
   desk.add_offer(viaggi, miramar, "VN-72", "MATR DLX SV BALC BB FLEX")
   desk.add_offer(bedbridge, miramar, "BR-105", "Deluxe double, sea view on request, B&B")

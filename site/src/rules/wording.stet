@@ -1,7 +1,7 @@
 // Puts what the page finds into sentences.
 import ./compare { Outcome }
 import ./reading { Facts, Piece }
-import ./review { Candidate }
+import ./review { Candidate, Status }
 import ./terms { Aspect, Term }
 
 // Such as "a, b and c".
@@ -68,4 +68,17 @@ fn doubts(facts: Facts, candidate: Candidate) -> List<Text> {
   }
 
   sentences
+}
+
+pub fn standing(status: Status) -> Text {
+  match status {
+    :open => "This offer has no verdict yet."
+    :reopened(verdict) if verdict.is_mapping =>
+      "It was marked {verdict.name}, but that no longer holds, so the mapping is withdrawn."
+    :reopened(verdict) => "It was marked {verdict.name}, but more is known now."
+    :settled(:equal, room) => "It's sold as {room.name}."
+    :settled(:better, room) => "It's sold as {room.name}, as an upgrade, and never the other way."
+    :settled(:different, room) => "It isn't {room.name}, and isn't mapped."
+    :settled(:unclear, room) => "It isn't mapped until the supplier says whether it's {room.name}."
+  }
 }
