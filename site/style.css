@@ -63,7 +63,7 @@ code { padding: 0; border: 0; background: none; font-family: var(--font-code) }
   color: #f7f3ea;
 }
 
-.masthead h1 { display: flex; align-items: center; gap: 0.55rem; font-size: 1.35rem; white-space: nowrap }
+.masthead h1 { display: flex; align-items: center; gap: 0.55rem; margin: 0; font-size: 1.35rem; white-space: nowrap }
 .masthead h1 svg { color: var(--brass) }
 
 .tools { display: flex; align-items: center; gap: 0.15rem; margin-inline-start: auto }

@@ -1,9 +1,9 @@
 .rooms { display: flex; flex: none; align-items: center; gap: 0.35rem; overflow-x: auto; padding: 2px; scrollbar-width: thin }
 .rooms > * { flex: none }
 .rooms small { margin-inline-end: 0.2rem; color: var(--muted-foreground) }
-.rooms button { gap: 0.25rem; padding-inline: 0.5rem 0.65rem; border-radius: 1rem; font-weight: 400 }
+.rooms button { gap: 0.25rem; padding-inline: 0.5rem 0.65rem; border: 1px solid var(--border); border-radius: 1rem; background: var(--card); font-weight: 400 }
 .rooms button :global(svg) { color: var(--tone) }
-.rooms button[aria-pressed="true"] { border-color: var(--tone); background: var(--tone-soft); color: var(--tone) }
+.rooms button[aria-pressed="true"] { border-color: var(--tone); background: var(--tone-soft); color: var(--tone); font-weight: 600 }
 
 .comparison {
   --columns: 8.5rem minmax(0, 1fr) 7.5rem minmax(0, 1fr);

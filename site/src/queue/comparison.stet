@@ -1,6 +1,8 @@
 // An offer beside a catalog room, aspect by aspect.
 import ../parts/marks { AspectIcon, VerdictIcon }
-import ../rules/compare { Outcome }
+import ../parts/picture { Picture }
+import ../rules/compare
+import ../rules/reading { Facts }
 import ../rules/review { Candidate, Review }
 import ../rules/terms { Aspect }
 import ../rules/wording
@@ -25,10 +27,17 @@ pub view RoomPicker(review: Review, shown: Candidate) {
 }
 
 pub view Comparison(review: Review, candidate: Candidate) {
+  promises = candidate.room.promises
+
   <section class="comparison" aria-label="Comparison">
     <div class="sides">
       <figure>
         <figcaption><small>"The offer from"</small> <b>{review.offer.supplier}</b></figcaption>
+        <Picture
+          facts={review.facts}
+          asked={promises.map(promise => promise.aspect)}
+          label="The offer"
+        />
       </figure>
       <div class="seal" data-verdict={candidate.found.name}>
         <span><VerdictIcon verdict={candidate.found}/></span>
@@ -36,6 +45,7 @@ pub view Comparison(review: Review, candidate: Candidate) {
       </div>
       <figure>
         <figcaption><small>"Our catalog's"</small> <b>{candidate.room.name}</b></figcaption>
+        <Picture facts={Facts { terms: promises }} label="The catalog room"/>
       </figure>
     </div>
     <ul>
