@@ -46,6 +46,9 @@
 body { background: var(--paper) }
 code { padding: 0; border: 0; background: none; font-family: var(--font-code) }
 
+.field { display: grid; gap: 0.35rem }
+.field > * { margin: 0 }
+
 .badge.toned { border-color: transparent; background: var(--tone-soft); color: var(--tone) }
 .badge.reopened { border-color: transparent; background: var(--foreground); color: var(--background) }
 

@@ -5,6 +5,8 @@ import widgets/tooltips
 import ./queue/cursor
 import ./queue/queue { Queue }
 import ./state
+import ./teach/lesson_dialog { LessonDialog }
+import ./teach/teaching
 
 view Page() {
   <div class="app">
@@ -13,6 +15,7 @@ view Page() {
       <Tools/>
     </header>
     <main><Queue/></main>
+    if teaching.subject is some(subject) { <LessonDialog subject={subject}/> }
     <toasts.ToastList/>
     <tooltips.Tooltips/>
   </div>

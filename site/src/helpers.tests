@@ -1,4 +1,4 @@
-import test_tabs { BrowserTab, css }
+import test_tabs { BrowserTab, css, role }
 
 // Opens the offer that has this text.
 pub fn open_offer(tab: BrowserTab, text: Str) { tab.click(css(".offer code", text: text)) }
@@ -11,3 +11,16 @@ pub fn listed(tab: BrowserTab, list: Str) -> List<Text> {
 pub fn shown_offer(tab: BrowserTab) -> Text { tab.texts(css(".source code")).join("") }
 
 pub fn shown_room(tab: BrowserTab) -> Text { tab.texts(css(".rooms [aria-pressed=true]")).join("") }
+
+// Picks a term in the open lesson's field.
+pub fn choose_meaning(tab: BrowserTab, label: Str) {
+  tab.type("It means", label)
+  tab.click(role(:option, label))
+}
+
+// `word` is the label of a word in the offer that's shown, such as "VM: Teach this".
+pub fn teach(tab: BrowserTab, word: Str, label: Str) {
+  tab.click(word)
+  choose_meaning(tab, label)
+  tab.click("Teach")
+}

@@ -4,6 +4,7 @@ import ../rules/compare { Verdict }
 import ../rules/desk { Offer }
 import ../rules/review { Candidate, Review }
 import ../state
+import ../teach/teaching
 
 // The offer that was chosen, with the room and the note that have been chosen for it since.
 data Choice { offer_id: Int, room_id: Int? = none, note: Text? = none }
@@ -50,6 +51,14 @@ pub fn mark(verdict: Verdict) {
   outcome = if verdict.is_mapping { "is sold as {room.name}" } else { "is marked {verdict.name}" }
   toasts.show("{offer.text} {outcome}.", duration: 2.5s)
   select(@waiting.first_where(review => review.offer.id > offer.id)?.offer.id)
+}
+
+// A lesson may reopen an earlier offer, so this one is held in view.
+pub fn teach(position: Size) {
+  @choice = @held
+  if @current is some(review) {
+    teaching.begin(review.offer.supplier, review.pieces, position)
+  }
 }
 
 pub fn unmark() {

@@ -18,6 +18,7 @@
   overflow-wrap: anywhere;
 }
 
+.word:hover { border-color: currentColor }
 .word b { font: 700 1.5rem/1.25 var(--font-code) }
 .word span { display: flex; align-items: center; gap: 0.3rem; font-size: 0.82rem }
 

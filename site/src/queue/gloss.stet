@@ -1,7 +1,9 @@
 // A supplier's description, with what each piece means written under it.
-import ../rules/reading { Piece }
+import icons { Icon }
+import ../rules/reading { Piece, Source }
 import ../rules/review { Review }
 import ../rules/wording
+import ./cursor
 
 pub view Gloss(review: Review) {
   offer = review.offer
@@ -13,16 +15,34 @@ pub view Gloss(review: Review) {
       if offer.code != "" { <span class="muted">" {offer.code}"</span> }
     </p>
     <ol class="gloss">
-      for at, piece in review.pieces key at { <li><Word piece={piece}/></li> }
+      for at, piece in review.pieces key at {
+        <li><Word piece={piece} on.teach={cursor.teach(at)}/></li>
+      }
     </ol>
   </header>
 }
 
-view Word(piece: Piece) {
-  <div class="word" data-source={piece.source.name} data-aspect={piece.terms.first()?.aspect}>
+view Word(piece: Piece, on.teach) {
+  meaning = if piece.source == :unread { "Teach this" } else { wording.meaning(piece.terms) }
+
+  <button
+    class="plain word"
+    aria-label="{piece.phrase}: {meaning}"
+    data-source={piece.source.name}
+    data-aspect={piece.terms.first()?.aspect}
+    data-tip={tip(piece.source)}
+    on.click={on.teach()}
+  >
     <b>{piece.phrase}</b>
     <span>
-      if piece.source == :unread { "Not understood" } else { {wording.meaning(piece.terms)} }
+      if piece.source != :standard { <Icon name={icons.graduation_cap}/> }
+      {meaning}
     </span>
-  </div>
+  </button>
+}
+
+table tip(source: Source) -> Literal {
+  :standard => "From the standard glossary. Click if this supplier means something else."
+  :taught   => "Taught for this supplier. Click to change it."
+  :unread   => "The offer can't be mapped until this is understood."
 }

@@ -61,7 +61,7 @@ fn build_standard() -> Glossary {
 }
 
 const qualifiers: List<Text> = [
-  "NO", "NON", "NOT", "WITHOUT", "W", "O", "EXCL", "EXCLUDED", "SIN", "OHNE", "SANS", "OR", "ON",
+  "NO", "NON", "NOT", "WITHOUT", "O", "EXCL", "EXCLUDED", "SIN", "OHNE", "SANS", "OR", "ON",
   "REQUEST", "RQ", "SUBJECT", "TO", "AVAILABILITY", "PARTIAL", "SIDE", "LIMITED",
 ]
 

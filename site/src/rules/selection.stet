@@ -1,0 +1,41 @@
+// The words of a description that a lesson is about, which are always next to each other.
+import ./reading { Piece }
+
+pub type Selection { pub readonly words: List<Text>, from: Int, to: Int }
+  where 0 <= from < to <= words.size
+
+// Starts with the words of the piece at `position`.
+pub fn Selection.new(pieces: [Piece], position: Size) -> Selection {
+  from = words_in(pieces[..position]).size
+  Selection { words: words_in(pieces), from, to: words_in(pieces[..position + 1]).size }
+}
+
+fn words_in(pieces: [Piece]) -> List<Text> {
+  pieces.flat_map(piece => piece.phrase.split(' ').list().map(word => Text(word)))
+}
+
+pub fn Selection.has(self, at: Int) -> Bool { @from <= at < @to }
+
+pub fn Selection.size(self) -> Int { @to - @from }
+
+pub fn Selection.phrase(self) -> Text { @words[@from..@to].join(" ") }
+
+// A word outside is taken in, with those between. One inside is let go, with those beyond it.
+pub fn Selection.toggled(self, at: Size) -> Selection {
+  require at < @words.size
+
+  if not @has(at) {
+    return Selection { ..self, from: min(@from, at), to: max(@to, at + 1) }
+  }
+
+  if @size() == 1 { return self }
+  if at == @from { Selection { ..self, from: at + 1 } } else { Selection { ..self, to: at } }
+}
+
+test "a selection grows to a word, shrinks from its ends, and is never empty" {
+  start = Selection(reading.read("DBL sea view on request", Map()), 2)
+  expect start.phrase() == "ON" and start.toggled(3).phrase() == "ON"
+  whole = start.toggled(1).toggled(4)
+  expect whole.phrase() == "SEA VIEW ON REQUEST"
+  expect whole.toggled(1).phrase() == "VIEW ON REQUEST" and whole.toggled(3).phrase() == "SEA VIEW"
+}

@@ -1,0 +1,87 @@
+import test_tabs { css, open_tab }
+import ../helpers { choose_meaning, listed, open_offer, shown_offer, shown_room, teach }
+
+with test_tabs
+
+test "a lesson shows what it will change, and then rechecks those offers" {
+  tab = open_tab("/")
+  open_offer(tab, "DBL DLX VM AD")
+  tab.click("VM: Teach this")
+  expect tab.is_disabled("Teach")
+  choose_meaning(tab, "Sea view")
+  expect tab.texts(css("dialog li code")) == ["DBL DLX VM AD", "DBL DLX VM BALC AD FC48"]
+  expect tab.texts(css("dialog li code + span"))
+    == ["Looks equal beside Deluxe Sea View", "Reopened. Looks equal beside Deluxe Sea Flex"]
+  tab.click("Teach")
+  expect tab.is_visible("Learned VM for Costa Camas. Rechecked 2 offers, reopened 1 verdict.")
+  expect not tab.is_disabled("Equal") and listed(tab, "Waiting").has("DBL DLX VM BALC AD FC48")
+}
+
+test "two suppliers can mean different things by the same letters" {
+  tab = open_tab("/")
+  open_offer(tab, "DBL DLX VM AD")
+  teach(tab, "VM: Teach this", "Sea view")
+  open_offer(tab, "MATR SUP VM BALC HB")
+  teach(tab, "VM: Teach this", "Mountain view")
+  expect tab.is_visible("VM: Mountain view")
+  tab.reload()
+  open_offer(tab, "DBL DLX VM AD")
+  expect tab.is_visible("VM: Sea view")
+}
+
+test "a new meaning withdraws a mapping, and forgetting it brings the mapping back" {
+  tab = open_tab("/")
+  tab.click("SV: Sea view")
+  choose_meaning(tab, "Side sea view")
+  expect tab.texts(css(".withdrawn span")) == ["Its mapping to Deluxe Sea View is withdrawn"]
+  tab.click("Teach")
+  open_offer(tab, "DBL DLX SV BB")
+  expect tab.texts(css(".said"))
+    == ["It was marked equal, but that no longer holds, so the mapping is withdrawn."]
+  tab.click("SV: Side sea view")
+  tab.click("Forget it")
+  expect tab.is_visible("Forgot SV for Bedbridge. Rechecked 2 offers, restored 1 verdict.")
+  expect tab.texts(css(".said")) == ["It's sold as Deluxe Sea View."]
+}
+
+test "ON REQUEST has to be taught with the words that it takes back" {
+  tab = open_tab("/")
+  open_offer(tab, "Deluxe double, sea view on request, B&B")
+  tab.click("ON: Teach this")
+  tab.click("It promises nothing")
+  tab.click("REQUEST")
+  expect tab.is_disabled("Teach")
+  tab.click("SEA")
+  tab.click("Teach")
+  expect tab.texts(css(".word b")) == ["DELUXE", "DOUBLE", "SEA VIEW ON REQUEST", "B B"]
+  expect shown_room(tab) == "Deluxe Sea View" and tab.is_disabled("Equal")
+  expect tab.is_visible("The offer doesn't settle the view.")
+}
+
+test "a word can mean several things, but only one for each aspect" {
+  tab = open_tab("/")
+  open_offer(tab, "DBL DLX VM AD")
+  tab.click("VM: Teach this")
+  for label in ["Garden view", "Balcony", "Sea view"] { choose_meaning(tab, label) }
+  tab.click("Teach")
+  expect tab.is_visible("VM: Balcony + Sea view")
+}
+
+test "a lesson that's abandoned changes nothing, and isn't there the next time" {
+  tab = open_tab("/")
+  tab.click("SV: Sea view")
+  choose_meaning(tab, "City view")
+  tab.click("Cancel")
+  expect tab.is_disabled("Undo")
+  tab.click("HB: Half board")
+  expect tab.is_disabled("Teach")
+}
+
+test "the offer stays in view when a lesson reopens an earlier one" {
+  tab = open_tab("/")
+  tab.click("Better")
+  open_offer(tab, "2 DBL STD BB CXL 14D")
+  teach(tab, "BB: Breakfast", "Room only")
+  expect listed(tab, "Waiting")[0] == "DBL DLX SV BB"
+  expect shown_offer(tab) == "2 DBL STD BB CXL 14D"
+}

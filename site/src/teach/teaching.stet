@@ -1,0 +1,45 @@
+// The lesson that's being taught, if there is one.
+import widgets/toasts
+import ../rules/desk { Desk }
+import ../rules/effects
+import ../rules/reading { Piece }
+import ../rules/selection { Selection }
+import ../rules/terms { Terms }
+import ../state
+
+pub data Subject { supplier: Text, selection: Selection }
+
+pub var subject: Subject? = none
+
+// Asks what `supplier` means by the piece at `position`.
+pub fn begin(supplier: Str, pieces: [Piece], position: Size) {
+  @subject = Subject { supplier, selection: Selection(pieces, position) }
+}
+
+pub fn toggle_word(at: Size) {
+  @subject = @subject.map(it => Subject { ..it, selection: it.selection.toggled(at) })
+}
+
+pub fn end() { @subject = none }
+
+pub fn teach(supplier: Str, phrase: Str, meaning: Terms) {
+  before = copy state.desk
+  state.change(desk => desk.teach(supplier, phrase, meaning))
+  report("Learned {phrase} for {supplier}.", before, supplier)
+}
+
+pub fn forget(supplier: Str, phrase: Str) {
+  before = copy state.desk
+  state.change(desk => desk.forget(supplier, phrase))
+  report("Forgot {phrase} for {supplier}.", before, supplier)
+}
+
+fn report(news: Str, before: Desk, supplier: Str) {
+  changed = effects.effects(before, state.desk, supplier)
+  is_withdrawal = changed.any(effect => effect.withdraws_mapping())
+  toasts.show(
+    "{news} {effects.summary(changed)}",
+    kind: if is_withdrawal { :warning } else { :success },
+  )
+  end()
+}
