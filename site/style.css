@@ -46,6 +46,8 @@
 body { background: var(--paper) }
 code { padding: 0; border: 0; background: none; font-family: var(--font-code) }
 
+.sheet { padding: 1rem; border: 1px solid var(--border); border-radius: 0.8rem; background: var(--background) }
+
 .field { display: grid; gap: 0.35rem }
 .field > * { margin: 0 }
 
@@ -54,6 +56,13 @@ code { padding: 0; border: 0; background: none; font-family: var(--font-code) }
 
 .app { display: grid; grid-template: auto minmax(0, 1fr) / minmax(0, 1fr); height: 100dvh }
 .app > main { overflow: auto }
+.app > main > [role="tabpanel"] { height: 100%; margin: 0; padding: 0 }
+
+/* Every screen but the queue is read from top to bottom. */
+.screen { display: grid; grid-template-columns: minmax(0, 1fr); gap: 1.1rem; max-width: 72rem; margin-inline: auto; padding: 1.5rem clamp(0.75rem, 3vw, 1.5rem) 4rem }
+.screen > header { display: flex; flex-wrap: wrap; align-items: center; justify-content: space-between; gap: 0.75rem }
+.screen > header h2 { margin: 0; font: 700 1.7rem var(--font-heading) }
+.screen > header p { margin: 0; color: var(--muted-foreground) }
 
 .masthead {
   display: flex;
@@ -69,6 +78,11 @@ code { padding: 0; border: 0; background: none; font-family: var(--font-code) }
 .masthead h1 { display: flex; align-items: center; gap: 0.55rem; margin: 0; font-size: 1.35rem; white-space: nowrap }
 .masthead h1 svg { color: var(--brass) }
 
+.masthead [role="tablist"] { align-self: stretch; align-items: stretch; min-width: 0; margin: 0; border: 0; box-shadow: none }
+.masthead [role="tab"] { height: auto; min-height: 2.75rem; color: #c4d8d9; outline-color: var(--brass) }
+.masthead [role="tab"]:hover { color: white }
+.masthead [role="tab"][aria-selected="true"] { box-shadow: inset 0 -3px var(--brass); color: white }
+
 .tools { display: flex; align-items: center; gap: 0.15rem; margin-inline-start: auto }
 .tools > button { color: inherit }
 .tools > button:hover:enabled { background: #ffffff22 }
@@ -79,4 +93,7 @@ code { padding: 0; border: 0; background: none; font-family: var(--font-code) }
 @media (width < 900px) {
   .app { height: auto; min-height: 100dvh }
   .app > main { overflow: visible }
+  .masthead { column-gap: 0.25rem; padding: 0.5rem 0.75rem 0 }
+  .masthead h1 { font-size: 1.1rem }
+  .masthead [role="tablist"] { order: 1; width: 100% }
 }

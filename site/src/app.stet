@@ -1,9 +1,12 @@
 // A queue for deciding whether a supplier's hotel room can be sold as one of the catalog's.
 import icons { Icon }
+import widgets/tabs
 import widgets/toasts
 import widgets/tooltips
+import ./output/mappings { Mappings }
 import ./queue/cursor
 import ./queue/queue { Queue }
+import ./screens { Screen }
 import ./state
 import ./teach/lesson_dialog { LessonDialog }
 import ./teach/teaching
@@ -12,9 +15,25 @@ view Page() {
   <div class="app">
     <header class="masthead">
       <h1><Icon name={icons.key_round}/>"Is It the Same Room?"</h1>
+      <tabs.Tabs
+        id="screens"
+        aria-label="Screens"
+        items={Screen.all}
+        selected={screens.current}
+        on.select={screens.open(value)}
+      >
+        view label(screen) { <span class="name">{screen.label}</span> }
+      </tabs.Tabs>
       <Tools/>
     </header>
-    <main><Queue/></main>
+    <main>
+      <tabs.Panel id="screens">
+        match screens.current {
+          :queue => <Queue/>
+          :mappings => <Mappings/>
+        }
+      </tabs.Panel>
+    </main>
     if teaching.subject is some(subject) { <LessonDialog subject={subject}/> }
     <toasts.ToastList/>
     <tooltips.Tooltips/>

@@ -24,3 +24,5 @@ pub fn teach(tab: BrowserTab, word: Str, label: Str) {
   choose_meaning(tab, label)
   tab.click("Teach")
 }
+
+pub fn open_screen(tab: BrowserTab, name: Str) { tab.click(css("[role=tab] .name", text: name)) }

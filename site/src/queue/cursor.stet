@@ -3,6 +3,7 @@ import widgets/toasts
 import ../rules/compare { Verdict }
 import ../rules/desk { Offer }
 import ../rules/review { Candidate, Review }
+import ../screens
 import ../state
 import ../teach/teaching
 
@@ -34,6 +35,13 @@ fn shown_beside(review: Review, room_id: Int?) -> Candidate? {
 
 pub fn select(offer_id: Int?) { @choice = offer_id.map(id => Choice { offer_id: id }) }
 
+// Brings an offer up from the list, or from another screen.
+pub fn open(offer_id: Int) {
+  select(offer_id)
+  screens.open(:queue)
+  Window.scroll_into_view("offer-top")
+}
+
 pub fn pick_room(room_id: Int) { @choice = @held.map(held => Choice { ..held, room_id }) }
 
 pub fn set_note(note: Str) { @choice = @held.map(held => Choice { ..held, note }) }
@@ -51,6 +59,7 @@ pub fn mark(verdict: Verdict) {
   outcome = if verdict.is_mapping { "is sold as {room.name}" } else { "is marked {verdict.name}" }
   toasts.show("{offer.text} {outcome}.", duration: 2.5s)
   select(@waiting.first_where(review => review.offer.id > offer.id)?.offer.id)
+  Window.scroll_into_view("offer-top")
 }
 
 // A lesson may reopen an earlier offer, so this one is held in view.

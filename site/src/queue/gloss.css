@@ -1,3 +1,5 @@
+header { scroll-margin-top: 10rem }
+
 .source { margin-bottom: 0.5rem; color: var(--muted-foreground); overflow-wrap: anywhere }
 .source strong, .source code { color: var(--foreground) }
 .source code { margin-inline: 0.3rem }

@@ -8,7 +8,7 @@ import ./cursor
 pub view Gloss(review: Review) {
   offer = review.offer
 
-  <header>
+  <header id="offer-top">
     <p class="source">
       <strong>{offer.supplier}</strong> " offers, at " <strong>{offer.hotel}</strong> " "
       <code>{offer.text}</code>

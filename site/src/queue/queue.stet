@@ -51,7 +51,7 @@ view OfferList(title: Str, reviews: [Review]) {
         <button
           class="plain offer"
           aria-current={cursor.current?.offer.id == offer.id}
-          on.click={cursor.select(offer.id)}
+          on.click={cursor.open(offer.id)}
         >
           <code>{offer.text}</code>
           <small>"{offer.supplier} · {offer.hotel}"</small>

@@ -1,6 +1,7 @@
 // Puts what the page finds into sentences.
 import ./compare { Outcome }
-import ./reading { Facts, Piece }
+import ./desk { Room }
+import ./reading { Facts }
 import ./review { Candidate, Status }
 import ./terms { Aspect, Term }
 
@@ -24,44 +25,41 @@ pub fn offered(facts: Facts, aspect: Aspect) -> Text {
 }
 
 // The aspects that come out in a certain way when the offer is compared with the room.
-pub fn aspects_where(
-  facts: Facts,
-  candidate: Candidate,
-  test: fn(Outcome) -> Bool,
-) -> List<Aspect> {
-  Aspect.all.filter(aspect => test(compare.outcome(facts, candidate.room.promises, aspect)))
+fn aspects_where(facts: Facts, room: Room, test: fn(Outcome) -> Bool) -> List<Aspect> {
+  Aspect.all.filter(aspect => test(compare.outcome(facts, room.promises, aspect)))
 }
 
 // What the offer has beyond the room's promises.
-pub fn upgrades(facts: Facts, candidate: Candidate) -> List<Text> {
-  aspects_where(facts, candidate, outcome => outcome == :upgrade)
+pub fn upgrades(facts: Facts, room: Room) -> List<Text> {
+  aspects_where(facts, room, outcome => outcome == :upgrade)
     .map(aspect => offered(facts, aspect).lower_ascii())
 }
 
 // Why the page finds what it does.
 pub fn reason(facts: Facts, candidate: Candidate) -> Text {
+  room = candidate.room
   match candidate.found {
     :equal => "The offer keeps every promise, and adds nothing."
-    :better => "The offer keeps every promise, and adds: {upgrades(facts, candidate).join(", ")}."
-    :different => "The room promises what the offer lacks: {lacks(facts, candidate).join(", ")}."
-    :unclear => doubts(facts, candidate).join(" ")
+    :better => "The offer keeps every promise, and adds: {upgrades(facts, room).join(", ")}."
+    :different => "The room promises what the offer lacks: {lacks(facts, room).join(", ")}."
+    :unclear => doubts(facts, room).join(" ")
   }
 }
 
-fn lacks(facts: Facts, candidate: Candidate) -> List<Text> {
-  aspects_where(facts, candidate, outcome => outcome == :lacking)
-    .filter_map(aspect => terms.term_for(candidate.room.promises, aspect))
+fn lacks(facts: Facts, room: Room) -> List<Text> {
+  aspects_where(facts, room, outcome => outcome == :lacking)
+    .filter_map(aspect => terms.term_for(room.promises, aspect))
     .map(promise => promise.label.lower_ascii())
 }
 
-fn doubts(facts: Facts, candidate: Candidate) -> List<Text> {
+fn doubts(facts: Facts, room: Room) -> List<Text> {
   var sentences = List<Text>()
   if not facts.unread.is_empty() {
     verb = if facts.unread.size == 1 { "isn't" } else { "aren't" }
     sentences.push("{in_a_row(facts.unread)} {verb} understood yet.")
   }
 
-  open = aspects_where(facts, candidate, outcome => outcome.is_open())
+  open = aspects_where(facts, room, outcome => outcome.is_open())
   if not open.is_empty() {
     names = open.map(aspect => aspect.label.lower_ascii())
     sentences.push("The offer doesn't settle the {in_a_row(names)}.")

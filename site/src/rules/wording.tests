@@ -1,5 +1,3 @@
-import ./desk { Room }
-
 fn reason_for(text: Str) -> Text {
   facts = reading.facts_of(reading.read(text, Map()), [])
   room = Room { id: 1, hotel: "", name: "", promises: [:double, :sea_view, :breakfast] }

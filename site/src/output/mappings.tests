@@ -1,0 +1,49 @@
+import csv
+import test_tabs { BrowserTab, css, open_tab }
+import ../helpers { open_offer, open_screen, shown_offer, teach }
+
+with test_tabs
+
+// Each row of the file, with a bar between its cells.
+fn downloaded_lines(tab: BrowserTab) -> List<Text> {
+  file = tab.downloads().last() else panic("nothing was downloaded")
+  csv.rows(file.text(), ',').map(cells => cells.join("|"))
+}
+
+test "the table and its totals show each verdict, and name a room only for a mapping" {
+  tab = open_tab("/")
+  tab.click("Better")
+  open_offer(tab, "TWN SUP POOL VIEW AD")
+  tab.click("Different")
+  open_screen(tab, "Mapping table")
+  expect tab.texts(css(".tally dd")) == ["1", "2", "1", "2", "8"]
+  expect tab.texts(css(".sold-as")) == ["Alpine Single", "Deluxe Sea Flex", "Deluxe Sea View"]
+  expect tab.texts(css(".upgrades"))
+    == ["The guest gets half board", "The guest gets half board, free until 24 hours before"]
+  tab.click("DBL DLX VM AD")
+  expect shown_offer(tab) == "DBL DLX VM AD"
+}
+
+test "the download has every row, and a withdrawn mapping has no room" {
+  tab = open_tab("/")
+  teach(tab, "SV: Sea view", "Side sea view")
+  tab.type("Note", "=1+1")
+  tab.click("Better")
+  open_screen(tab, "Mapping table")
+  tab.click("Download 14 rows")
+  lines = downloaded_lines(tab)
+  expect lines.size == 15
+  expect lines[0] == "Supplier|Hotel|Code|Description|Verdict|Sell as|Upgrades|Note"
+  expect lines[2]
+    == "Bedbridge|Hotel Miramar|BR-101|DBL DLX SV BALC HB FC24|Better|Superior Side Sea|"
+      + "deluxe, balcony, half board, free until 24 hours before|'=1+1"
+  expect lines[3] == "Bedbridge|Hotel Miramar|BR-102|DBL DLX SV BB|Reopened|||"
+}
+
+test "a search narrows the download too" {
+  tab = open_tab("/")
+  open_screen(tab, "Mapping table")
+  tab.type(css("input[type=search]"), "alpenhof")
+  tab.click("Download 3 rows")
+  expect downloaded_lines(tab).size == 4
+}

@@ -1,0 +1,9 @@
+// Which of the page's screens is open.
+pub table Screen | label: Str {
+  queue          | "Queue"
+  mappings       | "Mapping table"
+}
+
+pub var current = Screen.queue
+
+pub fn open(screen: Screen) { @current = screen }
