@@ -82,6 +82,7 @@ code { padding: 0; border: 0; background: none; font-family: var(--font-code) }
 .masthead [role="tab"] { height: auto; min-height: 2.75rem; color: #c4d8d9; outline-color: var(--brass) }
 .masthead [role="tab"]:hover { color: white }
 .masthead [role="tab"][aria-selected="true"] { box-shadow: inset 0 -3px var(--brass); color: white }
+.masthead .count { padding: 0 0.4rem; border-radius: 1rem; background: #ffffff26; font-size: 0.75rem }
 
 .tools { display: flex; align-items: center; gap: 0.15rem; margin-inline-start: auto }
 .tools > button { color: inherit }

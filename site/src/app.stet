@@ -3,6 +3,7 @@ import icons { Icon }
 import widgets/tabs
 import widgets/toasts
 import widgets/tooltips
+import ./output/letters { Letters }
 import ./output/mappings { Mappings }
 import ./queue/cursor
 import ./queue/queue { Queue }
@@ -22,7 +23,7 @@ view Page() {
         selected={screens.current}
         on.select={screens.open(value)}
       >
-        view label(screen) { <span class="name">{screen.label}</span> }
+        view label(screen) { <ScreenLabel screen={screen}/> }
       </tabs.Tabs>
       <Tools/>
     </header>
@@ -31,6 +32,7 @@ view Page() {
         match screens.current {
           :queue => <Queue/>
           :mappings => <Mappings/>
+          :questions => <Letters/>
         }
       </tabs.Panel>
     </main>
@@ -38,6 +40,17 @@ view Page() {
     <toasts.ToastList/>
     <tooltips.Tooltips/>
   </div>
+}
+
+view ScreenLabel(screen: Screen) {
+  count = match screen {
+    :queue => cursor.waiting.size
+    :questions => letters.letters.sum(letter => letter.question_count())
+    else => 0
+  }
+
+  <span class="name">{screen.label}</span>
+  if count > 0 { <span class="count">{count}</span> }
 }
 
 view Tools() {

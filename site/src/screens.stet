@@ -2,6 +2,7 @@
 pub table Screen | label: Str {
   queue          | "Queue"
   mappings       | "Mapping table"
+  questions      | "Questions"
 }
 
 pub var current = Screen.queue

@@ -39,6 +39,8 @@ li {
 
 li:not([data-outcome="same"]) { background: var(--tone-soft) }
 .aspect { display: flex; align-items: center; gap: 0.5rem; color: var(--aspect-ink); font-size: 0.85rem }
+.offer-side { display: flex; flex-wrap: wrap; align-items: center; justify-content: space-between; gap: 0.1rem 0.5rem }
+.offer-side > :global(button) { border: 1px solid var(--border); background: var(--card); font-weight: 400 }
 .outcome { color: var(--tone); font-size: 0.8rem; font-weight: 600; text-align: center }
 .silent { color: var(--muted-foreground); font-style: italic }
 

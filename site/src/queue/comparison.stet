@@ -1,4 +1,6 @@
 // An offer beside a catalog room, aspect by aspect.
+import icons { Icon }
+import ../parts/answer_menu { AnswerMenu }
 import ../parts/marks { AspectIcon, VerdictIcon }
 import ../parts/picture { Picture }
 import ../rules/compare
@@ -62,9 +64,23 @@ view AspectRow(review: Review, candidate: Candidate, aspect: Aspect) {
 
   <li data-outcome={outcome.name} data-aspect={aspect.name}>
     <span class="aspect"><AspectIcon aspect={aspect}/>{aspect.label}</span>
-    <span class="offered" class.silent={compare.stated(review.facts, aspect) == :nothing}>
-      {wording.offered(review.facts, aspect)}
-    </span>
+    <div class="offer-side">
+      <span class="offered" class.silent={compare.stated(review.facts, aspect) == :nothing}>
+        {wording.offered(review.facts, aspect)}
+      </span>
+      if terms.term_for(review.offer.answers, aspect) is not none {
+        <button
+          class="small ghost"
+          aria-label="Remove the answer: {aspect.label}"
+          data-tip="Remove this answer"
+          on.click={cursor.drop_answer(aspect)}
+        >
+          "Supplier's answer"<Icon name={icons.x}/>
+        </button>
+      } else if outcome.is_open() {
+        <AnswerMenu aspect={aspect} about="this offer" on.answer={cursor.record_answer(value)}/>
+      }
+    </div>
     <span class="outcome">
       if outcome != :not_promised { {outcome.label} }
     </span>

@@ -3,6 +3,7 @@ import widgets/toasts
 import ../rules/compare { Verdict }
 import ../rules/desk { Offer }
 import ../rules/review { Candidate, Review }
+import ../rules/terms { Aspect, Term }
 import ../screens
 import ../state
 import ../teach/teaching
@@ -68,6 +69,18 @@ pub fn teach(position: Size) {
   if @current is some(review) {
     teaching.begin(review.offer.supplier, review.pieces, position)
   }
+}
+
+pub fn record_answer(term: Term) {
+  id = @current?.offer.id else return
+  @choice = @held
+  state.change(desk => desk.answer(id, term))
+}
+
+pub fn drop_answer(aspect: Aspect) {
+  id = @current?.offer.id else return
+  @choice = @held
+  state.change(desk => desk.drop_answer(id, aspect))
 }
 
 pub fn unmark() {

@@ -1,0 +1,64 @@
+import test_tabs { BrowserTab, css, open_tab, role }
+import ../helpers { choose_meaning, open_offer, open_screen }
+
+with test_tabs
+
+fn answer(tab: BrowserTab, about: Str, label: Str) {
+  tab.click("Record the answer: {about}")
+  tab.click(role(:menuitem, label))
+}
+
+test "each supplier's message has their own questions, and nobody else's" {
+  tab = open_tab("/")
+  tab.type("Note", "Is it in the annex?")
+  tab.click("Unclear")
+  open_screen(tab, "Questions")
+  expect tab.texts(css("article h3")) == ["Bedbridge 3 questions", "Costa Camas 2 questions"]
+  expect tab.texts(css(".count")) == ["9", "5"]
+  tab.click("Copy the message for Bedbridge")
+  message = """
+    Hello Bedbridge,
+
+    Before we can sell these rooms, could you tell us the following?
+
+    Hotel Miramar, “DBL DLX SV BALC HB FC24” (BR-101)
+    - Is it in the annex?
+
+    Hotel Miramar, “SUP DBL/TWN GV” (BR-104)
+    - We read it as double or twin. Which beds are guaranteed?
+    - Which meals are included, if any?
+
+    Thank you.
+
+    """
+  expect tab.copied() == message
+  tab.click("Download the message for Bedbridge")
+  expect tab.downloads()[0].text() == message
+}
+
+test "answers and lessons settle the questions, and send the offers back to the queue" {
+  tab = open_tab("/")
+  open_screen(tab, "Questions")
+  answer(tab, "Beds of SUP DBL/TWN GV", "Twin beds")
+  expect tab.texts(css(".question"))[0] == "Which meals are included, if any?"
+  answer(tab, "Meals of SUP DBL/TWN GV", "Breakfast")
+  expect tab.is_visible("Recorded: Breakfast. The offer is back in the queue.")
+  tab.click("Teach it")
+  choose_meaning(tab, "Sea view")
+  tab.click("Teach")
+  expect tab.is_visible(
+    "There's nothing to ask. Mark an offer Unclear, and its questions appear here."
+  )
+  expect tab.texts(css(".count")) == ["12"]
+}
+
+test "an answer can be recorded beside the room, and removing it withdraws the mapping" {
+  tab = open_tab("/")
+  open_offer(tab, "MATR SUP GV/SSV BB")
+  answer(tab, "View of this offer", "Side sea view")
+  tab.click("Equal")
+  open_offer(tab, "MATR SUP GV/SSV BB")
+  expect tab.texts(css(".standing .badge")) == ["Equal"]
+  tab.click("Remove the answer: View")
+  expect tab.texts(css(".standing .badge")) == ["Reopened"] and tab.is_disabled("Equal")
+}
