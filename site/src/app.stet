@@ -9,6 +9,7 @@ import ./queue/cursor
 import ./queue/queue { Queue }
 import ./screens { Screen }
 import ./state
+import ./teach/abbreviations { Abbreviations }
 import ./teach/lesson_dialog { LessonDialog }
 import ./teach/teaching
 
@@ -33,6 +34,7 @@ view Page() {
           :queue => <Queue/>
           :mappings => <Mappings/>
           :questions => <Letters/>
+          :abbreviations => <Abbreviations/>
         }
       </tabs.Panel>
     </main>

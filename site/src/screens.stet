@@ -3,6 +3,7 @@ pub table Screen | label: Str {
   queue          | "Queue"
   mappings       | "Mapping table"
   questions      | "Questions"
+  abbreviations  | "Abbreviations"
 }
 
 pub var current = Screen.queue

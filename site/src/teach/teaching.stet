@@ -16,6 +16,17 @@ pub fn begin(supplier: Str, pieces: [Piece], position: Size) {
   @subject = Subject { supplier, selection: Selection(pieces, position) }
 }
 
+// The phrase is shown in the first offer that has it, since its neighbors may belong with it.
+pub fn begin_with_phrase(supplier: Str, phrase: Str) {
+  for review in state.reviews {
+    if review.offer.supplier != supplier { continue }
+    position = review.pieces.find_where(piece => piece.phrase == phrase) else continue
+    return begin(supplier, review.pieces, position)
+  }
+
+  begin(supplier, [Piece { phrase, source: :taught }], 0)
+}
+
 pub fn toggle_word(at: Size) {
   @subject = @subject.map(it => Subject { ..it, selection: it.selection.toggled(at) })
 }
