@@ -48,6 +48,17 @@ code { padding: 0; border: 0; background: none; font-family: var(--font-code) }
 
 .sheet { padding: 1rem; border: 1px solid var(--border); border-radius: 0.8rem; background: var(--background) }
 
+/* These dialogs grow as they're filled in, so they hang from the top and don't jump. */
+.form-dialog { width: min(36rem, 100vw - 1.5rem); max-width: none; max-height: 92dvh; margin-top: 4dvh }
+.form-dialog form { display: grid; grid-template-columns: minmax(0, 1fr); gap: 0.85rem }
+.form-dialog form > * { margin: 0 }
+.form-dialog h2 { font: 700 1.45rem var(--font-heading); overflow-wrap: anywhere }
+.destroy { margin-inline-end: auto; color: var(--destructive) }
+
+.pair { display: grid; grid-template-columns: repeat(auto-fit, minmax(min(14rem, 45%), 1fr)); gap: 0.6rem 0.75rem }
+.pair > * { min-width: 0; margin: 0 }
+.pair :is(input, select) { width: 100% }
+
 .field { display: grid; gap: 0.35rem }
 .field > * { margin: 0 }
 

@@ -3,6 +3,9 @@ import icons { Icon }
 import widgets/tabs
 import widgets/toasts
 import widgets/tooltips
+import ./catalog/catalog { Catalog }
+import ./catalog/editing
+import ./catalog/room_dialog { RoomDialog }
 import ./output/letters { Letters }
 import ./output/mappings { Mappings }
 import ./queue/cursor
@@ -35,10 +38,12 @@ view Page() {
           :mappings => <Mappings/>
           :questions => <Letters/>
           :abbreviations => <Abbreviations/>
+          :catalog => <Catalog/>
         }
       </tabs.Panel>
     </main>
     if teaching.subject is some(subject) { <LessonDialog subject={subject}/> }
+    if editing.draft is some(draft) { <RoomDialog start={draft}/> }
     <toasts.ToastList/>
     <tooltips.Tooltips/>
   </div>

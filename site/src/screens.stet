@@ -4,6 +4,7 @@ pub table Screen | label: Str {
   mappings       | "Mapping table"
   questions      | "Questions"
   abbreviations  | "Abbreviations"
+  catalog        | "Catalog"
 }
 
 pub var current = Screen.queue

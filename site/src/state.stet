@@ -16,6 +16,10 @@ pub live reviews = review.reviews(@desk)
 pub live can_undo = @history.can_undo()
 pub live can_redo = @history.can_redo()
 
+pub fn decided_ids() -> Set<Int> {
+  Set.of(@reviews.filter(review => not review.is_waiting()).map(review => review.offer.id))
+}
+
 // Saves a change, as one step for Undo.
 pub fn change<E>(make_change: pure fn(edit Desk) fails E) fails E {
   before = @store.change(desk => {

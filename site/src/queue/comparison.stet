@@ -25,6 +25,14 @@ pub view RoomPicker(review: Review, shown: Candidate) {
         <VerdictIcon verdict={candidate.found}/>{room.name}
       </button>
     }
+    <button
+      class="small"
+      aria-label="Add a room like this offer"
+      data-tip="Add a room like this offer"
+      on.click={cursor.add_room_like_offer()}
+    >
+      <Icon name={icons.plus}/>
+    </button>
   </div>
 }
 

@@ -1,5 +1,6 @@
 // Which offer the agent is looking at, beside which room, and what they can do with it.
 import widgets/toasts
+import ../catalog/editing
 import ../rules/compare { Verdict }
 import ../rules/desk { Offer }
 import ../rules/review { Candidate, Review }
@@ -69,6 +70,11 @@ pub fn teach(position: Size) {
   if @current is some(review) {
     teaching.begin(review.offer.supplier, review.pieces, position)
   }
+}
+
+pub fn add_room_like_offer() {
+  @choice = @held.map(held => Choice { ..held, room_id: none })
+  if @current is some(review) { editing.add_like(review) }
 }
 
 pub fn record_answer(term: Term) {

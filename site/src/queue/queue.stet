@@ -21,6 +21,13 @@ pub view Queue() {
           <RoomPicker review={review} shown={candidate}/>
           <Comparison review={review} candidate={candidate}/>
           <VerdictBar review={review} candidate={candidate}/>
+        } else {
+          <div class="empty">
+            <p>"The catalog has no rooms at {review.offer.hotel} to compare this with."</p>
+            <button class="primary" on.click={cursor.add_room_like_offer()}>
+              "Add a room like this offer"
+            </button>
+          </div>
         }
       </article>
     } else {

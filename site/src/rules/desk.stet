@@ -3,6 +3,7 @@
 import json { Json }
 import ./compare { Verdict }
 import ./glossary { Glossary }
+import ./names
 import ./reading { Facts, Piece }
 import ./terms { Aspect, Term, Terms }
 
@@ -56,6 +57,34 @@ pub fn Desk.add_offer(edit self, supplier: Str, hotel: Str, code: Str, text: Str
   @offers.push(Offer { id, supplier, hotel, code, text })
   id
 }
+
+pub fn Desk.hotels(self) -> List<Text> {
+  names.distinct(@rooms.map(room => room.hotel) + @offers.map(offer => offer.hotel))
+}
+
+// A room as it's typed. It has an id if it's already in the catalog, and then keeps its hotel.
+pub data RoomDraft { id: Int? = none, hotel: Text, name: Text = "", promises: Terms = [] }
+pub type RoomProblem = no_hotel | no_name | name_taken | no_promises | gone
+
+pub fn Desk.save_room(edit self, draft: RoomDraft) {
+  (hotel, name) = (names.as_known(draft.hotel, @hotels()), names.tidy(draft.name))
+  if hotel == "" { fail RoomProblem.no_hotel }
+  if name == "" { fail RoomProblem.no_name }
+  if draft.promises.is_empty() { fail RoomProblem.no_promises }
+
+  // The mapping table knows a room by its hotel and its name.
+  others = @rooms.filter(room => room.hotel == hotel and room.id != draft.id)
+  if others.any(room => names.are_same(room.name, name)) { fail RoomProblem.name_taken }
+
+  if draft.id is some(id) {
+    at = @rooms.find_where(room => room.id == id) else fail RoomProblem.gone
+    @rooms[at] = Room { ..@rooms[at], name, promises: draft.promises }
+  } else {
+    @add_room(hotel, name, draft.promises)
+  }
+}
+
+pub fn Desk.remove_room(edit self, id: Int) { @rooms.retain(room => room.id != id) }
 
 pub fn Desk.taught(self, supplier: Str) -> Glossary { @lessons.get(supplier) else Glossary() }
 

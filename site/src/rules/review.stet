@@ -77,6 +77,10 @@ pub fn Review.sold_as(self) -> Room? {
   if @status is :settled(verdict, room) and verdict.is_mapping { room } else { none }
 }
 
+pub fn Review.is_sold_as(self, room_id: Int) -> Bool {
+  @status is :settled(verdict, room) and verdict.is_mapping and room.id == room_id
+}
+
 pub fn Review.verdict(self) -> Verdict? {
   if @status is :settled(verdict, _) { verdict } else { none }
 }

@@ -1,10 +1,5 @@
-.lesson { width: min(36rem, 100vw - 1.5rem); max-width: none; margin-top: min(10vh, 6rem) }
-form { display: grid; gap: 0.85rem }
-form > * { margin: 0 }
-
-h2 { font: 700 1.45rem var(--font-heading); overflow-wrap: anywhere }
 h2 code { font-size: 0.9em }
-.today { margin-top: -0.6rem; color: var(--muted-foreground) }
+form > p.today { margin-top: -0.6rem; color: var(--muted-foreground) }
 
 .words { display: flex; flex-wrap: wrap; gap: 0.3rem }
 .words button { font-family: var(--font-code) }
@@ -19,4 +14,3 @@ li span { color: var(--muted-foreground) }
 li.withdrawn span { color: var(--destructive); font-weight: 600 }
 
 .scope { display: flex; align-items: center; gap: 0.4rem; color: var(--muted-foreground); font-size: 0.85rem }
-.forget { margin-inline-end: auto; color: var(--destructive) }

@@ -25,7 +25,7 @@ pub view LessonDialog(subject: Subject) {
     }
   }
 
-  <dialog.Dialog class="lesson" aria-label="Teach an abbreviation" on.close={teaching.end()}>
+  <dialog.Dialog class="form-dialog" aria-label="Teach an abbreviation" on.close={teaching.end()}>
     <form on.submit={submit()}>
       <h2>"What does {subject.supplier} mean by " <code>{@phrase}</code> "?"</h2>
       <p class="today">{reading_today(@phrase, @taught)}</p>
@@ -42,7 +42,7 @@ pub view LessonDialog(subject: Subject) {
         if @taught is not none {
           <button
             type="button"
-            class="ghost forget"
+            class="ghost destroy"
             on.click={teaching.forget(subject.supplier, @phrase)}
           >
             "Forget it"
