@@ -96,8 +96,9 @@ code { padding: 0; border: 0; background: none; font-family: var(--font-code) }
 .masthead .count { padding: 0 0.4rem; border-radius: 1rem; background: #ffffff26; font-size: 0.75rem }
 
 .tools { display: flex; align-items: center; gap: 0.15rem; margin-inline-start: auto }
-.tools > button { color: inherit }
-.tools > button:hover:enabled { background: #ffffff22 }
+.tools > .ghost { color: inherit }
+.tools > .ghost:is(:hover:enabled, [aria-expanded="true"]) { background: #ffffff22 }
+.tools > .add-offers { margin-inline: 0.3rem; background: var(--brass); color: var(--night); font-weight: 600 }
 
 /* In the usual corner, toasts would cover the verdict's controls. */
 .toasts { --toasts-inset: auto auto 0.75rem 0.75rem; max-width: 18rem; overflow-wrap: anywhere }

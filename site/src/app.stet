@@ -1,17 +1,19 @@
 // A queue for deciding whether a supplier's hotel room can be sold as one of the catalog's.
 import icons { Icon }
+import widgets/dialog
 import widgets/tabs
 import widgets/toasts
 import widgets/tooltips
 import ./catalog/catalog { Catalog }
 import ./catalog/editing
 import ./catalog/room_dialog { RoomDialog }
+import ./intake/offers_dialog { OffersDialog }
+import ./menu { Tools }
 import ./output/letters { Letters }
 import ./output/mappings { Mappings }
 import ./queue/cursor
 import ./queue/queue { Queue }
 import ./screens { Screen }
-import ./state
 import ./teach/abbreviations { Abbreviations }
 import ./teach/lesson_dialog { LessonDialog }
 import ./teach/teaching
@@ -44,6 +46,8 @@ view Page() {
     </main>
     if teaching.subject is some(subject) { <LessonDialog subject={subject}/> }
     if editing.draft is some(draft) { <RoomDialog start={draft}/> }
+    if offers_dialog.is_open { <OffersDialog/> }
+    <dialog.ConfirmDialog/>
     <toasts.ToastList/>
     <tooltips.Tooltips/>
   </div>
@@ -58,27 +62,4 @@ view ScreenLabel(screen: Screen) {
 
   <span class="name">{screen.label}</span>
   if count > 0 { <span class="count">{count}</span> }
-}
-
-view Tools() {
-  <div class="tools">
-    <button
-      class="ghost icon"
-      aria-label="Undo"
-      data-tip="Undo"
-      disabled={not state.can_undo}
-      on.click={cursor.undo()}
-    >
-      <Icon name={icons.undo_2}/>
-    </button>
-    <button
-      class="ghost icon"
-      aria-label="Redo"
-      data-tip="Redo"
-      disabled={not state.can_redo}
-      on.click={cursor.redo()}
-    >
-      <Icon name={icons.redo_2}/>
-    </button>
-  </div>
 }

@@ -20,15 +20,15 @@ pub fn decided_ids() -> Set<Int> {
   Set.of(@reviews.filter(review => not review.is_waiting()).map(review => review.offer.id))
 }
 
-// Saves a change, as one step for Undo.
-pub fn change<E>(make_change: pure fn(edit Desk) fails E) fails E {
-  before = @store.change(desk => {
+// Saves a change, as one step for Undo. If it fails, nothing is saved.
+pub fn change<R: Owned, E>(make_change: pure fn(edit Desk) -> R fails E) -> R fails E {
+  (before, result) = @store.change(desk => {
     unchanged = copy desk
-    make_change(edit desk)
-    unchanged
+    (unchanged, make_change(edit desk))
   })
 
   if before != @desk { @history.record(before) }
+  result
 }
 
 pub fn undo() {

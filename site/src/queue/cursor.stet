@@ -60,7 +60,11 @@ pub fn mark(verdict: Verdict) {
 
   outcome = if verdict.is_mapping { "is sold as {room.name}" } else { "is marked {verdict.name}" }
   toasts.show("{offer.text} {outcome}.", duration: 2.5s)
-  select(@waiting.first_where(review => review.offer.id > offer.id)?.offer.id)
+  go_on_from(offer.id)
+}
+
+fn go_on_from(offer_id: Int) {
+  select(@waiting.first_where(review => review.offer.id > offer_id)?.offer.id)
   Window.scroll_into_view("offer-top")
 }
 
@@ -93,6 +97,13 @@ pub fn unmark() {
   id = @current?.offer.id else return
   state.change(desk => desk.unmark(id))
   select(id)
+}
+
+pub fn remove_offer() {
+  offer = copy (@current?.offer else return)
+  state.change(desk => desk.remove_offer(offer.id))
+  toasts.show("Removed {offer.text}. Undo brings it back.")
+  go_on_from(offer.id)
 }
 
 pub fn undo() {

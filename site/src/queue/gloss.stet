@@ -14,6 +14,14 @@ pub view Gloss(review: Review) {
       <code>{offer.text}</code>
       if offer.code != "" { <span class="muted">" {offer.code}"</span> }
     </p>
+    <button
+      class="ghost icon small remove"
+      aria-label="Remove this offer"
+      data-tip="Remove this offer"
+      on.click={if event.click_count < 2 { cursor.remove_offer() }}
+    >
+      <Icon name={icons.trash_2}/>
+    </button>
     <ol class="gloss">
       for at, piece in review.pieces key at {
         <li><Word piece={piece} on.teach={cursor.teach(at)}/></li>

@@ -1,7 +1,9 @@
 // The queue's screen: the list of offers, and the one that's being reviewed.
 import icons { Icon }
+import ../intake/offers_dialog
 import ../parts/marks { StatusBadge }
 import ../rules/review { Review }
+import ../screens
 import ./comparison { Comparison, RoomPicker }
 import ./cursor
 import ./gloss { Gloss }
@@ -30,10 +32,21 @@ pub view Queue() {
           </div>
         }
       </article>
+    } else if cursor.decided.is_empty() {
+      <NoOffers/>
     } else {
       <AllClear/>
     }
   </div>
+}
+
+view NoOffers() {
+  <article class="all-clear">
+    <Icon name={icons.inbox}/>
+    <h2>"No offers yet"</h2>
+    <p>"Paste a supplier's room descriptions, such as DBL DLX SV BB, to start the queue."</p>
+    <button class="primary" on.click={offers_dialog.open()}>"Add the first offers"</button>
+  </article>
 }
 
 view AllClear() {
@@ -45,6 +58,10 @@ view AllClear() {
     <p>
       "{mapped} of {cursor.decided.size.with_noun("offer", "offers")} can be sold from the catalog."
     </p>
+    <div class="row">
+      <button class="primary" on.click={screens.open(:mappings)}>"See the mapping table"</button>
+      <button on.click={screens.open(:questions)}>"See the questions"</button>
+    </div>
   </article>
 }
 

@@ -58,6 +58,19 @@ pub fn Desk.add_offer(edit self, supplier: Str, hotel: Str, code: Str, text: Str
   id
 }
 
+// The verdict and the answers were about the old words, so they go with them.
+pub fn Desk.reword_offer(edit self, id: Int, text: Str) {
+  for edit offer in @offers {
+    if offer.id == id { offer = Offer { ..offer, text, answers: [], decision: none } }
+  }
+}
+
+pub fn Desk.remove_offer(edit self, id: Int) { @offers.retain(offer => offer.id != id) }
+
+pub fn Desk.suppliers(self) -> List<Text> {
+  names.distinct(@offers.map(offer => offer.supplier) + @lessons.keys())
+}
+
 pub fn Desk.hotels(self) -> List<Text> {
   names.distinct(@rooms.map(room => room.hotel) + @offers.map(offer => offer.hotel))
 }
@@ -67,7 +80,8 @@ pub data RoomDraft { id: Int? = none, hotel: Text, name: Text = "", promises: Te
 pub type RoomProblem = no_hotel | no_name | name_taken | no_promises | gone
 
 pub fn Desk.save_room(edit self, draft: RoomDraft) {
-  (hotel, name) = (names.as_known(draft.hotel, @hotels()), names.tidy(draft.name))
+  var hotels = names.Spellings(@hotels())
+  (hotel, name) = (hotels.settle(draft.hotel), names.tidy(draft.name))
   if hotel == "" { fail RoomProblem.no_hotel }
   if name == "" { fail RoomProblem.no_name }
   if draft.promises.is_empty() { fail RoomProblem.no_promises }

@@ -1,19 +1,29 @@
 // The names of suppliers, hotels and rooms, which people don't always type the same way.
 import unicode
 
-pub fn are_same(a: Str, b: Str) -> Bool { unicode.name_key(tidy(a)) == unicode.name_key(tidy(b)) }
+fn key(name: Str) -> Text { unicode.name_key(tidy(name)) }
+
+pub fn are_same(a: Str, b: Str) -> Bool { key(a) == key(b) }
 
 // Drops the spaces at each end, and leaves one between words.
 pub fn tidy(typed: Str) -> Text { unicode.words(typed).join(" ") }
 
-// A name that's already known keeps its spelling, so "costa camas" gets Costa Camas's lessons.
-pub fn as_known(typed: Str, known: [Text]) -> Text {
-  known.first_where(name => are_same(name, typed)) else tidy(typed)
+// The first spelling of each name, so that "costa camas" gets Costa Camas's lessons.
+pub type Spellings { by_key: Map<Text, Text> }
+
+pub fn Spellings.new(known: [Text]) -> Spellings {
+  Spellings { by_key: Map.of(known, name => (key(name), name)) }
+}
+
+pub fn Spellings.settle(edit self, typed: Str) -> Text {
+  @by_key.get_or_insert(key(typed), tidy(typed))
 }
 
 pub fn distinct(names: [Text]) -> List<Text> { Set.of(names).keys() }
 
 test "case and spacing don't make a new name" {
-  expect as_known(" costa  CAMAS", ["Bedbridge", "Costa Camas"]) == "Costa Camas"
-  expect as_known(" Costa  Camas 2", ["Costa Camas"]) == "Costa Camas 2"
+  var spellings = Spellings(["Bedbridge", "Costa Camas"])
+  expect spellings.settle(" costa  CAMAS") == "Costa Camas"
+  expect spellings.settle(" Costa  Camas 2") == "Costa Camas 2"
+  expect spellings.settle("COSTA CAMAS 2") == "Costa Camas 2"
 }

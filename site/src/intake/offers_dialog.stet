@@ -1,0 +1,79 @@
+// The dialog for adding a supplier's offers to the queue.
+import icons { Icon }
+import uploads
+import widgets/dialog
+import widgets/toasts
+import ../parts/name_field { NameField }
+import ../queue/cursor
+import ../rules/intake
+import ../rules/sheet
+import ../state
+
+pub var is_open = false
+
+pub fn open() { @is_open = true }
+
+pub view OffersDialog() {
+  var supplier = ""
+  var hotel = ""
+  var text = ""
+  var problem: Text? = none
+
+  action open_file(file: File) {
+    restart if running
+
+    if await Files.read_text(file) is some(contents) {
+      (@text, @problem) = (contents, none)
+    } else {
+      @problem = "That file isn't UTF-8 text. Save it as “CSV UTF-8”, or paste its cells."
+    }
+  }
+
+  fn submit() {
+    add_offers(@text, @supplier, @hotel) catch refusal { @problem = refusal.sentence() }
+  }
+
+  <dialog.AlertDialog class="form-dialog" aria-label="New offers" on.close={@is_open = false}>
+    <form on.submit={submit()} on.input={@problem = none}>
+      <h2>"New offers"</h2>
+      <div class="pair">
+        <NameField label="Supplier" name={edit @supplier} known={state.desk.suppliers()}/>
+        <NameField label="Hotel" name={edit @hotel} known={state.desk.hotels()}/>
+      </div>
+      <uploads.DropZone class="field" on.files={if value.first() is some(file) { open_file(file) }}>
+        <label for="descriptions">"Descriptions"</label>
+        <textarea
+          id="descriptions"
+          placeholder="DBL DLX SV BB"
+          spellcheck="false"
+          value={edit @text}
+        ></textarea>
+        <small>
+          "One to a line, with a code and a tab in front if it has one. Or drop a CSV file that has "
+          "a Description column. It can have Code, Supplier and Hotel columns too."
+        </small>
+      </uploads.DropZone>
+      if @problem is some(sentence) { <p class="alert danger" role="alert">{sentence}</p> }
+      <footer>
+        <uploads.FileButton
+          class="ghost choose"
+          accept=".csv,.tsv,.txt"
+          multiple={false}
+          on.files={if value.first() is some(file) { open_file(file) }}
+        >
+          <Icon name={icons.file_up}/>"Open a file"
+        </uploads.FileButton>
+        <button type="button" on.click={@is_open = false}>"Cancel"</button>
+        <button class="primary">"Add to the queue"</button>
+      </footer>
+    </form>
+  </dialog.AlertDialog>
+}
+
+fn add_offers(text: Str, supplier: Str, hotel: Str) {
+  lines = sheet.parse(text, supplier, hotel)
+  receipt = state.change(desk => intake.receive(edit desk, lines))
+  toasts.show(receipt.sentence(), kind: :success)
+  if receipt.first_id is some(id) { cursor.open(id) }
+  @is_open = false
+}

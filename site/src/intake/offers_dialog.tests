@@ -1,0 +1,73 @@
+import test_tabs { BrowserTab, css, open_tab }
+import ../helpers { listed, open_screen, shown_offer }
+
+with test_tabs
+
+fn paste_offers(tab: BrowserTab, supplier: Str, hotel: Str, text: Str) {
+  tab.click("Add offers")
+  tab.type("Supplier", supplier)
+  tab.type("Hotel", hotel)
+  tab.type("Descriptions", text)
+  tab.click("Add to the queue")
+}
+
+test "pasted offers join the queue, and are read with their own supplier's lessons" {
+  tab = open_tab("/")
+  paste_offers(tab, "costa camas", "hotel miramar", "TWN SUP GV AD\nCC-21\tDBL DLX VM AD")
+  expect tab.is_visible("Added 1 offer. Skipped 1 that you already had.")
+  expect shown_offer(tab) == "TWN SUP GV AD" and not tab.is_disabled("Equal")
+  paste_offers(tab, "Newcomer", "Hotel Miramar", "TWN SUP GV AD")
+  expect tab.is_visible("AD: Teach this") and tab.is_disabled("Equal")
+}
+
+test "a sheet that's refused adds nothing, and stays to be mended" {
+  tab = open_tab("/")
+  paste_offers(tab, "Ana", "Hotel Miramar", "A1\tDBL RO\nA1\tDBL BB")
+  expect tab.is_visible("The code A1 is given to two different descriptions.")
+  expect tab.value("Descriptions") == "A1\tDBL RO\nA1\tDBL BB"
+  tab.click("Cancel")
+  expect listed(tab, "Waiting").size == 10 and tab.is_disabled("Undo")
+}
+
+test "a CSV file with new wording for a mapped offer unmaps it" {
+  tab = open_tab("/")
+  sheet = "Supplier,Hotel,Code,Description\nBedbridge,Hotel Miramar,BR-102,DBL DLX GV BB\n"
+  tab.add_file("rooms.csv", "text/csv", sheet.bytes)
+  tab.add_file("photo.csv", "text/csv", [0xff, 0xfe, 0x80])
+  tab.click("Add offers")
+  tab.drop_files("Descriptions", ["photo.csv"])
+  expect tab.has_text(css("dialog .alert"), "That file isn't UTF-8 text.")
+  tab.drop_files("Descriptions", ["rooms.csv"])
+  tab.click("Add to the queue")
+  expect tab.is_visible("Added 0 offers. 1 had new wording, and went back to the queue.")
+  open_screen(tab, "Mapping table")
+  expect tab.texts(css(".sold-as")) == ["Alpine Single"]
+}
+
+test "an offer can be removed, and brought back" {
+  tab = open_tab("/")
+  tab.double_click("Remove this offer")
+  expect listed(tab, "Waiting").size == 9 and shown_offer(tab) == "DBL DLX VM AD"
+  tab.click("Undo")
+  expect shown_offer(tab) == "DBL DLX SV BALC HB FC24"
+}
+
+test "from an empty desk to a first mapping" {
+  tab = open_tab("/")
+  tab.click("More")
+  tab.click("Start with an empty desk")
+  tab.click("Replace everything")
+  for screen in ["Mapping table", "Questions", "Abbreviations", "Catalog", "Queue"] {
+    open_screen(tab, screen)
+  }
+
+  expect tab.is_visible("No offers yet")
+  paste_offers(tab, "Ana", "Alpina", "DBL GV BB")
+  expect tab.is_visible("The catalog has no rooms at Alpina to compare this with.")
+  tab.click("Add a room like this offer")
+  tab.type("Room name", "Garden Double")
+  tab.click("Save")
+  tab.click("Equal")
+  tab.click("See the mapping table")
+  expect tab.texts(css(".sold-as")) == ["Garden Double"]
+}
