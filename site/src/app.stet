@@ -8,6 +8,7 @@ import ./catalog/catalog { Catalog }
 import ./catalog/editing
 import ./catalog/room_dialog { RoomDialog }
 import ./intake/offers_dialog { OffersDialog }
+import ./keys
 import ./menu { Tools }
 import ./output/letters { Letters }
 import ./output/mappings { Mappings }
@@ -19,7 +20,7 @@ import ./teach/lesson_dialog { LessonDialog }
 import ./teach/teaching
 
 view Page() {
-  <div class="app">
+  <div class="app" on.keydown={keys.press(event)}>
     <header class="masthead">
       <h1><Icon name={icons.key_round}/>"Is It the Same Room?"</h1>
       <tabs.Tabs
@@ -47,6 +48,7 @@ view Page() {
     if teaching.subject is some(subject) { <LessonDialog subject={subject}/> }
     if editing.draft is some(draft) { <RoomDialog start={draft}/> }
     if offers_dialog.is_open { <OffersDialog/> }
+    if keys.shows_help { <keys.Help/> }
     <dialog.ConfirmDialog/>
     <toasts.ToastList/>
     <tooltips.Tooltips/>

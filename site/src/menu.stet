@@ -3,6 +3,7 @@ import icons { Icon }
 import widgets/dialog
 import widgets/menus
 import ./intake/offers_dialog
+import ./keys
 import ./queue/cursor
 import ./rules/desk { Desk }
 import ./rules/sample
@@ -50,6 +51,7 @@ pub view Tools() {
     </button>
     <menus.Menu class="ghost icon" aria-label="More">
       view label() { <Icon name={icons.ellipsis}/> }
+      <menus.MenuItem on.click={keys.show_help()}>"Help and shortcuts"</menus.MenuItem>
       <menus.MenuItem on.click={start_over("Start with an empty desk?", Desk())}>
         "Start with an empty desk"
       </menus.MenuItem>

@@ -44,6 +44,21 @@ pub fn open(offer_id: Int) {
   Window.scroll_into_view("offer-top")
 }
 
+// Moves up or down the list, and stops at its ends.
+pub fn step(rows: Int) {
+  ids = @waiting.map(review => review.offer.id) + @decided.map(review => review.offer.id)
+  at = ids.find_where(id => id == @current?.offer.id) else -1
+  id = ids.get(at + rows) else return
+  select(id)
+  Window.scroll_into_view("offer-{id}")
+}
+
+pub fn next_room() {
+  ids = (@current else return).candidates.map(it => it.room.id)
+  at = ids.find_where(id => id == @candidate?.room.id) else return
+  pick_room(ids[(at + 1) % ids.size])
+}
+
 pub fn pick_room(room_id: Int) { @choice = @held.map(held => Choice { ..held, room_id }) }
 
 pub fn set_note(note: Str) { @choice = @held.map(held => Choice { ..held, note }) }
@@ -74,6 +89,10 @@ pub fn teach(position: Size) {
   if @current is some(review) {
     teaching.begin(review.offer.supplier, review.pieces, position)
   }
+}
+
+pub fn teach_first_unread() {
+  if @current?.pieces.find_where(piece => piece.source == :unread) is some(at) { teach(at) }
 }
 
 pub fn add_room_like_offer() {

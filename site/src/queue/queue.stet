@@ -71,7 +71,7 @@ view OfferList(title: Str, reviews: [Review]) {
   <ul aria-label={title}>
     for review in reviews key review.offer.id row_height 58 {
       offer = review.offer
-      <li>
+      <li id="offer-{offer.id}">
         <button
           class="plain offer"
           aria-current={cursor.current?.offer.id == offer.id}

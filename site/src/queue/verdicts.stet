@@ -49,6 +49,8 @@ view VerdictButton(verdict: Verdict, found: Verdict) {
     disabled={not desk.may_mark(verdict, found)}
     on.click={if event.click_count < 2 { cursor.mark(verdict) }}
   >
-    <VerdictIcon verdict={verdict}/>{verdict.label}
+    <VerdictIcon verdict={verdict}/>
+    {verdict.label}
+    <kbd class="wide-only">{verdict.label.first_bytes(1)}</kbd>
   </button>
 }
