@@ -7,6 +7,7 @@ import ../screens
 import ./comparison { Comparison, RoomPicker }
 import ./cursor
 import ./gloss { Gloss }
+import ./tour { Tour }
 import ./verdicts { Standing, VerdictBar }
 
 pub view Queue() {
@@ -17,6 +18,7 @@ pub view Queue() {
     </aside>
     if cursor.current is some(review) {
       <article aria-label="Offer under review">
+        <Tour/>
         <Gloss review={review}/>
         <Standing review={review}/>
         if cursor.candidate is some(candidate) {

@@ -1,14 +1,14 @@
 // A made-up morning's work, so that a first visit has something to try.
 import ./compare { Verdict }
-import ./desk { Desk }
+import ./desk { Desk, Offer }
 import ./review { Review }
 
 const miramar = "Hotel Miramar"
 const alpenhof = "Alpenhof Zell"
 
-pub const bedbridge = "Bedbridge"
-pub const costa = "Costa Camas"
-pub const viaggi = "Viaggi Nord"
+const bedbridge = "Bedbridge"
+const costa = "Costa Camas"
+const viaggi = "Viaggi Nord"
 
 pub fn sample_desk() -> Desk {
   var desk = Desk()
@@ -60,4 +60,22 @@ fn mark(edit desk: Desk, code: Str, verdict: Verdict) {
   offer = desk.offers.first_where(offer => offer.code == code) else panic("no such sample offer")
   likeliest = Review(desk, offer).shown() else panic("a sample offer has no room")
   desk.mark(offer.id, likeliest.room.id, verdict) catch _ { panic("a sample verdict is refused") }
+}
+
+// What one of the sample's suppliers says about a phrase in the offer that has this code.
+pub table Hint | supplier: Str | code: Str | phrase: Str | message: Str {
+  sea          | costa         | "CC-21"   | "VM"        | "Our VM is vista mar, a sea view."
+  mountain     | viaggi        | "VN-71"   | "VM"        | "Our VM is vista montagna, a mountain view."
+  side         | bedbridge     | "BR-102"  | "SV"        | "Careful, our SV is only a side sea view."
+}
+
+pub fn Hint.is_about(self, offer: Offer) -> Bool {
+  offer.supplier == @supplier and offer.code == @code
+}
+
+pub fn next_hint(desk: Desk) -> Hint? {
+  Hint.all.first_where(
+    hint => desk.offers.any(offer => hint.is_about(offer))
+      and not desk.taught(hint.supplier).has(hint.phrase)
+  )
 }

@@ -5,6 +5,7 @@ import widgets/dialog
 import ../rules/effects { Effect }
 import ../rules/glossary
 import ../rules/reading
+import ../rules/sample
 import ../rules/selection { Selection }
 import ../rules/terms { Term, Terms }
 import ../rules/wording
@@ -29,6 +30,11 @@ pub view LessonDialog(subject: Subject) {
     <form on.submit={submit()}>
       <h2>"What does {subject.supplier} mean by " <code>{@phrase}</code> "?"</h2>
       <p class="today">{reading_today(@phrase, @taught)}</p>
+      if sample.next_hint(state.desk) is some(hint)
+          and hint.supplier == subject.supplier
+          and hint.phrase == @phrase {
+        <p class="alert">"They write: “{hint.message}”"</p>
+      }
       <WordToggles selection={subject.selection}/>
       if @obstacle is some(sentence) { <p class="alert warning" role="alert">{sentence}</p> }
       <MeaningField meaning={edit @meaning}/>
