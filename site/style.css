@@ -103,10 +103,11 @@ code { padding: 0; border: 0; background: none; font-family: var(--font-code) }
 /* In the usual corner, toasts would cover the verdict's controls. */
 .toasts { --toasts-inset: auto auto 0.75rem 0.75rem; max-width: 18rem; overflow-wrap: anywhere }
 
-@media (width < 900px) {
+@media (width < 1000px) {
   .app { height: auto; min-height: 100dvh }
   .app > main { overflow: visible }
   .masthead { column-gap: 0.25rem; padding: 0.5rem 0.75rem 0 }
   .masthead h1 { font-size: 1.1rem }
+  .toasts { --toasts-inset: 0.5rem 0.5rem auto auto }
   .masthead [role="tablist"] { order: 1; width: 100% }
 }

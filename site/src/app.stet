@@ -34,7 +34,7 @@ view Page() {
       </tabs.Tabs>
       <Tools/>
     </header>
-    <main>
+    <main key={screens.current}>
       <tabs.Panel id="screens">
         match screens.current {
           :queue => <Queue/>

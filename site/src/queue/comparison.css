@@ -21,6 +21,9 @@ figcaption { display: flex; align-items: baseline; gap: 0.4rem; margin: 0 0 0.3r
 figcaption small { flex: none; color: var(--muted-foreground) }
 figcaption b { overflow: hidden; font: 700 1.1rem var(--font-heading); text-overflow: ellipsis; white-space: nowrap }
 
+/* The pictures give way first, so that a laptop shows every row without scrolling. */
+.sides :global(.picture) { max-width: max(13rem, (100dvh - 37rem) * 2.25) }
+
 .seal { display: grid; place-content: center; justify-items: center; gap: 0.3rem; color: var(--tone); font-size: 0.85rem; font-weight: 600 }
 .seal span { display: grid; place-items: center; width: 3.2rem; height: 3.2rem; border: 2px solid; border-radius: 50%; background: var(--tone-soft) }
 .seal :global(svg) { width: 1.6rem; height: 1.6rem }
@@ -44,12 +47,18 @@ li:not([data-outcome="same"]) { background: var(--tone-soft) }
 .outcome { color: var(--tone); font-size: 0.8rem; font-weight: 600; text-align: center }
 .silent { color: var(--muted-foreground); font-style: italic }
 
-@media (width < 1100px) {
+@media (height < 780px) {
+  li { min-height: 1.85rem; padding-block: 0 }
+  .sides { padding-block: 0.4rem 0.5rem }
+}
+
+@media (width < 700px) {
   .comparison { --columns: minmax(0, 1fr) 5rem minmax(0, 1fr) }
   .sides, li { padding-inline: 0.6rem }
   .sides figure:first-child { grid-column: 1 }
   figcaption { display: grid; gap: 0 }
   .seal { text-align: center }
+  .sides :global(.picture) { max-width: none }
   .aspect { grid-column: 1 / -1; font-size: 0.75rem }
   li { padding-block: 0.35rem }
 }

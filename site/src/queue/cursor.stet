@@ -51,6 +51,7 @@ pub fn step(rows: Int) {
   id = ids.get(at + rows) else return
   select(id)
   Window.scroll_into_view("offer-{id}")
+  Window.scroll_into_view("offer-top")
 }
 
 pub fn next_room() {

@@ -32,6 +32,6 @@ header { display: grid; grid-template-columns: minmax(0, 1fr) auto; align-items:
   color: var(--warning);
 }
 
-@media (width < 900px) {
+@media (width < 1000px) {
   .word b { font-size: 1.15rem }
 }

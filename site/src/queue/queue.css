@@ -40,7 +40,7 @@ article {
 .all-clear > :global(svg) { width: 4.5rem; height: 4.5rem; color: var(--warning-mark); stroke-width: 1.25 }
 .all-clear h2 { font-size: 1.8rem }
 
-@media (width < 900px) {
+@media (width < 1000px) {
   .queue { grid-template-columns: minmax(0, 1fr); height: auto }
   aside { order: 1; border: 0 }
   article { overflow: visible; padding-inline: 0.75rem }

@@ -67,23 +67,31 @@ view AllClear() {
   </article>
 }
 
+// A short list is drawn whole, so that a screen reader sees all of it.
 view OfferList(title: Str, reviews: [Review]) {
   if reviews.is_empty() { return }
   <h2>"{title} " <span>{reviews.size}</span></h2>
   <ul aria-label={title}>
-    for review in reviews key review.offer.id row_height 58 {
-      offer = review.offer
-      <li id="offer-{offer.id}">
-        <button
-          class="plain offer"
-          aria-current={cursor.current?.offer.id == offer.id}
-          on.click={cursor.open(offer.id)}
-        >
-          <code>{offer.text}</code>
-          <small>"{offer.supplier} · {offer.hotel}"</small>
-          if review.status != :open { <StatusBadge status={review.status}/> }
-        </button>
-      </li>
+    if reviews.size <= 100 {
+      for review in reviews key review.offer.id { <OfferRow review={review}/> }
+    } else {
+      for review in reviews key review.offer.id row_height 58 { <OfferRow review={review}/> }
     }
   </ul>
+}
+
+view OfferRow(review: Review) {
+  offer = review.offer
+
+  <li id="offer-{offer.id}">
+    <button
+      class="plain offer"
+      aria-current={cursor.current?.offer.id == offer.id}
+      on.click={cursor.open(offer.id)}
+    >
+      <code>{offer.text}</code>
+      <small>"{offer.supplier} · {offer.hotel}"</small>
+      if review.status != :open { <StatusBadge status={review.status}/> }
+    </button>
+  </li>
 }

@@ -11,7 +11,7 @@ pub data Entry { phrase: Text, supplier: Text?, meaning: Text?, offers: Int }
 
 pub Entry is fields.Fields
 
-// What isn't understood comes first, with the most used at the top, and then the lessons.
+// What isn't understood comes first, and then the lessons. In each, the most used is at the top.
 pub fn entries(desk: Desk, reviews: [Review]) -> List<Entry> {
   uses = count_uses(reviews)
   var list = List<Entry>()
@@ -19,7 +19,6 @@ pub fn entries(desk: Desk, reviews: [Review]) -> List<Entry> {
     if source == :unread { list.push(Entry { phrase, supplier, meaning: none, offers }) }
   }
 
-  list.sort_by(entry => -entry.offers)
   for supplier, taught in desk.lessons {
     for phrase, terms in taught {
       offers = uses.get((:taught, supplier, phrase)) else 0
@@ -32,6 +31,7 @@ pub fn entries(desk: Desk, reviews: [Review]) -> List<Entry> {
     list.push(Entry { phrase, supplier: none, meaning: wording.meaning(terms), offers })
   }
 
+  list.sort_by(entry => (entry.meaning is not none, entry.supplier is none, -entry.offers))
   list
 }
 

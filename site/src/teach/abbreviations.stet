@@ -30,7 +30,7 @@ pub view Abbreviations() {
         view cell(entry, field) {
           match field {
             "phrase" => <b><code>{entry.phrase}</code></b>
-            "supplier" if entry.supplier is none => <span class="muted">"Standard"</span>
+            "supplier" if entry.supplier is none => <span class="muted">"Any supplier"</span>
             "meaning" if entry.meaning is none => <span class="badge warning">
               "Not understood"
             </span>

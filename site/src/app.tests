@@ -1,0 +1,37 @@
+import test_tabs { css, open_blank_tab, open_tab }
+import ./helpers { listed, open_screen }
+
+with test_tabs
+
+test "every screen fits a phone" {
+  tab = open_tab("/")
+  tab.resize(360, 740)
+  for screen in Screen.all {
+    open_screen(tab, screen.label)
+    expect not tab.overflows_horizontally(css("html"))
+  }
+}
+
+test "a laptop shows the whole comparison above the verdict's buttons" {
+  tab = open_tab("/")
+  tab.resize(1366, 700)
+  last_row = tab.bounding_box(css("li[data-aspect=cancellation]"))
+  expect last_row.y + last_row.height <= tab.bounding_box(css(".reason")).y
+}
+
+test "a saved mapping that the offer doesn't support isn't believed" {
+  tab = open_tab("/")
+  tab.click("Better")
+  saved = tab.stored(:unsent, "desk") else panic("nothing was saved")
+  tab.store(:unsent, "desk", saved.replace("DBL DLX SV BB", "DBL DLX SV RO"))
+  tab.reload()
+  expect listed(tab, "Waiting")[0] == "DBL DLX SV RO"
+  open_screen(tab, "Mapping table")
+  expect tab.texts(css(".sold-as")) == ["Alpine Single", "Deluxe Sea Flex"]
+}
+
+test "nothing that's done at random breaks the page" {
+  set_time_limit(180s)
+  tab = open_tab("/")
+  tab.run_random_steps(80)
+}
