@@ -8,7 +8,8 @@ pub type Glossary = Map<Text, Terms>
 
 pub const standard: Glossary = build_standard()
 
-const fillers = "ROOM, RM, BED, BEDS, WITH, AND, INCL, INCLUDED, RATE, NON SMOKING"
+const fillers =
+  "ROOM, RM, BED, BEDS, WITH, AND, INCL, INCLUDED, RATE, NON SMOKING, EN SUITE, ENSUITE"
 
 table spellings(term: Term) -> Str {
   :standard        => "STD, STANDARD"
@@ -36,7 +37,7 @@ table spellings(term: Term) -> Str {
   :balcony         => "BALC, BALCONY"
   :terrace         => "TERR, TERRACE"
   :room_only       => "RO, ROOM ONLY, NO MEALS, NO BREAKFAST, BREAKFAST NOT INCLUDED"
-  :breakfast       => "BB, B B, BKFST, BREAKFAST"
+  :breakfast       => "BB, B B, B AND B, BKFST, BREAKFAST"
   :half_board      => "HB, HALF BOARD"
   :full_board      => "FB, FULL BOARD"
   :all_inclusive   => "AI, ALL INC, ALL INCL, ALL INCLUSIVE"
@@ -61,12 +62,17 @@ fn build_standard() -> Glossary {
 }
 
 const qualifiers: List<Text> = [
-  "NO", "NON", "NOT", "WITHOUT", "O", "EXCL", "EXCLUDED", "SIN", "OHNE", "SANS", "OR", "ON",
-  "REQUEST", "RQ", "SUBJECT", "TO", "AVAILABILITY", "PARTIAL", "SIDE", "LIMITED",
+  "NO", "NON", "NOT", "WITHOUT", "O", "EXCL", "EXCLUDED", "INCL", "INCLUDED", "SIN", "OHNE", "SANS",
+  "AND", "OR", "ON", "REQUEST", "RQ", "SUBJECT", "TO", "AVAILABILITY", "OPTIONAL", "EXTRA",
+  "PARTIAL", "SIDE", "LIMITED", "SHARED",
 ]
 
 // Whether a phrase only changes the words beside it, as NO and ON REQUEST do. Giving it a meaning
 // of its own would leave "NO SEA VIEW" reading as a sea view.
 pub fn only_qualifies(phrase: Str) -> Bool {
   phrase.split(' ').all(word => qualifiers.any(qualifier => qualifier == word))
+}
+
+pub fn is_denial(phrase: Str) -> Bool {
+  phrase.starts_with("NO ") or phrase.starts_with("WITHOUT ") or phrase.starts_with("W O ")
 }

@@ -4,6 +4,6 @@ test "no phrase is given two meanings" {
 }
 
 test "a qualifier needs the word that it changes" {
-  expect only_qualifies("NO") and only_qualifies("ON REQUEST")
+  expect only_qualifies("NO") and only_qualifies("ON REQUEST") and only_qualifies("NOT INCLUDED")
   expect not only_qualifies("SV ON REQUEST")
 }

@@ -11,14 +11,14 @@ pub type Source = standard | taught | unread
 pub data Piece { phrase: Text, source: Source, terms: Terms = [] }
 
 // Marks such as * and ? aren't among these, since "SV*" may well promise less than "SV" does.
-const separators = ",;:./|+&_-–—()[]"
+const separators = ",;:./|+_-–—()[]"
 
 fn is_separator(c: Char) -> Bool {
   c.is_space() or c == '\u{a0}' or separators.chars.any(separator => separator == c)
 }
 
 pub fn words_of(text: Str) -> List<Text> {
-  capitals = unicode.upper(unicode.nfc(text))
+  capitals = unicode.upper(unicode.nfc(text)).replace("&", " AND ")
   unicode.split_where(capitals, is_separator).filter(word => word != "").map(word => Text(word))
 }
 
@@ -28,7 +28,10 @@ pub fn read(text: Str, taught: Glossary) -> List<Piece> {
   var pieces = List<Piece>(), at = 0
   while at < words.size {
     (size, piece) = first_piece(words[at..], taught)
-    pieces.push(piece)
+
+    // In "NO BALCONY AND SEA VIEW", there's no telling how far the NO reaches.
+    follows_denial = pieces.last() is some(last) and glossary.is_denial(last.phrase)
+    pieces.push(if follows_denial and piece.phrase == "AND" { unread("AND") } else { piece })
     at += size
   }
 
@@ -50,8 +53,10 @@ fn first_piece(words: [Text], taught: Glossary) -> (Int, Piece) {
     return piece_of(found, :standard)
   }
 
-  (1, Piece { phrase: words[0], source: :unread })
+  (1, unread(words[0]))
 }
+
+fn unread(word: Str) -> Piece { Piece { phrase: word, source: :unread } }
 
 data Match { size: Int, phrase: Text, terms: Terms }
 

@@ -31,6 +31,13 @@ test "a word that might take a promise back stays unread" {
   expect unread_in("DBL SV* BB?") == ["SV*", "BB?"]
 }
 
+test "a denial isn't taken to stop at an AND" {
+  expect unread_in("DBL without balcony & breakfast") == ["AND"]
+  expect unread_in("DBL with balcony and breakfast").is_empty()
+}
+
+test "en suite isn't a suite" { expect terms_in("Double en-suite") == [:double] }
+
 test "a lesson comes before the standard glossary" {
   expect terms_in("DBL SV", taught: lesson("SV", [:side_sea_view])) == [:double, :side_sea_view]
   expect terms_in("DBL SV RQ", taught: lesson("SV RQ", [])) == [:double]
@@ -47,10 +54,10 @@ test "an answer takes the place of what was written about its aspect" {
   expect facts_of(read("DBL/TWN SV", Glossary()), [:twin]).terms == [:sea_view, :twin]
 }
 
-test "every standard phrase reads back whole, and none only qualifies" {
+test "every standard phrase reads back whole, and none that promises something only qualifies" {
   for phrase, terms in glossary.standard {
     expect read(phrase, Glossary()) == [Piece { phrase, source: :standard, terms }]
-    expect not glossary.only_qualifies(phrase)
+    expect terms.is_empty() or not glossary.only_qualifies(phrase)
   }
 }
 

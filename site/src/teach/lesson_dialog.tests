@@ -53,7 +53,7 @@ test "ON REQUEST has to be taught with the words that it takes back" {
   expect tab.is_disabled("Teach")
   tab.click("SEA")
   tab.click("Teach")
-  expect tab.texts(css(".word b")) == ["DELUXE", "DOUBLE", "SEA VIEW ON REQUEST", "B B"]
+  expect tab.texts(css(".word b")) == ["DELUXE", "DOUBLE", "SEA VIEW ON REQUEST", "B AND B"]
   expect shown_room(tab) == "Deluxe Sea View" and tab.is_disabled("Equal")
   expect tab.is_visible("The offer doesn't settle the view.")
 }
