@@ -15,6 +15,7 @@ import ./output/mappings { Mappings }
 import ./queue/cursor
 import ./queue/queue { Queue }
 import ./screens { Screen }
+import ./state
 import ./teach/abbreviations { Abbreviations }
 import ./teach/lesson_dialog { LessonDialog }
 import ./teach/teaching
@@ -35,6 +36,11 @@ view Page() {
       <Tools/>
     </header>
     <main key={screens.current}>
+      if state.is_unreadable {
+        <p class="alert danger" role="alert">
+          "Your saved work couldn't be read, so this is the sample."
+        </p>
+      }
       <tabs.Panel id="screens">
         match screens.current {
           :queue => <Queue/>

@@ -1,4 +1,4 @@
-import test_tabs { css, open_blank_tab, open_tab }
+import test_tabs { css, open_tab }
 import ./helpers { listed, open_screen }
 
 with test_tabs
@@ -28,6 +28,13 @@ test "a saved mapping that the offer doesn't support isn't believed" {
   expect listed(tab, "Waiting")[0] == "DBL DLX SV RO"
   open_screen(tab, "Mapping table")
   expect tab.texts(css(".sold-as")) == ["Alpine Single", "Deluxe Sea Flex"]
+}
+
+test "the page says so if the saved work is damaged" {
+  tab = open_tab("/")
+  tab.store(:unsent, "desk", "\{")
+  tab.reload()
+  expect tab.is_visible("Your saved work couldn't be read, so this is the sample.")
 }
 
 test "nothing that's done at random breaks the page" {

@@ -13,6 +13,7 @@ live store =
 
 pub live desk = @store.value
 pub live reviews = review.reviews(@desk)
+pub live is_unreadable = @store.is_unreadable
 pub live can_undo = @history.can_undo()
 pub live can_redo = @history.can_redo()
 
