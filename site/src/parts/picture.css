@@ -1,4 +1,12 @@
-.picture { display: block; width: 100%; height: auto; border-radius: 0.5rem; --wall: #ece7dc; --cover: #9aa7a6 }
+.picture {
+  display: block;
+  width: 100%;
+  height: auto;
+  border-radius: 0.5rem;
+  --wall: #ece7dc;
+  --cover: #9aa7a6;
+}
+
 .picture[data-grade="superior"] { --wall: #dfe8dc; --cover: #5f9479 }
 .picture[data-grade="deluxe"] { --wall: #f3e0cb; --cover: #1f7583 }
 .picture[data-grade="junior_suite"] { --wall: #e6dbe8; --cover: #7a4f8a }

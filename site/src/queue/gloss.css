@@ -1,4 +1,9 @@
-header { display: grid; grid-template-columns: minmax(0, 1fr) auto; align-items: start; scroll-margin-top: 10rem }
+header {
+  display: grid;
+  grid-template-columns: minmax(0, 1fr) auto;
+  align-items: start;
+  scroll-margin-top: 10rem;
+}
 
 .source { margin-bottom: 0.5rem; color: var(--muted-foreground); overflow-wrap: anywhere }
 .source strong, .source code { color: var(--foreground) }
@@ -6,7 +11,16 @@ header { display: grid; grid-template-columns: minmax(0, 1fr) auto; align-items:
 
 .remove { margin-top: -0.2rem; color: var(--muted-foreground) }
 
-.gloss { grid-column: 1 / -1; display: flex; flex-wrap: wrap; gap: 0.5rem; margin: 0; padding: 0; list-style: none }
+.gloss {
+  grid-column: 1 / -1;
+  display: flex;
+  flex-wrap: wrap;
+  gap: 0.5rem;
+  margin: 0;
+  padding: 0;
+  list-style: none;
+}
+
 .gloss li { margin: 0; max-width: 100% }
 
 .word {

@@ -37,7 +37,14 @@ article {
 }
 
 .all-clear { align-items: center; justify-content: center; padding-block: 3rem; text-align: center }
-.all-clear > :global(svg) { width: 4.5rem; height: 4.5rem; color: var(--warning-mark); stroke-width: 1.25 }
+
+.all-clear > :global(svg) {
+  width: 4.5rem;
+  height: 4.5rem;
+  color: var(--warning-mark);
+  stroke-width: 1.25;
+}
+
 .all-clear h2 { font-size: 1.8rem }
 
 @media (width < 1000px) {
