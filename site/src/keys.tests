@@ -44,3 +44,11 @@ test "a letter gives no verdict from a note, a menu, a dialog or another screen"
   tab.press("d")
   expect tab.is_disabled("Undo")
 }
+
+test "a key that's held down decides one offer" {
+  tab = open_tab("/")
+  tab.key_down("d")
+  tab.key_repeat("d")
+  tab.key_up("d")
+  expect listed(tab, "Waiting").size == 9
+}

@@ -70,3 +70,10 @@ test "the queue comes round to what was skipped, and then ends" {
   for _ in 0..9 { tab.click("Different") }
   expect tab.is_visible("2 of 14 offers can be sold from the catalog.")
 }
+
+test "a verdict goes on to the offer below, and not back to one that was skipped" {
+  tab = open_tab("/")
+  open_offer(tab, "STD DBL RO NRF")
+  tab.click("Equal")
+  expect shown_offer(tab) == "MATR SUP VM BALC HB"
+}

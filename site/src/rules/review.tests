@@ -19,6 +19,12 @@ test "the likeliest room comes first, from the offer's own hotel" {
   expect review.candidates.map(it => (it.room.id, it.found)) == [(2, :equal), (1, :different)]
 }
 
+test "of two rooms that are equally close, the one that promises more is likelier" {
+  var desk = desk_with("DBL SV BB NRF")
+  saver = desk.add_room("Miramar", "Sea Saver", [:double, :sea_view, :breakfast, :non_refundable])
+  expect reviews(desk)[0].shown()?.room.id == saver
+}
+
 test "a mapping that the facts don't support is refused" {
   var desk = desk_with("DBL SV HB")
   expect desk.mark(4, 2, :better) fails :unsupported

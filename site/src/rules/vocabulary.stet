@@ -47,3 +47,10 @@ fn count_uses(reviews: [Review]) -> Map<(Source, Text, Text), Int> {
 
   uses
 }
+
+test "an offer that has a word twice counts once" {
+  var desk = Desk()
+  desk.add_offer("Ana", "Miramar", "", "VM DBL VM")
+  expect entries(desk, review.reviews(desk))[0]
+    == Entry { phrase: "VM", supplier: "Ana", meaning: none, offers: 1 }
+}

@@ -80,8 +80,12 @@ test "a lesson that's abandoned changes nothing, and isn't there the next time" 
 test "the offer stays in view when a lesson reopens an earlier one" {
   tab = open_tab("/")
   tab.click("Better")
+  tab.click("Unclear")
+
+  // After the last offer, the queue shows whichever is first, though nobody has chosen it.
   open_offer(tab, "2 DBL STD BB CXL 14D")
-  teach(tab, "BB: Breakfast", "Room only")
-  expect listed(tab, "Waiting")[0] == "DBL DLX SV BB"
-  expect shown_offer(tab) == "2 DBL STD BB CXL 14D"
+  tab.click("Different")
+  teach(tab, "DBL: Double bed", "Single bed")
+  expect listed(tab, "Waiting")[0] == "DBL DLX SV BALC HB FC24"
+  expect shown_offer(tab) == "STD DBL RO NRF"
 }
