@@ -43,7 +43,7 @@ pub table Term    | aspect: Aspect | rank: Int | label: Str {
   full_board      | :meals         | 3         | "Full board"
   all_inclusive   | :meals         | 4         | "All inclusive"
   non_refundable  | :cancellation  | 0         | "Non-refundable"
-  refundable      | :cancellation  | 1         | "Refundable, deadline unstated"
+  refundable      | :cancellation  | 1         | "Refundable (no deadline given)"
   free_14_days    | :cancellation  | 2         | "Free until 14 days before"
   free_7_days     | :cancellation  | 3         | "Free until 7 days before"
   free_72_hours   | :cancellation  | 4         | "Free until 72 hours before"
