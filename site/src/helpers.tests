@@ -26,3 +26,11 @@ pub fn teach(tab: BrowserTab, word: Str, label: Str) {
 }
 
 pub fn open_screen(tab: BrowserTab, name: Str) { tab.click(css("[role=tab] .name", text: name)) }
+
+pub fn paste_offers(tab: BrowserTab, supplier: Str, hotel: Str, text: Str) {
+  tab.click("Add offers")
+  tab.type("Supplier", supplier)
+  tab.type("Hotel", hotel)
+  tab.type("Descriptions", text)
+  tab.click("Add to the queue")
+}

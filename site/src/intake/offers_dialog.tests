@@ -1,15 +1,7 @@
-import test_tabs { BrowserTab, css, open_tab }
-import ../helpers { listed, open_screen, shown_offer }
+import test_tabs { css, open_tab }
+import ../helpers { listed, open_screen, paste_offers, shown_offer }
 
 with test_tabs
-
-fn paste_offers(tab: BrowserTab, supplier: Str, hotel: Str, text: Str) {
-  tab.click("Add offers")
-  tab.type("Supplier", supplier)
-  tab.type("Hotel", hotel)
-  tab.type("Descriptions", text)
-  tab.click("Add to the queue")
-}
 
 test "pasted offers join the queue, and are read with their own supplier's lessons" {
   tab = open_tab("/")

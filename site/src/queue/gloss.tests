@@ -1,0 +1,68 @@
+import test_tabs { BrowserTab, css, open_tab }
+import ../helpers { choose_meaning, open_offer, open_screen, paste_offers, shown_room }
+
+with test_tabs
+
+fn can_map_to_any_room(tab: BrowserTab) -> Bool {
+  rooms = tab.texts(css(".rooms [data-verdict]"))
+  expect rooms.size == 6
+  for room in rooms {
+    tab.click(css(".rooms button", text: room))
+    if not (tab.is_disabled("Equal") and tab.is_disabled("Better")) { return true }
+  }
+
+  false
+}
+
+test "a denial that a slash or a plus follows can't be mapped to any room" {
+  tab = open_tab("/")
+  for text in [
+    "DBL DLX BB WITHOUT BALCONY/SEA VIEW",
+    "DBL DLX NO BALC / SV BB",
+    "DBL DLX BB W/O BALC+SV",
+  ] {
+    paste_offers(tab, "Sunbeds", "Hotel Miramar", text)
+    expect not can_map_to_any_room(tab)
+  }
+}
+
+test "a slash elsewhere is only a separator, and a comma ends a denial" {
+  tab = open_tab("/")
+  for text in ["DBL/DLX/SV/BB/NO BALC", "DBL DLX SV BB W/O BALC", "DBL DLX BB NO BALC, SV"] {
+    paste_offers(tab, "Sunbeds", "Hotel Miramar", text)
+    expect shown_room(tab) == "Deluxe Sea View" and not tab.is_disabled("Equal")
+  }
+}
+
+fn teach_no_balcony_and(tab: BrowserTab, word: Str, outlook: Str) {
+  tab.click(css(".offer small", text: "Sunbeds · Hotel Miramar"))
+  tab.click(word)
+  choose_meaning(tab, "No balcony")
+  choose_meaning(tab, outlook)
+  tab.click("Teach")
+}
+
+test "teaching both sides as one phrase settles a denial, for that supplier alone" {
+  tab = open_tab("/")
+  paste_offers(tab, "Sunbeds", "Hotel Miramar", "DBL DLX NO BALC/SV BB")
+  paste_offers(tab, "Bedbridge", "Hotel Miramar", "DBL DLX NO BALC/SV BB")
+  teach_no_balcony_and(tab, "NO BALC/SV: Teach this", "Sea view")
+  expect shown_room(tab) == "Deluxe Sea View" and not tab.is_disabled("Equal")
+  tab.press("j")
+  expect tab.texts(css(".source strong"))[0] == "Bedbridge" and not can_map_to_any_room(tab)
+  teach_no_balcony_and(tab, "NO BALC SV: No balcony + Sea view", "No view")
+  expect tab.is_visible("Deluxe Sea View: Different")
+}
+
+test "the reason and the question quote the denial and the phrase after it" {
+  (mark, shown) = each((" & ", " AND "), ("/", "/"), (" + ", "+"))
+  quote = "“WITHOUT BALCONY{shown}SEA VIEW”"
+  tab = open_tab("/")
+  paste_offers(tab, "Sunbeds", "Hotel Miramar", "DBL DLX BB WITHOUT BALCONY{mark}SEA VIEW")
+  expect tab.texts(css(".reason")) == ["It isn't clear how far the denial reaches in {quote}."]
+  tab.click("Unclear")
+  open_screen(tab, "Questions")
+  tab.click("Copy the message for Sunbeds")
+  questions = (tab.copied() else "").lines().filter(line => line.starts_with("- "))
+  expect questions == ["- In {quote}, what exactly is included, and what is ruled out?"]
+}
