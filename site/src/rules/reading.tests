@@ -72,3 +72,59 @@ test "each word is in just one piece, in order" (words: List<Word>, taught_words
 test "any text can be read" (text: Text) {
   expect read(text, Glossary()).map(piece => piece.phrase).join(" ") == words_of(text).join(" ")
 }
+
+table Said     | text: Str         | is_denial: Bool {
+  no_balc      | "NO BALC"         | true
+  without      | "without balcony" | true
+  w_o          | "W/O BALC"        | true
+  no_breakfast | "No breakfast"    | true
+  no_pets      | "NO PETS"         | true
+  deluxe_no_tv | "DLX NO TV"       | true
+  sea_view     | "sea view"        | false
+  b_and_b      | "B&B"             | false
+  non_ref      | "NON REF"         | false
+  pets_no      | "PETS: NO"        | false
+  vm           | "VM"              | false
+}
+
+table Gap      | text: Str  | carries_denial: Bool {
+  space        | " "        | false
+  comma        | ", "       | false
+  comma_plus   | ", +"      | false
+  dash         | " - "      | false
+  slash        | "/"        | true
+  spaced_slash | " / "      | true
+  dot_slash    | "./"       | true
+  slash_comma  | "/, "      | true
+  plus         | "+"        | true
+  spaced_plus  | "\u{a0}+ " | true
+  ampersand    | "&"        | true
+  and_word     | " and "    | true
+}
+
+// Each of the sayings is understood by itself, with these lessons.
+fn lessons_for_sayings() -> Glossary {
+  Map.of(["NO PETS", "DLX NO TV", "PETS NO", "VM"], phrase => (Text(phrase), Terms([])))
+}
+
+test "a text is understood unless a denial may run on" (run: List<(Said, Gap)>, last: Said) {
+  text = run.map(((said, gap)) => "{said.text}{gap.text}").join("") + last.text
+  runs_on = run.any(((said, gap)) => said.is_denial and gap.carries_denial)
+  expect unread_in(text, taught: lessons_for_sayings()).is_empty() == not runs_on
+}
+
+test "only a lesson that has both sides settles a denial" (denial: Said, gap: Gap, next: Said) {
+  if not (denial.is_denial and gap.carries_denial) { return }
+  text = "{denial.text}{gap.text}{next.text}"
+  (words, denial_size) = (words_of(text), words_of(denial.text).size)
+  next_start = words.size - words_of(next.text).size
+  for from in 0..words.size {
+    for to in from + 1..=min(words.size, from + max_phrase_words) {
+      var taught = lessons_for_sayings()
+      taught[words[from..to].join(" ")] = [:no_balcony]
+      is_understood = unread_in(text, taught: taught).is_empty()
+      if from == 0 and to == words.size { expect is_understood }
+      if from >= denial_size or to <= next_start { expect not is_understood }
+    }
+  }
+}
