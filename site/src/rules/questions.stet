@@ -46,11 +46,20 @@ fn about_words(pieces: [Piece]) -> List<Question> {
   for at, piece in pieces {
     if piece.source != :unread or (at > 0 and pieces[at - 1].source == :unread) { continue }
     size = pieces[at..].find_where(next => next.source != :unread) else (pieces.size - at)
-    phrase = pieces[at..at + size].map(word => word.phrase).join(" ")
-    questions.push(Question { text: "What does “{phrase}” mean here?", remedy: :lesson(at) })
+    text = about_unread(pieces[at..at + size].map(it => it.phrase))
+    questions.push(Question { text, remedy: :lesson(at) })
   }
 
   questions
+}
+
+fn about_unread(phrases: [Text]) -> Text {
+  quote = "“{phrases.join(" ")}”"
+  if phrases.any(phrase => reading.is_open_denial(phrase)) {
+    "In {quote}, what exactly is included, and what is ruled out?"
+  } else {
+    "What does {quote} mean here?"
+  }
 }
 
 fn about_aspect(facts: Facts, aspect: Aspect) -> Text {

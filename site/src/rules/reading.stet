@@ -7,8 +7,16 @@ pub const max_phrase_words = 6
 
 pub type Source = standard | taught | unread
 
-// One word or phrase of a description, and what it was read as.
-pub data Piece { phrase: Text, source: Source, terms: Terms = [] }
+// One word or phrase of a description, and what it was read as. An open denial, such as NO BALC/SV,
+// is one unread piece, with the terms of both its sides.
+pub data Piece { phrase: Text, source: Source, terms: List<Term> = [] }
+
+pub fn Piece.words(self) -> List<Text> {
+  unicode.split_where(@phrase, is_separator).map(word => Text(word))
+}
+
+// Anything else that's unread is a single word.
+pub fn is_open_denial(unread_phrase: Str) -> Bool { unread_phrase.chars.any(is_separator) }
 
 // Marks such as * and ? aren't among these, since "SV*" may well promise less than "SV" does.
 const separators = ",;:./|+_-–—()[]"
@@ -17,25 +25,95 @@ fn is_separator(c: Char) -> Bool {
   c.is_space() or c == '\u{a0}' or separators.chars.any(separator => separator == c)
 }
 
-pub fn words_of(text: Str) -> List<Text> {
+// A word, with the separators that come before it.
+data Token { gap: Text, word: Text }
+
+fn tokens_of(text: Str) -> List<Token> {
   capitals = unicode.upper(unicode.nfc(text)).replace("&", " AND ")
-  unicode.split_where(capitals, is_separator).filter(word => word != "").map(word => Text(word))
+  var tokens = List<Token>(), rest: Str = capitals
+  loop {
+    (gap, after_gap) = unicode.split_prefix_where(rest, is_separator)
+    (word, after_word) = unicode.split_prefix_where(after_gap, c => not is_separator(c))
+    if word == "" { return tokens }
+    tokens.push(Token { gap, word })
+    rest = after_word
+  }
 }
+
+// The slash or the plus sign that joins this word to the one before, unless a comma comes first.
+fn Token.joining_mark(self) -> Char? { @gap.cut(',').0.chars.first_where(c => c is '/' | '+') }
+
+pub fn words_of(text: Str) -> List<Text> { tokens_of(text).map(token => token.word) }
 
 // `taught` has the lessons for the supplier who wrote `text`.
 pub fn read(text: Str, taught: Glossary) -> List<Piece> {
-  words = words_of(text)
-  var pieces = List<Piece>(), at = 0
+  tokens = tokens_of(text)
+  words = tokens.map(token => token.word)
+  var parts = List<Part>(), at = 0
   while at < words.size {
     (size, piece) = first_piece(words[at..], taught)
-
-    // In "NO BALCONY AND SEA VIEW", there's no telling how far the NO reaches.
-    follows_denial = pieces.last() is some(last) and glossary.is_denial(last.phrase)
-    pieces.push(if follows_denial and piece.phrase == "AND" { unread("AND") } else { piece })
+    parts.push(Part { piece, tokens: tokens[at..at + size] })
     at += size
   }
 
+  with_open_denials(parts)
+}
+
+// A piece, with the tokens that it was read from.
+data Part { piece: Piece, tokens: [Token] }
+
+// In "NO BALCONY AND SEA VIEW", or with a slash or a plus, there's no telling how far the NO
+// reaches. So a denial and all that's joined on to it become one unread piece.
+fn with_open_denials(parts: [Part]) -> List<Piece> {
+  var pieces = List<Piece>(), at = 0
+  while at < parts.size {
+    first_end = phrase_end(parts, at)
+    var end = first_end
+    while end < parts.size
+        and are_joined(parts[end - 1], parts[end])
+        and denies(parts[at..first_end]) {
+      end = phrase_end(parts, end)
+    }
+
+    if end > first_end {
+      pieces.push(open_denial(parts[at..end]))
+    } else {
+      for part in parts[at..end] { pieces.push(part.piece) }
+    }
+
+    at = end
+  }
+
   pieces
+}
+
+// A phrase is one part, except that NO TERRACE is two until it's taught.
+fn phrase_end(parts: [Part], from: Int) -> Int {
+  var end = from + 1
+  while end < parts.size and glossary.only_begins_denial(parts[end - 1].piece.phrase) { end += 1 }
+  end
+}
+
+fn are_joined(left: Part, right: Part) -> Bool {
+  (last, first) = (left.tokens[left.tokens.size - 1], right.tokens[0])
+  last.word == "AND" or first.word == "AND" or first.joining_mark() is not none
+}
+
+fn denies(parts: [Part]) -> Bool {
+  glossary.has_denial(parts.map(part => part.piece.phrase).join(" "))
+}
+
+// Its phrase keeps the slashes and plus signs, so that it can be quoted to the supplier.
+fn open_denial(parts: [Part]) -> Piece {
+  var phrase = ""
+  for part in parts {
+    for token in part.tokens {
+      if phrase != "" { phrase.push_char(token.joining_mark() else ' ') }
+      phrase += token.word
+    }
+  }
+
+  Piece { phrase, source: :unread, terms: parts.flat_map(part => part.piece.terms) }
 }
 
 // Returns the piece that `words` begin with, and how many words it takes up.
@@ -53,10 +131,8 @@ fn first_piece(words: [Text], taught: Glossary) -> (Int, Piece) {
     return piece_of(found, :standard)
   }
 
-  (1, unread(words[0]))
+  (1, Piece { phrase: words[0], source: :unread })
 }
-
-fn unread(word: Str) -> Piece { Piece { phrase: word, source: :unread } }
 
 data Match { size: Int, phrase: Text, terms: Terms }
 

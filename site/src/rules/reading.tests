@@ -32,8 +32,34 @@ test "a word that might take a promise back stays unread" {
 }
 
 test "a denial isn't taken to stop at an AND" {
-  expect unread_in("DBL without balcony & breakfast") == ["AND"]
+  expect unread_in("DBL without balcony & breakfast") == ["WITHOUT BALCONY AND BREAKFAST"]
   expect unread_in("DBL with balcony and breakfast").is_empty()
+}
+
+test "an open denial is quoted whole, with all that's joined on to it" {
+  expect unread_in("DBL w/o balc + sv BB") == ["W/O BALC+SV"]
+  expect unread_in("DBL/NO BALC/SV/BB, NRF") == ["NO BALC/SV/BB"]
+  expect unread_in("DBL W/O TERR/NO BALC") == ["W/O TERR/NO BALC"]
+  expect unread_in("DBL NO BALC/NO TERRACE BB") == ["NO BALC/NO TERRACE"]
+  expect unread_in("DBL NO BALC &") == ["NO BALC AND"]
+  expect unread_in("DBL NO BALC/").is_empty()
+}
+
+test "an open denial still states what each side does" {
+  expect terms_in("NO BALC/GV") == [:no_balcony, :garden_view]
+}
+
+test "a denial stays open when its words are taught apart" {
+  var taught = lesson("W", [])
+  taught["O BALC"] = [:no_balcony]
+  expect unread_in("W/BALC/SV", taught: taught).is_empty()
+  expect unread_in("W/O BALC/SV", taught: taught) == ["W/O BALC/SV"]
+}
+
+test "a taught denial is open again if more is joined on to it" {
+  taught = lesson("NO BALC SV", [:no_balcony, :sea_view])
+  expect unread_in("NO BALC/SV BB", taught: taught).is_empty()
+  expect unread_in("NO BALC/SV/BB", taught: taught) == ["NO BALC/SV/BB"]
 }
 
 test "en suite isn't a suite" { expect terms_in("Double en-suite") == [:double] }
@@ -70,7 +96,7 @@ test "each word is in just one piece, in order" (words: List<Word>, taught_words
 }
 
 test "any text can be read" (text: Text) {
-  expect read(text, Glossary()).map(piece => piece.phrase).join(" ") == words_of(text).join(" ")
+  expect read(text, Glossary()).flat_map(piece => piece.words()) == words_of(text)
 }
 
 table Said     | text: Str         | is_denial: Bool {

@@ -10,9 +10,7 @@ pub fn Selection.new(pieces: [Piece], position: Size) -> Selection {
   Selection { words: words_in(pieces), from, to: words_in(pieces[..position + 1]).size }
 }
 
-fn words_in(pieces: [Piece]) -> List<Text> {
-  pieces.flat_map(piece => piece.phrase.split(' ').list().map(word => Text(word)))
-}
+fn words_in(pieces: [Piece]) -> List<Text> { pieces.flat_map(piece => piece.words()) }
 
 pub fn Selection.has(self, at: Int) -> Bool { @from <= at < @to }
 

@@ -53,10 +53,14 @@ fn lacks(facts: Facts, room: Room) -> List<Text> {
 }
 
 fn doubts(facts: Facts, room: Room) -> List<Text> {
-  var sentences = List<Text>()
-  if not facts.unread.is_empty() {
-    verb = if facts.unread.size == 1 { "isn't" } else { "aren't" }
-    sentences.push("{in_a_row(facts.unread)} {verb} understood yet.")
+  var sentences = facts.unread
+    .filter(phrase => reading.is_open_denial(phrase))
+    .map(denial => "It isn't clear how far the denial reaches in “{denial}”.")
+
+  words = facts.unread.filter(phrase => not reading.is_open_denial(phrase))
+  if not words.is_empty() {
+    verb = if words.size == 1 { "isn't" } else { "aren't" }
+    sentences.push("{in_a_row(words)} {verb} understood yet.")
   }
 
   open = aspects_where(facts, room, outcome => outcome.is_open())

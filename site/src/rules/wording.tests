@@ -10,6 +10,8 @@ test "each finding gives its reason" {
     == "The offer keeps every promise, and adds: king bed, balcony."
   expect reason_for("TWN SV RO") == "The room promises what the offer lacks: double bed, breakfast."
   expect reason_for("DBL SV BB XX") == "XX isn't understood yet."
+  expect reason_for("DBL XX NO BALC/SV BB")
+    == "It isn't clear how far the denial reaches in “NO BALC/SV”. XX isn't understood yet."
   expect reason_for("XX YY")
     == "XX and YY aren't understood yet. The offer doesn't settle the beds, view and meals."
 }

@@ -14,7 +14,7 @@ pub view Abbreviations() {
     data_table.actions_column("Actions", width: 110),
   ]
   live table =
-    data_table.table(@entries, entry => "{entry.phrase}/{entry.supplier else ""}", @columns)
+    data_table.table(@entries, entry => "{entry.phrase}|{entry.supplier else ""}", @columns)
 
   <section class="screen">
     <header>
