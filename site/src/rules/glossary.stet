@@ -70,7 +70,8 @@ const qualifiers: List<Text> = [
 // Whether a phrase only changes the words beside it, as NO and ON REQUEST do. Giving it a meaning
 // of its own would leave "NO SEA VIEW" reading as a sea view.
 pub fn only_qualifies(phrase: Str) -> Bool {
-  phrase.split(' ').all(word => qualifiers.any(qualifier => qualifier == word))
+  spelled_out = " {phrase} ".replace(" W O ", " WITHOUT ")
+  spelled_out.words().all(word => qualifiers.any(qualifier => qualifier == word))
 }
 
 // A denial begins with NO, WITHOUT or W/O. A taught phrase may have other words in front of one.
