@@ -1,5 +1,5 @@
 import test_tabs { css, open_tab }
-import ./helpers { listed, open_screen }
+import ./helpers { listed, open_offer, open_screen }
 
 with test_tabs
 
@@ -28,6 +28,25 @@ test "a saved mapping that the offer doesn't support isn't believed" {
   expect listed(tab, "Waiting")[0] == "DBL DLX SV RO"
   open_screen(tab, "Mapping table")
   expect tab.texts(css(".sold-as")) == ["Alpine Single", "Deluxe Sea Flex"]
+}
+
+// An earlier page saved this: the sample, and two offers with slashes that were marked Equal.
+const desk_with_slashes: [u8] = embed "fixtures/desk_with_slashes.json"
+
+test "saved work opens with its lessons, and a mapping that rested on a slash is withdrawn" {
+  tab = open_tab("/")
+  tab.store(:unsent, "desk", desk_with_slashes.utf8_lossy())
+  tab.reload()
+  expect listed(tab, "Waiting").size == 12 and listed(tab, "Decided").size == 4
+  for text in ["DBL DLX BB WITHOUT BALCONY/SEA VIEW", "JSTE DBL/KING SEAFRONT TERR HB"] {
+    open_offer(tab, text)
+    expect tab.texts(css(".standing .badge")) == ["Reopened"]
+  }
+
+  open_offer(tab, "DBL DLX VM AD")
+  expect tab.is_visible("AD: Breakfast")
+  open_screen(tab, "Mapping table")
+  expect tab.texts(css(".sold-as")) == ["Alpine Single", "Deluxe Sea View"]
 }
 
 test "the page says so if the saved work is damaged" {

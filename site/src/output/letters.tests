@@ -1,5 +1,5 @@
 import test_tabs { BrowserTab, css, open_tab, role }
-import ../helpers { choose_meaning, open_offer, open_screen }
+import ../helpers { choose_meaning, listed, open_offer, open_screen, paste_offers, shown_room }
 
 with test_tabs
 
@@ -61,4 +61,20 @@ test "an answer can be recorded beside the room, and removing it withdraws the m
   expect tab.texts(css(".standing .badge")) == ["Equal"]
   tab.click("Remove the answer: View")
   expect tab.texts(css(".standing .badge")) == ["Reopened"] and tab.is_disabled("Equal")
+}
+
+test "DBL/KING leaves the beds to ask about, and the supplier's answer settles them" {
+  text = "JSTE DBL/KING SEAFRONT TERR HB"
+  tab = open_tab("/")
+  paste_offers(tab, "Sunbeds", "Hotel Miramar", text)
+  expect shown_room(tab) == "Seafront Suite" and tab.is_visible("Seafront Suite: Unclear")
+  tab.click("Unclear")
+  open_screen(tab, "Questions")
+  expect tab.texts(css(".question")).last()
+    == "It says both double bed and king bed. Which beds are guaranteed?"
+  answer(tab, "Beds of {text}", "King bed")
+  open_screen(tab, "Queue")
+  expect listed(tab, "Waiting").has(text)
+  open_offer(tab, text)
+  expect shown_room(tab) == "Seafront Suite" and not tab.is_disabled("Equal")
 }

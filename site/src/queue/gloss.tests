@@ -34,6 +34,14 @@ test "a slash elsewhere is only a separator, and a comma ends a denial" {
   }
 }
 
+test "DBL KING is a king, and DBL/TWN is a double or a twin" {
+  tab = open_tab("/")
+  paste_offers(tab, "Sunbeds", "Hotel Miramar", "JSTE DBL KING SEAFRONT TERR HB")
+  expect shown_room(tab) == "Seafront Suite" and not tab.is_disabled("Equal")
+  paste_offers(tab, "Sunbeds", "Hotel Miramar", "SUP DBL/TWN GV BB")
+  expect tab.is_visible("DBL TWN: Double or twin")
+}
+
 fn teach_no_balcony_and(tab: BrowserTab, word: Str, outlook: Str) {
   tab.click(css(".offer small", text: "Sunbeds · Hotel Miramar"))
   tab.click(word)
