@@ -1,3 +1,5 @@
+import ./glossary
+
 const sea_double: Terms = [:deluxe, :double, :sea_view, :breakfast]
 
 fn facts_in(text: Str) -> Facts { reading.facts_of(reading.read(text, Map()), []) }
@@ -48,4 +50,19 @@ test "a missing view is further off than a missing meal" {
 test "a large upgrade is further off than a small one" {
   expect distance(facts_in("DBL DLX SV HB"), sea_double) == 5
   expect distance(facts_in("DBL DLX SV AI"), sea_double) == 7
+}
+
+test "a choice of two beds is only sold as what the guest would get with either" {
+  slash = each("/", " / ", "/ ", "./")
+  beds = glossary.standard.filter((_, terms) => terms.any(term => term.aspect == :beds))
+  for left, left_terms in beds {
+    for right, right_terms in beds {
+      facts = facts_in("JSTE {left}{slash}{right} HB")
+      for promise in Aspect.beds.terms() {
+        if judge(facts, [promise]).is_mapping {
+          expect (left_terms + right_terms).all(bed => bed.keeps(promise))
+        }
+      }
+    }
+  }
 }
