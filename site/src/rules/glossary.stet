@@ -61,6 +61,8 @@ fn build_standard() -> Glossary {
   glossary
 }
 
+pub fn is_bed(word: Str) -> Bool { standard.get(word)?.first()?.aspect == :beds }
+
 const qualifiers: List<Text> = [
   "NO", "NON", "NOT", "WITHOUT", "O", "EXCL", "EXCLUDED", "INCL", "INCLUDED", "SIN", "OHNE", "SANS",
   "AND", "OR", "ON", "REQUEST", "RQ", "SUBJECT", "TO", "AVAILABILITY", "OPTIONAL", "EXTRA",

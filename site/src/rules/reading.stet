@@ -48,10 +48,9 @@ pub fn words_of(text: Str) -> List<Text> { tokens_of(text).map(token => token.wo
 // `taught` has the lessons for the supplier who wrote `text`.
 pub fn read(text: Str, taught: Glossary) -> List<Piece> {
   tokens = tokens_of(text)
-  words = tokens.map(token => token.word)
   var parts = List<Part>(), at = 0
-  while at < words.size {
-    (size, piece) = first_piece(words[at..], taught)
+  while at < tokens.size {
+    (size, piece) = first_piece(tokens[at..], taught)
     parts.push(Part { piece, tokens: tokens[at..at + size] })
     at += size
   }
@@ -116,22 +115,32 @@ fn open_denial(parts: [Part]) -> Piece {
   Piece { phrase, source: :unread, terms: parts.flat_map(part => part.piece.terms) }
 }
 
-// Returns the piece that `words` begin with, and how many words it takes up.
-fn first_piece(words: [Text], taught: Glossary) -> (Int, Piece) {
-  if longest_match(words, taught) is some(found) { return piece_of(found, :taught) }
+// Returns the piece that `tokens` begin with, and how many of them it takes up.
+fn first_piece(tokens: [Token], taught: Glossary) -> (Int, Piece) {
+  if longest_match(tokens, taught) is some(found) { return piece_of(found, :taught) }
 
   // A standard phrase stops short of the next taught one. Otherwise PARTIAL SV would still be a
-  // view of the sea, for a supplier whose SV is something else.
+  // view of the sea, for a supplier whose SV is something else. It stops at a choice of beds too.
   var end = 1
-  while end < min(words.size, max_phrase_words) and longest_match(words[end..], taught) is none {
+  while end < min(tokens.size, max_phrase_words)
+      and longest_match(tokens[end..], taught) is none
+      and not is_choice_of_beds(tokens[end - 1], tokens[end]) {
     end += 1
   }
 
-  if longest_match(words[..end], glossary.standard) is some(found) {
+  if longest_match(tokens[..end], glossary.standard) is some(found) {
     return piece_of(found, :standard)
   }
 
-  (1, Piece { phrase: words[0], source: :unread })
+  (1, Piece { phrase: tokens[0].word, source: :unread })
+}
+
+// DBL KING is a king, but DBL/KING may be either bed. DBL/TWN has a term that says so by itself.
+fn is_choice_of_beds(left: Token, right: Token) -> Bool {
+  right.gap.has('/')
+    and glossary.is_bed(left.word)
+    and glossary.is_bed(right.word)
+    and glossary.standard.get("{left.word} {right.word}")?.first() != :double_or_twin
 }
 
 data Match { size: Int, phrase: Text, terms: Terms }
@@ -140,10 +149,10 @@ fn piece_of(found: Match, source: Source) -> (Int, Piece) {
   (found.size, Piece { phrase: found.phrase, source, terms: found.terms })
 }
 
-fn longest_match(words: [Text], known: Glossary) -> Match? {
+fn longest_match(tokens: [Token], known: Glossary) -> Match? {
   if known.size == 0 { return none }
-  for size in reverse 1..=min(words.size, max_phrase_words) {
-    phrase = words[..size].join(" ")
+  for size in reverse 1..=min(tokens.size, max_phrase_words) {
+    phrase = tokens[..size].map(token => token.word[..]).join(" ")
     if known.get(phrase) is some(terms) { return Match { size, phrase, terms } }
   }
 

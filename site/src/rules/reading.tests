@@ -62,6 +62,13 @@ test "a taught denial is open again if more is joined on to it" {
   expect unread_in("NO BALC/SV/BB", taught: taught) == ["NO BALC/SV/BB"]
 }
 
+test "a slash between two beds leaves both, until a lesson settles it" {
+  (word, bed) = each(("KING", Term.king), ("KNG", :king), ("QN", :queen), ("QUEEN", :queen))
+  text = "DBL{each("/", " / ")}{word}"
+  expect terms_in(text) == [:double, bed] and terms_in("DBL {word}") == [bed]
+  expect terms_in(text, taught: lesson("DBL {word}", [:double])) == [:double]
+}
+
 test "en suite isn't a suite" { expect terms_in("Double en-suite") == [:double] }
 
 test "a lesson comes before the standard glossary" {
