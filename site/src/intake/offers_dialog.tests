@@ -21,6 +21,26 @@ test "a sheet that's refused adds nothing, and stays to be mended" {
   expect listed(tab, "Waiting").size == 10 and tab.is_disabled("Undo")
 }
 
+test "columns that would be left out are named first, and the agent chooses whether to go on" {
+  tab = open_tab("/")
+  sheet = "Code,Description,Remarks,Price,Extra\nA1,DBL DLX SV BB,Sea view on request,120,"
+  paste_offers(tab, "Sunbeds", "Hotel Miramar", sheet)
+  expect tab.is_visible("Leave out 2 columns?")
+  expect tab.screen().contains("“Remarks” (column 3) and “Price” (column 4).")
+  expect not tab.screen().contains("“Extra”") and listed(tab, "Waiting").size == 10
+  tab.click("Go back")
+  expect tab.value("Descriptions") == sheet and listed(tab, "Waiting").size == 10
+  tab.click("Add to the queue")
+  tab.click("Add anyway")
+  expect listed(tab, "Waiting").size == 11 and shown_offer(tab) == "DBL DLX SV BB"
+}
+
+test "a column that has nothing in it takes no extra step" {
+  tab = open_tab("/")
+  paste_offers(tab, "Sunbeds", "Hotel Miramar", "Code,Description,Remarks\nA2,DBL DLX SV BB,")
+  expect tab.is_visible("Added 1 offer.") and listed(tab, "Waiting").size == 11
+}
+
 test "a CSV file with new wording for a mapped offer unmaps it" {
   tab = open_tab("/")
   sheet = "Supplier,Hotel,Code,Description\nBedbridge,Hotel Miramar,BR-102,DBL DLX GV BB\n"
