@@ -83,3 +83,39 @@ test "from an empty desk to a first mapping" {
   tab.click("See the mapping table")
   expect tab.texts(css(".sold-as")) == ["Garden Double"]
 }
+
+table Heading | text: Str {
+  code        | "Code"
+  description | " description"
+  supplier    | "Supplier"
+  hotel       | "HOTEL"
+  remarks     | "Remarks"
+  nameless    | ""
+}
+
+// Which of a sheet's two rows has something in a column.
+type Filled = neither | first | second
+type Columns = List<(Heading, Filled)> where it.size <= 6
+
+test "each cell is kept, or else its column is named before anything is added" (extra: Columns) {
+  set_time_limit(180s)
+  var rows: List<Text> = ["Description", "DBL", "TWN"]
+  for at, (heading, filled) in extra {
+    rows[0] += ",{heading.text}"
+    rows[1] += if filled == :first { ",CELL{at}" } else { ", " }
+    rows[2] += if filled == :second { ",CELL{at}" } else { "," }
+  }
+
+  tab = open_tab("/")
+  paste_offers(tab, "Sunbeds", "Hotel Miramar", rows.join("\n"))
+  told = tab.screen()
+  is_asked = tab.is_visible("Add anyway")
+  expect is_asked == (tab.stored(:unsent, "desk") is none)
+  if is_asked { tab.click("Add anyway") }
+
+  saved = tab.stored(:unsent, "desk") else panic("nothing was added")
+  for at, (_, filled) in extra {
+    is_lost = filled != :neither and not saved.contains("CELL{at}")
+    expect is_lost == told.contains("column {at + 2}")
+  }
+}
