@@ -14,11 +14,19 @@ import ./output/letters { Letters }
 import ./output/mappings { Mappings }
 import ./queue/cursor
 import ./queue/queue { Queue }
+import ./rules/intake
 import ./screens { Screen }
 import ./state
 import ./teach/abbreviations { Abbreviations }
 import ./teach/lesson_dialog { LessonDialog }
 import ./teach/teaching
+
+// A sheet that has columns left out is only added once the agent has said yes.
+claim before offers_dialog.add_offers(parsed) {
+  parsed.left_out.is_empty() or dialog.confirm returned true
+}
+
+claim never uses intake.receive except [offers_dialog.add_offers]
 
 view Page() {
   <div class="app" on.keydown={keys.press(event)}>

@@ -6,7 +6,8 @@ import widgets/toasts
 import ../parts/name_field { NameField }
 import ../queue/cursor
 import ../rules/intake
-import ../rules/sheet
+import ../rules/sheet { Column, Sheet }
+import ../rules/wording
 import ../state
 
 pub var is_open = false
@@ -29,8 +30,17 @@ pub view OffersDialog() {
     }
   }
 
-  fn submit() {
-    add_offers(@text, @supplier, @hotel) catch refusal { @problem = refusal.sentence() }
+  action submit() {
+    skip if running
+
+    {
+      parsed = sheet.parse(@text, @supplier, @hotel)
+      if parsed.left_out.is_empty() or await agrees_to_leave_out(parsed.left_out) {
+        add_offers(parsed)
+      }
+    } catch refusal {
+      @problem = refusal.sentence()
+    }
   }
 
   <dialog.AlertDialog class="form-dialog" aria-label="New offers" on.close={@is_open = false}>
@@ -70,9 +80,20 @@ pub view OffersDialog() {
   </dialog.AlertDialog>
 }
 
-fn add_offers(text: Str, supplier: Str, hotel: Str) {
-  lines = sheet.parse(text, supplier, hotel)
-  receipt = state.change(desk => intake.receive(edit desk, lines))
+fn agrees_to_leave_out(columns: [Column]) -> Bool {
+  named = wording.in_a_row(columns.map(column => column.label()))
+  advice = "If there's anything there that the guest should know, move it into the description."
+  await dialog.confirm(
+    "Leave out {columns.size.with_noun("column", "columns")}?",
+    detail: "The page doesn't read {named}. {advice}",
+    accept: "Add anyway",
+    decline: "Go back",
+    is_destructive: true,
+  )
+}
+
+pub fn add_offers(parsed: Sheet) {
+  receipt = state.change(desk => intake.receive(edit desk, parsed.lines))
   toasts.show(receipt.sentence(), kind: :success)
   if receipt.first_id is some(id) { cursor.open(id) }
   @is_open = false

@@ -35,6 +35,17 @@ test "columns that would be left out are named first, and the agent chooses whet
   expect listed(tab, "Waiting").size == 11 and shown_offer(tab) == "DBL DLX SV BB"
 }
 
+test "a second Enter or an Escape doesn't agree to leave a column out" {
+  key = each("enter", "escape")
+  tab = open_tab("/")
+  sheet = "Description,Remarks\nDBL DLX SV BB,On request"
+  paste_offers(tab, "Sunbeds", "Hotel Miramar", sheet)
+  expect tab.is_visible("Leave out 1 column?")
+  tab.press(key)
+  expect not tab.is_visible("Leave out 1 column?")
+  expect tab.value("Descriptions") == sheet and listed(tab, "Waiting").size == 10
+}
+
 test "a column that has nothing in it takes no extra step" {
   tab = open_tab("/")
   paste_offers(tab, "Sunbeds", "Hotel Miramar", "Code,Description,Remarks\nA2,DBL DLX SV BB,")
@@ -84,38 +95,15 @@ test "from an empty desk to a first mapping" {
   expect tab.texts(css(".sold-as")) == ["Garden Double"]
 }
 
-table Heading | text: Str {
-  code        | "Code"
-  description | " description"
-  supplier    | "Supplier"
-  hotel       | "HOTEL"
-  remarks     | "Remarks"
-  nameless    | ""
-}
-
-// Which of a sheet's two rows has something in a column.
-type Filled = neither | first | second
-type Columns = List<(Heading, Filled)> where it.size <= 6
-
-test "each cell is kept, or else its column is named before anything is added" (extra: Columns) {
-  set_time_limit(180s)
-  var rows: List<Text> = ["Description", "DBL", "TWN"]
-  for at, (heading, filled) in extra {
-    rows[0] += ",{heading.text}"
-    rows[1] += if filled == :first { ",CELL{at}" } else { ", " }
-    rows[2] += if filled == :second { ",CELL{at}" } else { "," }
-  }
-
+test "each cell is kept, or else its column is named before anything is added" {
   tab = open_tab("/")
-  paste_offers(tab, "Sunbeds", "Hotel Miramar", rows.join("\n"))
+  sheet = "Description,Supplier,Supplier,,Remarks,Description\nDBL,,,,,\nTWN,C2,C3,C4,C5,C6"
+  paste_offers(tab, "Sunbeds", "Hotel Miramar", sheet)
   told = tab.screen()
-  is_asked = tab.is_visible("Add anyway")
-  expect is_asked == (tab.stored(:unsent, "desk") is none)
-  if is_asked { tab.click("Add anyway") }
-
+  expect tab.stored(:unsent, "desk") is none
+  tab.click("Add anyway")
   saved = tab.stored(:unsent, "desk") else panic("nothing was added")
-  for at, (_, filled) in extra {
-    is_lost = filled != :neither and not saved.contains("CELL{at}")
-    expect is_lost == told.contains("column {at + 2}")
+  for number in 2..=6 {
+    expect saved.contains("\"C{number}\"") != told.contains("column {number}")
   }
 }

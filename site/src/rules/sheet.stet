@@ -5,6 +5,15 @@ import ./reading
 
 pub data Line { supplier: Text, hotel: Text, code: Text, text: Text }
 
+// A column is counted from 1. Its heading may be blank, or the same as another's.
+pub data Column { number: Int, heading: Text }
+
+// `left_out` has the columns that have something in them, and that no line takes anything from.
+pub data Sheet { lines: List<Line>, left_out: List<Column> = [] }
+
+// The first column with each of these headings is read.
+type Field = supplier | hotel | code | description
+
 // A row is counted from 1, without the header or blank lines.
 pub type Problem =
   | no_offers
@@ -16,10 +25,10 @@ pub type Problem =
   | code_reused(Text)
 
 // `supplier` and `hotel` are for the lines that don't name their own.
-pub fn parse(text: Str, supplier: Str, hotel: Str) -> List<Line> {
-  var lines = if has_header(text) { read_csv(text) } else { read_plain(text) }
-  if lines.is_empty() { fail Problem.no_offers }
-  for at, edit line in lines {
+pub fn parse(text: Str, supplier: Str, hotel: Str) -> Sheet {
+  var sheet = if has_header(text) { read_csv(text) } else { Sheet { lines: read_plain(text) } }
+  if sheet.lines.is_empty() { fail Problem.no_offers }
+  for at, edit line in sheet.lines {
     line.supplier = names.tidy(if line.supplier.is_blank() { supplier } else { line.supplier })
     line.hotel = names.tidy(if line.hotel.is_blank() { hotel } else { line.hotel })
     (line.code, line.text) = (names.tidy(line.code), names.tidy(line.text))
@@ -28,7 +37,7 @@ pub fn parse(text: Str, supplier: Str, hotel: Str) -> List<Line> {
     if line.hotel == "" { fail Problem.no_hotel }
   }
 
-  lines
+  sheet
 }
 
 fn has_header(text: Str) -> Bool {
@@ -49,28 +58,48 @@ fn read_plain(text: Str) -> List<Line> {
   })
 }
 
-fn read_csv(text: Str) -> List<Line> {
+fn read_csv(text: Str) -> Sheet {
   all_rows = csv.rows(text, csv.guess_separator(text)) catch e { fail Problem.broken_csv(e.line) }
   rows = all_rows.filter(row => row.any(cell => not cell.is_blank()))
-  header = rows.first() else return []
+  header = rows.first() else return Sheet { lines: [] }
   var lines = List<Line>()
   for row in rows[1..] {
     // A comma outside quotes would cut the description short, and the rest may say ON REQUEST.
     if row.size > header.size { fail Problem.extra_cells(lines.size + 1) }
     lines.push(Line {
-      supplier: cell(header, row, "supplier"),
-      hotel: cell(header, row, "hotel"),
-      code: cell(header, row, "code"),
-      text: cell(header, row, "description"),
+      supplier: cell(header, row, :supplier),
+      hotel: cell(header, row, :hotel),
+      code: cell(header, row, :code),
+      text: cell(header, row, :description),
     })
   }
 
-  lines
+  Sheet { lines, left_out: unread_columns(header, rows[1..]) }
 }
 
-fn cell(header: [Text], row: [Text], column: Str) -> Text {
-  at = header.find_where(name => names.are_same(name, column)) else return ""
+fn position(header: [Text], field: Field) -> Size? {
+  header.find_where(heading => names.are_same(heading, field.name))
+}
+
+fn cell(header: [Text], row: [Text], field: Field) -> Text {
+  at = position(header, field) else return ""
   row.get(at) else ""
+}
+
+fn unread_columns(header: [Text], rows: [List<Text>]) -> List<Column> {
+  read = Field.all.filter_map(field => position(header, field))
+  var columns = List<Column>()
+  for at, heading in header {
+    if not read.has(at) and rows.any(row => row.get(at) is some(text) and names.tidy(text) != "") {
+      columns.push(Column { number: at + 1, heading: names.tidy(heading) })
+    }
+  }
+
+  columns
+}
+
+pub fn Column.label(self) -> Text {
+  if @heading == "" { "column {@number}" } else { "“{@heading}” (column {@number})" }
 }
 
 pub fn Problem.sentence(self) -> Text {

@@ -1,16 +1,26 @@
 test "a plain line is all description, commas too, unless a tab follows its code" {
-  expect parse("Double, sea view\r\n\n A1\tTWN\tBB \n", " Ana", "Miramar") == [
+  expect parse("Double, sea view\r\n\n A1\tTWN\tBB \n", " Ana", "Miramar").lines == [
     Line { supplier: "Ana", hotel: "Miramar", code: "", text: "Double, sea view" },
     Line { supplier: "Ana", hotel: "Miramar", code: "A1", text: "TWN BB" },
   ]
 }
 
 test "a CSV file names its columns, in any order, and may leave some to the form" {
-  expect parse("\u{feff}Description;Price;Hotel\nDBL, SV;90;Alpina\n;;\nTWN;80;", "Ana", "Miramar")
+  expect parse(
+    "\u{feff}Description;Price;Hotel\nDBL, SV;90;Alpina\n;;\nTWN;80;",
+    "Ana",
+    "Miramar",
+  ).lines
     == [
       Line { supplier: "Ana", hotel: "Alpina", code: "", text: "DBL, SV" },
       Line { supplier: "Ana", hotel: "Miramar", code: "", text: "TWN" },
     ]
+}
+
+test "a column that isn't read is named if it has something in it, whatever its heading" {
+  text = "Description\t Price \t\tDescription\tExtra\nDBL\t90\nTWN\t\tRQ\tno view\t\u{a0}"
+  expect parse(text, "Ana", "Miramar").left_out.map(column => column.label())
+    == ["“Price” (column 2)", "column 3", "“Description” (column 4)"]
 }
 
 test "a description is never cut short" {
@@ -31,7 +41,7 @@ test "a sheet that can't be used says why" {
 }
 
 test "any text is read or refused" (text: Text, has_columns: Bool) {
-  lines = parse(
+  sheet = parse(
     if has_columns { "code,description\n{text}" } else { text },
     "Ana",
     "Miramar",
@@ -39,5 +49,33 @@ test "any text is read or refused" (text: Text, has_columns: Bool) {
     return
   }
 
-  expect lines.all(line => line.text != "")
+  expect sheet.lines.all(line => line.text != "")
+}
+
+table Heading | text: Str {
+  code        | "Code"
+  description | " description"
+  supplier    | "Supplier"
+  hotel       | "HOTEL"
+  remarks     | "Remarks"
+  nameless    | ""
+}
+
+// Which of a sheet's two rows has something in a column.
+type Filled = neither | first | second
+
+test "each cell is kept, or else its column is named" (extra: List<(Heading, Filled)>) {
+  var rows: List<Text> = ["Description", "DBL", "TWN"]
+  for at, (heading, filled) in extra {
+    rows[0] += ",{heading.text}"
+    rows[1] += if filled == :first { ",CELL{at}" } else { ", " }
+    rows[2] += if filled == :second { ",CELL{at}" } else { "," }
+  }
+
+  sheet = parse(rows.join("\n"), "Sunbeds", "Miramar")
+  kept = sheet.lines.flat_map(line => [line.supplier, line.hotel, line.code, line.text])
+  for at, (_, filled) in extra {
+    is_lost = filled != :neither and not kept.has("CELL{at}")
+    expect is_lost == sheet.left_out.any(column => column.number == at + 2)
+  }
 }
