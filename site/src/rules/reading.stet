@@ -59,7 +59,7 @@ pub fn read(text: Str, taught: Glossary) -> List<Piece> {
 }
 
 // A piece, with the tokens that it was read from.
-data Part { piece: Piece, tokens: [Token] }
+data Part { piece: Piece, tokens: [Token] } where tokens.size > 0
 
 // In "NO BALCONY AND SEA VIEW", or with a slash or a plus, there's no telling how far the NO
 // reaches. So a denial and all that's joined on to it become one unread piece.
