@@ -36,6 +36,8 @@ pub type Desk {
   pub readonly lessons: Map<Text, Glossary> = Map(),
   next_id: Int = 1,
 }
+  // Nothing else, such as a verdict or an answer, changes how any supplier's text is read.
+  claim every method except [teach, forget] { identical(@lessons, old @lessons) }
 
 pub Desk is Json
 
@@ -104,10 +106,16 @@ pub fn Desk.taught(self, supplier: Str) -> Glossary { @lessons.get(supplier) els
 
 // Every description is read through here.
 pub fn Desk.read(self, supplier: Str, text: Str) -> List<Piece> {
+  claim result == reading.read(text, @lessons.get(supplier) else Glossary())
+
   reading.read(text, @taught(supplier))
 }
 
 pub fn Desk.facts(self, offer: Offer) -> Facts {
+  // An offer is read with its own supplier's lessons, and with nobody else's.
+  spec own_lessons = @lessons.get(offer.supplier) else Glossary()
+  claim result == reading.facts_of(reading.read(offer.text, own_lessons), offer.answers)
+
   reading.facts_of(@read(offer.supplier, offer.text), offer.answers)
 }
 
@@ -115,6 +123,10 @@ pub fn Desk.teach(edit self, supplier: Str, phrase: Str, meaning: Terms) {
   // The third rule. No other supplier's text, present or future, is read any differently.
   claim every other: Text, text: Text {
     other == supplier or @read(other, text) == (old self).read(other, text)
+  }
+
+  claim every other: Text {
+    other == supplier or identical(@lessons.get(other), (old @lessons).get(other))
   }
 
   claim @taught(supplier).get(phrase) == meaning
@@ -126,6 +138,10 @@ pub fn Desk.teach(edit self, supplier: Str, phrase: Str, meaning: Terms) {
 pub fn Desk.forget(edit self, supplier: Str, phrase: Str) {
   claim every other: Text, text: Text {
     other == supplier or @read(other, text) == (old self).read(other, text)
+  }
+
+  claim every other: Text {
+    other == supplier or identical(@lessons.get(other), (old @lessons).get(other))
   }
 
   claim not @taught(supplier).has(phrase)

@@ -30,6 +30,8 @@ pub fn Review.new(desk: Desk, offer: Offer) -> Review {
       and decision.room_id == room.id
   }
 
+  claim result.offer == offer and result.facts == desk.facts(offer)
+
   pieces = desk.read(offer.supplier, offer.text)
   facts = reading.facts_of(pieces, offer.answers)
   candidates = rank(desk.rooms, offer.hotel, facts)
