@@ -2,7 +2,8 @@
 import csv
 import fields
 import ./compare
-import ./desk { Desk }
+import ./desk { Desk, Offer, Room }
+import ./reading { Facts }
 import ./review { Review }
 import ./wording
 
@@ -20,20 +21,46 @@ pub data Row {
 
 pub Row is fields.Fields
 
+spec fn is_about(row: Row, offer: Offer) -> Bool {
+  row.offer_id == offer.id
+    and row.supplier == offer.supplier
+    and row.hotel == offer.hotel
+    and row.code == offer.code
+    and row.description == offer.text
+    and row.note == (offer.decision?.note else "")
+}
+
+spec fn sells_nothing(row: Row) -> Bool {
+  row.sold_as is none and row.verdict != "Equal" and row.verdict != "Better" and row.upgrades == ""
+}
+
+// The row names a room in its own hotel, which an agent chose, and which the offer is safe to sell
+// as. It says Better just if the offer has more than that room promises.
+spec fn sells_safely(row: Row, offer: Offer, facts: Facts, room: Room) -> Bool {
+  row.sold_as == room.name
+    and row.hotel == room.hotel
+    and compare.is_safe_to_sell(facts, room.promises)
+    and row.verdict == (if compare.has_more(facts, room.promises) { "Better" } else { "Equal" })
+    and row.upgrades == wording.upgrades(facts, room).join(", ")
+    and offer.decision is some(decision)
+    and decision.room_id == room.id
+    and decision.verdict.label == row.verdict
+}
+
 pub fn rows(desk: Desk) -> List<Row> {
-  // The first rule, for the table that leaves the page.
   claim result.size == desk.offers.size
+  claim every at, offer in desk.offers { is_about(result[at], offer) }
+
+  // The first rule, for the table that leaves the page.
   claim every at, offer in desk.offers {
-    result[at].supplier == offer.supplier
-      and result[at].code == offer.code
-      and result[at].description == offer.text
+    sells_nothing(result[at])
+      or any room in desk.rooms { sells_safely(result[at], offer, desk.facts(offer), room) }
   }
 
+  // A table that named no room would keep that rule too.
   claim every at, offer in desk.offers {
-    result[at].sold_as is none or any room in desk.rooms {
-      result[at].sold_as == room.name
-        and room.hotel == offer.hotel
-        and compare.is_safe_to_sell(desk.facts(offer), room.promises)
+    every room in desk.rooms {
+      if review.still_holds(desk, offer, room) { result[at].sold_as == room.name }
     }
   }
 

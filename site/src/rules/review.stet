@@ -18,7 +18,20 @@ pub type Review {
   pub readonly status: Status,
 }
 
+// An agent has mapped the offer to this room, which no other shares an id with, and the page finds
+// the same verdict today.
+pub spec fn still_holds(desk: Desk, offer: Offer, room: Room) -> Bool {
+  offer.decision is some(decision)
+    and decision.verdict.is_mapping
+    and decision.verdict == compare.judge(desk.facts(offer), room.promises)
+    and decision.room_id == room.id
+    and room.hotel == offer.hotel
+    and every other in desk.rooms { other.id != room.id or other == room }
+}
+
 pub fn Review.new(desk: Desk, offer: Offer) -> Review {
+  claim result.offer == offer and result.facts == desk.facts(offer)
+
   // An offer is only mapped to a room that's in its own hotel's catalog today, and that's safe to
   // sell it as, going by today's lessons and answers. An agent has to have chosen that, too.
   claim if result.sold_as() is some(room) {
@@ -30,7 +43,18 @@ pub fn Review.new(desk: Desk, offer: Offer) -> Review {
       and decision.room_id == room.id
   }
 
-  claim result.offer == offer and result.facts == desk.facts(offer)
+  // Its standing is the agent's verdict, and an Equal or a Better is also what's found today.
+  claim match result.status {
+    :open => offer.decision is none
+    :reopened(verdict) => offer.decision?.verdict == verdict
+    :settled(verdict, room) => offer.decision?.verdict == verdict
+      and (not verdict.is_mapping or verdict == compare.judge(desk.facts(offer), room.promises))
+  }
+
+  // A mapping isn't withdrawn while it holds.
+  claim every room in desk.rooms {
+    if still_holds(desk, offer, room) { result.sold_as() == room }
+  }
 
   pieces = desk.read(offer.supplier, offer.text)
   facts = reading.facts_of(pieces, offer.answers)
@@ -45,6 +69,10 @@ fn rank(rooms: [Room], hotel: Str, facts: Facts) -> List<Candidate> {
     rooms.has(candidate.room)
       and candidate.room.hotel == hotel
       and candidate.found == compare.judge(facts, candidate.room.promises)
+  }
+
+  claim every room in rooms {
+    room.hotel != hotel or any candidate in result { candidate.room == room }
   }
 
   var candidates = rooms.filter(room => room.hotel == hotel).map(room => Candidate {

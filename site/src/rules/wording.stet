@@ -31,6 +31,17 @@ fn aspects_where(facts: Facts, room: Room, test: fn(Outcome) -> Bool) -> List<As
 
 // What the offer has beyond the room's promises.
 pub fn upgrades(facts: Facts, room: Room) -> List<Text> {
+  // The guest is only told of what the offer states, and doesn't contradict.
+  claim every upgrade in result {
+    any term in facts.terms {
+      upgrade == term.label.lower_ascii()
+        and not room.promises.has(term)
+        and every other in facts.terms { other.aspect != term.aspect or other == term }
+    }
+  }
+
+  claim if compare.judge(facts, room.promises) == :better { not result.is_empty() }
+
   aspects_where(facts, room, outcome => outcome == :upgrade)
     .map(aspect => offered(facts, aspect).lower_ascii())
 }
