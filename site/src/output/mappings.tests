@@ -1,6 +1,6 @@
 import csv
-import test_tabs { BrowserTab, css, open_tab }
-import ../helpers { open_offer, open_screen, shown_offer, teach }
+import test_tabs { BrowserTab, css, open_tab, wait }
+import ../helpers { open_offer, open_screen, paste_offers, shown_offer, teach }
 
 with test_tabs
 
@@ -46,4 +46,25 @@ test "a search narrows the download too" {
   tab.type(css("input[type=search]"), "alpenhof")
   tab.click("Download 3 rows")
   expect downloaded_lines(tab).size == 4
+}
+
+test "commas and quotation marks in a cell don't put anything under Sell as" {
+  tab = open_tab("/")
+  paste_offers(tab, "Sol, S.A.", "Hotel Miramar", `X","Y` + "\t" + `DBL","Equal","Seafront Suite`)
+  open_screen(tab, "Mapping table")
+  tab.click("Download 15 rows")
+  expect downloaded_lines(tab)
+    .has(`Sol, S.A.|Hotel Miramar|X","Y|DBL","Equal","Seafront Suite|To review|||`)
+}
+
+test "a table that's already open doesn't download a mapping that another tab has withdrawn" {
+  (seller, teacher) = (open_tab("/"), open_tab("/"))
+  open_screen(seller, "Mapping table")
+  seller.click("Download 14 rows")
+  offer = "Bedbridge|Hotel Miramar|BR-102|DBL DLX SV BB"
+  expect downloaded_lines(seller).has("{offer}|Equal|Deluxe Sea View||")
+  teach(teacher, "SV: Sea view", "Side sea view")
+  wait(1s)
+  seller.click("Download 14 rows")
+  expect downloaded_lines(seller).filter(line => line.starts_with(offer)) == ["{offer}|Reopened|||"]
 }

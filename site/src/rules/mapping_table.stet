@@ -7,16 +7,17 @@ import ./reading { Facts }
 import ./review { Review }
 import ./wording
 
-pub data Row {
-  offer_id: Int,
-  supplier: Text,
-  hotel: Text,
-  code: Text,
-  description: Text,
-  verdict: Text,
-  sold_as: Text?,
-  upgrades: Text,
-  note: Text,
+// Only this file can make a row or change one, so whatever is downloaded came from `rows`.
+pub type Row {
+  pub readonly offer_id: Int,
+  pub readonly supplier: Text,
+  pub readonly hotel: Text,
+  pub readonly code: Text,
+  pub readonly description: Text,
+  pub readonly verdict: Text,
+  pub readonly sold_as: Text?,
+  pub readonly upgrades: Text,
+  pub readonly note: Text,
 }
 
 pub Row is fields.Fields
@@ -83,22 +84,70 @@ fn row_for(review: Review) -> Row {
   }
 }
 
+// Whether a CSV reader that's given `file` finds `text` in that line and column. A cell that a
+// spreadsheet would run as a formula has an apostrophe in front, which doesn't count.
+spec fn has_cell(file: [u8], line: Int, column: Int, text: Str) -> Bool {
+  lines = csv.table_of(file, ',')
+  0 <= line < lines.size
+    and 0 <= column < lines[line].size
+    and csv.reads_back_as(lines[line][column], text, true)
+}
+
+spec fn has_column(file: [u8], column: Int, heading: Str, cells: [Text]) -> Bool {
+  has_cell(file, 0, column, heading)
+    and every at, cell in cells { has_cell(file, at + 1, column, cell) }
+}
+
+const headings: List<Text> = [
+  "Supplier", "Hotel", "Code", "Description", "Verdict", "Sell as", "Upgrades", "Note",
+]
+
+fn cells(row: Row) -> List<Text> {
+  [
+    row.supplier,
+    row.hotel,
+    row.code,
+    row.description,
+    row.verdict,
+    row.sold_as else "",
+    row.upgrades,
+    row.note,
+  ]
+}
+
 pub fn to_csv(rows: [Row]) -> Text {
+  // The file that we sell from has these rows and no others, whatever a supplier or an agent typed.
+  claim csv.rows(result, ',') succeeds
+  claim csv.table_of(result, ',').size == rows.size + 1
+  claim every line in csv.table_of(result, ',') { line.size == 8 }
+  claim has_column(result, 0, "Supplier", rows.map(row => row.supplier))
+  claim has_column(result, 1, "Hotel", rows.map(row => row.hotel))
+  claim has_column(result, 2, "Code", rows.map(row => row.code))
+  claim has_column(result, 3, "Description", rows.map(row => row.description))
+  claim has_column(result, 4, "Verdict", rows.map(row => row.verdict))
+  claim has_column(result, 5, "Sell as", rows.map(row => row.sold_as else ""))
+  claim has_column(result, 6, "Upgrades", rows.map(row => row.upgrades))
+  claim has_column(result, 7, "Note", rows.map(row => row.note))
+  claim csv.is_formula_free(result)
+
+  lines = [headings] + rows.map(cells)
+  file = write_lines(lines)
+  proof csv.written_table_reads_back(file, lines, ',', true)
+  file
+}
+
+fn write_lines(lines: [List<Text>]) -> Text {
+  proved require every line in lines { line.size > 0 }
+  claim csv.is_written_table(result, lines, ',', true)
+  claim csv.is_formula_free(result)
+
   var writer = csv.Writer.for_people(',')
-  writer.write_row([
-    "Supplier", "Hotel", "Code", "Description", "Verdict", "Sell as", "Upgrades", "Note",
-  ])
-  for row in rows {
-    writer.write_row([
-      row.supplier,
-      row.hotel,
-      row.code,
-      row.description,
-      row.verdict,
-      row.sold_as else "",
-      row.upgrades,
-      row.note,
-    ])
+  for at, line in lines {
+    invariant csv.is_written_table(writer.pending_text(), lines[..at], ',', true)
+
+    spec before = writer
+    writer.write_row(line)
+    proof csv.written_table_grows(writer.pending_text(), before.pending_text(), lines, at, writer)
   }
 
   writer.take_text()
