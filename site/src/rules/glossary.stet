@@ -76,11 +76,5 @@ pub fn only_qualifies(phrase: Str) -> Bool {
   spelled_out.words().all(word => qualifiers.any(qualifier => qualifier == word))
 }
 
-// A denial begins with NO, WITHOUT or W/O. A taught phrase may have other words in front of one.
-pub fn has_denial(phrase: Str) -> Bool {
-  spaced = " {phrase}"
-  spaced.contains(" NO ") or spaced.contains(" WITHOUT ") or spaced.contains(" W O ")
-}
-
 // Whether what's denied is still to come. W/O is read as two words.
 pub fn only_begins_denial(phrase: Str) -> Bool { phrase is "NO" | "WITHOUT" | "W" | "O" | "W O" }

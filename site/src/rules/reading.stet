@@ -8,8 +8,8 @@ pub const max_phrase_words = 6
 pub type Source = standard | taught | unread
 
 // One word or phrase of a description, and what it was read as. An open denial, such as NO BALC/SV,
-// is one unread piece, with the terms of both its sides.
-pub data Piece { phrase: Text, source: Source, terms: List<Term> = [] }
+// is one unread piece, with the terms of both its sides. It has the description's words `from..to`.
+pub data Piece { phrase: Text, source: Source, terms: List<Term> = [], from: Size, to: Size }
 
 pub fn Piece.words(self) -> List<Text> {
   unicode.split_where(@phrase, is_separator).map(word => Text(word))
@@ -41,43 +41,44 @@ fn tokens_of(text: Str) -> List<Token> {
 }
 
 // The slash or the plus sign that joins this word to the one before, unless a comma comes first.
-fn Token.joining_mark(self) -> Char? { @gap.cut(',').0.chars.first_where(c => c is '/' | '+') }
+fn Token.joining_mark(self) -> u8? { @gap.bytes.cut(',').0.first_where(c => c is '/' | '+') }
 
 pub fn words_of(text: Str) -> List<Text> { tokens_of(text).map(token => token.word) }
 
 // `taught` has the lessons for the supplier who wrote `text`.
 pub fn read(text: Str, taught: Glossary) -> List<Piece> {
   tokens = tokens_of(text)
-  var parts = List<Part>(), at = 0
-  while at < tokens.size {
-    (size, piece) = first_piece(tokens[at..], taught)
-    parts.push(Part { piece, tokens: tokens[at..at + size] })
-    at += size
-  }
-
-  with_open_denials(parts)
+  with_open_denials(tokens, look_up(tokens, taught))
 }
 
-// A piece, with the tokens that it was read from.
-data Part { piece: Piece, tokens: [Token] } where tokens.size > 0
+fn look_up(tokens: [Token], taught: Glossary) -> List<Piece> {
+  var pieces = List<Piece>(), at = 0
+  while at < tokens.size {
+    piece = piece_at(tokens, at, taught)
+    at = piece.to
+    pieces.push(piece)
+  }
+
+  pieces
+}
 
 // In "NO BALCONY AND SEA VIEW", or with a slash or a plus, there's no telling how far the NO
 // reaches. So a denial and all that's joined on to it become one unread piece.
-fn with_open_denials(parts: [Part]) -> List<Piece> {
+fn with_open_denials(tokens: [Token], parts: [Piece]) -> List<Piece> {
   var pieces = List<Piece>(), at = 0
   while at < parts.size {
     first_end = phrase_end(parts, at)
     var end = first_end
-    while end < parts.size
-        and are_joined(parts[end - 1], parts[end])
-        and denies(parts[at..first_end]) {
-      end = phrase_end(parts, end)
+    if denies(tokens, parts[at].from, parts[first_end - 1].to) {
+      while end < parts.size and is_joined_on(tokens, parts[end].from) {
+        end = phrase_end(parts, end)
+      }
     }
 
     if end > first_end {
-      pieces.push(open_denial(parts[at..end]))
+      pieces.push(open_denial(tokens, parts[at..end]))
     } else {
-      for part in parts[at..end] { pieces.push(part.piece) }
+      pieces.extend(parts[at..end])
     }
 
     at = end
@@ -87,52 +88,55 @@ fn with_open_denials(parts: [Part]) -> List<Piece> {
 }
 
 // A phrase is one part, except that NO TERRACE is two until it's taught.
-fn phrase_end(parts: [Part], from: Int) -> Int {
+fn phrase_end(parts: [Piece], from: Size) -> Size {
   var end = from + 1
-  while end < parts.size and glossary.only_begins_denial(parts[end - 1].piece.phrase) { end += 1 }
+  while end < parts.size and glossary.only_begins_denial(parts[end - 1].phrase) { end += 1 }
   end
 }
 
-fn are_joined(left: Part, right: Part) -> Bool {
-  (last, first) = (left.tokens[left.tokens.size - 1], right.tokens[0])
-  last.word == "AND" or first.word == "AND" or first.joining_mark() is not none
+fn is_joined_on(tokens: [Token], at: Size) -> Bool {
+  tokens[at - 1].word == "AND" or tokens[at].word == "AND" or tokens[at].joining_mark() is not none
 }
 
-fn denies(parts: [Part]) -> Bool {
-  glossary.has_denial(parts.map(part => part.piece.phrase).join(" "))
-}
-
-// Its phrase keeps the slashes and plus signs, so that it can be quoted to the supplier.
-fn open_denial(parts: [Part]) -> Piece {
-  var phrase = ""
-  for part in parts {
-    for token in part.tokens {
-      if phrase != "" { phrase.push_char(token.joining_mark() else ' ') }
-      phrase += token.word
+// A denial is NO, WITHOUT or W/O with a word after it. A taught phrase may have others in front.
+fn denies(tokens: [Token], from: Size, to: Size) -> Bool {
+  for at in from..to - 1 {
+    word = tokens[at].word
+    if word is "NO" | "WITHOUT" or (word == "O" and at > from and tokens[at - 1].word == "W") {
+      return true
     }
   }
 
-  Piece { phrase, source: :unread, terms: parts.flat_map(part => part.piece.terms) }
+  false
 }
 
-// Returns the piece that `tokens` begin with, and how many of them it takes up.
-fn first_piece(tokens: [Token], taught: Glossary) -> (Int, Piece) {
-  if longest_match(tokens, taught) is some(found) { return piece_of(found, :taught) }
+// Its phrase keeps the slashes and plus signs, so that it can be quoted to the supplier.
+fn open_denial(tokens: [Token], parts: [Piece]) -> Piece {
+  (from, to) = (parts[0].from, parts[parts.size - 1].to)
+  var phrase = ""
+  for token in tokens[from..to] {
+    if phrase != "" { phrase.push(token.joining_mark() else ' ') }
+    phrase += token.word
+  }
+
+  Piece { phrase, source: :unread, terms: parts.flat_map(part => part.terms), from, to }
+}
+
+// The piece that begins with the word at `from`.
+fn piece_at(tokens: [Token], from: Size, taught: Glossary) -> Piece {
+  if longest_match(tokens, from, taught, :taught) is some(piece) { return piece }
 
   // A standard phrase stops short of the next taught one. Otherwise PARTIAL SV would still be a
   // view of the sea, for a supplier whose SV is something else. It stops at a choice of beds too.
-  var end = 1
-  while end < min(tokens.size, max_phrase_words)
-      and longest_match(tokens[end..], taught) is none
+  var end = from + 1
+  while end < min(tokens.size, from + max_phrase_words)
+      and longest_match(tokens, end, taught, :taught) is none
       and not is_choice_of_beds(tokens[end - 1], tokens[end]) {
     end += 1
   }
 
-  if longest_match(tokens[..end], glossary.standard) is some(found) {
-    return piece_of(found, :standard)
-  }
-
-  (1, Piece { phrase: tokens[0].word, source: :unread })
+  longest_match(tokens[..end], from, glossary.standard, :standard)
+    else Piece { phrase: tokens[from].word, source: :unread, from, to: from + 1 }
 }
 
 // DBL KING is a king, but DBL/KING may be either bed. DBL/TWN has a term that says so by itself.
@@ -143,17 +147,11 @@ fn is_choice_of_beds(left: Token, right: Token) -> Bool {
     and glossary.standard.get("{left.word} {right.word}")?.first() != :double_or_twin
 }
 
-data Match { size: Int, phrase: Text, terms: Terms }
-
-fn piece_of(found: Match, source: Source) -> (Int, Piece) {
-  (found.size, Piece { phrase: found.phrase, source, terms: found.terms })
-}
-
-fn longest_match(tokens: [Token], known: Glossary) -> Match? {
+fn longest_match(tokens: [Token], from: Size, known: Glossary, source: Source) -> Piece? {
   if known.size == 0 { return none }
-  for size in reverse 1..=min(tokens.size, max_phrase_words) {
-    phrase = tokens[..size].map(token => token.word[..]).join(" ")
-    if known.get(phrase) is some(terms) { return Match { size, phrase, terms } }
+  for to in reverse from + 1..=min(tokens.size, from + max_phrase_words) {
+    phrase = tokens[from..to].map(token => token.word[..]).join(" ")
+    if known.get(phrase) is some(terms) { return Piece { phrase, source, terms, from, to } }
   }
 
   none

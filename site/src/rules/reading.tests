@@ -89,7 +89,8 @@ test "an answer takes the place of what was written about its aspect" {
 
 test "every standard phrase reads back whole, and none that promises something only qualifies" {
   for phrase, terms in glossary.standard {
-    expect read(phrase, Glossary()) == [Piece { phrase, source: :standard, terms }]
+    whole = Piece { phrase, source: :standard, terms, from: 0, to: phrase.words().list().size }
+    expect read(phrase, Glossary()) == [whole]
     expect terms.is_empty() or not glossary.only_qualifies(phrase)
   }
 }

@@ -24,7 +24,11 @@ pub fn begin_with_phrase(supplier: Str, phrase: Str) {
     return begin(supplier, review.pieces, position)
   }
 
-  begin(supplier, [Piece { phrase, source: :taught }], 0)
+  begin(
+    supplier,
+    [Piece { phrase, source: :taught, from: 0, to: reading.words_of(phrase).size }],
+    0,
+  )
 }
 
 pub fn toggle_word(at: Size) {
