@@ -102,7 +102,7 @@ fn is_joined_on(tokens: [Token], at: Size) -> Bool {
 fn denies(tokens: [Token], from: Size, to: Size) -> Bool {
   for at in from..to - 1 {
     word = tokens[at].word
-    if word is "NO" | "WITHOUT" or (word == "O" and at > from and tokens[at - 1].word == "W") {
+    if word is "NO" | "WITHOUT" or (word == "O" and at > 0 and tokens[at - 1].word == "W") {
       return true
     }
   }

@@ -56,6 +56,16 @@ test "a denial stays open when its words are taught apart" {
   expect unread_in("W/O BALC/SV", taught: taught) == ["W/O BALC/SV"]
 }
 
+test "a denial stays open when the W of its W/O was taught with the word before" {
+  var taught = lesson("DBL W", [:double])
+  taught["O BALC"] = [:no_balcony]
+  expect unread_in("DBL W/BALC/SV", taught: taught).is_empty()
+  expect unread_in("DBL W/O BALC, SV", taught: taught).is_empty()
+  expect unread_in("DBL W/O BALC/SV", taught: taught) == ["O BALC/SV"]
+  taught["O BALC SV"] = [:no_balcony, :no_view]
+  expect unread_in("DBL W/O BALC/SV", taught: taught).is_empty()
+}
+
 test "a taught denial is open again if more is joined on to it" {
   taught = lesson("NO BALC SV", [:no_balcony, :sea_view])
   expect unread_in("NO BALC/SV BB", taught: taught).is_empty()
