@@ -75,6 +75,3 @@ pub fn only_qualifies(phrase: Str) -> Bool {
   spelled_out = " {phrase} ".replace(" W O ", " WITHOUT ")
   spelled_out.words().all(word => qualifiers.any(qualifier => qualifier == word))
 }
-
-// Whether what's denied is still to come. W/O is read as two words.
-pub fn only_begins_denial(phrase: Str) -> Bool { phrase is "NO" | "WITHOUT" | "W" | "O" | "W O" }

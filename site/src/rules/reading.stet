@@ -1,5 +1,6 @@
 // Reads a supplier's description. It never guesses: a word that's in no glossary stays unread.
 import unicode
+import ./faithful
 import ./glossary { Glossary }
 import ./terms { Term, Terms }
 
@@ -26,7 +27,7 @@ fn is_separator(c: Char) -> Bool {
 }
 
 // A word, with the separators that come before it.
-data Token { gap: Text, word: Text }
+pub data Token { gap: Text, word: Text }
 
 fn tokens_of(text: Str) -> List<Token> {
   capitals = unicode.upper(unicode.nfc(text)).replace("&", " AND ")
@@ -47,13 +48,32 @@ pub fn words_of(text: Str) -> List<Text> { tokens_of(text).map(token => token.wo
 
 // `taught` has the lessons for the supplier who wrote `text`.
 pub fn read(text: Str, taught: Glossary) -> List<Piece> {
+  spec written = tokens_of(text)
+  claim faithful.covers(result, written.size)
+
+  // Nothing is guessed, and nothing is left unread without a reason.
+  claim every piece in result {
+    faithful.is_looked_up(piece, written, taught) or faithful.is_open_denial(piece, written)
+  }
+
+  // Whatever has been taught, no denial is understood while more is joined on to it.
+  claim every piece in result {
+    piece.source == :unread or not faithful.runs_on(written, piece.from, piece.to)
+  }
+
   tokens = tokens_of(text)
   with_open_denials(tokens, look_up(tokens, taught))
 }
 
 fn look_up(tokens: [Token], taught: Glossary) -> List<Piece> {
+  claim faithful.covers(result, tokens.size)
+  claim every piece in result { faithful.is_looked_up(piece, tokens, taught) }
+
   var pieces = List<Piece>(), at = 0
   while at < tokens.size {
+    invariant at <= tokens.size and faithful.covers(pieces, at)
+    invariant every piece in pieces { faithful.is_looked_up(piece, tokens, taught) }
+
     piece = piece_at(tokens, at, taught)
     at = piece.to
     pieces.push(piece)
@@ -65,19 +85,41 @@ fn look_up(tokens: [Token], taught: Glossary) -> List<Piece> {
 // In "NO BALCONY AND SEA VIEW", or with a slash or a plus, there's no telling how far the NO
 // reaches. So a denial and all that's joined on to it become one unread piece.
 fn with_open_denials(tokens: [Token], parts: [Piece]) -> List<Piece> {
+  proved require faithful.covers(parts, tokens.size)
+  claim faithful.covers(result, tokens.size)
+  claim every piece in result { parts.has(piece) or faithful.is_open_denial(piece, tokens) }
+  claim every piece in result {
+    piece.source == :unread or not faithful.runs_on(tokens, piece.from, piece.to)
+  }
+
   var pieces = List<Piece>(), at = 0
   while at < parts.size {
-    first_end = phrase_end(parts, at)
+    invariant 0 <= at <= parts.size
+    invariant faithful.covers(pieces, if at == 0 { 0 } else { parts[at - 1].to })
+    invariant every piece in pieces { parts.has(piece) or faithful.is_open_denial(piece, tokens) }
+    invariant every piece in pieces {
+      piece.source == :unread or not faithful.runs_on(tokens, piece.from, piece.to)
+    }
+
+    first_end = phrase_end(tokens, parts, at)
     var end = first_end
     if denies(tokens, parts[at].from, parts[first_end - 1].to) {
       while end < parts.size and is_joined_on(tokens, parts[end].from) {
-        end = phrase_end(parts, end)
+        invariant first_end <= end <= parts.size
+        invariant end == first_end or faithful.is_joined(tokens, parts[first_end - 1].to)
+
+        end = phrase_end(tokens, parts, end)
       }
     }
 
     if end > first_end {
+      prove faithful.runs_on(tokens, parts[at].from, parts[first_end - 1].to)
+      prove parts[at].from < parts[first_end - 1].to < parts[end - 1].to
       pieces.push(open_denial(tokens, parts[at..end]))
     } else {
+      prove parts[at].from <= parts[end - 1].from
+      prove not faithful.runs_on(tokens, parts[end - 1].from, parts[end - 1].to)
+      prove every part in parts[at..end] { not faithful.runs_on(tokens, part.from, part.to) }
       pieces.extend(parts[at..end])
     }
 
@@ -88,18 +130,43 @@ fn with_open_denials(tokens: [Token], parts: [Piece]) -> List<Piece> {
 }
 
 // A phrase is one part, except that NO TERRACE is two until it's taught.
-fn phrase_end(parts: [Piece], from: Size) -> Size {
+fn phrase_end(tokens: [Token], parts: [Piece], from: Size) -> Size {
+  require from < parts.size
+  proved require faithful.covers(parts, tokens.size)
+  claim from < result <= parts.size
+  claim every part in parts[from..result - 1] {
+    not faithful.has_denial(tokens, part.from, part.to)
+  }
+
   var end = from + 1
-  while end < parts.size and glossary.only_begins_denial(parts[end - 1].phrase) { end += 1 }
+  while end < parts.size and only_begins_denial(tokens[parts[end - 1].from..parts[end - 1].to]) {
+    end += 1
+  }
+
   end
 }
 
+// Whether what's denied is still to come. W/O is read as two words.
+fn only_begins_denial(phrase: [Token]) -> Bool {
+  match phrase {
+    [only] => only.word is "NO" | "WITHOUT" | "W" | "O"
+    [first, second] => first.word == "W" and second.word == "O"
+    else => false
+  }
+}
+
 fn is_joined_on(tokens: [Token], at: Size) -> Bool {
+  require 0 < at < tokens.size
+  claim result == faithful.is_joined(tokens, at)
+
   tokens[at - 1].word == "AND" or tokens[at].word == "AND" or tokens[at].joining_mark() is not none
 }
 
 // A denial is NO, WITHOUT or W/O with a word after it. A taught phrase may have others in front.
 fn denies(tokens: [Token], from: Size, to: Size) -> Bool {
+  require to <= tokens.size
+  claim result == faithful.has_denial(tokens, from, to)
+
   for at in from..to - 1 {
     word = tokens[at].word
     if word is "NO" | "WITHOUT" or (word == "O" and at > 0 and tokens[at - 1].word == "W") {
@@ -112,6 +179,11 @@ fn denies(tokens: [Token], from: Size, to: Size) -> Bool {
 
 // Its phrase keeps the slashes and plus signs, so that it can be quoted to the supplier.
 fn open_denial(tokens: [Token], parts: [Piece]) -> Piece {
+  require not parts.is_empty()
+  claim result.source == :unread
+    and result.from == parts[0].from
+    and result.to == parts[parts.size - 1].to
+
   (from, to) = (parts[0].from, parts[parts.size - 1].to)
   var phrase = ""
   for token in tokens[from..to] {
@@ -124,6 +196,10 @@ fn open_denial(tokens: [Token], parts: [Piece]) -> Piece {
 
 // The piece that begins with the word at `from`.
 fn piece_at(tokens: [Token], from: Size, taught: Glossary) -> Piece {
+  require from < tokens.size
+  claim from == result.from < result.to <= tokens.size
+  claim faithful.is_looked_up(result, tokens, taught)
+
   if longest_match(tokens, from, taught, :taught) is some(piece) { return piece }
 
   // A standard phrase stops short of the next taught one. Otherwise PARTIAL SV would still be a
@@ -148,6 +224,18 @@ fn is_choice_of_beds(left: Token, right: Token) -> Bool {
 }
 
 fn longest_match(tokens: [Token], from: Size, known: Glossary, source: Source) -> Piece? {
+  spec last = min(tokens.size, from + max_phrase_words)
+  claim if result is some(piece) {
+    from == piece.from < piece.to <= last
+      and piece.source == source
+      and piece.phrase == faithful.spelled(tokens, from, piece.to)
+      and known.get(piece.phrase) == piece.terms
+  }
+
+  claim every to in (result?.to else from) + 1..=last {
+    every phrase, _ in known { phrase != faithful.spelled(tokens, from, to) }
+  }
+
   if known.size == 0 { return none }
   for to in reverse from + 1..=min(tokens.size, from + max_phrase_words) {
     phrase = tokens[from..to].map(token => token.word[..]).join(" ")

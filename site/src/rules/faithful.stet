@@ -1,0 +1,61 @@
+// What makes a reading true to a description. Only claims use this, and it calls none of the
+// reader's code, so a slip in one of the two shows up as a claim that can't be proved.
+import ./glossary { Glossary }
+import ./reading { Piece, Token }
+
+// Each of the description's words is in just one piece, and the pieces are in order.
+pub spec fn covers(pieces: [Piece], word_count: Int) -> Bool {
+  if pieces.is_empty() { return word_count == 0 }
+  pieces[0].from == 0
+    and pieces[pieces.size - 1].to == word_count
+    and (every piece in pieces { piece.from < piece.to <= word_count })
+    and (every at in 1..pieces.size { pieces[at].from == pieces[at - 1].to })
+}
+
+pub spec fn spelled(tokens: [Token], from: Int, to: Int) -> [u8] {
+  if not (0 <= from <= to <= tokens.size) { return "" }
+  tokens[from..to].map(token => token.word.bytes).join(" ")
+}
+
+// A piece that's understood has its own words as its phrase, and just the meaning that's listed for
+// them. A lesson comes before the standard glossary.
+pub spec fn is_looked_up(piece: Piece, tokens: [Token], taught: Glossary) -> Bool {
+  piece.phrase == spelled(tokens, piece.from, piece.to) and match piece.source {
+    :taught => taught.get(piece.phrase) == piece.terms
+    :standard => glossary.standard.get(piece.phrase) == piece.terms and not taught.has(piece.phrase)
+    :unread => piece.to == piece.from + 1
+      and piece.terms.is_empty()
+      and not taught.has(piece.phrase)
+      and not glossary.standard.has(piece.phrase)
+  }
+}
+
+// The word at `at` is a NO, a WITHOUT or the O of a W/O.
+spec fn is_denying(tokens: [Token], at: Int) -> Bool {
+  0 <= at < tokens.size
+    and (tokens[at].word == "NO"
+      or tokens[at].word == "WITHOUT"
+      or (tokens[at].word == "O" and at > 0 and tokens[at - 1].word == "W"))
+}
+
+// An AND joins the word at `at` to the one before it, or a slash or a plus does before any comma.
+pub spec fn is_joined(tokens: [Token], at: Int) -> Bool {
+  if not (0 < at < tokens.size) { return false }
+  gap = tokens[at].gap
+  tokens[at - 1].word == "AND" or tokens[at].word == "AND" or any mark in 0..gap.size {
+    (gap[mark] == '/' or gap[mark] == '+') and every before in 0..mark { gap[before] != ',' }
+  }
+}
+
+pub spec fn has_denial(tokens: [Token], from: Int, to: Int) -> Bool {
+  any at in from..to - 1 { is_denying(tokens, at) }
+}
+
+// The words `from..to` deny something, and more is joined on to them.
+pub spec fn runs_on(tokens: [Token], from: Int, to: Int) -> Bool {
+  has_denial(tokens, from, to) and is_joined(tokens, to)
+}
+
+pub spec fn is_open_denial(piece: Piece, tokens: [Token]) -> Bool {
+  piece.source == :unread and any end in piece.from..piece.to { runs_on(tokens, piece.from, end) }
+}
