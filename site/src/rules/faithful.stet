@@ -3,6 +3,36 @@
 import ./glossary { Glossary }
 import ./reading { Piece, Token }
 
+// Only these may be passed over. Any other mark, such as the star of SV*, may be a caveat.
+pub spec fn says_nothing(c: Char) -> Bool {
+  c.is_space()
+    or c is '\u{a0}' | ',' | ';' | ':' | '.' | '/' | '|' | '+' | '_'
+    or c is '-' | '–' | '—' | '(' | ')' | '[' | ']'
+}
+
+pub spec fn begins_with_separator(text: Str) -> Bool {
+  text.chars.first() is some(c) and says_nothing(c)
+}
+
+pub spec fn is_word(token: Token) -> Bool {
+  token.word != ""
+    and (every c in token.gap.chars { says_nothing(c) })
+    and (every c in token.word.chars { not says_nothing(c) })
+}
+
+pub spec fn rejoined(tokens: [Token]) -> [u8] {
+  tokens.flat_map(token => token.gap.bytes + token.word.bytes)
+}
+
+// The words and the gaps before them make up all of the text, but for separators at its end.
+pub spec fn is_split(text: Str, tokens: [Token]) -> Bool {
+  (every token in tokens { is_word(token) })
+    and (every at in 1..tokens.size { tokens[at].gap != "" })
+    and any end: Text {
+      text == rejoined(tokens) + end and every c in end.chars { says_nothing(c) }
+    }
+}
+
 // Each of the description's words is in just one piece, and the pieces are in order.
 pub spec fn covers(pieces: [Piece], word_count: Int) -> Bool {
   if pieces.is_empty() { return word_count == 0 }

@@ -20,25 +20,55 @@ pub fn Piece.words(self) -> List<Text> {
 pub fn is_open_denial(unread_phrase: Str) -> Bool { unread_phrase.chars.any(is_separator) }
 
 // Marks such as * and ? aren't among these, since "SV*" may well promise less than "SV" does.
-const separators = ",;:./|+_-–—()[]"
-
 fn is_separator(c: Char) -> Bool {
-  c.is_space() or c == '\u{a0}' or separators.chars.any(separator => separator == c)
+  claim result == faithful.says_nothing(c)
+
+  c.is_space()
+    or c == '\u{a0}'
+    or c is ',' | ';' | ':' | '.' | '/' | '|' | '+' | '_' | '-' | '–' | '—' | '(' | ')' | '[' | ']'
 }
 
 // A word, with the separators that come before it.
 pub data Token { gap: Text, word: Text }
 
 fn tokens_of(text: Str) -> List<Token> {
+  claim faithful.is_split(unicode.upper(unicode.nfc(text)).replace("&", " AND "), result)
+
   capitals = unicode.upper(unicode.nfc(text)).replace("&", " AND ")
   var tokens = List<Token>(), rest: Str = capitals
   loop {
-    (gap, after_gap) = unicode.split_prefix_where(rest, is_separator)
-    (word, after_word) = unicode.split_prefix_where(after_gap, c => not is_separator(c))
+    invariant capitals == faithful.rejoined(tokens) + rest
+    invariant every token in tokens { faithful.is_word(token) }
+    invariant every at in 1..tokens.size { tokens[at].gap != "" }
+    invariant tokens.is_empty() or rest == "" or faithful.begins_with_separator(rest)
+
+    (gap, after_gap) = split_run(rest, true)
+    (word, after_word) = split_run(after_gap, false)
     if word == "" { return tokens }
     tokens.push(Token { gap, word })
     rest = after_word
   }
+}
+
+fn split_run(text: Str, of_separators: Bool) -> (Str, Str) {
+  claim text == result.0 + result.1
+  claim every c in result.0.chars { faithful.says_nothing(c) == of_separators }
+  claim result.1 == "" or faithful.begins_with_separator(result.1) != of_separators
+
+  var size = 0
+  for c in text.chars {
+    invariant size == text.size - _rest.size and text.bytes[size..] == _rest
+    invariant is_utf8(text.bytes[..size])
+    invariant every passed in text[..size].chars { faithful.says_nothing(passed) == of_separators }
+
+    if is_separator(c) != of_separators { break }
+    proof utf8_one(Int(c))
+    proof utf8_chars_join(text.bytes[..size], utf8_of(Int(c)))
+    prove text.bytes[..size + c.utf8_size()] == text.bytes[..size] + utf8_of(Int(c))
+    size += c.utf8_size()
+  }
+
+  (text[..size], text[size..])
 }
 
 // The slash or the plus sign that joins this word to the one before, unless a comma comes first.
@@ -61,6 +91,9 @@ pub fn read(text: Str, taught: Glossary) -> List<Piece> {
     piece.source == :unread or not faithful.runs_on(written, piece.from, piece.to)
   }
 
+  // No standard phrase makes one bed out of a choice of two.
+  claim every piece in result { keeps_beds_apart(piece, written) }
+
   tokens = tokens_of(text)
   with_open_denials(tokens, look_up(tokens, taught))
 }
@@ -68,11 +101,13 @@ pub fn read(text: Str, taught: Glossary) -> List<Piece> {
 fn look_up(tokens: [Token], taught: Glossary) -> List<Piece> {
   claim faithful.covers(result, tokens.size)
   claim every piece in result { faithful.is_looked_up(piece, tokens, taught) }
+  claim every piece in result { keeps_beds_apart(piece, tokens) }
 
   var pieces = List<Piece>(), at = 0
   while at < tokens.size {
     invariant at <= tokens.size and faithful.covers(pieces, at)
     invariant every piece in pieces { faithful.is_looked_up(piece, tokens, taught) }
+    invariant every piece in pieces { keeps_beds_apart(piece, tokens) }
 
     piece = piece_at(tokens, at, taught)
     at = piece.to
@@ -199,6 +234,7 @@ fn piece_at(tokens: [Token], from: Size, taught: Glossary) -> Piece {
   require from < tokens.size
   claim from == result.from < result.to <= tokens.size
   claim faithful.is_looked_up(result, tokens, taught)
+  claim keeps_beds_apart(result, tokens)
 
   if longest_match(tokens, from, taught, :taught) is some(piece) { return piece }
 
@@ -208,6 +244,8 @@ fn piece_at(tokens: [Token], from: Size, taught: Glossary) -> Piece {
   while end < min(tokens.size, from + max_phrase_words)
       and longest_match(tokens, end, taught, :taught) is none
       and not is_choice_of_beds(tokens[end - 1], tokens[end]) {
+    invariant every at in from + 1..end { not is_choice_of_beds(tokens[at - 1], tokens[at]) }
+
     end += 1
   }
 
@@ -221,6 +259,12 @@ fn is_choice_of_beds(left: Token, right: Token) -> Bool {
     and glossary.is_bed(left.word)
     and glossary.is_bed(right.word)
     and glossary.standard.get("{left.word} {right.word}")?.first() != :double_or_twin
+}
+
+spec fn keeps_beds_apart(piece: Piece, tokens: [Token]) -> Bool {
+  piece.source != :standard or every at in piece.from + 1..min(piece.to, tokens.size) {
+    not is_choice_of_beds(tokens[at - 1], tokens[at])
+  }
 }
 
 fn longest_match(tokens: [Token], from: Size, known: Glossary, source: Source) -> Piece? {
@@ -263,6 +307,12 @@ pub fn facts_of(pieces: [Piece], answers: Terms) -> Facts {
     every term in piece.terms {
       result.terms.has(term) or any answer in answers { answer.aspect == term.aspect }
     }
+  }
+
+  // An answer is all that's said about its aspect.
+  claim every answer in answers {
+    result.terms.has(answer)
+      and every term in result.terms { term.aspect != answer.aspect or term == answer }
   }
 
   written = pieces.flat_map(piece => piece.terms)
