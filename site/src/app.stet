@@ -14,19 +14,24 @@ import ./output/letters { Letters }
 import ./output/mappings { Mappings }
 import ./queue/cursor
 import ./queue/queue { Queue }
+import ./rules/desk
 import ./rules/intake
+import ./rules/sample
 import ./screens { Screen }
 import ./state
 import ./teach/abbreviations { Abbreviations }
 import ./teach/lesson_dialog { LessonDialog }
 import ./teach/teaching
 
-// A sheet that has columns left out is only added once the agent has said yes.
-claim before offers_dialog.add_offers(parsed) {
-  parsed.left_out.is_empty() or dialog.confirm returned true
+// A sheet that has columns left out is only added once the agent has said yes to those columns.
+claim before intake.receive(_, parsed) {
+  parsed.left_out.is_empty() or offers_dialog.agrees_to_leave_out(parsed.left_out) returned true
 }
 
+// A supplier's words have no other way on to the desk.
 claim never uses intake.receive except [offers_dialog.add_offers]
+claim never uses desk.Desk.add_offer except [intake.receive, sample.sample_desk]
+claim never uses desk.Desk.reword_offer except [intake.receive]
 
 view Page() {
   <div class="app" on.keydown={keys.press(event)}>

@@ -81,6 +81,12 @@ pub view OffersDialog() {
 }
 
 fn agrees_to_leave_out(columns: [Column]) -> Bool {
+  claim if result {
+    any dialog.confirm(detail: asked) returned true {
+      every column in columns { asked.contains(column.label()) }
+    }
+  }
+
   named = wording.in_a_row(columns.map(column => column.label()))
   advice = "If there's anything there that the guest should know, move it into the description."
   await dialog.confirm(
@@ -93,7 +99,7 @@ fn agrees_to_leave_out(columns: [Column]) -> Bool {
 }
 
 pub fn add_offers(parsed: Sheet) {
-  receipt = state.change(desk => intake.receive(edit desk, parsed.lines))
+  receipt = state.change(desk => intake.receive(edit desk, parsed))
   toasts.show(receipt.sentence(), kind: :success)
   if receipt.first_id is some(id) { cursor.open(id) }
   @is_open = false

@@ -1,7 +1,7 @@
 // Puts a supplier's lines on the desk. A sheet can be sent again without making duplicates.
 import ./desk { Desk }
 import ./names
-import ./sheet { Line, Problem }
+import ./sheet { Problem, Sheet }
 
 pub data Receipt { added: Int = 0, reworded: Int = 0, known: Int = 0, first_id: Int? = none }
 
@@ -11,12 +11,12 @@ fn identity(supplier: Str, hotel: Str, code: Str, text: Str) -> (Text, Text, Tex
 }
 
 // If this fails, the desk may have some of the lines, and has to be thrown away.
-pub fn receive(edit desk: Desk, lines: [Line]) -> Receipt {
+pub fn receive(edit desk: Desk, parsed: Sheet) -> Receipt {
   var suppliers = names.Spellings(desk.suppliers()), hotels = names.Spellings(desk.hotels())
   var on_desk =
     Map.of(desk.offers, it => (identity(it.supplier, it.hotel, it.code, it.text), (it.id, it.text)))
   var received = Set<Int>(), receipt = Receipt {}
-  for line in lines {
+  for line in parsed.lines {
     (supplier, hotel) = (suppliers.settle(line.supplier), hotels.settle(line.hotel))
     key = identity(supplier, hotel, line.code, line.text)
     var id = 0

@@ -1,5 +1,5 @@
 fn receive_text(edit desk: Desk, text: Str, supplier: Str = "Ana") -> Receipt {
-  receive(edit desk, sheet.parse(text, supplier, "Miramar").lines)
+  receive(edit desk, sheet.parse(text, supplier, "Miramar"))
 }
 
 test "a sheet that's sent again adds only what's new" {

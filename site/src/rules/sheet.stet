@@ -9,7 +9,8 @@ pub data Line { supplier: Text, hotel: Text, code: Text, text: Text }
 pub data Column { number: Int, heading: Text }
 
 // `left_out` has the columns that have something in them, and that no line takes anything from.
-pub data Sheet { lines: List<Line>, left_out: List<Column> = [] }
+// Only this file can make a sheet or change one, so that list can't be emptied on the way.
+pub type Sheet { pub readonly lines: List<Line>, pub readonly left_out: List<Column> = [] }
 
 // The first column with each of these headings is read.
 type Field = supplier | hotel | code | description
@@ -99,6 +100,8 @@ fn unread_columns(header: [Text], rows: [List<Text>]) -> List<Column> {
 }
 
 pub fn Column.label(self) -> Text {
+  claim result.contains("column {@number}") and result.contains(@heading)
+
   if @heading == "" { "column {@number}" } else { "“{@heading}” (column {@number})" }
 }
 

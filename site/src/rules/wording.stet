@@ -7,6 +7,8 @@ import ./terms { Aspect, Term }
 
 // Such as "a, b and c".
 pub fn in_a_row(items: [Text]) -> Text {
+  claim every item in items { result.contains(item) }
+
   last = items.last() else return ""
   if items.size == 1 { last } else { "{items[..items.size - 1].join(", ")} and {last}" }
 }
