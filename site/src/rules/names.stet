@@ -27,3 +27,10 @@ test "case and spacing don't make a new name" {
   expect spellings.settle(" Costa  Camas 2") == "Costa Camas 2"
   expect spellings.settle("COSTA CAMAS 2") == "Costa Camas 2"
 }
+
+// The claims on a sheet take it on trust that tidying a cell loses nothing.
+test "tidying keeps every word, and keeps the words apart" (typed: List<Text>) {
+  gap = each(" ", "\t", "\r\n", " \u{a0} ")
+  words = typed.map(word => "<{word.bytes.filter(c => ' ' < c <= '~').utf8_lossy()}é–>")
+  expect tidy("{gap}{words.join(gap)}{gap}") == words.join(" ")
+}

@@ -25,11 +25,79 @@ pub type Problem =
   | no_hotel
   | code_reused(Text)
 
+// The cell is in the line's field that its heading names.
+spec fn has_kept(line: Line, heading: Str, cell: Str) -> Bool {
+  (names.are_same(heading, "supplier") and line.supplier == cell)
+    or (names.are_same(heading, "hotel") and line.hotel == cell)
+    or (names.are_same(heading, "code") and line.code == cell)
+    or (names.are_same(heading, "description") and line.text == cell)
+}
+
+// Each cell is blank, is in the row's line, or is in a column that's listed as left out.
+spec fn loses_no_cell(header: [Text], row: [Text], line: Line, left_out: [Column]) -> Bool {
+  row.size <= header.size and every at, cell in row {
+    cell.is_blank()
+      or names.tidy(cell) == ""
+      or has_kept(line, header[at], names.tidy(cell))
+      or left_out.has(Column { number: at + 1, heading: names.tidy(header[at]) })
+  }
+}
+
+// All of a pasted line is in the description, but for a code and a tab in front.
+spec fn loses_no_word(pasted: Str, line: Line) -> Bool {
+  any typed: Line { is_cut_from(typed, pasted) and is_tidied(line, typed) }
+}
+
 // `supplier` and `hotel` are for the lines that don't name their own.
 pub fn parse(text: Str, supplier: Str, hotel: Str) -> Sheet {
-  var sheet = if has_header(text) { read_csv(text) } else { Sheet { lines: read_plain(text) } }
-  if sheet.lines.is_empty() { fail Problem.no_offers }
-  for at, edit line in sheet.lines {
+  claim if succeeds and has_header(text) {
+    filled_rows(text) returns rows
+      and rows.size == result.lines.size + 1
+      and every at, line in result.lines {
+        loses_no_cell(rows[0], rows[at + 1], line, result.left_out)
+      }
+  }
+
+  claim if succeeds and not has_header(text) {
+    every pasted in text.lines() {
+      pasted.is_blank() or any line in result.lines { loses_no_word(pasted, line) }
+    }
+  }
+
+  if not has_header(text) {
+    return Sheet { lines: tidied(read_plain(text), supplier, hotel) }
+  }
+
+  rows = filled_rows(text)
+  typed = read_csv(rows)
+  lines = tidied(typed, supplier, hotel)
+  left_out = unread_columns(rows[0], rows[1..])
+  prove every at, line in lines { loses_no_cell(rows[0], rows[at + 1], line, left_out) } by {
+    prove rows[1..][at] == rows[at + 1]
+    kept_or_named(rows[0], rows[at + 1], typed[at], line, left_out)
+  }
+
+  Sheet { lines, left_out }
+}
+
+proof fn kept_or_named(header: [Text], row: [Text], typed: Line, line: Line, left_out: [Column]) {
+  require takes_cells(typed, header, row) and is_tidied(line, typed)
+  require names_unread_cells(left_out, header, row)
+  claim loses_no_cell(header, row, line, left_out)
+}
+
+fn tidied(typed: [Line], supplier: Str, hotel: Str) -> List<Line> {
+  claim if succeeds {
+    result.size == typed.size > 0 and every at, line in result { is_tidied(line, typed[at]) }
+  }
+
+  if typed.is_empty() { fail Problem.no_offers }
+  var lines: List<Line> = copy typed
+  for at, edit line in lines {
+    invariant lines.size == typed.size
+    invariant every done in 0..at { is_tidied(lines[done], typed[done]) }
+    invariant every later in at..typed.size { lines[later] == typed[later] }
+
     line.supplier = names.tidy(if line.supplier.is_blank() { supplier } else { line.supplier })
     line.hotel = names.tidy(if line.hotel.is_blank() { hotel } else { line.hotel })
     (line.code, line.text) = (names.tidy(line.code), names.tidy(line.text))
@@ -38,7 +106,14 @@ pub fn parse(text: Str, supplier: Str, hotel: Str) -> Sheet {
     if line.hotel == "" { fail Problem.no_hotel }
   }
 
-  sheet
+  lines
+}
+
+spec fn is_tidied(line: Line, typed: Line) -> Bool {
+  (typed.supplier.is_blank() or line.supplier == names.tidy(typed.supplier))
+    and (typed.hotel.is_blank() or line.hotel == names.tidy(typed.hotel))
+    and line.code == names.tidy(typed.code)
+    and line.text == names.tidy(typed.text)
 }
 
 fn has_header(text: Str) -> Bool {
@@ -49,33 +124,76 @@ fn has_header(text: Str) -> Bool {
 
 // Each line is a description, or a code, a tab and a description, as a spreadsheet copies them.
 fn read_plain(text: Str) -> List<Line> {
-  text.lines().filter(line => not line.is_blank()).map(line => {
-    (code, description) = match line.trim().cut('\t') {
-      (first, some(rest)) => (first, rest)
-      (whole, none) => ("", whole)
-    }
+  claim every pasted in text.lines() {
+    pasted.is_blank() or any line in result { is_cut_from(line, pasted) }
+  }
 
-    Line { supplier: "", hotel: "", code, text: description }
-  })
+  text.lines().filter(line => not line.is_blank()).map(plain_line)
 }
 
-fn read_csv(text: Str) -> Sheet {
-  all_rows = csv.rows(text, csv.guess_separator(text)) catch e { fail Problem.broken_csv(e.line) }
-  rows = all_rows.filter(row => row.any(cell => not cell.is_blank()))
-  header = rows.first() else return Sheet { lines: [] }
+spec fn is_cut_from(line: Line, pasted: Str) -> Bool {
+  pasted.trim() == "{line.code}\t{line.text}" or (line.code == "" and pasted.trim() == line.text)
+}
+
+fn plain_line(pasted: Str) -> Line {
+  claim is_cut_from(result, pasted)
+
+  (code, description) = match pasted.trim().cut('\t') {
+    (first, some(rest)) => (first, rest)
+    (whole, none) => ("", whole)
+  }
+
+  Line { supplier: "", hotel: "", code, text: description }
+}
+
+fn filled_rows(text: Str) -> List<List<Text>> {
+  claim if succeeds {
+    csv.rows(text, csv.guess_separator(text)) returns all_rows and every row in all_rows {
+      result.has(row) or every cell in row { cell.is_blank() }
+    }
+  }
+
+  rows = csv.rows(text, csv.guess_separator(text)) catch e { fail Problem.broken_csv(e.line) }
+  rows.filter(row => row.any(cell => not cell.is_blank()))
+}
+
+fn read_csv(rows: [List<Text>]) -> List<Line> {
+  claim if succeeds and not result.is_empty() {
+    rows.size == result.size + 1
+      and every at, line in result { takes_cells(line, rows[0], rows[at + 1]) }
+  }
+
+  header = rows.first() else return []
   var lines = List<Line>()
   for row in rows[1..] {
     // A comma outside quotes would cut the description short, and the rest may say ON REQUEST.
     if row.size > header.size { fail Problem.extra_cells(lines.size + 1) }
-    lines.push(Line {
-      supplier: cell(header, row, :supplier),
-      hotel: cell(header, row, :hotel),
-      code: cell(header, row, :code),
-      text: cell(header, row, :description),
-    })
+    lines.push(line_from(header, row))
   }
 
-  Sheet { lines, left_out: unread_columns(header, rows[1..]) }
+  lines
+}
+
+fn line_from(header: [Text], row: [Text]) -> Line {
+  require row.size <= header.size
+  claim takes_cells(result, header, row)
+
+  Line {
+    supplier: cell(header, row, :supplier),
+    hotel: cell(header, row, :hotel),
+    code: cell(header, row, :code),
+    text: cell(header, row, :description),
+  }
+}
+
+spec fn is_read(header: [Text], at: Int) -> Bool {
+  any field in Field.all { position(header, field) == at }
+}
+
+// Each cell that's in a column which is read has gone to the field that its heading names.
+spec fn takes_cells(line: Line, header: [Text], row: [Text]) -> Bool {
+  row.size <= header.size
+    and every at, cell in row { not is_read(header, at) or has_kept(line, header[at], cell) }
 }
 
 fn position(header: [Text], field: Field) -> Size? {
@@ -87,7 +205,18 @@ fn cell(header: [Text], row: [Text], field: Field) -> Text {
   row.get(at) else ""
 }
 
+// Each cell that's in a column which isn't read is blank, or else that column is listed.
+spec fn names_unread_cells(left_out: [Column], header: [Text], row: [Text]) -> Bool {
+  every at in 0..min(header.size, row.size) {
+    is_read(header, at)
+      or names.tidy(row[at]) == ""
+      or left_out.has(Column { number: at + 1, heading: names.tidy(header[at]) })
+  }
+}
+
 fn unread_columns(header: [Text], rows: [List<Text>]) -> List<Column> {
+  claim every row in rows { names_unread_cells(result, header, row) }
+
   read = Field.all.filter_map(field => position(header, field))
   var columns = List<Column>()
   for at, heading in header {
