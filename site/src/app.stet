@@ -33,6 +33,9 @@ claim never uses intake.receive except [offers_dialog.add_offers]
 claim never uses desk.Desk.add_offer except [intake.receive, sample.sample_desk]
 claim never uses desk.Desk.reword_offer except [intake.receive]
 
+// A verdict comes from the agent's own buttons and keys, unless it's part of the sample.
+claim never uses desk.Desk.mark except [cursor.mark, sample.sample_desk]
+
 view Page() {
   <div class="app" on.keydown={keys.press(event)}>
     <header class="masthead">

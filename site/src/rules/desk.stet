@@ -38,10 +38,50 @@ pub type Desk {
 }
   // Nothing else, such as a verdict or an answer, changes how any supplier's text is read.
   claim every method except [teach, forget] { identical(@lessons, old @lessons) }
+  // Only `mark` gives a verdict, and only `answer` records an answer. Neither moves to other words.
+  claim every method except [mark] {
+    every offer in @offers {
+      offer.decision is none
+        or any was in old @offers { is_same_offer(offer, was) and offer.decision == was.decision }
+    }
+  }
+  claim every method except [answer] {
+    every offer in @offers {
+      every term in offer.answers {
+        any was in old @offers { is_same_offer(offer, was) and was.answers.has(term) }
+      }
+    }
+  }
+  claim every pub method {
+    if (old self).has_sound_ids() { @has_sound_ids() }
+  }
 
 pub Desk is Json
 
-pub fn Desk.new() -> Desk { Desk {} }
+spec fn is_same_offer(a: Offer, b: Offer) -> Bool {
+  a.id == b.id
+    and a.supplier == b.supplier
+    and a.hotel == b.hotel
+    and a.code == b.code
+    and a.text == b.text
+}
+
+// No two offers or rooms share an id, now or later. It isn't a claim on the type, since that would
+// compare every pair of them each time that the desk is read from storage.
+pub spec fn Desk.has_sound_ids(self) -> Bool {
+  (every at, offer in @offers {
+    offer.id < @next_id and every earlier in 0..at { @offers[earlier].id < offer.id }
+  })
+    and (every at, room in @rooms {
+      room.id < @next_id and every earlier in 0..at { @rooms[earlier].id < room.id }
+    })
+}
+
+pub fn Desk.new() -> Desk {
+  claim result.has_sound_ids()
+
+  Desk {}
+}
 
 fn Desk.new_id(edit self) -> Int {
   @next_id += 1
@@ -160,6 +200,36 @@ pub type Refusal = gone | unsupported
 
 pub fn Desk.mark(edit self, offer_id: Int, room_id: Int, verdict: Verdict, note: Str = "") {
   claim if fails { identical(self, old self) }
+  claim identical(self, Desk { ..old self, offers: @offers }) and @offers.size == old @offers.size
+
+  // The verdict goes to that offer alone, about that room, and nothing else about the offer
+  // changes.
+  claim every at, was in old @offers {
+    @offers[at] == was
+      or (was.id == offer_id and @offers[at] == Offer { ..was, decision: @offers[at].decision })
+  }
+
+  claim if succeeds {
+    any offer in @offers {
+      offer.id == offer_id
+        and offer.decision is some(given)
+        and given.verdict == verdict
+        and given.room_id == room_id
+        and given.note == note
+    }
+  }
+
+  // It's refused just if the offer or the room is gone, or the facts don't support it.
+  claim if (old self).has_sound_ids() {
+    succeeds == any offer in old @offers {
+      offer.id == offer_id and any room in old @rooms {
+        room.id == room_id
+          and room.hotel == offer.hotel
+          and (not verdict.is_mapping
+            or verdict == compare.judge((old self).facts(offer), room.promises))
+      }
+    }
+  }
 
   at = @offers.find_where(offer => offer.id == offer_id) else fail Refusal.gone
   facts = @facts(@offers[at])
@@ -181,6 +251,16 @@ pub fn Desk.unmark(edit self, offer_id: Int) {
 
 // Records what the supplier said when they were asked about one offer.
 pub fn Desk.answer(edit self, offer_id: Int, term: Term) {
+  claim @offers.size == old @offers.size and every at, was in old @offers {
+    if was.id == offer_id {
+      is_same_offer(@offers[at], was)
+        and @offers[at].answers.has(term)
+        and every other in @offers[at].answers { other == term or was.answers.has(other) }
+    } else {
+      @offers[at] == was
+    }
+  }
+
   for edit offer in @offers {
     if offer.id == offer_id { offer.answers = terms.with_term(offer.answers, term) }
   }
