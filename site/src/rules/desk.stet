@@ -95,6 +95,8 @@ pub fn Desk.add_room(edit self, hotel: Str, name: Str, promises: Terms) -> ignor
 }
 
 pub fn Desk.add_offer(edit self, supplier: Str, hotel: Str, code: Str, text: Str) -> ignorable Int {
+  claim @offers == old @offers + [Offer { id: result, supplier, hotel, code, text }]
+
   id = @new_id()
   @offers.push(Offer { id, supplier, hotel, code, text })
   id
@@ -102,6 +104,11 @@ pub fn Desk.add_offer(edit self, supplier: Str, hotel: Str, code: Str, text: Str
 
 // The verdict and the answers were about the old words, so they go with them.
 pub fn Desk.reword_offer(edit self, id: Int, text: Str) {
+  claim @offers.size == old @offers.size and every at, was in old @offers {
+    @offers[at]
+      == if was.id == id { Offer { ..was, text, answers: [], decision: none } } else { was }
+  }
+
   for edit offer in @offers {
     if offer.id == id { offer = Offer { ..offer, text, answers: [], decision: none } }
   }

@@ -1,7 +1,7 @@
 // Puts a supplier's lines on the desk. A sheet can be sent again without making duplicates.
-import ./desk { Desk }
+import ./desk { Desk, Offer }
 import ./names
-import ./sheet { Problem, Sheet }
+import ./sheet { Line, Problem, Sheet }
 
 pub data Receipt { added: Int = 0, reworded: Int = 0, known: Int = 0, first_id: Int? = none }
 
@@ -10,13 +10,45 @@ fn identity(supplier: Str, hotel: Str, code: Str, text: Str) -> (Text, Text, Tex
   (supplier, hotel, code, if code == "" { text } else { "" })
 }
 
+spec fn is_from(offer: Offer, line: Line) -> Bool {
+  offer.code == line.code and offer.text == line.text
+}
+
 // If this fails, the desk may have some of the lines, and has to be thrown away.
 pub fn receive(edit desk: Desk, parsed: Sheet) -> Receipt {
+  // Each line is on the desk afterward, and no later line has written over it.
+  claim if succeeds and (old desk).has_sound_ids() {
+    every line in parsed.lines {
+      any offer in desk.offers { is_from(offer, line) }
+    }
+  }
+
+  claim if succeeds {
+    result.added + result.reworded + result.known == parsed.lines.size
+  }
+
   var suppliers = names.Spellings(desk.suppliers()), hotels = names.Spellings(desk.hotels())
   var on_desk =
     Map.of(desk.offers, it => (identity(it.supplier, it.hotel, it.code, it.text), (it.id, it.text)))
   var received = Set<Int>(), receipt = Receipt {}
-  for line in parsed.lines {
+  for at, line in parsed.lines {
+    invariant receipt.added + receipt.reworded + receipt.known == at
+    invariant if (old desk).has_sound_ids() { desk.has_sound_ids() }
+    invariant if (old desk).has_sound_ids() {
+      every known, entry in on_desk {
+        any offer in desk.offers {
+          entry == (offer.id, offer.text)
+            and known == identity(offer.supplier, offer.hotel, offer.code, offer.text)
+        }
+      }
+    }
+
+    invariant if (old desk).has_sound_ids() {
+      every done in parsed.lines[..at] {
+        any offer in desk.offers { received.has(offer.id) and is_from(offer, done) }
+      }
+    }
+
     (supplier, hotel) = (suppliers.settle(line.supplier), hotels.settle(line.hotel))
     key = identity(supplier, hotel, line.code, line.text)
     var id = 0
