@@ -36,6 +36,9 @@ claim never uses desk.Desk.reword_offer except [intake.receive]
 // A verdict comes from the agent's own buttons and keys, unless it's part of the sample.
 claim never uses desk.Desk.mark except [cursor.mark, sample.sample_desk]
 
+// A room is only added once its name has been checked.
+claim never uses desk.Desk.add_room except [desk.Desk.save_room, sample.sample_desk]
+
 view Page() {
   <div class="app" on.keydown={keys.press(event)}>
     <header class="masthead">

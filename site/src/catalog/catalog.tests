@@ -77,3 +77,28 @@ test "a room that another tab has removed isn't saved" {
   first.click("Save")
   expect first.is_visible("This room has been removed in another tab.")
 }
+
+test "a room isn't saved over another hotel's, after another tab has started over" {
+  (first, second) = (open_tab("/"), open_tab("/"))
+  open_screen(first, "Catalog")
+  first.click("Change Garden Twin at Hotel Miramar")
+  second.click("More")
+  second.click("Start with an empty desk")
+  second.click("Replace everything")
+  open_screen(second, "Catalog")
+
+  // Ids begin again, so the second of these gets the one that Garden Twin had.
+  for name in ["Garden Twin", "Attic"] {
+    second.click("Add a room")
+    second.type("Hotel", "Alpina")
+    second.type("Room name", name)
+    second.type("Beds", "Single bed")
+    second.click("Save")
+  }
+
+  wait(1s)
+  first.click("Save")
+  wait(1s)
+  expect second.is_visible("Change Attic at Alpina")
+  expect first.is_visible("This room has been removed in another tab.")
+}

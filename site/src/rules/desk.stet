@@ -55,6 +55,9 @@ pub type Desk {
   claim every pub method {
     if (old self).has_sound_ids() { @has_sound_ids() }
   }
+  claim every pub method except [add_room] {
+    if (old self).has_sound_ids() and have_own_names(old @rooms) { have_own_names(@rooms) }
+  }
 
 pub Desk is Json
 
@@ -128,6 +131,15 @@ pub fn Desk.hotels(self) -> List<Text> {
 pub data RoomDraft { id: Int? = none, hotel: Text, name: Text = "", promises: Terms = [] }
 pub type RoomProblem = no_hotel | no_name | name_taken | no_promises | gone
 
+// If two of a hotel's rooms shared a name, a row for one could be taken to promise the other.
+spec fn have_own_names(rooms: [Room]) -> Bool {
+  every a in rooms {
+    every b in rooms {
+      a.id == b.id or a.hotel != b.hotel or not names.are_same(a.name, b.name)
+    }
+  }
+}
+
 pub fn Desk.save_room(edit self, draft: RoomDraft) {
   var hotels = names.Spellings(@hotels())
   (hotel, name) = (hotels.settle(draft.hotel), names.tidy(draft.name))
@@ -140,7 +152,8 @@ pub fn Desk.save_room(edit self, draft: RoomDraft) {
   if others.any(room => names.are_same(room.name, name)) { fail RoomProblem.name_taken }
 
   if draft.id is some(id) {
-    at = @rooms.find_where(room => room.id == id) else fail RoomProblem.gone
+    // If another tab has started over, this id may be another hotel's room by now.
+    at = @rooms.find_where(room => room.id == id and room.hotel == hotel) else fail RoomProblem.gone
     @rooms[at] = Room { ..@rooms[at], name, promises: draft.promises }
   } else {
     @add_room(hotel, name, draft.promises)
