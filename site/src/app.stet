@@ -15,6 +15,7 @@ import ./output/mappings { Mappings }
 import ./queue/cursor
 import ./queue/queue { Queue }
 import ./rules/desk
+import ./rules/glossary
 import ./rules/intake
 import ./rules/sample
 import ./screens { Screen }
@@ -38,6 +39,11 @@ claim never uses desk.Desk.mark except [cursor.mark, sample.sample_desk]
 
 // A room is only added once its name has been checked.
 claim never uses desk.Desk.add_room except [desk.Desk.save_room, sample.sample_desk]
+
+// A word such as NO is never taught by itself, which would leave NO SEA VIEW a sea view. The dialog's
+// preview teaches a copy of the desk, and saves nothing.
+claim before teaching.teach(_, phrase, _) { not glossary.only_qualifies(phrase) }
+claim never uses desk.Desk.teach except [teaching.teach, lesson_dialog.effects_of, sample.sample_desk]
 
 view Page() {
   <div class="app" on.keydown={keys.press(event)}>

@@ -10,6 +10,13 @@ test "a qualifier needs the word that it changes" {
   expect not only_qualifies("SV ON REQUEST")
 }
 
+test "no word that takes a promise back can be taught by itself" {
+  denials = "NON, NOT, EXCL, EXCLUDED, SIN, OHNE, SANS, NOT INCL"
+  doubts =
+    "OR, RQ, REQUEST, SUBJECT TO AVAILABILITY, OPTIONAL, EXTRA, PARTIAL, SIDE, LIMITED, SHARED"
+  for phrase in "{denials}, {doubts}".split_text(", ") { expect only_qualifies(phrase) }
+}
+
 test "no way to begin a denial can be taught by itself, though the W of W/BALC can" {
   expect only_qualifies(each("NO", "WITHOUT", "W O"))
   expect not only_qualifies("W") and not only_qualifies("W O TERR")
