@@ -40,10 +40,15 @@ claim never uses desk.Desk.mark except [cursor.mark, sample.sample_desk]
 // A room is only added once its name has been checked.
 claim never uses desk.Desk.add_room except [desk.Desk.save_room, sample.sample_desk]
 
-// A word such as NO is never taught by itself, which would leave NO SEA VIEW a sea view. The dialog's
-// preview teaches a copy of the desk, and saves nothing.
+// A word such as NO is never taught by itself, which would leave NO SEA VIEW a sea view. The
+// dialog's preview teaches a copy of the desk, and saves nothing.
 claim before teaching.teach(_, phrase, _) { not glossary.only_qualifies(phrase) }
-claim never uses desk.Desk.teach except [teaching.teach, lesson_dialog.effects_of, sample.sample_desk]
+
+claim never uses desk.Desk.teach except [
+  teaching.teach,
+  lesson_dialog.effects_of,
+  sample.sample_desk,
+]
 
 view Page() {
   <div class="app" on.keydown={keys.press(event)}>

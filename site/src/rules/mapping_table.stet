@@ -143,6 +143,7 @@ fn write_lines(lines: [List<Text>]) -> Text {
 
   var writer = csv.Writer.for_people(',')
   for at, line in lines {
+    // What's been written reads back as the lines so far, and the lemma adds one more.
     invariant csv.is_written_table(writer.pending_text(), lines[..at], ',', true)
 
     spec before = writer

@@ -39,7 +39,6 @@ fn tokens_of(text: Str) -> List<Token> {
   loop {
     invariant capitals == faithful.rejoined(tokens) + rest
     invariant every token in tokens { faithful.is_word(token) }
-    invariant every at in 1..tokens.size { tokens[at].gap != "" }
     invariant tokens.is_empty() or rest == "" or faithful.begins_with_separator(rest)
 
     (gap, after_gap) = split_run(rest, true)
@@ -50,6 +49,7 @@ fn tokens_of(text: Str) -> List<Token> {
   }
 }
 
+// Splits `text` after the separators that it begins with, or else after the word.
 fn split_run(text: Str, of_separators: Bool) -> (Str, Str) {
   claim text == result.0 + result.1
   claim every c in result.0.chars { faithful.says_nothing(c) == of_separators }
@@ -58,7 +58,8 @@ fn split_run(text: Str, of_separators: Bool) -> (Str, Str) {
   var size = 0
   for c in text.chars {
     invariant size == text.size - _rest.size and text.bytes[size..] == _rest
-    invariant is_utf8(text.bytes[..size])
+
+    // The steps below add one character to this run.
     invariant every passed in text[..size].chars { faithful.says_nothing(passed) == of_separators }
 
     if is_separator(c) != of_separators { break }
@@ -105,10 +106,6 @@ fn look_up(tokens: [Token], taught: Glossary) -> List<Piece> {
 
   var pieces = List<Piece>(), at = 0
   while at < tokens.size {
-    invariant at <= tokens.size and faithful.covers(pieces, at)
-    invariant every piece in pieces { faithful.is_looked_up(piece, tokens, taught) }
-    invariant every piece in pieces { keeps_beds_apart(piece, tokens) }
-
     piece = piece_at(tokens, at, taught)
     at = piece.to
     pieces.push(piece)
@@ -154,7 +151,6 @@ fn with_open_denials(tokens: [Token], parts: [Piece]) -> List<Piece> {
     } else {
       prove parts[at].from <= parts[end - 1].from
       prove not faithful.runs_on(tokens, parts[end - 1].from, parts[end - 1].to)
-      prove every part in parts[at..end] { not faithful.runs_on(tokens, part.from, part.to) }
       pieces.extend(parts[at..end])
     }
 

@@ -73,7 +73,6 @@ pub fn parse(text: Str, supplier: Str, hotel: Str) -> Sheet {
   lines = tidied(typed, supplier, hotel)
   left_out = unread_columns(rows[0], rows[1..])
   prove every at, line in lines { loses_no_cell(rows[0], rows[at + 1], line, left_out) } by {
-    prove rows[1..][at] == rows[at + 1]
     kept_or_named(rows[0], rows[at + 1], typed[at], line, left_out)
   }
 
@@ -94,10 +93,6 @@ fn tidied(typed: [Line], supplier: Str, hotel: Str) -> List<Line> {
   if typed.is_empty() { fail Problem.no_offers }
   var lines: List<Line> = copy typed
   for at, edit line in lines {
-    invariant lines.size == typed.size
-    invariant every done in 0..at { is_tidied(lines[done], typed[done]) }
-    invariant every later in at..typed.size { lines[later] == typed[later] }
-
     line.supplier = names.tidy(if line.supplier.is_blank() { supplier } else { line.supplier })
     line.hotel = names.tidy(if line.hotel.is_blank() { hotel } else { line.hotel })
     (line.code, line.text) = (names.tidy(line.code), names.tidy(line.text))
