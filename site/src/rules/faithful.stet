@@ -48,7 +48,7 @@ pub spec fn spelled(tokens: [Token], from: Int, to: Int) -> [u8] {
 }
 
 // A piece that's understood has its own words as its phrase, and just the meaning that's listed for
-// them. A lesson comes before the standard glossary.
+// them. An unread one is a single word that no glossary lists.
 pub spec fn is_looked_up(piece: Piece, tokens: [Token], taught: Glossary) -> Bool {
   piece.phrase == spelled(tokens, piece.from, piece.to) and match piece.source {
     :taught => taught.get(piece.phrase) == piece.terms
@@ -57,6 +57,42 @@ pub spec fn is_looked_up(piece: Piece, tokens: [Token], taught: Glossary) -> Boo
       and piece.terms.is_empty()
       and not taught.has(piece.phrase)
       and not glossary.standard.has(piece.phrase)
+  }
+}
+
+// A lesson has the words from `from` to beyond `to`, and there are at most six of them.
+pub spec fn has_lesson(tokens: [Token], from: Int, to: Int, taught: Glossary) -> Bool {
+  any end in to + 1..=min(tokens.size, from + 6) {
+    any phrase, _ in taught { phrase == spelled(tokens, from, end) }
+  }
+}
+
+// A taught piece is the longest lesson that begins there, and no lesson begins in any other piece.
+pub spec fn skips_no_lesson(piece: Piece, tokens: [Token], taught: Glossary) -> Bool {
+  if piece.source == :taught { return not has_lesson(tokens, piece.from, piece.to, taught) }
+  every at in piece.from..piece.to { not has_lesson(tokens, at, at, taught) }
+}
+
+spec fn is_bed(word: Str) -> Bool {
+  glossary.standard.get(word) is some(terms) and terms.size > 0 and terms[0].aspect == :beds
+}
+
+// A slash stands between two beds, and no standard phrase says that it may be either, as DBL TWN
+// does.
+pub spec fn is_choice(left: Token, right: Token) -> Bool {
+  right.gap.bytes.has('/')
+    and is_bed(left.word)
+    and is_bed(right.word)
+    and every phrase, terms in glossary.standard {
+      phrase != left.word.bytes + " " + right.word.bytes
+        or terms.size == 0
+        or terms[0] != :double_or_twin
+    }
+}
+
+pub spec fn keeps_beds_apart(piece: Piece, tokens: [Token]) -> Bool {
+  piece.source != :standard or every at in piece.from + 1..min(piece.to, tokens.size) {
+    not is_choice(tokens[at - 1], tokens[at])
   }
 }
 

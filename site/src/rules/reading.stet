@@ -87,13 +87,18 @@ pub fn read(text: Str, taught: Glossary) -> List<Piece> {
     faithful.is_looked_up(piece, written, taught) or faithful.is_open_denial(piece, written)
   }
 
+  // A lesson comes before the standard glossary.
+  claim every piece in result {
+    piece.source == :unread or faithful.skips_no_lesson(piece, written, taught)
+  }
+
   // Whatever has been taught, no denial is understood while more is joined on to it.
   claim every piece in result {
     piece.source == :unread or not faithful.runs_on(written, piece.from, piece.to)
   }
 
   // No standard phrase makes one bed out of a choice of two.
-  claim every piece in result { keeps_beds_apart(piece, written) }
+  claim every piece in result { faithful.keeps_beds_apart(piece, written) }
 
   tokens = tokens_of(text)
   with_open_denials(tokens, look_up(tokens, taught))
@@ -102,7 +107,8 @@ pub fn read(text: Str, taught: Glossary) -> List<Piece> {
 fn look_up(tokens: [Token], taught: Glossary) -> List<Piece> {
   claim faithful.covers(result, tokens.size)
   claim every piece in result { faithful.is_looked_up(piece, tokens, taught) }
-  claim every piece in result { keeps_beds_apart(piece, tokens) }
+  claim every piece in result { faithful.skips_no_lesson(piece, tokens, taught) }
+  claim every piece in result { faithful.keeps_beds_apart(piece, tokens) }
 
   var pieces = List<Piece>(), at = 0
   while at < tokens.size {
@@ -230,7 +236,8 @@ fn piece_at(tokens: [Token], from: Size, taught: Glossary) -> Piece {
   require from < tokens.size
   claim from == result.from < result.to <= tokens.size
   claim faithful.is_looked_up(result, tokens, taught)
-  claim keeps_beds_apart(result, tokens)
+  claim faithful.skips_no_lesson(result, tokens, taught)
+  claim faithful.keeps_beds_apart(result, tokens)
 
   if longest_match(tokens, from, taught, :taught) is some(piece) { return piece }
 
@@ -240,7 +247,8 @@ fn piece_at(tokens: [Token], from: Size, taught: Glossary) -> Piece {
   while end < min(tokens.size, from + max_phrase_words)
       and longest_match(tokens, end, taught, :taught) is none
       and not is_choice_of_beds(tokens[end - 1], tokens[end]) {
-    invariant every at in from + 1..end { not is_choice_of_beds(tokens[at - 1], tokens[at]) }
+    invariant every at in from..end { not faithful.has_lesson(tokens, at, at, taught) }
+    invariant every at in from + 1..end { not faithful.is_choice(tokens[at - 1], tokens[at]) }
 
     end += 1
   }
@@ -251,16 +259,12 @@ fn piece_at(tokens: [Token], from: Size, taught: Glossary) -> Piece {
 
 // DBL KING is a king, but DBL/KING may be either bed. DBL/TWN has a term that says so by itself.
 fn is_choice_of_beds(left: Token, right: Token) -> Bool {
+  claim result == faithful.is_choice(left, right)
+
   right.gap.has('/')
     and glossary.is_bed(left.word)
     and glossary.is_bed(right.word)
     and glossary.standard.get("{left.word} {right.word}")?.first() != :double_or_twin
-}
-
-spec fn keeps_beds_apart(piece: Piece, tokens: [Token]) -> Bool {
-  piece.source != :standard or every at in piece.from + 1..min(piece.to, tokens.size) {
-    not is_choice_of_beds(tokens[at - 1], tokens[at])
-  }
 }
 
 fn longest_match(tokens: [Token], from: Size, known: Glossary, source: Source) -> Piece? {
