@@ -122,6 +122,13 @@ pub spec fn runs_on(tokens: [Token], from: Int, to: Int) -> Bool {
   has_denial(tokens, from, to) and is_joined(tokens, to)
 }
 
+// A standard phrase with a NOT in it isn't read where the NOT may reach back to the words before.
+pub spec fn keeps_not_in_doubt(piece: Piece, tokens: [Token]) -> Bool {
+  piece.source != :standard
+    or not is_joined(tokens, piece.from)
+    or every at in piece.from + 1..min(piece.to, tokens.size) { tokens[at].word != "NOT" }
+}
+
 pub spec fn is_open_denial(piece: Piece, tokens: [Token]) -> Bool {
   piece.source == :unread and any end in piece.from..piece.to { runs_on(tokens, piece.from, end) }
 }

@@ -97,8 +97,9 @@ pub fn read(text: Str, taught: Glossary) -> List<Piece> {
     piece.source == :unread or not faithful.runs_on(written, piece.from, piece.to)
   }
 
-  // No standard phrase makes one bed out of a choice of two.
+  // No standard phrase makes one bed out of a choice of two, or guesses how far back a NOT reaches.
   claim every piece in result { faithful.keeps_beds_apart(piece, written) }
+  claim every piece in result { faithful.keeps_not_in_doubt(piece, written) }
 
   tokens = tokens_of(text)
   with_open_denials(tokens, look_up(tokens, taught))
@@ -109,6 +110,7 @@ fn look_up(tokens: [Token], taught: Glossary) -> List<Piece> {
   claim every piece in result { faithful.is_looked_up(piece, tokens, taught) }
   claim every piece in result { faithful.skips_no_lesson(piece, tokens, taught) }
   claim every piece in result { faithful.keeps_beds_apart(piece, tokens) }
+  claim every piece in result { faithful.keeps_not_in_doubt(piece, tokens) }
 
   var pieces = List<Piece>(), at = 0
   while at < tokens.size {
@@ -238,15 +240,18 @@ fn piece_at(tokens: [Token], from: Size, taught: Glossary) -> Piece {
   claim faithful.is_looked_up(result, tokens, taught)
   claim faithful.skips_no_lesson(result, tokens, taught)
   claim faithful.keeps_beds_apart(result, tokens)
+  claim faithful.keeps_not_in_doubt(result, tokens)
 
   if longest_match(tokens, from, taught, :taught) is some(piece) { return piece }
 
   // A standard phrase stops short of the next taught one. Otherwise PARTIAL SV would still be a
-  // view of the sea, for a supplier whose SV is something else. It stops at a choice of beds too.
+  // view of the sea, for a supplier whose SV is something else. It stops at a choice of beds too,
+  // and at the NOT of BALCONY AND BREAKFAST NOT INCLUDED, which may be about both.
   var end = from + 1
   while end < min(tokens.size, from + max_phrase_words)
       and longest_match(tokens, end, taught, :taught) is none
-      and not is_choice_of_beds(tokens[end - 1], tokens[end]) {
+      and not is_choice_of_beds(tokens[end - 1], tokens[end])
+      and not (tokens[end].word == "NOT" and from > 0 and is_joined_on(tokens, from)) {
     invariant every at in from..end { not faithful.has_lesson(tokens, at, at, taught) }
     invariant every at in from + 1..end { not faithful.is_choice(tokens[at - 1], tokens[at]) }
 

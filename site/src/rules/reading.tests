@@ -66,6 +66,15 @@ test "a denial stays open when the W of its W/O was taught with the word before"
   expect unread_in("DBL W/O BALC/SV", taught: taught).is_empty()
 }
 
+test "NOT INCLUDED isn't taken to stop at what's joined on in front of it" {
+  text = "DBL SEA VIEW{each(" and ", " & ", "/", " + ")}BREAKFAST NOT INCLUDED"
+  expect unread_in(text) == ["NOT"]
+  expect unread_in(text, taught: lesson(words_of(text)[1..].join(" "), [:room_only])).is_empty()
+  for plain in ["DBL SEA VIEW, BREAKFAST NOT INCLUDED", "/BREAKFAST NOT INCLUDED/SEA VIEW/DBL"] {
+    expect unread_in(plain).is_empty() and terms_in(plain).has(:room_only)
+  }
+}
+
 test "a taught denial is open again if more is joined on to it" {
   taught = lesson("NO BALC SV", [:no_balcony, :sea_view])
   expect unread_in("NO BALC/SV BB", taught: taught).is_empty()
