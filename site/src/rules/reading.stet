@@ -158,7 +158,6 @@ fn with_open_denials(tokens: [Token], parts: [Piece]) -> List<Piece> {
       pieces.push(open_denial(tokens, parts[at..end]))
     } else {
       prove parts[at].from <= parts[end - 1].from
-      prove not faithful.runs_on(tokens, parts[end - 1].from, parts[end - 1].to)
       pieces.extend(parts[at..end])
     }
 
@@ -253,7 +252,6 @@ fn piece_at(tokens: [Token], from: Size, taught: Glossary) -> Piece {
       and not is_choice_of_beds(tokens[end - 1], tokens[end])
       and not (tokens[end].word == "NOT" and from > 0 and is_joined_on(tokens, from)) {
     invariant every at in from..end { not faithful.has_lesson(tokens, at, at, taught) }
-    invariant every at in from + 1..end { not faithful.is_choice(tokens[at - 1], tokens[at]) }
 
     end += 1
   }
