@@ -61,3 +61,12 @@ test "nothing that's done at random breaks the page" {
   tab = open_tab("/")
   tab.run_random_steps(80)
 }
+
+test "saved work in which a lesson says two things about one aspect isn't opened" {
+  tab = open_tab("/")
+  tab.click("Better")
+  saved = tab.stored(:unsent, "desk") else panic("nothing was saved")
+  tab.store(:unsent, "desk", saved.replace(`"AD":["breakfast"]`, `"AD":["breakfast","room_only"]`))
+  tab.reload()
+  expect tab.is_visible("Your saved work couldn't be read, so this is the sample.")
+}
