@@ -74,3 +74,26 @@ test "the reason and the question quote the denial and the phrase after it" {
   questions = (tab.copied() else "").lines().filter(line => line.starts_with("- "))
   expect questions == ["- In {quote}, what exactly is included, and what is ruled out?"]
 }
+
+test "a NO that a comma ends isn't given to the words after it" {
+  tab = open_tab("/")
+  paste_offers(tab, "Sunbeds", "Hotel Miramar", "DBL DLX BB, Sea view: no, Balcony")
+  expect not can_map_to_any_room(tab)
+  expect tab.is_visible("NO: Teach this")
+}
+
+test "a line's number isn't a number of beds" {
+  tab = open_tab("/")
+  paste_offers(tab, "Sunbeds", "Alpenhof Zell", "2. DBL STD BB CXL 7D")
+  expect tab.is_disabled("Equal") and tab.is_disabled("Better")
+  expect tab.is_visible("DBL: Double bed")
+}
+
+test "a lesson doesn't take the NO from NO SEA VIEW" {
+  tab = open_tab("/")
+  paste_offers(tab, "Sunbeds", "Hotel Miramar", "TWN SUP GV BB, Pets: no")
+  for step in ["PETS: Teach this", "NO", "It promises nothing", "Teach"] { tab.click(step) }
+  expect not tab.is_disabled("Equal")
+  paste_offers(tab, "Sunbeds", "Hotel Miramar", "DBL DLX BB, Pets, no sea view")
+  expect not can_map_to_any_room(tab)
+}
