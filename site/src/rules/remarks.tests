@@ -1,0 +1,78 @@
+// Sets a supplier's remarks side by side, and compares what's read with what they meant.
+import ./glossary { Glossary }
+import ./reading { Facts }
+import ./terms { Term, Terms }
+
+// Many of these end in a word that another begins with, or that would make a phrase with it.
+table Remark      | text: Str             | meant: Term?   | needs_lesson: Bool {
+  sea_view        | "Sea view"            | :sea_view      | false
+  side_sea_view   | "Side sea view"       | :side_sea_view | false
+  balcony         | "Balcony"             | :balcony       | false
+  no_balcony      | "No balcony"          | :no_balcony    | false
+  breakfast       | "Breakfast included"  | :breakfast     | false
+  double          | "DBL"                 | :double        | false
+  single          | "SGL"                 | :single        | false
+  matr            | "MATR"                | :double        | true
+  two_matr        | "2 MATR"              | :two_doubles   | true
+  no_sea_view     | "No sea view"         | :no_view       | true
+  sea_view_no     | "Sea view: no"        | :no_view       | true
+  balcony_without | "Balcony: w/o"        | :no_balcony    | true
+  sea_view_asked  | "Sea view on request" | none           | true
+  pets            | "Pets"                | none           | true
+  pets_no         | "Pets: no"            | none           | true
+  no_pets         | "No pets"             | none           | true
+  pool            | "Pool"                | none           | true
+  pool_side       | "Pool side"           | none           | true
+  cot             | "Cot"                 | none           | true
+  cot_asked       | "On request: cot"     | none           | true
+  line_two        | "2"                   | none           | false
+  line_three      | "3"                   | none           | false
+}
+
+fn lessons_for(remarks: [Remark]) -> Glossary {
+  var taught = Glossary()
+  for remark in remarks {
+    meaning: Terms = if remark.meant is some(term) { [term] } else { [] }
+    if remark.needs_lesson { taught[reading.words_of(remark.text).join(" ")] = meaning }
+  }
+
+  taught
+}
+
+fn facts_in(text: Str, taught: Glossary) -> Facts {
+  reading.facts_of(reading.read(text, taught), [])
+}
+
+// What the offer could be sold on, though none of its remarks promised that much.
+fn made_up(facts: Facts, remarks: [Remark]) -> List<Term> {
+  if not facts.unread.is_empty() { return [] }
+  meant = remarks.filter_map(remark => remark.meant)
+  facts.terms.filter(term => term.rank > 0 and not meant.any(it => it.keeps(term)))
+}
+
+const marks: List<Text> = [", ", ",", "; ", " | ", " - ", ". ", ") ", " / ", "/"]
+
+test "two remarks never promise more than was meant, with no lesson, any one, or all" {
+  lesson_sets = Remark.all.map(remark => lessons_for([remark])) + [lessons_for(Remark.all)]
+  for first in Remark.all {
+    for second in Remark.all {
+      for text in marks.map(mark => "{first.text}{mark}{second.text}") {
+        for taught in lesson_sets {
+          expect (text, made_up(facts_in(text, taught), [first, second])) == (text, [])
+        }
+      }
+    }
+  }
+}
+
+test "nor do several, whichever are taught" (said: List<Remark>, taught: List<Remark>, mark: u8) {
+  text = said.map(remark => Text(remark.text)).join(marks[Int(mark) % marks.size])
+  expect made_up(facts_in(text, lessons_for(taught)), said) == []
+}
+
+test "remarks with commas between them are read as they were meant" (drawn: List<Remark>) {
+  said = drawn.filter(remark => remark is not :line_two | :line_three)
+  text = said.map(remark => Text(remark.text)).join(", ")
+  expect facts_in(text, lessons_for(Remark.all))
+    == Facts { terms: said.filter_map(remark => remark.meant) }
+}
