@@ -1,6 +1,8 @@
 // What makes a reading true to a description. Only claims use this, and it calls none of the
-// reader's code, so a slip in one of the two shows up as a claim that can't be proved.
+// reader's code, so a slip in one of the two shows up as a claim that can't be proved. They do
+// share phrasing.stet, which phrasing.tests checks against what a supplier meant.
 import ./glossary { Glossary }
+import ./phrasing
 import ./reading { Piece, Token }
 
 // Only these may be passed over. Any other mark, such as the star of SV*, may be a caveat.
@@ -60,10 +62,11 @@ pub spec fn is_looked_up(piece: Piece, tokens: [Token], taught: Glossary) -> Boo
   }
 }
 
-// A lesson has the words from `from` to beyond `to`, and there are at most six of them.
+// A lesson has the words from `from` to beyond `to`, which hold together and number six at most.
 pub spec fn has_lesson(tokens: [Token], from: Int, to: Int, taught: Glossary) -> Bool {
   any end in to + 1..=min(tokens.size, from + 6) {
-    any phrase, _ in taught { phrase == spelled(tokens, from, end) }
+    phrasing.holds_together(tokens, from, end)
+      and any phrase, _ in taught { phrase == spelled(tokens, from, end) }
   }
 }
 

@@ -2,6 +2,7 @@
 import unicode
 import ./faithful
 import ./glossary { Glossary }
+import ./phrasing
 import ./terms { Term, Terms }
 
 pub const max_phrase_words = 6
@@ -241,14 +242,14 @@ fn piece_at(tokens: [Token], from: Size, taught: Glossary) -> Piece {
   claim faithful.keeps_beds_apart(result, tokens)
   claim faithful.keeps_not_in_doubt(result, tokens)
 
-  if longest_match(tokens, from, taught, :taught) is some(piece) { return piece }
+  if longest_match(tokens, from, tokens.size, taught, :taught) is some(piece) { return piece }
 
   // A standard phrase stops short of the next taught one. Otherwise PARTIAL SV would still be a
   // view of the sea, for a supplier whose SV is something else. It stops at a choice of beds too,
   // and at the NOT of BALCONY AND BREAKFAST NOT INCLUDED, which may be about both.
   var end = from + 1
   while end < min(tokens.size, from + max_phrase_words)
-      and longest_match(tokens, end, taught, :taught) is none
+      and longest_match(tokens, end, tokens.size, taught, :taught) is none
       and not is_choice_of_beds(tokens[end - 1], tokens[end])
       and not (tokens[end].word == "NOT" and from > 0 and is_joined_on(tokens, from)) {
     invariant every at in from..end { not faithful.has_lesson(tokens, at, at, taught) }
@@ -256,7 +257,7 @@ fn piece_at(tokens: [Token], from: Size, taught: Glossary) -> Piece {
     end += 1
   }
 
-  longest_match(tokens[..end], from, glossary.standard, :standard)
+  longest_match(tokens, from, end, glossary.standard, :standard)
     else Piece { phrase: tokens[from].word, source: :unread, from, to: from + 1 }
 }
 
@@ -270,23 +271,35 @@ fn is_choice_of_beds(left: Token, right: Token) -> Bool {
     and glossary.standard.get("{left.word} {right.word}")?.first() != :double_or_twin
 }
 
-fn longest_match(tokens: [Token], from: Size, known: Glossary, source: Source) -> Piece? {
-  spec last = min(tokens.size, from + max_phrase_words)
+// The longest known phrase that begins at `from`, holds together, and goes no further than `end`.
+fn longest_match(
+  tokens: [Token],
+  from: Size,
+  end: Size,
+  known: Glossary,
+  source: Source,
+) -> Piece? {
+  require end <= tokens.size
+  spec last = min(end, from + max_phrase_words)
   claim if result is some(piece) {
     from == piece.from < piece.to <= last
       and piece.source == source
       and piece.phrase == faithful.spelled(tokens, from, piece.to)
       and known.get(piece.phrase) == piece.terms
+      and phrasing.holds_together(tokens, from, piece.to)
   }
 
   claim every to in (result?.to else from) + 1..=last {
-    every phrase, _ in known { phrase != faithful.spelled(tokens, from, to) }
+    not phrasing.holds_together(tokens, from, to)
+      or every phrase, _ in known { phrase != faithful.spelled(tokens, from, to) }
   }
 
   if known.size == 0 { return none }
-  for to in reverse from + 1..=min(tokens.size, from + max_phrase_words) {
+  for to in reverse from + 1..=min(end, from + max_phrase_words) {
     phrase = tokens[from..to].map(token => token.word[..]).join(" ")
-    if known.get(phrase) is some(terms) { return Piece { phrase, source, terms, from, to } }
+    if known.get(phrase) is some(terms) and phrasing.holds_together(tokens, from, to) {
+      return Piece { phrase, source, terms, from, to }
+    }
   }
 
   none

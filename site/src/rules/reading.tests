@@ -163,7 +163,10 @@ fn lessons_for_sayings() -> Glossary {
 test "a text is understood unless a denial may run on" (run: List<(Said, Gap)>, last: Said) {
   text = run.map(((said, gap)) => "{said.text}{gap.text}").join("") + last.text
   runs_on = run.any(((said, gap)) => said.is_denial and gap.carries_denial)
-  expect unread_in(text, taught: lessons_for_sayings()).is_empty() == not runs_on
+
+  // With only a space after it, the NO of PETS: NO may be about the next word.
+  loses_no = run.any(((said, gap)) => said == :pets_no and gap is :space | :ampersand | :and_word)
+  expect unread_in(text, taught: lessons_for_sayings()).is_empty() == not (runs_on or loses_no)
 }
 
 test "only a lesson that has both sides settles a denial" (denial: Said, gap: Gap, next: Said) {
@@ -180,4 +183,12 @@ test "only a lesson that has both sides settles a denial" (denial: Said, gap: Ga
       if from >= denial_size or to <= next_start { expect not is_understood }
     }
   }
+}
+
+test "a phrase still has a mark in it where that cuts nothing off" {
+  expect terms_in("Jr. Suite, DBL (King), no-balcony, Breakfast: not included, CXL: 48H")
+    == [:junior_suite, :king, :no_balcony, :room_only, :free_48_hours]
+  expect terms_in("DBL EXCL. BKFST", taught: lesson("EXCL BKFST", [:room_only])).has(:room_only)
+  expect terms_in("STD 2+1 BEDS", taught: lesson("2 1 BEDS", [:triple])).has(:triple)
+  expect unread_in("DBL SV (ON REQUEST) BB", taught: lesson("SV ON REQUEST", [])).is_empty()
 }

@@ -1,0 +1,50 @@
+// Which words of a description belong together, going by the marks between them.
+import unicode
+import ./glossary
+import ./reading { Token }
+
+// How far the word at `at` stands from the one before it. A space or a hyphen is 0, a comma, a
+// semicolon or a bar is 2, and any other mark is 1. Each end of the description is further still.
+fn distance(tokens: [Token], at: Int) -> Int {
+  if at <= 0 or at >= tokens.size { return 3 }
+  gap = tokens[at].gap
+  if gap is " " | "-" | "_" or unicode.trim(gap) == "" { return 0 }
+  if gap.trim() == "." and tokens[at - 1].word is "EXCL" | "INCL" { return 0 }
+  if gap.bytes.any(c => c is ',' | ';' | '|') { 2 } else { 1 }
+}
+
+fn is_number(word: Str) -> Bool { word.bytes.all(c => c.is_digit()) }
+
+fn only_qualify(tokens: [Token]) -> Bool {
+  glossary.only_qualifies(tokens.map(token => token.word[..]).join(" "))
+}
+
+// Whether the words `from..to` may be read as one phrase. A mark may part a phrase's words, as in
+// PETS: NO, but not if what it cuts off belongs with the words outside.
+pub fn holds_together(tokens: [Token], from: Int, to: Int) -> Bool {
+  claim if 0 <= from and to <= tokens.size and every at in from + 1..to { tokens[at].gap == " " } {
+    result
+  }
+
+  0 <= from and to <= tokens.size and not is_cut(tokens, from, to)
+}
+
+fn is_cut(tokens: [Token], from: Size, to: Int) -> Bool {
+  require to <= tokens.size
+
+  for at in from + 1..to {
+    inside = distance(tokens, at)
+    if inside == 0 { continue }
+
+    // In "2. DBL", the number counts lines or guests, and not beds.
+    if at == from + 1 and is_number(tokens[from].word) and not is_number(tokens[at].word) {
+      return true
+    }
+
+    // In "SEA VIEW: NO, BALCONY" the NO is about the view, and in "PETS, NO SEA VIEW" it is too.
+    if inside >= distance(tokens, from) and only_qualify(tokens[from..at]) { return true }
+    if inside > distance(tokens, to) and only_qualify(tokens[at..to]) { return true }
+  }
+
+  false
+}
