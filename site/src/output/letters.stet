@@ -94,16 +94,7 @@ view TopicRow(topic: Topic) {
 view Settle(offer: Offer, question: Question) {
   match question.remedy {
     :lesson(position) => {
-      <button
-        class="small"
-        on.click={teaching.begin(
-          offer.supplier,
-          state.desk.read(offer.supplier, offer.text),
-          position,
-        )}
-      >
-        "Teach it"
-      </button>
+      <button class="small" on.click={teaching.begin(offer, position)}>"Teach it"</button>
     }
     :answer(aspect) => <AnswerMenu
       aspect={aspect}

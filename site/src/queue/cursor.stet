@@ -87,9 +87,7 @@ fn go_on_from(offer_id: Int) {
 // A lesson may reopen an earlier offer, so this one is held in view.
 pub fn teach(position: Size) {
   @choice = @held
-  if @current is some(review) {
-    teaching.begin(review.offer.supplier, review.pieces, position)
-  }
+  if @current is some(review) { teaching.begin(review.offer, position) }
 }
 
 pub fn teach_first_unread() {

@@ -78,6 +78,11 @@ fn Token.joining_mark(self) -> u8? { @gap.bytes.cut(',').0.first_where(c => c is
 
 pub fn words_of(text: Str) -> List<Text> { tokens_of(text).map(token => token.word) }
 
+// Whether a lesson for the words `from..to` of `text` could apply there.
+pub fn is_one_phrase(text: Str, from: Int, to: Int) -> Bool {
+  phrasing.holds_together(tokens_of(text), from, to)
+}
+
 // `taught` has the lessons for the supplier who wrote `text`.
 pub fn read(text: Str, taught: Glossary) -> List<Piece> {
   spec written = tokens_of(text)

@@ -1,13 +1,13 @@
 // The words of a description that a lesson is about, which are always next to each other.
 import ./reading { Piece }
 
-pub type Selection { pub readonly words: List<Text>, from: Int, to: Int }
+pub type Selection { text: Text, pub readonly words: List<Text>, from: Int, to: Int }
   where 0 <= from < to <= words.size
 
-// Starts with the words of the piece at `position`.
-pub fn Selection.new(pieces: [Piece], position: Size) -> Selection {
+// Starts with the words of the piece at `position`. The pieces were read from `text`.
+pub fn Selection.new(text: Str, pieces: [Piece], position: Size) -> Selection {
   from = words_in(pieces[..position]).size
-  Selection { words: words_in(pieces), from, to: words_in(pieces[..position + 1]).size }
+  Selection { text, words: words_in(pieces), from, to: words_in(pieces[..position + 1]).size }
 }
 
 fn words_in(pieces: [Piece]) -> List<Text> { pieces.flat_map(piece => piece.words()) }
@@ -17,6 +17,8 @@ pub fn Selection.has(self, at: Int) -> Bool { @from <= at < @to }
 pub fn Selection.size(self) -> Int { @to - @from }
 
 pub fn Selection.phrase(self) -> Text { @words[@from..@to].join(" ") }
+
+pub fn Selection.is_one_phrase(self) -> Bool { reading.is_one_phrase(@text, @from, @to) }
 
 // A word outside is taken in, with those between. One inside is let go, with those beyond it.
 pub fn Selection.toggled(self, at: Size) -> Selection {
@@ -31,7 +33,8 @@ pub fn Selection.toggled(self, at: Size) -> Selection {
 }
 
 test "a selection grows to a word, shrinks from its ends, and is never empty" {
-  start = Selection(reading.read("DBL sea view on request", Map()), 2)
+  text = "DBL sea view on request"
+  start = Selection(text, reading.read(text, Map()), 2)
   expect start.phrase() == "ON" and start.toggled(3).phrase() == "ON"
   whole = start.toggled(1).toggled(4)
   expect whole.phrase() == "SEA VIEW ON REQUEST"

@@ -68,8 +68,12 @@ fn obstacle_to(selection: Selection) -> Text? {
     return "A phrase can have at most {reading.max_phrase_words} words."
   }
 
-  if not glossary.only_qualifies(selection.phrase()) { return none }
-  "{selection.phrase()} changes the words beside it. Select those too, and teach them together."
+  if glossary.only_qualifies(selection.phrase()) {
+    return "{selection.phrase()} changes the words beside it. Select those too, and teach them together."
+  }
+
+  if selection.is_one_phrase() { return none }
+  "The punctuation parts these words here, so the lesson wouldn't apply. Select more, or fewer."
 }
 
 fn reading_today(phrase: Str, taught: Terms?) -> Text {

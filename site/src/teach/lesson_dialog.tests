@@ -1,5 +1,7 @@
 import test_tabs { css, open_tab }
-import ../helpers { choose_meaning, listed, open_offer, shown_offer, shown_room, teach }
+import ../helpers {
+  choose_meaning, listed, open_offer, paste_offers, shown_offer, shown_room, teach,
+}
 
 with test_tabs
 
@@ -88,4 +90,15 @@ test "the offer stays in view when a lesson reopens an earlier one" {
   teach(tab, "DBL: Double bed", "Single bed")
   expect listed(tab, "Waiting")[0] == "DBL DLX SV BALC HB FC24"
   expect shown_offer(tab) == "STD DBL RO NRF"
+}
+
+test "words that the punctuation parts can't be taught as a phrase there" {
+  tab = open_tab("/")
+  paste_offers(tab, "Sunbeds", "Hotel Miramar", "DBL DLX BB, SV: no, Balcony")
+  for step in ["NO: Teach this", "BALCONY"] { tab.click(step) }
+  choose_meaning(tab, "No view")
+  expect tab.is_disabled("Teach") and tab.has_text(css("dialog .alert"), "punctuation parts")
+  for step in ["BALCONY", "SV", "Teach"] { tab.click(step) }
+  expect tab.texts(css(".word b")) == ["DBL", "DLX", "BB", "SV NO", "BALCONY"]
+  expect tab.is_visible("Deluxe Sea View: Different")
 }

@@ -1,6 +1,6 @@
 // The lesson that's being taught, if there is one.
 import widgets/toasts
-import ../rules/desk { Desk }
+import ../rules/desk { Desk, Offer }
 import ../rules/effects
 import ../rules/reading { Piece }
 import ../rules/selection { Selection }
@@ -11,9 +11,13 @@ pub data Subject { supplier: Text, selection: Selection }
 
 pub var subject: Subject? = none
 
-// Asks what `supplier` means by the piece at `position`.
-pub fn begin(supplier: Str, pieces: [Piece], position: Size) {
-  @subject = Subject { supplier, selection: Selection(pieces, position) }
+// Asks what the offer's supplier means by the piece at `position`.
+pub fn begin(offer: Offer, position: Size) {
+  pieces = state.desk.read(offer.supplier, offer.text)
+  @subject = Subject {
+    supplier: offer.supplier,
+    selection: Selection(offer.text, pieces, position),
+  }
 }
 
 // The phrase is shown in the first offer that has it, since its neighbors may belong with it.
@@ -21,14 +25,11 @@ pub fn begin_with_phrase(supplier: Str, phrase: Str) {
   for review in state.reviews {
     if review.offer.supplier != supplier { continue }
     position = review.pieces.find_where(piece => piece.phrase == phrase) else continue
-    return begin(supplier, review.pieces, position)
+    return begin(review.offer, position)
   }
 
-  begin(
-    supplier,
-    [Piece { phrase, source: :taught, from: 0, to: reading.words_of(phrase).size }],
-    0,
-  )
+  whole = Piece { phrase, source: :taught, from: 0, to: reading.words_of(phrase).size }
+  @subject = Subject { supplier, selection: Selection(phrase, [whole], 0) }
 }
 
 pub fn toggle_word(at: Size) {
