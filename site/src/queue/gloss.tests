@@ -92,8 +92,33 @@ test "a line's number isn't a number of beds" {
 test "a lesson doesn't take the NO from NO SEA VIEW" {
   tab = open_tab("/")
   paste_offers(tab, "Sunbeds", "Hotel Miramar", "TWN SUP GV BB, Pets: no")
-  for step in ["PETS: Teach this", "NO", "It promises nothing", "Teach"] { tab.click(step) }
+  teach_nothing(tab, ["PETS: Teach this", "NO"])
   expect not tab.is_disabled("Equal")
   paste_offers(tab, "Sunbeds", "Hotel Miramar", "DBL DLX BB, Pets, no sea view")
   expect not can_map_to_any_room(tab)
+}
+
+// Teaches that the piece with this label, and the words that are then clicked, promise nothing.
+fn teach_nothing(tab: BrowserTab, clicks: [Str]) {
+  for label in clicks { tab.click(label) }
+  tab.click("It promises nothing")
+  tab.click("Teach")
+}
+
+test "with only spaces to go by, a lesson doesn't settle whose NO it is" {
+  tab = open_tab("/")
+  paste_offers(tab, "Sunbeds", "Hotel Miramar", "TWN SUP GV BB PETS NO")
+  teach_nothing(tab, ["PETS: Teach this", "NO"])
+  expect not tab.is_disabled("Equal")
+  paste_offers(tab, "Sunbeds", "Hotel Miramar", "DBL DLX BB PETS NO SV")
+  expect not can_map_to_any_room(tab)
+}
+
+test "a lesson for EN doesn't make a suite of EN SUITE" {
+  tab = open_tab("/")
+  paste_offers(tab, "Sunbeds", "Hotel Miramar", "TWN SUP EN GV BB")
+  teach_nothing(tab, ["EN: Teach this"])
+  paste_offers(tab, "Sunbeds", "Hotel Miramar", "DBL EN SUITE SV BB")
+  expect not can_map_to_any_room(tab)
+  expect tab.has_text(css(".reason"), "It isn't clear which words go together in “EN SUITE”.")
 }
