@@ -76,3 +76,29 @@ test "remarks with commas between them are read as they were meant" (drawn: List
   expect facts_in(text, lessons_for(Remark.all))
     == Facts { terms: said.filter_map(remark => remark.meant) }
 }
+
+test "a lesson for the front of a standard phrase doesn't let the rest promise more" {
+  for phrase, whole in glossary.standard {
+    words = reading.words_of(phrase)
+    for size in 1..words.size {
+      for lead in ["", "XX "] {
+        var taught = Glossary()
+        taught["{lead}{words[..size].join(" ")}"] = []
+        facts = facts_in("{lead}{phrase}", taught)
+        extra = facts.terms.filter(term => term.rank > 0 and not whole.any(it => it.keeps(term)))
+        if facts.unread.is_empty() { expect (phrase, extra) == (phrase, []) }
+      }
+    }
+  }
+}
+
+test "no lesson lets the word after a denial be sold, unless it has that word too" {
+  denial = each("NO", "NON", "NOT", "WITHOUT", "W/O", "SIN", "OHNE", "SANS")
+  for phrase, _ in glossary.standard {
+    for text in ["PETS {denial} {phrase}", "PETS-{denial}-{phrase}"] {
+      var taught = Glossary()
+      taught[reading.words_of("PETS {denial}").join(" ")] = []
+      expect (text, made_up(facts_in(text, taught), [])) == (text, [])
+    }
+  }
+}
