@@ -119,6 +119,6 @@ test "a lesson for EN doesn't make a suite of EN SUITE" {
   paste_offers(tab, "Sunbeds", "Hotel Miramar", "TWN SUP EN GV BB")
   teach_nothing(tab, ["EN: Teach this"])
   paste_offers(tab, "Sunbeds", "Hotel Miramar", "DBL EN SUITE SV BB")
-  expect not can_map_to_any_room(tab)
   expect tab.has_text(css(".reason"), "It isn't clear which words go together in “EN SUITE”.")
+  expect not can_map_to_any_room(tab)
 }

@@ -132,6 +132,15 @@ pub spec fn keeps_not_in_doubt(piece: Piece, tokens: [Token]) -> Bool {
     or every at in piece.from + 1..min(piece.to, tokens.size) { tokens[at].word != "NOT" }
 }
 
+pub spec fn is_tangle(piece: Piece, tokens: [Token]) -> Bool {
+  piece.source == :unread and any left: Piece, right: Piece {
+    left.from == piece.from
+      and left.to == right.from
+      and right.to == piece.to
+      and phrasing.are_tangled(tokens, left, right)
+  }
+}
+
 pub spec fn is_open_denial(piece: Piece, tokens: [Token]) -> Bool {
   piece.source == :unread and any end in piece.from..piece.to { runs_on(tokens, piece.from, end) }
 }

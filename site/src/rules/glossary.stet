@@ -63,6 +63,11 @@ fn build_standard() -> Glossary {
 
 pub fn is_bed(word: Str) -> Bool { standard.get(word)?.first()?.aspect == :beds }
 
+// Whether a word takes back what comes after it. The O is that of W/O.
+pub fn is_denial(word: Str) -> Bool {
+  word is "NO" | "NON" | "NOT" | "WITHOUT" | "O" | "SIN" | "OHNE" | "SANS"
+}
+
 const qualifiers: List<Text> = [
   "NO", "NON", "NOT", "WITHOUT", "O", "EXCL", "EXCLUDED", "INCL", "INCLUDED", "SIN", "OHNE", "SANS",
   "AND", "OR", "ON", "REQUEST", "RQ", "SUBJECT", "TO", "AVAILABILITY", "OPTIONAL", "EXTRA",

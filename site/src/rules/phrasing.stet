@@ -1,7 +1,7 @@
 // Which words of a description belong together, going by the marks between them.
 import unicode
 import ./glossary
-import ./reading { Token }
+import ./reading { Piece, Token }
 
 // How far the word at `at` stands from the one before it. A space or a hyphen is 0, a comma, a
 // semicolon or a bar is 2, and any other mark is 1. Each end of the description is further still.
@@ -47,4 +47,29 @@ fn is_cut(tokens: [Token], from: Size, to: Int) -> Bool {
   }
 
   false
+}
+
+// Whether a lesson has made two neighbors of words that may belong together.
+pub fn are_tangled(tokens: [Token], left: Piece, right: Piece) -> Bool {
+  left.source == :taught and (leads_on(tokens, left.to) or frees_a_promise(tokens, left, right))
+}
+
+// In PETS NO SV, nothing shows whether the NO is about the pets or the view.
+fn leads_on(tokens: [Token], at: Int) -> Bool {
+  if distance(tokens, at) != 0 { return false }
+  word = tokens[at - 1].word
+  if word == "O" { return at > 1 and tokens[at - 2].word == "W" }
+  word == "OR" or glossary.is_denial(word)
+}
+
+// A lesson for EN would leave EN SUITE a suite. One that speaks of the same aspect does no such
+// harm, since the two terms then conflict.
+fn frees_a_promise(tokens: [Token], left: Piece, right: Piece) -> Bool {
+  last = tokens.get(left.to - 1) else return false
+  whole = glossary.standard.get("{last.word} {right.phrase}") else return false
+  holds_together(tokens, left.to - 1, right.to)
+    and right.terms.any(
+      term => not whole.any(meant => meant.keeps(term))
+        and not left.terms.any(taught => taught.aspect == term.aspect and taught != term)
+    )
 }

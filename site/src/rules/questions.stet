@@ -55,7 +55,7 @@ fn about_words(pieces: [Piece]) -> List<Question> {
 
 fn about_unread(phrases: [Text]) -> Text {
   quote = "“{phrases.join(" ")}”"
-  if phrases.any(phrase => reading.is_open_denial(phrase)) {
+  if phrases.any(phrase => reading.is_run(phrase)) {
     "In {quote}, what exactly is included, and what is ruled out?"
   } else {
     "What does {quote} mean here?"

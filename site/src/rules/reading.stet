@@ -9,8 +9,9 @@ pub const max_phrase_words = 6
 
 pub type Source = standard | taught | unread
 
-// One word or phrase of a description, and what it was read as. An open denial, such as NO BALC/SV,
-// is one unread piece, with the terms of both its sides. It has the description's words `from..to`.
+// One word or phrase of a description, and what it was read as. A run of words that's in doubt,
+// such as NO BALC/SV, is one unread piece, with the terms of both its sides. It has the
+// description's words `from..to`.
 pub data Piece { phrase: Text, source: Source, terms: List<Term> = [], from: Size, to: Size }
 
 pub fn Piece.words(self) -> List<Text> {
@@ -18,7 +19,7 @@ pub fn Piece.words(self) -> List<Text> {
 }
 
 // Anything else that's unread is a single word.
-pub fn is_open_denial(unread_phrase: Str) -> Bool { unread_phrase.chars.any(is_separator) }
+pub fn is_run(unread_phrase: Str) -> Bool { unread_phrase.chars.any(is_separator) }
 
 // Marks such as * and ? aren't among these, since "SV*" may well promise less than "SV" does.
 fn is_separator(c: Char) -> Bool {
@@ -90,7 +91,9 @@ pub fn read(text: Str, taught: Glossary) -> List<Piece> {
 
   // Nothing is guessed, and nothing is left unread without a reason.
   claim every piece in result {
-    faithful.is_looked_up(piece, written, taught) or faithful.is_open_denial(piece, written)
+    faithful.is_looked_up(piece, written, taught)
+      or faithful.is_open_denial(piece, written)
+      or faithful.is_tangle(piece, written)
   }
 
   // A lesson comes before the standard glossary.
@@ -108,7 +111,7 @@ pub fn read(text: Str, taught: Glossary) -> List<Piece> {
   claim every piece in result { faithful.keeps_not_in_doubt(piece, written) }
 
   tokens = tokens_of(text)
-  with_open_denials(tokens, look_up(tokens, taught))
+  with_open_denials(tokens, with_tangles(tokens, look_up(tokens, taught)))
 }
 
 fn look_up(tokens: [Token], taught: Glossary) -> List<Piece> {
@@ -122,6 +125,33 @@ fn look_up(tokens: [Token], taught: Glossary) -> List<Piece> {
   while at < tokens.size {
     piece = piece_at(tokens, at, taught)
     at = piece.to
+    pieces.push(piece)
+  }
+
+  pieces
+}
+
+// Two parts that can't safely be read apart become one unread piece.
+fn with_tangles(tokens: [Token], parts: [Piece]) -> List<Piece> {
+  proved require faithful.covers(parts, tokens.size)
+  claim faithful.covers(result, tokens.size)
+  claim every piece in result { parts.has(piece) or faithful.is_tangle(piece, tokens) }
+
+  var pieces = List<Piece>()
+  for at, part in parts {
+    invariant faithful.covers(pieces, if at == 0 { 0 } else { parts[at - 1].to })
+    invariant every done in pieces { parts.has(done) or faithful.is_tangle(done, tokens) }
+
+    var piece = copy part
+    while pieces.last() is some(before) and phrasing.are_tangled(tokens, before, piece) {
+      invariant faithful.covers(pieces, piece.from) and piece.from < piece.to == part.to
+      invariant every done in pieces { parts.has(done) or faithful.is_tangle(done, tokens) }
+      invariant parts.has(piece) or faithful.is_tangle(piece, tokens)
+
+      piece = unread_run(tokens, [before, piece])
+      _ = pieces.pop()
+    }
+
     pieces.push(piece)
   }
 
@@ -161,7 +191,7 @@ fn with_open_denials(tokens: [Token], parts: [Piece]) -> List<Piece> {
     if end > first_end {
       prove faithful.runs_on(tokens, parts[at].from, parts[first_end - 1].to)
       prove parts[at].from < parts[first_end - 1].to < parts[end - 1].to
-      pieces.push(open_denial(tokens, parts[at..end]))
+      pieces.push(unread_run(tokens, parts[at..end]))
     } else {
       prove parts[at].from <= parts[end - 1].from
       pieces.extend(parts[at..end])
@@ -222,7 +252,7 @@ fn denies(tokens: [Token], from: Size, to: Size) -> Bool {
 }
 
 // Its phrase keeps the slashes and plus signs, so that it can be quoted to the supplier.
-fn open_denial(tokens: [Token], parts: [Piece]) -> Piece {
+fn unread_run(tokens: [Token], parts: [Piece]) -> Piece {
   require not parts.is_empty()
   claim result.source == :unread
     and result.from == parts[0].from

@@ -88,6 +88,18 @@ test "a slash between two beds leaves both, until a lesson settles it" {
   expect terms_in(text, taught: lesson("DBL {word}", [:double])) == [:double]
 }
 
+test "a lesson that's tangled with the next word is settled by one that has both" {
+  var taught = lesson("PETS NO", [])
+  expect unread_in("DBL PETS NO SV", taught: taught) == ["PETS NO SV"]
+  taught["PETS NO SV"] = [:sea_view]
+  expect facts_of(read("DBL PETS NO SV", taught), []) == Facts { terms: [:double, :sea_view] }
+}
+
+test "a lesson for one of two beds leaves a question about the beds, and no unread word" {
+  expect facts_of(read("DBL/TWN", lesson("DBL", [:double])), [])
+    == Facts { terms: [:double, :twin] }
+}
+
 test "en suite isn't a suite" { expect terms_in("Double en-suite") == [:double] }
 
 test "a lesson comes before the standard glossary" {

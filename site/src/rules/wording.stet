@@ -1,6 +1,7 @@
 // Puts what the page finds into sentences.
 import ./compare { Outcome }
 import ./desk { Room }
+import ./glossary
 import ./reading { Facts }
 import ./review { Candidate, Status }
 import ./terms { Aspect, Term }
@@ -66,11 +67,8 @@ fn lacks(facts: Facts, room: Room) -> List<Text> {
 }
 
 fn doubts(facts: Facts, room: Room) -> List<Text> {
-  var sentences = facts.unread
-    .filter(phrase => reading.is_open_denial(phrase))
-    .map(denial => "It isn't clear how far the denial reaches in “{denial}”.")
-
-  words = facts.unread.filter(phrase => not reading.is_open_denial(phrase))
+  var sentences = facts.unread.filter(phrase => reading.is_run(phrase)).map(doubt_about)
+  words = facts.unread.filter(phrase => not reading.is_run(phrase))
   if not words.is_empty() {
     verb = if words.size == 1 { "isn't" } else { "aren't" }
     sentences.push("{in_a_row(words)} {verb} understood yet.")
@@ -83,6 +81,12 @@ fn doubts(facts: Facts, room: Room) -> List<Text> {
   }
 
   sentences
+}
+
+fn doubt_about(run: Str) -> Text {
+  is_denial = reading.words_of(run).any(word => glossary.is_denial(word))
+  doubt = if is_denial { "how far the denial reaches" } else { "which words go together" }
+  "It isn't clear {doubt} in “{run}”."
 }
 
 pub fn standing(status: Status) -> Text {
