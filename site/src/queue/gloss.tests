@@ -122,3 +122,16 @@ test "a lesson for EN doesn't make a suite of EN SUITE" {
   expect tab.has_text(css(".reason"), "It isn't clear which words go together in “EN SUITE”.")
   expect not can_map_to_any_room(tab)
 }
+
+test "a lesson for BALCONY ON REQUEST doesn't sell the view in SEA VIEW AND BALCONY ON REQUEST" {
+  caveat = each("ON REQUEST", "NOT INCLUDED")
+  tab = open_tab("/")
+  paste_offers(tab, "Sunbeds", "Hotel Miramar", "TWN SUP GV BB, BALCONY {caveat}")
+  teach_nothing(tab, [
+    "BALCONY: Balcony",
+    if caveat == "ON REQUEST" { "REQUEST" } else { "INCLUDED" },
+  ])
+  expect not tab.is_disabled("Equal")
+  paste_offers(tab, "Sunbeds", "Hotel Miramar", "DBL DLX BB, SEA VIEW AND BALCONY {caveat}")
+  expect not can_map_to_any_room(tab)
+}
