@@ -102,3 +102,39 @@ test "no lesson lets the word after a denial be sold, unless it has that word to
     }
   }
 }
+
+table Caveat   | text: Str {
+  not_included | " not included"
+  excluded     | " excluded"
+  excl         | " (excl.)"
+  on_request   | " on request"
+  only_asked   | " on request only"
+  rq           | " RQ"
+  if_free      | " subject to availability"
+  optional     | " optional"
+  charged      | " extra charge"
+  answered_no  | ": no"
+}
+
+test "only a lesson that has all that a caveat may cover settles it" {
+  (caveat, joint) = (each(Caveat.all), each(" and ", " & ", "/", " / ", "+", ", and "))
+  covered = "SV{joint}{each("", "BB/")}Parking{caveat.text}"
+  words = reading.words_of(covered)
+  for from in 0..words.size {
+    for to in from + 1..=min(words.size, from + reading.max_phrase_words) {
+      var taught = Glossary()
+      taught[reading.words_of("Parking{caveat.text}").join(" ")] = []
+      taught[words[from..to].join(" ")] = []
+      expect facts_in("DBL, {covered}, HB", taught).unread.is_empty()
+        == (from == 0 and to == words.size)
+    }
+  }
+}
+
+test "a caveat reaches no further back than a comma or a space" {
+  remark = "Parking{each(Caveat.all).text}"
+  var taught = Glossary()
+  taught[reading.words_of(remark).join(" ")] = []
+  expect facts_in("DBL/SV{each(", ", " ")}{remark}, HB", taught)
+    == Facts { terms: [:double, :sea_view, :half_board] }
+}
