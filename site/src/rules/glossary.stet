@@ -68,6 +68,11 @@ pub fn is_denial(word: Str) -> Bool {
   word is "NO" | "NON" | "NOT" | "WITHOUT" | "O" | "SIN" | "OHNE" | "SANS"
 }
 
+// Whether a word takes back what came before it, or puts that in doubt.
+pub fn is_caveat(word: Str) -> Bool {
+  word is "NOT" | "EXCL" | "EXCLUDED" | "REQUEST" | "RQ" | "AVAILABILITY" | "OPTIONAL" | "EXTRA"
+}
+
 const qualifiers: List<Text> = [
   "NO", "NON", "NOT", "WITHOUT", "O", "EXCL", "EXCLUDED", "INCL", "INCLUDED", "SIN", "OHNE", "SANS",
   "AND", "OR", "ON", "REQUEST", "RQ", "SUBJECT", "TO", "AVAILABILITY", "OPTIONAL", "EXTRA",

@@ -51,7 +51,16 @@ fn is_cut(tokens: [Token], from: Size, to: Int) -> Bool {
 
 // Whether a lesson has made two neighbors of words that may belong together.
 pub fn are_tangled(tokens: [Token], left: Piece, right: Piece) -> Bool {
+  if reaches_back(tokens, right) { return true }
   left.source == :taught and (leads_on(tokens, left.to) or frees_a_promise(tokens, left, right))
+}
+
+// In SEA VIEW AND BALCONY ON REQUEST, the view may be on request too.
+fn reaches_back(tokens: [Token], piece: Piece) -> Bool {
+  if not (0 < piece.from < piece.to <= tokens.size) { return false }
+  after_first = tokens[piece.from + 1..piece.to]
+  (after_first.any(token => glossary.is_caveat(token.word)) or after_first.last()?.word == "NO")
+    and reading.is_joined_on(tokens, piece.from)
 }
 
 // In PETS NO SV, nothing shows whether the NO is about the pets or the view.

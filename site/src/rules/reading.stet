@@ -229,7 +229,7 @@ fn only_begins_denial(phrase: [Token]) -> Bool {
   }
 }
 
-fn is_joined_on(tokens: [Token], at: Size) -> Bool {
+pub fn is_joined_on(tokens: [Token], at: Size) -> Bool {
   require 0 < at < tokens.size
   claim result == faithful.is_joined(tokens, at)
 

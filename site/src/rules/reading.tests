@@ -178,7 +178,16 @@ test "a text is understood unless a denial may run on" (run: List<(Said, Gap)>, 
 
   // With only a space after it, the NO of PETS: NO may be about the next word.
   loses_no = run.any(((said, gap)) => said == :pets_no and gap is :space | :ampersand | :and_word)
-  expect unread_in(text, taught: lessons_for_sayings()).is_empty() == not (runs_on or loses_no)
+
+  // Where it's joined on to another saying, it may be about that too.
+  following = run.map(it => it.0) + [last]
+  var runs_back = false
+  for at, (_, gap) in run {
+    if gap.carries_denial and following[at + 1] == :pets_no { runs_back = true }
+  }
+
+  expect unread_in(text, taught: lessons_for_sayings()).is_empty()
+    == not (runs_on or loses_no or runs_back)
 }
 
 test "only a lesson that has both sides settles a denial" (denial: Said, gap: Gap, next: Said) {
