@@ -102,3 +102,12 @@ test "words that the punctuation parts can't be taught as a phrase there" {
   expect tab.texts(css(".word b")) == ["DBL", "DLX", "BB", "SV NO", "BALCONY"]
   expect tab.is_visible("Deluxe Sea View: Different")
 }
+
+test "NOT GUARANTEED has to be taught with the words that it takes back" {
+  tab = open_tab("/")
+  paste_offers(tab, "Sunbeds", "Hotel Miramar", "DBL DLX BB, sea view not guaranteed")
+  for step in ["NOT: Teach this", "GUARANTEED", "It promises nothing"] { tab.click(step) }
+  expect tab.is_disabled("Teach")
+  for step in ["SEA", "Teach"] { tab.click(step) }
+  expect tab.is_visible("The offer doesn't settle the view.")
+}
