@@ -134,3 +134,25 @@ test "no standard phrase ends where a denial begins" {
     expect phrase.words().list().last() is some(word) and word is not "NO" | "WITHOUT" | "W" | "O"
   }
 }
+
+test "no caveat can be taught by itself, however it's put together" {
+  ways = [
+    ("NOT, NON", "GUARANTEED, AVAILABLE, CONFIRMED, INCLUDED, INC"),
+    ("ON, UPON, BY, ONLY ON, AVAILABLE ON", "REQUEST, REQ, RQ, REQUEST ONLY"),
+    ("IF, WHEN, WHERE", "AVAILABLE, POSSIBLE"),
+    ("SUBJECT TO, ON, UPON", "AVAILABILITY"),
+    ("EXTRA, AT EXTRA, FOR AN EXTRA, AT AN EXTRA", "CHARGE, COST, FEE"),
+  ]
+  for (fronts, backs) in ways {
+    for front in fronts.split_text(", ") {
+      for back in backs.split_text(", ") {
+        expect (front, back, only_qualifies("{front} {back}")) == (front, back, true)
+        expect not only_qualifies("SV {front} {back}")
+      }
+    }
+  }
+}
+
+test "a word that takes nothing back by itself can still be taught" {
+  expect not only_qualifies(each("GUARANTEED", "ONLY", "FEE", "INC"))
+}
