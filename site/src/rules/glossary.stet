@@ -70,18 +70,29 @@ pub fn is_denial(word: Str) -> Bool {
 
 // Whether a word takes back what came before it, or puts that in doubt.
 pub fn is_caveat(word: Str) -> Bool {
-  word is "NOT" | "EXCL" | "EXCLUDED" | "REQUEST" | "RQ" | "AVAILABILITY" | "OPTIONAL" | "EXTRA"
+  word is "NOT" | "EXCL" | "EXCLUDED" | "OPTIONAL" | "EXTRA" | "REQUEST" | "REQ" | "RQ"
+    or word is "AVAILABILITY" | "AVAILABLE" | "POSSIBLE"
 }
 
-const qualifiers: List<Text> = [
-  "NO", "NON", "NOT", "WITHOUT", "O", "EXCL", "EXCLUDED", "INCL", "INCLUDED", "SIN", "OHNE", "SANS",
-  "AND", "OR", "ON", "REQUEST", "RQ", "SUBJECT", "TO", "AVAILABILITY", "OPTIONAL", "EXTRA",
-  "PARTIAL", "SIDE", "LIMITED", "SHARED",
+fn is_qualifier(word: Str) -> Bool {
+  is_denial(word)
+    or is_caveat(word)
+    or word is "INCL" | "INCLUDED" | "AND" | "OR" | "ON" | "SUBJECT" | "TO"
+    or word is "PARTIAL" | "SIDE" | "LIMITED" | "SHARED"
+}
+
+// These are harmless by themselves, but are no more than the rest of a qualifier when they're with
+// one, as in NOT GUARANTEED.
+const companions: List<Text> = [
+  "GUARANTEED", "CONFIRMED", "INC", "UPON", "BY", "ONLY", "IF", "WHEN", "WHERE", "AT", "FOR", "AN",
+  "CHARGE", "COST", "FEE",
 ]
 
 // Whether a phrase only changes the words beside it, as NO and ON REQUEST do. Giving it a meaning
 // of its own would leave "NO SEA VIEW" reading as a sea view.
 pub fn only_qualifies(phrase: Str) -> Bool {
   spelled_out = " {phrase} ".replace(" W O ", " WITHOUT ")
-  spelled_out.words().all(word => qualifiers.any(qualifier => qualifier == word))
+  words = spelled_out.words().list()
+  words.any(is_qualifier)
+    and words.all(word => is_qualifier(word) or companions.any(companion => companion == word))
 }
