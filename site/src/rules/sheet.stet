@@ -133,6 +133,9 @@ spec fn is_cut_from(line: Line, pasted: Str) -> Bool {
 fn plain_line(pasted: Str) -> Line {
   claim is_cut_from(result, pasted)
 
+  // A code isn't read, so it mustn't have anything from a later cell.
+  claim pasted.cut('\t').0.contains(result.code)
+
   (code, description) = match pasted.trim().cut('\t') {
     (first, some(rest)) => (first, rest)
     (whole, none) => ("", whole)
