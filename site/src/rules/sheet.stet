@@ -127,7 +127,7 @@ fn read_plain(text: Str) -> List<Line> {
 }
 
 spec fn is_cut_from(line: Line, pasted: Str) -> Bool {
-  pasted.trim() == "{line.code}\t{line.text}" or (line.code == "" and pasted.trim() == line.text)
+  pasted == "{line.code}\t{line.text}" or (line.code == "" and pasted == line.text)
 }
 
 fn plain_line(pasted: Str) -> Line {
@@ -136,9 +136,9 @@ fn plain_line(pasted: Str) -> Line {
   // A code isn't read, so it mustn't have anything from a later cell.
   claim pasted.cut('\t').0.contains(result.code)
 
-  (code, description) = match pasted.trim().cut('\t') {
-    (first, some(rest)) => (first, rest)
-    (whole, none) => ("", whole)
+  (code, description) = match pasted.cut('\t') {
+    (first, some(rest)) if not rest.is_blank() => (first, rest)
+    else => ("", pasted)
   }
 
   Line { supplier: "", hotel: "", code, text: description }

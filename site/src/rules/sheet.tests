@@ -5,6 +5,11 @@ test "a plain line is all description, commas too, unless a tab follows its code
   ]
 }
 
+test "a blank cell at either end of a plain line leaves the rest as its description" {
+  expect parse("\tDBL\tBB\nTWN BB\t", "Ana", "Miramar").lines.map(line => (line.code, line.text))
+    == [("", "DBL BB"), ("", "TWN BB")]
+}
+
 test "a CSV file names its columns, in any order, and may leave some to the form" {
   expect parse(
     "\u{feff}Description;Price;Hotel\nDBL, SV;90;Alpina\n;;\nTWN;80;",
