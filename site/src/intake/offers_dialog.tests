@@ -113,3 +113,24 @@ test "a row whose code is blank doesn't lose its first remark" {
   paste_offers(tab, "Sunbeds", "Hotel Miramar", "\tSea view on request\tDBL DLX SV BB")
   expect shown_offer(tab) == "Sea view on request DBL DLX SV BB" and tab.is_disabled("Equal")
 }
+
+test "a number or a NO isn't joined to the next cell, or to the next line of its own" {
+  sheet = each(
+    "Hotel,Description\nHotel Miramar,\"DBL DLX BB\nSea view: no\nBalcony\"",
+    "A1\t2\tDBL STD BB CXL 7D",
+  )
+  tab = open_tab("/")
+  paste_offers(tab, "Sunbeds", "Alpenhof Zell", sheet)
+  expect tab.is_disabled("Equal") and tab.is_disabled("Better")
+}
+
+test "a file has an offer for each line that the field shows, however its lines end" {
+  tab = open_tab("/")
+  tab.add_file("rooms.txt", "text/plain", "DBL DLX BB\rSV\r\nTWN\nSGL".bytes)
+  tab.click("Add offers")
+  tab.type("Supplier", "Sunbeds")
+  tab.type("Hotel", "Hotel Miramar")
+  tab.drop_files("Descriptions", ["rooms.txt"])
+  tab.click("Add to the queue")
+  expect listed(tab, "Waiting")[10..] == ["DBL DLX BB", "SV", "TWN", "SGL"]
+}
