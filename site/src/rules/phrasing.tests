@@ -1,6 +1,7 @@
 // Sets a supplier's remarks side by side, and compares what's read with what they meant.
 import ./glossary { Glossary }
 import ./reading { Facts }
+import ./sheet
 import ./terms { Term, Terms }
 
 // Many of these end in a word that another begins with, or that would make a phrase with it.
@@ -60,6 +61,20 @@ test "two remarks never promise more than was meant, with no lesson, any one, or
         for taught in lesson_sets {
           expect (text, made_up(facts_in(text, taught), [first, second])) == (text, [])
         }
+      }
+    }
+  }
+}
+
+test "nor do two that a sheet has in separate cells, or on separate lines of one" {
+  (front, between, back) = each(("A1\t", "\t", ""), ("Description\n\"", "\r\n", "\""))
+  lesson_sets = Remark.all.map(remark => lessons_for([remark])) + [lessons_for(Remark.all)]
+  for first in Remark.all {
+    for second in Remark.all {
+      pasted = "{front}{first.text}{between}{second.text}{back}"
+      text = sheet.parse(pasted, "Ana", "Miramar").lines[0].text
+      for taught in lesson_sets {
+        expect (text, made_up(facts_in(text, taught), [first, second])) == (text, [])
       }
     }
   }
