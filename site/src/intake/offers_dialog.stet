@@ -24,7 +24,8 @@ pub view OffersDialog() {
     restart if running
 
     if await Files.read_text(file) is some(contents) {
-      (@text, @problem) = (contents, none)
+      // The field shows a lone CR as the end of a line, so it has to be read as one.
+      (@text, @problem) = (contents.replace("\r\n", "\n").replace("\r", "\n"), none)
     } else {
       @problem = "That file isn't UTF-8 text. Save it as “CSV UTF-8”, or paste its cells."
     }

@@ -111,7 +111,7 @@ test "each cell is kept, or else its column is named before anything is added" {
 test "a row whose code is blank doesn't lose its first remark" {
   tab = open_tab("/")
   paste_offers(tab, "Sunbeds", "Hotel Miramar", "\tSea view on request\tDBL DLX SV BB")
-  expect shown_offer(tab) == "Sea view on request DBL DLX SV BB" and tab.is_disabled("Equal")
+  expect shown_offer(tab) == "Sea view on request | DBL DLX SV BB" and tab.is_disabled("Equal")
 }
 
 test "a number or a NO isn't joined to the next cell, or to the next line of its own" {

@@ -13,7 +13,12 @@ fn distance(tokens: [Token], at: Int) -> Int {
   if gap.bytes.any(c => c is ',' | ';' | '|') { 2 } else { 1 }
 }
 
-fn is_number(word: Str) -> Bool { word.bytes.all(c => c.is_digit()) }
+fn is_number(word: Str) -> Bool { word != "" and word.bytes.all(c => c.is_digit()) }
+
+// Whether what a word means depends on which of its neighbors it goes with.
+pub fn leans_on_neighbor(word: Str) -> Bool {
+  is_number(word) or glossary.is_denial(word) or glossary.is_caveat(word)
+}
 
 fn only_qualify(tokens: [Token]) -> Bool {
   glossary.only_qualifies(tokens.map(token => token.word[..]).join(" "))

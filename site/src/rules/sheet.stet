@@ -1,6 +1,8 @@
 // Reads the offers in what an agent has pasted, or in a CSV file.
 import csv
+import unicode
 import ./names
+import ./phrasing
 import ./reading
 
 pub data Line { supplier: Text, hotel: Text, code: Text, text: Text }
@@ -25,12 +27,12 @@ pub type Problem =
   | no_hotel
   | code_reused(Text)
 
-// The cell is in the line's field that its heading names.
-spec fn has_kept(line: Line, heading: Str, cell: Str) -> Bool {
-  (names.are_same(heading, "supplier") and line.supplier == cell)
-    or (names.are_same(heading, "hotel") and line.hotel == cell)
-    or (names.are_same(heading, "code") and line.code == cell)
-    or (names.are_same(heading, "description") and line.text == cell)
+// The line's field that a heading names has that cell, as a name or as a description.
+spec fn has_kept(line: Line, heading: Str, name: Str, description: Str) -> Bool {
+  (names.are_same(heading, "supplier") and line.supplier == name)
+    or (names.are_same(heading, "hotel") and line.hotel == name)
+    or (names.are_same(heading, "code") and line.code == name)
+    or (names.are_same(heading, "description") and line.text == description)
 }
 
 // Each cell is blank, is in the row's line, or is in a column that's listed as left out.
@@ -38,7 +40,7 @@ spec fn loses_no_cell(header: [Text], row: [Text], line: Line, left_out: [Column
   row.size <= header.size and every at, cell in row {
     cell.is_blank()
       or names.tidy(cell) == ""
-      or has_kept(line, header[at], names.tidy(cell))
+      or has_kept(line, header[at], names.tidy(cell), on_one_line(cell))
       or left_out.has(Column { number: at + 1, heading: names.tidy(header[at]) })
   }
 }
@@ -95,7 +97,7 @@ fn tidied(typed: [Line], supplier: Str, hotel: Str) -> List<Line> {
   for at, edit line in lines {
     line.supplier = names.tidy(if line.supplier.is_blank() { supplier } else { line.supplier })
     line.hotel = names.tidy(if line.hotel.is_blank() { hotel } else { line.hotel })
-    (line.code, line.text) = (names.tidy(line.code), names.tidy(line.text))
+    (line.code, line.text) = (names.tidy(line.code), on_one_line(line.text))
     if reading.words_of(line.text).is_empty() { fail Problem.no_description(at + 1) }
     if line.supplier == "" { fail Problem.no_supplier }
     if line.hotel == "" { fail Problem.no_hotel }
@@ -104,11 +106,27 @@ fn tidied(typed: [Line], supplier: Str, hotel: Str) -> List<Line> {
   lines
 }
 
+// A description may come from several cells or lines. A bar shows where one ended, if a space would
+// join a NO or a number to the next. There's none elsewhere, since a sheet that's sent again has to
+// match the descriptions that are already saved.
+fn on_one_line(description: Str) -> Text {
+  var text = "", gap = ""
+  for part in unicode.split_where(description, c => c is '\t' | '\n' | '\r') {
+    words = names.tidy(part)
+    if words == "" { continue }
+    text += "{gap}{words}"
+    last = reading.words_of(words).last() else ""
+    gap = if phrasing.leans_on_neighbor(last) { " | " } else { " " }
+  }
+
+  text
+}
+
 spec fn is_tidied(line: Line, typed: Line) -> Bool {
   (typed.supplier.is_blank() or line.supplier == names.tidy(typed.supplier))
     and (typed.hotel.is_blank() or line.hotel == names.tidy(typed.hotel))
     and line.code == names.tidy(typed.code)
-    and line.text == names.tidy(typed.text)
+    and line.text == on_one_line(typed.text)
 }
 
 fn has_header(text: Str) -> Bool {
@@ -190,8 +208,9 @@ spec fn is_read(header: [Text], at: Int) -> Bool {
 
 // Each cell that's in a column which is read has gone to the field that its heading names.
 spec fn takes_cells(line: Line, header: [Text], row: [Text]) -> Bool {
-  row.size <= header.size
-    and every at, cell in row { not is_read(header, at) or has_kept(line, header[at], cell) }
+  row.size <= header.size and every at, cell in row {
+    not is_read(header, at) or has_kept(line, header[at], cell, cell)
+  }
 }
 
 fn position(header: [Text], field: Field) -> Size? {

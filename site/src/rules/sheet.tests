@@ -10,6 +10,17 @@ test "a blank cell at either end of a plain line leaves the rest as its descript
     == [("", "DBL BB"), ("", "TWN BB")]
 }
 
+// The claims on a sheet take this on trust.
+test "a description that's put on one line keeps every word" (parts: List<Text>) {
+  description = parts.join(each("\t", "\n", " NO\r\n", " 2\t\t"))
+  expect reading.words_of(on_one_line(description)) == reading.words_of(names.tidy(description))
+}
+
+test "a bar ends a cell or a line after a number or a NO, and not after any word" {
+  expect on_one_line(" 2\tDBL \t\tSea view: no\r\nBalcony\nNo")
+    == "2 | DBL Sea view: no | Balcony No"
+}
+
 test "a CSV file names its columns, in any order, and may leave some to the form" {
   expect parse(
     "\u{feff}Description;Price;Hotel\nDBL, SV;90;Alpina\n;;\nTWN;80;",
