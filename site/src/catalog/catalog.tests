@@ -102,3 +102,40 @@ test "a room isn't saved over another hotel's, after another tab has started ove
   expect second.is_visible("Change Attic at Alpina")
   expect first.is_visible("This room has been removed in another tab.")
 }
+
+test "a dialog that's been left open doesn't undo what another tab has saved" {
+  button = each("Save", "Remove the room")
+  (first, second) = (open_tab("/"), open_tab("/"))
+  for tab in [first, second] {
+    open_screen(tab, "Catalog")
+    tab.click("Change Deluxe Sea View at Hotel Miramar")
+  }
+
+  second.type(role(:field, "Balcony"), "Balcony")
+  second.click("Save")
+  wait(1s)
+  first.type("Room name", "Deluxe Sea")
+  first.click(button)
+  wait(1s)
+  expect second.is_visible("Change Deluxe Sea View at Hotel Miramar")
+  expect second.texts(css(".room:nth-child(4) .promises span")).has("Balcony")
+  expect first.has_text(css("dialog .alert"), "This room has been changed in another tab.")
+}
+
+test "another hotel's room isn't removed, after another tab has started over" {
+  (first, second) = (open_tab("/"), open_tab("/"))
+  open_screen(first, "Catalog")
+  first.click("Change Classic Double at Hotel Miramar")
+  for step in ["More", "Start with an empty desk", "Replace everything"] { second.click(step) }
+  open_screen(second, "Catalog")
+  second.click("Add a room")
+  second.type("Hotel", "Alpina")
+  second.type("Room name", "Attic")
+  second.type("Beds", "Single bed")
+  second.click("Save")
+  wait(1s)
+  first.click("Remove the room")
+  wait(1s)
+  expect second.is_visible("Change Attic at Alpina")
+  expect first.is_visible("This room has been removed in another tab.")
+}
