@@ -23,7 +23,7 @@ pub fn add_like(review: Review) {
 }
 
 pub fn change(room: Room) {
-  @draft = RoomDraft { id: room.id, hotel: room.hotel, name: room.name, promises: room.promises }
+  @draft = RoomDraft { was: room, hotel: room.hotel, name: room.name, promises: room.promises }
 }
 
 pub fn end() { @draft = none }
@@ -34,10 +34,10 @@ pub fn save(room: RoomDraft) {
   report("Saved {room.name.trim()}.", decided)
 }
 
-pub fn remove(id: Int, name: Str) {
+pub fn remove(room: Room) {
   decided = state.decided_ids()
-  state.change(desk => desk.remove_room(id))
-  report("Removed {name}.", decided)
+  state.change(desk => desk.remove_room(room))
+  report("Removed {room.name}.", decided)
 }
 
 fn report(news: Str, decided_before: Set<Int>) {

@@ -24,13 +24,13 @@ pub view RoomDialog(start: RoomDraft) {
     editing.save(@draft) catch refusal { @problem = refusal }
   }
 
-  title = if start.id is none { "Add a room" } else { "Change {start.name}" }
+  title = if start.was is none { "Add a room" } else { "Change {start.name}" }
 
   <dialog.AlertDialog class="form-dialog" aria-label={title} on.close={editing.end()}>
     <form on.submit={submit()} on.input={@problem = none}>
       <h2>{title}</h2>
       <div class="pair">
-        if start.id is none {
+        if start.was is none {
           <NameField label="Hotel" name={edit @draft.hotel} known={state.desk.hotels()}/>
         } else {
           <label>"Hotel" <input disabled value={start.hotel}/></label>
@@ -47,8 +47,8 @@ pub view RoomDialog(start: RoomDraft) {
         <p class="alert danger" role="alert">{explain(refusal)}</p>
       }
       <footer>
-        if start.id is some(id) {
-          <button type="button" class="ghost destroy" on.click={editing.remove(id, start.name)}>
+        if start.was is some(room) {
+          <button type="button" class="ghost destroy" on.click={editing.remove(room)}>
             "Remove the room"
           </button>
         }

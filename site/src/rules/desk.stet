@@ -127,8 +127,9 @@ pub fn Desk.hotels(self) -> List<Text> {
   names.distinct(@rooms.map(room => room.hotel) + @offers.map(offer => offer.hotel))
 }
 
-// A room as it's typed. It has an id if it's already in the catalog, and then keeps its hotel.
-pub data RoomDraft { id: Int? = none, hotel: Text, name: Text = "", promises: Terms = [] }
+// A room as it's typed. If it's already in the catalog, it keeps its hotel, and `was` is the room
+// that the agent was shown.
+pub data RoomDraft { was: Room? = none, hotel: Text, name: Text = "", promises: Terms = [] }
 pub type RoomProblem = no_hotel | no_name | name_taken | no_promises | gone
 
 // If two of a hotel's rooms shared a name, a row for one could be taken to promise the other.
@@ -141,6 +142,9 @@ spec fn have_own_names(rooms: [Room]) -> Bool {
 }
 
 pub fn Desk.save_room(edit self, draft: RoomDraft) {
+  // No room is written over but the one that the agent was shown, just as they saw it.
+  claim every room in old @rooms { @rooms.has(room) or room == draft.was }
+
   var hotels = names.Spellings(@hotels())
   (hotel, name) = (hotels.settle(draft.hotel), names.tidy(draft.name))
   if hotel == "" { fail RoomProblem.no_hotel }
@@ -148,10 +152,10 @@ pub fn Desk.save_room(edit self, draft: RoomDraft) {
   if draft.promises.is_empty() { fail RoomProblem.no_promises }
 
   // The mapping table knows a room by its hotel and its name.
-  others = @rooms.filter(room => room.hotel == hotel and room.id != draft.id)
+  others = @rooms.filter(room => room.hotel == hotel and room.id != draft.was?.id)
   if others.any(room => names.are_same(room.name, name)) { fail RoomProblem.name_taken }
 
-  if draft.id is some(id) {
+  if draft.was?.id is some(id) {
     // If another tab has started over, this id may be another hotel's room by now.
     at = @rooms.find_where(room => room.id == id and room.hotel == hotel) else fail RoomProblem.gone
     @rooms[at] = Room { ..@rooms[at], name, promises: draft.promises }
@@ -160,7 +164,12 @@ pub fn Desk.save_room(edit self, draft: RoomDraft) {
   }
 }
 
-pub fn Desk.remove_room(edit self, id: Int) { @rooms.retain(room => room.id != id) }
+pub fn Desk.remove_room(edit self, seen: Room) {
+  claim every room in old @rooms { @rooms.has(room) or room == seen }
+  claim if succeeds { not @rooms.has(seen) }
+
+  @rooms.retain(room => room.id != seen.id)
+}
 
 pub fn Desk.taught(self, supplier: Str) -> Glossary { @lessons.get(supplier) else Glossary() }
 
