@@ -2,7 +2,7 @@
 import widgets/dialog
 import ../parts/name_field { NameField }
 import ../parts/picture { Picture }
-import ../rules/desk { RoomDraft, RoomProblem }
+import ../rules/desk { Room, RoomDraft, RoomProblem }
 import ../rules/reading { Facts }
 import ../rules/terms { Aspect, Term, Terms }
 import ../state
@@ -14,6 +14,7 @@ table explain(problem: RoomProblem) -> Str {
   :name_taken  => "This hotel already has a room with that name."
   :no_promises => "Choose at least one promise, or any offer at all could be sold as this room."
   :gone        => "This room has been removed in another tab."
+  :changed => "This room has been changed in another tab. Cancel, and open it again."
 }
 
 pub view RoomDialog(start: RoomDraft) {
@@ -22,6 +23,10 @@ pub view RoomDialog(start: RoomDraft) {
 
   fn submit() {
     editing.save(@draft) catch refusal { @problem = refusal }
+  }
+
+  fn remove(room: Room) {
+    editing.remove(room) catch refusal { @problem = refusal }
   }
 
   title = if start.was is none { "Add a room" } else { "Change {start.name}" }
@@ -48,7 +53,7 @@ pub view RoomDialog(start: RoomDraft) {
       }
       <footer>
         if start.was is some(room) {
-          <button type="button" class="ghost destroy" on.click={editing.remove(room)}>
+          <button type="button" class="ghost destroy" on.click={remove(room)}>
             "Remove the room"
           </button>
         }

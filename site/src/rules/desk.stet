@@ -130,7 +130,7 @@ pub fn Desk.hotels(self) -> List<Text> {
 // A room as it's typed. If it's already in the catalog, it keeps its hotel, and `was` is the room
 // that the agent was shown.
 pub data RoomDraft { was: Room? = none, hotel: Text, name: Text = "", promises: Terms = [] }
-pub type RoomProblem = no_hotel | no_name | name_taken | no_promises | gone
+pub type RoomProblem = no_hotel | no_name | name_taken | no_promises | gone | changed
 
 // If two of a hotel's rooms shared a name, a row for one could be taken to promise the other.
 spec fn have_own_names(rooms: [Room]) -> Bool {
@@ -146,7 +146,7 @@ pub fn Desk.save_room(edit self, draft: RoomDraft) {
   claim every room in old @rooms { @rooms.has(room) or room == draft.was }
 
   var hotels = names.Spellings(@hotels())
-  (hotel, name) = (hotels.settle(draft.hotel), names.tidy(draft.name))
+  (hotel, name) = (draft.was?.hotel else hotels.settle(draft.hotel), names.tidy(draft.name))
   if hotel == "" { fail RoomProblem.no_hotel }
   if name == "" { fail RoomProblem.no_name }
   if draft.promises.is_empty() { fail RoomProblem.no_promises }
@@ -155,9 +155,8 @@ pub fn Desk.save_room(edit self, draft: RoomDraft) {
   others = @rooms.filter(room => room.hotel == hotel and room.id != draft.was?.id)
   if others.any(room => names.are_same(room.name, name)) { fail RoomProblem.name_taken }
 
-  if draft.was?.id is some(id) {
-    // If another tab has started over, this id may be another hotel's room by now.
-    at = @rooms.find_where(room => room.id == id and room.hotel == hotel) else fail RoomProblem.gone
+  if draft.was is some(seen) {
+    at = find_room(@rooms, seen)
     @rooms[at] = Room { ..@rooms[at], name, promises: draft.promises }
   } else {
     @add_room(hotel, name, draft.promises)
@@ -168,7 +167,15 @@ pub fn Desk.remove_room(edit self, seen: Room) {
   claim every room in old @rooms { @rooms.has(room) or room == seen }
   claim if succeeds { not @rooms.has(seen) }
 
-  @rooms.retain(room => room.id != seen.id)
+  _ = find_room(@rooms, seen)
+  @rooms.retain(room => room != seen)
+}
+
+// Another tab may have changed a room since it was shown, or started over and used its id again.
+fn find_room(rooms: [Room], seen: Room) -> Size {
+  if rooms.find_where(room => room == seen) is some(at) { return at }
+  is_there = rooms.any(room => room.id == seen.id and room.hotel == seen.hotel)
+  fail if is_there { RoomProblem.changed } else { RoomProblem.gone }
 }
 
 pub fn Desk.taught(self, supplier: Str) -> Glossary { @lessons.get(supplier) else Glossary() }
