@@ -77,3 +77,20 @@ test "a verdict goes on to the offer below, and not back to one that was skipped
   tab.click("Equal")
   expect shown_offer(tab) == "MATR SUP VM BALC HB"
 }
+
+test "a note is still there after a look at another offer" {
+  tab = open_tab("/")
+  tab.type("Note", "Is it in the annex?")
+  open_offer(tab, "STD DBL RO NRF")
+  expect tab.value("Note") == ""
+  open_offer(tab, "DBL DLX SV BALC HB FC24")
+  expect tab.value("Note") == "Is it in the annex?"
+}
+
+test "a note is still there after the wrong verdict is undone" {
+  tab = open_tab("/")
+  tab.type("Note", "Is it in the annex?")
+  tab.click("Different")
+  tab.click("Undo")
+  expect tab.value("Note") == "Is it in the annex?"
+}
