@@ -1,5 +1,5 @@
 import test_tabs { css, open_tab, wait }
-import ../helpers { listed, open_offer, shown_offer, shown_room }
+import ../helpers { listed, open_offer, open_screen, shown_offer, shown_room }
 
 with test_tabs
 
@@ -93,4 +93,31 @@ test "a note is still there after the wrong verdict is undone" {
   tab.click("Different")
   tab.click("Undo")
   expect tab.value("Note") == "Is it in the annex?"
+}
+
+const noted: List<Text> = ["DBL DLX VM AD", "STD DBL RO NRF", "DBL DLX SV BB"]
+
+type Noted = Size where it < 3
+type Step = open(Noted) | note(Noted) | mark | pick_room | visit_catalog
+type Steps = List<Step> where it.size <= 12
+
+test "each offer shows the last note that was typed for it" (steps: Steps) {
+  tab = open_tab("/")
+  var notes: List<Text> = ["", "", ""], shown = 0
+  open_offer(tab, noted[shown])
+  for step in steps {
+    match step {
+      :open(at) => shown = at
+      :note(size) => {
+        notes[shown] = "?".repeat(size)
+        tab.type("Note", notes[shown])
+      }
+      :mark => tab.click("Unclear")
+      :pick_room => tab.click(css(".rooms button", text: "Garden Twin"))
+      :visit_catalog => for screen in ["Catalog", "Queue"] { open_screen(tab, screen) }
+    }
+
+    if step is :open(_) | :mark { open_offer(tab, noted[shown]) }
+    expect tab.value("Note") == notes[shown]
+  }
 }
