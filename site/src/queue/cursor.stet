@@ -9,10 +9,15 @@ import ../screens
 import ../state
 import ../teach/teaching
 
-// The offer that was chosen, with the room and the note that have been chosen for it since.
-data Choice { offer_id: Int, room_id: Int? = none, note: Text? = none }
+// The offer that was chosen, with the room that has been chosen for it since.
+data Choice { offer_id: Int, room_id: Int? = none }
+
+// A note as it was typed. It's shown for as long as its offer has the same words and the same saved
+// note, so it gives way when a verdict saves it, and comes back if that's undone.
+data Draft { offer_text: Text, saved_note: Text, note: Text }
 
 var choice: Choice? = none
+var drafts = Map<Int, Draft>()
 
 pub live waiting = state.reviews.filter(review => review.is_waiting())
 pub live decided = state.reviews.filter(review => not review.is_waiting())
@@ -24,7 +29,13 @@ pub live current: Review? =
 live held: Choice? = choice_for(try @current, @choice)
 
 pub live candidate: Candidate? = shown_beside(try @current, @held?.room_id)
-pub live note: Text = @held?.note else @current?.offer.decision?.note else ""
+pub live note: Text = if @current is some(review) { note_for(review.offer, @drafts) } else { "" }
+
+fn note_for(offer: Offer, typed: Map<Int, Draft>) -> Text {
+  saved = offer.decision?.note else ""
+  draft = typed.get(offer.id) else return saved
+  if draft.offer_text == offer.text and draft.saved_note == saved { draft.note } else { saved }
+}
 
 fn choice_for(review: Review, choice: Choice?) -> Choice {
   if choice is some(made) and made.offer_id == review.offer.id { return made }
@@ -62,7 +73,11 @@ pub fn next_room() {
 
 pub fn pick_room(room_id: Int) { @choice = @held.map(held => Choice { ..held, room_id }) }
 
-pub fn set_note(note: Str) { @choice = @held.map(held => Choice { ..held, note }) }
+pub fn set_note(note: Str) {
+  offer = copy (@current?.offer else return)
+  @choice = @held
+  @drafts[offer.id] = Draft { offer_text: offer.text, saved_note: offer.decision?.note else "", note }
+}
 
 // Gives a verdict on the offer that's shown, and goes on to the next one that's waiting.
 pub fn mark(verdict: Verdict) {

@@ -95,29 +95,26 @@ test "a note is still there after the wrong verdict is undone" {
   expect tab.value("Note") == "Is it in the annex?"
 }
 
-const noted: List<Text> = ["DBL DLX VM AD", "STD DBL RO NRF", "DBL DLX SV BB"]
+type Step = go_to_other | write_note | erase_note | mark | pick_room | visit_catalog
 
-type Noted = Size where it < 3
-type Step = open(Noted) | note(Noted) | mark | pick_room | visit_catalog
-type Steps = List<Step> where it.size <= 12
-
-test "each offer shows the last note that was typed for it" (steps: Steps) {
+test "each offer shows the last note that was typed for it" {
+  first = each(Step.all)
+  offers: List<Text> = ["DBL DLX VM AD", "DBL DLX SV BB"]
+  var notes: List<Text> = ["", ""], shown = 0
   tab = open_tab("/")
-  var notes: List<Text> = ["", "", ""], shown = 0
-  open_offer(tab, noted[shown])
-  for step in steps {
+  open_offer(tab, offers[shown])
+  for at, step in Step.all.flat_map(second => [:write_note, first, second]) {
     match step {
-      :open(at) => shown = at
-      :note(size) => {
-        notes[shown] = "?".repeat(size)
-        tab.type("Note", notes[shown])
-      }
+      :go_to_other => shown = 1 - shown
+      :write_note => notes[shown] = "Note {at}"
+      :erase_note => notes[shown] = ""
       :mark => tab.click("Unclear")
       :pick_room => tab.click(css(".rooms button", text: "Garden Twin"))
       :visit_catalog => for screen in ["Catalog", "Queue"] { open_screen(tab, screen) }
     }
 
-    if step is :open(_) | :mark { open_offer(tab, noted[shown]) }
+    if step is :write_note | :erase_note { tab.type("Note", notes[shown]) }
+    if step is :go_to_other | :mark { open_offer(tab, offers[shown]) }
     expect tab.value("Note") == notes[shown]
   }
 }
