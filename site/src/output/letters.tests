@@ -1,4 +1,4 @@
-import test_tabs { BrowserTab, css, open_tab, role }
+import test_tabs { BrowserTab, css, open_tab, role, wait }
 import ../helpers { choose_meaning, listed, open_offer, open_screen, paste_offers, shown_room }
 
 with test_tabs
@@ -77,4 +77,13 @@ test "DBL/KING leaves the beds to ask about, and the supplier's answer settles t
   expect listed(tab, "Waiting").has(text)
   open_offer(tab, text)
   expect shown_room(tab) == "Seafront Suite" and not tab.is_disabled("Equal")
+}
+
+test "an open menu doesn't record an answer for words that another tab has put there since" {
+  (first, second) = (open_tab("/"), open_tab("/"))
+  open_offer(first, "DBL DLX VM AD")
+  first.click("Record the answer: View of this offer")
+  paste_offers(second, "Costa Camas", "Hotel Miramar", "CC-21\tDBL DLX AD")
+  wait(1s)
+  expect not first.is_visible(role(:menuitem, "Sea view"))
 }
