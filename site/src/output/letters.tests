@@ -1,5 +1,7 @@
 import test_tabs { BrowserTab, css, open_tab, role, wait }
-import ../helpers { choose_meaning, listed, open_offer, open_screen, paste_offers, shown_room }
+import ../helpers {
+  choose_meaning, listed, open_offer, open_screen, paste_offers, shown_offer, shown_room,
+}
 
 with test_tabs
 
@@ -86,4 +88,29 @@ test "an open menu doesn't record an answer for words that another tab has put t
   paste_offers(second, "Costa Camas", "Hotel Miramar", "CC-21\tDBL DLX AD")
   wait(1s)
   expect not first.is_visible(role(:menuitem, "Sea view"))
+}
+
+type Elsewhere = decided | removed | started_over
+
+// The offer that comes up in its place has an open question about its view too.
+test "nor for another offer that has come up in its place" {
+  (first, second) = (open_tab("/"), open_tab("/"))
+  for step in ["More", "Start with an empty desk", "Replace everything"] { first.click(step) }
+  paste_offers(first, "Ana", "Alpina", "DBL SV\nDBL\nDBL BB")
+  first.click("Add a room like this offer")
+  first.type("Room name", "Sea Double")
+  for step in ["Save", "Remove this offer"] { first.click(step) }
+  first.reload()
+  first.click("Record the answer: View of this offer")
+  wait(1s)
+  match each(Elsewhere.all) {
+    :decided => second.click("Different")
+    :removed => second.click("Remove this offer")
+    :started_over => for step in ["More", "Load the sample", "Replace everything"] {
+      second.click(step)
+    }
+  }
+
+  wait(1s)
+  expect shown_offer(first) != "DBL" and not first.is_visible(role(:menuitem, "Sea view"))
 }
