@@ -68,3 +68,12 @@ test "a table that's already open doesn't download a mapping that another tab ha
   seller.click("Download 14 rows")
   expect downloaded_lines(seller).filter(line => line.starts_with(offer)) == ["{offer}|Reopened|||"]
 }
+
+test "the file says that it's UTF-8, so that Excel doesn't garble a name" {
+  tab = open_tab("/")
+  paste_offers(tab, "Peña", "Hôtel Côte", "DBL")
+  open_screen(tab, "Mapping table")
+  tab.click("Download 15 rows")
+  expect tab.downloads()[0].body.starts_with([0xef, 0xbb, 0xbf])
+  expect downloaded_lines(tab).has("Peña|Hôtel Côte||DBL|To review|||")
+}
