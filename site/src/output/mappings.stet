@@ -8,6 +8,11 @@ import ../rules/compare { Verdict }
 import ../rules/mapping_table { Row }
 import ../state
 
+// Excel only reads a file as UTF-8 if it begins with a byte-order mark.
+fn download(rows: [Row]) {
+  Files.download(File(["\u{feff}{mapping_table.to_csv(rows)}"], "room-mappings.csv"))
+}
+
 pub view Mappings() {
   live rows = mapping_table.rows(state.desk)
   live columns = [
@@ -28,9 +33,7 @@ pub view Mappings() {
       <button
         class="primary"
         disabled={@table.total == 0}
-        on.click={Files.download(
-          File([mapping_table.to_csv(@table.matching_rows())], "room-mappings.csv")
-        )}
+        on.click={download(@table.matching_rows())}
       >
         <Icon name={icons.download}/>"Download {(@table.total else 0).with_noun("row", "rows")}"
       </button>
