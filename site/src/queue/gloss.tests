@@ -135,3 +135,10 @@ test "a lesson for BALCONY ON REQUEST doesn't sell the view in SEA VIEW AND BALC
   paste_offers(tab, "Sunbeds", "Hotel Miramar", "DBL DLX BB, SEA VIEW AND BALCONY {caveat}")
   expect not can_map_to_any_room(tab)
 }
+
+test "a NO after a colon may be the answer to what came before" {
+  tab = open_tab("/")
+  paste_offers(tab, "Sunbeds", "Hotel Miramar", "DBL DLX BB Sea view: No Balcony: Yes")
+  teach_nothing(tab, ["YES: Teach this"])
+  expect not can_map_to_any_room(tab)
+}
