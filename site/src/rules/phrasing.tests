@@ -40,6 +40,9 @@ fn lessons_for(remarks: [Remark]) -> Glossary {
   taught
 }
 
+const lesson_sets: List<Glossary> =
+  Remark.all.map(remark => lessons_for([remark])) + [lessons_for(Remark.all)]
+
 fn facts_in(text: Str, taught: Glossary) -> Facts {
   reading.facts_of(reading.read(text, taught), [])
 }
@@ -54,7 +57,6 @@ fn made_up(facts: Facts, remarks: [Remark]) -> List<Term> {
 const marks: List<Text> = [", ", ",", "; ", " | ", " - ", ". ", ") ", " / ", "/"]
 
 test "two remarks never promise more than was meant, with no lesson, any one, or all" {
-  lesson_sets = Remark.all.map(remark => lessons_for([remark])) + [lessons_for(Remark.all)]
   for first in Remark.all {
     for second in Remark.all {
       for text in marks.map(mark => "{first.text}{mark}{second.text}") {
@@ -68,7 +70,6 @@ test "two remarks never promise more than was meant, with no lesson, any one, or
 
 test "nor do two that a sheet has in separate cells, or on separate lines of one" {
   (front, between, back) = each(("A1\t", "\t", ""), ("Description\n\"", "\r\n", "\""))
-  lesson_sets = Remark.all.map(remark => lessons_for([remark])) + [lessons_for(Remark.all)]
   for first in Remark.all {
     for second in Remark.all {
       pasted = "{front}{first.text}{between}{second.text}{back}"
@@ -76,6 +77,16 @@ test "nor do two that a sheet has in separate cells, or on separate lines of one
       for taught in lesson_sets {
         expect (text, made_up(facts_in(text, taught), [first, second])) == (text, [])
       }
+    }
+  }
+}
+
+test "nor does a remark that ends in a colon and a NO, with only a space after it" {
+  first = each(Remark.sea_view_no, :pets_no)
+  for second in Remark.all {
+    text = "{first.text} {second.text}"
+    for taught in lesson_sets {
+      expect (text, made_up(facts_in(text, taught), [first, second])) == (text, [])
     }
   }
 }
