@@ -54,10 +54,16 @@ fn is_cut(tokens: [Token], from: Size, to: Int) -> Bool {
   false
 }
 
-// Whether a lesson has made two neighbors of words that may belong together.
+// Whether a word in one of two neighboring pieces may be about the other.
 pub fn are_tangled(tokens: [Token], left: Piece, right: Piece) -> Bool {
-  if reaches_back(tokens, right) { return true }
+  if may_answer(tokens, right) or reaches_back(tokens, right) { return true }
   left.source == :taught and (leads_on(tokens, left.to) or frees_a_promise(tokens, left, right))
+}
+
+// In SEA VIEW: NO BALCONY: YES, the NO of NO BALCONY is an answer about the view.
+fn may_answer(tokens: [Token], piece: Piece) -> Bool {
+  first = tokens.get(piece.from) else return false
+  piece.source != :unread and first.word == "NO" and first.gap.has(':')
 }
 
 // In SEA VIEW AND BALCONY ON REQUEST, the view may be on request too.
