@@ -14,7 +14,7 @@ table explain(problem: RoomProblem) -> Str {
   :name_taken  => "This hotel already has a room with that name."
   :no_promises => "Choose at least one promise, or any offer at all could be sold as this room."
   :gone        => "This room has been removed in another tab."
-  :changed => "This room has been changed in another tab. Cancel, and open it again."
+  :changed     => "This room has been changed in another tab. Cancel, and open it again."
 }
 
 pub view RoomDialog(start: RoomDraft) {

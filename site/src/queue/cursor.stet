@@ -76,7 +76,11 @@ pub fn pick_room(room_id: Int) { @choice = @held.map(held => Choice { ..held, ro
 pub fn set_note(note: Str) {
   offer = copy (@current?.offer else return)
   @choice = @held
-  @drafts[offer.id] = Draft { offer_text: offer.text, saved_note: offer.decision?.note else "", note }
+  @drafts[offer.id] = Draft {
+    offer_text: offer.text,
+    saved_note: offer.decision?.note else "",
+    note,
+  }
 }
 
 // Gives a verdict on the offer that's shown, and goes on to the next one that's waiting.

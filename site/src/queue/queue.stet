@@ -24,7 +24,11 @@ pub view Queue() {
         if cursor.candidate is some(candidate) {
           <RoomPicker review={review} shown={candidate}/>
           // The key closes an open menu if another tab puts other words in this offer's place.
-          <Comparison key="{review.offer.id} {review.offer.text}" review={review} candidate={candidate}/>
+          <Comparison
+            key="{review.offer.id} {review.offer.text}"
+            review={review}
+            candidate={candidate}
+          />
           <VerdictBar review={review} candidate={candidate}/>
         } else {
           <div class="empty">

@@ -132,11 +132,14 @@ pub spec fn keeps_not_in_doubt(piece: Piece, tokens: [Token]) -> Bool {
     or every at in piece.from + 1..min(piece.to, tokens.size) { tokens[at].word != "NOT" }
 }
 
-pub spec fn is_tangle(piece: Piece, tokens: [Token]) -> Bool {
+// An unread piece has two sides that can't be read apart. Each is one of `parts`, or is unread too.
+pub spec fn is_tangle(piece: Piece, tokens: [Token], parts: [Piece]) -> Bool {
   piece.source == :unread and any left: Piece, right: Piece {
-    left.from == piece.from
+    piece.from == left.from < left.to
       and left.to == right.from
-      and right.to == piece.to
+      and right.from < right.to == piece.to
+      and (left.source == :unread or parts.has(left))
+      and (right.source == :unread or parts.has(right))
       and phrasing.are_tangled(tokens, left, right)
   }
 }

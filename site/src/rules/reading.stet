@@ -93,7 +93,7 @@ pub fn read(text: Str, taught: Glossary) -> List<Piece> {
   claim every piece in result {
     faithful.is_looked_up(piece, written, taught)
       or faithful.is_open_denial(piece, written)
-      or faithful.is_tangle(piece, written)
+      or faithful.is_tangle(piece, written, look_up(written, taught))
   }
 
   // A lesson comes before the standard glossary.
@@ -135,18 +135,18 @@ fn look_up(tokens: [Token], taught: Glossary) -> List<Piece> {
 fn with_tangles(tokens: [Token], parts: [Piece]) -> List<Piece> {
   proved require faithful.covers(parts, tokens.size)
   claim faithful.covers(result, tokens.size)
-  claim every piece in result { parts.has(piece) or faithful.is_tangle(piece, tokens) }
+  claim every piece in result { parts.has(piece) or faithful.is_tangle(piece, tokens, parts) }
 
   var pieces = List<Piece>()
   for at, part in parts {
     invariant faithful.covers(pieces, if at == 0 { 0 } else { parts[at - 1].to })
-    invariant every done in pieces { parts.has(done) or faithful.is_tangle(done, tokens) }
+    invariant every done in pieces { parts.has(done) or faithful.is_tangle(done, tokens, parts) }
 
     var piece = copy part
     while pieces.last() is some(before) and phrasing.are_tangled(tokens, before, piece) {
       invariant faithful.covers(pieces, piece.from) and piece.from < piece.to == part.to
-      invariant every done in pieces { parts.has(done) or faithful.is_tangle(done, tokens) }
-      invariant parts.has(piece) or faithful.is_tangle(piece, tokens)
+      invariant every done in pieces { parts.has(done) or faithful.is_tangle(done, tokens, parts) }
+      invariant parts.has(piece) or faithful.is_tangle(piece, tokens, parts)
 
       piece = unread_run(tokens, [before, piece])
       _ = pieces.pop()
@@ -288,6 +288,8 @@ fn piece_at(tokens: [Token], from: Size, taught: Glossary) -> Piece {
       and not is_choice_of_beds(tokens[end - 1], tokens[end])
       and not (tokens[end].word == "NOT" and from > 0 and is_joined_on(tokens, from)) {
     invariant every at in from..end { not faithful.has_lesson(tokens, at, at, taught) }
+    invariant not faithful.is_joined(tokens, from)
+      or every at in from + 1..end { tokens[at].word != "NOT" }
 
     end += 1
   }
