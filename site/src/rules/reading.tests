@@ -213,3 +213,11 @@ test "a phrase still has a mark in it where that cuts nothing off" {
   expect terms_in("STD 2+1 BEDS", taught: lesson("2 1 BEDS", [:triple])).has(:triple)
   expect unread_in("DBL SV (ON REQUEST) BB", taught: lesson("SV ON REQUEST", [])).is_empty()
 }
+
+test "a saved lesson for a caveat by itself doesn't make it harmless" {
+  for caveat in ["NOT GUARANTEED", "UPON REQUEST", "IF AVAILABLE", "AT EXTRA COST"] {
+    for text in ["SV {caveat}", "SV, {caveat}, BB", "{caveat}: SV"] {
+      expect (text, unread_in(text, taught: lesson(caveat, [])).size) == (text, 1)
+    }
+  }
+}
