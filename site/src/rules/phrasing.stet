@@ -56,8 +56,14 @@ fn is_cut(tokens: [Token], from: Size, to: Int) -> Bool {
 
 // Whether a word in one of two neighboring pieces may be about the other.
 pub fn are_tangled(tokens: [Token], left: Piece, right: Piece) -> Bool {
+  if is_taught_alone(left) or is_taught_alone(right) { return true }
   if may_answer(tokens, right) or reaches_back(tokens, right) { return true }
   left.source == :taught and (leads_on(tokens, left.to) or frees_a_promise(tokens, left, right))
+}
+
+// The page refuses a lesson for NOT GUARANTEED alone, but saved work may have one.
+fn is_taught_alone(piece: Piece) -> Bool {
+  piece.source == :taught and glossary.only_qualifies(piece.phrase)
 }
 
 // In SEA VIEW: NO BALCONY: YES, the NO of NO BALCONY is an answer about the view.
