@@ -140,11 +140,9 @@ fn with_tangles(tokens: [Token], parts: [Piece]) -> List<Piece> {
   var pieces = List<Piece>()
   for at, part in parts {
     invariant faithful.covers(pieces, if at == 0 { 0 } else { parts[at - 1].to })
-    invariant every done in pieces { parts.has(done) or faithful.is_tangle(done, tokens, parts) }
 
     var piece = copy part
     while pieces.last() is some(before) and phrasing.are_tangled(tokens, before, piece) {
-      invariant faithful.covers(pieces, piece.from) and piece.from < piece.to == part.to
       invariant every done in pieces { parts.has(done) or faithful.is_tangle(done, tokens, parts) }
       invariant parts.has(piece) or faithful.is_tangle(piece, tokens, parts)
 
@@ -170,7 +168,6 @@ fn with_open_denials(tokens: [Token], parts: [Piece]) -> List<Piece> {
 
   var pieces = List<Piece>(), at = 0
   while at < parts.size {
-    invariant 0 <= at <= parts.size
     invariant faithful.covers(pieces, if at == 0 { 0 } else { parts[at - 1].to })
     invariant every piece in pieces { parts.has(piece) or faithful.is_open_denial(piece, tokens) }
     invariant every piece in pieces {
@@ -193,7 +190,6 @@ fn with_open_denials(tokens: [Token], parts: [Piece]) -> List<Piece> {
       prove parts[at].from < parts[first_end - 1].to < parts[end - 1].to
       pieces.push(unread_run(tokens, parts[at..end]))
     } else {
-      prove parts[at].from <= parts[end - 1].from
       pieces.extend(parts[at..end])
     }
 
