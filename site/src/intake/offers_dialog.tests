@@ -134,3 +134,24 @@ test "a file has an offer for each line that the field shows, however its lines 
   tab.click("Add to the queue")
   expect listed(tab, "Waiting")[10..] == ["DBL DLX BB", "SV", "TWN", "SGL"]
 }
+
+test "a first cell that may be a remark is quoted, and the agent chooses whether to go on" {
+  cell = each("Sea view on request", "DLXSV")
+  tab = open_tab("/")
+  paste_offers(tab, "Sunbeds", "Hotel Miramar", "{cell}\tDBL DLX SV BB")
+  expect tab.screen().contains("“{cell}”") and tab.screen().contains("Codes aren't read")
+  expect listed(tab, "Waiting").size == 10
+  tab.click("Go back")
+  expect tab.value("Descriptions") == "{cell}\tDBL DLX SV BB"
+  expect listed(tab, "Waiting").size == 10 and tab.stored(:unsent, "desk") is none
+  tab.click("Add to the queue")
+  tab.click("Add anyway")
+  expect listed(tab, "Waiting").size == 11 and shown_offer(tab) == "DBL DLX SV BB"
+}
+
+test "a first cell that's blank, looks like a code or is headed Code takes no extra step" {
+  front = each("BR-201", " BR-201 ", "", " \u{a0}", "Code\tDescription\nDLXSV")
+  tab = open_tab("/")
+  paste_offers(tab, "Sunbeds", "Hotel Miramar", "{front}\tDBL DLX SV BB")
+  expect tab.is_visible("Added 1 offer.") and listed(tab, "Waiting").size == 11
+}
