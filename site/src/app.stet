@@ -29,6 +29,11 @@ claim before intake.receive(_, parsed) {
   parsed.left_out.is_empty() or offers_dialog.agrees_to_leave_out(parsed.left_out) returned true
 }
 
+// Nor is one with a code that may be a remark, until they've said yes to that.
+claim before intake.receive(_, parsed) {
+  parsed.odd_code is not some(code) or offers_dialog.agrees_to_codes(code) returned true
+}
+
 // A supplier's words have no other way on to the desk.
 claim never uses intake.receive except [offers_dialog.add_offers]
 claim never uses desk.Desk.add_offer except [intake.receive, sample.sample_desk]

@@ -81,6 +81,8 @@ pub view OffersDialog() {
   </dialog.AlertDialog>
 }
 
+const advice = "If there's anything there that the guest should know, move it into the description."
+
 fn agrees_to_leave_out(columns: [Column]) -> Bool {
   claim if result {
     any dialog.confirm(detail: asked) returned true {
@@ -89,10 +91,24 @@ fn agrees_to_leave_out(columns: [Column]) -> Bool {
   }
 
   named = wording.in_a_row(columns.map(column => column.label()))
-  advice = "If there's anything there that the guest should know, move it into the description."
   await dialog.confirm(
     "Leave out {columns.size.with_noun("column", "columns")}?",
     detail: "The page doesn't read {named}. {advice}",
+    accept: "Add anyway",
+    decline: "Go back",
+    is_destructive: true,
+  )
+}
+
+fn agrees_to_codes(example: Str) -> Bool {
+  claim if result {
+    any dialog.confirm(detail: asked) returned true { asked.contains(example) }
+  }
+
+  warning = "Codes aren't read, and a first cell such as “{example}” is taken for one."
+  await dialog.confirm(
+    "Take the first cells as codes?",
+    detail: "{warning} {advice}",
     accept: "Add anyway",
     decline: "Go back",
     is_destructive: true,

@@ -11,8 +11,13 @@ pub data Line { supplier: Text, hotel: Text, code: Text, text: Text }
 pub data Column { number: Int, heading: Text }
 
 // `left_out` has the columns that have something in them, and that no line takes anything from.
-// Only this file can make a sheet or change one, so that list can't be emptied on the way.
-pub type Sheet { pub readonly lines: List<Line>, pub readonly left_out: List<Column> = [] }
+// `odd_code` is a first cell that was taken for a code, with no header to say so, and may be a
+// remark. Only this file can make a sheet or change one, so neither can be emptied on the way.
+pub type Sheet {
+  pub readonly lines: List<Line>,
+  pub readonly left_out: List<Column> = [],
+  pub readonly odd_code: Text? = none,
+}
 
 // The first column with each of these headings is read.
 type Field = supplier | hotel | code | description
@@ -50,6 +55,11 @@ spec fn loses_no_word(pasted: Str, line: Line) -> Bool {
   any typed: Line { is_cut_from(typed, pasted) and is_tidied(line, typed) }
 }
 
+// A code is blank, or is one word with a digit in it. It has been tidied, so any space is inside.
+spec fn is_plain_code(code: Str) -> Bool {
+  code == "" or ((any c in code.bytes { '0' <= c <= '9' }) and every c in code.bytes { c != ' ' })
+}
+
 // `supplier` and `hotel` are for the lines that don't name their own.
 pub fn parse(text: Str, supplier: Str, hotel: Str) -> Sheet {
   claim if succeeds and has_header(text) {
@@ -63,6 +73,16 @@ pub fn parse(text: Str, supplier: Str, hotel: Str) -> Sheet {
   claim if succeeds and not has_header(text) {
     every pasted in text.lines() {
       pasted.is_blank() or any line in result.lines { loses_no_word(pasted, line) }
+    }
+  }
+
+  // With no header, one code that may be a remark is picked out, if there's any.
+  claim if succeeds {
+    match result.odd_code {
+      some(code) => not has_header(text)
+        and not is_plain_code(code)
+        and any line in result.lines { line.code == code }
+      none => has_header(text) or every line in result.lines { is_plain_code(line.code) }
     }
   }
 
