@@ -36,6 +36,7 @@ pub view OffersDialog() {
 
     {
       parsed = sheet.parse(@text, @supplier, @hotel)
+      if parsed.odd_code is some(code) and not await agrees_to_codes(code) { return }
       if parsed.left_out.is_empty() or await agrees_to_leave_out(parsed.left_out) {
         add_offers(parsed)
       }

@@ -87,7 +87,8 @@ pub fn parse(text: Str, supplier: Str, hotel: Str) -> Sheet {
   }
 
   if not has_header(text) {
-    return Sheet { lines: tidied(read_plain(text), supplier, hotel) }
+    plain = tidied(read_plain(text), supplier, hotel)
+    return Sheet { lines: plain, odd_code: plain.first_where(line => may_be_remark(line.code))?.code }
   }
 
   rows = filled_rows(text)
@@ -99,6 +100,10 @@ pub fn parse(text: Str, supplier: Str, hotel: Str) -> Sheet {
   }
 
   Sheet { lines, left_out }
+}
+
+fn may_be_remark(code: Str) -> Bool {
+  code != "" and (code.has(' ') or not code.bytes.any(c => c.is_digit()))
 }
 
 proof fn kept_or_named(header: [Text], row: [Text], typed: Line, line: Line, left_out: [Column]) {

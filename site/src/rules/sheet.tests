@@ -95,3 +95,13 @@ test "each cell is kept, or else its column is named" (extra: List<(Heading, Fil
     expect is_lost == sheet.left_out.any(column => column.number == at + 2)
   }
 }
+
+test "a first cell with no digit, or with a space inside, is picked out from any line" {
+  (cell, picked) = each(
+    ("DLXSV", "DLXSV"),
+    (" 2 nights  min ", "2 nights min"),
+    ("2\u{a0}nights", "2 nights"),
+    ("-", "-"),
+  )
+  expect parse("A1\tDBL\n\tTWN\nSGL RO\n{cell}\tDBL BB\nA2\tSGL", "Ana", "Miramar").odd_code == picked
+}
