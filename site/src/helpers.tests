@@ -34,3 +34,15 @@ pub fn paste_offers(tab: BrowserTab, supplier: Str, hotel: Str, text: Str) {
   tab.type("Descriptions", text)
   tab.click("Add to the queue")
 }
+
+// For an offer at the sample's Hotel Miramar.
+pub fn can_map_to_any_room(tab: BrowserTab) -> Bool {
+  rooms = tab.texts(css(".rooms [data-verdict]"))
+  expect rooms.size == 6
+  for room in rooms {
+    tab.click(css(".rooms button", text: room))
+    if not (tab.is_disabled("Equal") and tab.is_disabled("Better")) { return true }
+  }
+
+  false
+}

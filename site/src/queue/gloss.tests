@@ -1,18 +1,7 @@
 import test_tabs { BrowserTab, css, open_tab }
-import ../helpers { choose_meaning, open_offer, open_screen, paste_offers, shown_room }
+import ../helpers { can_map_to_any_room, choose_meaning, open_offer, open_screen, paste_offers, shown_room }
 
 with test_tabs
-
-fn can_map_to_any_room(tab: BrowserTab) -> Bool {
-  rooms = tab.texts(css(".rooms [data-verdict]"))
-  expect rooms.size == 6
-  for room in rooms {
-    tab.click(css(".rooms button", text: room))
-    if not (tab.is_disabled("Equal") and tab.is_disabled("Better")) { return true }
-  }
-
-  false
-}
 
 test "a denial that a slash or a plus follows can't be mapped to any room" {
   tab = open_tab("/")

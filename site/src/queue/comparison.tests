@@ -1,0 +1,27 @@
+import test_tabs { BrowserTab, css, open_tab }
+import ../helpers { paste_offers, shown_room }
+
+with test_tabs
+
+// What the offer's side of a row says, and how that compares.
+fn row(tab: BrowserTab, aspect: Aspect) -> List<Text> {
+  tab.texts(css("li[data-aspect={aspect.name}] .offered"))
+    + tab.texts(css("li[data-aspect={aspect.name}] .outcome"))
+}
+
+fn drawn(tab: BrowserTab) -> List<Text> {
+  terms.Term.all
+    .filter(term => tab.count(css("[aria-label='The offer'] [data-shows={term.name}]")) > 0)
+    .map(term => Text(term.label))
+}
+
+test "a row that rests on a run in doubt says so, and the picture leaves it unstated" {
+  tab = open_tab("/")
+  paste_offers(tab, "Sunbeds", "Hotel Miramar", "DBL/NO BALC/DLX/SEA VIEW/BB/NON REF")
+  expect shown_room(tab) == "Deluxe Sea View" and row(tab, :beds) == ["Double bed", "Same"]
+  for aspect in [Aspect.grade, :outlook, :outside, :meals, :cancellation] {
+    expect row(tab, aspect) == ["Not settled", "In doubt"]
+  }
+
+  expect drawn(tab) == ["Double bed"] and tab.count(css(".doubt")) == 3
+}
