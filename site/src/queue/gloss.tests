@@ -1,5 +1,7 @@
 import test_tabs { BrowserTab, css, open_tab }
-import ../helpers { can_map_to_any_room, choose_meaning, open_offer, open_screen, paste_offers, shown_room }
+import ../helpers {
+  can_map_to_any_room, choose_meaning, open_offer, open_screen, paste_offers, shown_room,
+}
 
 with test_tabs
 

@@ -1,7 +1,7 @@
 // Decides whether an offer can be sold as a catalog room.
 import json { Json }
 import ./guest
-import ./reading { Facts }
+import ./reading { Facts, Piece }
 import ./terms { Aspect, Term, Terms }
 
 pub table Verdict | label: Str  | is_mapping: Bool {
@@ -97,6 +97,17 @@ pub proof fn no_guest_is_let_down(facts: Facts, promises: Terms, wish: guest.Wis
 pub proof fn no_upgrade_runs_backward(a: Facts, b: Facts) {
   require terms.has_one_each(a.terms) and terms.has_one_each(b.terms)
   claim if judge(a, b.terms) == :better { not judge(b, a.terms).is_mapping }
+}
+
+// What a run in doubt speaks of is never shown as settled, for better or worse, until the supplier
+// has answered for it. Every row and picture goes by `stated` and `outcome`.
+pub proof fn no_doubt_looks_settled(pieces: [Piece], answers: Terms, promises: Terms, term: Term) {
+  require any piece in pieces { piece.source == :unread and piece.terms.has(term) }
+  require every answer in answers { answer.aspect != term.aspect }
+
+  spec facts = reading.facts_of(pieces, answers)
+  claim stated(facts, term.aspect) is not :one(_)
+  claim outcome(facts, promises, term.aspect) is not :same | :upgrade | :lacking
 }
 
 // How unlike a room an offer is. It's 0 if they're equal.

@@ -88,7 +88,10 @@ pub fn parse(text: Str, supplier: Str, hotel: Str) -> Sheet {
 
   if not has_header(text) {
     plain = tidied(read_plain(text), supplier, hotel)
-    return Sheet { lines: plain, odd_code: plain.first_where(line => may_be_remark(line.code))?.code }
+    return Sheet {
+      lines: plain,
+      odd_code: plain.first_where(line => may_be_remark(line.code))?.code,
+    }
   }
 
   rows = filled_rows(text)

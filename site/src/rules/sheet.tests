@@ -103,5 +103,6 @@ test "a first cell with no digit, or with a space inside, is picked out from any
     ("2\u{a0}nights", "2 nights"),
     ("-", "-"),
   )
-  expect parse("A1\tDBL\n\tTWN\nSGL RO\n{cell}\tDBL BB\nA2\tSGL", "Ana", "Miramar").odd_code == picked
+  expect parse("A1\tDBL\n\tTWN\nSGL RO\n{cell}\tDBL BB\nA2\tSGL", "Ana", "Miramar").odd_code
+    == picked
 }
