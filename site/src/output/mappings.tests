@@ -51,6 +51,7 @@ test "a search narrows the download too" {
 test "commas and quotation marks in a cell don't put anything under Sell as" {
   tab = open_tab("/")
   paste_offers(tab, "Sol, S.A.", "Hotel Miramar", `X","Y` + "\t" + `DBL","Equal","Seafront Suite`)
+  tab.click("Add anyway")
   open_screen(tab, "Mapping table")
   tab.click("Download 15 rows")
   expect downloaded_lines(tab)
