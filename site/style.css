@@ -28,6 +28,7 @@
 
 [data-verdict="unclear"],
 [data-outcome="unstated"],
+[data-outcome="in_doubt"],
 [data-outcome="too_loose"],
 [data-outcome="conflict"] {
   --tone: var(--warning);

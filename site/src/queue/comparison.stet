@@ -73,7 +73,10 @@ view AspectRow(review: Review, candidate: Candidate, aspect: Aspect) {
   <li data-outcome={outcome.name} data-aspect={aspect.name}>
     <span class="aspect"><AspectIcon aspect={aspect}/>{aspect.label}</span>
     <div class="offer-side">
-      <span class="offered" class.silent={compare.stated(review.facts, aspect) == :nothing}>
+      <span
+        class="offered"
+        class.silent={compare.stated(review.facts, aspect) is :nothing | :in_doubt}
+      >
         {wording.offered(review.facts, aspect)}
       </span>
       if terms.term_for(review.offer.answers, aspect) is not none {

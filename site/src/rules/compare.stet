@@ -14,9 +14,10 @@ pub table Verdict | label: Str  | is_mapping: Bool {
 pub Verdict is Json
 
 // What an offer says about one aspect.
-pub type Stated = nothing | one(Term) | conflict(Term, Term)
+pub type Stated = nothing | in_doubt | one(Term) | conflict(Term, Term)
 
 pub fn stated(facts: Facts, aspect: Aspect) -> Stated {
+  if facts.in_doubt.has(aspect) { return :in_doubt }
   first = facts.terms.first_where(term => term.aspect == aspect) else return :nothing
   other = facts.terms.first_where(term => term.aspect == aspect and term != first)
   if other is some(second) { :conflict(first, second) } else { :one(first) }
@@ -30,20 +31,23 @@ pub table Outcome | label: Str     | is_kept: Bool | distance: Int {
   too_loose       | "Too loose"    | false         | 2
   conflict        | "Says both"    | false         | 3
   unstated        | "Unstated"     | false         | 3
+  in_doubt        | "In doubt"     | false         | 3
   lacking         | "Lacking"      | false         | 5
 }
 
-// Whether the supplier could settle the matter by answering a question.
-pub fn Outcome.is_open(self) -> Bool { not @is_kept and self != :lacking }
+// Whether an answer about that aspect could settle the matter. A run in doubt needs a lesson.
+pub fn Outcome.is_open(self) -> Bool { self is :too_loose | :conflict | :unstated }
 
 pub fn outcome(facts: Facts, promises: Terms, aspect: Aspect) -> Outcome {
   offered = stated(facts, aspect)
   promise = terms.term_for(promises, aspect) else {
+    if offered == :in_doubt { return :in_doubt }
     return if offered is :one(term) and term.rank > 0 { :upgrade } else { :not_promised }
   }
 
   match offered {
     :nothing => :unstated
+    :in_doubt => :in_doubt
     :conflict(_, _) => :conflict
     :one(term) if term == promise => :same
     :one(term) if term.keeps(promise) => :upgrade
@@ -106,14 +110,16 @@ pub proof fn no_doubt_looks_settled(pieces: [Piece], answers: Terms, promises: T
   require every answer in answers { answer.aspect != term.aspect }
 
   spec facts = reading.facts_of(pieces, answers)
-  claim stated(facts, term.aspect) is not :one(_)
-  claim outcome(facts, promises, term.aspect) is not :same | :upgrade | :lacking
+  claim stated(facts, term.aspect) == :in_doubt
+  claim outcome(facts, promises, term.aspect) == :in_doubt
 }
 
-// How unlike a room an offer is. It's 0 if they're equal.
+// How unlike a room an offer is. It's 0 if they're equal. A run in doubt counts as it's written,
+// since that's still the best guide to which room is meant.
 pub fn distance(facts: Facts, promises: Terms) -> Int {
-  Aspect.all.sum(aspect => aspect.weight * outcome(facts, promises, aspect).distance)
-    + promises.sum(promise => ranks_above(facts, promise))
+  as_written = Facts { terms: facts.terms }
+  Aspect.all.sum(aspect => aspect.weight * outcome(as_written, promises, aspect).distance)
+    + promises.sum(promise => ranks_above(as_written, promise))
 }
 
 // A large upgrade gives more away than a small one, so it's further off.

@@ -66,3 +66,15 @@ test "a choice of two beds is only sold as what the guest would get with either"
     }
   }
 }
+
+test "a run in doubt makes an offer neither lack a promise nor keep one" {
+  expect verdict_on("DBL DLX BB NO BALC/GV") == :unclear
+  expect verdict_on("DBL DLX RO NO BALC/SV") == :different
+  expect outcome(facts_in("SV, NO BALC/SV"), sea_double, :outlook) == :in_doubt
+  expect outcome(facts_in("DBL NO BALC/SV"), sea_double, :meals) == :unstated
+}
+
+test "a row rests on the supplier's answer, if there's one, though the run is still in doubt" {
+  facts = reading.facts_of(reading.read("DBL DLX BB NO BALC/GV", Map()), [:sea_view])
+  expect outcome(facts, sea_double, :outlook) == :same and judge(facts, sea_double) == :unclear
+}

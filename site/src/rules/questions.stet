@@ -65,7 +65,7 @@ fn about_unread(phrases: [Text]) -> Text {
 fn about_aspect(facts: Facts, aspect: Aspect) -> Text {
   question = plain_question(aspect)
   match compare.stated(facts, aspect) {
-    :nothing => question
+    :nothing | :in_doubt => question
     :one(term) => "We read it as {term.label.lower_ascii()}. {question}"
     :conflict(first, second) => {
       "It says both {first.label.lower_ascii()} and {second.label.lower_ascii()}. {question}"

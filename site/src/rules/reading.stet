@@ -3,7 +3,7 @@ import unicode
 import ./faithful
 import ./glossary { Glossary }
 import ./phrasing
-import ./terms { Term, Terms }
+import ./terms { Aspect, Term, Terms }
 
 pub const max_phrase_words = 6
 
@@ -339,7 +339,10 @@ fn longest_match(
 }
 
 // All that an offer says, which may be nothing about an aspect, or two things at once.
-pub data Facts { terms: List<Term>, unread: List<Text> = [] }
+// `in_doubt` has the aspects that a run in doubt speaks of. Their terms only help to rank the
+// rooms.
+pub data Facts { terms: List<Term>, unread: List<Text> = [], in_doubt: List<Aspect> = [] }
+  where in_doubt.is_empty() or not unread.is_empty()
 
 // `answers` are what the supplier has said when asked. They take the place of whatever the
 // description says about the same aspects.
@@ -364,9 +367,20 @@ pub fn facts_of(pieces: [Piece], answers: Terms) -> Facts {
       and every term in result.terms { term.aspect != answer.aspect or term == answer }
   }
 
+  // An aspect is in doubt just if a run speaks of it, and the supplier hasn't answered for it.
+  claim every aspect: Aspect {
+    result.in_doubt.has(aspect)
+      == ((every answer in answers { answer.aspect != aspect }) and any piece in pieces {
+        piece.source == :unread and any term in piece.terms { term.aspect == aspect }
+      })
+  }
+
   written = pieces.flat_map(piece => piece.terms)
+  unread = pieces.filter(piece => piece.source == :unread)
+  doubted = unread.flat_map(piece => piece.terms).map(term => term.aspect)
   Facts {
     terms: written.filter(term => answers.all(answer => answer.aspect != term.aspect)) + answers,
-    unread: pieces.filter(piece => piece.source == :unread).map(piece => piece.phrase),
+    unread: unread.map(piece => piece.phrase),
+    in_doubt: doubted.filter(aspect => answers.all(answer => answer.aspect != aspect)),
   }
 }
