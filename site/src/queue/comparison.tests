@@ -1,5 +1,5 @@
 import test_tabs { BrowserTab, css, open_tab }
-import ../helpers { paste_offers, shown_room }
+import ../helpers { can_map_to_any_room, open_screen, paste_offers, shown_room }
 
 with test_tabs
 
@@ -24,4 +24,26 @@ test "a row that rests on a run in doubt says so, and the picture leaves it unst
   }
 
   expect drawn(tab) == ["Double bed"] and tab.count(css(".doubt")) == 3
+}
+
+test "a NOT INCLUDED that may reach back is one run in doubt, and shows no breakfast" {
+  run = "DBL/DLX/SV/BREAKFAST NOT INCLUDED"
+  tab = open_tab("/")
+  paste_offers(tab, "Sunbeds", "Hotel Miramar", run)
+  expect tab.texts(css(".word b")) == [run] and tab.is_visible("{run}: Teach this")
+  expect shown_room(tab) == "Deluxe Sea View" and row(tab, :meals) == ["Not settled", "In doubt"]
+  expect drawn(tab) == [] and not can_map_to_any_room(tab)
+  tab.click("Deluxe Sea View: Unclear")
+  tab.click("Unclear")
+  open_screen(tab, "Questions")
+  tab.click("Copy the message for Sunbeds")
+  expect (tab.copied() else "").lines().filter(line => line.starts_with("- "))
+    == ["- In “{run}”, what exactly is included, and what is ruled out?"]
+}
+
+test "BREAKFAST NOT INCLUDED after a comma is room only" {
+  tab = open_tab("/")
+  paste_offers(tab, "Sunbeds", "Hotel Miramar", "DBL DLX SV, BREAKFAST NOT INCLUDED")
+  tab.click("Deluxe Sea View: Different")
+  expect row(tab, :meals) == ["Room only", "Lacking"]
 }
