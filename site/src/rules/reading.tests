@@ -221,3 +221,13 @@ test "a saved lesson for a caveat by itself doesn't make it harmless" {
     }
   }
 }
+
+test "joining a standard phrase on to others never shows more than it says, or loses a word of it" {
+  joint = each(" and ", " & ", "/", " / ", "+", ", and ")
+  for phrase, meant in glossary.standard {
+    text = "VM, VM{joint}VM{joint}{phrase}"
+    facts = facts_of(read(text, lesson("VM", [])), [])
+    expect (text, facts.terms) == (text, meant)
+    expect (text, facts.unread.filter(it => not it.starts_with("VM"))) == (text, [])
+  }
+}
