@@ -119,7 +119,6 @@ fn look_up(tokens: [Token], taught: Glossary) -> List<Piece> {
   claim every piece in result { faithful.is_looked_up(piece, tokens, taught) }
   claim every piece in result { faithful.skips_no_lesson(piece, tokens, taught) }
   claim every piece in result { faithful.keeps_beds_apart(piece, tokens) }
-  claim every piece in result { faithful.keeps_not_in_doubt(piece, tokens) }
 
   var pieces = List<Piece>(), at = 0
   while at < tokens.size {
@@ -136,6 +135,7 @@ fn with_tangles(tokens: [Token], parts: [Piece]) -> List<Piece> {
   proved require faithful.covers(parts, tokens.size)
   claim faithful.covers(result, tokens.size)
   claim every piece in result { parts.has(piece) or faithful.is_tangle(piece, tokens, parts) }
+  claim every piece in result { faithful.keeps_not_in_doubt(piece, tokens) }
 
   var pieces = List<Piece>()
   for at, part in parts {
@@ -271,21 +271,16 @@ fn piece_at(tokens: [Token], from: Size, taught: Glossary) -> Piece {
   claim faithful.is_looked_up(result, tokens, taught)
   claim faithful.skips_no_lesson(result, tokens, taught)
   claim faithful.keeps_beds_apart(result, tokens)
-  claim faithful.keeps_not_in_doubt(result, tokens)
 
   if longest_match(tokens, from, tokens.size, taught, :taught) is some(piece) { return piece }
 
   // A standard phrase stops short of the next taught one. Otherwise PARTIAL SV would still be a
-  // view of the sea, for a supplier whose SV is something else. It stops at a choice of beds too,
-  // and at the NOT of BALCONY AND BREAKFAST NOT INCLUDED, which may be about both.
+  // view of the sea, for a supplier whose SV is something else. It stops at a choice of beds too.
   var end = from + 1
   while end < min(tokens.size, from + max_phrase_words)
       and longest_match(tokens, end, tokens.size, taught, :taught) is none
-      and not is_choice_of_beds(tokens[end - 1], tokens[end])
-      and not (tokens[end].word == "NOT" and from > 0 and is_joined_on(tokens, from)) {
+      and not is_choice_of_beds(tokens[end - 1], tokens[end]) {
     invariant every at in from..end { not faithful.has_lesson(tokens, at, at, taught) }
-    invariant not faithful.is_joined(tokens, from)
-      or every at in from + 1..end { tokens[at].word != "NOT" }
 
     end += 1
   }

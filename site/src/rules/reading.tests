@@ -67,8 +67,9 @@ test "a denial stays open when the W of its W/O was taught with the word before"
 }
 
 test "NOT INCLUDED isn't taken to stop at what's joined on in front of it" {
-  text = "DBL SEA VIEW{each(" and ", " & ", "/", " + ")}BREAKFAST NOT INCLUDED"
-  expect unread_in(text) == ["NOT"]
+  (mark, shown) = each((" and ", " AND "), (" & ", " AND "), ("/", "/"), (" + ", "+"))
+  text = "DBL SEA VIEW{mark}BREAKFAST NOT INCLUDED"
+  expect unread_in(text) == ["SEA VIEW{shown}BREAKFAST NOT INCLUDED"]
   expect unread_in(text, taught: lesson(words_of(text)[1..].join(" "), [:room_only])).is_empty()
   for plain in ["DBL SEA VIEW, BREAKFAST NOT INCLUDED", "/BREAKFAST NOT INCLUDED/SEA VIEW/DBL"] {
     expect unread_in(plain).is_empty() and terms_in(plain).has(:room_only)
