@@ -1,6 +1,7 @@
 import test_tabs { css, open_tab }
 import ../helpers {
-  choose_meaning, listed, open_offer, paste_offers, shown_offer, shown_room, teach,
+  can_map_to_any_room, choose_meaning, listed, open_offer, paste_offers, shown_offer, shown_room,
+  teach,
 }
 
 with test_tabs
@@ -110,4 +111,25 @@ test "NOT GUARANTEED has to be taught with the words that it takes back" {
   expect tab.is_disabled("Teach")
   for step in ["SEA", "Teach"] { tab.click(step) }
   expect tab.is_visible("The offer doesn't settle the view.")
+}
+
+test "a run in doubt of eight words is taught whole, for that supplier alone" {
+  tab = open_tab("/")
+  for supplier in ["Bedbridge", "Sunbeds"] {
+    paste_offers(tab, supplier, "Hotel Miramar", "DBL/NO BALC/DLX/SEA VIEW/BB/NON REF")
+  }
+
+  tab.click("NO BALC/DLX/SEA VIEW/BB/NON REF: Teach this")
+  for label in ["No balcony", "Deluxe", "Sea view", "Breakfast", "Non-refundable"] {
+    choose_meaning(tab, label)
+  }
+
+  tab.click("Teach")
+  expect tab.is_visible("Deluxe Sea View: Equal")
+  tab.reload()
+  tab.click(css(".offer small", text: "Sunbeds · Hotel Miramar"))
+  expect tab.is_visible("Deluxe Sea View: Equal")
+  tab.press("k")
+  expect tab.is_visible("NO BALC/DLX/SEA VIEW/BB/NON REF: Teach this")
+  expect tab.texts(css(".source strong"))[0] == "Bedbridge" and not can_map_to_any_room(tab)
 }
