@@ -62,9 +62,9 @@ pub spec fn is_looked_up(piece: Piece, tokens: [Token], taught: Glossary) -> Boo
   }
 }
 
-// A lesson has the words from `from` to beyond `to`, which hold together and number six at most.
+// A lesson has the words from `from` to beyond `to`, however many, and they hold together.
 pub spec fn has_lesson(tokens: [Token], from: Int, to: Int, taught: Glossary) -> Bool {
-  any end in to + 1..=min(tokens.size, from + 6) {
+  any end in to + 1..=tokens.size {
     phrasing.holds_together(tokens, from, end)
       and any phrase, _ in taught { phrase == spelled(tokens, from, end) }
   }

@@ -133,3 +133,20 @@ test "a run in doubt of eight words is taught whole, for that supplier alone" {
   expect tab.is_visible("NO BALC/DLX/SEA VIEW/BB/NON REF: Teach this")
   expect tab.texts(css(".source strong"))[0] == "Bedbridge" and not can_map_to_any_room(tab)
 }
+
+test "no run in doubt is too long to teach, and to change afterward" {
+  (front, back) = each(("NO BALC", "SV"), ("DBL", "BREAKFAST NOT INCLUDED"))
+  tab = open_tab("/")
+  paste_offers(
+    tab,
+    "Sunbeds",
+    "Hotel Miramar",
+    "{front}{"/DLX & BB".repeat(each(0, 2, 20))}+{back}",
+  )
+  for label in ["Suite", "Deluxe"] {
+    tab.click(css(".word"))
+    choose_meaning(tab, label)
+    tab.click("Teach")
+    expect tab.texts(css(".word span")) == [label]
+  }
+}
