@@ -147,7 +147,7 @@ test "only a lesson that has all that a caveat may cover settles it" {
   covered = "SV{joint}{each("", "BB/")}Parking{caveat.text}"
   words = reading.words_of(covered)
   for from in 0..words.size {
-    for to in from + 1..=min(words.size, from + reading.max_phrase_words) {
+    for to in from + 1..=words.size {
       var taught = Glossary()
       taught[reading.words_of("Parking{caveat.text}").join(" ")] = []
       taught[words[from..to].join(" ")] = []

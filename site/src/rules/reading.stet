@@ -5,7 +5,7 @@ import ./glossary { Glossary }
 import ./phrasing
 import ./terms { Aspect, Term, Terms }
 
-pub const max_phrase_words = 6
+const max_standard_words = 4
 
 pub type Source = standard | taught | unread
 
@@ -272,21 +272,30 @@ fn piece_at(tokens: [Token], from: Size, taught: Glossary) -> Piece {
   claim faithful.skips_no_lesson(result, tokens, taught)
   claim faithful.keeps_beds_apart(result, tokens)
 
-  if longest_match(tokens, from, tokens.size, taught, :taught) is some(piece) { return piece }
+  if longest_lesson(tokens, from, taught) is some(piece) { return piece }
 
-  // A standard phrase stops short of the next taught one. Otherwise PARTIAL SV would still be a
-  // view of the sea, for a supplier whose SV is something else. It stops at a choice of beds too.
-  var end = from + 1
-  while end < min(tokens.size, from + max_phrase_words)
-      and longest_match(tokens, end, tokens.size, taught, :taught) is none
-      and not is_choice_of_beds(tokens[end - 1], tokens[end]) {
-    invariant every at in from..end { not faithful.has_lesson(tokens, at, at, taught) }
-
-    end += 1
+  for to in reverse from + 1..=min(tokens.size, from + max_standard_words) {
+    phrase = tokens[from..to].map(token => token.word[..]).join(" ")
+    terms = glossary.standard.get(phrase) else continue
+    if phrasing.holds_together(tokens, from, to) and not is_interrupted(tokens, from, to, taught) {
+      return Piece { phrase, source: :standard, terms, from, to }
+    }
   }
 
-  longest_match(tokens, from, end, glossary.standard, :standard)
-    else Piece { phrase: tokens[from].word, source: :unread, from, to: from + 1 }
+  Piece { phrase: tokens[from].word, source: :unread, from, to: from + 1 }
+}
+
+// A standard phrase stops short of the next taught one. Otherwise PARTIAL SV would still be a view
+// of the sea, for a supplier whose SV is something else. It stops at a choice of beds too.
+fn is_interrupted(tokens: [Token], from: Size, to: Size, taught: Glossary) -> Bool {
+  require to <= tokens.size
+
+  for at in from + 1..to {
+    if longest_lesson(tokens, at, taught) is not none { return true }
+    if is_choice_of_beds(tokens[at - 1], tokens[at]) { return true }
+  }
+
+  false
 }
 
 // DBL KING is a king, but DBL/KING may be either bed. DBL/TWN has a term that says so by itself.
@@ -299,38 +308,35 @@ fn is_choice_of_beds(left: Token, right: Token) -> Bool {
     and glossary.standard.get("{left.word} {right.word}")?.first() != :double_or_twin
 }
 
-// The longest known phrase that begins at `from`, holds together, and goes no further than `end`.
-fn longest_match(
-  tokens: [Token],
-  from: Size,
-  end: Size,
-  known: Glossary,
-  source: Source,
-) -> Piece? {
-  require end <= tokens.size
-  spec last = min(end, from + max_phrase_words)
+// The longest lesson that begins at `from`, and holds together there.
+fn longest_lesson(tokens: [Token], from: Size, taught: Glossary) -> Piece? {
+  require from < tokens.size
   claim if result is some(piece) {
-    from == piece.from < piece.to <= last
-      and piece.source == source
-      and piece.phrase == faithful.spelled(tokens, from, piece.to)
-      and known.get(piece.phrase) == piece.terms
-      and phrasing.holds_together(tokens, from, piece.to)
+    from == piece.from < piece.to <= tokens.size
+      and piece.source == :taught
+      and faithful.is_looked_up(piece, tokens, taught)
   }
 
-  claim every to in (result?.to else from) + 1..=last {
-    not phrasing.holds_together(tokens, from, to)
-      or every phrase, _ in known { phrase != faithful.spelled(tokens, from, to) }
+  claim not faithful.has_lesson(tokens, from, result?.to else from, taught)
+
+  var longest: Piece? = none
+  for phrase, terms in taught {
+    to = lesson_end(phrase, tokens, from) else continue
+    if to > (longest?.to else from) { longest = Piece { phrase, source: :taught, terms, from, to } }
   }
 
-  if known.size == 0 { return none }
-  for to in reverse from + 1..=min(end, from + max_phrase_words) {
-    phrase = tokens[from..to].map(token => token.word[..]).join(" ")
-    if known.get(phrase) is some(terms) and phrasing.holds_together(tokens, from, to) {
-      return Piece { phrase, source, terms, from, to }
-    }
-  }
+  longest
+}
 
-  none
+// Where a lesson's words end, if they begin at `from` and hold together.
+fn lesson_end(phrase: Str, tokens: [Token], from: Size) -> Size? {
+  require from < tokens.size
+
+  if not phrase.starts_with(tokens[from].word) { return none }
+  words = phrase.words().list()
+  to = from + words.size
+  if to > tokens.size or words != tokens[from..to].map(token => token.word[..]) { return none }
+  if phrasing.holds_together(tokens, from, to) { to } else { none }
 }
 
 // All that an offer says, which may be nothing about an aspect, or two things at once.

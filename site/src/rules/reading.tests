@@ -197,7 +197,7 @@ test "only a lesson that has both sides settles a denial" (denial: Said, gap: Ga
   (words, denial_size) = (words_of(text), words_of(denial.text).size)
   next_start = words.size - words_of(next.text).size
   for from in 0..words.size {
-    for to in from + 1..=min(words.size, from + max_phrase_words) {
+    for to in from + 1..=words.size {
       var taught = lessons_for_sayings()
       taught[words[from..to].join(" ")] = [:no_balcony]
       is_understood = unread_in(text, taught: taught).is_empty()

@@ -14,7 +14,7 @@ fn words_in(pieces: [Piece]) -> List<Text> { pieces.flat_map(piece => piece.word
 
 pub fn Selection.has(self, at: Int) -> Bool { @from <= at < @to }
 
-pub fn Selection.size(self) -> Int { @to - @from }
+fn Selection.size(self) -> Int { @to - @from }
 
 pub fn Selection.phrase(self) -> Text { @words[@from..@to].join(" ") }
 

@@ -4,7 +4,6 @@ import widgets/combobox
 import widgets/dialog
 import ../rules/effects { Effect }
 import ../rules/glossary
-import ../rules/reading
 import ../rules/sample
 import ../rules/selection { Selection }
 import ../rules/terms { Term, Terms }
@@ -64,10 +63,6 @@ pub view LessonDialog(subject: Subject) {
 }
 
 fn obstacle_to(selection: Selection) -> Text? {
-  if selection.size() > reading.max_phrase_words {
-    return "A phrase can have at most {reading.max_phrase_words} words."
-  }
-
   if glossary.only_qualifies(selection.phrase()) {
     return "{selection.phrase()} changes the words beside it. Select those too, and teach them together."
   }
