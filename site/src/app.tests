@@ -1,5 +1,5 @@
 import test_tabs { css, open_tab }
-import ./helpers { listed, open_offer, open_screen }
+import ./helpers { choose_meaning, listed, open_offer, open_screen }
 
 with test_tabs
 
@@ -47,6 +47,26 @@ test "saved work opens with its lessons, and a mapping that rested on a slash is
   expect tab.is_visible("AD: Breakfast")
   open_screen(tab, "Mapping table")
   expect tab.texts(css(".sold-as")) == ["Alpine Single", "Deluxe Sea View"]
+}
+
+// An earlier page saved this: the sample, and an offer that's Equal by a lesson for NO BALC/SV.
+const desk_with_unmarked_lesson: [u8] = embed "fixtures/desk_with_unmarked_lesson.json"
+
+test "a saved lesson has no slashes, and its mapping is back once it's taught with them" {
+  tab = open_tab("/")
+  tab.store(:unsent, "desk", desk_with_unmarked_lesson.utf8_lossy())
+  tab.reload()
+  open_offer(tab, "DBL DLX NO BALC/SV BB")
+  expect tab.texts(css(".standing .badge")) == ["Reopened"]
+  open_screen(tab, "Mapping table")
+  expect tab.texts(css(".sold-as")) == ["Alpine Single", "Deluxe Sea View"]
+  open_screen(tab, "Queue")
+  tab.click("NO BALC/SV: Teach this")
+  for label in ["No balcony", "Sea view"] { choose_meaning(tab, label) }
+  tab.click("Teach")
+  expect tab.texts(css(".said")) == ["It's sold as Deluxe Sea View."]
+  open_screen(tab, "Mapping table")
+  expect tab.texts(css(".sold-as")) == ["Alpine Single", "Deluxe Sea View", "Deluxe Sea View"]
 }
 
 test "the page says so if the saved work is damaged" {

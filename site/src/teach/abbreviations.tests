@@ -1,5 +1,7 @@
 import test_tabs { BrowserTab, css, open_tab }
-import ../helpers { choose_meaning, open_screen }
+import ../helpers {
+  can_map_to_any_room, choose_meaning, open_offer, open_screen, paste_offers, teach,
+}
 
 with test_tabs
 
@@ -27,4 +29,31 @@ test "a word can be taught from the list, and a lesson forgotten" {
   tab.click("Forget it")
   expect column(tab, 1) == ["MATR", "VM", "ON", "REQUEST", "AD", "VM"]
   expect column(tab, 3)[3..] == ["Not understood", "Breakfast", "Mountain view"]
+}
+
+test "MATR KING and MATR/KING are two lessons, each with its own meaning" {
+  (spaced, slashed) = ("JSTE MATR KING SEAFRONT TERR HB", "JSTE MATR/KING SEAFRONT TERR HB")
+  tab = open_tab("/")
+  paste_offers(tab, "Sunbeds", "Hotel Miramar", "{spaced}\n{slashed}")
+  for step in ["MATR: Teach this", "KING"] { tab.click(step) }
+  choose_meaning(tab, "King bed")
+  tab.click("Teach")
+  expect tab.is_visible("Seafront Suite: Equal")
+  open_offer(tab, slashed)
+  expect not can_map_to_any_room(tab)
+  teach(tab, "MATR/KING: Teach this", "Double bed")
+  expect tab.is_visible("MATR/KING: Double bed") and tab.is_visible("Seafront Suite: Different")
+  open_offer(tab, spaced)
+  expect tab.is_visible("Seafront Suite: Equal")
+
+  tab.reload()
+  open_screen(tab, "Abbreviations")
+  expect tab.is_visible("Change MATR KING for Sunbeds")
+  tab.click("Change MATR/KING for Sunbeds")
+  expect tab.is_visible("You taught it as: Double bed.")
+  tab.click("Forget it")
+  expect tab.is_visible("Teach MATR/KING for Sunbeds")
+  open_screen(tab, "Queue")
+  open_offer(tab, spaced)
+  expect tab.is_visible("Seafront Suite: Equal")
 }
