@@ -49,13 +49,30 @@ pub spec fn spelled(tokens: [Token], from: Int, to: Int) -> [u8] {
   tokens[from..to].map(token => token.word.bytes).join(" ")
 }
 
+// What a lesson keeps of the marks before a word: each slash and plus sign, or else a space.
+spec fn kept_of(gap: [u8]) -> [u8] {
+  marks = gap.filter(c => c == '/' or c == '+')
+  if marks.is_empty() { " " } else { marks }
+}
+
+// The words `from..to`, with the slashes and plus signs between them.
+pub spec fn form(tokens: [Token], from: Int, to: Int) -> [u8] {
+  if not (0 <= from < to <= tokens.size) { return "" }
+  tokens[from].word.bytes
+    + tokens[from + 1..to].flat_map(token => kept_of(token.gap.bytes) + token.word.bytes)
+}
+
 // A piece that's understood has its own words as its phrase, and just the meaning that's listed for
 // them. An unread one is a single word that no glossary lists.
 pub spec fn is_looked_up(piece: Piece, tokens: [Token], taught: Glossary) -> Bool {
-  piece.phrase == spelled(tokens, piece.from, piece.to) and match piece.source {
-    :taught => taught.get(piece.phrase) == piece.terms
-    :standard => glossary.standard.get(piece.phrase) == piece.terms and not taught.has(piece.phrase)
-    :unread => piece.to == piece.from + 1
+  match piece.source {
+    :taught => piece.phrase == form(tokens, piece.from, piece.to)
+      and taught.get(piece.phrase) == piece.terms
+    :standard => piece.phrase == spelled(tokens, piece.from, piece.to)
+      and glossary.standard.get(piece.phrase) == piece.terms
+      and not taught.has(piece.phrase)
+    :unread => piece.phrase == spelled(tokens, piece.from, piece.to)
+      and piece.to == piece.from + 1
       and piece.terms.is_empty()
       and not taught.has(piece.phrase)
       and not glossary.standard.has(piece.phrase)

@@ -1,3 +1,5 @@
+import ./selection { Selection }
+
 fn terms_in(text: Str, taught: Glossary = Glossary()) -> List<Term> {
   facts_of(read(text, taught), []).terms
 }
@@ -230,5 +232,39 @@ test "joining a standard phrase on to others never shows more than it says, or l
     facts = facts_of(read(text, lesson("VM", [])), [])
     expect (text, facts.terms) == (text, meant)
     expect (text, facts.unread.filter(it => not it.starts_with("VM"))) == (text, [])
+  }
+}
+
+// What may stand between two words, and how a lesson shows it.
+table Between  | text: Str | shown: Str {
+  space        | " "       | " "
+  hyphen       | "-"       | " "
+  comma        | ", "      | " "
+  colon        | ": "      | " "
+  slash        | "/"       | "/"
+  spaced_slash | " / "     | "/"
+  dot_slash    | "./"      | "/"
+  comma_slash  | ", /"     | "/"
+  two_slashes  | "/ /"     | "//"
+  plus         | "+"       | "+"
+  slash_plus   | "/+"      | "/+"
+  plus_slash   | "+/"      | "+/"
+}
+
+test "a lesson applies with the slashes and plus signs that it was taught with, and no others" {
+  (first, second) = (each(Between.all), each(Between.all))
+  written = "DLX{first.text}SV{second.text}BB"
+  phrase = Selection(written, read(written, Glossary()), 0).toggled(2).phrase()
+  expect phrase == "DLX{first.shown}SV{second.shown}BB"
+  for left in Between.all {
+    for right in Between.all {
+      form = "DLX{left.shown}SV{right.shown}BB"
+      text = "DBL/DLX{left.text}SV{right.text}BB+NRF"
+      var taught = lesson(phrase, [:suite])
+      expect unread_in(text, taught: taught) == if form == phrase { [] } else { [form] }
+      taught[form] = [:superior]
+      expect facts_of(read(text, taught), [])
+        == Facts { terms: [:double, :superior, :non_refundable] }
+    }
   }
 }
