@@ -49,7 +49,7 @@ test "teaching both sides as one phrase settles a denial, for that supplier alon
   expect shown_room(tab) == "Deluxe Sea View" and not tab.is_disabled("Equal")
   tab.press("j")
   expect tab.texts(css(".source strong"))[0] == "Bedbridge" and not can_map_to_any_room(tab)
-  teach_no_balcony_and(tab, "NO BALC SV: No balcony + Sea view", "No view")
+  teach_no_balcony_and(tab, "NO BALC/SV: No balcony + Sea view", "No view")
   expect tab.is_visible("Deluxe Sea View: Different")
 }
 

@@ -66,8 +66,8 @@ pub spec fn form(tokens: [Token], from: Int, to: Int) -> [u8] {
 // them. An unread one is a single word that no glossary lists.
 pub spec fn is_looked_up(piece: Piece, tokens: [Token], taught: Glossary) -> Bool {
   match piece.source {
-    :taught => piece.phrase == form(tokens, piece.from, piece.to)
-      and taught.get(piece.phrase) == piece.terms
+    :taught =>
+      piece.phrase == form(tokens, piece.from, piece.to) and taught.get(piece.phrase) == piece.terms
     :standard => piece.phrase == spelled(tokens, piece.from, piece.to)
       and glossary.standard.get(piece.phrase) == piece.terms
       and not taught.has(piece.phrase)
@@ -79,18 +79,34 @@ pub spec fn is_looked_up(piece: Piece, tokens: [Token], taught: Glossary) -> Boo
   }
 }
 
-// A lesson has the words from `from` to beyond `to`, however many, and they hold together.
-pub spec fn has_lesson(tokens: [Token], from: Int, to: Int, taught: Glossary) -> Bool {
-  any end in to + 1..=tokens.size {
-    phrasing.holds_together(tokens, from, end)
-      and any phrase, _ in taught { phrase == spelled(tokens, from, end) }
-  }
+// A lesson has the words `from..to`, in whatever form, and they hold together.
+pub spec fn is_taught(tokens: [Token], from: Int, to: Int, taught: Glossary) -> Bool {
+  0 <= from < to <= tokens.size
+    and phrasing.holds_together(tokens, from, to)
+    and any phrase, _ in taught {
+      phrase.starts_with(tokens[from].word)
+        and glossary.words_in(phrase) == tokens[from..to].map(token => token.word[..])
+    }
 }
 
-// A taught piece is the longest lesson that begins there, and no lesson begins in any other piece.
+// A lesson has the words from `from` to beyond `to`, however many they are.
+pub spec fn has_lesson(tokens: [Token], from: Int, to: Int, taught: Glossary) -> Bool {
+  any end in to + 1..=tokens.size { is_taught(tokens, from, end, taught) }
+}
+
+// A piece that begins with a lesson's words is the longest such, and none begins in any other
+// piece.
 pub spec fn skips_no_lesson(piece: Piece, tokens: [Token], taught: Glossary) -> Bool {
-  if piece.source == :taught { return not has_lesson(tokens, piece.from, piece.to, taught) }
+  if piece.source != :standard { return not has_lesson(tokens, piece.from, piece.to, taught) }
   every at in piece.from..piece.to { not has_lesson(tokens, at, at, taught) }
+}
+
+// An unread piece's words have been taught, but not with the slashes and plus signs that they have.
+pub spec fn is_other_form(piece: Piece, tokens: [Token], taught: Glossary) -> Bool {
+  piece.source == :unread
+    and is_taught(tokens, piece.from, piece.to, taught)
+    and piece.phrase == form(tokens, piece.from, piece.to)
+    and not taught.has(piece.phrase)
 }
 
 spec fn is_bed(word: Str) -> Bool {

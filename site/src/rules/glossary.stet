@@ -3,8 +3,15 @@
 import ./terms { Term, Terms }
 
 // Each phrase, in capitals with one space between its words, and the terms that it stands for. A
-// phrase with no terms is understood, and promises nothing.
+// phrase with no terms is understood, and promises nothing. Where a lesson was taught with slashes
+// or plus signs between two words, it has those in place of the space.
 pub type Glossary = Map<Text, Terms>
+
+const between_words = ascii_set(" /+")
+
+pub fn words_in(phrase: Str) -> List<Str> {
+  phrase.split_in(between_words).filter(word => word != "")
+}
 
 pub const standard: Glossary = build_standard()
 
@@ -91,7 +98,7 @@ const companions: List<Text> = [
 // Whether a phrase only changes the words beside it, as NO and ON REQUEST do. Giving it a meaning
 // of its own would leave "NO SEA VIEW" reading as a sea view.
 pub fn only_qualifies(phrase: Str) -> Bool {
-  spelled_out = " {phrase} ".replace(" W O ", " WITHOUT ")
+  spelled_out = " {words_in(phrase).join(" ")} ".replace(" W O ", " WITHOUT ")
   words = spelled_out.words().list()
   words.any(is_qualifier)
     and words.all(word => is_qualifier(word) or companions.any(companion => companion == word))

@@ -17,6 +17,10 @@ test "no word that takes a promise back can be taught by itself" {
   for phrase in "{denials}, {doubts}".split_text(", ") { expect only_qualifies(phrase) }
 }
 
+test "a slash or a plus sign between qualifiers doesn't let them be taught by themselves" {
+  expect only_qualifies(each("W/O", "ON/REQUEST", "NOT+INCLUDED", "NO//NOT"))
+}
+
 test "no way to begin a denial can be taught by itself, though the W of W/BALC can" {
   expect only_qualifies(each("NO", "WITHOUT", "W O"))
   expect not only_qualifies("W") and not only_qualifies("W O TERR")

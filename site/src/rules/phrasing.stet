@@ -92,7 +92,8 @@ fn leads_on(tokens: [Token], at: Int) -> Bool {
 // harm, since the two terms then conflict.
 fn frees_a_promise(tokens: [Token], left: Piece, right: Piece) -> Bool {
   last = tokens.get(left.to - 1) else return false
-  whole = glossary.standard.get("{last.word} {right.phrase}") else return false
+  whole = glossary.standard.get("{last.word} {glossary.words_in(right.phrase).join(" ")}")
+    else return false
   holds_together(tokens, left.to - 1, right.to)
     and right.terms.any(
       term => not whole.any(meant => meant.keeps(term))

@@ -30,11 +30,13 @@ table Remark      | text: Str             | meant: Term?   | needs_lesson: Bool 
   line_three      | "3"                   | none           | false
 }
 
+fn phrase_for(text: Str) -> Text { reading.phrase_in(text, 0, reading.words_of(text).size) }
+
 fn lessons_for(remarks: [Remark]) -> Glossary {
   var taught = Glossary()
   for remark in remarks {
     meaning: Terms = if remark.meant is some(term) { [term] } else { [] }
-    if remark.needs_lesson { taught[reading.words_of(remark.text).join(" ")] = meaning }
+    if remark.needs_lesson { taught[phrase_for(remark.text)] = meaning }
   }
 
   taught
@@ -123,7 +125,7 @@ test "no lesson lets the word after a denial be sold, unless it has that word to
   for phrase, _ in glossary.standard {
     for text in ["PETS {denial} {phrase}", "PETS-{denial}-{phrase}"] {
       var taught = Glossary()
-      taught[reading.words_of("PETS {denial}").join(" ")] = []
+      taught[phrase_for("PETS {denial}")] = []
       expect (text, made_up(facts_in(text, taught), [])) == (text, [])
     }
   }
@@ -149,8 +151,8 @@ test "only a lesson that has all that a caveat may cover settles it" {
   for from in 0..words.size {
     for to in from + 1..=words.size {
       var taught = Glossary()
-      taught[reading.words_of("Parking{caveat.text}").join(" ")] = []
-      taught[words[from..to].join(" ")] = []
+      taught[phrase_for("Parking{caveat.text}")] = []
+      taught[reading.phrase_in(covered, from, to)] = []
       expect facts_in("DBL, {covered}, HB", taught).unread.is_empty()
         == (from == 0 and to == words.size)
     }
@@ -160,7 +162,7 @@ test "only a lesson that has all that a caveat may cover settles it" {
 test "a caveat reaches no further back than a comma or a space" {
   remark = "Parking{each(Caveat.all).text}"
   var taught = Glossary()
-  taught[reading.words_of(remark).join(" ")] = []
+  taught[phrase_for(remark)] = []
   expect facts_in("DBL/SV{each(", ", " ")}{remark}, HB", taught)
     == Facts { terms: [:double, :sea_view, :half_board] }
 }

@@ -74,8 +74,22 @@ fn split_run(text: Str, of_separators: Bool) -> (Str, Str) {
   (text[..size], text[size..])
 }
 
-// The slash or the plus sign that joins this word to the one before, unless a comma comes first.
-fn Token.joining_mark(self) -> u8? { @gap.bytes.cut(',').0.first_where(c => c is '/' | '+') }
+// Whether a slash or a plus sign joins this word to the one before, and no comma comes first.
+fn Token.has_joining_mark(self) -> Bool { @gap.bytes.cut(',').0.any(c => c is '/' | '+') }
+
+// The words as a lesson has them, with the slashes and plus signs between them, and no other marks.
+fn form_of(tokens: [Token]) -> Text {
+  first = tokens.first() else return ""
+  first.word + tokens[1..].map(token => "{kept_marks(token.gap)}{token.word}").join("")
+}
+
+fn kept_marks(gap: Str) -> Text {
+  marks = gap.bytes.filter(c => c is '/' | '+')
+  if marks.is_empty() { " " } else { marks.utf8_lossy() }
+}
+
+// What a lesson for the words `from..to` of `text` is kept under.
+pub fn phrase_in(text: Str, from: Int, to: Int) -> Text { form_of(tokens_of(text)[from..to]) }
 
 pub fn words_of(text: Str) -> List<Text> { tokens_of(text).map(token => token.word) }
 
@@ -92,6 +106,7 @@ pub fn read(text: Str, taught: Glossary) -> List<Piece> {
   // Nothing is guessed, and nothing is left unread without a reason.
   claim every piece in result {
     faithful.is_looked_up(piece, written, taught)
+      or faithful.is_other_form(piece, written, taught)
       or faithful.is_open_denial(piece, written)
       or faithful.is_tangle(piece, written, look_up(written, taught))
   }
@@ -116,7 +131,10 @@ pub fn read(text: Str, taught: Glossary) -> List<Piece> {
 
 fn look_up(tokens: [Token], taught: Glossary) -> List<Piece> {
   claim faithful.covers(result, tokens.size)
-  claim every piece in result { faithful.is_looked_up(piece, tokens, taught) }
+  claim every piece in result {
+    faithful.is_looked_up(piece, tokens, taught) or faithful.is_other_form(piece, tokens, taught)
+  }
+
   claim every piece in result { faithful.skips_no_lesson(piece, tokens, taught) }
   claim every piece in result { faithful.keeps_beds_apart(piece, tokens) }
 
@@ -229,7 +247,7 @@ pub fn is_joined_on(tokens: [Token], at: Size) -> Bool {
   require 0 < at < tokens.size
   claim result == faithful.is_joined(tokens, at)
 
-  tokens[at - 1].word == "AND" or tokens[at].word == "AND" or tokens[at].joining_mark() is not none
+  tokens[at - 1].word == "AND" or tokens[at].word == "AND" or tokens[at].has_joining_mark()
 }
 
 // A denial is NO, WITHOUT or W/O with a word after it. A taught phrase may have others in front.
@@ -255,12 +273,7 @@ fn unread_run(tokens: [Token], parts: [Piece]) -> Piece {
     and result.to == parts[parts.size - 1].to
 
   (from, to) = (parts[0].from, parts[parts.size - 1].to)
-  var phrase = ""
-  for token in tokens[from..to] {
-    if phrase != "" { phrase.push(token.joining_mark() else ' ') }
-    phrase += token.word
-  }
-
+  phrase = form_of(tokens[from..to])
   Piece { phrase, source: :unread, terms: parts.flat_map(part => part.terms), from, to }
 }
 
@@ -269,6 +282,7 @@ fn piece_at(tokens: [Token], from: Size, taught: Glossary) -> Piece {
   require from < tokens.size
   claim from == result.from < result.to <= tokens.size
   claim faithful.is_looked_up(result, tokens, taught)
+    or faithful.is_other_form(result, tokens, taught)
   claim faithful.skips_no_lesson(result, tokens, taught)
   claim faithful.keeps_beds_apart(result, tokens)
 
@@ -308,24 +322,34 @@ fn is_choice_of_beds(left: Token, right: Token) -> Bool {
     and glossary.standard.get("{left.word} {right.word}")?.first() != :double_or_twin
 }
 
-// The longest lesson that begins at `from`, and holds together there.
+// The longest lesson whose words begin at `from`, and hold together there. If they were only taught
+// with other slashes or plus signs, they're a run in doubt, with the terms of those lessons.
 fn longest_lesson(tokens: [Token], from: Size, taught: Glossary) -> Piece? {
   require from < tokens.size
   claim if result is some(piece) {
     from == piece.from < piece.to <= tokens.size
-      and piece.source == :taught
-      and faithful.is_looked_up(piece, tokens, taught)
+      and faithful.is_taught(tokens, from, piece.to, taught)
+      and piece.phrase == faithful.form(tokens, from, piece.to)
+      and if piece.source == :taught {
+        taught.get(piece.phrase) == piece.terms
+      } else {
+        piece.source == :unread and not taught.has(piece.phrase)
+      }
   }
 
   claim not faithful.has_lesson(tokens, from, result?.to else from, taught)
 
-  var longest: Piece? = none
-  for phrase, terms in taught {
-    to = lesson_end(phrase, tokens, from) else continue
-    if to > (longest?.to else from) { longest = Piece { phrase, source: :taught, terms, from, to } }
+  var to = from, doubted = List<Term>()
+  for known, terms in taught {
+    end = lesson_end(known, tokens, from) else continue
+    if end > to { (to, doubted) = (end, []) }
+    if end == to { doubted.extend(terms) }
   }
 
-  longest
+  if to == from { return none }
+  phrase = form_of(tokens[from..to])
+  terms = taught.get(phrase) else return Piece { phrase, source: :unread, terms: doubted, from, to }
+  Piece { phrase, source: :taught, terms, from, to }
 }
 
 // Where a lesson's words end, if they begin at `from` and hold together.
@@ -333,7 +357,7 @@ fn lesson_end(phrase: Str, tokens: [Token], from: Size) -> Size? {
   require from < tokens.size
 
   if not phrase.starts_with(tokens[from].word) { return none }
-  words = phrase.words().list()
+  words = glossary.words_in(phrase)
   to = from + words.size
   if to > tokens.size or words != tokens[from..to].map(token => token.word[..]) { return none }
   if phrasing.holds_together(tokens, from, to) { to } else { none }

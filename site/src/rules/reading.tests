@@ -64,7 +64,7 @@ test "a denial stays open when the W of its W/O was taught with the word before"
   expect unread_in("DBL W/BALC/SV", taught: taught).is_empty()
   expect unread_in("DBL W/O BALC, SV", taught: taught).is_empty()
   expect unread_in("DBL W/O BALC/SV", taught: taught) == ["O BALC/SV"]
-  taught["O BALC SV"] = [:no_balcony, :no_view]
+  taught["O BALC/SV"] = [:no_balcony, :no_view]
   expect unread_in("DBL W/O BALC/SV", taught: taught).is_empty()
 }
 
@@ -72,14 +72,14 @@ test "NOT INCLUDED isn't taken to stop at what's joined on in front of it" {
   (mark, shown) = each((" and ", " AND "), (" & ", " AND "), ("/", "/"), (" + ", "+"))
   text = "DBL SEA VIEW{mark}BREAKFAST NOT INCLUDED"
   expect unread_in(text) == ["SEA VIEW{shown}BREAKFAST NOT INCLUDED"]
-  expect unread_in(text, taught: lesson(words_of(text)[1..].join(" "), [:room_only])).is_empty()
+  expect unread_in(text, taught: lesson(unread_in(text)[0], [:room_only])).is_empty()
   for plain in ["DBL SEA VIEW, BREAKFAST NOT INCLUDED", "/BREAKFAST NOT INCLUDED/SEA VIEW/DBL"] {
     expect unread_in(plain).is_empty() and terms_in(plain).has(:room_only)
   }
 }
 
 test "a taught denial is open again if more is joined on to it" {
-  taught = lesson("NO BALC SV", [:no_balcony, :sea_view])
+  taught = lesson("NO BALC/SV", [:no_balcony, :sea_view])
   expect unread_in("NO BALC/SV BB", taught: taught).is_empty()
   expect unread_in("NO BALC/SV/BB", taught: taught) == ["NO BALC/SV/BB"]
 }
@@ -88,7 +88,7 @@ test "a slash between two beds leaves both, until a lesson settles it" {
   (word, bed) = each(("KING", Term.king), ("KNG", :king), ("QN", :queen), ("QUEEN", :queen))
   text = "DBL{each("/", " / ")}{word}"
   expect terms_in(text) == [:double, bed] and terms_in("DBL {word}") == [bed]
-  expect terms_in(text, taught: lesson("DBL {word}", [:double])) == [:double]
+  expect terms_in(text, taught: lesson("DBL/{word}", [:double])) == [:double]
 }
 
 test "a lesson that's tangled with the next word is settled by one that has both" {
@@ -201,7 +201,7 @@ test "only a lesson that has both sides settles a denial" (denial: Said, gap: Ga
   for from in 0..words.size {
     for to in from + 1..=words.size {
       var taught = lessons_for_sayings()
-      taught[words[from..to].join(" ")] = [:no_balcony]
+      taught[phrase_in(text, from, to)] = [:no_balcony]
       is_understood = unread_in(text, taught: taught).is_empty()
       if from == 0 and to == words.size { expect is_understood }
       if from >= denial_size or to <= next_start { expect not is_understood }
@@ -213,7 +213,7 @@ test "a phrase still has a mark in it where that cuts nothing off" {
   expect terms_in("Jr. Suite, DBL (King), no-balcony, Breakfast: not included, CXL: 48H")
     == [:junior_suite, :king, :no_balcony, :room_only, :free_48_hours]
   expect terms_in("DBL EXCL. BKFST", taught: lesson("EXCL BKFST", [:room_only])).has(:room_only)
-  expect terms_in("STD 2+1 BEDS", taught: lesson("2 1 BEDS", [:triple])).has(:triple)
+  expect terms_in("STD 2+1 BEDS", taught: lesson("2+1 BEDS", [:triple])).has(:triple)
   expect unread_in("DBL SV (ON REQUEST) BB", taught: lesson("SV ON REQUEST", [])).is_empty()
 }
 

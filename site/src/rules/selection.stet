@@ -16,7 +16,7 @@ pub fn Selection.has(self, at: Int) -> Bool { @from <= at < @to }
 
 fn Selection.size(self) -> Int { @to - @from }
 
-pub fn Selection.phrase(self) -> Text { @words[@from..@to].join(" ") }
+pub fn Selection.phrase(self) -> Text { reading.phrase_in(@text, @from, @to) }
 
 pub fn Selection.is_one_phrase(self) -> Bool { reading.is_one_phrase(@text, @from, @to) }
 

@@ -3,7 +3,8 @@ import icons { Icon }
 import widgets/combobox
 import widgets/dialog
 import ../rules/effects { Effect }
-import ../rules/glossary
+import ../rules/glossary { Glossary }
+import ../rules/reading
 import ../rules/sample
 import ../rules/selection { Selection }
 import ../rules/terms { Term, Terms }
@@ -17,7 +18,7 @@ pub view LessonDialog(subject: Subject) {
 
   live phrase = subject.selection.phrase()
   live obstacle = obstacle_to(subject.selection)
-  live taught: Terms? = state.desk.taught(subject.supplier).get(@phrase)
+  live taught = state.desk.taught(subject.supplier)
 
   fn submit() {
     if @meaning is some(chosen) and @obstacle is none {
@@ -44,7 +45,7 @@ pub view LessonDialog(subject: Subject) {
         <Icon name={icons.lock}/>"Only {subject.supplier}'s text will be read this way."
       </p>
       <footer>
-        if @taught is not none {
+        if @taught.has(@phrase) {
           <button
             type="button"
             class="ghost destroy"
@@ -71,10 +72,18 @@ fn obstacle_to(selection: Selection) -> Text? {
   "The punctuation parts these words here, so the lesson wouldn't apply. Select more, or fewer."
 }
 
-fn reading_today(phrase: Str, taught: Terms?) -> Text {
-  if taught is some(meaning) { return "You taught it as: {wording.meaning(meaning)}." }
-  usual = glossary.standard.get(phrase) else return "It isn't in the standard glossary."
-  "Its standard meaning is: {wording.meaning(usual)}."
+fn reading_today(phrase: Str, taught: Glossary) -> Text {
+  if taught.get(phrase) is some(meaning) { return "You taught it as: {wording.meaning(meaning)}." }
+  forms = taught.keys().filter(known => glossary.words_in(known) == glossary.words_in(phrase))
+  if not forms.is_empty() {
+    return "You taught {wording.in_a_row(forms)}, but not this form."
+  }
+
+  if reading.read(phrase, Glossary()) is [usual] and usual.source == :standard {
+    return "Its standard meaning is: {wording.meaning(usual.terms)}."
+  }
+
+  "It isn't in the standard glossary."
 }
 
 fn effects_of(supplier: Str, phrase: Str, meaning: Terms) -> List<Effect> {

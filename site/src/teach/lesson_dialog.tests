@@ -150,3 +150,17 @@ test "no run in doubt is too long to teach, and to change afterward" {
     expect tab.texts(css(".word span")) == [label]
   }
 }
+
+test "the dialog shows a phrase's slash, and says how that form is read today" {
+  tab = open_tab("/")
+  open_offer(tab, "SUP DBL/TWN GV")
+  tab.click("DBL TWN: Double or twin")
+  expect tab.texts(css("dialog h2 code")) == ["DBL/TWN"]
+  expect tab.is_visible("Its standard meaning is: Double or twin.")
+  choose_meaning(tab, "Twin beds")
+  tab.click("Teach")
+  paste_offers(tab, "Bedbridge", "Hotel Miramar", "SUP DBL TWN GV")
+  tab.click("DBL TWN: Teach this")
+  expect tab.is_visible("You taught DBL/TWN, but not this form.")
+    and not tab.is_visible("Forget it")
+}
