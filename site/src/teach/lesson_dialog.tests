@@ -164,3 +164,10 @@ test "the dialog shows a phrase's slash, and says how that form is read today" {
   expect tab.is_visible("You taught DBL/TWN, but not this form.")
     and not tab.is_visible("Forget it")
 }
+
+test "a run in doubt that begins with a number can be taught" {
+  tab = open_tab("/")
+  paste_offers(tab, "Sunbeds", "Hotel Miramar", "101/DBL/DLX/SV/BREAKFAST NOT INCLUDED")
+  teach(tab, "101/DBL/DLX/SV/BREAKFAST NOT INCLUDED: Teach this", "Room only")
+  expect tab.texts(css(".word span")) == ["Room only"]
+}
