@@ -166,3 +166,44 @@ test "a caveat reaches no further back than a comma or a space" {
   expect facts_in("DBL/SV{each(", ", " ")}{remark}, HB", taught)
     == Facts { terms: [:double, :sea_view, :half_board] }
 }
+
+// Whether the dialog would take a lesson that has all of the run, and the reader would then use it.
+fn can_be_taught(run: Piece, text: Str, lessons: Glossary) -> Bool {
+  for from in reverse 0..=run.from {
+    for to in run.to..=reading.words_of(text).size {
+      phrase = reading.phrase_in(text, from, to)
+      if glossary.only_qualifies(phrase) or not reading.is_one_phrase(text, from, to) { continue }
+      var taught = copy lessons
+      taught[phrase] = []
+      if reading.read(text, taught).has(Piece { phrase, source: :taught, from, to }) { return true }
+    }
+  }
+
+  false
+}
+
+fn dead_ends(text: Str, taught: Glossary) -> List<Text> {
+  reading.read(text, taught)
+    .filter(piece => piece.source == :unread and reading.is_run(piece.phrase))
+    .filter(run => not can_be_taught(run, text, taught))
+    .map(run => run.phrase)
+}
+
+const all_marks: List<Text> = marks + [" ", ": ", "+", " & ", ". and ", ": - ", ": -/"]
+
+test "every run in doubt that two remarks make can be taught" {
+  for first in Remark.all {
+    for second in Remark.all {
+      for text in all_marks.map(mark => "{first.text}{mark}{second.text}") {
+        expect (text, dead_ends(text, lessons_for([first, second]))) == (text, [])
+      }
+    }
+  }
+}
+
+type Several = List<(Remark, u8)> where it.size <= 8
+
+test "so can any that several make" (said: Several, taught: List<Remark>) {
+  text = said.map(((remark, mark)) => remark.text + all_marks[Int(mark) % all_marks.size]).join("")
+  expect dead_ends(text, lessons_for(taught)) == []
+}
