@@ -13,7 +13,7 @@ fn distance(tokens: [Token], at: Int) -> Int {
   if gap.bytes.any(c => c is ',' | ';' | '|') { 2 } else { 1 }
 }
 
-fn is_number(word: Str) -> Bool { word != "" and word.bytes.all(c => c.is_digit()) }
+pub fn is_number(word: Str) -> Bool { word != "" and word.bytes.all(c => c.is_digit()) }
 
 // Whether what a word means depends on which of its neighbors it goes with.
 pub fn leans_on_neighbor(word: Str) -> Bool {
@@ -42,7 +42,7 @@ fn is_cut(tokens: [Token], from: Size, to: Int) -> Bool {
     if inside == 0 { continue }
 
     // In "2. DBL", the number counts lines or guests, and not beds.
-    if at == from + 1 and is_number(tokens[from].word) and not is_number(tokens[at].word) {
+    if at == from + 1 and is_number(tokens[from].word) and not may_follow_number(tokens, at) {
       return true
     }
 
@@ -54,10 +54,22 @@ fn is_cut(tokens: [Token], from: Size, to: Int) -> Bool {
   false
 }
 
+// A run in doubt may take in the number before it, as in 101/SV/BB ON REQUEST or "2: No balcony",
+// so a lesson has to be able to.
+fn may_follow_number(tokens: [Token], at: Size) -> Bool {
+  require 0 < at < tokens.size
+
+  is_number(tokens[at].word) or reading.is_joined_on(tokens, at) or may_answer(tokens[at])
+}
+
 // Whether a word in one of two neighboring pieces may be about the other.
 pub fn are_tangled(tokens: [Token], left: Piece, right: Piece) -> Bool {
   if is_taught_alone(left) or is_taught_alone(right) { return true }
-  if may_answer(tokens, right) or reaches_back(tokens, right) { return true }
+  if right.source != :unread and tokens.get(right.from) is some(first) and may_answer(first) {
+    return true
+  }
+
+  if reaches_back(tokens, right) { return true }
   left.source == :taught and (leads_on(tokens, left.to) or frees_a_promise(tokens, left, right))
 }
 
@@ -67,10 +79,7 @@ fn is_taught_alone(piece: Piece) -> Bool {
 }
 
 // In SEA VIEW: NO BALCONY: YES, the NO of NO BALCONY is an answer about the view.
-fn may_answer(tokens: [Token], piece: Piece) -> Bool {
-  first = tokens.get(piece.from) else return false
-  piece.source != :unread and first.word == "NO" and first.gap.has(':')
-}
+fn may_answer(token: Token) -> Bool { token.word == "NO" and token.gap.has(':') }
 
 // In SEA VIEW AND BALCONY ON REQUEST, the view may be on request too.
 fn reaches_back(tokens: [Token], piece: Piece) -> Bool {

@@ -300,13 +300,15 @@ fn piece_at(tokens: [Token], from: Size, taught: Glossary) -> Piece {
 }
 
 // A standard phrase stops short of the next taught one. Otherwise PARTIAL SV would still be a view
-// of the sea, for a supplier whose SV is something else. It stops at a choice of beds too.
+// of the sea, for a supplier whose SV is something else. It stops at a choice of beds too, and at the
+// slash of 2/DBL.
 fn is_interrupted(tokens: [Token], from: Size, to: Size, taught: Glossary) -> Bool {
   require to <= tokens.size
 
   for at in from + 1..to {
     if longest_lesson(tokens, at, taught) is not none { return true }
     if is_choice_of_beds(tokens[at - 1], tokens[at]) { return true }
+    if phrasing.is_number(tokens[at - 1].word) and tokens[at].has_joining_mark() { return true }
   }
 
   false
