@@ -1,4 +1,4 @@
-import test_tabs { BrowserTab, css, open_tab }
+import test_tabs { BrowserTab, css, open_tab, role }
 import ../helpers { can_map_to_any_room, open_screen, paste_offers, shown_room }
 
 with test_tabs
@@ -46,4 +46,29 @@ test "BREAKFAST NOT INCLUDED after a comma is room only" {
   paste_offers(tab, "Sunbeds", "Hotel Miramar", "DBL DLX SV, BREAKFAST NOT INCLUDED")
   tab.click("Deluxe Sea View: Different")
   expect row(tab, :meals) == ["Room only", "Lacking"]
+}
+
+test "an empty answer states nothing, until the supplier's is recorded" {
+  tab = open_tab("/")
+  paste_offers(tab, "Sunbeds", "Hotel Miramar", "DBL DLX BB, Sea view:{each(" -", "")}")
+  tab.click("Deluxe Sea View: Unclear")
+  expect row(tab, :outlook) == ["Not stated", "Unstated"] and not drawn(tab).has("Sea view")
+  expect tab.is_visible("SEA VIEW: Left unanswered")
+  tab.click("Unclear")
+  open_screen(tab, "Questions")
+  tab.click("Copy the message for Sunbeds")
+  expect (tab.copied() else "").lines().filter(line => line.starts_with("- "))
+    == ["- Which view is guaranteed, if any?"]
+  open_screen(tab, "Queue")
+  tab.click(css(".offer small", text: "Sunbeds · Hotel Miramar"))
+  tab.click("Record the answer: View of this offer")
+  tab.click(role(:menuitem, "Sea view"))
+  expect tab.is_visible("Deluxe Sea View: Equal")
+}
+
+test "an empty answer is no upgrade, and any other dash is only a separator" {
+  text = each("DBL DLX SV BB, Balcony: -", "DBL - DLX - SV - BB", "Deluxe double: sea view - BB")
+  tab = open_tab("/")
+  paste_offers(tab, "Sunbeds", "Hotel Miramar", text)
+  expect tab.is_visible("Deluxe Sea View: Equal")
 }
