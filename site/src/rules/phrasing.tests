@@ -207,3 +207,64 @@ test "so can any that several make" (said: Several, taught: List<Remark>) {
   text = said.map(((remark, mark)) => remark.text + all_marks[Int(mark) % all_marks.size]).join("")
   expect dead_ends(text, lessons_for(taught)) == []
 }
+
+const empty_answers: List<Text> = [
+  ": -", ":-", " : –", ": —", ": --", ": (-)", "): -", ":,", ": ;", ": |", ": . ,", ": -/",
+]
+
+test "whatever an empty answer follows states nothing, and the rest reads as it would alone" {
+  empty = each(empty_answers)
+  labels = glossary.standard.keys() + ["MATR", "2 MATR", "SEA VIEW ON REQUEST"]
+  taught = lessons_for([:matr, :two_matr, :sea_view_asked])
+  for label in labels {
+    for rest in ["", "King", "Twin", "Balcony", "No balcony"] {
+      text = "HB, {label}{empty} {rest}"
+      if not facts_in(text, taught).unread.is_empty() and text.contains("/") { continue }
+      expect (text, facts_in(text, taught)) == (text, facts_in("HB, {rest}", taught))
+    }
+
+    expect (label, facts_in("HB, {label}{each(":", ": ", ": ()")}", taught).terms)
+      == (label, [:half_board])
+  }
+}
+
+test "nor does a label of several phrases, or a lesson with an empty answer inside it" {
+  var taught = Glossary()
+  taught["SEA VIEW LATERAL"] = [:side_sea_view]
+  label = each(
+    "Breakfast included",
+    "Sea view room",
+    "King bed",
+    "Refundable rate",
+    "Double bed room",
+    "SV/GV",
+    "DBL/KING",
+    "Sea view: -, lateral",
+  )
+  expect facts_in("STD, {label}: -, Balcony", taught) == Facts { terms: [:standard, :balcony] }
+}
+
+test "an empty answer takes nothing from another phrase, and leaves an unread word unread" {
+  for text in ["SV Balcony: -", "SV/Balcony: -", "SV, Room: -", "SV, GV: -", "SV Pets: -"] {
+    expect (text, facts_in(text, lessons_for([:pets]))) == (text, Facts { terms: [:sea_view] })
+  }
+
+  expect facts_in("SV, Pets: -", Glossary()).unread == ["PETS"]
+}
+
+test "a colon that a word follows, and a dash that no colon comes before, change nothing" {
+  mark = each(": ", ":", ": (", " - ", " – ", "-", " -: ", ", -")
+  expect facts_in("-Balcony{mark}HB -", Glossary()) == Facts { terms: [:balcony, :half_board] }
+}
+
+test "a colon that ends a sheet's cell, or a line of one, has no answer" {
+  (front, between, back) = each(
+    ("A1\t", "\t", ""),
+    ("A1\t", "\t\t", ""),
+    ("A1\t", "\t-\t", ""),
+    ("Description\n\"", "\r\n", "\""),
+  )
+  pasted = "{front}Sea view{each(":", ": ()", "{between}:")}{between}Balcony{back}"
+  text = sheet.parse(pasted, "Ana", "Miramar").lines[0].text
+  expect facts_in(text, Glossary()) == Facts { terms: [:balcony] }
+}
