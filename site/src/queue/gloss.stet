@@ -31,13 +31,13 @@ pub view Gloss(review: Review) {
 }
 
 view Word(piece: Piece, on.teach) {
-  meaning = if piece.source == :unread { "Teach this" } else { wording.meaning(piece.terms) }
+  meaning = meaning_of(piece)
 
   <button
     class="plain word"
     aria-label="{piece.phrase}: {meaning}"
     data-source={piece.source.name}
-    data-aspect={piece.terms.first()?.aspect}
+    data-aspect={if piece.is_unanswered { none } else { piece.terms.first()?.aspect }}
     data-tip={tip(piece.source)}
     on.click={on.teach()}
   >
@@ -47,6 +47,11 @@ view Word(piece: Piece, on.teach) {
       {meaning}
     </span>
   </button>
+}
+
+fn meaning_of(piece: Piece) -> Text {
+  if piece.source == :unread { return "Teach this" }
+  if piece.is_unanswered { "Left unanswered" } else { wording.meaning(piece.terms) }
 }
 
 table tip(source: Source) -> Literal {

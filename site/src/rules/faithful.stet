@@ -1,6 +1,7 @@
 // What makes a reading true to a description. Only claims use this, and it calls none of the
 // reader's code, so a slip in one of the two shows up as a claim that can't be proved. They do
 // share phrasing.stet, which phrasing.tests checks against what a supplier meant.
+import unicode
 import ./glossary { Glossary }
 import ./phrasing
 import ./reading { Piece, Token }
@@ -26,13 +27,12 @@ pub spec fn rejoined(tokens: [Token]) -> [u8] {
   tokens.flat_map(token => token.gap.bytes + token.word.bytes)
 }
 
-// The words and the gaps before them make up all of the text, but for separators at its end.
-pub spec fn is_split(text: Str, tokens: [Token]) -> Bool {
+// The words and the gaps before them make up all of the text, but for the separators in `end`.
+pub spec fn is_split(text: Str, tokens: [Token], end: Str) -> Bool {
   (every token in tokens { is_word(token) })
     and (every at in 1..tokens.size { tokens[at].gap != "" })
-    and any end: Text {
-      text == rejoined(tokens) + end and every c in end.chars { says_nothing(c) }
-    }
+    and text == rejoined(tokens) + end
+    and every c in end.chars { says_nothing(c) }
 }
 
 // Each of the description's words is in just one piece, and the pieces are in order.
@@ -179,4 +179,51 @@ pub spec fn is_tangle(piece: Piece, tokens: [Token], parts: [Piece]) -> Bool {
 
 pub spec fn is_open_denial(piece: Piece, tokens: [Token]) -> Bool {
   piece.source == :unread and any end in piece.from..piece.to { runs_on(tokens, piece.from, end) }
+}
+
+// A colon is followed by a dash, a comma, a semicolon or a bar, before any word.
+spec fn is_empty_answer(gap: Str) -> Bool {
+  marks = gap.chars.list()
+  any colon in 0..marks.size {
+    marks[colon] == ':'
+      and any later in colon + 1..marks.size { marks[later] is '-' | '–' | '—' | ',' | ';' | '|' }
+  }
+}
+
+// An empty answer follows one of the piece's words, or a colon does and then the description ends.
+spec fn has_empty_answer(piece: Piece, tokens: [Token], end: Str) -> Bool {
+  any at in piece.from + 1..=min(piece.to, tokens.size) {
+    if at < tokens.size { is_empty_answer(tokens[at].gap) } else { end.bytes.has(':') }
+  }
+}
+
+// The right piece only rounds off the left one, or a slash makes them a choice in one aspect.
+spec fn are_one_label(left: Piece, right: Piece, tokens: [Token]) -> Bool {
+  right.from < tokens.size
+    and if right.phrase is "ROOM" | "RM" | "BED" | "BEDS" | "INCL" | "INCLUDED" | "RATE" {
+      is_space_before(tokens, right.from)
+    } else {
+      tokens[right.from].gap.bytes.has('/') and any a in left.terms {
+        any b in right.terms { a.aspect == b.aspect }
+      }
+    }
+}
+
+// Only spaces, or a hyphen, stand before the word at `at`. The dot of EXCL. and INCL. doesn't
+// count.
+spec fn is_space_before(tokens: [Token], at: Int) -> Bool {
+  0 < at < tokens.size
+    and (tokens[at].gap is " " | "-" | "_"
+      or unicode.trim(tokens[at].gap) == ""
+      or (tokens[at].gap.trim() == "." and tokens[at - 1].word is "EXCL" | "INCL"))
+}
+
+// The piece at `at` is understood, and has an empty answer of its own or shares the next one's.
+pub spec fn is_unanswered(pieces: [Piece], at: Int, tokens: [Token], end: Str) -> Bool {
+  0 <= at < pieces.size
+    and pieces[at].source != :unread
+    and (has_empty_answer(pieces[at], tokens, end)
+      or (at + 1 < pieces.size
+        and pieces[at + 1].is_unanswered
+        and are_one_label(pieces[at], pieces[at + 1], tokens)))
 }

@@ -70,6 +70,11 @@ fn build_standard() -> Glossary {
 
 pub fn is_bed(word: Str) -> Bool { standard.get(word)?.first()?.aspect == :beds }
 
+// Whether a word only rounds off the phrase before it, as in KING BED.
+pub fn only_completes(word: Str) -> Bool {
+  word is "ROOM" | "RM" | "BED" | "BEDS" | "INCL" | "INCLUDED" | "RATE"
+}
+
 // Whether a word takes back what comes after it. The O is that of W/O.
 pub fn is_denial(word: Str) -> Bool {
   word is "NO" | "NON" | "NOT" | "WITHOUT" | "O" | "SIN" | "OHNE" | "SANS"

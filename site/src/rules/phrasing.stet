@@ -79,7 +79,9 @@ fn is_taught_alone(piece: Piece) -> Bool {
 }
 
 // In SEA VIEW: NO BALCONY: YES, the NO of NO BALCONY is an answer about the view.
-fn may_answer(token: Token) -> Bool { token.word == "NO" and token.gap.has(':') }
+fn may_answer(token: Token) -> Bool {
+  token.word == "NO" and token.gap.has(':') and not is_empty_answer(token.gap)
+}
 
 // In SEA VIEW AND BALCONY ON REQUEST, the view may be on request too.
 fn reaches_back(tokens: [Token], piece: Piece) -> Bool {
@@ -108,4 +110,28 @@ fn frees_a_promise(tokens: [Token], left: Piece, right: Piece) -> Bool {
       term => not whole.any(meant => meant.keeps(term))
         and not left.terms.any(taught => taught.aspect == term.aspect and taught != term)
     )
+}
+
+// Whether the marks between two words have a colon, and then a dash or the end of the remark.
+pub fn is_empty_answer(marks: Str) -> Bool {
+  chars = marks.char_list()
+  colon = chars.find(':') else return false
+  chars[colon..].any(c => c is '-' | '–' | '—' | ',' | ';' | '|')
+}
+
+// Whether one comes after any of a piece's words. `end` has the marks after the description's last.
+pub fn has_empty_answer(tokens: [Token], end: Str, piece: Piece) -> Bool {
+  require piece.from < piece.to <= tokens.size
+
+  tokens[piece.from + 1..min(piece.to + 1, tokens.size)].any(token => is_empty_answer(token.gap))
+    or (piece.to == tokens.size and end.has(':'))
+}
+
+// Whether the colon after `right` is `left`'s too, as in BREAKFAST INCLUDED: and in SV/GV:.
+pub fn are_one_label(tokens: [Token], left: Piece, right: Piece) -> Bool {
+  require right.from < tokens.size
+
+  if glossary.only_completes(right.phrase) { return distance(tokens, right.from) == 0 }
+  tokens[right.from].gap.has('/')
+    and left.terms.any(term => right.terms.any(other => other.aspect == term.aspect))
 }

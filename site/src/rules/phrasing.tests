@@ -175,7 +175,10 @@ fn can_be_taught(run: Piece, text: Str, lessons: Glossary) -> Bool {
       if glossary.only_qualifies(phrase) or not reading.is_one_phrase(text, from, to) { continue }
       var taught = copy lessons
       taught[phrase] = []
-      if reading.read(text, taught).has(Piece { phrase, source: :taught, from, to }) { return true }
+      if reading.read(text, taught)
+          .any(it => it.source == :taught and (it.from, it.to) == (from, to)) {
+        return true
+      }
     }
   }
 
@@ -209,22 +212,28 @@ test "so can any that several make" (said: Several, taught: List<Remark>) {
 }
 
 const empty_answers: List<Text> = [
-  ": -", ":-", " : –", ": —", ": --", ": (-)", "): -", ":,", ": ;", ": |", ": . ,", ": -/",
+  ": -", ":-", " : –", ": —", ": --", ": (-)", "): -", ":,", ": ;", ": |", ": . ,",
 ]
 
-test "whatever an empty answer follows states nothing, and the rest reads as it would alone" {
-  empty = each(empty_answers)
-  labels = glossary.standard.keys() + ["MATR", "2 MATR", "SEA VIEW ON REQUEST"]
-  taught = lessons_for([:matr, :two_matr, :sea_view_asked])
-  for label in labels {
-    for rest in ["", "King", "Twin", "Balcony", "No balcony"] {
-      text = "HB, {label}{empty} {rest}"
-      if not facts_in(text, taught).unread.is_empty() and text.contains("/") { continue }
-      expect (text, facts_in(text, taught)) == (text, facts_in("HB, {rest}", taught))
-    }
+const labels: List<Text> = glossary.standard.keys() + ["MATR", "2 MATR", "SEA VIEW ON REQUEST"]
+const label_lessons = lessons_for([:matr, :two_matr, :sea_view_asked])
 
-    expect (label, facts_in("HB, {label}{each(":", ": ", ": ()")}", taught).terms)
-      == (label, [:half_board])
+test "whatever an empty answer follows states nothing, and the rest reads as it would alone" {
+  for rest in ["King", "Twin", "No balcony"] {
+    alone = facts_in("HB, {rest}", label_lessons)
+    for label in labels {
+      for text in empty_answers.map(empty => "HB, {label}{empty} {rest}") {
+        expect (text, facts_in(text, label_lessons)) == (text, alone)
+      }
+    }
+  }
+}
+
+test "nor does what a colon follows at the end" {
+  end = each(":", ": ", ": ()", ": -", ": /")
+  for label in labels {
+    expect (label, facts_in("HB, {label}{end}", label_lessons))
+      == (label, Facts { terms: [:half_board] })
   }
 }
 
@@ -250,6 +259,10 @@ test "an empty answer takes nothing from another phrase, and leaves an unread wo
   }
 
   expect facts_in("SV, Pets: -", Glossary()).unread == ["PETS"]
+}
+
+test "an empty answer doesn't end a denial that a slash follows" {
+  expect facts_in("No balcony: -/SV", Glossary()).unread == ["NO BALCONY/SV"]
 }
 
 test "a colon that a word follows, and a dash that no colon comes before, change nothing" {

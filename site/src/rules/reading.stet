@@ -11,8 +11,15 @@ pub type Source = standard | taught | unread
 
 // One word or phrase of a description, and what it was read as. A run of words that's in doubt,
 // such as NO BALC/SV, is one unread piece, with the terms of both its sides. It has the
-// description's words `from..to`.
-pub data Piece { phrase: Text, source: Source, terms: List<Term> = [], from: Size, to: Size }
+// description's words `from..to`. If it has an empty answer, it states none of its terms.
+pub data Piece {
+  phrase: Text,
+  source: Source,
+  terms: List<Term> = [],
+  from: Size,
+  to: Size,
+  is_unanswered: Bool = false,
+}
 
 pub fn Piece.words(self) -> List<Text> {
   unicode.split_where(@phrase, is_separator).map(word => Text(word))
@@ -33,8 +40,17 @@ fn is_separator(c: Char) -> Bool {
 // A word, with the separators that come before it.
 pub data Token { gap: Text, word: Text }
 
-fn tokens_of(text: Str) -> List<Token> {
-  claim faithful.is_split(unicode.upper(unicode.nfc(text)).replace("&", " AND "), result)
+fn tokens_of(text: Str) -> List<Token> { split(text).0 }
+
+// The separators after the last word.
+pub fn last_marks(text: Str) -> Text { split(text).1 }
+
+fn split(text: Str) -> (List<Token>, Text) {
+  claim faithful.is_split(
+    unicode.upper(unicode.nfc(text)).replace("&", " AND "),
+    result.0,
+    result.1,
+  )
 
   capitals = unicode.upper(unicode.nfc(text)).replace("&", " AND ")
   var tokens = List<Token>(), rest: Str = capitals
@@ -45,7 +61,7 @@ fn tokens_of(text: Str) -> List<Token> {
 
     (gap, after_gap) = split_run(rest, true)
     (word, after_word) = split_run(after_gap, false)
-    if word == "" { return tokens }
+    if word == "" { return (tokens, gap) }
     tokens.push(Token { gap, word })
     rest = after_word
   }
@@ -125,8 +141,30 @@ pub fn read(text: Str, taught: Glossary) -> List<Piece> {
   claim every piece in result { faithful.keeps_beds_apart(piece, written) }
   claim every piece in result { faithful.keeps_not_in_doubt(piece, written) }
 
-  tokens = tokens_of(text)
-  with_open_denials(tokens, with_tangles(tokens, look_up(tokens, taught)))
+  // Each phrase that has an empty answer is marked so, and no other is.
+  claim every at, piece in result {
+    piece.is_unanswered == faithful.is_unanswered(result, at, written, last_marks(text))
+  }
+
+  (tokens, end) = split(text)
+  parts = with_open_denials(tokens, with_tangles(tokens, look_up(tokens, taught)))
+  with_empty_answers(tokens, end, parts)
+}
+
+// `end` has the marks after the last word.
+fn with_empty_answers(tokens: [Token], end: Str, parts: [Piece]) -> List<Piece> {
+  proved require faithful.covers(parts, tokens.size)
+
+  var pieces: List<Piece> = copy parts
+  for at in reverse 0..parts.size {
+    shares_one = pieces.get(at + 1) is some(next)
+      and next.is_unanswered
+      and phrasing.are_one_label(tokens, parts[at], next)
+    pieces[at].is_unanswered = parts[at].source != :unread
+      and (shares_one or phrasing.has_empty_answer(tokens, end, parts[at]))
+  }
+
+  pieces
 }
 
 fn look_up(tokens: [Token], taught: Glossary) -> List<Piece> {
@@ -300,14 +338,15 @@ fn piece_at(tokens: [Token], from: Size, taught: Glossary) -> Piece {
 }
 
 // A standard phrase stops short of the next taught one. Otherwise PARTIAL SV would still be a view
-// of the sea, for a supplier whose SV is something else. It stops at a choice of beds too, and at the
-// slash of 2/DBL.
+// of the sea, for a supplier whose SV is something else. It also stops at a choice of beds, at an
+// empty answer, and at the slash of 2/DBL.
 fn is_interrupted(tokens: [Token], from: Size, to: Size, taught: Glossary) -> Bool {
   require to <= tokens.size
 
   for at in from + 1..to {
     if longest_lesson(tokens, at, taught) is not none { return true }
     if is_choice_of_beds(tokens[at - 1], tokens[at]) { return true }
+    if phrasing.is_empty_answer(tokens[at].gap) { return true }
     if phrasing.is_number(tokens[at - 1].word) and tokens[at].has_joining_mark() { return true }
   }
 
@@ -374,16 +413,16 @@ pub data Facts { terms: List<Term>, unread: List<Text> = [], in_doubt: List<Aspe
 // `answers` are what the supplier has said when asked. They take the place of whatever the
 // description says about the same aspects.
 pub fn facts_of(pieces: [Piece], answers: Terms) -> Facts {
-  // Nothing is made up, and no unread word is passed over.
+  // Nothing is made up or taken from an empty answer, and no unread word is passed over.
   claim every term in result.terms {
-    answers.has(term) or any piece in pieces { piece.terms.has(term) }
+    answers.has(term) or any piece in pieces { not piece.is_unanswered and piece.terms.has(term) }
   }
 
   claim result.unread.is_empty() == every piece in pieces { piece.source != :unread }
 
-  // Nothing that was written is dropped, unless the supplier has answered for that aspect.
+  // Nothing else that was written is dropped, unless the supplier has answered for that aspect.
   claim every piece in pieces {
-    every term in piece.terms {
+    piece.is_unanswered or every term in piece.terms {
       result.terms.has(term) or any answer in answers { answer.aspect == term.aspect }
     }
   }
@@ -402,7 +441,7 @@ pub fn facts_of(pieces: [Piece], answers: Terms) -> Facts {
       })
   }
 
-  written = pieces.flat_map(piece => piece.terms)
+  written = pieces.filter(piece => not piece.is_unanswered).flat_map(piece => piece.terms)
   unread = pieces.filter(piece => piece.source == :unread)
   doubted = unread.flat_map(piece => piece.terms).map(term => term.aspect)
   Facts {

@@ -135,19 +135,28 @@ fn tidied(typed: [Line], supplier: Str, hotel: Str) -> List<Line> {
 }
 
 // A description may come from several cells or lines. A bar shows where one ended, if a space would
-// join a NO or a number to the next. There's none elsewhere, since a sheet that's sent again has to
-// match the descriptions that are already saved.
+// join a NO, a number or a colon to the next. There's none elsewhere, since a sheet that's sent
+// again has to match the descriptions that are already saved.
 fn on_one_line(description: Str) -> Text {
-  var text = "", gap = ""
+  var text = "", before = ""
   for part in unicode.split_where(description, c => c is '\t' | '\n' | '\r') {
     words = names.tidy(part)
     if words == "" { continue }
-    text += "{gap}{words}"
-    last = reading.words_of(words).last() else ""
-    gap = if phrasing.leans_on_neighbor(last) { " | " } else { " " }
+    if before != "" {
+      text += if needs_bar(before, words) { " | " } else { " " }
+    }
+
+    text += words
+    before = words
   }
 
   text
+}
+
+fn needs_bar(before: Str, after: Str) -> Bool {
+  marks = reading.last_marks(before)
+  phrasing.leans_on_neighbor(reading.words_of(before).last() else "")
+    or (marks.has(':') and not phrasing.is_empty_answer(marks + after.first_chars(1)))
 }
 
 spec fn is_tidied(line: Line, typed: Line) -> Bool {

@@ -21,6 +21,11 @@ test "a bar ends a cell or a line after a number or a NO, and not after any word
     == "2 | DBL Sea view: no | Balcony No"
 }
 
+test "a bar ends one after a colon too, unless the answer is plainly empty without it" {
+  expect on_one_line("SV:\tBB\tCot:\t-\tPets: -\nTWN\tBalcony:")
+    == "SV: | BB Cot: - Pets: - TWN Balcony:"
+}
+
 test "a CSV file names its columns, in any order, and may leave some to the form" {
   expect parse(
     "\u{feff}Description;Price;Hotel\nDBL, SV;90;Alpina\n;;\nTWN;80;",
