@@ -133,3 +133,16 @@ test "a NO after a colon may be the answer to what came before" {
   teach_nothing(tab, ["YES: Teach this"])
   expect not can_map_to_any_room(tab)
 }
+
+test "IF AVAILABLE and ON REQ reach back over AND and over a slash" {
+  (front, first, last, caveat) = each(
+    ("SV AND ", "BALCONY", "AVAILABLE", "BALCONY IF AVAILABLE"),
+    ("SV/", "BALC", "REQ", "BALC ON REQ"),
+  )
+  tab = open_tab("/")
+  paste_offers(tab, "Sunbeds", "Hotel Miramar", "DBL DLX SV BB, {caveat}")
+  teach_nothing(tab, ["{first}: Balcony", last])
+  expect tab.is_visible("Deluxe Sea View: Equal")
+  paste_offers(tab, "Sunbeds", "Hotel Miramar", "DBL DLX BB, {front}{caveat}")
+  expect not can_map_to_any_room(tab)
+}

@@ -131,6 +131,7 @@ test "no lesson lets the word after a denial be sold, unless it has that word to
   }
 }
 
+// Each word that's a caveat is the only one in some row here.
 table Caveat   | text: Str {
   not_included | " not included"
   excluded     | " excluded"
@@ -139,6 +140,9 @@ table Caveat   | text: Str {
   only_asked   | " on request only"
   rq           | " RQ"
   if_free      | " subject to availability"
+  req          | " on req"
+  if_available | " if available"
+  if_possible  | " where possible"
   optional     | " optional"
   charged      | " extra charge"
   answered_no  | ": no"
