@@ -146,3 +146,23 @@ test "IF AVAILABLE and ON REQ reach back over AND and over a slash" {
   paste_offers(tab, "Sunbeds", "Hotel Miramar", "DBL DLX BB, {front}{caveat}")
   expect not can_map_to_any_room(tab)
 }
+
+test "a semicolon parts ON REQUEST from the cot, where a colon doesn't" {
+  tab = open_tab("/")
+  paste_offers(tab, "Sunbeds", "Hotel Miramar", "DBL DLX BB, Cot: on request; sea view")
+  teach_nothing(tab, ["COT: Teach this", "REQUEST"])
+  expect tab.is_visible("Deluxe Sea View: Equal")
+  paste_offers(tab, "Sunbeds", "Hotel Miramar", "DBL DLX BB, Cot; on request: sea view")
+  expect not can_map_to_any_room(tab)
+}
+
+test "a lesson comes before the standard glossary, even across a semicolon" {
+  tab = open_tab("/")
+  paste_offers(tab, "Sunbeds", "Hotel Miramar", "DBL DLX BB, Sea view lateral")
+  for step in ["LATERAL: Teach this", "SEA"] { tab.click(step) }
+  choose_meaning(tab, "Side sea view")
+  tab.click("Teach")
+  paste_offers(tab, "Sunbeds", "Hotel Miramar", "DBL DLX BB, Sea view; lateral")
+  expect tab.is_visible("Superior Side Sea: Better")
+    and tab.is_visible("Deluxe Sea View: Different")
+}

@@ -285,3 +285,38 @@ test "a colon that ends a sheet's cell, or a line of one, has no answer" {
   text = sheet.parse(pasted, "Ana", "Miramar").lines[0].text
   expect facts_in(text, Glossary()) == Facts { terms: [:balcony] }
 }
+
+// How far apart each mark sets two words, as README.md gives it.
+table Mark  | text: Str | apart: Int {
+  space     | " "       | 0
+  hyphen    | "-"       | 0
+  colon     | ": "      | 1
+  dash      | " - "     | 1
+  dot       | ". "      | 1
+  bracket   | " ("      | 1
+  comma     | ", "      | 2
+  semicolon | "; "      | 2
+  bar       | " | "     | 2
+  closed    | "); "     | 2
+}
+
+fn is_read_by(phrase: Str, text: Str) -> Bool {
+  var taught = Glossary()
+  taught[phrase] = []
+  reading.read(text, taught).any(piece => piece.source == :taught)
+}
+
+test "a caveat between two marks goes with the nearer side, or else with what came before" {
+  (left, right) = (each(Mark.all), each(Mark.all))
+  text = "Cot{left.text}on request{right.text}sea view"
+  expect is_read_by("COT ON REQUEST", text) == (left.apart <= right.apart)
+  expect is_read_by("ON REQUEST SEA VIEW", text) == (right.apart < left.apart or right.apart == 0)
+}
+
+test "no mark keeps a lesson from applying, if it has no such word to cut off" {
+  (inside, outside) = (each(Mark.all), each(Mark.all))
+  expect is_read_by(
+    "SEA VIEW LATERAL",
+    "BB{outside.text}Sea view{inside.text}lateral{outside.text}DBL",
+  )
+}
