@@ -1,10 +1,8 @@
 // What makes a reading true to a description. Only claims use this, and it calls none of the
-// reader's code, so a slip in one of the two shows up as a claim that can't be proved. They do
-// share phrasing.stet, which phrasing.tests checks against what a supplier meant.
-import unicode
+// reader's code, so a slip in one of the two shows up as a claim that can't be proved.
 import ./glossary { Glossary }
-import ./phrasing
 import ./reading { Piece, Token }
+import ./together
 
 // Only these may be passed over. Any other mark, such as the star of SV*, may be a caveat.
 pub spec fn says_nothing(c: Char) -> Bool {
@@ -50,7 +48,7 @@ pub spec fn spelled(tokens: [Token], from: Int, to: Int) -> [u8] {
 }
 
 // What a lesson keeps of the marks before a word: each slash and plus sign, or else a space.
-spec fn kept_of(gap: [u8]) -> [u8] {
+pub spec fn kept_of(gap: [u8]) -> [u8] {
   marks = gap.filter(c => c == '/' or c == '+')
   if marks.is_empty() { " " } else { marks }
 }
@@ -70,11 +68,11 @@ pub spec fn is_looked_up(piece: Piece, tokens: [Token], taught: Glossary) -> Boo
       piece.phrase == form(tokens, piece.from, piece.to) and taught.get(piece.phrase) == piece.terms
     :standard => piece.phrase == spelled(tokens, piece.from, piece.to)
       and glossary.standard.get(piece.phrase) == piece.terms
-      and not taught.has(piece.phrase)
+      and not has_lesson(tokens, piece.from, piece.from, taught)
     :unread => piece.phrase == spelled(tokens, piece.from, piece.to)
       and piece.to == piece.from + 1
       and piece.terms.is_empty()
-      and not taught.has(piece.phrase)
+      and not has_lesson(tokens, piece.from, piece.from, taught)
       and not glossary.standard.has(piece.phrase)
   }
 }
@@ -82,11 +80,19 @@ pub spec fn is_looked_up(piece: Piece, tokens: [Token], taught: Glossary) -> Boo
 // A lesson has the words `from..to`, in whatever form, and they hold together.
 pub spec fn is_taught(tokens: [Token], from: Int, to: Int, taught: Glossary) -> Bool {
   0 <= from < to <= tokens.size
-    and phrasing.holds_together(tokens, from, to)
-    and any phrase, _ in taught {
-      phrase.starts_with(tokens[from].word)
-        and glossary.words_in(phrase) == tokens[from..to].map(token => token.word[..])
-    }
+    and together.is_one_phrase(tokens, from, to)
+    and any phrase, _ in taught { has_words(phrase, tokens, from, to) }
+}
+
+const spaces_and_kept_marks = ascii_set(" /+")
+
+pub spec fn has_words(phrase: Str, tokens: [Token], from: Int, to: Int) -> Bool {
+  opaque
+
+  0 <= from < to <= tokens.size
+    and phrase.starts_with(tokens[from].word)
+    and phrase.split_in(spaces_and_kept_marks).filter(word => word != "")
+      == tokens[from..to].map(token => token.word[..])
 }
 
 // A lesson has the words from `from` to beyond `to`, however many they are.
@@ -158,11 +164,12 @@ pub spec fn runs_on(tokens: [Token], from: Int, to: Int) -> Bool {
   has_denial(tokens, from, to) and is_joined(tokens, to)
 }
 
-// A standard phrase with a NOT in it isn't read where the NOT may reach back to the words before.
-pub spec fn keeps_not_in_doubt(piece: Piece, tokens: [Token]) -> Bool {
-  piece.source != :standard
-    or not is_joined(tokens, piece.from)
-    or every at in piece.from + 1..min(piece.to, tokens.size) { tokens[at].word != "NOT" }
+// The parts are all the description's words, each as a lesson or the standard glossary has it.
+pub spec fn is_look_up(parts: [Piece], tokens: [Token], taught: Glossary) -> Bool {
+  covers(parts, tokens.size) and every part in parts {
+    (is_looked_up(part, tokens, taught) or is_other_form(part, tokens, taught))
+      and skips_no_lesson(part, tokens, taught)
+  }
 }
 
 // An unread piece has two sides that can't be read apart. Each is one of `parts`, or is unread too.
@@ -173,7 +180,13 @@ pub spec fn is_tangle(piece: Piece, tokens: [Token], parts: [Piece]) -> Bool {
       and right.from < right.to == piece.to
       and (left.source == :unread or parts.has(left))
       and (right.source == :unread or parts.has(right))
-      and phrasing.are_tangled(tokens, left, right)
+      and together.are_tangled(tokens, left, right)
+  }
+}
+
+pub spec fn is_tangle_of_look_up(piece: Piece, tokens: [Token], taught: Glossary) -> Bool {
+  any parts: List<Piece> {
+    is_look_up(parts, tokens, taught) and is_tangle(piece, tokens, parts)
   }
 }
 
@@ -181,49 +194,12 @@ pub spec fn is_open_denial(piece: Piece, tokens: [Token]) -> Bool {
   piece.source == :unread and any end in piece.from..piece.to { runs_on(tokens, piece.from, end) }
 }
 
-// A colon is followed by a dash, a comma, a semicolon or a bar, before any word.
-spec fn is_empty_answer(gap: Str) -> Bool {
-  marks = gap.chars.list()
-  any colon in 0..marks.size {
-    marks[colon] == ':'
-      and any later in colon + 1..marks.size { marks[later] is '-' | '–' | '—' | ',' | ';' | '|' }
-  }
-}
-
-// An empty answer follows one of the piece's words, or a colon does and then the description ends.
-spec fn has_empty_answer(piece: Piece, tokens: [Token], end: Str) -> Bool {
-  any at in piece.from + 1..=min(piece.to, tokens.size) {
-    if at < tokens.size { is_empty_answer(tokens[at].gap) } else { end.bytes.has(':') }
-  }
-}
-
-// The right piece only rounds off the left one, or a slash makes them a choice in one aspect.
-spec fn are_one_label(left: Piece, right: Piece, tokens: [Token]) -> Bool {
-  right.from < tokens.size
-    and if right.phrase is "ROOM" | "RM" | "BED" | "BEDS" | "INCL" | "INCLUDED" | "RATE" {
-      is_space_before(tokens, right.from)
-    } else {
-      tokens[right.from].gap.bytes.has('/') and any a in left.terms {
-        any b in right.terms { a.aspect == b.aspect }
-      }
-    }
-}
-
-// Only spaces, or a hyphen, stand before the word at `at`. The dot of EXCL. and INCL. doesn't
-// count.
-spec fn is_space_before(tokens: [Token], at: Int) -> Bool {
-  0 < at < tokens.size
-    and (tokens[at].gap is " " | "-" | "_"
-      or unicode.trim(tokens[at].gap) == ""
-      or (tokens[at].gap.trim() == "." and tokens[at - 1].word is "EXCL" | "INCL"))
-}
-
 // The piece at `at` is understood, and has an empty answer of its own or shares the next one's.
 pub spec fn is_unanswered(pieces: [Piece], at: Int, tokens: [Token], end: Str) -> Bool {
   0 <= at < pieces.size
     and pieces[at].source != :unread
-    and (has_empty_answer(pieces[at], tokens, end)
+    and (together.has_empty_answer(tokens, end, pieces[at])
       or (at + 1 < pieces.size
         and pieces[at + 1].is_unanswered
-        and are_one_label(pieces[at], pieces[at + 1], tokens)))
+        and together.are_one_label(tokens, pieces[at], pieces[at + 1])))
 }

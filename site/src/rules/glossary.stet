@@ -95,16 +95,20 @@ fn is_qualifier(word: Str) -> Bool {
 
 // These are harmless by themselves, but are no more than the rest of a qualifier when they're with
 // one, as in NOT GUARANTEED.
-const companions: List<Text> = [
-  "GUARANTEED", "CONFIRMED", "INC", "UPON", "BY", "ONLY", "IF", "WHEN", "WHERE", "AT", "FOR", "AN",
-  "CHARGE", "COST", "FEE",
-]
+fn is_companion(word: Str) -> Bool {
+  word is "GUARANTEED" | "CONFIRMED" | "INC" | "UPON" | "BY" | "ONLY" | "IF" | "WHEN" | "WHERE"
+    or word is "AT" | "FOR" | "AN" | "CHARGE" | "COST" | "FEE"
+}
 
 // Whether a phrase only changes the words beside it, as NO and ON REQUEST do. Giving it a meaning
 // of its own would leave "NO SEA VIEW" reading as a sea view.
-pub fn only_qualifies(phrase: Str) -> Bool {
-  spelled_out = " {words_in(phrase).join(" ")} ".replace(" W O ", " WITHOUT ")
-  words = spelled_out.words().list()
+pub fn only_qualifies(phrase: Str) -> Bool { only_qualify(words_in(phrase)) }
+
+pub fn only_qualify(words: [Str]) -> Bool {
+  for at, word in words {
+    begins_without = word == "W" and words.get(at + 1) == "O"
+    if not (is_qualifier(word) or is_companion(word) or begins_without) { return false }
+  }
+
   words.any(is_qualifier)
-    and words.all(word => is_qualifier(word) or companions.any(companion => companion == word))
 }

@@ -2,10 +2,13 @@
 import unicode
 import ./glossary
 import ./reading { Piece, Token }
+import ./together
 
 // How far the word at `at` stands from the one before it. A space or a hyphen is 0, a comma, a
 // semicolon or a bar is 2, and any other mark is 1. Each end of the description is further still.
 fn distance(tokens: [Token], at: Int) -> Int {
+  claim result == together.apart(tokens, at)
+
   if at <= 0 or at >= tokens.size { return 3 }
   gap = tokens[at].gap
   if gap is " " | "-" | "_" or unicode.trim(gap) == "" { return 0 }
@@ -20,13 +23,17 @@ pub fn leans_on_neighbor(word: Str) -> Bool {
   is_number(word) or glossary.is_denial(word) or glossary.is_caveat(word)
 }
 
-fn only_qualify(tokens: [Token]) -> Bool {
-  glossary.only_qualifies(tokens.map(token => token.word[..]).join(" "))
+fn only_qualify(tokens: [Token], from: Size, to: Size) -> Bool {
+  require from <= to <= tokens.size
+  claim result == together.only_qualify(tokens, from, to)
+
+  glossary.only_qualify(tokens[from..to].map(token => token.word[..]))
 }
 
 // Whether the words `from..to` may be read as one phrase. A mark may part a phrase's words, as in
 // PETS: NO, but not if what it cuts off belongs with the words outside.
 pub fn holds_together(tokens: [Token], from: Int, to: Int) -> Bool {
+  claim result == together.is_one_phrase(tokens, from, to)
   claim if 0 <= from and to <= tokens.size and every at in from + 1..to { tokens[at].gap == " " } {
     result
   }
@@ -47,8 +54,8 @@ fn is_cut(tokens: [Token], from: Size, to: Int) -> Bool {
     }
 
     // In "SEA VIEW: NO, BALCONY" the NO is about the view, and in "PETS, NO SEA VIEW" it is too.
-    if inside >= distance(tokens, from) and only_qualify(tokens[from..at]) { return true }
-    if inside > distance(tokens, to) and only_qualify(tokens[at..to]) { return true }
+    if inside >= distance(tokens, from) and only_qualify(tokens, from, at) { return true }
+    if inside > distance(tokens, to) and only_qualify(tokens, at, to) { return true }
   }
 
   false
@@ -64,18 +71,18 @@ fn may_follow_number(tokens: [Token], at: Size) -> Bool {
 
 // Whether a word in one of two neighboring pieces may be about the other.
 pub fn are_tangled(tokens: [Token], left: Piece, right: Piece) -> Bool {
-  if is_taught_alone(left) or is_taught_alone(right) { return true }
-  if right.source != :unread and tokens.get(right.from) is some(first) and may_answer(first) {
-    return true
-  }
+  require left.from < left.to and left.to == right.from and right.from < right.to <= tokens.size
+  claim result == together.are_tangled(tokens, left, right)
 
+  if is_taught_alone(tokens, left) or is_taught_alone(tokens, right) { return true }
+  if right.source != :unread and may_answer(tokens[right.from]) { return true }
   if reaches_back(tokens, right) { return true }
   left.source == :taught and (leads_on(tokens, left.to) or frees_a_promise(tokens, left, right))
 }
 
 // The page refuses a lesson for NOT GUARANTEED alone, but saved work may have one.
-fn is_taught_alone(piece: Piece) -> Bool {
-  piece.source == :taught and glossary.only_qualifies(piece.phrase)
+fn is_taught_alone(tokens: [Token], piece: Piece) -> Bool {
+  piece.source == :taught and only_qualify(tokens, piece.from, piece.to)
 }
 
 // In SEA VIEW: NO BALCONY: YES, the NO of NO BALCONY is an answer about the view.
@@ -85,6 +92,8 @@ fn may_answer(token: Token) -> Bool {
 
 // In SEA VIEW AND BALCONY ON REQUEST, the view may be on request too.
 fn reaches_back(tokens: [Token], piece: Piece) -> Bool {
+  claim result == together.reaches_back(tokens, piece.from, piece.to)
+
   if not (0 < piece.from < piece.to <= tokens.size) { return false }
   after_first = tokens[piece.from + 1..piece.to]
   (after_first.any(token => glossary.is_caveat(token.word)) or after_first.last()?.word == "NO")
@@ -102,9 +111,11 @@ fn leads_on(tokens: [Token], at: Int) -> Bool {
 // A lesson for EN would leave EN SUITE a suite. One that speaks of the same aspect does no such
 // harm, since the two terms then conflict.
 fn frees_a_promise(tokens: [Token], left: Piece, right: Piece) -> Bool {
-  last = tokens.get(left.to - 1) else return false
-  whole = glossary.standard.get("{last.word} {glossary.words_in(right.phrase).join(" ")}")
-    else return false
+  require 0 < left.to < right.to <= tokens.size
+  claim result == together.splits_a_phrase(tokens, left, right)
+
+  phrase = tokens[left.to - 1..right.to].map(token => token.word[..]).join(" ")
+  whole = glossary.standard.get(phrase) else return false
   holds_together(tokens, left.to - 1, right.to)
     and right.terms.any(
       term => not whole.any(meant => meant.keeps(term))
@@ -114,7 +125,9 @@ fn frees_a_promise(tokens: [Token], left: Piece, right: Piece) -> Bool {
 
 // Whether the marks between two words have a colon, and then a dash or the end of the remark.
 pub fn is_empty_answer(marks: Str) -> Bool {
-  chars = marks.char_list()
+  claim result == together.is_empty_answer(marks)
+
+  chars = marks.chars.list()
   colon = chars.find(':') else return false
   chars[colon..].any(c => c is '-' | '–' | '—' | ',' | ';' | '|')
 }
@@ -122,6 +135,7 @@ pub fn is_empty_answer(marks: Str) -> Bool {
 // Whether one comes after any of a piece's words. `end` has the marks after the description's last.
 pub fn has_empty_answer(tokens: [Token], end: Str, piece: Piece) -> Bool {
   require piece.from < piece.to <= tokens.size
+  claim result == together.has_empty_answer(tokens, end, piece)
 
   tokens[piece.from + 1..min(piece.to + 1, tokens.size)].any(token => is_empty_answer(token.gap))
     or (piece.to == tokens.size and end.has(':'))
@@ -130,6 +144,7 @@ pub fn has_empty_answer(tokens: [Token], end: Str, piece: Piece) -> Bool {
 // Whether the colon after `right` is `left`'s too, as in BREAKFAST INCLUDED: and in SV/GV:.
 pub fn are_one_label(tokens: [Token], left: Piece, right: Piece) -> Bool {
   require right.from < tokens.size
+  claim result == together.are_one_label(tokens, left, right)
 
   if glossary.only_completes(right.phrase) { return distance(tokens, right.from) == 0 }
   tokens[right.from].gap.has('/')

@@ -4,6 +4,7 @@ import ./faithful
 import ./glossary { Glossary }
 import ./phrasing
 import ./terms { Aspect, Term, Terms }
+import ./together
 
 const max_standard_words = 4
 
@@ -94,18 +95,31 @@ fn split_run(text: Str, of_separators: Bool) -> (Str, Str) {
 fn Token.has_joining_mark(self) -> Bool { @gap.bytes.cut(',').0.any(c => c is '/' | '+') }
 
 // The words as a lesson has them, with the slashes and plus signs between them, and no other marks.
-fn form_of(tokens: [Token]) -> Text {
-  first = tokens.first() else return ""
-  first.word + tokens[1..].map(token => "{kept_marks(token.gap)}{token.word}").join("")
+fn form_of(tokens: [Token], from: Size, to: Size) -> Text {
+  require from < to <= tokens.size
+  claim result == faithful.form(tokens, from, to)
+
+  var form = copy tokens[from].word
+  for at in from + 1..to {
+    invariant form == faithful.form(tokens, from, at)
+
+    prove tokens[from + 1..at + 1] == tokens[from + 1..at] + [tokens[at]]
+    form += kept_marks(tokens[at].gap)
+    form += tokens[at].word
+  }
+
+  form
 }
 
 fn kept_marks(gap: Str) -> Text {
+  claim result == faithful.kept_of(gap.bytes)
+
   marks = gap.bytes.filter(c => c is '/' | '+')
   if marks.is_empty() { " " } else { marks.utf8_lossy() }
 }
 
 // What a lesson for the words `from..to` of `text` is kept under.
-pub fn phrase_in(text: Str, from: Int, to: Int) -> Text { form_of(tokens_of(text)[from..to]) }
+pub fn phrase_in(text: Str, from: Int, to: Int) -> Text { form_of(tokens_of(text), from, to) }
 
 pub fn words_of(text: Str) -> List<Text> { tokens_of(text).map(token => token.word) }
 
@@ -124,7 +138,7 @@ pub fn read(text: Str, taught: Glossary) -> List<Piece> {
     faithful.is_looked_up(piece, written, taught)
       or faithful.is_other_form(piece, written, taught)
       or faithful.is_open_denial(piece, written)
-      or faithful.is_tangle(piece, written, look_up(written, taught))
+      or faithful.is_tangle_of_look_up(piece, written, taught)
   }
 
   // A lesson comes before the standard glossary.
@@ -137,9 +151,17 @@ pub fn read(text: Str, taught: Glossary) -> List<Piece> {
     piece.source == :unread or not faithful.runs_on(written, piece.from, piece.to)
   }
 
-  // No standard phrase makes one bed out of a choice of two, or guesses how far back a NOT reaches.
+  // Nor is a caveat while it's joined on to what came before, or a phrase that a mark parts.
+  claim every piece in result {
+    piece.source == :unread or not together.reaches_back(written, piece.from, piece.to)
+  }
+
+  claim every piece in result {
+    piece.source == :unread or together.is_one_phrase(written, piece.from, piece.to)
+  }
+
+  // No standard phrase makes one bed out of a choice of two.
   claim every piece in result { faithful.keeps_beds_apart(piece, written) }
-  claim every piece in result { faithful.keeps_not_in_doubt(piece, written) }
 
   // Each phrase that has an empty answer is marked so, and no other is.
   claim every at, piece in result {
@@ -147,13 +169,34 @@ pub fn read(text: Str, taught: Glossary) -> List<Piece> {
   }
 
   (tokens, end) = split(text)
-  parts = with_open_denials(tokens, with_tangles(tokens, look_up(tokens, taught)))
-  with_empty_answers(tokens, end, parts)
+  found = look_up(tokens, taught)
+  parts = with_open_denials(tokens, with_tangles(tokens, found))
+  prove every part in parts {
+    found.has(part)
+      or faithful.is_open_denial(part, tokens)
+      or faithful.is_tangle(part, tokens, found)
+  }
+
+  pieces = with_empty_answers(tokens, end, parts)
+  prove every at, piece in pieces {
+    if faithful.is_tangle(parts[at], tokens, found) { faithful.is_tangle(piece, tokens, found) }
+  }
+
+  prove every piece in pieces {
+    if faithful.is_tangle(piece, tokens, found) {
+      faithful.is_tangle_of_look_up(piece, tokens, taught)
+    }
+  }
+
+  pieces
 }
 
 // `end` has the marks after the last word.
 fn with_empty_answers(tokens: [Token], end: Str, parts: [Piece]) -> List<Piece> {
   proved require faithful.covers(parts, tokens.size)
+  claim result.size == parts.size and every at, piece in result {
+    piece == Piece { ..parts[at], is_unanswered: faithful.is_unanswered(result, at, tokens, end) }
+  }
 
   var pieces: List<Piece> = copy parts
   for at in reverse 0..parts.size {
@@ -168,16 +211,19 @@ fn with_empty_answers(tokens: [Token], end: Str, parts: [Piece]) -> List<Piece> 
 }
 
 fn look_up(tokens: [Token], taught: Glossary) -> List<Piece> {
-  claim faithful.covers(result, tokens.size)
-  claim every piece in result {
-    faithful.is_looked_up(piece, tokens, taught) or faithful.is_other_form(piece, tokens, taught)
-  }
-
-  claim every piece in result { faithful.skips_no_lesson(piece, tokens, taught) }
+  claim faithful.is_look_up(result, tokens, taught)
+  claim every piece in result { together.is_one_phrase(tokens, piece.from, piece.to) }
   claim every piece in result { faithful.keeps_beds_apart(piece, tokens) }
 
   var pieces = List<Piece>(), at = 0
   while at < tokens.size {
+    invariant faithful.covers(pieces, at) and at <= tokens.size
+    invariant every piece in pieces {
+      (faithful.is_looked_up(piece, tokens, taught)
+          or faithful.is_other_form(piece, tokens, taught))
+        and faithful.skips_no_lesson(piece, tokens, taught)
+    }
+
     piece = piece_at(tokens, at, taught)
     at = piece.to
     pieces.push(piece)
@@ -191,7 +237,9 @@ fn with_tangles(tokens: [Token], parts: [Piece]) -> List<Piece> {
   proved require faithful.covers(parts, tokens.size)
   claim faithful.covers(result, tokens.size)
   claim every piece in result { parts.has(piece) or faithful.is_tangle(piece, tokens, parts) }
-  claim every piece in result { faithful.keeps_not_in_doubt(piece, tokens) }
+  claim every piece in result {
+    piece.source == :unread or not together.reaches_back(tokens, piece.from, piece.to)
+  }
 
   var pieces = List<Piece>()
   for at, part in parts {
@@ -311,7 +359,7 @@ fn unread_run(tokens: [Token], parts: [Piece]) -> Piece {
     and result.to == parts[parts.size - 1].to
 
   (from, to) = (parts[0].from, parts[parts.size - 1].to)
-  phrase = form_of(tokens[from..to])
+  phrase = form_of(tokens, from, to)
   Piece { phrase, source: :unread, terms: parts.flat_map(part => part.terms), from, to }
 }
 
@@ -322,11 +370,14 @@ fn piece_at(tokens: [Token], from: Size, taught: Glossary) -> Piece {
   claim faithful.is_looked_up(result, tokens, taught)
     or faithful.is_other_form(result, tokens, taught)
   claim faithful.skips_no_lesson(result, tokens, taught)
+  claim together.is_one_phrase(tokens, from, result.to)
   claim faithful.keeps_beds_apart(result, tokens)
 
   if longest_lesson(tokens, from, taught) is some(piece) { return piece }
 
   for to in reverse from + 1..=min(tokens.size, from + max_standard_words) {
+    invariant to > from or not glossary.standard.has(tokens[from].word)
+
     phrase = tokens[from..to].map(token => token.word[..]).join(" ")
     terms = glossary.standard.get(phrase) else continue
     if phrasing.holds_together(tokens, from, to) and not is_interrupted(tokens, from, to, taught) {
@@ -342,6 +393,12 @@ fn piece_at(tokens: [Token], from: Size, taught: Glossary) -> Piece {
 // empty answer, and at the slash of 2/DBL.
 fn is_interrupted(tokens: [Token], from: Size, to: Size, taught: Glossary) -> Bool {
   require to <= tokens.size
+  claim result or every at in from + 1..to {
+    not faithful.has_lesson(tokens, at, at, taught)
+      and not faithful.is_choice(tokens[at - 1], tokens[at])
+  }
+
+  claim if to == from + 1 { not result }
 
   for at in from + 1..to {
     if longest_lesson(tokens, at, taught) is not none { return true }
@@ -382,13 +439,22 @@ fn longest_lesson(tokens: [Token], from: Size, taught: Glossary) -> Piece? {
 
   var to = from, doubted = List<Term>()
   for known, terms in taught {
+    invariant from <= to <= tokens.size
+    invariant to == from or faithful.is_taught(tokens, from, to, taught)
+    invariant every passed, _ in taught {
+      _rest.has(passed) or every end in to + 1..=tokens.size {
+        not (faithful.has_words(passed, tokens, from, end)
+          and together.is_one_phrase(tokens, from, end))
+      }
+    }
+
     end = lesson_end(known, tokens, from) else continue
     if end > to { (to, doubted) = (end, []) }
     if end == to { doubted.extend(terms) }
   }
 
   if to == from { return none }
-  phrase = form_of(tokens[from..to])
+  phrase = form_of(tokens, from, to)
   terms = taught.get(phrase) else return Piece { phrase, source: :unread, terms: doubted, from, to }
   Piece { phrase, source: :taught, terms, from, to }
 }
@@ -396,6 +462,11 @@ fn longest_lesson(tokens: [Token], from: Size, taught: Glossary) -> Piece? {
 // Where a lesson's words end, if they begin at `from` and hold together.
 fn lesson_end(phrase: Str, tokens: [Token], from: Size) -> Size? {
   require from < tokens.size
+  claim if result is some(end) { end <= tokens.size }
+  claim every to in from + 1..=tokens.size {
+    (result == to)
+      == (faithful.has_words(phrase, tokens, from, to) and together.is_one_phrase(tokens, from, to))
+  }
 
   if not phrase.starts_with(tokens[from].word) { return none }
   words = glossary.words_in(phrase)
@@ -443,10 +514,13 @@ pub fn facts_of(pieces: [Piece], answers: Terms) -> Facts {
 
   written = pieces.filter(piece => not piece.is_unanswered).flat_map(piece => piece.terms)
   unread = pieces.filter(piece => piece.source == :unread)
-  doubted = unread.flat_map(piece => piece.terms).map(term => term.aspect)
+  doubted = unread.flat_map(piece => piece.terms)
   Facts {
     terms: written.filter(term => answers.all(answer => answer.aspect != term.aspect)) + answers,
     unread: unread.map(piece => piece.phrase),
-    in_doubt: doubted.filter(aspect => answers.all(answer => answer.aspect != aspect)),
+    in_doubt: Aspect.all.filter(
+      aspect => doubted.any(term => term.aspect == aspect)
+        and answers.all(answer => answer.aspect != aspect)
+    ),
   }
 }

@@ -1,0 +1,147 @@
+// Which words go together, said a second time for the claims, with word lists of its own. Like
+// faithful.stet it calls none of the reader's code, so never merge it with phrasing.stet.
+import unicode
+import ./faithful
+import ./glossary
+import ./reading { Piece, Token }
+
+pub spec fn is_number(word: Str) -> Bool {
+  word != "" and every c in word.bytes { '0' <= c <= '9' }
+}
+
+spec fn is_denial(word: Str) -> Bool {
+  word is "NO" | "NON" | "NOT" | "O" | "OHNE" | "SANS" | "SIN" | "WITHOUT"
+}
+
+spec fn is_caveat(word: Str) -> Bool {
+  word is "AVAILABILITY" | "AVAILABLE" | "EXCL" | "EXCLUDED" | "EXTRA" | "NOT" | "OPTIONAL"
+    or word is "POSSIBLE" | "REQ" | "REQUEST" | "RQ"
+}
+
+spec fn is_qualifier(word: Str) -> Bool {
+  is_denial(word)
+    or is_caveat(word)
+    or word is "AND" | "INCL" | "INCLUDED" | "LIMITED" | "ON" | "OR" | "PARTIAL" | "SHARED"
+    or word is "SIDE" | "SUBJECT" | "TO"
+}
+
+spec fn is_companion(word: Str) -> Bool {
+  word is "AN" | "AT" | "BY" | "CHARGE" | "CONFIRMED" | "COST" | "FEE" | "FOR" | "GUARANTEED"
+    or word is "IF" | "INC" | "ONLY" | "UPON" | "WHEN" | "WHERE"
+}
+
+// The words `from..to` mean nothing without a neighbor, as with NO, W/O and ONLY ON REQUEST.
+pub spec fn only_qualify(tokens: [Token], from: Int, to: Int) -> Bool {
+  0 <= from
+    and to <= tokens.size
+    and (any at in from..to { is_qualifier(tokens[at].word) })
+    and every at in from..to {
+      is_qualifier(tokens[at].word)
+        or is_companion(tokens[at].word)
+        or (tokens[at].word == "W" and at + 1 < to and tokens[at + 1].word == "O")
+    }
+}
+
+// Only spaces or a hyphen stand before the word at `at`, or the dot of EXCL. or INCL. does.
+pub spec fn is_near(tokens: [Token], at: Int) -> Bool {
+  0 < at < tokens.size
+    and (tokens[at].gap is " " | "-" | "_"
+      or unicode.trim(tokens[at].gap) == ""
+      or (tokens[at].gap.trim() == "." and tokens[at - 1].word is "EXCL" | "INCL"))
+}
+
+// The ends of a description are furthest, and then a comma, a semicolon or a bar.
+pub spec fn apart(tokens: [Token], at: Int) -> Int {
+  if not (0 < at < tokens.size) { return 3 }
+  if is_near(tokens, at) { return 0 }
+  gap = tokens[at].gap.bytes
+  if gap.has(',') or gap.has(';') or gap.has('|') { 2 } else { 1 }
+}
+
+// A colon is followed by a dash, a comma, a semicolon or a bar, before any word.
+pub spec fn is_empty_answer(gap: Str) -> Bool {
+  marks = gap.chars.list()
+  any colon in 0..marks.size {
+    marks[colon] == ':'
+      and any later in colon + 1..marks.size { marks[later] is '-' | '–' | '—' | ',' | ';' | '|' }
+  }
+}
+
+// The word may be the NO that answers a colon.
+spec fn answers_no(token: Token) -> Bool {
+  token.word == "NO" and token.gap.bytes.has(':') and not is_empty_answer(token.gap)
+}
+
+// The mark before the word at `at` parts the phrase `from..to`. It only does if it cuts off a
+// number in front, or words that only qualify and may as well go with those outside.
+pub spec fn parts(tokens: [Token], from: Int, at: Int, to: Int) -> Bool {
+  if not (0 <= from < at < to <= tokens.size) or is_near(tokens, at) { return false }
+  (at == from + 1
+      and is_number(tokens[from].word)
+      and not (is_number(tokens[at].word)
+        or faithful.is_joined(tokens, at)
+        or answers_no(tokens[at])))
+    or (only_qualify(tokens, from, at) and apart(tokens, from) <= apart(tokens, at))
+    or (only_qualify(tokens, at, to) and apart(tokens, to) < apart(tokens, at))
+}
+
+pub spec fn is_one_phrase(tokens: [Token], from: Int, to: Int) -> Bool {
+  opaque
+
+  0 <= from and to <= tokens.size and every at in from + 1..to { not parts(tokens, from, at, to) }
+}
+
+// The words `from..to` take something back, and are joined on to words before them.
+pub spec fn reaches_back(tokens: [Token], from: Int, to: Int) -> Bool {
+  0 < from
+    and from + 1 < to <= tokens.size
+    and faithful.is_joined(tokens, from)
+    and (tokens[to - 1].word == "NO" or any at in from + 1..to { is_caveat(tokens[at].word) })
+}
+
+// A denial or an OR comes just before the word at `at`. An O only counts as that of W/O.
+pub spec fn is_led_into(tokens: [Token], at: Int) -> Bool {
+  is_near(tokens, at)
+    and (is_denial(tokens[at - 1].word) or tokens[at - 1].word == "OR")
+    and (tokens[at - 1].word != "O" or (at > 1 and tokens[at - 2].word == "W"))
+}
+
+// With the word before it, `right` is a standard phrase that promises less than it does alone, and
+// `left` says nothing against that.
+pub spec fn splits_a_phrase(tokens: [Token], left: Piece, right: Piece) -> Bool {
+  is_one_phrase(tokens, left.to - 1, right.to)
+    and glossary.standard.get(faithful.spelled(tokens, left.to - 1, right.to)) is some(whole)
+    and any term in right.terms {
+      (every meant in whole { not meant.keeps(term) })
+        and every other in left.terms { other.aspect != term.aspect or other == term }
+    }
+}
+
+// These are all the reasons for which two neighboring pieces can't be read apart.
+pub spec fn are_tangled(tokens: [Token], left: Piece, right: Piece) -> Bool {
+  reaches_back(tokens, right.from, right.to)
+    or (right.source != :unread and right.from < tokens.size and answers_no(tokens[right.from]))
+    or (right.source == :taught and only_qualify(tokens, right.from, right.to))
+    or (left.source == :taught
+      and (only_qualify(tokens, left.from, left.to)
+        or is_led_into(tokens, left.to)
+        or splits_a_phrase(tokens, left, right)))
+}
+
+// An empty answer follows one of the piece's words, or a colon does and then the description ends.
+pub spec fn has_empty_answer(tokens: [Token], end: Str, piece: Piece) -> Bool {
+  any at in piece.from + 1..=min(piece.to, tokens.size) {
+    if at < tokens.size { is_empty_answer(tokens[at].gap) } else { end.bytes.has(':') }
+  }
+}
+
+// The right piece only rounds off the left one, or a slash makes them a choice in one aspect.
+pub spec fn are_one_label(tokens: [Token], left: Piece, right: Piece) -> Bool {
+  if right.phrase is "BED" | "BEDS" | "INCL" | "INCLUDED" | "RATE" | "RM" | "ROOM" {
+    return is_near(tokens, right.from)
+  }
+
+  right.from < tokens.size and tokens[right.from].gap.bytes.has('/') and any a in left.terms {
+    any b in right.terms { a.aspect == b.aspect }
+  }
+}
