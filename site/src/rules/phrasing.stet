@@ -16,7 +16,11 @@ fn distance(tokens: [Token], at: Int) -> Int {
   if gap.bytes.any(c => c is ',' | ';' | '|') { 2 } else { 1 }
 }
 
-pub fn is_number(word: Str) -> Bool { word != "" and word.bytes.all(c => c.is_digit()) }
+pub fn is_number(word: Str) -> Bool {
+  claim result == together.is_number(word)
+
+  word != "" and word.bytes.all(c => c.is_digit())
+}
 
 // Whether what a word means depends on which of its neighbors it goes with.
 pub fn leans_on_neighbor(word: Str) -> Bool {
@@ -43,8 +47,11 @@ pub fn holds_together(tokens: [Token], from: Int, to: Int) -> Bool {
 
 fn is_cut(tokens: [Token], from: Size, to: Int) -> Bool {
   require to <= tokens.size
+  claim result == any at in from + 1..to { together.parts(tokens, from, at, to) }
 
   for at in from + 1..to {
+    invariant every passed in from + 1..at { not together.parts(tokens, from, passed, to) }
+
     inside = distance(tokens, at)
     if inside == 0 { continue }
 
@@ -87,6 +94,8 @@ fn is_taught_alone(tokens: [Token], piece: Piece) -> Bool {
 
 // In SEA VIEW: NO BALCONY: YES, the NO of NO BALCONY is an answer about the view.
 fn may_answer(token: Token) -> Bool {
+  claim result == together.answers_no(token)
+
   token.word == "NO" and token.gap.has(':') and not is_empty_answer(token.gap)
 }
 

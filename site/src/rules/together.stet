@@ -68,7 +68,7 @@ pub spec fn is_empty_answer(gap: Str) -> Bool {
 }
 
 // The word may be the NO that answers a colon.
-spec fn answers_no(token: Token) -> Bool {
+pub spec fn answers_no(token: Token) -> Bool {
   token.word == "NO" and token.gap.bytes.has(':') and not is_empty_answer(token.gap)
 }
 
