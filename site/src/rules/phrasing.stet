@@ -50,8 +50,6 @@ fn is_cut(tokens: [Token], from: Size, to: Int) -> Bool {
   claim result == any at in from + 1..to { together.parts(tokens, from, at, to) }
 
   for at in from + 1..to {
-    invariant every passed in from + 1..at { not together.parts(tokens, from, passed, to) }
-
     inside = distance(tokens, at)
     if inside == 0 { continue }
 

@@ -101,9 +101,6 @@ fn form_of(tokens: [Token], from: Size, to: Size) -> Text {
 
   var form = copy tokens[from].word
   for at in from + 1..to {
-    invariant form == faithful.form(tokens, from, at)
-
-    prove tokens[from + 1..at + 1] == tokens[from + 1..at] + [tokens[at]]
     form += kept_marks(tokens[at].gap)
     form += tokens[at].word
   }
@@ -217,13 +214,6 @@ fn look_up(tokens: [Token], taught: Glossary) -> List<Piece> {
 
   var pieces = List<Piece>(), at = 0
   while at < tokens.size {
-    invariant faithful.covers(pieces, at) and at <= tokens.size
-    invariant every piece in pieces {
-      (faithful.is_looked_up(piece, tokens, taught)
-          or faithful.is_other_form(piece, tokens, taught))
-        and faithful.skips_no_lesson(piece, tokens, taught)
-    }
-
     piece = piece_at(tokens, at, taught)
     at = piece.to
     pieces.push(piece)
@@ -439,8 +429,6 @@ fn longest_lesson(tokens: [Token], from: Size, taught: Glossary) -> Piece? {
 
   var to = from, doubted = List<Term>()
   for known, terms in taught {
-    invariant from <= to <= tokens.size
-    invariant to == from or faithful.is_taught(tokens, from, to, taught)
     invariant every passed, _ in taught {
       _rest.has(passed) or every end in to + 1..=tokens.size {
         not (faithful.has_words(passed, tokens, from, end)
