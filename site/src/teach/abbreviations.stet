@@ -7,7 +7,7 @@ import ./teaching
 pub view Abbreviations() {
   live entries = vocabulary.entries(state.desk, state.reviews)
   live columns = [
-    data_table.column("phrase", "Abbreviation"),
+    data_table.column("phrase", "Abbreviation", cell_class: "wrap"),
     data_table.column("supplier", "Supplier", filter: true),
     data_table.column("meaning", "Meaning", cell_class: "wrap"),
     data_table.column("offers", "Offers"),

@@ -57,3 +57,13 @@ test "MATR KING and MATR/KING are two lessons, each with its own meaning" {
   open_offer(tab, spaced)
   expect tab.is_visible("Seafront Suite: Equal")
 }
+
+test "a long lesson wraps, and leaves its button in view" {
+  tab = open_tab("/")
+  paste_offers(tab, "Sunbeds", "Hotel Miramar", "NO BALC{"/DLX/SV+BB".repeat(30)}")
+  teach(tab, "NO BALC{"/DLX/SV+BB".repeat(30)}: Teach this", "Deluxe")
+  tab.resize(1366, 800)
+  open_screen(tab, "Abbreviations")
+  button = tab.bounding_box(css("[aria-label^='Change NO BALC']"))
+  expect button.x + button.width <= 1366.0
+}

@@ -1,0 +1,2 @@
+/* A lesson may be a long run with no spaces in it. */
+code { display: inline-block; min-width: 9rem; overflow-wrap: anywhere }
