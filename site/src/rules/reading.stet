@@ -284,6 +284,13 @@ fn with_open_denials(tokens: [Token], parts: [Piece]) -> List<Piece> {
       prove parts[at].from < parts[first_end - 1].to < parts[end - 1].to
       pieces.push(unread_run(tokens, parts[at..end]))
     } else {
+      prove every part in parts[at..end - 1] { not faithful.runs_on(tokens, part.from, part.to) }
+      prove if faithful.has_denial(tokens, parts[end - 1].from, parts[end - 1].to) {
+        faithful.has_denial(tokens, parts[at].from, parts[end - 1].to)
+      }
+
+      prove not faithful.runs_on(tokens, parts[end - 1].from, parts[end - 1].to)
+      prove every part in parts[at..end] { not faithful.runs_on(tokens, part.from, part.to) }
       pieces.extend(parts[at..end])
     }
 
