@@ -41,6 +41,7 @@
 [data-aspect="outside"] { --hue: 150 }
 [data-aspect="meals"] { --hue: 40 }
 [data-aspect="cancellation"] { --hue: 350 }
+[data-aspect="guests"] { --hue: 185 }
 
 [data-aspect] {
   --aspect-ink: light-dark(oklch(0.44 0.1 var(--hue)), oklch(0.84 0.09 var(--hue)));

@@ -15,7 +15,7 @@ test "every screen fits a phone" {
 test "a laptop shows the whole comparison above the verdict's buttons" {
   tab = open_tab("/")
   tab.resize(1366, 700)
-  last_row = tab.bounding_box(css("li[data-aspect=cancellation]"))
+  last_row = tab.bounding_box(css(".comparison li:last-child"))
   expect last_row.y + last_row.height <= tab.bounding_box(css(".reason")).y
 }
 

@@ -27,6 +27,15 @@ pub fn teach(tab: BrowserTab, word: Str, label: Str) {
 
 pub fn open_screen(tab: BrowserTab, name: Str) { tab.click(css("[role=tab] .name", text: name)) }
 
+// Changes what one of the catalog's rooms promises, and goes back to the queue.
+pub fn set_guests(tab: BrowserTab, room: Str, hotel: Str, label: Str) {
+  open_screen(tab, "Catalog")
+  tab.click("Change {room} at {hotel}")
+  tab.type(role(:field, "Guests"), label)
+  tab.click("Save")
+  open_screen(tab, "Queue")
+}
+
 pub fn paste_offers(tab: BrowserTab, supplier: Str, hotel: Str, text: Str) {
   tab.click("Add offers")
   tab.type("Supplier", supplier)

@@ -136,3 +136,27 @@ pub view DoorTag(term: Term) {
     <text x="27" y="97">{bottom}</text>
   </g>
 }
+
+// The party stands in a row from the door, low enough to leave the pillows in sight.
+pub view Party(term: Term) {
+  for at in 0..term.adults {
+    <g class="adult" transform="translate({18 + at * 21} 157)" fill="#2c3f63"><Person/></g>
+  }
+  for at in 0..term.children {
+    <g
+      class="child"
+      transform="translate({16 + term.adults * 21 + at * 16} 157) scale(0.68)"
+      fill="#b8452c"
+    >
+      <Person/>
+    </g>
+  }
+}
+
+// The outline sets a person off from the bed behind them.
+view Person() {
+  <g stroke="#fffaf0" stroke-width="1.5" stroke-linejoin="round">
+    <path d="M-6 0v-11h-2.5v-10q0-6 6-6h5q6 0 6 6v10H6V0Z"/>
+    <circle cy="-32.5" r="5.5"/>
+  </g>
+}

@@ -35,5 +35,6 @@ pub view AspectIcon(aspect: Aspect) {
     :outside => <Icon name={icons.fence}/>
     :meals => <Icon name={icons.utensils}/>
     :cancellation => <Icon name={icons.calendar_x}/>
+    :guests => <Icon name={icons.users}/>
   }
 }

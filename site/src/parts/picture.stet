@@ -40,6 +40,7 @@ view Part(term: Term) {
     :outside => <furniture.Outside term={term}/>
     :meals => <furniture.Meals term={term}/>
     :cancellation => <furniture.DoorTag term={term}/>
+    :guests => <furniture.Party term={term}/>
   }
 }
 
@@ -50,6 +51,7 @@ table Spot  | x: Int | y: Int | width: Int | height: Int {
   railing   | 212    | 92     | 132        | 24
   table_top | 230    | 122    | 96         | 30
   door      | 8      | 50     | 38         | 56
+  doormat   | 8      | 116    | 46         | 40
 }
 
 table spot_for(aspect: Aspect) -> Spot {
@@ -59,6 +61,7 @@ table spot_for(aspect: Aspect) -> Spot {
   :outside      => :railing
   :meals        => :table_top
   :cancellation => :door
+  :guests       => :doormat
 }
 
 view Doubt(aspect: Aspect) {

@@ -60,7 +60,7 @@ figcaption b {
 }
 
 /* The pictures give way first, so that a laptop shows every row without scrolling. */
-.sides :global(.picture) { max-width: max(13rem, (100dvh - 37rem) * 2.25) }
+.sides :global(.picture) { max-width: max(13rem, (100dvh - 39rem) * 2.25) }
 
 .seal {
   display: grid;
@@ -124,7 +124,7 @@ li:not([data-outcome="same"]) { background: var(--tone-soft) }
 .silent { color: var(--muted-foreground); font-style: italic }
 
 @media (height < 780px) {
-  li { min-height: 1.85rem; padding-block: 0 }
+  li { min-height: 1.7rem; padding-block: 0 }
   .sides { padding-block: 0.4rem 0.5rem }
 }
 

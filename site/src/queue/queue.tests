@@ -9,9 +9,16 @@ test "the first waiting offer is expanded beside its likeliest room" {
   expect tab.texts(css(".word span"))
     == ["Double bed", "Deluxe", "Sea view", "Balcony", "Half board", "Free until 24 hours before"]
   expect shown_room(tab) == "Deluxe Sea Flex"
-  expect tab.texts(css(".promised"))
-    == ["Deluxe", "Double bed", "Sea view", "Balcony", "Breakfast", "Free until 48 hours before"]
-  expect tab.texts(css(".outcome")) == ["Same", "Same", "Same", "Same", "Upgrade", "Upgrade"]
+  expect tab.texts(css(".promised")) == [
+    "Deluxe",
+    "Double bed",
+    "Sea view",
+    "Balcony",
+    "Breakfast",
+    "Free until 48 hours before",
+    "No promise",
+  ]
+  expect tab.texts(css(".outcome")) == ["Same", "Same", "Same", "Same", "Upgrade", "Upgrade", ""]
   expect tab.is_visible("Looks better")
 }
 
@@ -27,7 +34,7 @@ test "another room can be compared, and the choice doesn't follow to the next of
   tab = open_tab("/")
   tab.click("Garden Twin: Different")
   expect tab.texts(css(".outcome"))
-    == ["Upgrade", "Lacking", "Lacking", "Upgrade", "Upgrade", "Upgrade"]
+    == ["Upgrade", "Lacking", "Lacking", "Upgrade", "Upgrade", "Upgrade", ""]
   open_offer(tab, "MATR SUP GV/SSV BB")
   expect shown_room(tab) == "Superior Side Sea"
   expect tab.texts(css(".offered")) == [
@@ -36,6 +43,7 @@ test "another room can be compared, and the choice doesn't follow to the next of
     "Garden view or side sea view?",
     "Not stated",
     "Breakfast",
+    "Not stated",
     "Not stated",
   ]
 }

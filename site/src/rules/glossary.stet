@@ -56,12 +56,14 @@ table spellings(term: Term) -> Str {
   :free_48_hours   => "FC48, FC48H, FC 48H, CXL 48H, FREE CXL 48H"
   :free_24_hours   => "FC24, FC24H, FC 24H, CXL 24H, FREE CXL 24H"
   :free_to_arrival => "FC0, FREE CXL UNTIL ARRIVAL"
+  else             => ""
 }
 
 fn build_standard() -> Glossary {
   var glossary = Glossary()
   for phrase in fillers.split_text(", ") { glossary[phrase] = [] }
   for term in Term.all {
+    if spellings(term) == "" { continue }
     for phrase in spellings(term).split_text(", ") { glossary[phrase] = [term] }
   }
 

@@ -1,7 +1,7 @@
 import ./reading
 
 test "no phrase is given two meanings" {
-  listed = Term.all.sum(term => spellings(term).split_text(", ").list().size)
+  listed = Term.all.sum(term => spellings(term).split_text(", ").list().count(it => it != ""))
   expect standard.size == listed + fillers.split_text(", ").list().size
 }
 
@@ -114,9 +114,9 @@ test "every standard phrase means what its words say" {
   }
 }
 
-test "every term has a standard phrase, and a label of its own" {
+test "every term but a party has a standard phrase, and each has a label of its own" {
   for term in Term.all {
-    expect standard.any((_, meaning) => meaning == [term])
+    expect term.aspect == :guests or standard.any((_, meaning) => meaning == [term])
     expect Term.all.count(other => other.label == term.label) == 1
   }
 }

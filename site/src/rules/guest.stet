@@ -34,6 +34,7 @@ pub type Wish =
   | cancels_two_days_ahead
   | cancels_a_day_ahead
   | cancels_on_the_day
+  | brings(adults: Int, children: Int)
 
 // Whether a guest who's told `term` can count on `wish`.
 pub spec fn grants(term: Term, wish: Wish) -> Bool {
@@ -69,7 +70,14 @@ pub spec fn grants(term: Term, wish: Wish) -> Bool {
     :cancels_two_days_ahead => notice_hours(term) is some(notice) and notice <= 2 * 24
     :cancels_a_day_ahead => notice_hours(term) is some(notice) and notice <= 24
     :cancels_on_the_day => notice_hours(term) is some(notice) and notice <= 0
+    :brings(adults, children) => has_places(term, adults, children)
   }
+}
+
+// Each adult has an adult's place, and each child has a child's or one that the adults left over.
+spec fn has_places(party: Term, adults: Int, children: Int) -> Bool {
+  left_over = party.adults - adults
+  party.aspect == :guests and left_over >= 0 and children <= party.children + left_over
 }
 
 spec fn notice_hours(term: Term) -> Int? {
@@ -93,5 +101,5 @@ pub proof fn no_guest_loses(term: Term, promise: Term, wish: Wish) {
 pub proof fn no_upgrade_is_missed(term: Term, promise: Term) {
   claim term.aspect != promise.aspect
     or term.keeps(promise)
-    or any wish in Wish.all { grants(promise, wish) and not grants(term, wish) }
+    or any wish: Wish { grants(promise, wish) and not grants(term, wish) }
 }

@@ -80,6 +80,7 @@ table plain_question(aspect: Aspect) -> Str {
   :outside      => "Does it have a balcony or a terrace?"
   :meals        => "Which meals are included, if any?"
   :cancellation => "Until when can it be canceled for free, if at all?"
+  :guests       => "How many adults and children is it for?"
 }
 
 pub fn Letter.question_count(self) -> Int { @topics.sum(topic => topic.questions.size) }

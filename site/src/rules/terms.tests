@@ -19,3 +19,21 @@ test "the hotel's choice of beds leaves a double open" {
 test "a new term takes the place of the one for its aspect" {
   expect with_term([:sea_view, :twin], :garden_view) == [:twin, :garden_view]
 }
+
+test "there's one term for each party, and its label has its numbers" {
+  var expected = List<(Int, Int, Text)>()
+  for adults in 1..=6 {
+    for children in 0..=4 {
+      rest = if children == 0 { "" } else { " and {children.with_noun("child", "children")}" }
+      expected.push((adults, children, "{adults.with_noun("adult", "adults")}{rest}"))
+    }
+  }
+
+  expect Aspect.guests.terms().map(it => (it.adults, it.children, Text(it.label))) == expected
+}
+
+test "a child may have an adult's place, but never the other way round" {
+  expect Term.adults_4.keeps(:adults_2_children_2) and not Term.adults_2_children_2.keeps(:adults_4)
+  expect not Term.adults_1_children_4.keeps(:adults_2)
+  expect not Term.adults_3.keeps(:adults_2_children_2)
+}

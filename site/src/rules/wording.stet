@@ -38,7 +38,7 @@ pub fn upgrades(facts: Facts, room: Room) -> List<Text> {
   // The guest is only told of what the offer states, and doesn't contradict.
   claim every upgrade in result {
     any term in facts.terms {
-      upgrade == term.label.lower_ascii()
+      upgrade == as_upgrade(term)
         and not room.promises.has(term)
         and every other in facts.terms { other.aspect != term.aspect or other == term }
     }
@@ -47,7 +47,13 @@ pub fn upgrades(facts: Facts, room: Room) -> List<Text> {
   claim if compare.judge(facts, room.promises) == :better { not result.is_empty() }
 
   aspects_where(facts, room, outcome => outcome == :upgrade)
-    .map(aspect => offered(facts, aspect).lower_ascii())
+    .filter_map(aspect => terms.term_for(facts.terms, aspect))
+    .map(as_upgrade)
+}
+
+// It has to follow "The guest gets".
+fn as_upgrade(term: Term) -> Text {
+  if term.aspect == :guests { "room for {term.label}" } else { term.label.lower_ascii() }
 }
 
 // Why the page finds what it does.
