@@ -55,3 +55,12 @@ test "a party that's taught for one supplier is kept, and isn't read for another
   expect tab.texts(css(".source :is(strong, code)")) == ["Bedbridge", miramar, text]
   expect tab.is_visible("TPL: Teach this") and not can_map_to_any_room(tab)
 }
+
+test "a room for one isn't sold as a double that names no party" {
+  tab = open_tab("/")
+  paste_offers(tab, "Sunbeds", miramar, "DBL DLX SV BB SOLO")
+  teach(tab, "SOLO: Teach this", "1 adult")
+  expect guests_row(tab) == ["1 adult", "Lacking", "2 adults, going by its beds"]
+  expect tab.texts(css(".reason")) == ["The room promises what the offer lacks: room for 2 adults."]
+  expect not can_map_to_any_room(tab)
+}

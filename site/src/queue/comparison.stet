@@ -38,16 +38,14 @@ pub view RoomPicker(review: Review, shown: Candidate) {
 
 pub view Comparison(review: Review, candidate: Candidate) {
   promises = candidate.room.promises
+  asked =
+    Aspect.all.filter(aspect => compare.promise_for(review.facts, promises, aspect) is not none)
 
   <section class="comparison" aria-label="Comparison">
     <div class="sides">
       <figure>
         <figcaption><small>"The offer from"</small> <b>{review.offer.supplier}</b></figcaption>
-        <Picture
-          facts={review.facts}
-          asked={promises.map(promise => promise.aspect)}
-          label="The offer"
-        />
+        <Picture facts={review.facts} asked={asked} label="The offer"/>
       </figure>
       <div class="seal" data-verdict={candidate.found.name}>
         <span><VerdictIcon verdict={candidate.found}/></span>
@@ -68,7 +66,7 @@ pub view Comparison(review: Review, candidate: Candidate) {
 
 view AspectRow(review: Review, candidate: Candidate, aspect: Aspect) {
   outcome = compare.outcome(review.facts, candidate.room.promises, aspect)
-  promise = terms.term_for(candidate.room.promises, aspect)
+  promise = compare.promise_for(review.facts, candidate.room.promises, aspect)
 
   <li data-outcome={outcome.name} data-aspect={aspect.name}>
     <span class="aspect"><AspectIcon aspect={aspect}/>{aspect.label}</span>
@@ -95,6 +93,8 @@ view AspectRow(review: Review, candidate: Candidate, aspect: Aspect) {
     <span class="outcome">
       if outcome != :not_promised { {outcome.label} }
     </span>
-    <span class="promised" class.silent={promise is none}>{promise?.label else "No promise"}</span>
+    <span class="promised" class.silent={promise is none}>
+      {wording.promised(review.facts, candidate.room.promises, aspect)}
+    </span>
   </li>
 }

@@ -38,9 +38,17 @@ pub table Outcome | label: Str     | is_kept: Bool | distance: Int {
 // Whether an answer about that aspect could settle the matter. A run in doubt needs a lesson.
 pub fn Outcome.is_open(self) -> Bool { self is :too_loose | :conflict | :unstated }
 
+// What the offer is held to in one aspect. A room that names no party goes by its beds, but only
+// beside an offer that speaks of guests.
+pub fn promise_for(facts: Facts, promises: Terms, aspect: Aspect) -> Term? {
+  if terms.term_for(promises, aspect) is some(named) { return named }
+  if aspect != :guests or stated(facts, aspect) == :nothing { return none }
+  terms.party_by_beds(promises)
+}
+
 pub fn outcome(facts: Facts, promises: Terms, aspect: Aspect) -> Outcome {
   offered = stated(facts, aspect)
-  promise = terms.term_for(promises, aspect) else {
+  promise = promise_for(facts, promises, aspect) else {
     if offered == :in_doubt { return :in_doubt }
     return if offered is :one(term) and term.rank > 0 { :upgrade } else { :not_promised }
   }
@@ -57,21 +65,40 @@ pub fn outcome(facts: Facts, promises: Terms, aspect: Aspect) -> Outcome {
 }
 
 // The first rule. Every word of the offer is understood, and for each of the room's promises the
-// offer states one thing, which is that or better.
+// offer states one thing, which is that or better. If the room names no party and the offer does,
+// it names just one, with an adult's place for each that the room's beds are for.
 pub spec fn is_safe_to_sell(facts: Facts, promises: [Term]) -> Bool {
-  facts.unread.is_empty() and every promise in promises {
-    any term in facts.terms {
-      term.keeps(promise)
-        and every other in facts.terms { other.aspect != promise.aspect or other == term }
-    }
-  }
+  facts.unread.is_empty()
+    and (every promise in promises {
+      any term in facts.terms {
+        term.keeps(promise)
+          and every other in facts.terms { other.aspect != promise.aspect or other == term }
+      }
+    })
+    and (names_party(promises) or every term in facts.terms {
+      term.aspect != :guests
+        or (term.adults >= guest.adults_by_beds(promises)
+          and every other in facts.terms { other.aspect != :guests or other == term })
+    })
+}
+
+spec fn names_party(promises: [Term]) -> Bool {
+  any promise in promises { promise.aspect == :guests }
+}
+
+// The room lists the term, or else it names no party and its beds are for just this one.
+pub spec fn is_promised(term: Term, promises: [Term]) -> Bool {
+  promises.has(term)
+    or (not names_party(promises)
+      and term.adults == guest.adults_by_beds(promises)
+      and term.children == 0)
 }
 
 // The offer has something that's worth having, and that the room doesn't promise.
 pub spec fn has_more(facts: Facts, promises: [Term]) -> Bool {
   any term in facts.terms {
     term.rank > 0
-      and not promises.has(term)
+      and not is_promised(term, promises)
       and every other in facts.terms { other.aspect != term.aspect or other == term }
   }
 }
@@ -97,6 +124,19 @@ pub proof fn no_guest_is_let_down(facts: Facts, promises: Terms, wish: guest.Wis
   }
 }
 
+// An offer for a party is never sold as a room for more adults, or for more guests in all.
+pub proof fn no_party_is_too_small(facts: Facts, promises: Terms, party: Term) {
+  require facts.terms.has(party) and party.aspect == :guests
+  require judge(facts, promises).is_mapping
+
+  claim every promise in promises {
+    party.adults >= promise.adults
+      and party.adults + party.children >= promise.adults + promise.children
+  }
+
+  claim names_party(promises) or party.adults >= guest.adults_by_beds(promises)
+}
+
 // The second rule. If one room is sold as another as an upgrade, the other is never sold as it.
 pub proof fn no_upgrade_runs_backward(a: Facts, b: Facts) {
   require terms.has_one_each(a.terms) and terms.has_one_each(b.terms)
@@ -119,11 +159,12 @@ pub proof fn no_doubt_looks_settled(pieces: [Piece], answers: Terms, promises: T
 pub fn distance(facts: Facts, promises: Terms) -> Int {
   as_written = Facts { terms: facts.terms }
   Aspect.all.sum(aspect => aspect.weight * outcome(as_written, promises, aspect).distance)
-    + promises.sum(promise => ranks_above(as_written, promise))
+    + Aspect.all.sum(aspect => ranks_above(as_written, promises, aspect))
 }
 
 // A large upgrade gives more away than a small one, so it's further off.
-fn ranks_above(facts: Facts, promise: Term) -> Int {
-  :one(term) = stated(facts, promise.aspect) else return 0
+fn ranks_above(facts: Facts, promises: Terms, aspect: Aspect) -> Int {
+  promise = promise_for(facts, promises, aspect) else return 0
+  :one(term) = stated(facts, aspect) else return 0
   if term.keeps(promise) { term.rank - promise.rank } else { 0 }
 }

@@ -78,3 +78,39 @@ test "a row rests on the supplier's answer, if there's one, though the run is st
   facts = reading.facts_of(reading.read("DBL DLX BB NO BALC/GV", Map()), [:sea_view])
   expect outcome(facts, sea_double, :outlook) == :same and judge(facts, sea_double) == :unclear
 }
+
+test "a room that names no party goes by its beds, unless the offer says nothing of guests" {
+  (beds, adults) = each(
+    (Terms([]), 1),
+    (Terms([:single]), 1),
+    (Terms([:double_or_twin]), 2),
+    (Terms([:twin]), 2),
+    (Terms([:double]), 2),
+    (Terms([:queen]), 2),
+    (Terms([:king]), 2),
+    (Terms([:two_doubles]), 2),
+    (Terms([:triple]), 3),
+  )
+  expect judge(Facts { terms: beds }, beds) == :equal
+  for party in Aspect.guests.terms() {
+    expected: Verdict = if party.adults < adults {
+      :different
+    } else if party.adults + party.children == adults {
+      :equal
+    } else {
+      :better
+    }
+
+    expect (party, judge(Facts { terms: beds + [party] }, beds)) == (party, expected)
+  }
+}
+
+test "a party that a room names counts in place of its beds" {
+  expect judge(Facts { terms: [:double, :adults_1] }, [:double, :adults_1]) == :equal
+  expect judge(Facts { terms: [:double, :adults_2] }, [:double, :adults_1]) == :better
+  expect judge(Facts { terms: [:triple] }, [:triple, :adults_3]) == :unclear
+}
+
+test "two parties conflict, even if either would do" {
+  expect outcome(Facts { terms: [:adults_2, :adults_3] }, [:double], :guests) == :conflict
+}

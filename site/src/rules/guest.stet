@@ -80,6 +80,12 @@ spec fn has_places(party: Term, adults: Int, children: Int) -> Bool {
   party.aspect == :guests and left_over >= 0 and children <= party.children + left_over
 }
 
+// How many adults would book a room that only tells them of its beds.
+pub spec fn adults_by_beds(promises: [Term]) -> Int {
+  if promises.has(:triple) { return 3 }
+  if any promise in promises { grants(promise, :sleeps_two) } { 2 } else { 1 }
+}
+
 spec fn notice_hours(term: Term) -> Int? {
   match term {
     :free_14_days => 14 * 24

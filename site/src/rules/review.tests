@@ -102,3 +102,28 @@ test "nothing done for one supplier touches another, and a new verdict stands" (
     expect reviews(desk)[1] == before
   }
 }
+
+test "of rooms that differ only in their guests, one with the offer's own party is the likeliest" {
+  var desk = Desk()
+  desk.add_room("Miramar", "By its beds", [:double])
+  for party in terms.Aspect.guests.terms() {
+    desk.add_room("Miramar", party.label, [:double, party])
+  }
+
+  offer = desk.add_offer("Ana", "Miramar", "A1", "DBL")
+  expect reviews(desk)[0].shown()?.room.name == "By its beds"
+  for party in terms.Aspect.guests.terms() {
+    desk.answer(offer, party)
+    expect reviews(desk)[0].shown()?.room.name == party.label
+  }
+}
+
+test "a room that goes by its beds is no likelier than one that names a nearer party" {
+  var desk = Desk()
+  desk.add_room("Miramar", "By its beds", [:double])
+  desk.add_room("Miramar", "Triple", [:double, :adults_3])
+  desk.add_room("Miramar", "Single use", [:double, :adults_1])
+  desk.answer(desk.add_offer("Ana", "Miramar", "A1", "DBL"), :adults_4)
+  expect reviews(desk)[0].candidates.map(it => it.room.name)
+    == ["Triple", "By its beds", "Single use"]
+}

@@ -138,6 +138,15 @@ pub fn term_for(terms: [Term], aspect: Aspect) -> Term? {
   terms.first_where(term => term.aspect == aspect)
 }
 
+// The party that a room is taken to be for, if it names none.
+pub fn party_by_beds(promises: [Term]) -> Term {
+  match term_for(promises, :beds) {
+    none | some(:single) => :adults_1
+    some(:triple) => :adults_3
+    some(_) => :adults_2
+  }
+}
+
 // Gives `terms` with `term` in place of whatever they said about its aspect.
 pub fn with_term(terms: Terms, term: Term) -> Terms { without(terms, term.aspect) + [term] }
 

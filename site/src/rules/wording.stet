@@ -4,7 +4,7 @@ import ./desk { Room }
 import ./glossary
 import ./reading { Facts }
 import ./review { Candidate, Status }
-import ./terms { Aspect, Term }
+import ./terms { Aspect, Term, Terms }
 
 // Such as "a, b and c".
 pub fn in_a_row(items: [Text]) -> Text {
@@ -28,6 +28,14 @@ pub fn offered(facts: Facts, aspect: Aspect) -> Text {
   }
 }
 
+// What the offer is held to, and where that came from if the room doesn't list it.
+pub fn promised(facts: Facts, promises: Terms, aspect: Aspect) -> Text {
+  promise = compare.promise_for(facts, promises, aspect) else return "No promise"
+  if promises.has(promise) { return promise.label }
+  has_beds = terms.term_for(promises, :beds) is not none
+  "{promise.label}, {if has_beds { "going by its beds" } else { "as it promises no beds" }}"
+}
+
 // The aspects that come out in a certain way when the offer is compared with the room.
 fn aspects_where(facts: Facts, room: Room, test: fn(Outcome) -> Bool) -> List<Aspect> {
   Aspect.all.filter(aspect => test(compare.outcome(facts, room.promises, aspect)))
@@ -38,8 +46,8 @@ pub fn upgrades(facts: Facts, room: Room) -> List<Text> {
   // The guest is only told of what the offer states, and doesn't contradict.
   claim every upgrade in result {
     any term in facts.terms {
-      upgrade == as_upgrade(term)
-        and not room.promises.has(term)
+      upgrade == in_a_sentence(term)
+        and not compare.is_promised(term, room.promises)
         and every other in facts.terms { other.aspect != term.aspect or other == term }
     }
   }
@@ -48,11 +56,11 @@ pub fn upgrades(facts: Facts, room: Room) -> List<Text> {
 
   aspects_where(facts, room, outcome => outcome == :upgrade)
     .filter_map(aspect => terms.term_for(facts.terms, aspect))
-    .map(as_upgrade)
+    .map(in_a_sentence)
 }
 
-// It has to follow "The guest gets".
-fn as_upgrade(term: Term) -> Text {
+// A term as something that a guest gets, or that an offer lacks.
+fn in_a_sentence(term: Term) -> Text {
   if term.aspect == :guests { "room for {term.label}" } else { term.label.lower_ascii() }
 }
 
@@ -69,8 +77,8 @@ pub fn reason(facts: Facts, candidate: Candidate) -> Text {
 
 fn lacks(facts: Facts, room: Room) -> List<Text> {
   aspects_where(facts, room, outcome => outcome == :lacking)
-    .filter_map(aspect => terms.term_for(room.promises, aspect))
-    .map(promise => promise.label.lower_ascii())
+    .filter_map(aspect => compare.promise_for(facts, room.promises, aspect))
+    .map(in_a_sentence)
 }
 
 fn doubts(facts: Facts, room: Room) -> List<Text> {

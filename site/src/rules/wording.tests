@@ -15,3 +15,11 @@ test "each finding gives its reason" {
   expect reason_for("XX YY")
     == "XX and YY aren't understood yet. The offer doesn't settle the beds, view and meals."
 }
+
+test "the room's side of the Guests row says where its number came from" {
+  couple = Facts { terms: [:adults_2] }
+  expect promised(couple, [:triple], :guests) == "3 adults, going by its beds"
+  expect promised(couple, [:deluxe], :guests) == "1 adult, as it promises no beds"
+  expect promised(couple, [:triple, :adults_2], :guests) == "2 adults"
+  expect promised(Facts { terms: [:triple] }, [:triple], :guests) == "No promise"
+}
