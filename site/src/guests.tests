@@ -64,3 +64,26 @@ test "a room for one isn't sold as a double that names no party" {
   expect tab.texts(css(".reason")) == ["The room promises what the offer lacks: room for 2 adults."]
   expect not can_map_to_any_room(tab)
 }
+
+fn beds_outcome(tab: BrowserTab) -> List<Text> { tab.texts(css("li[data-aspect=beds] .outcome")) }
+
+test "a double for one adult can't be mapped to any room for two" {
+  tab = open_tab("/")
+  paste_offers(
+    tab,
+    "Sunbeds",
+    miramar,
+    each("DUS DLX SV BB", "Deluxe Double Single Use, Sea View, Breakfast"),
+  )
+  tab.click("Deluxe Sea View: Different")
+  expect beds_outcome(tab) == ["Same"] and guests_row(tab)[1] == "Lacking"
+  expect not can_map_to_any_room(tab)
+}
+
+test "an offer for one adult fits a single room" {
+  (text, verdict) = each(("SGL STD BB SGL USE", "Equal"), ("DUS STD BB", "Better"))
+  tab = open_tab("/")
+  paste_offers(tab, "Sunbeds", alpenhof, text)
+  tab.click("Alpine Single: {verdict}")
+  expect guests_row(tab) == ["1 adult", "Same", "1 adult, going by its beds"]
+}

@@ -60,7 +60,7 @@ test "a choice of two beds is only sold as what the guest would get with either"
       facts = facts_in("JSTE {left}{slash}{right} HB")
       for promise in Aspect.beds.terms() {
         if judge(facts, [promise]).is_mapping {
-          expect (left_terms + right_terms).all(bed => bed.keeps(promise))
+          expect (left_terms + right_terms).all(term => term.aspect != :beds or term.keeps(promise))
         }
       }
     }

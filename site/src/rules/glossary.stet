@@ -56,6 +56,7 @@ table spellings(term: Term) -> Str {
   :free_48_hours   => "FC48, FC48H, FC 48H, CXL 48H, FREE CXL 48H"
   :free_24_hours   => "FC24, FC24H, FC 24H, CXL 24H, FREE CXL 24H"
   :free_to_arrival => "FC0, FREE CXL UNTIL ARRIVAL"
+  :adults_1        => "SGL USE, SINGLE USE"
   else             => ""
 }
 
@@ -67,6 +68,7 @@ fn build_standard() -> Glossary {
     for phrase in spellings(term).split_text(", ") { glossary[phrase] = [term] }
   }
 
+  glossary["DUS"] = [:double, :adults_1]
   glossary
 }
 

@@ -2,7 +2,8 @@ import ./reading
 
 test "no phrase is given two meanings" {
   listed = Term.all.sum(term => spellings(term).split_text(", ").list().count(it => it != ""))
-  expect standard.size == listed + fillers.split_text(", ").list().size
+  with_two_terms = standard.count((_, meaning) => meaning.size == 2)
+  expect standard.size == listed + fillers.split_text(", ").list().size + with_two_terms
 }
 
 test "a qualifier needs the word that it changes" {
@@ -38,6 +39,7 @@ table spelled_out(word: Str) -> Text {
   "CXL"              => "cancellation"
   "DBL"              => "double"
   "DLX"              => "deluxe"
+  "DUS"              => "double for single use"
   "FB"               => "full board"
   "FC"               => "free cancellation"
   "FC0"              => "free cancellation until arrival"
@@ -83,6 +85,7 @@ table label_for(words: Str) -> Text {
   "bed" or "beds" or "rate" or "room"          => ""
   "breakfast not included"                     => "room only"
   "de luxe"                                    => "deluxe"
+  "double for single use"                      => "double bed, 1 adult"
   "double twin" or "twin double"               => "double or twin"
   "en suite" or "ensuite" or "non smoking"     => ""
   "free cancellation" or "refundable"          => "refundable (no deadline given)"
@@ -93,6 +96,7 @@ table label_for(words: Str) -> Text {
   "partial sea view"                           => "side sea view"
   "sea front"                                  => "seafront"
   "single"                                     => "single bed"
+  "single use"                                 => "1 adult"
   "w o balcony" or "without balcony"           => "no balcony"
   else                                         => words
 }

@@ -268,3 +268,9 @@ test "a lesson applies with the slashes and plus signs that it was taught with, 
     }
   }
 }
+
+test "single use is one adult and no bed, DUS is both, and no bed is taken for a party" {
+  expect terms_in(each("SGL USE", "Single use", "single-use")) == [:adults_1]
+  expect terms_in(each("DUS", "Double Single Use", "DBL (SGL USE)")) == [:double, :adults_1]
+  expect terms_in("SGL") == [:single]
+}
