@@ -1,6 +1,8 @@
 // Follows an offer's guests through the page's screens.
 import test_tabs { BrowserTab, css, open_tab, role }
-import ./helpers { can_map_to_any_room, open_offer, open_screen, paste_offers, set_guests, teach }
+import ./helpers {
+  can_map_to_any_room, open_offer, open_screen, paste_offers, set_guests, shown_room, teach,
+}
 
 with test_tabs
 
@@ -73,7 +75,7 @@ test "a double for one adult can't be mapped to any room for two" {
     tab,
     "Sunbeds",
     miramar,
-    each("DUS DLX SV BB", "Deluxe Double Single Use, Sea View, Breakfast"),
+    each("DUS DLX SV BB", "Deluxe Double Single Use, Sea View, Breakfast", "DBL DLX SV BB 1AD+2CH"),
   )
   tab.click("Deluxe Sea View: Different")
   expect beds_outcome(tab) == ["Same"] and guests_row(tab)[1] == "Lacking"
@@ -81,9 +83,91 @@ test "a double for one adult can't be mapped to any room for two" {
 }
 
 test "an offer for one adult fits a single room" {
-  (text, verdict) = each(("SGL STD BB SGL USE", "Equal"), ("DUS STD BB", "Better"))
+  (text, verdict) = each(("SGL STD BB 1AD", "Equal"), ("DUS STD BB", "Better"))
   tab = open_tab("/")
   paste_offers(tab, "Sunbeds", alpenhof, text)
   tab.click("Alpine Single: {verdict}")
   expect guests_row(tab) == ["1 adult", "Same", "1 adult, going by its beds"]
+}
+
+test "two adults are the same as a double bed's, and an offer that's silent on guests passes" {
+  (text, outcome) = each(
+    ("DBL DLX SV BB 2AD", "Same"),
+    ("DBL DLX SV BB 2AD+0CH", "Same"),
+    ("Deluxe Double, Sea View, Breakfast, max 2 adults", "Same"),
+    ("DBL DLX SV BB", ""),
+    ("DBL DLX SV BB, 3 adults: -", ""),
+  )
+  tab = open_tab("/")
+  paste_offers(tab, "Sunbeds", miramar, text)
+  expect tab.is_visible("Deluxe Sea View: Equal") and guests_row(tab)[1] == outcome
+}
+
+test "a larger party is an upgrade, in the mapping table and in its file" {
+  tab = open_tab("/")
+  paste_offers(tab, "Sunbeds", miramar, "DBL DLX SV BB 2A+1C")
+  expect guests_row(tab) == ["2 adults and 1 child", "Upgrade", "2 adults, going by its beds"]
+  tab.click("Better")
+  open_screen(tab, "Mapping table")
+  expect tab.texts(css(".upgrades")).last() == "The guest gets room for 2 adults and 1 child"
+  tab.click("Download 15 rows")
+  expect tab.downloads()[0]
+    .text()
+    .lines()
+    .has(
+      "Sunbeds,Hotel Miramar,,DBL DLX SV BB 2A+1C,Better,Deluxe Sea View,room for 2 adults and 1 child,"
+    )
+}
+
+test "a family's room takes as many adults, and as many guests in all" {
+  (ending, verdict) = each(
+    ("(2 adults, 2 children)", "Equal"),
+    ("2AD2CH", "Equal"),
+    ("3AD & 1CH", "Better"),
+    ("4AD", "Better"),
+    ("3AD", "Different"),
+    ("1AD+3CH", "Different"),
+  )
+  tab = open_tab("/")
+  set_guests(tab, "Family Room", alpenhof, "2 adults and 2 children")
+  paste_offers(tab, "Sunbeds", alpenhof, "2 DBL STD BB FC7D {ending}")
+  expect tab.is_visible("Family Room: {verdict}")
+}
+
+test "a room that's made from an offer starts with its party, and is only likeliest for that" {
+  tab = open_tab("/")
+  paste_offers(tab, "Sunbeds", miramar, "DBL DLX SV BB 3AD")
+  tab.click("Add a room like this offer")
+  expect tab.texts(css("dialog [data-shows=adults_3]")).size == 1
+  tab.type("Room name", "Deluxe Sea Triple")
+  tab.click("Save")
+  expect shown_room(tab) == "Deluxe Sea Triple" and tab.is_visible("Deluxe Sea Triple: Equal")
+  paste_offers(tab, "Sunbeds", miramar, "DBL DLX SV BB 2AD")
+  expect shown_room(tab) == "Deluxe Sea View" and tab.is_visible("Deluxe Sea Triple: Different")
+}
+
+test "guests that can't be read keep an offer from being mapped" {
+  ending = each("2A", "7AD", "1CH", "2AD+5CH", "2AD/1CH", "2. ADULTS", "3 PAX", "MAX 3")
+  tab = open_tab("/")
+  paste_offers(tab, "Sunbeds", miramar, "DBL DLX SV BB {ending}")
+  expect tab.count(css(".word[data-source=unread]")) > 0 and not can_map_to_any_room(tab)
+}
+
+test "two parties, or one in a run in doubt, are a question mark in the picture" {
+  (ending, outcome) = each(("1AD/2AD", "Says both"), ("NO BALC+2AD", "In doubt"))
+  tab = open_tab("/")
+  paste_offers(tab, "Sunbeds", miramar, "DBL DLX SV BB {ending}")
+  tab.click("Deluxe Sea View: Unclear")
+  expect guests_row(tab)[1..] == [outcome, "2 adults, going by its beds"]
+  expect tab.count(css("[aria-label='The offer'] [data-doubts=guests]")) == 1
+  expect tab.count(css(".adult")) == 0
+}
+
+test "a supplier whose AD is breakfast can still write 2AD, but not 2 AD" {
+  tab = open_tab("/")
+  paste_offers(tab, "Costa Camas", miramar, "DBL DLX SV AD 2AD")
+  expect tab.is_visible("Deluxe Sea View: Equal") and guests_row(tab)[1] == "Same"
+  paste_offers(tab, "Costa Camas", miramar, "DBL DLX SV 2 AD")
+  expect tab.is_visible("AD: Breakfast") and tab.is_visible("2: Teach this")
+  expect guests_row(tab) == ["Not stated", "", "No promise"]
 }

@@ -2,6 +2,7 @@
 import unicode
 import ./faithful
 import ./glossary { Glossary }
+import ./parties
 import ./phrasing
 import ./terms { Aspect, Term, Terms }
 import ./together
@@ -371,6 +372,7 @@ fn piece_at(tokens: [Token], from: Size, taught: Glossary) -> Piece {
   claim faithful.keeps_beds_apart(result, tokens)
 
   if longest_lesson(tokens, from, taught) is some(piece) { return piece }
+  if longest_party(tokens, from, taught) is some(piece) { return piece }
 
   for to in reverse from + 1..=min(tokens.size, from + max_standard_words) {
     invariant to > from or not glossary.standard.has(tokens[from].word)
@@ -383,6 +385,21 @@ fn piece_at(tokens: [Token], from: Size, taught: Glossary) -> Piece {
   }
 
   Piece { phrase: tokens[from].word, source: :unread, from, to: from + 1 }
+}
+
+// A party is a standard phrase, though no glossary could list every way to write one.
+fn longest_party(tokens: [Token], from: Size, taught: Glossary) -> Piece? {
+  require from < tokens.size
+
+  for to in reverse from + 1..=min(tokens.size, from + parties.max_words) {
+    party = parties.party_in(tokens[from..to]) else continue
+    if phrasing.holds_together(tokens, from, to) and not is_interrupted(tokens, from, to, taught) {
+      phrase = tokens[from..to].map(token => token.word[..]).join(" ")
+      return Piece { phrase, source: :standard, terms: [party], from, to }
+    }
+  }
+
+  none
 }
 
 // A standard phrase stops short of the next taught one. Otherwise PARTIAL SV would still be a view
