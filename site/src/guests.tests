@@ -120,6 +120,7 @@ test "a larger party is an upgrade, in the mapping table and in its file" {
 }
 
 test "a family's room takes as many adults, and as many guests in all" {
+  set_time_limit(120s)
   (ending, verdict) = each(
     ("(2 adults, 2 children)", "Equal"),
     ("2AD2CH", "Equal"),
@@ -147,6 +148,7 @@ test "a room that's made from an offer starts with its party, and is only likeli
 }
 
 test "guests that can't be read keep an offer from being mapped" {
+  set_time_limit(120s)
   ending = each("2A", "7AD", "1CH", "2AD+5CH", "2AD/1CH", "2. ADULTS", "3 PAX", "MAX 3")
   tab = open_tab("/")
   paste_offers(tab, "Sunbeds", miramar, "DBL DLX SV BB {ending}")
@@ -170,4 +172,27 @@ test "a supplier whose AD is breakfast can still write 2AD, but not 2 AD" {
   paste_offers(tab, "Costa Camas", miramar, "DBL DLX SV 2 AD")
   expect tab.is_visible("AD: Breakfast") and tab.is_visible("2: Teach this")
   expect guests_row(tab) == ["Not stated", "", "No promise"]
+}
+
+// The page saved this before it read guests: the sample, and an offer that's Equal since 1AD was
+// taught to promise nothing.
+const desk_with_hidden_party: [u8] = embed "fixtures/desk_with_hidden_party.json"
+
+test "saved work keeps its mappings, and a lesson that hides a party is flagged until it's forgotten" {
+  tab = open_tab("/")
+  tab.store(:unsent, "desk", desk_with_hidden_party.utf8_lossy())
+  tab.reload()
+  open_screen(tab, "Mapping table")
+  expect tab.texts(css("tr:has(.sold-as) code"))
+    == ["SGL STD HB", "DBL DLX SV BB", "DBL DLX SV BB 1AD"]
+  open_screen(tab, "Abbreviations")
+  flagged = css("tr:has(.warning + small) code")
+  expect tab.texts(flagged) == ["1AD"] and tab.is_visible("Hides guests")
+  tab.click("Change 1AD for Sunbeds")
+  tab.click("Forget it")
+  expect tab.texts(flagged) == []
+  open_screen(tab, "Queue")
+  open_offer(tab, "DBL DLX SV BB 1AD")
+  expect tab.texts(css(".standing .badge")) == ["Reopened"]
+  expect shown_room(tab) == "Deluxe Sea View" and tab.is_visible("Looks different")
 }

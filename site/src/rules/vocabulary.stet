@@ -1,17 +1,26 @@
 // Every phrase that the page knows or has met, with how many offers use it.
 import fields
 import ./desk { Desk }
-import ./glossary
+import ./glossary { Glossary }
 import ./reading { Source }
 import ./review { Review }
+import ./terms { Term }
 import ./wording
 
-// A standard phrase has no supplier, and an unread one has no meaning.
-pub data Entry { phrase: Text, supplier: Text?, meaning: Text?, offers: Int }
+// A standard phrase has no supplier, and an unread one has no meaning. A lesson hides guests if it
+// promises nothing, though its words would state a party.
+pub data Entry {
+  phrase: Text,
+  supplier: Text?,
+  meaning: Text?,
+  offers: Int,
+  hides_guests: Bool = false,
+}
 
 pub Entry is fields.Fields
 
-// What isn't understood comes first, and then the lessons. In each, the most used is at the top.
+// What isn't understood comes first, and then the lessons, beginning with any that hide guests. In
+// each, the most used is at the top.
 pub fn entries(desk: Desk, reviews: [Review]) -> List<Entry> {
   uses = count_uses(reviews)
   var list = List<Entry>()
@@ -20,19 +29,55 @@ pub fn entries(desk: Desk, reviews: [Review]) -> List<Entry> {
   }
 
   for supplier, taught in desk.lessons {
+    promising = those_that_promise(taught)
     for phrase, terms in taught {
       offers = uses.get((:taught, supplier, phrase)) else 0
-      list.push(Entry { phrase, supplier, meaning: wording.meaning(terms), offers })
+      hides_guests = terms.is_empty() and states_guests(phrase, promising)
+      list.push(Entry { phrase, supplier, meaning: wording.meaning(terms), offers, hides_guests })
     }
   }
 
-  for phrase, terms in glossary.standard {
+  for phrase, terms in standard_phrases(reviews) {
     offers = uses.get((:standard, "", phrase)) else 0
     list.push(Entry { phrase, supplier: none, meaning: wording.meaning(terms), offers })
   }
 
-  list.sort_by(entry => (entry.meaning is not none, entry.supplier is none, -entry.offers))
+  list.sort_by(
+    entry => (
+      entry.meaning is not none,
+      entry.supplier is none,
+      not entry.hides_guests,
+      -entry.offers,
+    )
+  )
   list
+}
+
+// Words are read with these, so 2 AD has no party where AD is breakfast, but MAX 1AD has one even
+// where 1AD is hidden too.
+fn those_that_promise(taught: Glossary) -> Glossary {
+  var promising = copy taught
+  promising.retain((_, terms) => not terms.is_empty())
+  promising
+}
+
+fn states_guests(phrase: Str, taught: Glossary) -> Bool {
+  reading.read(phrase, taught).any(piece => piece.terms.any(term => term.aspect == :guests))
+}
+
+// The standard glossary, and the parties that offers have been read as.
+fn standard_phrases(reviews: [Review]) -> Map<Text, List<Term>> {
+  var phrases = Map<Text, List<Term>>()
+  for phrase, terms in glossary.standard { phrases[phrase] = terms }
+  for review in reviews {
+    for piece in review.pieces {
+      if piece.source == :standard and not phrases.has(piece.phrase) {
+        phrases[piece.phrase] = piece.terms
+      }
+    }
+  }
+
+  phrases
 }
 
 // Counts offers by a phrase's source, its supplier unless it's standard, and the phrase itself.
@@ -53,4 +98,24 @@ test "an offer that has a word twice counts once" {
   desk.add_offer("Ana", "Miramar", "", "VM DBL VM")
   expect entries(desk, review.reviews(desk))[0]
     == Entry { phrase: "VM", supplier: "Ana", meaning: none, offers: 1 }
+}
+
+test "a party is listed as a standard phrase once an offer has it" {
+  var desk = Desk()
+  for text in ["DBL 2A+1C", "2a, 1c"] { desk.add_offer("Ana", "Miramar", "", text) }
+  expect entries(desk, review.reviews(desk))[0]
+    == Entry { phrase: "2A 1C", supplier: none, meaning: "2 adults and 1 child", offers: 2 }
+}
+
+test "a lesson is flagged just if it promises nothing, and its words would state guests" {
+  hiding: List<Text> = ["1AD", "MAX 1AD", "2A+1C", "DUS", "SINGLE USE", "1AD WIFI", "NO BALC+1AD"]
+  var desk = Desk()
+  for phrase in ["2A", "1CH", "TPL", "MAX 3", "SV", "2 AD"] + hiding {
+    desk.teach("Ana", phrase, [])
+  }
+
+  desk.teach("Ana", "AD", [:breakfast])
+  desk.teach("Ana", "3AD", [:adults_2])
+  desk.teach("Bo", "2 AD", [])
+  expect entries(desk, []).filter(it => it.hides_guests).map(it => it.phrase) == hiding + ["2 AD"]
 }

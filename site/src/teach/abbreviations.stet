@@ -34,6 +34,11 @@ pub view Abbreviations() {
             "meaning" if entry.meaning is none => <span class="badge warning">
               "Not understood"
             </span>
+            "meaning" if entry.hides_guests => {
+              "{@table.cell_text(entry, field)} "
+              <span class="badge warning">"Hides guests"</span>
+              <small class="muted">"Its words name a party. Forget it to have them read."</small>
+            }
             "actions" => <TeachButton entry={entry}/>
             else => "{@table.cell_text(entry, field)}"
           }
