@@ -196,3 +196,39 @@ test "saved work keeps its mappings, and a lesson that hides a party is flagged 
   expect tab.texts(css(".standing .badge")) == ["Reopened"]
   expect shown_room(tab) == "Deluxe Sea View" and tab.is_visible("Looks different")
 }
+
+test "the largest party fits a laptop without scrolling, and a phone's width" {
+  set_time_limit(120s)
+  tab = open_tab("/")
+  tab.resize(1366, 800)
+  paste_offers(tab, "Sunbeds", miramar, "DBL DLX SV BALC HB FC24 6AD+4CH")
+  expect tab.is_visible("Hide these hints") and tab.count(css(".comparison li")) == 7
+  (hint, row) = (tab.bounding_box(css(".tour")), tab.bounding_box(css("li[data-aspect=guests]")))
+  (reason, button) = (tab.bounding_box(css(".reason")), tab.bounding_box("Better"))
+  expect hint.y > 0.0 and row.y + row.height < reason.y - 12.0 and button.y + button.height < 800.0
+
+  // Nobody stands in front of anybody else, or of the meals.
+  people =
+    List.filled_by(10, at => tab.bounding_box(css("[data-shows^=adults] > :nth-child({at + 1})")))
+  for at in 1..10 {
+    expect people[at - 1].x + people[at - 1].width <= people[at].x
+  }
+
+  meals = tab.bounding_box(css("[data-shows=half_board]"))
+  expect people[9].height < people[0].height * 0.75 and people[9].x + people[9].width < meals.x
+
+  tab.resize(390, 800)
+  expect not tab.overflows_horizontally(css("html"))
+}
+
+test "the last party in the menu of answers can be reached on a small screen" {
+  set_time_limit(120s)
+  tab = open_tab("/")
+  tab.resize(390, 700)
+  paste_offers(tab, "Sunbeds", miramar, "DBL DLX SV BB 1AD/2AD")
+  tab.click("Record the answer: Guests of this offer")
+  menu = tab.bounding_box(role(:menu))
+  expect menu.y >= 0.0 and menu.y + menu.height <= 700.0
+  tab.click(role(:menuitem, "6 adults and 4 children"))
+  expect guests_row(tab)[..2] == ["6 adults and 4 children", "Upgrade"]
+}

@@ -1,5 +1,5 @@
 import test_tabs { css, open_tab }
-import ../helpers { open_offer }
+import ../helpers { open_offer, paste_offers, set_guests }
 
 with test_tabs
 
@@ -23,4 +23,16 @@ test "a promise that the offer doesn't settle is a question mark, and isn't draw
   expect tab.count(css("[aria-label='The offer'] [data-doubts=outlook]")) == 1
   expect tab.count(css("[aria-label='The offer'] [data-shows$=view]")) == 0
   expect tab.count(css("[aria-label='The catalog room'] [data-shows$=view]")) == 1
+}
+
+test "each picture draws the party that its side states, and none that only the beds suggest" {
+  tab = open_tab("/")
+  set_guests(tab, "Garden Twin", "Hotel Miramar", "2 adults and 1 child")
+  paste_offers(tab, "Sunbeds", "Hotel Miramar", "DBL DLX SV BB 6AD+4CH")
+  expect tab.count(css("[aria-label='The offer'] .adult")) == 6
+  expect tab.count(css("[aria-label='The offer'] .child")) == 4
+  expect tab.count(css("[aria-label='The catalog room'] :is(.adult, .child)")) == 0
+  tab.click("Garden Twin: Different")
+  expect tab.count(css("[aria-label='The catalog room'] .adult")) == 2
+  expect tab.count(css("[aria-label='The catalog room'] .child")) == 1
 }

@@ -123,7 +123,7 @@ li:not([data-outcome="same"]) { background: var(--tone-soft) }
 .outcome { color: var(--tone); font-size: 0.8rem; font-weight: 600; text-align: center }
 .silent { color: var(--muted-foreground); font-style: italic }
 
-@media (height < 780px) {
+@media (height < 880px) {
   li { min-height: 1.7rem; padding-block: 0 }
   .sides { padding-block: 0.4rem 0.5rem }
 }
