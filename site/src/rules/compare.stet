@@ -17,6 +17,12 @@ pub Verdict is Json
 pub type Stated = nothing | in_doubt | one(Term) | conflict(Term, Term)
 
 pub fn stated(facts: Facts, aspect: Aspect) -> Stated {
+  claim if result is :one(term) {
+    term.aspect == aspect
+      and terms.term_for(facts.terms, aspect) == term
+      and every other in facts.terms { other.aspect != aspect or other == term }
+  }
+
   if facts.in_doubt.has(aspect) { return :in_doubt }
   first = facts.terms.first_where(term => term.aspect == aspect) else return :nothing
   other = facts.terms.first_where(term => term.aspect == aspect and term != first)
@@ -41,12 +47,18 @@ pub fn Outcome.is_open(self) -> Bool { self is :too_loose | :conflict | :unstate
 // What the offer is held to in one aspect. A room that names no party goes by its beds, but only
 // beside an offer that speaks of guests.
 pub fn promise_for(facts: Facts, promises: Terms, aspect: Aspect) -> Term? {
+  claim if result is some(promise) { promise.aspect == aspect and is_promised(promise, promises) }
+
   if terms.term_for(promises, aspect) is some(named) { return named }
   if aspect != :guests or stated(facts, aspect) == :nothing { return none }
   terms.party_by_beds(promises)
 }
 
 pub fn outcome(facts: Facts, promises: Terms, aspect: Aspect) -> Outcome {
+  claim if result == :upgrade {
+    stated(facts, aspect) is :one(term) and term.rank > 0 and not is_promised(term, promises)
+  }
+
   offered = stated(facts, aspect)
   promise = promise_for(facts, promises, aspect) else {
     if offered == :in_doubt { return :in_doubt }
@@ -141,6 +153,21 @@ pub proof fn no_party_is_too_small(facts: Facts, promises: Terms, party: Term) {
 pub proof fn no_upgrade_runs_backward(a: Facts, b: Facts) {
   require terms.has_one_each(a.terms) and terms.has_one_each(b.terms)
   claim if judge(a, b.terms) == :better { not judge(b, a.terms).is_mapping }
+
+  // If each is sold as the other, they have the same terms, so neither has more.
+  if is_safe_to_sell(a, b.terms) and is_safe_to_sell(b, a.terms) {
+    prove every term in a.terms { b.terms.has(term) } by {
+      prove every other in b.terms {
+        if other.keeps(term) { other == term }
+      } by {
+        prove other.aspect == term.aspect
+        prove term.keeps(other)
+        terms.upgrades_go_one_way(term, other, term)
+      }
+    }
+
+    prove not has_more(a, b.terms)
+  }
 }
 
 // What a run in doubt speaks of is never shown as settled, for better or worse, until the supplier
@@ -158,8 +185,11 @@ pub proof fn no_doubt_looks_settled(pieces: [Piece], answers: Terms, promises: T
 // since that's still the best guide to which room is meant.
 pub fn distance(facts: Facts, promises: Terms) -> Int {
   as_written = Facts { terms: facts.terms }
-  Aspect.all.sum(aspect => aspect.weight * outcome(as_written, promises, aspect).distance)
-    + Aspect.all.sum(aspect => ranks_above(as_written, promises, aspect))
+  Aspect.all.sum(aspect => distance_in(as_written, promises, aspect))
+}
+
+fn distance_in(facts: Facts, promises: Terms, aspect: Aspect) -> Int {
+  aspect.weight * outcome(facts, promises, aspect).distance + ranks_above(facts, promises, aspect)
 }
 
 // A large upgrade gives more away than a small one, so it's further off.
@@ -167,4 +197,28 @@ fn ranks_above(facts: Facts, promises: Terms, aspect: Aspect) -> Int {
   promise = promise_for(facts, promises, aspect) else return 0
   :one(term) = stated(facts, aspect) else return 0
   if term.keeps(promise) { term.rank - promise.rank } else { 0 }
+}
+
+// Of two rooms that differ only in their guests, one with the offer's own party is nearer than one
+// without.
+pub proof fn own_party_is_nearest(facts: Facts, own: Terms, other: Terms, party: Term) {
+  require stated(Facts { terms: facts.terms }, :guests) == :one(party)
+  require every aspect: Aspect {
+    aspect == :guests or terms.term_for(own, aspect) == terms.term_for(other, aspect)
+  }
+
+  require is_promised(party, own) and not is_promised(party, other)
+  claim distance(facts, own) < distance(facts, other)
+
+  spec as_written = Facts { terms: facts.terms }
+  prove every aspect: Aspect {
+    aspect == :guests
+      or distance_in(as_written, own, aspect) == distance_in(as_written, other, aspect)
+  }
+
+  prove promise_for(as_written, own, :guests) == party
+  prove promise_for(as_written, other, :guests) != party
+  prove distance_in(as_written, own, :guests) == 0
+  prove ranks_above(as_written, other, :guests) >= 0
+  prove distance_in(as_written, other, :guests) > 0
 }

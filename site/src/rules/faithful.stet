@@ -1,7 +1,9 @@
 // What makes a reading true to a description. Only claims use this, and it calls none of the
 // reader's code, so a slip in one of the two shows up as a claim that can't be proved.
 import ./glossary { Glossary }
+import ./headcount
 import ./reading { Piece, Token }
+import ./terms { Term }
 import ./together
 
 // Only these may be passed over. Any other mark, such as the star of SV*, may be a caveat.
@@ -61,20 +63,27 @@ pub spec fn form(tokens: [Token], from: Int, to: Int) -> [u8] {
 }
 
 // A piece that's understood has its own words as its phrase, and just the meaning that's listed for
-// them. An unread one is a single word that no glossary lists.
+// them, or the party that they count. An unread one is a single word that no glossary lists, and
+// that's no party.
 pub spec fn is_looked_up(piece: Piece, tokens: [Token], taught: Glossary) -> Bool {
   match piece.source {
     :taught =>
       piece.phrase == form(tokens, piece.from, piece.to) and taught.get(piece.phrase) == piece.terms
     :standard => piece.phrase == spelled(tokens, piece.from, piece.to)
-      and glossary.standard.get(piece.phrase) == piece.terms
+      and (glossary.standard.get(piece.phrase) == piece.terms
+        or (piece.terms.size == 1 and is_party(tokens, piece.from, piece.to, piece.terms[0])))
       and not has_lesson(tokens, piece.from, piece.from, taught)
     :unread => piece.phrase == spelled(tokens, piece.from, piece.to)
       and piece.to == piece.from + 1
       and piece.terms.is_empty()
       and not has_lesson(tokens, piece.from, piece.from, taught)
       and not glossary.standard.has(piece.phrase)
+      and every party: Term { not is_party(tokens, piece.from, piece.to, party) }
   }
+}
+
+pub spec fn is_party(tokens: [Token], from: Int, to: Int, party: Term) -> Bool {
+  0 <= from < to <= tokens.size and headcount.is_party(tokens[from..to], party)
 }
 
 // A lesson has the words `from..to`, in whatever form, and they hold together.

@@ -34,7 +34,6 @@ pub type Wish =
   | cancels_two_days_ahead
   | cancels_a_day_ahead
   | cancels_on_the_day
-  | brings(adults: Int, children: Int)
 
 // Whether a guest who's told `term` can count on `wish`.
 pub spec fn grants(term: Term, wish: Wish) -> Bool {
@@ -70,14 +69,7 @@ pub spec fn grants(term: Term, wish: Wish) -> Bool {
     :cancels_two_days_ahead => notice_hours(term) is some(notice) and notice <= 2 * 24
     :cancels_a_day_ahead => notice_hours(term) is some(notice) and notice <= 24
     :cancels_on_the_day => notice_hours(term) is some(notice) and notice <= 0
-    :brings(adults, children) => has_places(term, adults, children)
   }
-}
-
-// Each adult has an adult's place, and each child has a child's or one that the adults left over.
-spec fn has_places(party: Term, adults: Int, children: Int) -> Bool {
-  left_over = party.adults - adults
-  party.aspect == :guests and left_over >= 0 and children <= party.children + left_over
 }
 
 // How many adults would book a room that only tells them of its beds.
@@ -106,6 +98,16 @@ pub proof fn no_guest_loses(term: Term, promise: Term, wish: Wish) {
 // And a term that costs the guest nothing is never turned down.
 pub proof fn no_upgrade_is_missed(term: Term, promise: Term) {
   claim term.aspect != promise.aspect
+    or promise.aspect == :guests
     or term.keeps(promise)
-    or any wish: Wish { grants(promise, wish) and not grants(term, wish) }
+    or any wish in Wish.all { grants(promise, wish) and not grants(term, wish) }
+}
+
+// Both hold for parties too. One stands in for another just if each adult who was promised gets an
+// adult's place, and each child gets a child's or one that the adults left over.
+pub proof fn everyone_has_a_place(party: Term, promise: Term) {
+  require promise.aspect == :guests
+
+  spec left_over = party.adults - promise.adults
+  claim party.keeps(promise) == (left_over >= 0 and promise.children <= party.children + left_over)
 }

@@ -1,4 +1,5 @@
 // Reads a party from its numbers, as in 2AD, 2A+1C or MAX 2 ADULTS AND 1 CHILD.
+import ./headcount
 import ./reading { Token }
 import ./terms { Term }
 
@@ -10,6 +11,8 @@ data Count { number: Int, noun: [u8], to: Size }
 
 // Returns none unless the words are a party, with nothing left over.
 pub fn party_in(words: [Token]) -> Term? {
+  claim every party: Term { (result == party) == headcount.is_party(words, party) }
+
   start = if words.first()?.word == "MAX" { 1 } else { 0 }
   adults = try count(words, start, (try words.get(start)).word.bytes)
   if adults.to == words.size and means_adults(adults.noun) { return party_of(adults.number, 0) }
@@ -34,6 +37,11 @@ fn means_children(noun: [u8]) -> Bool { noun is "C" | "CH" | "CHD" | "CHILD" | "
 
 // There's none for a number that's out of range.
 fn party_of(adults: Int, children: Int) -> Term? {
+  claim every term: Term {
+    (result == term)
+      == (term.aspect == :guests and term.adults == adults and term.children == children)
+  }
+
   Term.all.first_where(
     term => term.aspect == :guests and term.adults == adults and term.children == children
   )
@@ -41,6 +49,17 @@ fn party_of(adults: Int, children: Int) -> Term? {
 
 // The count that `written` begins, which is the word at `at` or the end of it.
 fn count(words: [Token], at: Size, written: [u8]) -> Count? {
+  require at < words.size
+  claim if result is some(found) {
+    headcount.is_count(words, at, written, found.number, found.noun, found.to)
+  }
+
+  claim every number: Int, noun: List<u8>, to: Int {
+    if headcount.is_count(words, at, written, number, noun, to) {
+      result is some(found) and found.number == number and found.noun == noun and found.to == to
+    }
+  }
+
   digit = try written.first()
   if not digit.is_digit() { return none }
   number = Int(digit - '0')

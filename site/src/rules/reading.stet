@@ -390,6 +390,18 @@ fn piece_at(tokens: [Token], from: Size, taught: Glossary) -> Piece {
 // A party is a standard phrase, though no glossary could list every way to write one.
 fn longest_party(tokens: [Token], from: Size, taught: Glossary) -> Piece? {
   require from < tokens.size
+  claim if result is some(piece) {
+    from == piece.from < piece.to <= tokens.size
+      and piece.source == :standard
+      and piece.phrase == faithful.spelled(tokens, from, piece.to)
+      and piece.terms.size == 1
+      and faithful.is_party(tokens, from, piece.to, piece.terms[0])
+      and together.is_one_phrase(tokens, from, piece.to)
+      and faithful.keeps_beds_apart(piece, tokens)
+      and every at in from + 1..piece.to { not faithful.has_lesson(tokens, at, at, taught) }
+  } else {
+    every party: Term { not faithful.is_party(tokens, from, from + 1, party) }
+  }
 
   for to in reverse from + 1..=min(tokens.size, from + parties.max_words) {
     party = parties.party_in(tokens[from..to]) else continue
