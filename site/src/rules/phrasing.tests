@@ -5,29 +5,31 @@ import ./sheet
 import ./terms { Term, Terms }
 
 // Many of these end in a word that another begins with, or that would make a phrase with it.
-table Remark      | text: Str             | meant: Term?   | needs_lesson: Bool {
-  sea_view        | "Sea view"            | :sea_view      | false
-  side_sea_view   | "Side sea view"       | :side_sea_view | false
-  balcony         | "Balcony"             | :balcony       | false
-  no_balcony      | "No balcony"          | :no_balcony    | false
-  breakfast       | "Breakfast included"  | :breakfast     | false
-  double          | "DBL"                 | :double        | false
-  single          | "SGL"                 | :single        | false
-  matr            | "MATR"                | :double        | true
-  two_matr        | "2 MATR"              | :two_doubles   | true
-  no_sea_view     | "No sea view"         | :no_view       | true
-  sea_view_no     | "Sea view: no"        | :no_view       | true
-  balcony_without | "Balcony: w/o"        | :no_balcony    | true
-  sea_view_asked  | "Sea view on request" | none           | true
-  pets            | "Pets"                | none           | true
-  pets_no         | "Pets: no"            | none           | true
-  no_pets         | "No pets"             | none           | true
-  pool            | "Pool"                | none           | true
-  pool_side       | "Pool side"           | none           | true
-  cot             | "Cot"                 | none           | true
-  cot_asked       | "On request: cot"     | none           | true
-  line_two        | "2"                   | none           | false
-  line_three      | "3"                   | none           | false
+table Remark      | text: Str             | meant: Term?         | needs_lesson: Bool {
+  sea_view        | "Sea view"            | :sea_view            | false
+  side_sea_view   | "Side sea view"       | :side_sea_view       | false
+  balcony         | "Balcony"             | :balcony             | false
+  no_balcony      | "No balcony"          | :no_balcony          | false
+  breakfast       | "Breakfast included"  | :breakfast           | false
+  double          | "DBL"                 | :double              | false
+  single          | "SGL"                 | :single              | false
+  couple          | "2 adults"            | :adults_2            | false
+  family          | "2A+1C"               | :adults_2_children_1 | false
+  matr            | "MATR"                | :double              | true
+  two_matr        | "2 MATR"              | :two_doubles         | true
+  no_sea_view     | "No sea view"         | :no_view             | true
+  sea_view_no     | "Sea view: no"        | :no_view             | true
+  balcony_without | "Balcony: w/o"        | :no_balcony          | true
+  sea_view_asked  | "Sea view on request" | none                 | true
+  pets            | "Pets"                | none                 | true
+  pets_no         | "Pets: no"            | none                 | true
+  no_pets         | "No pets"             | none                 | true
+  pool            | "Pool"                | none                 | true
+  pool_side       | "Pool side"           | none                 | true
+  cot             | "Cot"                 | none                 | true
+  cot_asked       | "On request: cot"     | none                 | true
+  line_two        | "2"                   | none                 | false
+  line_three      | "3"                   | none                 | false
 }
 
 fn phrase_for(text: Str) -> Text { reading.phrase_in(text, 0, reading.words_of(text).size) }
@@ -219,7 +221,9 @@ const empty_answers: List<Text> = [
   ": -", ":-", " : –", ": —", ": --", ": (-)", "): -", ":,", ": ;", ": |", ": . ,",
 ]
 
-const labels: List<Text> = glossary.standard.keys() + ["MATR", "2 MATR", "SEA VIEW ON REQUEST"]
+const labels: List<Text> =
+  glossary.standard.keys() + ["Max 3 adults", "2A+1C", "MATR", "2 MATR", "SEA VIEW ON REQUEST"]
+
 const label_lessons = lessons_for([:matr, :two_matr, :sea_view_asked])
 
 test "whatever an empty answer follows states nothing, and the rest reads as it would alone" {
