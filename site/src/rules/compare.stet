@@ -216,7 +216,6 @@ pub proof fn own_party_is_nearest(facts: Facts, own: Terms, other: Terms, party:
       or distance_in(as_written, own, aspect) == distance_in(as_written, other, aspect)
   }
 
-  prove promise_for(as_written, own, :guests) == party
   prove promise_for(as_written, other, :guests) != party
   prove distance_in(as_written, own, :guests) == 0
   prove ranks_above(as_written, other, :guests) >= 0

@@ -539,6 +539,10 @@ pub fn facts_of(pieces: [Piece], answers: Terms) -> Facts {
   written = pieces.filter(piece => not piece.is_unanswered).flat_map(piece => piece.terms)
   unread = pieces.filter(piece => piece.source == :unread)
   doubted = unread.flat_map(piece => piece.terms)
+  prove every term in doubted {
+    any piece in pieces { piece.source == :unread and piece.terms.has(term) }
+  }
+
   Facts {
     terms: written.filter(term => answers.all(answer => answer.aspect != term.aspect)) + answers,
     unread: unread.map(piece => piece.phrase),
