@@ -539,16 +539,24 @@ pub fn facts_of(pieces: [Piece], answers: Terms) -> Facts {
   written = pieces.filter(piece => not piece.is_unanswered).flat_map(piece => piece.terms)
   unread = pieces.filter(piece => piece.source == :unread)
   doubted = unread.flat_map(piece => piece.terms)
-  prove every term in doubted {
-    any piece in pieces { piece.source == :unread and piece.terms.has(term) }
-  }
-
   Facts {
     terms: written.filter(term => answers.all(answer => answer.aspect != term.aspect)) + answers,
     unread: unread.map(piece => piece.phrase),
-    in_doubt: Aspect.all.filter(
-      aspect => doubted.any(term => term.aspect == aspect)
-        and answers.all(answer => answer.aspect != aspect)
-    ),
+    in_doubt: aspects_in_doubt(doubted, answers),
   }
+}
+
+fn aspects_in_doubt(doubted: [Term], answers: Terms) -> List<Aspect> {
+  claim every aspect: Aspect {
+    result.has(aspect)
+      == ((every answer in answers { answer.aspect != aspect })
+        and any term in doubted { term.aspect == aspect })
+  }
+
+  claim if doubted.is_empty() { result.is_empty() }
+
+  Aspect.all.filter(
+    aspect => doubted.any(term => term.aspect == aspect)
+      and answers.all(answer => answer.aspect != aspect)
+  )
 }

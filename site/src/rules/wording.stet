@@ -46,7 +46,12 @@ pub fn upgrades(facts: Facts, room: Room) -> List<Text> {
   // The guest is only told of what the offer states, and doesn't contradict.
   claim every upgrade in result {
     any term in facts.terms {
-      upgrade == in_a_sentence(term)
+      upgrade
+          == (if term.aspect == :guests {
+            "room for {term.label}"
+          } else {
+            term.label.lower_ascii()
+          })
         and not compare.is_promised(term, room.promises)
         and every other in facts.terms { other.aspect != term.aspect or other == term }
     }
