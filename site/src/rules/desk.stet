@@ -37,15 +37,16 @@ pub type Desk {
   next_id: Int = 1,
 }
   // Nothing else, such as a verdict or an answer, changes how any supplier's text is read.
-  claim every method except [teach, forget] { identical(@lessons, old @lessons) }
+  claim every method except [teach, forget, rename_supplier] { identical(@lessons, old @lessons) }
   // Only `mark` gives a verdict, and only `answer` records an answer. Neither moves to other words.
-  claim every method except [mark] {
+  // `rename_supplier` has its own claim that it changes nothing about an offer but that name.
+  claim every method except [mark, rename_supplier] {
     every offer in @offers {
       offer.decision is none
         or any was in old @offers { is_same_offer(offer, was) and offer.decision == was.decision }
     }
   }
-  claim every method except [answer] {
+  claim every method except [answer, rename_supplier] {
     every offer in @offers {
       every term in offer.answers {
         any was in old @offers { is_same_offer(offer, was) and was.answers.has(term) }
@@ -119,8 +120,81 @@ pub fn Desk.reword_offer(edit self, id: Int, text: Str) {
 
 pub fn Desk.remove_offer(edit self, id: Int) { @offers.retain(offer => offer.id != id) }
 
+// Forgetting a supplier's last lesson leaves an empty glossary, which doesn't count.
+spec fn Desk.has_supplier(self, name: Str) -> Bool {
+  (any offer in @offers { offer.supplier == name }) or not @taught(name).is_empty()
+}
+
 pub fn Desk.suppliers(self) -> List<Text> {
-  names.distinct(@offers.map(offer => offer.supplier) + @lessons.keys())
+  claim every name: Text { result.has(name) == @has_supplier(name) }
+
+  with_lessons = @lessons.keys().filter(name => not @lessons[name].is_empty())
+  names.distinct(@offers.map(offer => offer.supplier) + with_lessons)
+}
+
+pub type RenameProblem = gone | no_name | same_name | name_taken
+
+// Returns the new name, which is what was typed with its spaces tidied.
+pub fn Desk.rename_supplier(edit self, supplier: Str, typed: Str) -> ignorable Text {
+  claim if fails { identical(self, old self) } else { result == names.tidy(typed) }
+
+  // It's refused just if the supplier is gone, or the name is blank, no change or someone else's.
+  claim succeeds
+    == ((old self).has_supplier(supplier)
+      and names.tidy(typed) != ""
+      and names.tidy(typed) != supplier
+      and every other: Text {
+        other == supplier
+          or not (old self).has_supplier(other)
+          or not names.are_same(other, names.tidy(typed))
+      })
+
+  // Each offer keeps its place, its answers, its verdict and its note.
+  claim identical(self, Desk { ..old self, offers: @offers, lessons: @lessons })
+  claim if succeeds {
+    @offers.size == old @offers.size and every at, was in old @offers {
+      @offers[at] == if was.supplier == supplier { Offer { ..was, supplier: result } } else { was }
+    }
+  }
+
+  // The lessons go with it, and nothing is left under the old name.
+  claim if succeeds {
+    identical(@taught(result), (old self).taught(supplier)) and not @has_supplier(supplier)
+  }
+
+  // No other supplier gains or loses a lesson.
+  claim every other: Text {
+    if other != supplier and (old self).has_supplier(other) {
+      identical(@taught(other), (old self).taught(other))
+    }
+  }
+
+  (name, known) = (names.tidy(typed), @suppliers())
+  if not known.has(supplier) { fail RenameProblem.gone }
+  if name == "" { fail RenameProblem.no_name }
+  if name == supplier { fail RenameProblem.same_name }
+
+  // If two suppliers were merged, each one's lessons would change how the other's text is read.
+  if known.any(other => other != supplier and names.are_same(other, name)) {
+    fail RenameProblem.name_taken
+  }
+
+  for edit offer in @offers {
+    if offer.supplier == supplier { offer.supplier = name }
+  }
+
+  @lessons = refiled(@lessons, supplier, name)
+  name
+}
+
+// The lessons keep their order, which Abbreviations goes by. Any that were under `to` are dropped.
+fn refiled(lessons: Map<Text, Glossary>, from: Str, to: Str) -> Map<Text, Glossary> {
+  var moved = Map<Text, Glossary>()
+  for supplier, taught in lessons {
+    if supplier == from { moved[to] = taught } else if supplier != to { moved[supplier] = taught }
+  }
+
+  moved
 }
 
 pub fn Desk.hotels(self) -> List<Text> {
