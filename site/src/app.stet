@@ -20,6 +20,7 @@ import ./rules/intake
 import ./rules/sample
 import ./screens { Screen }
 import ./state
+import ./suppliers/rename_dialog { RenameDialog }
 import ./teach/abbreviations { Abbreviations }
 import ./teach/lesson_dialog { LessonDialog }
 import ./teach/teaching
@@ -44,6 +45,9 @@ claim never uses desk.Desk.mark except [cursor.mark, sample.sample_desk]
 
 // A room is only added once its name has been checked.
 claim never uses desk.Desk.add_room except [desk.Desk.save_room, sample.sample_desk]
+
+// A supplier is only renamed from its dialog.
+claim never uses desk.Desk.rename_supplier except [rename_dialog.save]
 
 // A word such as NO is never taught by itself, which would leave NO SEA VIEW a sea view. The
 // dialog's preview teaches a copy of the desk, and saves nothing.
@@ -89,6 +93,7 @@ view Page() {
     if teaching.subject is some(subject) { <LessonDialog subject={subject}/> }
     if editing.draft is some(draft) { <RoomDialog start={draft}/> }
     if offers_dialog.is_open { <OffersDialog/> }
+    if rename_dialog.is_open { <RenameDialog/> }
     if keys.shows_help { <keys.Help/> }
     <dialog.ConfirmDialog/>
     <toasts.ToastList/>

@@ -44,6 +44,17 @@ pub fn paste_offers(tab: BrowserTab, supplier: Str, hotel: Str, text: Str) {
   tab.click("Add to the queue")
 }
 
+pub fn begin_rename(tab: BrowserTab, supplier: Str, name: Str) {
+  for step in ["More", "Rename a supplier"] { tab.click(step) }
+  tab.type(role(:field, "Supplier"), supplier)
+  tab.type("New name", name)
+}
+
+pub fn rename(tab: BrowserTab, supplier: Str, name: Str) {
+  begin_rename(tab, supplier, name)
+  tab.click("Rename")
+}
+
 // For an offer at the sample's Hotel Miramar.
 pub fn can_map_to_any_room(tab: BrowserTab) -> Bool {
   rooms = tab.texts(css(".rooms [data-verdict]"))

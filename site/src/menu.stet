@@ -9,6 +9,7 @@ import ./rules/desk { Desk }
 import ./rules/sample
 import ./screens
 import ./state
+import ./suppliers/rename_dialog
 
 action start_over(question: Text, fresh: Desk) {
   skip if running
@@ -52,6 +53,9 @@ pub view Tools() {
     <menus.Menu class="ghost icon" aria-label="More">
       view label() { <Icon name={icons.ellipsis}/> }
       <menus.MenuItem on.click={keys.show_help()}>"Help and shortcuts"</menus.MenuItem>
+      <menus.MenuItem disabled={state.desk.suppliers().is_empty()} on.click={rename_dialog.open()}>
+        "Rename a supplier"
+      </menus.MenuItem>
       <menus.MenuItem on.click={start_over("Start with an empty desk?", Desk())}>
         "Start with an empty desk"
       </menus.MenuItem>
