@@ -10,11 +10,11 @@ live is_hidden = storage.slot("tour-hidden", false)
 pub view Tour() {
   if @is_hidden.value { return }
 
-  hint = sample.next_hint(state.desk) else return
+  (hint, offer) = sample.next_hint(state.desk) else return
 
   <div class="tour">
     <Icon name={icons.mail}/>
-    <p><b>"Try the sample. "</b> "{hint.supplier} writes: “{hint.message}”"</p>
+    <p><b>"Try the sample. "</b> "{offer.supplier} writes: “{hint.message}”"</p>
     <button class="small" on.click={follow(hint)}>"Teach {hint.phrase}"</button>
     <button class="ghost icon small" aria-label="Hide these hints" on.click={@is_hidden.set(true)}>
       <Icon name={icons.x}/>
@@ -23,8 +23,7 @@ pub view Tour() {
 }
 
 fn follow(hint: Hint) {
-  offer = state.desk.offers.first_where(offer => hint.is_about(offer)) else return
-  cursor.open(offer.id)
+  cursor.open(hint.offer_id)
   if cursor.current?.pieces.find_where(piece => piece.phrase == hint.phrase) is some(position) {
     cursor.teach(position)
   }

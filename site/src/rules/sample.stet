@@ -62,20 +62,24 @@ fn mark(edit desk: Desk, code: Str, verdict: Verdict) {
   desk.mark(offer.id, likeliest.room.id, verdict) catch _ { panic("a sample verdict is refused") }
 }
 
-// What one of the sample's suppliers says about a phrase in the offer that has this code.
-pub table Hint | supplier: Str | code: Str | phrase: Str | message: Str {
-  sea          | costa         | "CC-21"   | "VM"        | "Our VM is vista mar, a sea view."
-  mountain     | viaggi        | "VN-71"   | "VM"        | "Our VM is vista montagna, a mountain view."
-  side         | bedbridge     | "BR-102"  | "SV"        | "Careful, our SV is only a side sea view."
+// What one of the sample's suppliers says about a phrase in one of its offers.
+pub table Hint | offer_id: Int | hotel: Str | code: Str | phrase: Str | message: Str {
+  sea      | 12 | miramar  | "CC-21"  | "VM" | "Our VM is vista mar, a sea view."
+  mountain | 14 | alpenhof | "VN-71"  | "VM" | "Our VM is vista montagna, a mountain view."
+  side     | 11 | miramar  | "BR-102" | "SV" | "Careful, our SV is only a side sea view."
 }
 
-pub fn Hint.is_about(self, offer: Offer) -> Bool {
-  offer.supplier == @supplier and offer.code == @code
+// The supplier may have been renamed, so the offer isn't known by that.
+fn Hint.is_about(self, offer: Offer) -> Bool {
+  offer.id == @offer_id and offer.hotel == @hotel and offer.code == @code
 }
 
-pub fn next_hint(desk: Desk) -> Hint? {
-  Hint.all.first_where(
-    hint => desk.offers.any(offer => hint.is_about(offer))
-      and not desk.taught(hint.supplier).has(hint.phrase)
-  )
+// The first hint that hasn't been taught, with the offer that it's about.
+pub fn next_hint(desk: Desk) -> (Hint, Offer)? {
+  for hint in Hint.all {
+    offer = desk.offers.first_where(offer => hint.is_about(offer)) else continue
+    if not desk.taught(offer.supplier).has(hint.phrase) { return (hint, offer) }
+  }
+
+  none
 }

@@ -30,8 +30,8 @@ pub view LessonDialog(subject: Subject) {
     <form on.submit={submit()}>
       <h2>"What does {subject.supplier} mean by " <code>{@phrase}</code> "?"</h2>
       <p class="today">{reading_today(@phrase, @taught)}</p>
-      if sample.next_hint(state.desk) is some(hint)
-          and hint.supplier == subject.supplier
+      if sample.next_hint(state.desk) is some((hint, offer))
+          and offer.supplier == subject.supplier
           and hint.phrase == @phrase {
         <p class="alert">"They write: “{hint.message}”"</p>
       }
