@@ -2,6 +2,7 @@
 import icons { Icon }
 import widgets/combobox
 import widgets/dialog
+import ../rules/desk { Desk }
 import ../rules/effects { Effect }
 import ../rules/glossary { Glossary }
 import ../rules/reading
@@ -17,12 +18,12 @@ pub view LessonDialog(subject: Subject) {
   var meaning: Terms? = none
 
   live phrase = subject.selection.phrase()
-  live obstacle = obstacle_to(subject.selection)
+  live obstacle = obstacle_to(subject, state.desk)
   live taught = state.desk.taught(subject.supplier)
 
   fn submit() {
     if @meaning is some(chosen) and @obstacle is none {
-      teaching.teach(copy subject.supplier, copy @phrase, chosen)
+      teaching.teach(copy subject, copy @phrase, chosen)
     }
   }
 
@@ -46,11 +47,7 @@ pub view LessonDialog(subject: Subject) {
       </p>
       <footer>
         if @taught.has(@phrase) {
-          <button
-            type="button"
-            class="ghost destroy"
-            on.click={teaching.forget(subject.supplier, @phrase)}
-          >
+          <button type="button" class="ghost destroy" on.click={teaching.forget(subject, @phrase)}>
             "Forget it"
           </button>
         }
@@ -63,7 +60,12 @@ pub view LessonDialog(subject: Subject) {
   </dialog.Dialog>
 }
 
-fn obstacle_to(selection: Selection) -> Text? {
+fn obstacle_to(subject: Subject, desk: Desk) -> Text? {
+  if subject.is_stale(desk) {
+    return "This supplier has been renamed or removed in another tab. Cancel, and open this again."
+  }
+
+  selection = subject.selection
   if glossary.only_qualifies(selection.phrase()) {
     return "{selection.phrase()} changes the words beside it. Select those too, and teach them together."
   }

@@ -1,7 +1,7 @@
-import test_tabs { css, open_tab }
+import test_tabs { css, open_tab, wait }
 import ../helpers {
-  can_map_to_any_room, choose_meaning, listed, open_offer, paste_offers, shown_offer, shown_room,
-  teach,
+  can_map_to_any_room, choose_meaning, listed, open_offer, paste_offers, rename, shown_offer,
+  shown_room, teach,
 }
 
 with test_tabs
@@ -170,4 +170,29 @@ test "a run in doubt that begins with a number can be taught" {
   paste_offers(tab, "Sunbeds", "Hotel Miramar", "101/DBL/DLX/SV/BREAKFAST NOT INCLUDED")
   teach(tab, "101/DBL/DLX/SV/BREAKFAST NOT INCLUDED: Teach this", "Room only")
   expect tab.texts(css(".word span")) == ["Room only"]
+}
+
+test "a lesson isn't saved under a name that another tab has changed" {
+  (first, second) = (open_tab("/"), open_tab("/"))
+  first.click("Teach VM")
+  choose_meaning(first, "Sea view")
+  rename(second, "Costa Camas", each("Camas del Sol", "COSTA CAMAS"))
+  wait(1s)
+  expect first.is_disabled("Teach")
+  expect first.screen().contains("This supplier has been renamed or removed in another tab.")
+}
+
+test "a dialog doesn't change the lessons of a supplier who has since taken its supplier's name" {
+  tab = open_tab("/")
+  for step in ["Better", "AD: Breakfast"] { tab.click(step) }
+  choose_meaning(tab, "Half board")
+
+  // Another tab saves this, and the press comes before this one has heard.
+  renamed = (tab.stored(:unsent, "desk") else panic("nothing was saved"))
+    .replace("Costa Camas", "Camas del Sol")
+    .replace("Viaggi Nord", "Costa Camas")
+    .replace(`"MATR":`, `"AD":`)
+  tab.store(:unsent, "desk", renamed, is_heard: false)
+  tab.click(each("Teach", "Forget it"))
+  expect tab.stored(:unsent, "desk") == renamed
 }

@@ -7,7 +7,13 @@ import ../rules/selection { Selection }
 import ../rules/terms { Terms }
 import ../state
 
-pub data Subject { supplier: Text, selection: Selection }
+pub data Subject { supplier: Text, offer_id: Int? = none, selection: Selection }
+
+// Another tab may have renamed the supplier since, and even given its old name to someone else.
+pub fn Subject.is_stale(self, desk: Desk) -> Bool {
+  not desk.suppliers().has(@supplier)
+    or desk.offers.any(offer => offer.id == @offer_id and offer.supplier != @supplier)
+}
 
 pub var subject: Subject? = none
 
@@ -16,6 +22,7 @@ pub fn begin(offer: Offer, position: Size) {
   pieces = state.desk.read(offer.supplier, offer.text)
   @subject = Subject {
     supplier: offer.supplier,
+    offer_id: offer.id,
     selection: Selection(offer.text, pieces, position),
   }
 }
@@ -38,16 +45,27 @@ pub fn toggle_word(at: Size) {
 
 pub fn end() { @subject = none }
 
-pub fn teach(supplier: Str, phrase: Str, meaning: Terms) {
+// The dialog says why a stale subject is refused, but a press may come before it has heard.
+type StaleSubject {}
+
+pub fn teach(about: Subject, phrase: Str, meaning: Terms) {
   before = copy state.desk
-  state.change(desk => desk.teach(supplier, phrase, meaning))
-  report("Learned {phrase} for {supplier}.", before, supplier)
+  state.change(desk => {
+    if about.is_stale(desk) { fail StaleSubject {} }
+    desk.teach(about.supplier, phrase, meaning)
+  }) catch _ { return }
+
+  report("Learned {phrase} for {about.supplier}.", before, about.supplier)
 }
 
-pub fn forget(supplier: Str, phrase: Str) {
+pub fn forget(about: Subject, phrase: Str) {
   before = copy state.desk
-  state.change(desk => desk.forget(supplier, phrase))
-  report("Forgot {phrase} for {supplier}.", before, supplier)
+  state.change(desk => {
+    if about.is_stale(desk) { fail StaleSubject {} }
+    desk.forget(about.supplier, phrase)
+  }) catch _ { return }
+
+  report("Forgot {phrase} for {about.supplier}.", before, about.supplier)
 }
 
 fn report(news: Str, before: Desk, supplier: Str) {
