@@ -7,6 +7,7 @@ import ../queue/cursor
 import ../rules/compare { Verdict }
 import ../rules/mapping_table { Row }
 import ../state
+import ../suppliers/filter { FollowRenames }
 
 // Excel only reads a file as UTF-8 if it begins with a byte-order mark.
 fn download(rows: [Row]) {
@@ -39,6 +40,7 @@ pub view Mappings() {
       </button>
     </header>
     <Tally/>
+    <FollowRenames table={@table}/>
     <div class="sheet">
       <DataTable table={@table} label="Mappings" empty="There are no offers yet.">
         view cell(row, field) {

@@ -2,6 +2,7 @@
 import extra/data_table { DataTable }
 import ../rules/vocabulary { Entry }
 import ../state
+import ../suppliers/filter { FollowRenames }
 import ./teaching
 
 pub view Abbreviations() {
@@ -25,6 +26,7 @@ pub view Abbreviations() {
         </p>
       </hgroup>
     </header>
+    <FollowRenames table={@table}/>
     <div class="sheet">
       <DataTable table={@table} label="Abbreviations">
         view cell(entry, field) {
