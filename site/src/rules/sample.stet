@@ -64,9 +64,9 @@ fn mark(edit desk: Desk, code: Str, verdict: Verdict) {
 
 // What one of the sample's suppliers says about a phrase in one of its offers.
 pub table Hint | offer_id: Int | hotel: Str | code: Str | phrase: Str | message: Str {
-  sea      | 12 | miramar  | "CC-21"  | "VM" | "Our VM is vista mar, a sea view."
-  mountain | 14 | alpenhof | "VN-71"  | "VM" | "Our VM is vista montagna, a mountain view."
-  side     | 11 | miramar  | "BR-102" | "SV" | "Careful, our SV is only a side sea view."
+  sea          | 12            | miramar    | "CC-21"   | "VM"        | "Our VM is vista mar, a sea view."
+  mountain     | 14            | alpenhof   | "VN-71"   | "VM"        | "Our VM is vista montagna, a mountain view."
+  side         | 11            | miramar    | "BR-102"  | "SV"        | "Careful, our SV is only a side sea view."
 }
 
 // The supplier may have been renamed, so the offer isn't known by that.

@@ -45,27 +45,28 @@ pub fn toggle_word(at: Size) {
 
 pub fn end() { @subject = none }
 
-// The dialog says why a stale subject is refused, but a press may come before it has heard.
-type StaleSubject {}
-
 pub fn teach(about: Subject, phrase: Str, meaning: Terms) {
   before = copy state.desk
-  state.change(desk => {
-    if about.is_stale(desk) { fail StaleSubject {} }
-    desk.teach(about.supplier, phrase, meaning)
-  }) catch _ { return }
-
-  report("Learned {phrase} for {about.supplier}.", before, about.supplier)
+  if change_lessons(about, desk => desk.teach(about.supplier, phrase, meaning)) {
+    report("Learned {phrase} for {about.supplier}.", before, about.supplier)
+  }
 }
 
 pub fn forget(about: Subject, phrase: Str) {
   before = copy state.desk
-  state.change(desk => {
-    if about.is_stale(desk) { fail StaleSubject {} }
-    desk.forget(about.supplier, phrase)
-  }) catch _ { return }
+  if change_lessons(about, desk => desk.forget(about.supplier, phrase)) {
+    report("Forgot {phrase} for {about.supplier}.", before, about.supplier)
+  }
+}
 
-  report("Forgot {phrase} for {about.supplier}.", before, about.supplier)
+// Returns false if the subject is stale. The dialog says so too, but a press may come before this
+// tab has heard.
+fn change_lessons(about: Subject, make_change: pure fn(edit Desk)) -> Bool {
+  state.change(desk => {
+    if about.is_stale(desk) { return false }
+    make_change(edit desk)
+    true
+  })
 }
 
 fn report(news: Str, before: Desk, supplier: Str) {
