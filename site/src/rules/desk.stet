@@ -189,8 +189,31 @@ pub fn Desk.rename_supplier(edit self, supplier: Str, typed: Str) -> ignorable T
 
 // The lessons keep their order, which Abbreviations goes by. Any that were under `to` are dropped.
 fn refiled(lessons: Map<Text, Glossary>, from: Str, to: Str) -> Map<Text, Glossary> {
+  proved require from != to
+  claim identical(result.get(to), lessons.get(from)) and not result.has(from)
+  claim every other: Text {
+    other == from or other == to or identical(result.get(other), lessons.get(other))
+  }
+
   var moved = Map<Text, Glossary>()
   for supplier, taught in lessons {
+    invariant not moved.has(from)
+    invariant if _rest.has(from) {
+      not moved.has(to)
+    } else {
+      identical(moved.get(to), lessons.get(from))
+    }
+
+    invariant every other: Text {
+      other == from
+        or other == to
+        or if _rest.has(other) {
+          not moved.has(other)
+        } else {
+          identical(moved.get(other), lessons.get(other))
+        }
+    }
+
     if supplier == from { moved[to] = taught } else if supplier != to { moved[supplier] = taught }
   }
 
