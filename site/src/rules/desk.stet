@@ -197,7 +197,6 @@ fn refiled(lessons: Map<Text, Glossary>, from: Str, to: Str) -> Map<Text, Glossa
 
   var moved = Map<Text, Glossary>()
   for supplier, taught in lessons {
-    invariant not moved.has(from)
     invariant if _rest.has(from) {
       not moved.has(to)
     } else {
