@@ -1,4 +1,4 @@
-import test_tabs { css, open_tab }
+import test_tabs { BrowserTab, css, open_tab }
 import ../helpers { listed, open_screen, paste_offers, shown_offer }
 
 with test_tabs
@@ -154,4 +154,42 @@ test "a first cell that's blank, looks like a code or is headed Code takes no ex
   tab = open_tab("/")
   paste_offers(tab, "Sunbeds", "Hotel Miramar", "{front}\tDBL DLX SV BB")
   expect tab.is_visible("Added 1 offer.") and listed(tab, "Waiting").size == 11
+}
+
+// A sheet of four offers, whose first column has these cells.
+fn sheet_under(heading: Str, cells: [Str]) -> Text {
+  """
+    {heading},Code,Description
+    {cells[0]},A1,DBL STD RO
+    {cells[1]},A2,DBL DLX SV HB
+    {cells[2]},B1,DBL STD RO
+    {cells[3]},B2,DBL DLX SV BB
+    """
+}
+
+// The supplier and the hotel of each offer that's been added to the sample.
+fn origins(tab: BrowserTab) -> List<Text> {
+  tab.texts(css("ul[aria-label=Waiting] .offer small"))[10..]
+}
+
+fn expect_refusal(tab: BrowserTab, sheet: Str, reason: Str) {
+  expect tab.texts(css("dialog .alert")).map(it => it.first_bytes(reason.size)) == [reason]
+  expect tab.value("Descriptions") == sheet and tab.stored(:unsent, "desk") is none
+  expect listed(tab, "Waiting").size == 10 and listed(tab, "Decided").size == 4
+}
+
+test "a sheet that names a hotel or a supplier in only some rows is refused" {
+  heading = each("Hotel", "Supplier")
+  tab = open_tab("/")
+  sheet = sheet_under(heading, ["Hotel Miramar", "", "Hotel Playa", ""])
+  paste_offers(tab, "Sunbeds", each("Hotel Miramar", ""), sheet)
+  expect_refusal(tab, sheet, "Offer 2 has no {heading.lower_ascii()}")
+}
+
+test "a Hotel column that's filled in is followed, and one that's blank takes the dialog's name" {
+  (miramar, playa) = ("Hotel Miramar", "Hotel Playa")
+  cells = each([miramar, miramar, playa, playa], ["", "", "", ""])
+  tab = open_tab("/")
+  paste_offers(tab, "Sunbeds", miramar, sheet_under("Hotel", cells))
+  expect origins(tab) == cells.map(cell => "Sunbeds · {if cell == "" { miramar } else { cell }}")
 }
