@@ -50,6 +50,17 @@ spec fn loses_no_cell(header: [Text], row: [Text], line: Line, left_out: [Column
   }
 }
 
+// A name is that of the line's own row. It's the dialog's only if no row of the sheet has one.
+spec fn is_own_name(name: Str, rows: [List<Text>], at: Int, field: Field, dialogs: Str) -> Bool {
+  0 < at < rows.size
+    and if every row in rows[1..] { cell(rows[0], row, field).is_blank() } {
+      name == names.tidy(dialogs)
+    } else {
+      not cell(rows[0], rows[at], field).is_blank()
+        and name == names.tidy(cell(rows[0], rows[at], field))
+    }
+}
+
 // All of a pasted line is in the description, but for a code and a tab in front.
 spec fn loses_no_word(pasted: Str, line: Line) -> Bool {
   any typed: Line { is_cut_from(typed, pasted) and is_tidied(line, typed) }
@@ -68,6 +79,14 @@ pub fn parse(text: Str, supplier: Str, hotel: Str) -> Sheet {
       and every at, line in result.lines {
         loses_no_cell(rows[0], rows[at + 1], line, result.left_out)
       }
+  }
+
+  // No offer is filed under a supplier or a hotel that it may not belong to.
+  claim if succeeds and has_header(text) {
+    filled_rows(text) returns rows and every at, line in result.lines {
+      is_own_name(line.supplier, rows, at + 1, :supplier, supplier)
+        and is_own_name(line.hotel, rows, at + 1, :hotel, hotel)
+    }
   }
 
   claim if succeeds and not has_header(text) {
