@@ -97,7 +97,7 @@ test "from an empty desk to a first mapping" {
 
 test "each cell is kept, or else its column is named before anything is added" {
   tab = open_tab("/")
-  sheet = "Description,Supplier,Supplier,,Remarks,Description\nDBL,,,,,\nTWN,C2,C3,C4,C5,C6"
+  sheet = "Description,Supplier,Supplier,,Remarks,Description\nDBL,Ana,,,,\nTWN,C2,C3,C4,C5,C6"
   paste_offers(tab, "Sunbeds", "Hotel Miramar", sheet)
   told = tab.screen()
   expect tab.stored(:unsent, "desk") is none

@@ -28,6 +28,8 @@ pub type Problem =
   | broken_csv(line: Int)
   | extra_cells(row: Int)
   | no_description(row: Int)
+  | blank_supplier(row: Int)
+  | blank_hotel(row: Int)
   | no_supplier
   | no_hotel
   | code_reused(Text)
@@ -71,7 +73,7 @@ spec fn is_plain_code(code: Str) -> Bool {
   code == "" or ((any c in code.bytes { '0' <= c <= '9' }) and every c in code.bytes { c != ' ' })
 }
 
-// `supplier` and `hotel` are for the lines that don't name their own.
+// `supplier` and `hotel` are for a sheet that names none of its own.
 pub fn parse(text: Str, supplier: Str, hotel: Str) -> Sheet {
   claim if succeeds and has_header(text) {
     filled_rows(text) returns rows
@@ -115,6 +117,7 @@ pub fn parse(text: Str, supplier: Str, hotel: Str) -> Sheet {
 
   rows = filled_rows(text)
   typed = read_csv(rows)
+  check_names(typed)
   lines = tidied(typed, supplier, hotel)
   left_out = unread_columns(rows[0], rows[1..])
   prove every at, line in lines { loses_no_cell(rows[0], rows[at + 1], line, left_out) } by {
@@ -122,6 +125,22 @@ pub fn parse(text: Str, supplier: Str, hotel: Str) -> Sheet {
   }
 
   Sheet { lines, left_out }
+}
+
+// A blank cell among filled ones may mean the name above it, or the dialog's, or neither.
+fn check_names(typed: [Line]) {
+  claim succeeds == every a in typed {
+    every b in typed {
+      a.supplier.is_blank() == b.supplier.is_blank() and a.hotel.is_blank() == b.hotel.is_blank()
+    }
+  }
+
+  names_suppliers = typed.any(line => not line.supplier.is_blank())
+  names_hotels = typed.any(line => not line.hotel.is_blank())
+  for at, line in typed {
+    if names_suppliers and line.supplier.is_blank() { fail Problem.blank_supplier(at + 1) }
+    if names_hotels and line.hotel.is_blank() { fail Problem.blank_hotel(at + 1) }
+  }
 }
 
 fn may_be_remark(code: Str) -> Bool {
@@ -136,7 +155,11 @@ proof fn kept_or_named(header: [Text], row: [Text], typed: Line, line: Line, lef
 
 fn tidied(typed: [Line], supplier: Str, hotel: Str) -> List<Line> {
   claim if succeeds {
-    result.size == typed.size > 0 and every at, line in result { is_tidied(line, typed[at]) }
+    result.size == typed.size > 0 and every at, line in result {
+      is_tidied(line, typed[at])
+        and (if typed[at].supplier.is_blank() { line.supplier == names.tidy(supplier) })
+        and (if typed[at].hotel.is_blank() { line.hotel == names.tidy(hotel) })
+    }
   }
 
   if typed.is_empty() { fail Problem.no_offers }
@@ -235,6 +258,13 @@ fn read_csv(rows: [List<Text>]) -> List<Line> {
       and every at, line in result { takes_cells(line, rows[0], rows[at + 1]) }
   }
 
+  claim if succeeds {
+    every at, line in result {
+      line.supplier == cell(rows[0], rows[at + 1], :supplier)
+        and line.hotel == cell(rows[0], rows[at + 1], :hotel)
+    }
+  }
+
   header = rows.first() else return []
   var lines = List<Line>()
   for row in rows[1..] {
@@ -314,6 +344,10 @@ pub fn Problem.sentence(self) -> Text {
     :extra_cells(row) =>
       "Offer {row} has more cells than the header. Put its description in quotes."
     :no_description(row) => "Offer {row} has no description."
+    :blank_supplier(row) =>
+      "Offer {row} has no supplier, though others do. Fill in the supplier on every row."
+    :blank_hotel(row) =>
+      "Offer {row} has no hotel, though others do. Fill in the hotel on every row."
     :no_supplier => "Say which supplier these offers are from."
     :no_hotel => "Say which hotel these offers are for."
     :code_reused(code) => "The code {code} is given to two different descriptions."

@@ -26,16 +26,30 @@ test "a bar ends one after a colon too, unless the answer is plainly empty witho
     == "SV: | BB Cot: - Pets: - TWN Balcony:"
 }
 
-test "a CSV file names its columns, in any order, and may leave some to the form" {
+test "a CSV file names its columns, in any order, and may leave one to the form" {
   expect parse(
-    "\u{feff}Description;Price;Hotel\nDBL, SV;90;Alpina\n;;\nTWN;80;",
+    "\u{feff}Description;Price;Hotel\nDBL, SV;90;Alpina\n;;\nTWN;80;Playa",
     "Ana",
     "Miramar",
   ).lines
     == [
       Line { supplier: "Ana", hotel: "Alpina", code: "", text: "DBL, SV" },
-      Line { supplier: "Ana", hotel: "Miramar", code: "", text: "TWN" },
+      Line { supplier: "Ana", hotel: "Playa", code: "", text: "TWN" },
     ]
+}
+
+test "the first row that lacks a name which another has is the one that's named" {
+  (rows, problem) = each(
+    ("DBL,,Playa\nTWN,Bo,Playa", Problem.blank_supplier(1)),
+    ("DBL,Bo,Playa\n\n,,\nTWN,Bo, \nSGL,,Playa", Problem.blank_hotel(2)),
+    ("DBL,,Playa\nTWN", Problem.blank_hotel(2)),
+  )
+  expect refusal_of("Description,Supplier,Hotel\n{rows}") == problem
+}
+
+fn refusal_of(text: Str) -> Problem? {
+  _ = parse(text, "Ana", "Miramar") catch problem { return problem }
+  none
 }
 
 test "a column that isn't read is named if it has something in it, whatever its heading" {
@@ -82,15 +96,23 @@ table Heading | text: Str {
   nameless    | ""
 }
 
-// Which of a sheet's two rows has something in a column.
-type Filled = neither | first | second
+// Which of a sheet's two rows have something in a column.
+type Filled = neither | first | second | both
 
 test "each cell is kept, or else its column is named" (extra: List<(Heading, Filled)>) {
   var rows: List<Text> = ["Description", "DBL", "TWN"]
   for at, (heading, filled) in extra {
     rows[0] += ",{heading.text}"
-    rows[1] += if filled == :first { ",CELL{at}" } else { ", " }
-    rows[2] += if filled == :second { ",CELL{at}" } else { "," }
+    rows[1] += if filled is :first | :both { ",CELL{at}" } else { ", " }
+    rows[2] += if filled is :second | :both { ",CELL{at}" } else { "," }
+  }
+
+  has_gap = [Heading.supplier, :hotel].any(
+    name => extra.first_where(it => it.0 == name)?.1 is some(:first | :second)
+  )
+  if has_gap {
+    expect refusal_of(rows.join("\n")) is some(:blank_supplier(_) | :blank_hotel(_))
+    return
   }
 
   sheet = parse(rows.join("\n"), "Sunbeds", "Miramar")
