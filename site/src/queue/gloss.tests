@@ -1,6 +1,6 @@
 import test_tabs { BrowserTab, css, open_tab }
 import ../helpers {
-  can_map_to_any_room, choose_meaning, open_offer, open_screen, paste_offers, shown_room,
+  can_map_to_any_room, choose_meaning, open_offer, open_screen, paste_offers, shown_room, teach,
 }
 
 with test_tabs
@@ -165,4 +165,51 @@ test "a lesson comes before the standard glossary, even across a semicolon" {
   paste_offers(tab, "Sunbeds", "Hotel Miramar", "DBL DLX BB, Sea view; lateral")
   expect tab.is_visible("Superior Side Sea: Better")
     and tab.is_visible("Deluxe Sea View: Different")
+}
+
+const with_headings = "Standard double, non-refundable. Included: breakfast. Not included: sea view"
+const not_included = "BREAKFAST NOT INCLUDED: SEA VIEW"
+
+test "what may be listed as not included isn't sold, until the run is taught with its colon" {
+  set_time_limit(120s)
+  tab = open_tab("/")
+  paste_offers(tab, "Sunbeds", "Hotel Miramar", "STD DBL NRF, breakfast not included, sea view")
+  expect tab.texts(css(".word span"))[3..] == ["Room only", "Sea view"]
+  in_lines = "Code,Description\nA1,\"{with_headings.replace(". ", "\n")}\""
+  for sheet in [with_headings, in_lines] {
+    paste_offers(tab, "Sunbeds", "Hotel Miramar", sheet)
+    expect not can_map_to_any_room(tab)
+    expect tab.texts(css(".word[data-source=unread] b")) == [not_included]
+  }
+
+  teach(tab, "{not_included}: Teach this", "Breakfast")
+  for _ in 0..2 {
+    tab.click("Classic Double: Better")
+    expect tab.texts(css(".reason")) == ["The offer keeps every promise, and adds: breakfast."]
+    tab.press("k")
+  }
+
+  expect tab.is_visible("BREAKFAST NOT INCLUDED SEA VIEW: Teach this")
+  expect tab.texts(css("li[data-aspect=meals] :is(.offered, .outcome)"))
+    == ["Not settled", "In doubt"]
+  expect not can_map_to_any_room(tab)
+}
+
+test "a lesson for BALCONY ON REQUEST doesn't sell what follows ON REQUEST and a colon" {
+  set_time_limit(120s)
+  tab = open_tab("/")
+  paste_offers(tab, "Sunbeds", "Hotel Miramar", "DBL DLX BB balcony on request")
+  teach_nothing(tab, ["BALCONY: Balcony", "REQUEST"])
+  for ending in ["balcony. On request: sea view", "balcony. On request: - sea view"] {
+    paste_offers(tab, "Sunbeds", "Hotel Miramar", "Deluxe double, breakfast, {ending}")
+    expect not can_map_to_any_room(tab)
+  }
+
+  paste_offers(
+    tab,
+    "Sunbeds",
+    "Hotel Miramar",
+    "Deluxe double, breakfast, sea view, balcony: on request",
+  )
+  expect tab.is_visible("Deluxe Sea View: Equal")
 }
