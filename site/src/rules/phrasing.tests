@@ -1,4 +1,5 @@
 // Sets a supplier's remarks side by side, and compares what's read with what they meant.
+import ./compare
 import ./glossary { Glossary }
 import ./reading { Facts }
 import ./sheet
@@ -171,6 +172,39 @@ test "a caveat reaches no further back than a comma or a space" {
   taught[phrase_for(remark)] = []
   expect facts_in("DBL/SV{each(", ", " ")}{remark}, HB", taught)
     == Facts { terms: [:double, :sea_view, :half_board] }
+}
+
+// Each is a caveat that a supplier may end a remark with, or put at the head of a list.
+const two_way_caveats: List<Text> = Caveat.all.map(caveat => Text(caveat.text.trim()))
+  + ["not incl.", "not guaranteed", "at extra cost", "upon request (only)", "no"]
+
+// As the desk has it, from a sheet's cell.
+fn from_cell(cell: Str) -> Text {
+  sheet.parse("Code,Description\nA1,\"{cell}\"", "Ana", "Miramar").lines[0].text
+}
+
+test "what a caveat heads is never sold, whatever has been rightly taught about the words before" {
+  (caveat, front) = (each(two_way_caveats), each("Breakfast", "Balcony", "Parking"))
+  lessons = [[], ["{front} {caveat}"], ["{front} on request", "only"]]
+  for before in marks + [" ", ": ", "\n"] {
+    for after in [": ", ":", " : ", ": - ", ":\n", ":\n- ", ": (", ": / "] {
+      text = from_cell("DBL, {front}{before}{caveat}{after}Sea view")
+      for phrases in lessons {
+        taught = Map.of(phrases, phrase => (phrase_for(phrase), Terms([])))
+        facts = facts_in(text, taught)
+        expect (text, compare.judge(facts, [:sea_view]).is_mapping) == (text, false)
+      }
+    }
+  }
+}
+
+test "a lesson for a caveat at the head of a list isn't used for one at the end of a remark" {
+  caveat = each(two_way_caveats)
+  (heads, ends) = ("Balcony. {caveat}: sea view", "Balcony {caveat}{each(marks + [" "])}sea view")
+  for (learned, meant, text) in [(heads, Term.balcony, ends), (ends, Term.sea_view, heads)] {
+    taught = Map.of([learned], it => (phrase_for(it), Terms([meant])))
+    expect (text, compare.judge(facts_in(text, taught), [meant]).is_mapping) == (text, false)
+  }
 }
 
 // Whether the dialog would take a lesson that has all of the run, and the reader would then use it.
