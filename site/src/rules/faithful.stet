@@ -55,11 +55,16 @@ pub spec fn kept_of(gap: [u8]) -> [u8] {
   if marks.is_empty() { " " } else { marks }
 }
 
-// The words `from..to`, with the slashes and plus signs between them.
+// The words `from..to`, with the slashes and plus signs between them, and each caveat's colon.
 pub spec fn form(tokens: [Token], from: Int, to: Int) -> [u8] {
   if not (0 <= from < to <= tokens.size) { return "" }
-  tokens[from].word.bytes
-    + tokens[from + 1..to].flat_map(token => kept_of(token.gap.bytes) + token.word.bytes)
+  tokens[from].word.bytes + range_list(from + 1, to).flat_map(at => step_of_form(tokens, from, at))
+}
+
+spec fn step_of_form(tokens: [Token], from: Int, at: Int) -> [u8] {
+  if not (0 <= at < tokens.size) { return "" }
+  colon: [u8] = if together.has_caveat_colon(tokens, from, at) { ":" } else { "" }
+  colon + kept_of(tokens[at].gap.bytes) + tokens[at].word.bytes
 }
 
 // A piece that's understood has its own words as its phrase, and just the meaning that's listed for
@@ -93,7 +98,7 @@ pub spec fn is_taught(tokens: [Token], from: Int, to: Int, taught: Glossary) -> 
     and any phrase, _ in taught { has_words(phrase, tokens, from, to) }
 }
 
-const spaces_and_kept_marks = ascii_set(" /+")
+const spaces_and_kept_marks = ascii_set(" /+:")
 
 pub spec fn has_words(phrase: Str, tokens: [Token], from: Int, to: Int) -> Bool {
   opaque
@@ -116,7 +121,7 @@ pub spec fn skips_no_lesson(piece: Piece, tokens: [Token], taught: Glossary) -> 
   every at in piece.from..piece.to { not has_lesson(tokens, at, at, taught) }
 }
 
-// An unread piece's words have been taught, but not with the slashes and plus signs that they have.
+// An unread piece's words have been taught, but not in the form that they have.
 pub spec fn is_other_form(piece: Piece, tokens: [Token], taught: Glossary) -> Bool {
   piece.source == :unread
     and is_taught(tokens, piece.from, piece.to, taught)

@@ -4,10 +4,11 @@ import ./terms { Term, Terms }
 
 // Each phrase, in capitals with one space between its words, and the terms that it stands for. A
 // phrase with no terms is understood, and promises nothing. Where a lesson was taught with slashes
-// or plus signs between two words, it has those in place of the space.
+// or plus signs between two words, it has those in place of the space. It also has any colon that
+// followed a caveat.
 pub type Glossary = Map<Text, Terms>
 
-const between_words = ascii_set(" /+")
+const between_words = ascii_set(" /+:")
 
 pub fn words_in(phrase: Str) -> List<Str> {
   phrase.split_in(between_words).filter(word => word != "")
@@ -99,10 +100,12 @@ fn is_qualifier(word: Str) -> Bool {
 
 // These are harmless by themselves, but are no more than the rest of a qualifier when they're with
 // one, as in NOT GUARANTEED.
-fn is_companion(word: Str) -> Bool {
+pub fn is_companion(word: Str) -> Bool {
   word is "GUARANTEED" | "CONFIRMED" | "INC" | "UPON" | "BY" | "ONLY" | "IF" | "WHEN" | "WHERE"
     or word is "AT" | "FOR" | "AN" | "CHARGE" | "COST" | "FEE"
 }
+
+pub fn is_listed(word: Str) -> Bool { is_qualifier(word) or is_companion(word) }
 
 // Whether a phrase only changes the words beside it, as NO and ON REQUEST do. Giving it a meaning
 // of its own would leave "NO SEA VIEW" reading as a sea view.
@@ -111,7 +114,7 @@ pub fn only_qualifies(phrase: Str) -> Bool { only_qualify(words_in(phrase)) }
 pub fn only_qualify(words: [Str]) -> Bool {
   for at, word in words {
     begins_without = word == "W" and words.get(at + 1) == "O"
-    if not (is_qualifier(word) or is_companion(word) or begins_without) { return false }
+    if not (is_listed(word) or begins_without) { return false }
   }
 
   words.any(is_qualifier)

@@ -67,11 +67,14 @@ fn is_cut(tokens: [Token], from: Size, to: Int) -> Bool {
 }
 
 // A run in doubt may take in the number before it, as in 101/SV/BB ON REQUEST or "2: No balcony",
-// so a lesson has to be able to.
+// so a lesson has to be able to. One for "2. On request: cot" has nothing else to begin with.
 fn may_follow_number(tokens: [Token], at: Size) -> Bool {
   require 0 < at < tokens.size
 
-  is_number(tokens[at].word) or reading.is_joined_on(tokens, at) or may_answer(tokens[at])
+  is_number(tokens[at].word)
+    or reading.is_joined_on(tokens, at)
+    or may_answer(tokens[at])
+    or leads_into_list(tokens, at, at + 1)
 }
 
 // Whether a word in one of two neighboring pieces may be about the other.
@@ -81,7 +84,7 @@ pub fn are_tangled(tokens: [Token], left: Piece, right: Piece) -> Bool {
 
   if is_taught_alone(tokens, left) or is_taught_alone(tokens, right) { return true }
   if right.source != :unread and may_answer(tokens[right.from]) { return true }
-  if reaches_back(tokens, right) { return true }
+  if reaches_back(tokens, right) or leads_into_list(tokens, left.from, left.to) { return true }
   left.source == :taught and (leads_on(tokens, left.to) or frees_a_promise(tokens, left, right))
 }
 
@@ -105,6 +108,40 @@ fn reaches_back(tokens: [Token], piece: Piece) -> Bool {
   after_first = tokens[piece.from + 1..piece.to]
   (after_first.any(token => glossary.is_caveat(token.word)) or after_first.last()?.word == "NO")
     and reading.is_joined_on(tokens, piece.from)
+}
+
+// In BALCONY. ON REQUEST: SEA VIEW, the caveat may be about either. It may be several pieces, as ON
+// REQUEST is until it's taught, and then each of them leads into what follows.
+fn leads_into_list(tokens: [Token], from: Size, to: Size) -> Bool {
+  require from < to
+  claim result == together.leads_into_list(tokens, from, to)
+
+  for at in to..tokens.size {
+    if has_caveat_colon(tokens, from, at) { return true }
+    is_same_caveat = distance(tokens, at) == 0
+      and glossary.is_listed(tokens[at - 1].word)
+      and glossary.is_listed(tokens[at].word)
+    if not is_same_caveat { return false }
+  }
+
+  false
+}
+
+// Whether the words `from..to` end in a caveat, and a colon stands between that and the next word.
+pub fn has_caveat_colon(tokens: [Token], from: Size, to: Size) -> Bool {
+  require from < to < tokens.size
+  claim result == together.has_caveat_colon(tokens, from, to)
+
+  if not tokens[to].gap.has(':') { return false }
+  if to > from + 1 and tokens[to - 1].word == "NO" { return true }
+  for at in reverse from..to {
+    word = tokens[at].word
+    if glossary.is_caveat(word) { return true }
+    is_not_included = word is "INCL" | "INCLUDED" and at > 0 and tokens[at - 1].word == "NOT"
+    if not (is_not_included or glossary.is_companion(word)) { return false }
+  }
+
+  false
 }
 
 // In PETS NO SV, nothing shows whether the NO is about the pets or the view.

@@ -207,6 +207,41 @@ test "a lesson for a caveat at the head of a list isn't used for one at the end 
   }
 }
 
+test "a caveat's colon takes in the next phrase and no more, and one lesson settles that" {
+  (caveat, after) = (each(two_way_caveats), each(": ", ": | ", ": (", ":/"))
+  run = "Balcony {caveat}{after}sea view"
+  text = "DBL, {run}{each(", ", " ", ". ")}HB"
+  var taught = Glossary()
+  taught[phrase_for("Balcony {caveat}")] = []
+  pieces = reading.read(text, taught)
+  expect pieces.map(piece => piece.phrase) == ["DBL", phrase_for(run), "HB"]
+  expect pieces.flat_map(piece => piece.words()) == reading.words_of(text)
+  expect phrase_for(pieces[1].phrase) == pieces[1].phrase
+  taught[pieces[1].phrase] = [:balcony]
+
+  // A bar after the colon makes an empty answer, and then the lesson states nothing.
+  meant: List<Term> = if after == ": | " { [] } else { [:balcony] }
+  expect facts_in(text, taught) == Facts { terms: [Term.double] + meant + [:half_board] }
+}
+
+test "a caveat that no lesson has is in the run whole" {
+  caveat = each("ON REQUEST", "NOT INCLUDED", "SUBJECT TO AVAILABILITY", "AT EXTRA COST")
+  expect facts_in("DBL, {caveat}: SV, BB", Glossary()) == Facts {
+    terms: [:double, :sea_view, :breakfast],
+    unread: ["{caveat}: SV"],
+    in_doubt: [:outlook],
+  }
+}
+
+test "a colon that comes after something else than the caveat makes no run" {
+  for between in ["", ".", ","] {
+    expect facts_in("Breakfast not included{between} Included: sea view", Glossary())
+      == Facts { terms: [:room_only, :sea_view] }
+  }
+
+  expect facts_in("Pets: no, Sea view on request:", lessons_for(Remark.all)) == Facts { terms: [] }
+}
+
 // Whether the dialog would take a lesson that has all of the run, and the reader would then use it.
 fn can_be_taught(run: Piece, text: Str, lessons: Glossary) -> Bool {
   for from in reverse 0..=run.from {
@@ -265,7 +300,13 @@ test "whatever an empty answer follows states nothing, and the rest reads as it 
     alone = facts_in("HB, {rest}", label_lessons)
     for label in labels {
       for text in empty_answers.map(empty => "HB, {label}{empty} {rest}") {
-        expect (text, facts_in(text, label_lessons)) == (text, alone)
+        facts = facts_in(text, label_lessons)
+        if label is "BREAKFAST NOT INCLUDED" | "SEA VIEW ON REQUEST" {
+          // The caveat may be at the head of the rest.
+          expect facts.unread == ["{label}: {rest.upper_ascii()}"]
+        } else {
+          expect (text, facts) == (text, alone)
+        }
       }
     }
   }
@@ -344,11 +385,12 @@ fn is_read_by(phrase: Str, text: Str) -> Bool {
   reading.read(text, taught).any(piece => piece.source == :taught)
 }
 
-test "a caveat between two marks goes with the nearer side, or else with what came before" {
+test "a caveat between two marks goes with the nearer side, or else back, but not at a colon" {
   (left, right) = (each(Mark.all), each(Mark.all))
   text = "Cot{left.text}on request{right.text}sea view"
-  expect is_read_by("COT ON REQUEST", text) == (left.apart <= right.apart)
-  expect is_read_by("ON REQUEST SEA VIEW", text) == (right.apart < left.apart or right.apart == 0)
+  expect is_read_by("COT ON REQUEST", text) == (left.apart <= right.apart and right != :colon)
+  expect is_read_by(phrase_for("on request{right.text}sea view"), text)
+    == (right.apart < left.apart or right.apart == 0)
 }
 
 test "no mark keeps a lesson from applying, if it has no such word to cut off" {

@@ -24,7 +24,7 @@ pub data Piece {
 }
 
 pub fn Piece.words(self) -> List<Text> {
-  unicode.split_where(@phrase, is_separator).map(word => Text(word))
+  unicode.split_where(@phrase, is_separator).filter(word => word != "").map(word => Text(word))
 }
 
 // Anything else that's unread is a single word.
@@ -95,13 +95,14 @@ fn split_run(text: Str, of_separators: Bool) -> (Str, Str) {
 // Whether a slash or a plus sign joins this word to the one before, and no comma comes first.
 fn Token.has_joining_mark(self) -> Bool { @gap.bytes.cut(',').0.any(c => c is '/' | '+') }
 
-// The words as a lesson has them, with the slashes and plus signs between them, and no other marks.
+// The words as a lesson has them. The only marks are slashes, plus signs and a caveat's colon.
 fn form_of(tokens: [Token], from: Size, to: Size) -> Text {
   require from < to <= tokens.size
   claim result == faithful.form(tokens, from, to)
 
   var form = copy tokens[from].word
   for at in from + 1..to {
+    if phrasing.has_caveat_colon(tokens, from, at) { form += ":" }
     form += kept_marks(tokens[at].gap)
     form += tokens[at].word
   }
@@ -158,6 +159,13 @@ pub fn read(text: Str, taught: Glossary) -> List<Piece> {
     piece.source == :unread or together.is_one_phrase(written, piece.from, piece.to)
   }
 
+  // Nor is a phrase that ends in a caveat and a colon, or the one that comes next.
+  claim every piece in result {
+    piece.source == :unread
+      or not (together.has_caveat_colon(written, piece.from, piece.to)
+        or together.is_headed_by_caveat(written, piece.from))
+  }
+
   // No standard phrase makes one bed out of a choice of two.
   claim every piece in result { faithful.keeps_beds_apart(piece, written) }
 
@@ -168,7 +176,14 @@ pub fn read(text: Str, taught: Glossary) -> List<Piece> {
 
   (tokens, end) = split(text)
   found = look_up(tokens, taught)
-  parts = with_open_denials(tokens, with_tangles(tokens, found))
+  untangled = with_tangles(tokens, found)
+  prove every at, part in untangled { not together.is_headed_by_caveat(tokens, part.from) } by {
+    if at > 0 {
+      together.no_caveat_is_passed(tokens, untangled, at - 1, part.from)
+    }
+  }
+
+  parts = with_open_denials(tokens, untangled)
   prove every part in parts {
     found.has(part)
       or faithful.is_open_denial(part, tokens)
@@ -232,14 +247,22 @@ fn with_tangles(tokens: [Token], parts: [Piece]) -> List<Piece> {
     piece.source == :unread or not together.reaches_back(tokens, piece.from, piece.to)
   }
 
+  claim every piece in result { not together.leads_into_list(tokens, piece.from, piece.to) }
+
   var pieces = List<Piece>()
   for at, part in parts {
     invariant faithful.covers(pieces, if at == 0 { 0 } else { parts[at - 1].to })
+    invariant every done in 0..pieces.size - 1 {
+      not together.leads_into_list(tokens, pieces[done].from, pieces[done].to)
+    }
 
     var piece = copy part
     while pieces.last() is some(before) and phrasing.are_tangled(tokens, before, piece) {
       invariant every done in pieces { parts.has(done) or faithful.is_tangle(done, tokens, parts) }
       invariant parts.has(piece) or faithful.is_tangle(piece, tokens, parts)
+      invariant every done in 0..pieces.size - 1 {
+        not together.leads_into_list(tokens, pieces[done].from, pieces[done].to)
+      }
 
       piece = unread_run(tokens, [before, piece])
       _ = pieces.pop()
@@ -349,7 +372,7 @@ fn denies(tokens: [Token], from: Size, to: Size) -> Bool {
   false
 }
 
-// Its phrase keeps the slashes and plus signs, so that it can be quoted to the supplier.
+// Its phrase keeps the marks that a lesson would, so that it can be quoted to the supplier.
 fn unread_run(tokens: [Token], parts: [Piece]) -> Piece {
   require not parts.is_empty()
   claim result.source == :unread
@@ -447,7 +470,7 @@ fn is_choice_of_beds(left: Token, right: Token) -> Bool {
 }
 
 // The longest lesson whose words begin at `from`, and hold together there. If they were only taught
-// with other slashes or plus signs, they're a run in doubt, with the terms of those lessons.
+// in another form, they're a run in doubt, with the terms of those lessons.
 fn longest_lesson(tokens: [Token], from: Size, taught: Glossary) -> Piece? {
   require from < tokens.size
   claim if result is some(piece) {

@@ -80,7 +80,8 @@ pub spec fn parts(tokens: [Token], from: Int, at: Int, to: Int) -> Bool {
       and is_number(tokens[from].word)
       and not (is_number(tokens[at].word)
         or faithful.is_joined(tokens, at)
-        or answers_no(tokens[at])))
+        or answers_no(tokens[at])
+        or leads_into_list(tokens, at, at + 1)))
     or (only_qualify(tokens, from, at) and apart(tokens, from) <= apart(tokens, at))
     or (only_qualify(tokens, at, to) and apart(tokens, to) < apart(tokens, at))
 }
@@ -97,6 +98,60 @@ pub spec fn reaches_back(tokens: [Token], from: Int, to: Int) -> Bool {
     and from + 1 < to <= tokens.size
     and faithful.is_joined(tokens, from)
     and (tokens[to - 1].word == "NO" or any at in from + 1..to { is_caveat(tokens[at].word) })
+}
+
+// The word at `at` may be the rest of a caveat, as in NOT INCLUDED and AT EXTRA COST.
+spec fn rounds_off_caveat(tokens: [Token], at: Int) -> Bool {
+  0 < at < tokens.size
+    and (is_companion(tokens[at].word)
+      or (tokens[at - 1].word == "NOT" and tokens[at].word is "INCL" | "INCLUDED"))
+}
+
+// The words `from..to` end in a caveat, or in the NO of PETS: NO. Then come a colon and a word.
+pub spec fn has_caveat_colon(tokens: [Token], from: Int, to: Int) -> Bool {
+  0 <= from < to < tokens.size
+    and tokens[to].gap.bytes.has(':')
+    and ((from + 1 < to and tokens[to - 1].word == "NO") or any caveat in from..to {
+      is_caveat(tokens[caveat].word)
+        and every at in caveat + 1..to { rounds_off_caveat(tokens, at) }
+    })
+}
+
+spec fn is_listed(word: Str) -> Bool { is_qualifier(word) or is_companion(word) }
+
+// Such a colon follows the words `from..to`, or follows more listed words that run on from them.
+pub spec fn leads_into_list(tokens: [Token], from: Int, to: Int) -> Bool {
+  0 < to and any colon in to..tokens.size {
+    has_caveat_colon(tokens, from, colon) and every at in to..colon {
+      is_near(tokens, at) and is_listed(tokens[at - 1].word) and is_listed(tokens[at].word)
+    }
+  }
+}
+
+// The words `caveat..colon` are a caveat with no mark inside it, and then come a colon and a word.
+spec fn begins_heading(tokens: [Token], caveat: Int, colon: Int) -> Bool {
+  0 <= caveat < colon < tokens.size
+    and is_caveat(tokens[caveat].word)
+    and tokens[colon].gap.bytes.has(':')
+    and every at in caveat + 1..colon { is_near(tokens, at) and rounds_off_caveat(tokens, at) }
+}
+
+// This doesn't depend on how the words before are cut into phrases.
+pub spec fn is_headed_by_caveat(tokens: [Token], at: Int) -> Bool {
+  any caveat in 0..at { begins_heading(tokens, caveat, at) }
+}
+
+// If a caveat headed the word at `colon`, the piece that it begins in would lead into a list. This
+// looks for that piece from the one at `at` backward.
+pub proof fn no_caveat_is_passed(tokens: [Token], pieces: [Piece], at: Size, colon: Int) {
+  require faithful.covers(pieces, tokens.size) and at < pieces.size and pieces[at].to <= colon
+  require every piece in pieces { not leads_into_list(tokens, piece.from, piece.to) }
+  claim every caveat in 0..pieces[at].to { not begins_heading(tokens, caveat, colon) }
+
+  if at > 0 { no_caveat_is_passed(tokens, pieces, at - 1, colon) }
+  prove every caveat in pieces[at].from..pieces[at].to {
+    if begins_heading(tokens, caveat, colon) { has_caveat_colon(tokens, pieces[at].from, colon) }
+  }
 }
 
 // A denial or an OR comes just before the word at `at`. An O only counts as that of W/O.
@@ -120,6 +175,7 @@ pub spec fn splits_a_phrase(tokens: [Token], left: Piece, right: Piece) -> Bool 
 // These are all the reasons for which two neighboring pieces can't be read apart.
 pub spec fn are_tangled(tokens: [Token], left: Piece, right: Piece) -> Bool {
   reaches_back(tokens, right.from, right.to)
+    or leads_into_list(tokens, left.from, left.to)
     or (right.source != :unread and right.from < tokens.size and answers_no(tokens[right.from]))
     or (right.source == :taught and only_qualify(tokens, right.from, right.to))
     or (left.source == :taught
