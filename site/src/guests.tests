@@ -232,3 +232,51 @@ test "the last party in the menu of answers can be reached on a small screen" {
   tab.click(role(:menuitem, "6 adults and 4 children"))
   expect guests_row(tab)[..2] == ["6 adults and 4 children", "Upgrade"]
 }
+
+const single_with_queen = "Deluxe single room, queen bed, sea view, breakfast"
+
+fn record(tab: BrowserTab, aspect: Str, label: Str) {
+  tab.click("Record the answer: {aspect} of this offer")
+  tab.click(role(:menuitem, label))
+}
+
+test "a single room with a queen bed isn't sold until the supplier says how many it's for" {
+  set_time_limit(120s)
+  (party, verdict) = each(("1 adult", "Different"), ("2 adults", "Better"))
+  tab = open_tab("/")
+  paste_offers(tab, "Sunbeds", miramar, single_with_queen)
+  for step in ["Deluxe Sea View: Unclear", "Unclear"] { tab.click(step) }
+  open_offer(tab, single_with_queen)
+  record(tab, "Beds", "Queen bed")
+  expect not can_map_to_any_room(tab)
+  tab.click("Deluxe Sea View: Unclear")
+  expect guests_row(tab) == ["Not settled", "In doubt", "2 adults, going by its beds"]
+  expect tab.texts(css(".reason")) == ["The offer doesn't settle the guests."]
+  expect tab.count(css("[aria-label='The offer'] [data-doubts=guests]")) == 1
+  record(tab, "Guests", party)
+  expect tab.is_visible("Deluxe Sea View: {verdict}")
+}
+
+test "its supplier is asked about both its beds and its guests" {
+  tab = open_tab("/")
+  paste_offers(tab, "Sunbeds", miramar, single_with_queen)
+  for step in ["Deluxe Sea View: Unclear", "Unclear"] { tab.click(step) }
+  open_screen(tab, "Questions")
+  tab.click("Copy the message for Sunbeds")
+  expect (tab.copied() else "").lines().filter(line => line.starts_with("- ")) == [
+    "- It says both single bed and queen bed. Which beds are guaranteed?",
+    "- How many adults and children is it for?",
+  ]
+}
+
+test "a party in the description, or a recorded single bed, leaves no doubt about the guests" {
+  (hotel, text, bed, finding) = each(
+    (miramar, "{single_with_queen}, 2 adults", "Queen bed", "Deluxe Sea View: Better"),
+    (alpenhof, "SGL/DBL STD BB", "Single bed", "Alpine Single: Equal"),
+    (alpenhof, "SGL STD BB", "", "Alpine Single: Equal"),
+  )
+  tab = open_tab("/")
+  paste_offers(tab, "Sunbeds", hotel, text)
+  if bed != "" { record(tab, "Beds", bed) }
+  expect tab.is_visible(finding)
+}
