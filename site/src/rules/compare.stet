@@ -149,6 +149,19 @@ pub proof fn no_party_is_too_small(facts: Facts, promises: Terms, party: Term) {
   claim names_party(promises) or party.adults >= guest.adults_by_beds(promises)
 }
 
+// Whatever has been answered since, an offer that was described as a single is only sold as a room
+// for two or more if its supplier has named a party that large.
+pub proof fn no_single_is_sold_to_two(pieces: [Piece], answers: Terms, promises: Terms) {
+  require any piece in pieces { not piece.is_unanswered and piece.terms.has(:single) }
+
+  spec facts = reading.facts_of(pieces, answers)
+  spec is_for_two = (any promise in promises { promise.adults >= 2 })
+    or (not names_party(promises) and guest.adults_by_beds(promises) >= 2)
+  claim if is_for_two and judge(facts, promises).is_mapping {
+    any party in facts.terms { party.adults >= 2 }
+  }
+}
+
 // The second rule. If one room is sold as another as an upgrade, the other is never sold as it.
 pub proof fn no_upgrade_runs_backward(a: Facts, b: Facts) {
   require terms.has_one_each(a.terms) and terms.has_one_each(b.terms)
