@@ -29,6 +29,7 @@
 [data-verdict="unclear"],
 [data-outcome="unstated"],
 [data-outcome="in_doubt"],
+[data-outcome="uncounted"],
 [data-outcome="too_loose"],
 [data-outcome="conflict"] {
   --tone: var(--warning);

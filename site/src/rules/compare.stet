@@ -1,6 +1,7 @@
 // Decides whether an offer can be sold as a catalog room.
 import json { Json }
 import ./guest
+import ./headcount
 import ./reading { Facts, Piece }
 import ./terms { Aspect, Term, Terms }
 
@@ -23,10 +24,14 @@ pub fn stated(facts: Facts, aspect: Aspect) -> Stated {
       and every other in facts.terms { other.aspect != aspect or other == term }
   }
 
-  if facts.in_doubt.has(aspect) { return :in_doubt }
+  if facts.in_doubt.has(aspect) or is_uncounted(facts, aspect) { return :in_doubt }
   first = facts.terms.first_where(term => term.aspect == aspect) else return :nothing
   other = facts.terms.first_where(term => term.aspect == aspect and term != first)
   if other is some(second) { :conflict(first, second) } else { :one(first) }
+}
+
+fn is_uncounted(facts: Facts, aspect: Aspect) -> Bool {
+  aspect == :guests and facts.needs_headcount
 }
 
 // How an offer measures up to a room in one aspect. The distance says how unlike that makes them.
@@ -38,11 +43,12 @@ pub table Outcome | label: Str     | is_kept: Bool | distance: Int {
   conflict        | "Says both"    | false         | 3
   unstated        | "Unstated"     | false         | 3
   in_doubt        | "In doubt"     | false         | 3
+  uncounted       | "In doubt"     | false         | 3
   lacking         | "Lacking"      | false         | 5
 }
 
 // Whether an answer about that aspect could settle the matter. A run in doubt needs a lesson.
-pub fn Outcome.is_open(self) -> Bool { self is :too_loose | :conflict | :unstated }
+pub fn Outcome.is_open(self) -> Bool { self is :too_loose | :conflict | :unstated | :uncounted }
 
 // What the offer is held to in one aspect. A room that names no party goes by its beds, but only
 // beside an offer that speaks of guests.
@@ -59,6 +65,7 @@ pub fn outcome(facts: Facts, promises: Terms, aspect: Aspect) -> Outcome {
     stated(facts, aspect) is :one(term) and term.rank > 0 and not is_promised(term, promises)
   }
 
+  if is_uncounted(facts, aspect) { return :uncounted }
   offered = stated(facts, aspect)
   promise = promise_for(facts, promises, aspect) else {
     if offered == :in_doubt { return :in_doubt }
@@ -76,11 +83,13 @@ pub fn outcome(facts: Facts, promises: Terms, aspect: Aspect) -> Outcome {
   }
 }
 
-// The first rule. Every word of the offer is understood, and for each of the room's promises the
-// offer states one thing, which is that or better. If the room names no party and the offer does,
-// it names just one, with an adult's place for each that the room's beds are for.
+// The first rule. Every word of the offer is understood, its guests aren't in doubt, and for each
+// of the room's promises the offer states one thing, which is that or better. If the room names no
+// party and the offer does, it names just one, with an adult's place for each that the room's beds
+// are for.
 pub spec fn is_safe_to_sell(facts: Facts, promises: [Term]) -> Bool {
   facts.unread.is_empty()
+    and not facts.needs_headcount
     and (every promise in promises {
       any term in facts.terms {
         term.keeps(promise)
@@ -160,6 +169,21 @@ pub proof fn no_single_is_sold_to_two(pieces: [Piece], answers: Terms, promises:
   claim if is_for_two and judge(facts, promises).is_mapping {
     any party in facts.terms { party.adults >= 2 }
   }
+
+  // With no party named, the offer needs another bed than its single, and is then in doubt.
+  if is_for_two
+      and is_safe_to_sell(facts, promises)
+      and every term in facts.terms { term.aspect != :guests } {
+    prove not names_party(promises)
+    prove any bed in facts.terms { bed.aspect == :beds and bed != :single }
+    prove not answers.has(:single)
+    prove every term in facts.terms { headcount.says(pieces, answers, term) }
+    prove every party: Term {
+      party.aspect != :guests or not headcount.says(pieces, answers, party)
+    }
+
+    prove headcount.is_in_doubt(pieces, answers)
+  }
 }
 
 // The second rule. If one room is sold as another as an upgrade, the other is never sold as it.
@@ -191,7 +215,21 @@ pub proof fn no_doubt_looks_settled(pieces: [Piece], answers: Terms, promises: T
 
   spec facts = reading.facts_of(pieces, answers)
   claim stated(facts, term.aspect) == :in_doubt
-  claim outcome(facts, promises, term.aspect) == :in_doubt
+  claim outcome(facts, promises, term.aspect)
+    == if term.aspect == :guests and facts.needs_headcount { :uncounted } else { :in_doubt }
+}
+
+// An offer whose guests are in doubt is never mapped, and its row says so, beside any room.
+pub proof fn no_doubtful_party_is_mapped(pieces: [Piece], answers: Terms, promises: Terms) {
+  spec facts = reading.facts_of(pieces, answers)
+  claim if stated(facts, :guests) == :in_doubt {
+    not judge(facts, promises).is_mapping and outcome(facts, promises, :guests).label == "In doubt"
+  }
+
+  // It's a question for the supplier, unless only a run in doubt speaks of them.
+  claim if headcount.is_in_doubt(pieces, answers) {
+    stated(facts, :guests) == :in_doubt and outcome(facts, promises, :guests).is_open()
+  }
 }
 
 // How unlike a room an offer is. It's 0 if they're equal. A run in doubt counts as it's written,

@@ -114,3 +114,17 @@ test "a party that a room names counts in place of its beds" {
 test "two parties conflict, even if either would do" {
   expect outcome(Facts { terms: [:adults_2, :adults_3] }, [:double], :guests) == :conflict
 }
+
+test "a single that's also said to have another bed fits no room, even one that promises no beds" {
+  (text, answers) = each(
+    ("DLX SGL", Terms([:twin])),
+    ("DLX SGL/DBL", Terms([])),
+    ("DLX SGL KING, 2 adults:", Terms([:king])),
+  )
+  facts = reading.facts_of(reading.read(text, Map()), answers)
+  expect outcome(facts, [:deluxe], :guests) == :uncounted and judge(facts, [:deluxe]) == :unclear
+}
+
+test "two single beds, or a single that's left unanswered, put no guests in doubt" {
+  expect verdict_on(each("2 SGL", "Single: -, TWN"), promises: [:twin]) == :equal
+}

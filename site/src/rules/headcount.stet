@@ -1,6 +1,7 @@
-// How a party may be written, said a second time for the claims, with word lists of its own. Like
-// faithful.stet it calls none of the reader's code, so never merge it with parties.stet.
-import ./reading { Token }
+// How a party may be written, and when it's in doubt, said a second time for the claims, with word
+// lists of its own. Like faithful.stet it calls none of the reader's code, so never merge it with
+// parties.stet.
+import ./reading { Piece, Token }
 import ./terms { Term }
 
 pub spec fn is_for_adults(noun: [u8]) -> Bool {
@@ -76,4 +77,21 @@ pub spec fn is_party(words: [Token], party: Term) -> Bool {
             and ends_in_children(words, to, said[size..], party.children)
         })
   }
+}
+
+pub spec fn says(pieces: [Piece], answers: [Term], term: Term) -> Bool {
+  opaque
+
+  answers.has(term) or any piece in pieces { not piece.is_unanswered and piece.terms.has(term) }
+}
+
+// The offer names no party, and says single as well as another bed, in its description or an
+// answer. The recorded bed isn't a single.
+pub spec fn is_in_doubt(pieces: [Piece], answers: [Term]) -> Bool {
+  (every party: Term { party.aspect != :guests or not says(pieces, answers, party) })
+    and says(pieces, answers, :single)
+    and (any bed: Term {
+      bed.aspect == :beds and bed != :single and says(pieces, answers, bed)
+    })
+    and not answers.has(:single)
 }

@@ -104,8 +104,11 @@ test "nor do several, whichever are taught" (said: List<Remark>, taught: List<Re
 test "remarks with commas between them are read as they were meant" (drawn: List<Remark>) {
   said = drawn.filter(remark => remark is not :line_two | :line_three)
   text = said.map(remark => Text(remark.text)).join(", ")
+  needs_headcount = said.has(:single)
+    and said.any(remark => remark is :double | :matr | :two_matr)
+    and not said.any(remark => remark is :couple | :family)
   expect facts_in(text, lessons_for(Remark.all))
-    == Facts { terms: said.filter_map(remark => remark.meant) }
+    == Facts { terms: said.filter_map(remark => remark.meant), needs_headcount }
 }
 
 test "a lesson for the front of a standard phrase doesn't let the rest promise more" {

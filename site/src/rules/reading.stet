@@ -2,6 +2,7 @@
 import unicode
 import ./faithful
 import ./glossary { Glossary }
+import ./headcount
 import ./parties
 import ./phrasing
 import ./terms { Aspect, Term, Terms }
@@ -524,9 +525,13 @@ fn lesson_end(phrase: Str, tokens: [Token], from: Size) -> Size? {
 
 // All that an offer says, which may be nothing about an aspect, or two things at once.
 // `in_doubt` has the aspects that a run in doubt speaks of. Their terms only help to rank the
-// rooms.
-pub data Facts { terms: List<Term>, unread: List<Text> = [], in_doubt: List<Aspect> = [] }
-  where in_doubt.is_empty() or not unread.is_empty()
+// rooms. If it needs a headcount, its guests are in doubt until the supplier's answer is recorded.
+pub data Facts {
+  terms: List<Term>,
+  unread: List<Text> = [],
+  in_doubt: List<Aspect> = [],
+  needs_headcount: Bool = false,
+} where in_doubt.is_empty() or not unread.is_empty()
 
 // `answers` are what the supplier has said when asked. They take the place of whatever the
 // description says about the same aspects.
@@ -559,14 +564,39 @@ pub fn facts_of(pieces: [Piece], answers: Terms) -> Facts {
       })
   }
 
-  written = pieces.filter(piece => not piece.is_unanswered).flat_map(piece => piece.terms)
+  claim result.needs_headcount == headcount.is_in_doubt(pieces, answers)
+
+  written = terms_written(pieces)
   unread = pieces.filter(piece => piece.source == :unread)
   doubted = unread.flat_map(piece => piece.terms)
   Facts {
     terms: written.filter(term => answers.all(answer => answer.aspect != term.aspect)) + answers,
     unread: unread.map(piece => piece.phrase),
     in_doubt: aspects_in_doubt(doubted, answers),
+    needs_headcount: may_be_for_one(pieces, answers),
   }
+}
+
+// In SINGLE ROOM, QUEEN BED, the SINGLE may count the guests, and no answer about beds settles
+// that.
+fn may_be_for_one(pieces: [Piece], answers: Terms) -> Bool {
+  claim result == headcount.is_in_doubt(pieces, answers)
+
+  said = terms_written(pieces) + answers
+  prove every term in said { headcount.says(pieces, answers, term) }
+  prove every term: Term { said.has(term) == headcount.says(pieces, answers, term) }
+  said.has(:single)
+    and not answers.has(:single)
+    and said.any(term => term.aspect == :beds and term != :single)
+    and said.all(term => term.aspect != :guests)
+}
+
+fn terms_written(pieces: [Piece]) -> List<Term> {
+  claim every term: Term {
+    result.has(term) == any piece in pieces { not piece.is_unanswered and piece.terms.has(term) }
+  }
+
+  pieces.filter(piece => not piece.is_unanswered).flat_map(piece => piece.terms)
 }
 
 fn aspects_in_doubt(doubted: [Term], answers: Terms) -> List<Aspect> {
