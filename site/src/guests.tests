@@ -280,3 +280,32 @@ test "a party in the description, or a recorded single bed, leaves no doubt abou
   if bed != "" { record(tab, "Beds", bed) }
   expect tab.is_visible(finding)
 }
+
+test "a room that's headed by a party isn't sold until the supplier says how many it's for" {
+  set_time_limit(120s)
+  sheet = each(
+    "Code,Description\nA1,\"Single use:\n- Deluxe double\n- Sea view\n- Breakfast\"",
+    "A2\tMax 1 adult:\tDBL DLX SV BB",
+  )
+  tab = open_tab("/")
+  paste_offers(tab, "Sunbeds", miramar, sheet)
+  expect not can_map_to_any_room(tab)
+  for step in ["Deluxe Sea View: Unclear", "Unclear"] { tab.click(step) }
+  open_screen(tab, "Questions")
+  expect tab.texts(css("article:last-child .question"))
+    == ["How many adults and children is it for?"]
+  tab.click(css("article:last-child .link"))
+  expect guests_row(tab)[1] == "In doubt"
+  record(tab, "Guests", "1 adult")
+  expect tab.is_visible("Deluxe Sea View: Different")
+}
+
+test "a party is stated if a word follows its colon, and says nothing if it's blank at the end" {
+  (text, verdict) = each(
+    ("Single use: DBL DLX SV BB", "Different"),
+    ("DBL DLX SV BB, 1 adult, 1 child: -", "Equal"),
+  )
+  tab = open_tab("/")
+  paste_offers(tab, "Sunbeds", miramar, text)
+  expect tab.is_visible("Deluxe Sea View: {verdict}")
+}
