@@ -1,6 +1,8 @@
 // Writes parties out in the ways that a supplier may, and reads them back.
+import ./compare
 import ./glossary { Glossary }
 import ./reading { Facts }
+import ./sheet
 import ./terms { Aspect, Terms }
 
 fn facts_in(text: Str, taught: Glossary = Glossary()) -> Facts {
@@ -127,4 +129,28 @@ test "a lesson for any of a party's words comes first" {
   expect facts_in("2AD+1CH", taught: lesson("2AD", [])) == Facts { terms: [], unread: ["1CH"] }
   expect facts_in("MAX 2AD", taught: lesson("MAX", [])) == Facts { terms: [:adults_2] }
   expect facts_in("2AD+1CH", taught: lesson("2AD 1CH", [])).unread == ["2AD+1CH"]
+}
+
+const party_labels: List<Text> = Aspect.guests.terms().map(party => Text(party.label))
+  + ["Single use", "Single use room", "DUS", "Max 1 adult", "1AD/2AD", "SOLO", "SOLO: - USE"]
+
+const party_lessons: Glossary = Map.of(["SOLO", "SOLO USE"], it => (Text(it), Terms([:adults_1])))
+
+// As the desk has it, from a sheet's cell.
+fn facts_in_cell(cell: Str) -> Facts {
+  text = sheet.parse("Code,Description\nA1,\"{cell}\"", "Ana", "Miramar").lines[0].text
+  facts_in(text, taught: party_lessons)
+}
+
+test "no room is sold for more than the party at the head of it, however that's laid out" {
+  (front, rest) = (each("", "DBL, "), each("DBL", "DBL\n- SV", "Balcony: -", "Room:", "2 adults"))
+  for label in party_labels {
+    party = facts_in(label.replace(": - ", " "), taught: party_lessons).terms
+    is_for_two = party.all(term => term.aspect != :guests or term.adults >= 2)
+    for between in [": ", ":\n", ":\n- ", ":\t", ": -", ": – ", ": -, ", ":;", " :\n\n", "\n:\n"] {
+      cell = "{front}{label}{between}{rest}"
+      is_sold = compare.judge(facts_in_cell(cell), [:double]).is_mapping
+      expect (cell, is_sold and not is_for_two) == (cell, false)
+    }
+  }
 }
