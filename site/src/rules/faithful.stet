@@ -217,3 +217,15 @@ pub spec fn is_unanswered(pieces: [Piece], at: Int, tokens: [Token], end: Str) -
         and pieces[at + 1].is_unanswered
         and together.are_one_label(tokens, pieces[at], pieces[at + 1])))
 }
+
+// The same, where that answer stands before a word, and not at the description's end.
+pub spec fn may_be_heading(pieces: [Piece], at: Int, tokens: [Token]) -> Bool {
+  0 <= at < pieces.size
+    and pieces[at].source != :unread
+    and ((any word in pieces[at].from + 1..min(pieces[at].to + 1, tokens.size) {
+      together.is_empty_answer(tokens[word].gap)
+    })
+      or (at + 1 < pieces.size
+        and pieces[at + 1].may_be_heading
+        and together.are_one_label(tokens, pieces[at], pieces[at + 1])))
+}

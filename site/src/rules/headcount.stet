@@ -87,11 +87,22 @@ pub spec fn says(pieces: [Piece], answers: [Term], term: Term) -> Bool {
 
 // The offer names no party, and says single as well as another bed, in its description or an
 // answer. The recorded bed isn't a single.
-pub spec fn is_in_doubt(pieces: [Piece], answers: [Term]) -> Bool {
+pub spec fn is_single_with_another_bed(pieces: [Piece], answers: [Term]) -> Bool {
   (every party: Term { party.aspect != :guests or not says(pieces, answers, party) })
     and says(pieces, answers, :single)
     and (any bed: Term {
       bed.aspect == :beds and bed != :single and says(pieces, answers, bed)
     })
     and not answers.has(:single)
+}
+
+// A phrase that names a party has an empty answer and then a word, and no party has been recorded.
+pub spec fn has_party_as_heading(pieces: [Piece], answers: [Term]) -> Bool {
+  (any piece in pieces {
+    piece.may_be_heading and any term in piece.terms { term.aspect == :guests }
+  }) and every answer in answers { answer.aspect != :guests }
+}
+
+pub spec fn is_in_doubt(pieces: [Piece], answers: [Term]) -> Bool {
+  is_single_with_another_bed(pieces, answers) or has_party_as_heading(pieces, answers)
 }

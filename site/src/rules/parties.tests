@@ -118,7 +118,8 @@ test "a party is denied, put in doubt and left unanswered as any other phrase is
   expect facts_in("NO BALC+2AD+1CH").unread == ["NO BALC+2AD+1CH"]
   expect facts_in("2AD+1CH RQ", taught: lesson("1CH RQ", [])).in_doubt == [:guests]
   for label in ["3 adults", "Max 2 adults, 1 child", "1AD/2AD", "Single use", "DUS"] {
-    expect facts_in("{label}: -, BB") == Facts { terms: [:breakfast] }
+    expect facts_in("BB, {label}: -") == Facts { terms: [:breakfast] }
+    expect facts_in("{label}: -, BB") == Facts { terms: [:breakfast], needs_headcount: true }
   }
 }
 
@@ -152,5 +153,14 @@ test "no room is sold for more than the party at the head of it, however that's 
       is_sold = compare.judge(facts_in_cell(cell), [:double]).is_mapping
       expect (cell, is_sold and not is_for_two) == (cell, false)
     }
+  }
+}
+
+test "a party's empty answer needs a word after it to be a doubt, and only a recorded party ends it" {
+  for label in party_labels.filter(it => not it.has(':')) {
+    expect facts_in_cell("BB\n{label}:\n-") == Facts { terms: [:breakfast] }
+    pieces = reading.read("{label}: - Balcony: - 2 adults", party_lessons)
+    expect reading.facts_of(pieces, [:single]).needs_headcount
+    expect reading.facts_of(pieces, [:adults_3]) == Facts { terms: [:adults_3] }
   }
 }

@@ -308,7 +308,8 @@ test "whatever an empty answer follows states nothing, and the rest reads as it 
           // The caveat may be at the head of the rest.
           expect facts.unread == ["{label}: {rest.upper_ascii()}"]
         } else {
-          expect (text, facts) == (text, alone)
+          needs_headcount = label is "SGL USE" | "SINGLE USE" | "DUS" | "Max 3 adults" | "2A+1C"
+          expect (text, facts) == (text, Facts { ..alone, needs_headcount })
         }
       }
     }

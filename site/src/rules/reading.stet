@@ -14,7 +14,8 @@ pub type Source = standard | taught | unread
 
 // One word or phrase of a description, and what it was read as. A run of words that's in doubt,
 // such as NO BALC/SV, is one unread piece, with the terms of both its sides. It has the
-// description's words `from..to`. If it has an empty answer, it states none of its terms.
+// description's words `from..to`. If it has an empty answer, it states none of its terms. If any
+// word comes after that answer, it may be a heading instead.
 pub data Piece {
   phrase: Text,
   source: Source,
@@ -22,6 +23,7 @@ pub data Piece {
   from: Size,
   to: Size,
   is_unanswered: Bool = false,
+  may_be_heading: Bool = false,
 }
 
 pub fn Piece.words(self) -> List<Text> {
@@ -175,6 +177,10 @@ pub fn read(text: Str, taught: Glossary) -> List<Piece> {
     piece.is_unanswered == faithful.is_unanswered(result, at, written, last_marks(text))
   }
 
+  claim every at, piece in result {
+    piece.may_be_heading == faithful.may_be_heading(result, at, written)
+  }
+
   (tokens, end) = split(text)
   found = look_up(tokens, taught)
   untangled = with_tangles(tokens, found)
@@ -209,16 +215,42 @@ pub fn read(text: Str, taught: Glossary) -> List<Piece> {
 fn with_empty_answers(tokens: [Token], end: Str, parts: [Piece]) -> List<Piece> {
   proved require faithful.covers(parts, tokens.size)
   claim result.size == parts.size and every at, piece in result {
-    piece == Piece { ..parts[at], is_unanswered: faithful.is_unanswered(result, at, tokens, end) }
+    piece == Piece {
+      ..parts[at],
+      is_unanswered: faithful.is_unanswered(result, at, tokens, end),
+      may_be_heading: faithful.may_be_heading(result, at, tokens),
+    }
   }
 
   var pieces: List<Piece> = copy parts
   for at in reverse 0..parts.size {
+    invariant pieces.size == parts.size and every other, piece in pieces {
+      parts[other] == Piece {
+        ..piece,
+        is_unanswered: parts[other].is_unanswered,
+        may_be_heading: parts[other].may_be_heading,
+      }
+    }
+
+    invariant every done in at + 1..parts.size {
+      pieces[done].is_unanswered == faithful.is_unanswered(pieces, done, tokens, end)
+    }
+
+    invariant every done in at + 1..parts.size {
+      pieces[done].may_be_heading == faithful.may_be_heading(pieces, done, tokens)
+        and (pieces[done].is_unanswered or not pieces[done].may_be_heading)
+    }
+
     shares_one = pieces.get(at + 1) is some(next)
       and next.is_unanswered
       and phrasing.are_one_label(tokens, parts[at], next)
     pieces[at].is_unanswered = parts[at].source != :unread
       and (shares_one or phrasing.has_empty_answer(tokens, end, parts[at]))
+
+    // An answer that a word follows isn't among the marks at the end.
+    pieces[at].may_be_heading = parts[at].source != :unread
+      and ((shares_one and pieces[at + 1].may_be_heading)
+        or phrasing.has_empty_answer(tokens, "", parts[at]))
   }
 
   pieces
@@ -573,14 +605,14 @@ pub fn facts_of(pieces: [Piece], answers: Terms) -> Facts {
     terms: written.filter(term => answers.all(answer => answer.aspect != term.aspect)) + answers,
     unread: unread.map(piece => piece.phrase),
     in_doubt: aspects_in_doubt(doubted, answers),
-    needs_headcount: may_be_for_one(pieces, answers),
+    needs_headcount: may_be_for_one(pieces, answers) or may_be_headed_by_party(pieces, answers),
   }
 }
 
 // In SINGLE ROOM, QUEEN BED, the SINGLE may count the guests, and no answer about beds settles
 // that.
 fn may_be_for_one(pieces: [Piece], answers: Terms) -> Bool {
-  claim result == headcount.is_in_doubt(pieces, answers)
+  claim result == headcount.is_single_with_another_bed(pieces, answers)
 
   said = terms_written(pieces) + answers
   prove every term in said { headcount.says(pieces, answers, term) }
@@ -589,6 +621,16 @@ fn may_be_for_one(pieces: [Piece], answers: Terms) -> Bool {
     and not answers.has(:single)
     and said.any(term => term.aspect == :beds and term != :single)
     and said.all(term => term.aspect != :guests)
+}
+
+// SINGLE USE: above a list can't be told from a field that was left blank.
+fn may_be_headed_by_party(pieces: [Piece], answers: Terms) -> Bool {
+  claim result == headcount.has_party_as_heading(pieces, answers)
+
+  terms.term_for(answers, :guests) is none
+    and pieces.any(
+      piece => piece.may_be_heading and terms.term_for(piece.terms, :guests) is not none
+    )
 }
 
 fn terms_written(pieces: [Piece]) -> List<Term> {
