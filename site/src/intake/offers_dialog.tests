@@ -193,3 +193,24 @@ test "a Hotel column that's filled in is followed, and one that's blank takes th
   paste_offers(tab, "Sunbeds", miramar, sheet_under("Hotel", cells))
   expect origins(tab) == cells.map(cell => "Sunbeds · {if cell == "" { miramar } else { cell }}")
 }
+
+fn sheet_with_prices(second: Str, fourth: Str) -> Text {
+  """
+    Code\tDescription\tPrice
+    A1\tDBL DLX SV BB\t120
+    A2\tDBL DLX SV HB\t{second}
+    BR-102\tDBL DLX GV BB\t90
+    A4\tDBL STD RO\t{fourth}
+    """
+}
+
+test "a sheet with ditto marks is refused, and all its rows arrive once they're written out" {
+  tab = open_tab("/")
+  sheet = sheet_with_prices(`"`, `"`)
+  paste_offers(tab, "Bedbridge", "Hotel Miramar", sheet)
+  expect_refusal(tab, sheet, "Line 3 ")
+  tab.type("Descriptions", sheet_with_prices("120", "90"))
+  for step in ["Add to the queue", "Add anyway"] { tab.click(step) }
+  expect tab.is_visible("Added 3 offers. 1 had new wording, and went back to the queue.")
+  expect listed(tab, "Waiting").has("DBL DLX GV BB")
+}
