@@ -133,3 +133,39 @@ test "a first cell with no digit, or with a space inside, is picked out from any
   expect parse("A1\tDBL\n\tTWN\nSGL RO\n{cell}\tDBL BB\nA2\tSGL", "Ana", "Miramar").odd_code
     == picked
 }
+
+// What a person may put in a cell. A # stands for the sheet's separator.
+table Typed    | text: Str           | is_ditto: Bool {
+  word         | "DBL"               | false
+  ditto        | `"`                 | true
+  spaced_ditto | `" `                | true
+  quoted       | `"DBL# SV"`         | false
+  two_lines    | "\"DBL\n\"\"\nSV\"" | false
+  with_inches  | `"TV 32""#DBL"`     | false
+  only_quotes  | `"""DBL"""`         | false
+}
+
+type Rows = List<(Typed, Typed, Typed)> where 1 <= it.size <= 25
+
+test "every row that was typed arrives, or else the first ditto mark's line is named" (rows: Rows) {
+  (separator, ending) = (each("\t", ",", ";", "|"), each("\n", "\r\n", "\n\n"))
+  var text = "Hotel#Code#Description#Price#Extra", ditto_line: Int? = none
+  for at, (hotel, description, price) in rows {
+    text += ending
+    for (cell, after) in [(hotel, "#A{at}#"), (description, "#"), (price, "#\"\"")] {
+      if cell.is_ditto {
+        ditto_line = ditto_line else text.bytes.count(c => c == '\n') + 1
+      }
+
+      text += cell.text + after
+    }
+  }
+
+  text = text.replace("#", separator)
+  if ditto_line is some(line) {
+    expect (refusal_of(text)?.sentence() else "").starts_with("Line {line} ")
+  } else {
+    expect parse(text, "Ana", "Miramar").lines.map(line => line.code)
+      == List.filled_by(rows.size, at => "A{at}")
+  }
+}
