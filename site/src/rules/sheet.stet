@@ -26,6 +26,7 @@ type Field = supplier | hotel | code | description
 pub type Problem =
   | no_offers
   | broken_csv(line: Int)
+  | ditto_mark(line: Int)
   | extra_cells(row: Int)
   | no_description(row: Int)
   | blank_supplier(row: Int)
@@ -115,6 +116,7 @@ pub fn parse(text: Str, supplier: Str, hotel: Str) -> Sheet {
     }
   }
 
+  if first_ditto_line(text) is some(number) { fail Problem.ditto_mark(number) }
   rows = filled_rows(text)
   typed = read_csv(rows)
   check_names(typed)
@@ -241,6 +243,25 @@ fn plain_line(pasted: Str) -> Line {
   Line { supplier: "", hotel: "", code, text: description }
 }
 
+// A cell that opens with a quotation mark and nothing else may be a ditto mark. The CSV reader
+// would run it on to the next one, and swallow the rows between.
+fn first_ditto_line(text: Str) -> Int? {
+  separator = csv.guess_separator(text)
+  var is_in_quotes = false
+  for at, line in text.lines() {
+    for part in line.split(separator) {
+      if not is_in_quotes {
+        rest = part.strip_prefix(`"`) else continue
+        if rest.is_blank() { return at + 1 }
+      }
+
+      if part.bytes.count(c => c == '"') % 2 == 1 { is_in_quotes = not is_in_quotes }
+    }
+  }
+
+  none
+}
+
 fn filled_rows(text: Str) -> List<List<Text>> {
   claim if succeeds {
     csv.rows(text, csv.guess_separator(text)) returns all_rows and every row in all_rows {
@@ -341,6 +362,7 @@ pub fn Problem.sentence(self) -> Text {
   match self {
     :no_offers => "Paste at least one description."
     :broken_csv(line) => "Line {line} isn't valid CSV. Look for a stray quotation mark."
+    :ditto_mark(line) => "Line {line} has a quotation mark with nothing after it. If it's a ditto mark, write out what it stands for."
     :extra_cells(row) =>
       "Offer {row} has more cells than the header. Put its description in quotes."
     :no_description(row) => "Offer {row} has no description."

@@ -163,9 +163,16 @@ test "every row that was typed arrives, or else the first ditto mark's line is n
 
   text = text.replace("#", separator)
   if ditto_line is some(line) {
-    expect (refusal_of(text)?.sentence() else "").starts_with("Line {line} ")
+    expect refusal_of(text) == :ditto_mark(line)
   } else {
     expect parse(text, "Ana", "Miramar").lines.map(line => line.code)
       == List.filled_by(rows.size, at => "A{at}")
   }
+}
+
+test "a quotation mark is only taken for a ditto mark at the start of a cell, under a header" {
+  expect refusal_of("Description\nDBL\n\"\nTWN\n\"") == :ditto_mark(3)
+  expect refusal_of("Code,Description\nA1,\"\nDBL\"") == :ditto_mark(2)
+  expect refusal_of("\u{feff}\"Price,\",Description\n90,\"DBL,\"\nA2,\"TWN\n\"") is none
+  expect parse("A1\tDBL\t\"\nA2\tTWN\nA3\tSGL\t\"", "Ana", "Miramar").lines.size == 3
 }
