@@ -214,3 +214,11 @@ test "a sheet with ditto marks is refused, and all its rows arrive once they're 
   expect tab.is_visible("Added 3 offers. 1 had new wording, and went back to the queue.")
   expect listed(tab, "Waiting").has("DBL DLX GV BB")
 }
+
+test "a zero-width space at the end of a supplier's name doesn't start another supplier" {
+  tab = open_tab("/")
+  paste_offers(tab, "Costa Camas\u{200b}", "Hotel Miramar", "DBL DLX SV AD")
+  expect tab.is_visible("AD: Breakfast") and origins(tab) == ["Costa Camas · Hotel Miramar"]
+  for step in ["More", "Rename a supplier"] { tab.click(step) }
+  expect tab.texts(css("dialog option")) == ["Bedbridge", "Costa Camas", "Viaggi Nord"]
+}

@@ -111,6 +111,8 @@ test "a change of capitals is a rename, and one step for Undo" {
 test "a rename that's refused or canceled changes nothing" {
   (name, reason) = each(
     ("   ", "A name is needed."),
+    ("\u{200b}", "A name is needed."),
+    ("Viaggi Nord\u{200b}", "Another supplier has that name, and two suppliers can't be merged."),
     ("Bedbridge ", "That's already this supplier's name."),
     ("costa  camas", "Another supplier has that name, and two suppliers can't be merged."),
   )
