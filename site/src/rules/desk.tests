@@ -53,3 +53,67 @@ test "a name is free once its offers are gone and its lessons forgotten" {
   _ = intake.receive(edit desk, sheet.parse("DBL AD", "bo", "Miramar"))
   expect desk.suppliers() == [name] and desk.facts(desk.offers[0]).terms == [:double, :breakfast]
 }
+
+// Zero-width spaces and joiners, marks of direction, a soft hyphen, fillers, a variation selector,
+// a tag and control characters.
+const unseen: List<Text> = [
+  "\u{200b}", "\u{200c}", "\u{200d}", "\u{2060}", "\u{feff}", "\u{200e}", "\u{202a}", "\u{2066}",
+  "\u{ad}", "\u{3164}", "\u{2800}", "\u{fe0f}", "\u{e0041}", "\u{1}", "\u{7f}", "\u{200b}\u{200f}",
+]
+
+// The name with `mark` in each place that it could be.
+fn lookalikes(name: Str, mark: Str) -> List<Text> {
+  List.filled_by(name.size + 1, at => "{name[..at]}{mark}{name[at..]}") + ["{name} {mark} "]
+}
+
+fn room_refusal(edit desk: Desk, hotel: Str, name: Str) -> RoomProblem? {
+  desk.save_room(RoomDraft { hotel, name, promises: [:double] }) catch refusal { return refusal }
+  none
+}
+
+fn sheet_refusal(text: Str, supplier: Str, hotel: Str) -> sheet.Problem? {
+  _ = sheet.parse(text, supplier, hotel) catch refusal { return refusal }
+  none
+}
+
+test "no way of giving a name makes one that looks like another" {
+  mark = each(unseen)
+  var desk = sample.sample_desk()
+  (suppliers, hotels) = (desk.suppliers(), desk.hotels())
+  for name in lookalikes("Costa Camas", mark) {
+    _ = intake.receive(edit desk, sheet.parse("DBL", name, "Hotel Miramar"))
+    _ = intake.receive(
+      edit desk,
+      sheet.parse("Supplier,Description\n{name},TWN", "", "Alpenhof Zell"),
+    )
+    expect refusal_of(edit desk, "Bedbridge", name) == :name_taken
+    expect refusal_of(edit desk, "Costa Camas", name) == :same_name
+  }
+
+  for name in lookalikes("Hotel Miramar", mark) {
+    _ = intake.receive(edit desk, sheet.parse("SGL", "Bedbridge", name))
+    expect room_refusal(edit desk, name, "Garden Twin") == :name_taken
+  }
+
+  for name in lookalikes("Garden Twin", mark) {
+    expect room_refusal(edit desk, "Hotel Miramar", name) == :name_taken
+  }
+
+  expect desk.suppliers() == suppliers and desk.hotels() == hotels and desk.offers.size == 17
+}
+
+test "nor one that looks blank" {
+  var desk = sample.sample_desk()
+  for name in lookalikes(" ", each(unseen)) {
+    expect refusal_of(edit desk, "Bedbridge", name) == :no_name
+    expect room_refusal(edit desk, name, "Attic") == :no_hotel
+    expect room_refusal(edit desk, "Hotel Miramar", name) == :no_name
+    expect sheet_refusal("DBL", name, "Playa") == :no_supplier
+    expect sheet_refusal("DBL", "Ana", name) == :no_hotel
+    blank_row = "Description,Supplier,Hotel\nDBL,{name},{name}"
+    expect sheet.parse(blank_row, "Ana", "Playa").lines.map(it => (it.supplier, it.hotel))
+      == [("Ana", "Playa")]
+    expect sheet_refusal("{blank_row}\nTWN,Bo,", "Ana", "Playa") == :blank_supplier(1)
+    expect sheet_refusal("{blank_row}\nTWN,,Alpina", "Ana", "Playa") == :blank_hotel(1)
+  }
+}
