@@ -136,17 +136,17 @@ pub type RenameProblem = gone | no_name | same_name | name_taken
 
 // Returns the new name, which is what was typed with its spaces tidied.
 pub fn Desk.rename_supplier(edit self, supplier: Str, typed: Str) -> ignorable Text {
-  claim if fails { identical(self, old self) } else { result == names.tidy(typed) }
+  claim if fails { identical(self, old self) } else { result == names.spelling(typed) }
 
   // It's refused just if the supplier is gone, or the name is blank, no change or someone else's.
   claim succeeds
     == ((old self).has_supplier(supplier)
-      and names.tidy(typed) != ""
-      and names.tidy(typed) != supplier
+      and not names.is_blank(names.spelling(typed))
+      and names.as_shown(names.spelling(typed)) != names.as_shown(supplier)
       and every other: Text {
         other == supplier
           or not (old self).has_supplier(other)
-          or not names.are_same(other, names.tidy(typed))
+          or not names.are_same(other, names.spelling(typed))
       })
 
   // Each offer keeps its place, its answers, its verdict and its note.
@@ -169,16 +169,16 @@ pub fn Desk.rename_supplier(edit self, supplier: Str, typed: Str) -> ignorable T
     }
   }
 
-  (name, known) = (names.tidy(typed), @suppliers())
+  (name, known) = (names.spelling(typed), @suppliers())
   if not known.has(supplier) { fail RenameProblem.gone }
-  if name == "" { fail RenameProblem.no_name }
-  if name == supplier { fail RenameProblem.same_name }
+  if names.is_blank(name) { fail RenameProblem.no_name }
 
   // If two suppliers were merged, each one's lessons would change how the other's text is read.
   if known.any(other => other != supplier and names.are_same(other, name)) {
     fail RenameProblem.name_taken
   }
 
+  if names.as_shown(name) == names.as_shown(supplier) { fail RenameProblem.same_name }
   for edit offer in @offers {
     if offer.supplier == supplier { offer.supplier = name }
   }
@@ -242,9 +242,9 @@ pub fn Desk.save_room(edit self, draft: RoomDraft) {
   claim every room in old @rooms { @rooms.has(room) or room == draft.was }
 
   var hotels = names.Spellings(@hotels())
-  (hotel, name) = (draft.was?.hotel else hotels.settle(draft.hotel), names.tidy(draft.name))
-  if hotel == "" { fail RoomProblem.no_hotel }
-  if name == "" { fail RoomProblem.no_name }
+  (hotel, name) = (draft.was?.hotel else hotels.settle(draft.hotel), names.spelling(draft.name))
+  if draft.was is none and names.is_blank(hotel) { fail RoomProblem.no_hotel }
+  if names.is_blank(name) { fail RoomProblem.no_name }
   if draft.promises.is_empty() { fail RoomProblem.no_promises }
 
   // The mapping table knows a room by its hotel and its name.

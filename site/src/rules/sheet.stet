@@ -35,11 +35,11 @@ pub type Problem =
   | no_hotel
   | code_reused(Text)
 
-// The line's field that a heading names has that cell, as a name or as a description.
-spec fn has_kept(line: Line, heading: Str, name: Str, description: Str) -> Bool {
+// The line's field that a heading names has that cell, as a name, a code or a description.
+spec fn has_kept(line: Line, heading: Str, name: Str, code: Str, description: Str) -> Bool {
   (names.are_same(heading, "supplier") and line.supplier == name)
     or (names.are_same(heading, "hotel") and line.hotel == name)
-    or (names.are_same(heading, "code") and line.code == name)
+    or (names.are_same(heading, "code") and line.code == code)
     or (names.are_same(heading, "description") and line.text == description)
 }
 
@@ -48,7 +48,9 @@ spec fn loses_no_cell(header: [Text], row: [Text], line: Line, left_out: [Column
   row.size <= header.size and every at, cell in row {
     cell.is_blank()
       or names.tidy(cell) == ""
-      or has_kept(line, header[at], names.tidy(cell), on_one_line(cell))
+      or (names.is_blank(cell)
+        and (names.are_same(header[at], "supplier") or names.are_same(header[at], "hotel")))
+      or has_kept(line, header[at], names.spelling(cell), names.tidy(cell), on_one_line(cell))
       or left_out.has(Column { number: at + 1, heading: names.tidy(header[at]) })
   }
 }
@@ -56,11 +58,11 @@ spec fn loses_no_cell(header: [Text], row: [Text], line: Line, left_out: [Column
 // A name is that of the line's own row. It's the dialog's only if no row of the sheet has one.
 spec fn is_own_name(name: Str, rows: [List<Text>], at: Int, field: Field, dialogs: Str) -> Bool {
   0 < at < rows.size
-    and if every row in rows[1..] { cell(rows[0], row, field).is_blank() } {
-      name == names.tidy(dialogs)
+    and if every row in rows[1..] { names.is_blank(cell(rows[0], row, field)) } {
+      name == names.spelling(dialogs)
     } else {
-      not cell(rows[0], rows[at], field).is_blank()
-        and name == names.tidy(cell(rows[0], rows[at], field))
+      not names.is_blank(cell(rows[0], rows[at], field))
+        and name == names.spelling(cell(rows[0], rows[at], field))
     }
 }
 
@@ -133,15 +135,16 @@ pub fn parse(text: Str, supplier: Str, hotel: Str) -> Sheet {
 fn check_names(typed: [Line]) {
   claim succeeds == every a in typed {
     every b in typed {
-      a.supplier.is_blank() == b.supplier.is_blank() and a.hotel.is_blank() == b.hotel.is_blank()
+      names.is_blank(a.supplier) == names.is_blank(b.supplier)
+        and names.is_blank(a.hotel) == names.is_blank(b.hotel)
     }
   }
 
-  names_suppliers = typed.any(line => not line.supplier.is_blank())
-  names_hotels = typed.any(line => not line.hotel.is_blank())
+  names_suppliers = typed.any(line => not names.is_blank(line.supplier))
+  names_hotels = typed.any(line => not names.is_blank(line.hotel))
   for at, line in typed {
-    if names_suppliers and line.supplier.is_blank() { fail Problem.blank_supplier(at + 1) }
-    if names_hotels and line.hotel.is_blank() { fail Problem.blank_hotel(at + 1) }
+    if names_suppliers and names.is_blank(line.supplier) { fail Problem.blank_supplier(at + 1) }
+    if names_hotels and names.is_blank(line.hotel) { fail Problem.blank_hotel(at + 1) }
   }
 }
 
@@ -159,20 +162,21 @@ fn tidied(typed: [Line], supplier: Str, hotel: Str) -> List<Line> {
   claim if succeeds {
     result.size == typed.size > 0 and every at, line in result {
       is_tidied(line, typed[at])
-        and (if typed[at].supplier.is_blank() { line.supplier == names.tidy(supplier) })
-        and (if typed[at].hotel.is_blank() { line.hotel == names.tidy(hotel) })
+        and (if names.is_blank(typed[at].supplier) { line.supplier == names.spelling(supplier) })
+        and (if names.is_blank(typed[at].hotel) { line.hotel == names.spelling(hotel) })
     }
   }
 
   if typed.is_empty() { fail Problem.no_offers }
   var lines: List<Line> = copy typed
   for at, edit line in lines {
-    line.supplier = names.tidy(if line.supplier.is_blank() { supplier } else { line.supplier })
-    line.hotel = names.tidy(if line.hotel.is_blank() { hotel } else { line.hotel })
+    line.supplier =
+      names.spelling(if names.is_blank(line.supplier) { supplier } else { line.supplier })
+    line.hotel = names.spelling(if names.is_blank(line.hotel) { hotel } else { line.hotel })
     (line.code, line.text) = (names.tidy(line.code), on_one_line(line.text))
     if reading.words_of(line.text).is_empty() { fail Problem.no_description(at + 1) }
-    if line.supplier == "" { fail Problem.no_supplier }
-    if line.hotel == "" { fail Problem.no_hotel }
+    if names.is_blank(line.supplier) { fail Problem.no_supplier }
+    if names.is_blank(line.hotel) { fail Problem.no_hotel }
   }
 
   lines
@@ -204,8 +208,8 @@ fn needs_bar(before: Str, after: Str) -> Bool {
 }
 
 spec fn is_tidied(line: Line, typed: Line) -> Bool {
-  (typed.supplier.is_blank() or line.supplier == names.tidy(typed.supplier))
-    and (typed.hotel.is_blank() or line.hotel == names.tidy(typed.hotel))
+  (names.is_blank(typed.supplier) or line.supplier == names.spelling(typed.supplier))
+    and (names.is_blank(typed.hotel) or line.hotel == names.spelling(typed.hotel))
     and line.code == names.tidy(typed.code)
     and line.text == on_one_line(typed.text)
 }
@@ -252,7 +256,7 @@ fn first_ditto_line(text: Str) -> Int? {
     for part in line.split(separator) {
       if not is_in_quotes {
         rest = part.strip_prefix(`"`) else continue
-        if rest.is_blank() { return at + 1 }
+        if names.is_blank(rest) { return at + 1 }
       }
 
       if part.bytes.count(c => c == '"') % 2 == 1 { is_in_quotes = not is_in_quotes }
@@ -316,7 +320,7 @@ spec fn is_read(header: [Text], at: Int) -> Bool {
 // Each cell that's in a column which is read has gone to the field that its heading names.
 spec fn takes_cells(line: Line, header: [Text], row: [Text]) -> Bool {
   row.size <= header.size and every at, cell in row {
-    not is_read(header, at) or has_kept(line, header[at], cell, cell)
+    not is_read(header, at) or has_kept(line, header[at], cell, cell, cell)
   }
 }
 

@@ -139,6 +139,7 @@ table Typed    | text: Str           | is_ditto: Bool {
   word         | "DBL"               | false
   ditto        | `"`                 | true
   spaced_ditto | `" `                | true
+  marked_ditto | "\"\u{200e}"        | true
   quoted       | `"DBL# SV"`         | false
   two_lines    | "\"DBL\n\"\"\nSV\"" | false
   with_inches  | `"TV 32""#DBL"`     | false
