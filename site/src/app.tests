@@ -1,5 +1,5 @@
 import test_tabs { css, open_tab }
-import ./helpers { choose_meaning, listed, open_offer, open_screen }
+import ./helpers { choose_meaning, listed, open_offer, open_screen, paste_offers }
 
 with test_tabs
 
@@ -67,6 +67,48 @@ test "a saved lesson has no slashes, and its mapping is back once it's taught wi
   expect tab.texts(css(".said")) == ["It's sold as Deluxe Sea View."]
   open_screen(tab, "Mapping table")
   expect tab.texts(css(".sold-as")) == ["Alpine Single", "Deluxe Sea View", "Deluxe Sea View"]
+}
+
+// An earlier page saved this: the sample, three mappings that rested on a caveat's colon, a
+// single's queen bed and a heading, and a second Costa Camas, with a zero-width space, whose AD is
+// room only.
+const desk_with_wrong_sales: [u8] = embed "fixtures/desk_with_wrong_sales.json"
+
+test "saved mappings that are in doubt today are reopened, and keep their answers and notes" {
+  tab = open_tab("/")
+  tab.store(:unsent, "desk", desk_with_wrong_sales.utf8_lossy())
+  tab.reload()
+  reopened = listed(tab, "Waiting")[10..13]
+  expect reopened == [
+    "Standard double, non-refundable. Included: breakfast. Not included: sea view",
+    "Deluxe single room, queen bed, sea view, breakfast",
+    "Single use: - Deluxe double - Sea view - Breakfast",
+  ]
+  for at, text in reopened {
+    open_offer(tab, text)
+    expect tab.texts(css(".standing .badge")) == ["Reopened"]
+    expect tab.is_visible("Remove the answer: Beds") == (at == 1)
+    expect tab.value("Note") == if at == 2 { "by phone" } else { "" }
+  }
+
+  open_screen(tab, "Mapping table")
+  expect tab.texts(css("tr:has(.sold-as) > :first-child small")) == ["VN-74", "BR-102"]
+  expect tab.texts(css(".sold-as")) == ["Alpine Single", "Deluxe Sea View"]
+}
+
+test "saved suppliers that look alike keep their own lessons, and get their own sheets" {
+  tab = open_tab("/")
+  tab.store(:unsent, "desk", desk_with_wrong_sales.utf8_lossy())
+  tab.reload()
+  for (name, saved, sent, meaning) in [
+    ("Costa Camas", "DBL DLX VM AD", "TWN AD", "Breakfast"),
+    ("Costa Camas\u{200b}", "DBL DLX SV AD", "SGL AD", "Room only"),
+  ] {
+    open_offer(tab, saved)
+    expect tab.is_visible("AD: {meaning}")
+    paste_offers(tab, name, "Hotel Miramar", sent)
+    expect tab.texts(css(".source code")) == [sent] and tab.is_visible("AD: {meaning}")
+  }
 }
 
 test "the page says so if the saved work is damaged" {
