@@ -216,8 +216,14 @@ spec fn is_tidied(line: Line, typed: Line) -> Bool {
 
 fn has_header(text: Str) -> Bool {
   first = text.lines().first_where(line => not line.is_blank()) else return false
-  cells = csv.rows(first, csv.guess_separator(first)) catch _ { return false }
+  cells = csv.rows(first, csv.guess_separator(first)) catch _ { return is_header_with_ditto(first) }
   cells.any(row => row.any(cell => names.are_same(cell, "description")))
+}
+
+// Such a header isn't valid CSV, but its sheet has to be refused, and not read as plain lines.
+fn is_header_with_ditto(line: Str) -> Bool {
+  cells = unicode.split_where(line, c => c is ',' | ';' | '\t' | '|')
+  cells.any(cell => cell.trim() == `"`) and cells.any(cell => names.are_same(cell, "description"))
 }
 
 // Each line is a description, or a code, a tab and a description, as a spreadsheet copies them.

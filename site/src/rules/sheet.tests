@@ -177,3 +177,9 @@ test "a quotation mark is only taken for a ditto mark at the start of a cell, un
   expect refusal_of("\u{feff}\"Price,\",Description\n90,\"DBL,\"\nA2,\"TWN\n\"") is none
   expect parse("A1\tDBL\t\"\nA2\tTWN\nA3\tSGL\t\"", "Ana", "Miramar").lines.size == 3
 }
+
+// The mark can hide the header's separator, and then it's reported as a stray quotation mark.
+test "a ditto mark in the header is refused too" {
+  text = each("Code#Description#\"", "\"#Description#Price").replace("#", each("\t", ",", ";"))
+  expect refusal_of("\n{text}\nDBL") is some(:ditto_mark(2) | :broken_csv(2))
+}
