@@ -3,6 +3,7 @@ import unicode
 
 // U+2800 is a braille cell with no dots.
 fn shows_nothing(c: Char) -> Bool {
+  if c is ' '..='~' { return false }
   unicode.is_default_ignorable(c)
     or (unicode.category(c) == :control and not c.is_space())
     or c == '\u{2800}'
