@@ -143,6 +143,15 @@ pub proof fn no_guest_is_let_down(facts: Facts, promises: Terms, wish: guest.Wis
   claim if judge(facts, promises).is_mapping and promises.any(term => guest.grants(term, wish)) {
     facts.terms.any(term => guest.grants(term, wish))
   }
+
+  // Each promise is kept by one of the offer's terms, and that one grants as much.
+  prove every promise in promises {
+    every term in facts.terms {
+      if term.keeps(promise) and guest.grants(promise, wish) { guest.grants(term, wish) }
+    }
+  } by {
+    guest.no_guest_loses(term, promise, wish)
+  }
 }
 
 // An offer for a party is never sold as a room for more adults, or for more guests in all.

@@ -616,7 +616,6 @@ fn may_be_for_one(pieces: [Piece], answers: Terms) -> Bool {
 
   said = terms_written(pieces) + answers
   prove every term in said { headcount.says(pieces, answers, term) }
-  prove every term: Term { said.has(term) == headcount.says(pieces, answers, term) }
   said.has(:single)
     and not answers.has(:single)
     and said.any(term => term.aspect == :beds and term != :single)

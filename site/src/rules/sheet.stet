@@ -124,9 +124,7 @@ pub fn parse(text: Str, supplier: Str, hotel: Str) -> Sheet {
   check_names(typed)
   lines = tidied(typed, supplier, hotel)
   left_out = unread_columns(rows[0], rows[1..])
-  prove every at, line in lines { loses_no_cell(rows[0], rows[at + 1], line, left_out) } by {
-    kept_or_named(rows[0], rows[at + 1], typed[at], line, left_out)
-  }
+  prove every at, line in lines { loses_no_cell(rows[0], rows[at + 1], line, left_out) }
 
   Sheet { lines, left_out }
 }
@@ -150,12 +148,6 @@ fn check_names(typed: [Line]) {
 
 fn may_be_remark(code: Str) -> Bool {
   code != "" and (code.has(' ') or not code.bytes.any(c => c.is_digit()))
-}
-
-proof fn kept_or_named(header: [Text], row: [Text], typed: Line, line: Line, left_out: [Column]) {
-  require takes_cells(typed, header, row) and is_tidied(line, typed)
-  require names_unread_cells(left_out, header, row)
-  claim loses_no_cell(header, row, line, left_out)
 }
 
 fn tidied(typed: [Line], supplier: Str, hotel: Str) -> List<Line> {
