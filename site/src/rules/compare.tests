@@ -1,8 +1,7 @@
+import ./helpers { facts_in }
 import ./glossary
 
 const sea_double: Terms = [:deluxe, :double, :sea_view, :breakfast]
-
-fn facts_in(text: Str) -> Facts { reading.facts_of(reading.read(text, Map()), []) }
 
 fn verdict_on(text: Str, promises: Terms = sea_double) -> Verdict {
   judge(facts_in(text), promises)
@@ -75,7 +74,7 @@ test "a run in doubt makes an offer neither lack a promise nor keep one" {
 }
 
 test "a row rests on the supplier's answer, if there's one, though the run is still in doubt" {
-  facts = reading.facts_of(reading.read("DBL DLX BB NO BALC/GV", Map()), [:sea_view])
+  facts = facts_in("DBL DLX BB NO BALC/GV", answers: [:sea_view])
   expect outcome(facts, sea_double, :outlook) == :same and judge(facts, sea_double) == :unclear
 }
 
@@ -121,7 +120,7 @@ test "a single that's also said to have another bed fits no room, even one that 
     ("DLX SGL/DBL", Terms([])),
     ("DLX SGL KING, 2 adults:", Terms([:king])),
   )
-  facts = reading.facts_of(reading.read(text, Map()), answers)
+  facts = facts_in(text, answers: answers)
   expect outcome(facts, [:deluxe], :guests) == :uncounted and judge(facts, [:deluxe]) == :unclear
 }
 

@@ -1,3 +1,4 @@
+import ./helpers { sheet_refusal }
 import ./intake
 import ./sample
 import ./sheet
@@ -15,7 +16,7 @@ test "a rename changes the supplier's name wherever it's saved, and nothing else
   expect json.encode(desk) == saved.replace(supplier, "Camas del Sol")
 }
 
-fn refusal_of(edit desk: Desk, supplier: Str, typed: Str) -> RenameProblem? {
+fn rename_refusal(edit desk: Desk, supplier: Str, typed: Str) -> RenameProblem? {
   _ = desk.rename_supplier(supplier, typed) catch refusal { return refusal }
   none
 }
@@ -33,7 +34,7 @@ test "a name that can't be used is refused, and changes nothing" {
   var desk = sample.sample_desk()
   desk.teach("Peña", "SV", [:city_view])
   saved = json.encode(desk)
-  expect refusal_of(edit desk, supplier, typed) == problem and json.encode(desk) == saved
+  expect rename_refusal(edit desk, supplier, typed) == problem and json.encode(desk) == saved
 }
 
 test "a supplier that has only lessons can be renamed" {
@@ -71,11 +72,6 @@ fn room_refusal(edit desk: Desk, hotel: Str, name: Str) -> RoomProblem? {
   none
 }
 
-fn sheet_refusal(text: Str, supplier: Str, hotel: Str) -> sheet.Problem? {
-  _ = sheet.parse(text, supplier, hotel) catch refusal { return refusal }
-  none
-}
-
 test "no way of giving a name makes one that looks like another" {
   mark = each(unseen)
   var desk = sample.sample_desk()
@@ -86,8 +82,8 @@ test "no way of giving a name makes one that looks like another" {
       edit desk,
       sheet.parse("Supplier,Description\n{name},TWN", "", "Alpenhof Zell"),
     )
-    expect refusal_of(edit desk, "Bedbridge", name) == :name_taken
-    expect refusal_of(edit desk, "Costa Camas", name) == :same_name
+    expect rename_refusal(edit desk, "Bedbridge", name) == :name_taken
+    expect rename_refusal(edit desk, "Costa Camas", name) == :same_name
   }
 
   for name in lookalikes("Hotel Miramar", mark) {
@@ -105,15 +101,15 @@ test "no way of giving a name makes one that looks like another" {
 test "nor one that looks blank" {
   var desk = sample.sample_desk()
   for name in lookalikes(" ", each(unseen)) {
-    expect refusal_of(edit desk, "Bedbridge", name) == :no_name
+    expect rename_refusal(edit desk, "Bedbridge", name) == :no_name
     expect room_refusal(edit desk, name, "Attic") == :no_hotel
     expect room_refusal(edit desk, "Hotel Miramar", name) == :no_name
-    expect sheet_refusal("DBL", name, "Playa") == :no_supplier
-    expect sheet_refusal("DBL", "Ana", name) == :no_hotel
+    expect sheet_refusal("DBL", supplier: name) == :no_supplier
+    expect sheet_refusal("DBL", hotel: name) == :no_hotel
     blank_row = "Description,Supplier,Hotel\nDBL,{name},{name}"
     expect sheet.parse(blank_row, "Ana", "Playa").lines.map(it => (it.supplier, it.hotel))
       == [("Ana", "Playa")]
-    expect sheet_refusal("{blank_row}\nTWN,Bo,", "Ana", "Playa") == :blank_supplier(1)
-    expect sheet_refusal("{blank_row}\nTWN,,Alpina", "Ana", "Playa") == :blank_hotel(1)
+    expect sheet_refusal("{blank_row}\nTWN,Bo,") == :blank_supplier(1)
+    expect sheet_refusal("{blank_row}\nTWN,,Alpina") == :blank_hotel(1)
   }
 }

@@ -1,4 +1,4 @@
-import ./reading
+import ./helpers { facts_in }
 
 test "no phrase is given two meanings" {
   listed = Term.all.sum(term => spellings(term).split_text(", ").list().count(it => it != ""))
@@ -130,7 +130,7 @@ test "no standard phrase promises anything once it's denied or put in doubt" {
   after = [" NOT INCLUDED", " ON REQUEST", " (RQ)", " EXTRA", ": NO", "*", " ?", " EXCLUDED"]
   for phrase, _ in standard {
     for text in before.map(word => "{word}{phrase}") + after.map(word => "{phrase}{word}") {
-      facts = reading.facts_of(reading.read(text, Glossary()), [])
+      facts = facts_in(text)
       expect not facts.unread.is_empty() or facts.terms.all(term => term.rank == 0)
     }
   }

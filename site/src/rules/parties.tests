@@ -1,15 +1,9 @@
 // Writes parties out in the ways that a supplier may, and reads them back.
+import ./helpers { facts_in, from_cell, lesson }
 import ./compare
 import ./glossary { Glossary }
 import ./reading { Facts }
-import ./sheet
 import ./terms { Aspect, Terms }
-
-fn facts_in(text: Str, taught: Glossary = Glossary()) -> Facts {
-  reading.facts_of(reading.read(text, taught), [])
-}
-
-fn lesson(phrase: Str, meaning: Terms) -> Glossary { Map.of([phrase], it => (Text(it), meaning)) }
 
 const adult_nouns: List<Text> = ["AD", "adt", "Adult", "ADULTS"]
 const child_nouns: List<Text> = ["C", "ch", "CHD", "Child", "CHILDREN"]
@@ -137,12 +131,6 @@ const party_labels: List<Text> = Aspect.guests.terms().map(party => Text(party.l
 
 const party_lessons: Glossary = Map.of(["SOLO", "SOLO USE"], it => (Text(it), Terms([:adults_1])))
 
-// As the desk has it, from a sheet's cell.
-fn facts_in_cell(cell: Str) -> Facts {
-  text = sheet.parse("Code,Description\nA1,\"{cell}\"", "Ana", "Miramar").lines[0].text
-  facts_in(text, taught: party_lessons)
-}
-
 test "no room is sold for more than the party at the head of it, however that's laid out" {
   (front, rest) = (each("", "DBL, "), each("DBL", "DBL\n- SV", "Balcony: -", "Room:", "2 adults"))
   for label in party_labels {
@@ -150,7 +138,8 @@ test "no room is sold for more than the party at the head of it, however that's 
     is_for_two = party.all(term => term.aspect != :guests or term.adults >= 2)
     for between in [": ", ":\n", ":\n- ", ":\t", ": -", ": – ", ": -, ", ":;", " :\n\n", "\n:\n"] {
       cell = "{front}{label}{between}{rest}"
-      is_sold = compare.judge(facts_in_cell(cell), [:double]).is_mapping
+      is_sold =
+        compare.judge(facts_in(from_cell(cell), taught: party_lessons), [:double]).is_mapping
       expect (cell, is_sold and not is_for_two) == (cell, false)
     }
   }
@@ -158,7 +147,8 @@ test "no room is sold for more than the party at the head of it, however that's 
 
 test "a party's empty answer needs a word after it to be a doubt, and only a recorded party ends it" {
   for label in party_labels.filter(it => not it.has(':')) {
-    expect facts_in_cell("BB\n{label}:\n-") == Facts { terms: [:breakfast] }
+    expect facts_in(from_cell("BB\n{label}:\n-"), taught: party_lessons)
+      == Facts { terms: [:breakfast] }
     pieces = reading.read("{label}: - Balcony: - 2 adults", party_lessons)
     expect reading.facts_of(pieces, [:single]).needs_headcount
     expect reading.facts_of(pieces, [:adults_3]) == Facts { terms: [:adults_3] }

@@ -1,4 +1,5 @@
 // Sets a supplier's remarks side by side, and compares what's read with what they meant.
+import ./helpers { facts_in, from_cell, lesson }
 import ./compare
 import ./glossary { Glossary }
 import ./reading { Facts }
@@ -48,10 +49,6 @@ fn lessons_for(remarks: [Remark]) -> Glossary {
 const lesson_sets: List<Glossary> =
   Remark.all.map(remark => lessons_for([remark])) + [lessons_for(Remark.all)]
 
-fn facts_in(text: Str, taught: Glossary) -> Facts {
-  reading.facts_of(reading.read(text, taught), [])
-}
-
 // What the offer could be sold on, though none of its remarks promised that much.
 fn made_up(facts: Facts, remarks: [Remark]) -> List<Term> {
   if not facts.unread.is_empty() { return [] }
@@ -66,7 +63,7 @@ test "two remarks never promise more than was meant, with no lesson, any one, or
     for second in Remark.all {
       for text in marks.map(mark => "{first.text}{mark}{second.text}") {
         for taught in lesson_sets {
-          expect (text, made_up(facts_in(text, taught), [first, second])) == (text, [])
+          expect (text, made_up(facts_in(text, taught: taught), [first, second])) == (text, [])
         }
       }
     }
@@ -80,7 +77,7 @@ test "nor do two that a sheet has in separate cells, or on separate lines of one
       pasted = "{front}{first.text}{between}{second.text}{back}"
       text = sheet.parse(pasted, "Ana", "Miramar").lines[0].text
       for taught in lesson_sets {
-        expect (text, made_up(facts_in(text, taught), [first, second])) == (text, [])
+        expect (text, made_up(facts_in(text, taught: taught), [first, second])) == (text, [])
       }
     }
   }
@@ -91,14 +88,14 @@ test "nor does a remark that ends in a colon and a NO, with only a space after i
   for second in Remark.all {
     text = "{first.text} {second.text}"
     for taught in lesson_sets {
-      expect (text, made_up(facts_in(text, taught), [first, second])) == (text, [])
+      expect (text, made_up(facts_in(text, taught: taught), [first, second])) == (text, [])
     }
   }
 }
 
 test "nor do several, whichever are taught" (said: List<Remark>, taught: List<Remark>, mark: u8) {
   text = said.map(remark => Text(remark.text)).join(marks[Int(mark) % marks.size])
-  expect made_up(facts_in(text, lessons_for(taught)), said) == []
+  expect made_up(facts_in(text, taught: lessons_for(taught)), said) == []
 }
 
 test "remarks with commas between them are read as they were meant" (drawn: List<Remark>) {
@@ -107,7 +104,7 @@ test "remarks with commas between them are read as they were meant" (drawn: List
   needs_headcount = said.has(:single)
     and said.any(remark => remark is :double | :matr | :two_matr)
     and not said.any(remark => remark is :couple | :family)
-  expect facts_in(text, lessons_for(Remark.all))
+  expect facts_in(text, taught: lessons_for(Remark.all))
     == Facts { terms: said.filter_map(remark => remark.meant), needs_headcount }
 }
 
@@ -116,9 +113,8 @@ test "a lesson for the front of a standard phrase doesn't let the rest promise m
     words = reading.words_of(phrase)
     for size in 1..words.size {
       for lead in ["", "XX "] {
-        var taught = Glossary()
-        taught["{lead}{words[..size].join(" ")}"] = []
-        facts = facts_in("{lead}{phrase}", taught)
+        taught = lesson("{lead}{words[..size].join(" ")}", [])
+        facts = facts_in("{lead}{phrase}", taught: taught)
         extra = facts.terms.filter(term => term.rank > 0 and not whole.any(it => it.keeps(term)))
         if facts.unread.is_empty() { expect (phrase, extra) == (phrase, []) }
       }
@@ -130,9 +126,8 @@ test "no lesson lets the word after a denial be sold, unless it has that word to
   denial = each("NO", "NON", "NOT", "WITHOUT", "W/O", "SIN", "OHNE", "SANS")
   for phrase, _ in glossary.standard {
     for text in ["PETS {denial} {phrase}", "PETS-{denial}-{phrase}"] {
-      var taught = Glossary()
-      taught[phrase_for("PETS {denial}")] = []
-      expect (text, made_up(facts_in(text, taught), [])) == (text, [])
+      taught = lesson(phrase_for("PETS {denial}"), [])
+      expect (text, made_up(facts_in(text, taught: taught), [])) == (text, [])
     }
   }
 }
@@ -160,10 +155,9 @@ test "only a lesson that has all that a caveat may cover settles it" {
   words = reading.words_of(covered)
   for from in 0..words.size {
     for to in from + 1..=words.size {
-      var taught = Glossary()
-      taught[phrase_for("Parking{caveat.text}")] = []
+      var taught = lesson(phrase_for("Parking{caveat.text}"), [])
       taught[reading.phrase_in(covered, from, to)] = []
-      expect facts_in("DBL, {covered}, HB", taught).unread.is_empty()
+      expect facts_in("DBL, {covered}, HB", taught: taught).unread.is_empty()
         == (from == 0 and to == words.size)
     }
   }
@@ -171,20 +165,14 @@ test "only a lesson that has all that a caveat may cover settles it" {
 
 test "a caveat reaches no further back than a comma or a space" {
   remark = "Parking{each(Caveat.all).text}"
-  var taught = Glossary()
-  taught[phrase_for(remark)] = []
-  expect facts_in("DBL/SV{each(", ", " ")}{remark}, HB", taught)
+  taught = lesson(phrase_for(remark), [])
+  expect facts_in("DBL/SV{each(", ", " ")}{remark}, HB", taught: taught)
     == Facts { terms: [:double, :sea_view, :half_board] }
 }
 
 // Each is a caveat that a supplier may end a remark with, or put at the head of a list.
 const two_way_caveats: List<Text> = Caveat.all.map(caveat => Text(caveat.text.trim()))
   + ["not incl.", "not guaranteed", "at extra cost", "upon request (only)", "no"]
-
-// As the desk has it, from a sheet's cell.
-fn from_cell(cell: Str) -> Text {
-  sheet.parse("Code,Description\nA1,\"{cell}\"", "Ana", "Miramar").lines[0].text
-}
 
 test "what a caveat heads is never sold, whatever has been rightly taught about the words before" {
   (caveat, front) = (each(two_way_caveats), each("Breakfast", "Balcony", "Parking"))
@@ -194,7 +182,7 @@ test "what a caveat heads is never sold, whatever has been rightly taught about 
       text = from_cell("DBL, {front}{before}{caveat}{after}Sea view")
       for phrases in lessons {
         taught = Map.of(phrases, phrase => (phrase_for(phrase), Terms([])))
-        facts = facts_in(text, taught)
+        facts = facts_in(text, taught: taught)
         expect (text, compare.judge(facts, [:sea_view]).is_mapping) == (text, false)
       }
     }
@@ -205,8 +193,9 @@ test "a lesson for a caveat at the head of a list isn't used for one at the end 
   caveat = each(two_way_caveats)
   (heads, ends) = ("Balcony. {caveat}: sea view", "Balcony {caveat}{each(marks + [" "])}sea view")
   for (learned, meant, text) in [(heads, Term.balcony, ends), (ends, Term.sea_view, heads)] {
-    taught = Map.of([learned], it => (phrase_for(it), Terms([meant])))
-    expect (text, compare.judge(facts_in(text, taught), [meant]).is_mapping) == (text, false)
+    taught = lesson(phrase_for(learned), [meant])
+    expect (text, compare.judge(facts_in(text, taught: taught), [meant]).is_mapping)
+      == (text, false)
   }
 }
 
@@ -214,8 +203,7 @@ test "a caveat's colon takes in the next phrase and no more, and one lesson sett
   (caveat, after) = (each(two_way_caveats), each(": ", ": | ", ": (", ":/"))
   run = "Balcony {caveat}{after}sea view"
   text = "DBL, {run}{each(", ", " ", ". ")}HB"
-  var taught = Glossary()
-  taught[phrase_for("Balcony {caveat}")] = []
+  var taught = lesson(phrase_for("Balcony {caveat}"), [])
   pieces = reading.read(text, taught)
   expect pieces.map(piece => piece.phrase) == ["DBL", phrase_for(run), "HB"]
   expect pieces.flat_map(piece => piece.words()) == reading.words_of(text)
@@ -224,12 +212,12 @@ test "a caveat's colon takes in the next phrase and no more, and one lesson sett
 
   // A bar after the colon makes an empty answer, and then the lesson states nothing.
   meant: List<Term> = if after == ": | " { [] } else { [:balcony] }
-  expect facts_in(text, taught) == Facts { terms: [Term.double] + meant + [:half_board] }
+  expect facts_in(text, taught: taught) == Facts { terms: [Term.double] + meant + [:half_board] }
 }
 
 test "a caveat that no lesson has is in the run whole" {
   caveat = each("ON REQUEST", "NOT INCLUDED", "SUBJECT TO AVAILABILITY", "AT EXTRA COST")
-  expect facts_in("DBL, {caveat}: SV, BB", Glossary()) == Facts {
+  expect facts_in("DBL, {caveat}: SV, BB") == Facts {
     terms: [:double, :sea_view, :breakfast],
     unread: ["{caveat}: SV"],
     in_doubt: [:outlook],
@@ -238,11 +226,12 @@ test "a caveat that no lesson has is in the run whole" {
 
 test "a colon that comes after something else than the caveat makes no run" {
   for between in ["", ".", ","] {
-    expect facts_in("Breakfast not included{between} Included: sea view", Glossary())
+    expect facts_in("Breakfast not included{between} Included: sea view")
       == Facts { terms: [:room_only, :sea_view] }
   }
 
-  expect facts_in("Pets: no, Sea view on request:", lessons_for(Remark.all)) == Facts { terms: [] }
+  expect facts_in("Pets: no, Sea view on request:", taught: lessons_for(Remark.all))
+    == Facts { terms: [] }
 }
 
 // Whether the dialog would take a lesson that has all of the run, and the reader would then use it.
@@ -300,10 +289,10 @@ const label_lessons = lessons_for([:matr, :two_matr, :sea_view_asked])
 
 test "whatever an empty answer follows states nothing, and the rest reads as it would alone" {
   for rest in ["King", "Twin", "No balcony"] {
-    alone = facts_in("HB, {rest}", label_lessons)
+    alone = facts_in("HB, {rest}", taught: label_lessons)
     for label in labels {
       for text in empty_answers.map(empty => "HB, {label}{empty} {rest}") {
-        facts = facts_in(text, label_lessons)
+        facts = facts_in(text, taught: label_lessons)
         if label is "BREAKFAST NOT INCLUDED" | "SEA VIEW ON REQUEST" {
           // The caveat may be at the head of the rest.
           expect facts.unread == ["{label}: {rest.upper_ascii()}"]
@@ -319,14 +308,13 @@ test "whatever an empty answer follows states nothing, and the rest reads as it 
 test "nor does what a colon follows at the end" {
   end = each(":", ": ", ": ()", ": -", ": /")
   for label in labels {
-    expect (label, facts_in("HB, {label}{end}", label_lessons))
+    expect (label, facts_in("HB, {label}{end}", taught: label_lessons))
       == (label, Facts { terms: [:half_board] })
   }
 }
 
 test "nor does a label of several phrases, or a lesson with an empty answer inside it" {
-  var taught = Glossary()
-  taught["SEA VIEW LATERAL"] = [:side_sea_view]
+  taught = lesson("SEA VIEW LATERAL", [:side_sea_view])
   label = each(
     "Breakfast included",
     "Sea view room",
@@ -337,24 +325,26 @@ test "nor does a label of several phrases, or a lesson with an empty answer insi
     "DBL/KING",
     "Sea view: -, lateral",
   )
-  expect facts_in("STD, {label}: -, Balcony", taught) == Facts { terms: [:standard, :balcony] }
+  expect facts_in("STD, {label}: -, Balcony", taught: taught)
+    == Facts { terms: [:standard, :balcony] }
 }
 
 test "an empty answer takes nothing from another phrase, and leaves an unread word unread" {
   for text in ["SV Balcony: -", "SV/Balcony: -", "SV, Room: -", "SV, GV: -", "SV Pets: -"] {
-    expect (text, facts_in(text, lessons_for([:pets]))) == (text, Facts { terms: [:sea_view] })
+    expect (text, facts_in(text, taught: lessons_for([:pets])))
+      == (text, Facts { terms: [:sea_view] })
   }
 
-  expect facts_in("SV, Pets: -", Glossary()).unread == ["PETS"]
+  expect facts_in("SV, Pets: -").unread == ["PETS"]
 }
 
 test "an empty answer doesn't end a denial that a slash follows" {
-  expect facts_in("No balcony: -/SV", Glossary()).unread == ["NO BALCONY/SV"]
+  expect facts_in("No balcony: -/SV").unread == ["NO BALCONY/SV"]
 }
 
 test "a colon that a word follows, and a dash that no colon comes before, change nothing" {
   mark = each(": ", ":", ": (", " - ", " – ", "-", " -: ", ", -")
-  expect facts_in("-Balcony{mark}HB -", Glossary()) == Facts { terms: [:balcony, :half_board] }
+  expect facts_in("-Balcony{mark}HB -") == Facts { terms: [:balcony, :half_board] }
 }
 
 test "a colon that ends a sheet's cell, or a line of one, has no answer" {
@@ -366,7 +356,7 @@ test "a colon that ends a sheet's cell, or a line of one, has no answer" {
   )
   pasted = "{front}Sea view{each(":", ": ()", "{between}:")}{between}Balcony{back}"
   text = sheet.parse(pasted, "Ana", "Miramar").lines[0].text
-  expect facts_in(text, Glossary()) == Facts { terms: [:balcony] }
+  expect facts_in(text) == Facts { terms: [:balcony] }
 }
 
 // How far apart each mark sets two words, as README.md gives it.
@@ -384,8 +374,7 @@ table Mark  | text: Str | apart: Int {
 }
 
 fn is_read_by(phrase: Str, text: Str) -> Bool {
-  var taught = Glossary()
-  taught[phrase] = []
+  taught = lesson(phrase, [])
   reading.read(text, taught).any(piece => piece.source == :taught)
 }
 

@@ -1,17 +1,8 @@
+import ./helpers { facts_in, lesson, unread_in }
 import ./selection { Selection }
 
 fn terms_in(text: Str, taught: Glossary = Glossary()) -> List<Term> {
-  facts_of(read(text, taught), []).terms
-}
-
-fn unread_in(text: Str, taught: Glossary = Glossary()) -> List<Text> {
-  facts_of(read(text, taught), []).unread
-}
-
-fn lesson(phrase: Str, terms: Terms) -> Glossary {
-  var taught = Glossary()
-  taught[phrase] = terms
-  taught
+  facts_in(text, taught: taught).terms
 }
 
 test "abbreviations are expanded, whatever their case and punctuation" {
@@ -95,12 +86,11 @@ test "a lesson that's tangled with the next word is settled by one that has both
   var taught = lesson("PETS NO", [])
   expect unread_in("DBL PETS NO SV", taught: taught) == ["PETS NO SV"]
   taught["PETS NO SV"] = [:sea_view]
-  expect facts_of(read("DBL PETS NO SV", taught), []) == Facts { terms: [:double, :sea_view] }
+  expect facts_in("DBL PETS NO SV", taught: taught) == Facts { terms: [:double, :sea_view] }
 }
 
 test "a lesson for one of two beds leaves a question about the beds, and no unread word" {
-  expect facts_of(read("DBL/TWN", lesson("DBL", [:double])), [])
-    == Facts { terms: [:double, :twin] }
+  expect facts_in("DBL/TWN", taught: lesson("DBL", [:double])) == Facts { terms: [:double, :twin] }
 }
 
 test "en suite isn't a suite" { expect terms_in("Double en-suite") == [:double] }
@@ -118,7 +108,7 @@ test "a standard phrase doesn't swallow a word that was taught" {
 }
 
 test "an answer takes the place of what was written about its aspect" {
-  expect facts_of(read("DBL/TWN SV", Glossary()), [:twin]).terms == [:sea_view, :twin]
+  expect facts_in("DBL/TWN SV", answers: [:twin]).terms == [:sea_view, :twin]
 }
 
 test "every standard phrase reads back whole, and none that promises something only qualifies" {
@@ -229,7 +219,7 @@ test "joining a standard phrase on to others never shows more than it says, or l
   joint = each(" and ", " & ", "/", " / ", "+", ", and ")
   for phrase, meant in glossary.standard {
     text = "VM, VM{joint}VM{joint}{phrase}"
-    facts = facts_of(read(text, lesson("VM", [])), [])
+    facts = facts_in(text, taught: lesson("VM", []))
     expect (text, facts.terms) == (text, meant)
     expect (text, facts.unread.filter(it => not it.starts_with("VM"))) == (text, [])
   }
@@ -263,7 +253,7 @@ test "a lesson applies with the slashes and plus signs that it was taught with, 
       var taught = lesson(phrase, [:suite])
       expect unread_in(text, taught: taught) == if form == phrase { [] } else { [form] }
       taught[form] = [:superior]
-      expect facts_of(read(text, taught), [])
+      expect facts_in(text, taught: taught)
         == Facts { terms: [:double, :superior, :non_refundable] }
     }
   }

@@ -1,3 +1,5 @@
+import ./helpers { sheet_refusal }
+
 test "a plain line is all description, commas too, unless a tab follows its code" {
   expect parse("Double, sea view\r\n\n A1\tTWN\tBB \n", " Ana", "Miramar").lines == [
     Line { supplier: "Ana", hotel: "Miramar", code: "", text: "Double, sea view" },
@@ -44,12 +46,7 @@ test "the first row that lacks a name which another has is the one that's named"
     ("DBL,Bo,Playa\n\n,,\nTWN,Bo, \nSGL,,Playa", Problem.blank_hotel(2)),
     ("DBL,,Playa\nTWN", Problem.blank_hotel(2)),
   )
-  expect refusal_of("Description,Supplier,Hotel\n{rows}") == problem
-}
-
-fn refusal_of(text: Str) -> Problem? {
-  _ = parse(text, "Ana", "Miramar") catch problem { return problem }
-  none
+  expect sheet_refusal("Description,Supplier,Hotel\n{rows}") == problem
 }
 
 test "a column that isn't read is named if it has something in it, whatever its heading" {
@@ -111,7 +108,7 @@ test "each cell is kept, or else its column is named" (extra: List<(Heading, Fil
     name => extra.first_where(it => it.0 == name)?.1 is some(:first | :second)
   )
   if has_gap {
-    expect refusal_of(rows.join("\n")) is some(:blank_supplier(_) | :blank_hotel(_))
+    expect sheet_refusal(rows.join("\n")) is some(:blank_supplier(_) | :blank_hotel(_))
     return
   }
 
@@ -164,7 +161,7 @@ test "every row that was typed arrives, or else the first ditto mark's line is n
 
   text = text.replace("#", separator)
   if ditto_line is some(line) {
-    expect refusal_of(text) == :ditto_mark(line)
+    expect sheet_refusal(text) == :ditto_mark(line)
   } else {
     expect parse(text, "Ana", "Miramar").lines.map(line => line.code)
       == List.filled_by(rows.size, at => "A{at}")
@@ -172,14 +169,14 @@ test "every row that was typed arrives, or else the first ditto mark's line is n
 }
 
 test "a quotation mark is only taken for a ditto mark at the start of a cell, under a header" {
-  expect refusal_of("Description\nDBL\n\"\nTWN\n\"") == :ditto_mark(3)
-  expect refusal_of("Code,Description\nA1,\"\nDBL\"") == :ditto_mark(2)
-  expect refusal_of("\u{feff}\"Price,\",Description\n90,\"DBL,\"\nA2,\"TWN\n\"") is none
+  expect sheet_refusal("Description\nDBL\n\"\nTWN\n\"") == :ditto_mark(3)
+  expect sheet_refusal("Code,Description\nA1,\"\nDBL\"") == :ditto_mark(2)
+  expect sheet_refusal("\u{feff}\"Price,\",Description\n90,\"DBL,\"\nA2,\"TWN\n\"") is none
   expect parse("A1\tDBL\t\"\nA2\tTWN\nA3\tSGL\t\"", "Ana", "Miramar").lines.size == 3
 }
 
 // The mark can hide the header's separator, and then it's reported as a stray quotation mark.
 test "a ditto mark in the header is refused too" {
   text = each("Code#Description#\"", "\"#Description#Price").replace("#", each("\t", ",", ";"))
-  expect refusal_of("\n{text}\nDBL") is some(:ditto_mark(2) | :broken_csv(2))
+  expect sheet_refusal("\n{text}\nDBL") is some(:ditto_mark(2) | :broken_csv(2))
 }

@@ -1,5 +1,7 @@
+import ./helpers { facts_in }
+
 fn reason_for(text: Str) -> Text {
-  facts = reading.facts_of(reading.read(text, Map()), [])
+  facts = facts_in(text)
   room = Room { id: 1, hotel: "", name: "", promises: [:double, :sea_view, :breakfast] }
   reason(facts, Candidate { room, found: compare.judge(facts, room.promises), distance: 0 })
 }

@@ -1,0 +1,26 @@
+import ./glossary { Glossary }
+import ./reading { Facts }
+import ./sheet
+import ./terms { Terms }
+
+pub fn facts_in(text: Str, taught: Glossary = Glossary(), answers: Terms = []) -> Facts {
+  reading.facts_of(reading.read(text, taught), answers)
+}
+
+pub fn unread_in(text: Str, taught: Glossary = Glossary()) -> List<Text> {
+  facts_in(text, taught: taught).unread
+}
+
+pub fn lesson(phrase: Str, meaning: Terms) -> Glossary {
+  Map.of([phrase], it => (Text(it), meaning))
+}
+
+// A description as the desk has it, from a sheet's cell.
+pub fn from_cell(cell: Str) -> Text {
+  sheet.parse("Code,Description\nA1,\"{cell}\"", "Ana", "Miramar").lines[0].text
+}
+
+pub fn sheet_refusal(text: Str, supplier: Str = "Ana", hotel: Str = "Miramar") -> sheet.Problem? {
+  _ = sheet.parse(text, supplier, hotel) catch problem { return problem }
+  none
+}
