@@ -106,7 +106,7 @@ test "saved suppliers that look alike keep their own lessons, and get their own 
   ] {
     open_offer(tab, saved)
     expect tab.is_visible("AD: {meaning}")
-    paste_offers(tab, name, "Hotel Miramar", sent)
+    paste_offers(tab, sent, supplier: name)
     expect tab.texts(css(".source code")) == [sent] and tab.is_visible("AD: {meaning}")
   }
 }

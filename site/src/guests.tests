@@ -17,7 +17,7 @@ fn guests_row(tab: BrowserTab) -> List<Text> {
 test "a room that names a party asks an offer that doesn't, and takes the answer" {
   tab = open_tab("/")
   set_guests(tab, "Family Room", alpenhof, "2 adults and 2 children")
-  paste_offers(tab, "Sunbeds", alpenhof, "2 DBL STD BB FC7D")
+  paste_offers(tab, "2 DBL STD BB FC7D", hotel: alpenhof)
   tab.click("Family Room: Unclear")
   expect guests_row(tab) == ["Not stated", "Unstated", "2 adults and 2 children"]
   tab.click("Unclear")
@@ -47,7 +47,7 @@ test "naming a party reopens a mapping that's silent on guests, and No promise b
 test "a party that's taught for one supplier is kept, and isn't read for another" {
   text = "DBL DLX SV BB TPL"
   tab = open_tab("/")
-  for supplier in ["Bedbridge", "Sunbeds"] { paste_offers(tab, supplier, miramar, text) }
+  for supplier in ["Bedbridge", "Sunbeds"] { paste_offers(tab, text, supplier: supplier) }
   teach(tab, "TPL: Teach this", "3 adults")
   expect tab.is_visible("Deluxe Sea View: Better")
   tab.reload()
@@ -60,7 +60,7 @@ test "a party that's taught for one supplier is kept, and isn't read for another
 
 test "a room for one isn't sold as a double that names no party" {
   tab = open_tab("/")
-  paste_offers(tab, "Sunbeds", miramar, "DBL DLX SV BB SOLO")
+  paste_offers(tab, "DBL DLX SV BB SOLO")
   teach(tab, "SOLO: Teach this", "1 adult")
   expect guests_row(tab) == ["1 adult", "Lacking", "2 adults, going by its beds"]
   expect tab.texts(css(".reason")) == ["The room promises what the offer lacks: room for 2 adults."]
@@ -73,8 +73,6 @@ test "a double for one adult can't be mapped to any room for two" {
   tab = open_tab("/")
   paste_offers(
     tab,
-    "Sunbeds",
-    miramar,
     each("DUS DLX SV BB", "Deluxe Double Single Use, Sea View, Breakfast", "DBL DLX SV BB 1AD+2CH"),
   )
   tab.click("Deluxe Sea View: Different")
@@ -85,7 +83,7 @@ test "a double for one adult can't be mapped to any room for two" {
 test "an offer for one adult fits a single room" {
   (text, verdict) = each(("SGL STD BB 1AD", "Equal"), ("DUS STD BB", "Better"))
   tab = open_tab("/")
-  paste_offers(tab, "Sunbeds", alpenhof, text)
+  paste_offers(tab, text, hotel: alpenhof)
   tab.click("Alpine Single: {verdict}")
   expect guests_row(tab) == ["1 adult", "Same", "1 adult, going by its beds"]
 }
@@ -99,13 +97,13 @@ test "two adults are the same as a double bed's, and an offer that's silent on g
     ("DBL DLX SV BB, 3 adults: -", ""),
   )
   tab = open_tab("/")
-  paste_offers(tab, "Sunbeds", miramar, text)
+  paste_offers(tab, text)
   expect tab.is_visible("Deluxe Sea View: Equal") and guests_row(tab)[1] == outcome
 }
 
 test "a larger party is an upgrade, in the mapping table and in its file" {
   tab = open_tab("/")
-  paste_offers(tab, "Sunbeds", miramar, "DBL DLX SV BB 2A+1C")
+  paste_offers(tab, "DBL DLX SV BB 2A+1C")
   expect guests_row(tab) == ["2 adults and 1 child", "Upgrade", "2 adults, going by its beds"]
   tab.click("Better")
   open_screen(tab, "Mapping table")
@@ -131,19 +129,19 @@ test "a family's room takes as many adults, and as many guests in all" {
   )
   tab = open_tab("/")
   set_guests(tab, "Family Room", alpenhof, "2 adults and 2 children")
-  paste_offers(tab, "Sunbeds", alpenhof, "2 DBL STD BB FC7D {ending}")
+  paste_offers(tab, "2 DBL STD BB FC7D {ending}", hotel: alpenhof)
   expect tab.is_visible("Family Room: {verdict}")
 }
 
 test "a room that's made from an offer starts with its party, and is only likeliest for that" {
   tab = open_tab("/")
-  paste_offers(tab, "Sunbeds", miramar, "DBL DLX SV BB 3AD")
+  paste_offers(tab, "DBL DLX SV BB 3AD")
   tab.click("Add a room like this offer")
   expect tab.texts(css("dialog [data-shows=adults_3]")).size == 1
   tab.type("Room name", "Deluxe Sea Triple")
   tab.click("Save")
   expect shown_room(tab) == "Deluxe Sea Triple" and tab.is_visible("Deluxe Sea Triple: Equal")
-  paste_offers(tab, "Sunbeds", miramar, "DBL DLX SV BB 2AD")
+  paste_offers(tab, "DBL DLX SV BB 2AD")
   expect shown_room(tab) == "Deluxe Sea View" and tab.is_visible("Deluxe Sea Triple: Different")
 }
 
@@ -151,14 +149,14 @@ test "guests that can't be read keep an offer from being mapped" {
   set_time_limit(120s)
   ending = each("2A", "7AD", "1CH", "2AD+5CH", "2AD/1CH", "2. ADULTS", "3 PAX", "MAX 3")
   tab = open_tab("/")
-  paste_offers(tab, "Sunbeds", miramar, "DBL DLX SV BB {ending}")
+  paste_offers(tab, "DBL DLX SV BB {ending}")
   expect tab.count(css(".word[data-source=unread]")) > 0 and not can_map_to_any_room(tab)
 }
 
 test "two parties, or one in a run in doubt, are a question mark in the picture" {
   (ending, outcome) = each(("1AD/2AD", "Says both"), ("NO BALC+2AD", "In doubt"))
   tab = open_tab("/")
-  paste_offers(tab, "Sunbeds", miramar, "DBL DLX SV BB {ending}")
+  paste_offers(tab, "DBL DLX SV BB {ending}")
   tab.click("Deluxe Sea View: Unclear")
   expect guests_row(tab)[1..] == [outcome, "2 adults, going by its beds"]
   expect tab.count(css("[aria-label='The offer'] [data-doubts=guests]")) == 1
@@ -167,9 +165,9 @@ test "two parties, or one in a run in doubt, are a question mark in the picture"
 
 test "a supplier whose AD is breakfast can still write 2AD, but not 2 AD" {
   tab = open_tab("/")
-  paste_offers(tab, "Costa Camas", miramar, "DBL DLX SV AD 2AD")
+  paste_offers(tab, "DBL DLX SV AD 2AD", supplier: "Costa Camas")
   expect tab.is_visible("Deluxe Sea View: Equal") and guests_row(tab)[1] == "Same"
-  paste_offers(tab, "Costa Camas", miramar, "DBL DLX SV 2 AD")
+  paste_offers(tab, "DBL DLX SV 2 AD", supplier: "Costa Camas")
   expect tab.is_visible("AD: Breakfast") and tab.is_visible("2: Teach this")
   expect guests_row(tab) == ["Not stated", "", "No promise"]
 }
@@ -201,7 +199,7 @@ test "the largest party fits a laptop without scrolling, and a phone's width" {
   set_time_limit(120s)
   tab = open_tab("/")
   tab.resize(1366, 800)
-  paste_offers(tab, "Sunbeds", miramar, "DBL DLX SV BALC HB FC24 6AD+4CH")
+  paste_offers(tab, "DBL DLX SV BALC HB FC24 6AD+4CH")
   expect tab.is_visible("Hide these hints") and tab.count(css(".comparison li")) == 7
   (hint, row) = (tab.bounding_box(css(".tour")), tab.bounding_box(css("li[data-aspect=guests]")))
   (reason, button) = (tab.bounding_box(css(".reason")), tab.bounding_box("Better"))
@@ -225,7 +223,7 @@ test "the last party in the menu of answers can be reached on a small screen" {
   set_time_limit(120s)
   tab = open_tab("/")
   tab.resize(390, 700)
-  paste_offers(tab, "Sunbeds", miramar, "DBL DLX SV BB 1AD/2AD")
+  paste_offers(tab, "DBL DLX SV BB 1AD/2AD")
   tab.click("Record the answer: Guests of this offer")
   menu = tab.bounding_box(role(:menu))
   expect menu.y >= 0.0 and menu.y + menu.height <= 700.0
@@ -244,7 +242,7 @@ test "a single room with a queen bed isn't sold until the supplier says how many
   set_time_limit(120s)
   (party, verdict) = each(("1 adult", "Different"), ("2 adults", "Better"))
   tab = open_tab("/")
-  paste_offers(tab, "Sunbeds", miramar, single_with_queen)
+  paste_offers(tab, single_with_queen)
   for step in ["Deluxe Sea View: Unclear", "Unclear"] { tab.click(step) }
   open_offer(tab, single_with_queen)
   record(tab, "Beds", "Queen bed")
@@ -259,7 +257,7 @@ test "a single room with a queen bed isn't sold until the supplier says how many
 
 test "its supplier is asked about both its beds and its guests" {
   tab = open_tab("/")
-  paste_offers(tab, "Sunbeds", miramar, single_with_queen)
+  paste_offers(tab, single_with_queen)
   for step in ["Deluxe Sea View: Unclear", "Unclear"] { tab.click(step) }
   open_screen(tab, "Questions")
   tab.click("Copy the message for Sunbeds")
@@ -276,7 +274,7 @@ test "a party in the description, or a recorded single bed, leaves no doubt abou
     (alpenhof, "SGL STD BB", "", "Alpine Single: Equal"),
   )
   tab = open_tab("/")
-  paste_offers(tab, "Sunbeds", hotel, text)
+  paste_offers(tab, text, hotel: hotel)
   if bed != "" { record(tab, "Beds", bed) }
   expect tab.is_visible(finding)
 }
@@ -288,7 +286,7 @@ test "a room that's headed by a party isn't sold until the supplier says how man
     "A2\tMax 1 adult:\tDBL DLX SV BB",
   )
   tab = open_tab("/")
-  paste_offers(tab, "Sunbeds", miramar, sheet)
+  paste_offers(tab, sheet)
   expect not can_map_to_any_room(tab)
   for step in ["Deluxe Sea View: Unclear", "Unclear"] { tab.click(step) }
   open_screen(tab, "Questions")
@@ -306,6 +304,6 @@ test "a party is stated if a word follows its colon, and says nothing if it's bl
     ("DBL DLX SV BB, 1 adult, 1 child: -", "Equal"),
   )
   tab = open_tab("/")
-  paste_offers(tab, "Sunbeds", miramar, text)
+  paste_offers(tab, text)
   expect tab.is_visible("Deluxe Sea View: {verdict}")
 }

@@ -36,7 +36,12 @@ pub fn set_guests(tab: BrowserTab, room: Str, hotel: Str, label: Str) {
   open_screen(tab, "Queue")
 }
 
-pub fn paste_offers(tab: BrowserTab, supplier: Str, hotel: Str, text: Str) {
+pub fn paste_offers(
+  tab: BrowserTab,
+  text: Str,
+  supplier: Str = "Sunbeds",
+  hotel: Str = "Hotel Miramar",
+) {
   tab.click("Add offers")
   tab.type("Supplier", supplier)
   tab.type("Hotel", hotel)

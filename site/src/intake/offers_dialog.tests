@@ -5,16 +5,21 @@ with test_tabs
 
 test "pasted offers join the queue, and are read with their own supplier's lessons" {
   tab = open_tab("/")
-  paste_offers(tab, "costa camas", "hotel miramar", "TWN SUP GV AD\nCC-21\tDBL DLX VM AD")
+  paste_offers(
+    tab,
+    "TWN SUP GV AD\nCC-21\tDBL DLX VM AD",
+    supplier: "costa camas",
+    hotel: "hotel miramar",
+  )
   expect tab.is_visible("Added 1 offer. Skipped 1 that you already had.")
   expect shown_offer(tab) == "TWN SUP GV AD" and not tab.is_disabled("Equal")
-  paste_offers(tab, "Newcomer", "Hotel Miramar", "TWN SUP GV AD")
+  paste_offers(tab, "TWN SUP GV AD", supplier: "Newcomer")
   expect tab.is_visible("AD: Teach this") and tab.is_disabled("Equal")
 }
 
 test "a sheet that's refused adds nothing, and stays to be mended" {
   tab = open_tab("/")
-  paste_offers(tab, "Ana", "Hotel Miramar", "A1\tDBL RO\nA1\tDBL BB")
+  paste_offers(tab, "A1\tDBL RO\nA1\tDBL BB", supplier: "Ana")
   expect tab.is_visible("The code A1 is given to two different descriptions.")
   expect tab.value("Descriptions") == "A1\tDBL RO\nA1\tDBL BB"
   tab.click("Cancel")
@@ -24,7 +29,7 @@ test "a sheet that's refused adds nothing, and stays to be mended" {
 test "columns that would be left out are named first, and the agent chooses whether to go on" {
   tab = open_tab("/")
   sheet = "Code,Description,Remarks,Price,Extra\nA1,DBL DLX SV BB,Sea view on request,120,"
-  paste_offers(tab, "Sunbeds", "Hotel Miramar", sheet)
+  paste_offers(tab, sheet)
   expect tab.is_visible("Leave out 2 columns?")
   expect tab.screen().contains("“Remarks” (column 3) and “Price” (column 4).")
   expect not tab.screen().contains("“Extra”") and listed(tab, "Waiting").size == 10
@@ -39,7 +44,7 @@ test "a second Enter or an Escape doesn't agree to leave a column out" {
   key = each("enter", "escape")
   tab = open_tab("/")
   sheet = "Description,Remarks\nDBL DLX SV BB,On request"
-  paste_offers(tab, "Sunbeds", "Hotel Miramar", sheet)
+  paste_offers(tab, sheet)
   expect tab.is_visible("Leave out 1 column?")
   tab.press(key)
   expect not tab.is_visible("Leave out 1 column?")
@@ -48,7 +53,7 @@ test "a second Enter or an Escape doesn't agree to leave a column out" {
 
 test "a column that has nothing in it takes no extra step" {
   tab = open_tab("/")
-  paste_offers(tab, "Sunbeds", "Hotel Miramar", "Code,Description,Remarks\nA2,DBL DLX SV BB,")
+  paste_offers(tab, "Code,Description,Remarks\nA2,DBL DLX SV BB,")
   expect tab.is_visible("Added 1 offer.") and listed(tab, "Waiting").size == 11
 }
 
@@ -85,7 +90,7 @@ test "from an empty desk to a first mapping" {
   }
 
   expect tab.is_visible("No offers yet")
-  paste_offers(tab, "Ana", "Alpina", "DBL GV BB")
+  paste_offers(tab, "DBL GV BB", supplier: "Ana", hotel: "Alpina")
   expect tab.is_visible("The catalog has no rooms at Alpina to compare this with.")
   tab.click("Add a room like this offer")
   tab.type("Room name", "Garden Double")
@@ -98,7 +103,7 @@ test "from an empty desk to a first mapping" {
 test "each cell is kept, or else its column is named before anything is added" {
   tab = open_tab("/")
   sheet = "Description,Supplier,Supplier,,Remarks,Description\nDBL,Ana,,,,\nTWN,C2,C3,C4,C5,C6"
-  paste_offers(tab, "Sunbeds", "Hotel Miramar", sheet)
+  paste_offers(tab, sheet)
   told = tab.screen()
   expect tab.stored(:unsent, "desk") is none
   tab.click("Add anyway")
@@ -110,7 +115,7 @@ test "each cell is kept, or else its column is named before anything is added" {
 
 test "a row whose code is blank doesn't lose its first remark" {
   tab = open_tab("/")
-  paste_offers(tab, "Sunbeds", "Hotel Miramar", "\tSea view on request\tDBL DLX SV BB")
+  paste_offers(tab, "\tSea view on request\tDBL DLX SV BB")
   expect shown_offer(tab) == "Sea view on request | DBL DLX SV BB" and tab.is_disabled("Equal")
 }
 
@@ -120,7 +125,7 @@ test "a number or a NO isn't joined to the next cell, or to the next line of its
     "A1\t2\tDBL STD BB CXL 7D",
   )
   tab = open_tab("/")
-  paste_offers(tab, "Sunbeds", "Alpenhof Zell", sheet)
+  paste_offers(tab, sheet, hotel: "Alpenhof Zell")
   expect tab.is_disabled("Equal") and tab.is_disabled("Better")
 }
 
@@ -138,7 +143,7 @@ test "a file has an offer for each line that the field shows, however its lines 
 test "a first cell that may be a remark is quoted, and the agent chooses whether to go on" {
   cell = each("Sea view on request", "DLXSV")
   tab = open_tab("/")
-  paste_offers(tab, "Sunbeds", "Hotel Miramar", "{cell}\tDBL DLX SV BB")
+  paste_offers(tab, "{cell}\tDBL DLX SV BB")
   expect tab.screen().contains("“{cell}”") and tab.screen().contains("Codes aren't read")
   expect listed(tab, "Waiting").size == 10
   tab.click("Go back")
@@ -152,7 +157,7 @@ test "a first cell that may be a remark is quoted, and the agent chooses whether
 test "a first cell that's blank, looks like a code or is headed Code takes no extra step" {
   front = each("BR-201", " BR-201 ", "", " \u{a0}", "Code\tDescription\nDLXSV")
   tab = open_tab("/")
-  paste_offers(tab, "Sunbeds", "Hotel Miramar", "{front}\tDBL DLX SV BB")
+  paste_offers(tab, "{front}\tDBL DLX SV BB")
   expect tab.is_visible("Added 1 offer.") and listed(tab, "Waiting").size == 11
 }
 
@@ -182,7 +187,7 @@ test "a sheet that names a hotel or a supplier in only some rows is refused" {
   heading = each("Hotel", "Supplier")
   tab = open_tab("/")
   sheet = sheet_under(heading, ["Hotel Miramar", "", "Hotel Playa", ""])
-  paste_offers(tab, "Sunbeds", each("Hotel Miramar", ""), sheet)
+  paste_offers(tab, sheet, hotel: each("Hotel Miramar", ""))
   expect_refusal(tab, sheet, "Offer 2 has no {heading.lower_ascii()}")
 }
 
@@ -190,7 +195,7 @@ test "a Hotel column that's filled in is followed, and one that's blank takes th
   (miramar, playa) = ("Hotel Miramar", "Hotel Playa")
   cells = each([miramar, miramar, playa, playa], ["", "", "", ""])
   tab = open_tab("/")
-  paste_offers(tab, "Sunbeds", miramar, sheet_under("Hotel", cells))
+  paste_offers(tab, sheet_under("Hotel", cells))
   expect origins(tab) == cells.map(cell => "Sunbeds · {if cell == "" { miramar } else { cell }}")
 }
 
@@ -207,7 +212,7 @@ fn sheet_with_prices(second: Str, fourth: Str) -> Text {
 test "a sheet with ditto marks is refused, and all its rows arrive once they're written out" {
   tab = open_tab("/")
   sheet = sheet_with_prices(`"`, `"`)
-  paste_offers(tab, "Bedbridge", "Hotel Miramar", sheet)
+  paste_offers(tab, sheet, supplier: "Bedbridge")
   expect_refusal(tab, sheet, "Line 3 ")
   tab.type("Descriptions", sheet_with_prices("120", "90"))
   for step in ["Add to the queue", "Add anyway"] { tab.click(step) }
@@ -217,7 +222,7 @@ test "a sheet with ditto marks is refused, and all its rows arrive once they're 
 
 test "a zero-width space at the end of a supplier's name doesn't start another supplier" {
   tab = open_tab("/")
-  paste_offers(tab, "Costa Camas\u{200b}", "Hotel Miramar", "DBL DLX SV AD")
+  paste_offers(tab, "DBL DLX SV AD", supplier: "Costa Camas\u{200b}")
   expect tab.is_visible("AD: Breakfast") and origins(tab) == ["Costa Camas · Hotel Miramar"]
   for step in ["More", "Rename a supplier"] { tab.click(step) }
   expect tab.texts(css("dialog option")) == ["Bedbridge", "Costa Camas", "Viaggi Nord"]

@@ -68,7 +68,7 @@ test "an answer can be recorded beside the room, and removing it withdraws the m
 test "DBL/KING leaves the beds to ask about, and the supplier's answer settles them" {
   text = "JSTE DBL/KING SEAFRONT TERR HB"
   tab = open_tab("/")
-  paste_offers(tab, "Sunbeds", "Hotel Miramar", text)
+  paste_offers(tab, text)
   expect shown_room(tab) == "Seafront Suite" and tab.is_visible("Seafront Suite: Unclear")
   tab.click("Unclear")
   open_screen(tab, "Questions")
@@ -85,7 +85,7 @@ test "an open menu doesn't record an answer for words that another tab has put t
   (first, second) = (open_tab("/"), open_tab("/"))
   open_offer(first, "DBL DLX VM AD")
   first.click("Record the answer: View of this offer")
-  paste_offers(second, "Costa Camas", "Hotel Miramar", "CC-21\tDBL DLX AD")
+  paste_offers(second, "CC-21\tDBL DLX AD", supplier: "Costa Camas")
   wait(1s)
   expect not first.is_visible(role(:menuitem, "Sea view"))
 }
@@ -96,7 +96,7 @@ type Elsewhere = decided | removed | started_over
 test "nor for another offer that has come up in its place" {
   (first, second) = (open_tab("/"), open_tab("/"))
   for step in ["More", "Start with an empty desk", "Replace everything"] { first.click(step) }
-  paste_offers(first, "Ana", "Alpina", "DBL SV\nDBL\nDBL BB")
+  paste_offers(first, "DBL SV\nDBL\nDBL BB", supplier: "Ana", hotel: "Alpina")
   first.click("Add a room like this offer")
   first.type("Room name", "Sea Double")
   for step in ["Save", "Remove this offer"] { first.click(step) }

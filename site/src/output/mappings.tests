@@ -50,7 +50,7 @@ test "a search narrows the download too" {
 
 test "commas and quotation marks in a cell don't put anything under Sell as" {
   tab = open_tab("/")
-  paste_offers(tab, "Sol, S.A.", "Hotel Miramar", `X","Y` + "\t" + `DBL","Equal","Seafront Suite`)
+  paste_offers(tab, `X","Y` + "\t" + `DBL","Equal","Seafront Suite`, supplier: "Sol, S.A.")
   tab.click("Add anyway")
   open_screen(tab, "Mapping table")
   tab.click("Download 15 rows")
@@ -72,7 +72,7 @@ test "a table that's already open doesn't download a mapping that another tab ha
 
 test "the file says that it's UTF-8, so that Excel doesn't garble a name" {
   tab = open_tab("/")
-  paste_offers(tab, "Peña", "Hôtel Côte", "DBL")
+  paste_offers(tab, "DBL", supplier: "Peña", hotel: "Hôtel Côte")
   open_screen(tab, "Mapping table")
   tab.click("Download 15 rows")
   expect tab.downloads()[0].body.starts_with([0xef, 0xbb, 0xbf])

@@ -28,7 +28,7 @@ test "a promise that the offer doesn't settle is a question mark, and isn't draw
 test "each picture draws the party that its side states, and none that only the beds suggest" {
   tab = open_tab("/")
   set_guests(tab, "Garden Twin", "Hotel Miramar", "2 adults and 1 child")
-  paste_offers(tab, "Sunbeds", "Hotel Miramar", "DBL DLX SV BB 6AD+4CH")
+  paste_offers(tab, "DBL DLX SV BB 6AD+4CH")
   expect tab.count(css("[aria-label='The offer'] .adult")) == 6
   expect tab.count(css("[aria-label='The offer'] .child")) == 4
   expect tab.count(css("[aria-label='The catalog room'] :is(.adult, .child)")) == 0

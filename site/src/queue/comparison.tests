@@ -17,7 +17,7 @@ fn drawn(tab: BrowserTab) -> List<Text> {
 
 test "a row that rests on a run in doubt says so, and the picture leaves it unstated" {
   tab = open_tab("/")
-  paste_offers(tab, "Sunbeds", "Hotel Miramar", "DBL/NO BALC/DLX/SEA VIEW/BB/NON REF")
+  paste_offers(tab, "DBL/NO BALC/DLX/SEA VIEW/BB/NON REF")
   expect shown_room(tab) == "Deluxe Sea View" and row(tab, :beds) == ["Double bed", "Same"]
   for aspect in [Aspect.grade, :outlook, :outside, :meals, :cancellation] {
     expect row(tab, aspect) == ["Not settled", "In doubt"]
@@ -29,7 +29,7 @@ test "a row that rests on a run in doubt says so, and the picture leaves it unst
 test "a NOT INCLUDED that may reach back is one run in doubt, and shows no breakfast" {
   run = "DBL/DLX/SV/BREAKFAST NOT INCLUDED"
   tab = open_tab("/")
-  paste_offers(tab, "Sunbeds", "Hotel Miramar", run)
+  paste_offers(tab, run)
   expect tab.texts(css(".word b")) == [run] and tab.is_visible("{run}: Teach this")
   expect shown_room(tab) == "Deluxe Sea View" and row(tab, :meals) == ["Not settled", "In doubt"]
   expect drawn(tab) == [] and not can_map_to_any_room(tab)
@@ -43,14 +43,14 @@ test "a NOT INCLUDED that may reach back is one run in doubt, and shows no break
 
 test "BREAKFAST NOT INCLUDED after a comma is room only" {
   tab = open_tab("/")
-  paste_offers(tab, "Sunbeds", "Hotel Miramar", "DBL DLX SV, BREAKFAST NOT INCLUDED")
+  paste_offers(tab, "DBL DLX SV, BREAKFAST NOT INCLUDED")
   tab.click("Deluxe Sea View: Different")
   expect row(tab, :meals) == ["Room only", "Lacking"]
 }
 
 test "an empty answer states nothing, until the supplier's is recorded" {
   tab = open_tab("/")
-  paste_offers(tab, "Sunbeds", "Hotel Miramar", "DBL DLX BB, Sea view:{each(" -", "")}")
+  paste_offers(tab, "DBL DLX BB, Sea view:{each(" -", "")}")
   tab.click("Deluxe Sea View: Unclear")
   expect row(tab, :outlook) == ["Not stated", "Unstated"] and not drawn(tab).has("Sea view")
   expect tab.is_visible("SEA VIEW: Left unanswered")
@@ -69,6 +69,6 @@ test "an empty answer states nothing, until the supplier's is recorded" {
 test "an empty answer is no upgrade, and any other dash is only a separator" {
   text = each("DBL DLX SV BB, Balcony: -", "DBL - DLX - SV - BB", "Deluxe double: sea view - BB")
   tab = open_tab("/")
-  paste_offers(tab, "Sunbeds", "Hotel Miramar", text)
+  paste_offers(tab, text)
   expect tab.is_visible("Deluxe Sea View: Equal")
 }

@@ -27,7 +27,7 @@ test "the hints can be hidden for good" {
 test "a hint follows its supplier to a new name, and isn't given to whoever takes the old one" {
   tab = open_tab("/")
   rename(tab, "Costa Camas", "Camas del Sol")
-  paste_offers(tab, "Costa Camas", "Hotel Miramar", "CC-21\tDBL DLX VM AD")
+  paste_offers(tab, "CC-21\tDBL DLX VM AD", supplier: "Costa Camas")
   expect tab.has_text(css(".tour p"), "Camas del Sol writes: “Our VM is vista mar")
   tab.click("VM: Teach this")
   expect tab.count(css("dialog .alert")) == 0

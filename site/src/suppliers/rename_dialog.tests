@@ -89,10 +89,10 @@ test "a sheet under the new name is that supplier's, and one under the old name 
   tab = open_tab("/")
   rename(tab, "Costa Camas", "Camas del Sol")
   sheet = "Code,Description\nCC-21,DBL DLX VM AD\nCC-25,DBL DLX SV AD"
-  paste_offers(tab, "camas del sol", "Hotel Miramar", sheet)
+  paste_offers(tab, sheet, supplier: "camas del sol")
   expect tab.is_visible("Added 1 offer. Skipped 1 that you already had.")
   expect tab.is_visible("Deluxe Sea View: Equal")
-  paste_offers(tab, "Costa Camas", "Hotel Miramar", "DBL DLX SV AD")
+  paste_offers(tab, "DBL DLX SV AD", supplier: "Costa Camas")
   expect tab.is_visible("AD: Teach this") and not can_map_to_any_room(tab)
 }
 
@@ -132,14 +132,14 @@ test "the menu's item is disabled while the desk has no suppliers" {
   for step in ["More", "Start with an empty desk", "Replace everything", "More"] { tab.click(step) }
   expect tab.is_disabled("Rename a supplier")
   tab.press("escape")
-  paste_offers(tab, "Sunbeds", "Hotel Miramar", "DBL")
+  paste_offers(tab, "DBL")
   rename(tab, "Sunbeds", "Sunrooms")
   expect tab.texts(css(".offer small")) == ["Sunrooms · Hotel Miramar"]
 }
 
 test "a lesson that hides a party is flagged under the new name, until it promises one" {
   tab = open_tab("/")
-  paste_offers(tab, "Sunbeds", "Hotel Miramar", "DUS DLX SV BB")
+  paste_offers(tab, "DUS DLX SV BB")
   teach(tab, css(".word b", text: "DUS"), "Double bed")
   open_screen(tab, "Abbreviations")
   flagged = css("tr:has(.warning + small) > :nth-child(-n + 2)")

@@ -34,7 +34,7 @@ test "a word can be taught from the list, and a lesson forgotten" {
 test "MATR KING and MATR/KING are two lessons, each with its own meaning" {
   (spaced, slashed) = ("JSTE MATR KING SEAFRONT TERR HB", "JSTE MATR/KING SEAFRONT TERR HB")
   tab = open_tab("/")
-  paste_offers(tab, "Sunbeds", "Hotel Miramar", "{spaced}\n{slashed}")
+  paste_offers(tab, "{spaced}\n{slashed}")
   for step in ["MATR: Teach this", "KING"] { tab.click(step) }
   choose_meaning(tab, "King bed")
   tab.click("Teach")
@@ -60,7 +60,7 @@ test "MATR KING and MATR/KING are two lessons, each with its own meaning" {
 
 test "a long lesson wraps, and leaves its button in view" {
   tab = open_tab("/")
-  paste_offers(tab, "Sunbeds", "Hotel Miramar", "NO BALC{"/DLX/SV+BB".repeat(30)}")
+  paste_offers(tab, "NO BALC{"/DLX/SV+BB".repeat(30)}")
   teach(tab, "NO BALC{"/DLX/SV+BB".repeat(30)}: Teach this", "Deluxe")
   tab.resize(1366, 800)
   open_screen(tab, "Abbreviations")

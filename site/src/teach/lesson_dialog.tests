@@ -95,7 +95,7 @@ test "the offer stays in view when a lesson reopens an earlier one" {
 
 test "words that the punctuation parts can't be taught as a phrase there" {
   tab = open_tab("/")
-  paste_offers(tab, "Sunbeds", "Hotel Miramar", "DBL DLX BB, SV: no, Balcony")
+  paste_offers(tab, "DBL DLX BB, SV: no, Balcony")
   for step in ["NO: Teach this", "BALCONY"] { tab.click(step) }
   choose_meaning(tab, "No view")
   expect tab.is_disabled("Teach") and tab.has_text(css("dialog .alert"), "punctuation parts")
@@ -106,7 +106,7 @@ test "words that the punctuation parts can't be taught as a phrase there" {
 
 test "NOT GUARANTEED has to be taught with the words that it takes back" {
   tab = open_tab("/")
-  paste_offers(tab, "Sunbeds", "Hotel Miramar", "DBL DLX BB, sea view not guaranteed")
+  paste_offers(tab, "DBL DLX BB, sea view not guaranteed")
   for step in ["NOT: Teach this", "GUARANTEED", "It promises nothing"] { tab.click(step) }
   expect tab.is_disabled("Teach")
   for step in ["SEA", "Teach"] { tab.click(step) }
@@ -116,7 +116,7 @@ test "NOT GUARANTEED has to be taught with the words that it takes back" {
 test "a run in doubt of eight words is taught whole, for that supplier alone" {
   tab = open_tab("/")
   for supplier in ["Bedbridge", "Sunbeds"] {
-    paste_offers(tab, supplier, "Hotel Miramar", "DBL/NO BALC/DLX/SEA VIEW/BB/NON REF")
+    paste_offers(tab, "DBL/NO BALC/DLX/SEA VIEW/BB/NON REF", supplier: supplier)
   }
 
   tab.click("NO BALC/DLX/SEA VIEW/BB/NON REF: Teach this")
@@ -137,12 +137,7 @@ test "a run in doubt of eight words is taught whole, for that supplier alone" {
 test "no run in doubt is too long to teach, and to change afterward" {
   (front, back) = each(("NO BALC", "SV"), ("DBL", "BREAKFAST NOT INCLUDED"))
   tab = open_tab("/")
-  paste_offers(
-    tab,
-    "Sunbeds",
-    "Hotel Miramar",
-    "{front}{"/DLX & BB".repeat(each(0, 2, 20))}+{back}",
-  )
+  paste_offers(tab, "{front}{"/DLX & BB".repeat(each(0, 2, 20))}+{back}")
   for label in ["Suite", "Deluxe"] {
     tab.click(css(".word"))
     choose_meaning(tab, label)
@@ -159,7 +154,7 @@ test "the dialog shows a phrase's slash, and says how that form is read today" {
   expect tab.is_visible("Its standard meaning is: Double or twin.")
   choose_meaning(tab, "Twin beds")
   tab.click("Teach")
-  paste_offers(tab, "Bedbridge", "Hotel Miramar", "SUP DBL TWN GV")
+  paste_offers(tab, "SUP DBL TWN GV", supplier: "Bedbridge")
   tab.click("DBL TWN: Teach this")
   expect tab.is_visible("You taught DBL/TWN, but not this form.")
     and not tab.is_visible("Forget it")
@@ -167,7 +162,7 @@ test "the dialog shows a phrase's slash, and says how that form is read today" {
 
 test "a run in doubt that begins with a number can be taught" {
   tab = open_tab("/")
-  paste_offers(tab, "Sunbeds", "Hotel Miramar", "101/DBL/DLX/SV/BREAKFAST NOT INCLUDED")
+  paste_offers(tab, "101/DBL/DLX/SV/BREAKFAST NOT INCLUDED")
   teach(tab, "101/DBL/DLX/SV/BREAKFAST NOT INCLUDED: Teach this", "Room only")
   expect tab.texts(css(".word span")) == ["Room only"]
 }
