@@ -1,5 +1,5 @@
 import test_tabs { css, open_tab }
-import ./helpers { choose_meaning, listed, open_offer, open_screen, paste_offers }
+import ./helpers { choose_meaning, listed, open_offer, open_saved, open_screen, paste_offers }
 
 with test_tabs
 
@@ -34,9 +34,7 @@ test "a saved mapping that the offer doesn't support isn't believed" {
 const desk_with_slashes: [u8] = embed "fixtures/desk_with_slashes.json"
 
 test "saved work opens with its lessons, and a mapping that rested on a slash is withdrawn" {
-  tab = open_tab("/")
-  tab.store(:unsent, "desk", desk_with_slashes.utf8_lossy())
-  tab.reload()
+  tab = open_saved(desk_with_slashes)
   expect listed(tab, "Waiting").size == 12 and listed(tab, "Decided").size == 4
   for text in ["DBL DLX BB WITHOUT BALCONY/SEA VIEW", "JSTE DBL/KING SEAFRONT TERR HB"] {
     open_offer(tab, text)
@@ -53,9 +51,7 @@ test "saved work opens with its lessons, and a mapping that rested on a slash is
 const desk_with_unmarked_lesson: [u8] = embed "fixtures/desk_with_unmarked_lesson.json"
 
 test "a saved lesson has no slashes, and its mapping is back once it's taught with them" {
-  tab = open_tab("/")
-  tab.store(:unsent, "desk", desk_with_unmarked_lesson.utf8_lossy())
-  tab.reload()
+  tab = open_saved(desk_with_unmarked_lesson)
   open_offer(tab, "DBL DLX NO BALC/SV BB")
   expect tab.texts(css(".standing .badge")) == ["Reopened"]
   open_screen(tab, "Mapping table")
@@ -75,9 +71,7 @@ test "a saved lesson has no slashes, and its mapping is back once it's taught wi
 const desk_with_wrong_sales: [u8] = embed "fixtures/desk_with_wrong_sales.json"
 
 test "saved mappings that are in doubt today are reopened, and keep their answers and notes" {
-  tab = open_tab("/")
-  tab.store(:unsent, "desk", desk_with_wrong_sales.utf8_lossy())
-  tab.reload()
+  tab = open_saved(desk_with_wrong_sales)
   reopened = listed(tab, "Waiting")[10..13]
   expect reopened == [
     "Standard double, non-refundable. Included: breakfast. Not included: sea view",
@@ -97,9 +91,7 @@ test "saved mappings that are in doubt today are reopened, and keep their answer
 }
 
 test "saved suppliers that look alike keep their own lessons, and get their own sheets" {
-  tab = open_tab("/")
-  tab.store(:unsent, "desk", desk_with_wrong_sales.utf8_lossy())
-  tab.reload()
+  tab = open_saved(desk_with_wrong_sales)
   for (name, saved, sent, meaning) in [
     ("Costa Camas", "DBL DLX VM AD", "TWN AD", "Breakfast"),
     ("Costa Camas\u{200b}", "DBL DLX SV AD", "SGL AD", "Room only"),

@@ -1,7 +1,8 @@
 // Follows an offer's guests through the page's screens.
-import test_tabs { BrowserTab, css, open_tab, role }
+import test_tabs { css, open_tab, role }
 import ./helpers {
-  can_map_to_any_room, open_offer, open_screen, paste_offers, set_guests, shown_room, teach,
+  can_map_to_any_room, choose_answer, copied_questions, downloaded_lines, open_offer, open_saved,
+  open_screen, paste_offers, row, set_guests, shown_room, teach,
 }
 
 with test_tabs
@@ -9,27 +10,21 @@ with test_tabs
 const miramar = "Hotel Miramar"
 const alpenhof = "Alpenhof Zell"
 
-// The offer's side of the Guests row, how that compares, and the room's side.
-fn guests_row(tab: BrowserTab) -> List<Text> {
-  tab.texts(css("li[data-aspect=guests] :is(.offered, .outcome, .promised)"))
-}
-
 test "a room that names a party asks an offer that doesn't, and takes the answer" {
   tab = open_tab("/")
   set_guests(tab, "Family Room", alpenhof, "2 adults and 2 children")
   paste_offers(tab, "2 DBL STD BB FC7D", hotel: alpenhof)
   tab.click("Family Room: Unclear")
-  expect guests_row(tab) == ["Not stated", "Unstated", "2 adults and 2 children"]
+  expect row(tab, :guests) == ["Not stated", "Unstated", "2 adults and 2 children"]
   tab.click("Unclear")
   open_screen(tab, "Questions")
   expect tab.texts(css("article:last-child .question"))
     == ["How many adults and children is it for?"]
-  tab.click("Record the answer: Guests of 2 DBL STD BB FC7D")
-  tab.click(role(:menuitem, "2 adults and 2 children"))
+  choose_answer(tab, "Guests", "2 adults and 2 children", about: "2 DBL STD BB FC7D")
   open_screen(tab, "Queue")
   open_offer(tab, "2 DBL STD BB FC7D")
   expect tab.is_visible("Family Room: Equal")
-  expect guests_row(tab) == ["2 adults and 2 children", "Same", "2 adults and 2 children"]
+  expect row(tab, :guests) == ["2 adults and 2 children", "Same", "2 adults and 2 children"]
 }
 
 test "naming a party reopens a mapping that's silent on guests, and No promise brings it back" {
@@ -62,12 +57,10 @@ test "a room for one isn't sold as a double that names no party" {
   tab = open_tab("/")
   paste_offers(tab, "DBL DLX SV BB SOLO")
   teach(tab, "SOLO: Teach this", "1 adult")
-  expect guests_row(tab) == ["1 adult", "Lacking", "2 adults, going by its beds"]
+  expect row(tab, :guests) == ["1 adult", "Lacking", "2 adults, going by its beds"]
   expect tab.texts(css(".reason")) == ["The room promises what the offer lacks: room for 2 adults."]
   expect not can_map_to_any_room(tab)
 }
-
-fn beds_outcome(tab: BrowserTab) -> List<Text> { tab.texts(css("li[data-aspect=beds] .outcome")) }
 
 test "a double for one adult can't be mapped to any room for two" {
   tab = open_tab("/")
@@ -76,7 +69,7 @@ test "a double for one adult can't be mapped to any room for two" {
     each("DUS DLX SV BB", "Deluxe Double Single Use, Sea View, Breakfast", "DBL DLX SV BB 1AD+2CH"),
   )
   tab.click("Deluxe Sea View: Different")
-  expect beds_outcome(tab) == ["Same"] and guests_row(tab)[1] == "Lacking"
+  expect row(tab, :beds)[1] == "Same" and row(tab, :guests)[1] == "Lacking"
   expect not can_map_to_any_room(tab)
 }
 
@@ -85,7 +78,7 @@ test "an offer for one adult fits a single room" {
   tab = open_tab("/")
   paste_offers(tab, text, hotel: alpenhof)
   tab.click("Alpine Single: {verdict}")
-  expect guests_row(tab) == ["1 adult", "Same", "1 adult, going by its beds"]
+  expect row(tab, :guests) == ["1 adult", "Same", "1 adult, going by its beds"]
 }
 
 test "two adults are the same as a double bed's, and an offer that's silent on guests passes" {
@@ -98,23 +91,19 @@ test "two adults are the same as a double bed's, and an offer that's silent on g
   )
   tab = open_tab("/")
   paste_offers(tab, text)
-  expect tab.is_visible("Deluxe Sea View: Equal") and guests_row(tab)[1] == outcome
+  expect tab.is_visible("Deluxe Sea View: Equal") and row(tab, :guests)[1] == outcome
 }
 
 test "a larger party is an upgrade, in the mapping table and in its file" {
   tab = open_tab("/")
   paste_offers(tab, "DBL DLX SV BB 2A+1C")
-  expect guests_row(tab) == ["2 adults and 1 child", "Upgrade", "2 adults, going by its beds"]
+  expect row(tab, :guests) == ["2 adults and 1 child", "Upgrade", "2 adults, going by its beds"]
   tab.click("Better")
   open_screen(tab, "Mapping table")
   expect tab.texts(css(".upgrades")).last() == "The guest gets room for 2 adults and 1 child"
-  tab.click("Download 15 rows")
-  expect tab.downloads()[0]
-    .text()
-    .lines()
-    .has(
-      "Sunbeds,Hotel Miramar,,DBL DLX SV BB 2A+1C,Better,Deluxe Sea View,room for 2 adults and 1 child,"
-    )
+  expect downloaded_lines(tab, rows: 15).has(
+    "Sunbeds,Hotel Miramar,,DBL DLX SV BB 2A+1C,Better,Deluxe Sea View,room for 2 adults and 1 child,"
+  )
 }
 
 test "a family's room takes as many adults, and as many guests in all" {
@@ -158,7 +147,7 @@ test "two parties, or one in a run in doubt, are a question mark in the picture"
   tab = open_tab("/")
   paste_offers(tab, "DBL DLX SV BB {ending}")
   tab.click("Deluxe Sea View: Unclear")
-  expect guests_row(tab)[1..] == [outcome, "2 adults, going by its beds"]
+  expect row(tab, :guests)[1..] == [outcome, "2 adults, going by its beds"]
   expect tab.count(css("[aria-label='The offer'] [data-doubts=guests]")) == 1
   expect tab.count(css(".adult")) == 0
 }
@@ -166,10 +155,10 @@ test "two parties, or one in a run in doubt, are a question mark in the picture"
 test "a supplier whose AD is breakfast can still write 2AD, but not 2 AD" {
   tab = open_tab("/")
   paste_offers(tab, "DBL DLX SV AD 2AD", supplier: "Costa Camas")
-  expect tab.is_visible("Deluxe Sea View: Equal") and guests_row(tab)[1] == "Same"
+  expect tab.is_visible("Deluxe Sea View: Equal") and row(tab, :guests)[1] == "Same"
   paste_offers(tab, "DBL DLX SV 2 AD", supplier: "Costa Camas")
   expect tab.is_visible("AD: Breakfast") and tab.is_visible("2: Teach this")
-  expect guests_row(tab) == ["Not stated", "", "No promise"]
+  expect row(tab, :guests) == ["Not stated", "", "No promise"]
 }
 
 // The page saved this before it read guests: the sample, and an offer that's Equal since 1AD was
@@ -177,9 +166,7 @@ test "a supplier whose AD is breakfast can still write 2AD, but not 2 AD" {
 const desk_with_hidden_party: [u8] = embed "fixtures/desk_with_hidden_party.json"
 
 test "saved work keeps its mappings, and a lesson that hides a party is flagged until it's forgotten" {
-  tab = open_tab("/")
-  tab.store(:unsent, "desk", desk_with_hidden_party.utf8_lossy())
-  tab.reload()
+  tab = open_saved(desk_with_hidden_party)
   open_screen(tab, "Mapping table")
   expect tab.texts(css("tr:has(.sold-as) code"))
     == ["SGL STD HB", "DBL DLX SV BB", "DBL DLX SV BB 1AD"]
@@ -228,15 +215,10 @@ test "the last party in the menu of answers can be reached on a small screen" {
   menu = tab.bounding_box(role(:menu))
   expect menu.y >= 0.0 and menu.y + menu.height <= 700.0
   tab.click(role(:menuitem, "6 adults and 4 children"))
-  expect guests_row(tab)[..2] == ["6 adults and 4 children", "Upgrade"]
+  expect row(tab, :guests)[..2] == ["6 adults and 4 children", "Upgrade"]
 }
 
 const single_with_queen = "Deluxe single room, queen bed, sea view, breakfast"
-
-fn record(tab: BrowserTab, aspect: Str, label: Str) {
-  tab.click("Record the answer: {aspect} of this offer")
-  tab.click(role(:menuitem, label))
-}
 
 test "a single room with a queen bed isn't sold until the supplier says how many it's for" {
   set_time_limit(120s)
@@ -245,13 +227,13 @@ test "a single room with a queen bed isn't sold until the supplier says how many
   paste_offers(tab, single_with_queen)
   for step in ["Deluxe Sea View: Unclear", "Unclear"] { tab.click(step) }
   open_offer(tab, single_with_queen)
-  record(tab, "Beds", "Queen bed")
+  choose_answer(tab, "Beds", "Queen bed")
   expect not can_map_to_any_room(tab)
   tab.click("Deluxe Sea View: Unclear")
-  expect guests_row(tab) == ["Not settled", "In doubt", "2 adults, going by its beds"]
+  expect row(tab, :guests) == ["Not settled", "In doubt", "2 adults, going by its beds"]
   expect tab.texts(css(".reason")) == ["The offer doesn't settle the guests."]
   expect tab.count(css("[aria-label='The offer'] [data-doubts=guests]")) == 1
-  record(tab, "Guests", party)
+  choose_answer(tab, "Guests", party)
   expect tab.is_visible("Deluxe Sea View: {verdict}")
 }
 
@@ -259,11 +241,9 @@ test "its supplier is asked about both its beds and its guests" {
   tab = open_tab("/")
   paste_offers(tab, single_with_queen)
   for step in ["Deluxe Sea View: Unclear", "Unclear"] { tab.click(step) }
-  open_screen(tab, "Questions")
-  tab.click("Copy the message for Sunbeds")
-  expect (tab.copied() else "").lines().filter(line => line.starts_with("- ")) == [
-    "- It says both single bed and queen bed. Which beds are guaranteed?",
-    "- How many adults and children is it for?",
+  expect copied_questions(tab) == [
+    "It says both single bed and queen bed. Which beds are guaranteed?",
+    "How many adults and children is it for?",
   ]
 }
 
@@ -275,7 +255,7 @@ test "a party in the description, or a recorded single bed, leaves no doubt abou
   )
   tab = open_tab("/")
   paste_offers(tab, text, hotel: hotel)
-  if bed != "" { record(tab, "Beds", bed) }
+  if bed != "" { choose_answer(tab, "Beds", bed) }
   expect tab.is_visible(finding)
 }
 
@@ -293,8 +273,8 @@ test "a room that's headed by a party isn't sold until the supplier says how man
   expect tab.texts(css("article:last-child .question"))
     == ["How many adults and children is it for?"]
   tab.click(css("article:last-child .link"))
-  expect guests_row(tab)[1] == "In doubt"
-  record(tab, "Guests", "1 adult")
+  expect row(tab, :guests)[1] == "In doubt"
+  choose_answer(tab, "Guests", "1 adult")
   expect tab.is_visible("Deluxe Sea View: Different")
 }
 

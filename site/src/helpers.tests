@@ -1,4 +1,13 @@
-import test_tabs { BrowserTab, css, role }
+import test_tabs { BrowserTab, css, open_tab, role }
+import ./rules/terms { Aspect }
+
+// Opens the page on a desk that an earlier page saved.
+pub fn open_saved(desk: [u8]) -> BrowserTab {
+  tab = open_tab("/")
+  tab.store(:unsent, "desk", desk.utf8_lossy())
+  tab.reload()
+  tab
+}
 
 // Opens the offer that has this text.
 pub fn open_offer(tab: BrowserTab, text: Str) { tab.click(css(".offer code", text: text)) }
@@ -11,6 +20,17 @@ pub fn listed(tab: BrowserTab, list: Str) -> List<Text> {
 pub fn shown_offer(tab: BrowserTab) -> Text { tab.texts(css(".source code")).join("") }
 
 pub fn shown_room(tab: BrowserTab) -> Text { tab.texts(css(".rooms [aria-pressed=true]")).join("") }
+
+// One row of the comparison: the offer's side, how that compares, and the room's side.
+pub fn row(tab: BrowserTab, aspect: Aspect) -> List<Text> {
+  tab.texts(css("li[data-aspect={aspect.name}] :is(.offered, .outcome, .promised)"))
+}
+
+// Under Questions, `about` is the offer's description.
+pub fn choose_answer(tab: BrowserTab, aspect: Str, label: Str, about: Str = "this offer") {
+  tab.click("Record the answer: {aspect} of {about}")
+  tab.click(role(:menuitem, label))
+}
 
 // Picks a term in the open lesson's field.
 pub fn choose_meaning(tab: BrowserTab, label: Str) {
@@ -26,6 +46,22 @@ pub fn teach(tab: BrowserTab, word: Str, label: Str) {
 }
 
 pub fn open_screen(tab: BrowserTab, name: Str) { tab.click(css("[role=tab] .name", text: name)) }
+
+// The questions in the message for Sunbeds, as it's copied from Questions.
+pub fn copied_questions(tab: BrowserTab) -> List<Text> {
+  open_screen(tab, "Questions")
+  tab.click("Copy the message for Sunbeds")
+  (tab.copied() else "").lines().filter_map(line => Text(try line.strip_prefix("- ")))
+}
+
+// Downloads the mapping table, which has to have this many rows. If it's open, it's left as it is.
+pub fn downloaded_lines(tab: BrowserTab, rows: Int = 14) -> List<Text> {
+  button = "Download {rows} rows"
+  if not tab.is_visible(button) { open_screen(tab, "Mapping table") }
+  tab.click(button)
+  file = tab.downloads().last() else panic("nothing was downloaded")
+  file.text().lines().map(line => Text(line))
+}
 
 // Changes what one of the catalog's rooms promises, and goes back to the queue.
 pub fn set_guests(tab: BrowserTab, room: Str, hotel: Str, label: Str) {

@@ -1,14 +1,10 @@
-import test_tabs { BrowserTab, css, open_tab, role, wait }
+import test_tabs { css, open_tab, role, wait }
 import ../helpers {
-  choose_meaning, listed, open_offer, open_screen, paste_offers, shown_offer, shown_room,
+  choose_answer, choose_meaning, listed, open_offer, open_screen, paste_offers, shown_offer,
+  shown_room,
 }
 
 with test_tabs
-
-fn answer(tab: BrowserTab, about: Str, label: Str) {
-  tab.click("Record the answer: {about}")
-  tab.click(role(:menuitem, label))
-}
 
 test "each supplier's message has their own questions, and nobody else's" {
   tab = open_tab("/")
@@ -41,9 +37,9 @@ test "each supplier's message has their own questions, and nobody else's" {
 test "answers and lessons settle the questions, and send the offers back to the queue" {
   tab = open_tab("/")
   open_screen(tab, "Questions")
-  answer(tab, "Beds of SUP DBL/TWN GV", "Twin beds")
+  choose_answer(tab, "Beds", "Twin beds", about: "SUP DBL/TWN GV")
   expect tab.texts(css(".question"))[0] == "Which meals are included, if any?"
-  answer(tab, "Meals of SUP DBL/TWN GV", "Breakfast")
+  choose_answer(tab, "Meals", "Breakfast", about: "SUP DBL/TWN GV")
   expect tab.is_visible("Recorded: Breakfast. The offer is back in the queue.")
   tab.click("Teach it")
   choose_meaning(tab, "Sea view")
@@ -57,7 +53,7 @@ test "answers and lessons settle the questions, and send the offers back to the 
 test "an answer can be recorded beside the room, and removing it withdraws the mapping" {
   tab = open_tab("/")
   open_offer(tab, "MATR SUP GV/SSV BB")
-  answer(tab, "View of this offer", "Side sea view")
+  choose_answer(tab, "View", "Side sea view")
   tab.click("Equal")
   open_offer(tab, "MATR SUP GV/SSV BB")
   expect tab.texts(css(".standing .badge")) == ["Equal"]
@@ -74,7 +70,7 @@ test "DBL/KING leaves the beds to ask about, and the supplier's answer settles t
   open_screen(tab, "Questions")
   expect tab.texts(css(".question")).last()
     == "It says both double bed and king bed. Which beds are guaranteed?"
-  answer(tab, "Beds of {text}", "King bed")
+  choose_answer(tab, "Beds", "King bed", about: text)
   open_screen(tab, "Queue")
   expect listed(tab, "Waiting").has(text)
   open_offer(tab, text)

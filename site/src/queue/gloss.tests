@@ -1,6 +1,7 @@
 import test_tabs { BrowserTab, css, open_tab }
 import ../helpers {
-  can_map_to_any_room, choose_meaning, open_offer, open_screen, paste_offers, shown_room, teach,
+  can_map_to_any_room, choose_meaning, copied_questions, open_offer, paste_offers, row, shown_room,
+  teach,
 }
 
 with test_tabs
@@ -60,10 +61,7 @@ test "the reason and the question quote the denial and the phrase after it" {
   paste_offers(tab, "DBL DLX BB WITHOUT BALCONY{mark}SEA VIEW")
   expect tab.texts(css(".reason")) == ["It isn't clear how far the denial reaches in {quote}."]
   tab.click("Unclear")
-  open_screen(tab, "Questions")
-  tab.click("Copy the message for Sunbeds")
-  questions = (tab.copied() else "").lines().filter(line => line.starts_with("- "))
-  expect questions == ["- In {quote}, what exactly is included, and what is ruled out?"]
+  expect copied_questions(tab) == ["In {quote}, what exactly is included, and what is ruled out?"]
 }
 
 test "a NO that a comma ends isn't given to the words after it" {
@@ -190,8 +188,7 @@ test "what may be listed as not included isn't sold, until the run is taught wit
   }
 
   expect tab.is_visible("BREAKFAST NOT INCLUDED SEA VIEW: Teach this")
-  expect tab.texts(css("li[data-aspect=meals] :is(.offered, .outcome)"))
-    == ["Not settled", "In doubt"]
+  expect row(tab, :meals)[..2] == ["Not settled", "In doubt"]
   expect not can_map_to_any_room(tab)
 }
 

@@ -1,5 +1,5 @@
-import ./helpers { facts_in }
 import ./glossary
+import ./helpers { facts_in }
 
 const sea_double: Terms = [:deluxe, :double, :sea_view, :breakfast]
 

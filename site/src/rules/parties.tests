@@ -1,7 +1,7 @@
 // Writes parties out in the ways that a supplier may, and reads them back.
-import ./helpers { facts_in, from_cell, lesson }
 import ./compare
 import ./glossary { Glossary }
+import ./helpers { facts_in, from_cell, lesson }
 import ./reading { Facts }
 import ./terms { Aspect, Terms }
 

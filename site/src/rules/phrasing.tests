@@ -1,7 +1,7 @@
 // Sets a supplier's remarks side by side, and compares what's read with what they meant.
-import ./helpers { facts_in, from_cell, lesson }
 import ./compare
 import ./glossary { Glossary }
+import ./helpers { facts_in, from_cell, lesson }
 import ./reading { Facts }
 import ./sheet
 import ./terms { Term, Terms }

@@ -1,18 +1,10 @@
-import test_tabs { BrowserTab, css, open_tab, role, wait }
+import test_tabs { BrowserTab, css, open_tab, wait }
 import ../helpers {
-  begin_rename, can_map_to_any_room, choose_meaning, listed, open_offer, open_screen, paste_offers,
-  rename, teach,
+  begin_rename, can_map_to_any_room, choose_answer, choose_meaning, downloaded_lines, listed,
+  open_offer, open_screen, paste_offers, rename, teach,
 }
 
 with test_tabs
-
-// The sorted lines of the mapping table's file, for a desk of the sample's size.
-fn file_lines(tab: BrowserTab) -> List<Text> {
-  open_screen(tab, "Mapping table")
-  tab.click("Download 14 rows")
-  file = tab.downloads().last() else panic("nothing was downloaded")
-  file.text().lines().map(line => Text(line)).sorted()
-}
 
 // The codes of a supplier's rows in the mapping table.
 fn codes_of(tab: BrowserTab, supplier: Str) -> List<Text> {
@@ -29,7 +21,7 @@ fn codes_of(tab: BrowserTab, supplier: Str) -> List<Text> {
 test "the new name shows wherever the old one did, and lasts through a reload" {
   tab = open_tab("/")
   (waiting, origins) = (listed(tab, "Waiting"), tab.texts(css(".offer small")))
-  lines = file_lines(tab)
+  lines = downloaded_lines(tab)
   open_screen(tab, "Questions")
   questions = tab.texts(css("article:last-of-type .question"))
   rename(tab, "Costa Camas", "  Camas   del Sol ")
@@ -45,7 +37,7 @@ test "the new name shows wherever the old one did, and lasts through a reload" {
   expect tab.texts(css(".standing .badge")) == ["Unclear"]
 
   expect codes_of(tab, "Camas del Sol") == ["CC-21", "CC-22", "CC-23", "CC-24"]
-  expect file_lines(tab) == lines.map(it => it.replace("Costa Camas", "Camas del Sol"))
+  expect downloaded_lines(tab) == lines.map(it => it.replace("Costa Camas", "Camas del Sol"))
 
   open_screen(tab, "Abbreviations")
   expect tab.texts(css("tr:has([aria-label='Change AD for Camas del Sol']) > *"))
@@ -60,18 +52,15 @@ test "the new name shows wherever the old one did, and lasts through a reload" {
 test "verdicts, answers and notes go with the supplier" {
   tab = open_tab("/")
   open_offer(tab, "MATR DLX SV BALC BB FLEX")
-  for step in ["Deluxe Sea Flex: Unclear", "Record the answer: Cancellation of this offer"] {
-    tab.click(step)
-  }
-
-  tab.click(role(:menuitem, "Free until 48 hours before"))
+  tab.click("Deluxe Sea Flex: Unclear")
+  choose_answer(tab, "Cancellation", "Free until 48 hours before")
   tab.type("Note", "by phone")
   tab.click("Equal")
   rename(tab, "Viaggi Nord", "Nord Tours")
   open_offer(tab, "MATR DLX SV BALC BB FLEX")
   expect tab.has_text(css("li[data-aspect=cancellation]"), "Supplier's answer")
   expect tab.value("Note") == "by phone"
-  lines = file_lines(tab)
+  lines = downloaded_lines(tab)
   expect lines.has(
     "Nord Tours,Hotel Miramar,VN-72,MATR DLX SV BALC BB FLEX,Equal,Deluxe Sea Flex,,by phone"
   )
@@ -98,12 +87,13 @@ test "a sheet under the new name is that supplier's, and one under the old name 
 
 test "a change of capitals is a rename, and one step for Undo" {
   tab = open_tab("/")
-  lines = file_lines(tab)
+  lines = downloaded_lines(tab)
   rename(tab, "Bedbridge", "BedBridge")
   expect codes_of(tab, "BedBridge").size == 6
-  expect file_lines(tab).has("BedBridge,Hotel Miramar,BR-102,DBL DLX SV BB,Equal,Deluxe Sea View,,")
+  expect downloaded_lines(tab)
+    .has("BedBridge,Hotel Miramar,BR-102,DBL DLX SV BB,Equal,Deluxe Sea View,,")
   tab.click("Undo")
-  expect file_lines(tab) == lines and tab.is_disabled("Undo")
+  expect downloaded_lines(tab) == lines and tab.is_disabled("Undo")
   tab.click("Redo")
   expect codes_of(tab, "BedBridge").size == 6
 }
@@ -117,14 +107,14 @@ test "a rename that's refused or canceled changes nothing" {
     ("costa  camas", "Another supplier has that name, and two suppliers can't be merged."),
   )
   tab = open_tab("/")
-  lines = file_lines(tab)
+  lines = downloaded_lines(tab)
   rename(tab, "Bedbridge", name)
   expect tab.texts(css("dialog .alert")) == [reason] and tab.value("New name") == name
   tab.type("New name", "Bedlink")
   expect tab.count(css("dialog .alert")) == 0
   if each(true, false) { tab.click("Cancel") } else { tab.press("escape") }
   expect tab.count(css("dialog")) == 0 and tab.is_disabled("Undo")
-  expect file_lines(tab) == lines and tab.stored(:unsent, "desk") is none
+  expect downloaded_lines(tab) == lines and tab.stored(:unsent, "desk") is none
 }
 
 test "the menu's item is disabled while the desk has no suppliers" {
@@ -203,6 +193,6 @@ test "a rename takes along what another tab did while its dialog was open" {
   second.click("Equal")
   first.click("Rename")
   wait(1s)
-  expect file_lines(second)
+  expect downloaded_lines(second)
     .has("Camas del Sol,Hotel Miramar,CC-21,DBL DLX VM AD,Equal,Deluxe Sea View,,")
 }
