@@ -237,7 +237,7 @@ test "a single room with a queen bed isn't sold until the supplier says how many
   expect tab.is_visible("Deluxe Sea View: {verdict}")
 }
 
-test "its supplier is asked about both its beds and its guests" {
+test "the supplier of a single room with a queen bed is asked about both its beds and its guests" {
   tab = open_tab("/")
   paste_offers(tab, single_with_queen)
   for step in ["Deluxe Sea View: Unclear", "Unclear"] { tab.click(step) }

@@ -89,7 +89,7 @@ test "an open menu doesn't record an answer for words that another tab has put t
 type Elsewhere = decided | removed | started_over
 
 // The offer that comes up in its place has an open question about its view too.
-test "nor for another offer that has come up in its place" {
+test "an open menu doesn't record an answer for another offer that has come up in its place" {
   (first, second) = (open_tab("/"), open_tab("/"))
   for step in ["More", "Start with an empty desk", "Replace everything"] { first.click(step) }
   paste_offers(first, "DBL SV\nDBL\nDBL BB", supplier: "Ana", hotel: "Alpina")

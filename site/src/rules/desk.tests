@@ -98,7 +98,7 @@ test "no way of giving a name makes one that looks like another" {
   expect desk.suppliers() == suppliers and desk.hotels() == hotels and desk.offers.size == 17
 }
 
-test "nor one that looks blank" {
+test "no way of giving a name makes one that looks blank" {
   var desk = sample.sample_desk()
   for name in lookalikes(" ", each(unseen)) {
     expect rename_refusal(edit desk, "Bedbridge", name) == :no_name

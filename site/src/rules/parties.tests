@@ -24,7 +24,7 @@ test "adults are read however they're written, and take nothing from their neigh
   }
 }
 
-test "so are adults with children" {
+test "adults with children are read however they're written" {
   (front, joint) = (each("", "MAX "), each(joints))
   for adults in adult_nouns + ["A"] {
     for children in child_nouns {

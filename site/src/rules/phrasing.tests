@@ -70,7 +70,7 @@ test "two remarks never promise more than was meant, with no lesson, any one, or
   }
 }
 
-test "nor do two that a sheet has in separate cells, or on separate lines of one" {
+test "two remarks in separate cells, or on separate lines of one, never promise more than was meant" {
   (front, between, back) = each(("A1\t", "\t", ""), ("Description\n\"", "\r\n", "\""))
   for first in Remark.all {
     for second in Remark.all {
@@ -83,7 +83,7 @@ test "nor do two that a sheet has in separate cells, or on separate lines of one
   }
 }
 
-test "nor does a remark that ends in a colon and a NO, with only a space after it" {
+test "a remark that ends in a colon and a NO promises no more if only a space follows it" {
   first = each(Remark.sea_view_no, :pets_no)
   for second in Remark.all {
     text = "{first.text} {second.text}"
@@ -93,7 +93,11 @@ test "nor does a remark that ends in a colon and a NO, with only a space after i
   }
 }
 
-test "nor do several, whichever are taught" (said: List<Remark>, taught: List<Remark>, mark: u8) {
+test "several remarks never promise more than was meant, whichever are taught" (
+  said: List<Remark>,
+  taught: List<Remark>,
+  mark: u8,
+) {
   text = said.map(remark => Text(remark.text)).join(marks[Int(mark) % marks.size])
   expect made_up(facts_in(text, taught: lessons_for(taught)), said) == []
 }
@@ -273,7 +277,10 @@ test "every run in doubt that two remarks make can be taught" {
 
 type Several = List<(Remark, u8)> where it.size <= 8
 
-test "so can any that several make" (said: Several, taught: List<Remark>) {
+test "every run in doubt that several remarks make can be taught" (
+  said: Several,
+  taught: List<Remark>,
+) {
   text = said.map(((remark, mark)) => remark.text + all_marks[Int(mark) % all_marks.size]).join("")
   expect dead_ends(text, lessons_for(taught)) == []
 }
@@ -305,7 +312,7 @@ test "whatever an empty answer follows states nothing, and the rest reads as it 
   }
 }
 
-test "nor does what a colon follows at the end" {
+test "a phrase with a colon at the very end states nothing" {
   end = each(":", ": ", ": ()", ": -", ": /")
   for label in labels {
     expect (label, facts_in("HB, {label}{end}", taught: label_lessons))
@@ -313,7 +320,7 @@ test "nor does what a colon follows at the end" {
   }
 }
 
-test "nor does a label of several phrases, or a lesson with an empty answer inside it" {
+test "an unanswered label of several phrases states nothing, nor a lesson with an empty answer inside" {
   taught = lesson("SEA VIEW LATERAL", [:side_sea_view])
   label = each(
     "Breakfast included",

@@ -1,5 +1,6 @@
+// Follows denials, caveats and the runs in doubt that they make through the page's screens.
 import test_tabs { BrowserTab, css, open_tab }
-import ../helpers {
+import ./helpers {
   can_map_to_any_room, choose_meaning, copied_questions, open_offer, paste_offers, row, shown_room,
   teach,
 }
