@@ -1,5 +1,8 @@
 import test_tabs { css, open_tab }
-import ./helpers { choose_meaning, listed, open_offer, open_saved, open_screen, paste_offers }
+import ./helpers {
+  choose_meaning, copied_questions, downloaded_lines, listed, open_offer, open_saved, open_screen,
+  paste_offers, teach,
+}
 
 with test_tabs
 
@@ -123,4 +126,29 @@ test "saved work in which a lesson says two things about one aspect isn't opened
   tab.store(:unsent, "desk", saved.replace(`"AD":["breakfast"]`, `"AD":["breakfast","room_only"]`))
   tab.reload()
   expect tab.is_visible("Your saved work couldn't be read, so this is the sample.")
+}
+
+test "the example in README.md runs as it's shown" {
+  tab = open_tab("/")
+  for step in ["More", "Start with an empty desk", "Replace everything"] { tab.click(step) }
+  sheet = "Code,Description\nA1,DBL VM BB\nA2,DBL VM HB\nA3,DBL BB\nA4,DBL VM RO"
+  paste_offers(tab, sheet, hotel: "Hotel Playa")
+  teach(tab, "VM: Teach this", "Sea view")
+  tab.click("Add a room like this offer")
+  tab.type("Room name", "Sea Double")
+  tab.click("Save")
+  for verdict in ["Equal", "Better", "Unclear", "Different"] {
+    expect tab.is_visible("Looks {verdict.lower_ascii()}")
+    tab.click(verdict)
+  }
+
+  expect copied_questions(tab) == ["Which view is guaranteed, if any?"]
+  expect (tab.copied() else "").contains("Hotel Playa, “DBL BB” (A3)\n")
+  expect downloaded_lines(tab, rows: 4) == [
+    "Supplier,Hotel,Code,Description,Verdict,Sell as,Upgrades,Note",
+    "Sunbeds,Hotel Playa,A1,DBL VM BB,Equal,Sea Double,,",
+    "Sunbeds,Hotel Playa,A2,DBL VM HB,Better,Sea Double,half board,",
+    "Sunbeds,Hotel Playa,A3,DBL BB,Unclear,,,",
+    "Sunbeds,Hotel Playa,A4,DBL VM RO,Different,,,",
+  ]
 }

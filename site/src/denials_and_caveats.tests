@@ -206,3 +206,36 @@ test "a lesson for BALCONY ON REQUEST doesn't sell what follows ON REQUEST and a
   paste_offers(tab, "Deluxe double, breakfast, sea view, balcony: on request")
   expect tab.is_visible("Deluxe Sea View: Equal")
 }
+
+test "the reason tells unknown words from a run, and a word beside the run shares its question" {
+  tab = open_tab("/")
+  paste_offers(tab, "XX DBL DLX BB YY NO BALC/SV")
+  tab.click("Deluxe Sea View: Unclear")
+  expect tab.texts(css(".reason")) == [
+    "It isn't clear how far the denial reaches in “NO BALC/SV”. XX and YY aren't understood yet.",
+  ]
+  tab.click("Unclear")
+  expect copied_questions(tab) == [
+    "What does “XX” mean here?",
+    "In “YY NO BALC/SV”, what exactly is included, and what is ruled out?",
+  ]
+}
+
+test "NON doesn't reach across a slash, though NO does" {
+  tab = open_tab("/")
+  paste_offers(tab, "DBL DLX BB NON SMOKING/SV")
+  expect tab.is_visible("Deluxe Sea View: Equal")
+  paste_offers(tab, "DBL DLX BB NO SMOKING/SV")
+  expect tab.texts(css(".word[data-source=unread] b")) == ["NO SMOKING/SV"]
+}
+
+test "the reason calls a NOT a denial, and doesn't call ON REQUEST one" {
+  (caveat, doubt) = each(
+    ("not included", "how far the denial reaches in “NOT INCLUDED: SEA VIEW”"),
+    ("on request", "which words go together in “ON REQUEST: SEA VIEW”"),
+  )
+  tab = open_tab("/")
+  paste_offers(tab, "DBL DLX BB, {caveat}: sea view")
+  tab.click("Deluxe Sea View: Unclear")
+  expect tab.texts(css(".reason")) == ["It isn't clear {doubt}."]
+}

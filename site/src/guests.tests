@@ -287,3 +287,31 @@ test "a party is stated if a word follows its colon, and says nothing if it's bl
   paste_offers(tab, text)
   expect tab.is_visible("Deluxe Sea View: {verdict}")
 }
+
+const with_party_in_run = "DBL DLX SV BB NO BALC+2AD"
+const run_question = "In “NO BALC+2AD”, what exactly is included, and what is ruled out?"
+
+test "guests that only a run puts in doubt wait for a lesson, and not for an answer" {
+  tab = open_tab("/")
+  paste_offers(tab, with_party_in_run)
+  tab.click("Deluxe Sea View: Unclear")
+  expect row(tab, :guests)[1] == "In doubt"
+  expect not tab.is_visible("Record the answer: Guests of this offer")
+  tab.click("Unclear")
+  expect copied_questions(tab) == [run_question]
+}
+
+test "guests that a heading and a run both put in doubt need an answer and a lesson" {
+  text = "Single use: - {with_party_in_run}"
+  tab = open_tab("/")
+  paste_offers(tab, text)
+  tab.click("Deluxe Sea View: Unclear")
+  expect row(tab, :guests)[1] == "In doubt"
+  tab.click("Unclear")
+  expect copied_questions(tab) == [run_question, "How many adults and children is it for?"]
+  tab.click(css("article:last-child .link"))
+  choose_answer(tab, "Guests", "2 adults")
+  expect row(tab, :guests)[1] == "Same" and not can_map_to_any_room(tab)
+  teach(tab, "NO BALC+2AD: Teach this", "No balcony")
+  expect tab.is_visible("Deluxe Sea View: Equal")
+}

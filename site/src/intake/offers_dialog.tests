@@ -1,5 +1,5 @@
 import test_tabs { BrowserTab, css, open_tab }
-import ../helpers { listed, open_screen, paste_offers, shown_offer }
+import ../helpers { downloaded_lines, listed, open_screen, paste_offers, shown_offer }
 
 with test_tabs
 
@@ -226,4 +226,52 @@ test "a zero-width space at the end of a supplier's name doesn't start another s
   expect tab.is_visible("AD: Breakfast") and origins(tab) == ["Costa Camas · Hotel Miramar"]
   for step in ["More", "Rename a supplier"] { tab.click(step) }
   expect tab.texts(css("dialog option")) == ["Bedbridge", "Costa Camas", "Viaggi Nord"]
+}
+
+test "a sheet with many faults is refused for one at a time, in a fixed order" {
+  var sheet = """
+    Hotel,Code,Description
+    Hotel Miramar,A1,---
+    ,A2,DBL BB
+    Hotel Miramar,A3,DBL, SV
+    Hotel Miramar,A1,"
+    """
+  tab = open_tab("/")
+  paste_offers(tab, sheet, supplier: "", hotel: "")
+  for (reason, fault, mended) in [
+    ("Line 5 has a quotation mark", `"`, "TWN"),
+    ("Offer 3 has more cells", "DBL, SV", "DBL SV"),
+    ("Offer 2 has no hotel", ",A2", "Hotel Miramar,A2"),
+    ("Offer 1 has no description", "---", "SGL"),
+  ] {
+    expect_refusal(tab, sheet, reason)
+    sheet = sheet.replace(fault, mended)
+    tab.type("Descriptions", sheet)
+    tab.click("Add to the queue")
+  }
+
+  expect_refusal(tab, sheet, "Say which supplier")
+  tab.type("Supplier", "Sunbeds")
+  tab.click("Add to the queue")
+  expect_refusal(tab, sheet, "The code A1 ")
+  tab.type("Descriptions", sheet.replace("A1,TWN", "A4,TWN"))
+  tab.click("Add to the queue")
+  expect tab.texts(css("aside h2")) == ["Waiting 14", "Decided 4"]
+}
+
+test "a new supplier keeps its first spelling, with a soft hyphen but no byte-order mark" {
+  sheet = """
+    Supplier\u{200b},Code,Description
+    Sun\u{ad}beds,A1,DBL
+    SUNBEDS,A2,TWN
+    Bed\u{feff}link,A3,SGL
+    """
+  tab = open_tab("/")
+  paste_offers(tab, sheet)
+  expect tab.is_visible("Added 3 offers.")
+  expect downloaded_lines(tab, rows: 17).filter(line => line.contains("Miramar,A")).sorted() == [
+    "Bedlink,Hotel Miramar,A3,SGL,To review,,,",
+    "Sun\u{ad}beds,Hotel Miramar,A1,DBL,To review,,,",
+    "Sun\u{ad}beds,Hotel Miramar,A2,TWN,To review,,,",
+  ]
 }

@@ -1,6 +1,6 @@
 import test_tabs { BrowserTab, css, open_tab }
 import ../helpers {
-  can_map_to_any_room, choose_meaning, open_offer, open_screen, paste_offers, teach,
+  can_map_to_any_room, choose_meaning, open_offer, open_screen, paste_offers, rename, teach,
 }
 
 with test_tabs
@@ -66,4 +66,26 @@ test "a long lesson wraps, and leaves its button in view" {
   open_screen(tab, "Abbreviations")
   button = tab.bounding_box(css("[aria-label^='Change NO BALC']"))
   expect button.x + button.width <= 1366.0
+}
+
+test "a lesson with a caveat's colon outlasts its offer, a rename and a reload" {
+  text = "DBL DLX SV BB, on request: cot"
+  tab = open_tab("/")
+  paste_offers(tab, text)
+  for step in ["ON REQUEST: COT: Teach this", "It promises nothing", "Teach"] { tab.click(step) }
+  expect tab.is_visible("Deluxe Sea View: Equal")
+  tab.click("Remove this offer")
+  rename(tab, "Sunbeds", "Sunrooms")
+  tab.reload()
+  open_screen(tab, "Abbreviations")
+  change = "Change ON REQUEST: COT for Sunrooms"
+  expect tab.texts(css("tr:has([aria-label='{change}']) > *"))
+    == ["ON REQUEST: COT", "Sunrooms", "Promises nothing", "0", "Change"]
+  tab.click(change)
+  expect tab.is_visible("You taught it as: Promises nothing.")
+  tab.click("Cancel")
+  paste_offers(tab, text, supplier: "Sunrooms")
+  expect tab.is_visible("Deluxe Sea View: Equal")
+  for step in ["ON REQUEST: COT: Promises nothing", "Forget it"] { tab.click(step) }
+  expect not can_map_to_any_room(tab)
 }
