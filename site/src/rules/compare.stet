@@ -1,7 +1,7 @@
 // Decides whether an offer can be sold as a catalog room.
 import json { Json }
-import ./guest
-import ./headcount
+import ./for_proofs/parties_spec
+import ./for_proofs/terms_spec
 import ./reading { Facts, Piece }
 import ./terms { Aspect, Term, Terms }
 
@@ -98,7 +98,7 @@ pub spec fn is_safe_to_sell(facts: Facts, promises: [Term]) -> Bool {
     })
     and (names_party(promises) or every term in facts.terms {
       term.aspect != :guests
-        or (term.adults >= guest.adults_by_beds(promises)
+        or (term.adults >= terms_spec.adults_by_beds(promises)
           and every other in facts.terms { other.aspect != :guests or other == term })
     })
 }
@@ -111,7 +111,7 @@ spec fn names_party(promises: [Term]) -> Bool {
 pub spec fn is_promised(term: Term, promises: [Term]) -> Bool {
   promises.has(term)
     or (not names_party(promises)
-      and term.adults == guest.adults_by_beds(promises)
+      and term.adults == terms_spec.adults_by_beds(promises)
       and term.children == 0)
 }
 
@@ -139,18 +139,19 @@ pub fn judge(facts: Facts, promises: Terms) -> Verdict {
 }
 
 // Whatever the room lets a guest count on, the offer that's sold as it does too.
-pub proof fn no_guest_is_let_down(facts: Facts, promises: Terms, wish: guest.Wish) {
-  claim if judge(facts, promises).is_mapping and promises.any(term => guest.grants(term, wish)) {
-    facts.terms.any(term => guest.grants(term, wish))
+pub proof fn no_guest_is_let_down(facts: Facts, promises: Terms, wish: terms_spec.Wish) {
+  claim if judge(facts, promises).is_mapping
+      and promises.any(term => terms_spec.grants(term, wish)) {
+    facts.terms.any(term => terms_spec.grants(term, wish))
   }
 
   // Each promise is kept by one of the offer's terms, and that one grants as much.
   prove every promise in promises {
     every term in facts.terms {
-      if term.keeps(promise) and guest.grants(promise, wish) { guest.grants(term, wish) }
+      if term.keeps(promise) and terms_spec.grants(promise, wish) { terms_spec.grants(term, wish) }
     }
   } by {
-    guest.no_guest_loses(term, promise, wish)
+    terms_spec.no_guest_loses(term, promise, wish)
   }
 }
 
@@ -164,7 +165,7 @@ pub proof fn no_party_is_too_small(facts: Facts, promises: Terms, party: Term) {
       and party.adults + party.children >= promise.adults + promise.children
   }
 
-  claim names_party(promises) or party.adults >= guest.adults_by_beds(promises)
+  claim names_party(promises) or party.adults >= terms_spec.adults_by_beds(promises)
 }
 
 // Whatever has been answered since, an offer that was described as a single is only sold as a room
@@ -174,7 +175,7 @@ pub proof fn no_single_is_sold_to_two(pieces: [Piece], answers: Terms, promises:
 
   spec facts = reading.facts_of(pieces, answers)
   spec is_for_two = (any promise in promises { promise.adults >= 2 })
-    or (not names_party(promises) and guest.adults_by_beds(promises) >= 2)
+    or (not names_party(promises) and terms_spec.adults_by_beds(promises) >= 2)
   claim if is_for_two and judge(facts, promises).is_mapping {
     any party in facts.terms { party.adults >= 2 }
   }
@@ -186,12 +187,12 @@ pub proof fn no_single_is_sold_to_two(pieces: [Piece], answers: Terms, promises:
     prove not names_party(promises)
     prove any bed in facts.terms { bed.aspect == :beds and bed != :single }
     prove not answers.has(:single)
-    prove every term in facts.terms { headcount.says(pieces, answers, term) }
+    prove every term in facts.terms { parties_spec.says(pieces, answers, term) }
     prove every party: Term {
-      party.aspect != :guests or not headcount.says(pieces, answers, party)
+      party.aspect != :guests or not parties_spec.says(pieces, answers, party)
     }
 
-    prove headcount.is_in_doubt(pieces, answers)
+    prove parties_spec.is_in_doubt(pieces, answers)
   }
 }
 
@@ -236,7 +237,7 @@ pub proof fn no_doubtful_party_is_mapped(pieces: [Piece], answers: Terms, promis
   }
 
   // It's a question for the supplier, unless only a run in doubt speaks of them.
-  claim if headcount.is_in_doubt(pieces, answers) {
+  claim if parties_spec.is_in_doubt(pieces, answers) {
     stated(facts, :guests) == :in_doubt and outcome(facts, promises, :guests).is_open()
   }
 }

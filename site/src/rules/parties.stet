@@ -1,5 +1,5 @@
 // Reads a party from its numbers, as in 2AD, 2A+1C or MAX 2 ADULTS AND 1 CHILD.
-import ./headcount
+import ./for_proofs/parties_spec
 import ./reading { Token }
 import ./terms { Term }
 
@@ -11,7 +11,7 @@ data Count { number: Int, noun: [u8], to: Size }
 
 // Returns none unless the words are a party, with nothing left over.
 pub fn party_in(words: [Token]) -> Term? {
-  claim every party: Term { (result == party) == headcount.is_party(words, party) }
+  claim every party: Term { (result == party) == parties_spec.is_party(words, party) }
 
   start = if words.first()?.word == "MAX" { 1 } else { 0 }
   adults = try count(words, start, (try words.get(start)).word.bytes)
@@ -51,11 +51,11 @@ fn party_of(adults: Int, children: Int) -> Term? {
 fn count(words: [Token], at: Size, written: [u8]) -> Count? {
   require at < words.size
   claim if result is some(found) {
-    headcount.is_count(words, at, written, found.number, found.noun, found.to)
+    parties_spec.is_count(words, at, written, found.number, found.noun, found.to)
   }
 
   claim every number: Int, noun: List<u8>, to: Int {
-    if headcount.is_count(words, at, written, number, noun, to) {
+    if parties_spec.is_count(words, at, written, number, noun, to) {
       result is some(found) and found.number == number and found.noun == noun and found.to == to
     }
   }

@@ -1,13 +1,13 @@
 // Which words of a description belong together, going by the marks between them.
 import unicode
+import ./for_proofs/phrasing_spec
 import ./glossary
 import ./reading { Piece, Token }
-import ./together
 
 // How far the word at `at` stands from the one before it. A space or a hyphen is 0, a comma, a
 // semicolon or a bar is 2, and any other mark is 1. Each end of the description is further still.
 fn distance(tokens: [Token], at: Int) -> Int {
-  claim result == together.apart(tokens, at)
+  claim result == phrasing_spec.apart(tokens, at)
 
   if at <= 0 or at >= tokens.size { return 3 }
   gap = tokens[at].gap
@@ -17,7 +17,7 @@ fn distance(tokens: [Token], at: Int) -> Int {
 }
 
 pub fn is_number(word: Str) -> Bool {
-  claim result == together.is_number(word)
+  claim result == phrasing_spec.is_number(word)
 
   word != "" and word.bytes.all(c => c.is_digit())
 }
@@ -29,7 +29,7 @@ pub fn leans_on_neighbor(word: Str) -> Bool {
 
 fn only_qualify(tokens: [Token], from: Size, to: Size) -> Bool {
   require from <= to <= tokens.size
-  claim result == together.only_qualify(tokens, from, to)
+  claim result == phrasing_spec.only_qualify(tokens, from, to)
 
   glossary.only_qualify(tokens[from..to].map(token => token.word[..]))
 }
@@ -37,7 +37,7 @@ fn only_qualify(tokens: [Token], from: Size, to: Size) -> Bool {
 // Whether the words `from..to` may be read as one phrase. A mark may part a phrase's words, as in
 // PETS: NO, but not if what it cuts off belongs with the words outside.
 pub fn holds_together(tokens: [Token], from: Int, to: Int) -> Bool {
-  claim result == together.is_one_phrase(tokens, from, to)
+  claim result == phrasing_spec.is_one_phrase(tokens, from, to)
   claim if 0 <= from and to <= tokens.size and every at in from + 1..to { tokens[at].gap == " " } {
     result
   }
@@ -47,7 +47,7 @@ pub fn holds_together(tokens: [Token], from: Int, to: Int) -> Bool {
 
 fn is_cut(tokens: [Token], from: Size, to: Int) -> Bool {
   require to <= tokens.size
-  claim result == any at in from + 1..to { together.parts(tokens, from, at, to) }
+  claim result == any at in from + 1..to { phrasing_spec.parts(tokens, from, at, to) }
 
   for at in from + 1..to {
     inside = distance(tokens, at)
@@ -80,7 +80,7 @@ fn may_follow_number(tokens: [Token], at: Size) -> Bool {
 // Whether a word in one of two neighboring pieces may be about the other.
 pub fn are_tangled(tokens: [Token], left: Piece, right: Piece) -> Bool {
   require left.from < left.to and left.to == right.from and right.from < right.to <= tokens.size
-  claim result == together.are_tangled(tokens, left, right)
+  claim result == phrasing_spec.are_tangled(tokens, left, right)
 
   if is_taught_alone(tokens, left) or is_taught_alone(tokens, right) { return true }
   if right.source != :unread and may_answer(tokens[right.from]) { return true }
@@ -95,14 +95,14 @@ fn is_taught_alone(tokens: [Token], piece: Piece) -> Bool {
 
 // In SEA VIEW: NO BALCONY: YES, the NO of NO BALCONY is an answer about the view.
 fn may_answer(token: Token) -> Bool {
-  claim result == together.answers_no(token)
+  claim result == phrasing_spec.answers_no(token)
 
   token.word == "NO" and token.gap.has(':') and not is_empty_answer(token.gap)
 }
 
 // In SEA VIEW AND BALCONY ON REQUEST, the view may be on request too.
 fn reaches_back(tokens: [Token], piece: Piece) -> Bool {
-  claim result == together.reaches_back(tokens, piece.from, piece.to)
+  claim result == phrasing_spec.reaches_back(tokens, piece.from, piece.to)
 
   if not (0 < piece.from < piece.to <= tokens.size) { return false }
   after_first = tokens[piece.from + 1..piece.to]
@@ -114,7 +114,7 @@ fn reaches_back(tokens: [Token], piece: Piece) -> Bool {
 // REQUEST is until it's taught, and then each of them leads into what follows.
 fn leads_into_list(tokens: [Token], from: Size, to: Size) -> Bool {
   require from < to
-  claim result == together.leads_into_list(tokens, from, to)
+  claim result == phrasing_spec.leads_into_list(tokens, from, to)
 
   for at in to..tokens.size {
     if has_caveat_colon(tokens, from, at) { return true }
@@ -130,7 +130,7 @@ fn leads_into_list(tokens: [Token], from: Size, to: Size) -> Bool {
 // Whether the words `from..to` end in a caveat, and a colon stands between that and the next word.
 pub fn has_caveat_colon(tokens: [Token], from: Size, to: Size) -> Bool {
   require from < to < tokens.size
-  claim result == together.has_caveat_colon(tokens, from, to)
+  claim result == phrasing_spec.has_caveat_colon(tokens, from, to)
 
   if not tokens[to].gap.has(':') { return false }
   if to > from + 1 and tokens[to - 1].word == "NO" { return true }
@@ -156,7 +156,7 @@ fn leads_on(tokens: [Token], at: Int) -> Bool {
 // harm, since the two terms then conflict.
 fn frees_a_promise(tokens: [Token], left: Piece, right: Piece) -> Bool {
   require 0 < left.to < right.to <= tokens.size
-  claim result == together.splits_a_phrase(tokens, left, right)
+  claim result == phrasing_spec.splits_a_phrase(tokens, left, right)
 
   phrase = tokens[left.to - 1..right.to].map(token => token.word[..]).join(" ")
   whole = glossary.standard.get(phrase) else return false
@@ -169,7 +169,7 @@ fn frees_a_promise(tokens: [Token], left: Piece, right: Piece) -> Bool {
 
 // Whether the marks between two words have a colon, and then a dash or the end of the remark.
 pub fn is_empty_answer(marks: Str) -> Bool {
-  claim result == together.is_empty_answer(marks)
+  claim result == phrasing_spec.is_empty_answer(marks)
 
   chars = marks.chars.list()
   colon = chars.find(':') else return false
@@ -179,7 +179,7 @@ pub fn is_empty_answer(marks: Str) -> Bool {
 // Whether one comes after any of a piece's words. `end` has the marks after the description's last.
 pub fn has_empty_answer(tokens: [Token], end: Str, piece: Piece) -> Bool {
   require piece.from < piece.to <= tokens.size
-  claim result == together.has_empty_answer(tokens, end, piece)
+  claim result == phrasing_spec.has_empty_answer(tokens, end, piece)
 
   tokens[piece.from + 1..min(piece.to + 1, tokens.size)].any(token => is_empty_answer(token.gap))
     or (piece.to == tokens.size and end.has(':'))
@@ -188,7 +188,7 @@ pub fn has_empty_answer(tokens: [Token], end: Str, piece: Piece) -> Bool {
 // Whether the colon after `right` is `left`'s too, as in BREAKFAST INCLUDED: and in SV/GV:.
 pub fn are_one_label(tokens: [Token], left: Piece, right: Piece) -> Bool {
   require right.from < tokens.size
-  claim result == together.are_one_label(tokens, left, right)
+  claim result == phrasing_spec.are_one_label(tokens, left, right)
 
   if glossary.only_completes(right.phrase) { return distance(tokens, right.from) == 0 }
   tokens[right.from].gap.has('/')

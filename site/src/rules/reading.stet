@@ -1,12 +1,12 @@
 // Reads a supplier's description. It never guesses: a word that's in no glossary stays unread.
 import unicode
-import ./faithful
+import ./for_proofs/parties_spec
+import ./for_proofs/phrasing_spec
+import ./for_proofs/reading_spec
 import ./glossary { Glossary }
-import ./headcount
 import ./parties
 import ./phrasing
 import ./terms { Aspect, Term, Terms }
-import ./together
 
 const max_standard_words = 4
 
@@ -35,7 +35,7 @@ pub fn is_run(unread_phrase: Str) -> Bool { unread_phrase.chars.any(is_separator
 
 // Marks such as * and ? aren't among these, since "SV*" may well promise less than "SV" does.
 fn is_separator(c: Char) -> Bool {
-  claim result == faithful.says_nothing(c)
+  claim result == reading_spec.says_nothing(c)
 
   c.is_space()
     or c == '\u{a0}'
@@ -51,7 +51,7 @@ fn tokens_of(text: Str) -> List<Token> { split(text).0 }
 pub fn last_marks(text: Str) -> Text { split(text).1 }
 
 fn split(text: Str) -> (List<Token>, Text) {
-  claim faithful.is_split(
+  claim reading_spec.is_split(
     unicode.upper(unicode.nfc(text)).replace("&", " AND "),
     result.0,
     result.1,
@@ -60,9 +60,9 @@ fn split(text: Str) -> (List<Token>, Text) {
   capitals = unicode.upper(unicode.nfc(text)).replace("&", " AND ")
   var tokens = List<Token>(), rest: Str = capitals
   loop {
-    invariant capitals == faithful.rejoined(tokens) + rest
-    invariant every token in tokens { faithful.is_word(token) }
-    invariant tokens.is_empty() or rest == "" or faithful.begins_with_separator(rest)
+    invariant capitals == reading_spec.rejoined(tokens) + rest
+    invariant every token in tokens { reading_spec.is_word(token) }
+    invariant tokens.is_empty() or rest == "" or reading_spec.begins_with_separator(rest)
 
     (gap, after_gap) = split_run(rest, true)
     (word, after_word) = split_run(after_gap, false)
@@ -75,15 +75,17 @@ fn split(text: Str) -> (List<Token>, Text) {
 // Splits `text` after the separators that it begins with, or else after the word.
 fn split_run(text: Str, of_separators: Bool) -> (Str, Str) {
   claim text == result.0 + result.1
-  claim every c in result.0.chars { faithful.says_nothing(c) == of_separators }
-  claim result.1 == "" or faithful.begins_with_separator(result.1) != of_separators
+  claim every c in result.0.chars { reading_spec.says_nothing(c) == of_separators }
+  claim result.1 == "" or reading_spec.begins_with_separator(result.1) != of_separators
 
   var size = 0
   for c in text.chars {
     invariant size == text.size - _rest.size and text.bytes[size..] == _rest
 
     // The steps below add one character to this run.
-    invariant every passed in text[..size].chars { faithful.says_nothing(passed) == of_separators }
+    invariant every passed in text[..size].chars {
+      reading_spec.says_nothing(passed) == of_separators
+    }
 
     if is_separator(c) != of_separators { break }
     proof utf8_one(Int(c))
@@ -101,7 +103,7 @@ fn Token.has_joining_mark(self) -> Bool { @gap.bytes.cut(',').0.any(c => c is '/
 // The words as a lesson has them. The only marks are slashes, plus signs and a caveat's colon.
 fn form_of(tokens: [Token], from: Size, to: Size) -> Text {
   require from < to <= tokens.size
-  claim result == faithful.form(tokens, from, to)
+  claim result == reading_spec.form(tokens, from, to)
 
   var form = copy tokens[from].word
   for at in from + 1..to {
@@ -114,7 +116,7 @@ fn form_of(tokens: [Token], from: Size, to: Size) -> Text {
 }
 
 fn kept_marks(gap: Str) -> Text {
-  claim result == faithful.kept_of(gap.bytes)
+  claim result == reading_spec.kept_of(gap.bytes)
 
   marks = gap.bytes.filter(c => c is '/' | '+')
   if marks.is_empty() { " " } else { marks.utf8_lossy() }
@@ -133,78 +135,82 @@ pub fn is_one_phrase(text: Str, from: Int, to: Int) -> Bool {
 // `taught` has the lessons for the supplier who wrote `text`.
 pub fn read(text: Str, taught: Glossary) -> List<Piece> {
   spec written = tokens_of(text)
-  claim faithful.covers(result, written.size)
+  claim reading_spec.covers(result, written.size)
 
   // Nothing is guessed, and nothing is left unread without a reason.
   claim every piece in result {
-    faithful.is_looked_up(piece, written, taught)
-      or faithful.is_other_form(piece, written, taught)
-      or faithful.is_open_denial(piece, written)
-      or faithful.is_tangle_of_look_up(piece, written, taught)
+    reading_spec.is_looked_up(piece, written, taught)
+      or reading_spec.is_other_form(piece, written, taught)
+      or reading_spec.is_open_denial(piece, written)
+      or reading_spec.is_tangle_of_look_up(piece, written, taught)
   }
 
   // A lesson comes before the standard glossary.
   claim every piece in result {
-    piece.source == :unread or faithful.skips_no_lesson(piece, written, taught)
+    piece.source == :unread or reading_spec.skips_no_lesson(piece, written, taught)
   }
 
   // Whatever has been taught, no denial is understood while more is joined on to it.
   claim every piece in result {
-    piece.source == :unread or not faithful.runs_on(written, piece.from, piece.to)
+    piece.source == :unread or not reading_spec.runs_on(written, piece.from, piece.to)
   }
 
   // Nor is a caveat while it's joined on to what came before, or a phrase that a mark parts.
   claim every piece in result {
-    piece.source == :unread or not together.reaches_back(written, piece.from, piece.to)
+    piece.source == :unread or not phrasing_spec.reaches_back(written, piece.from, piece.to)
   }
 
   claim every piece in result {
-    piece.source == :unread or together.is_one_phrase(written, piece.from, piece.to)
+    piece.source == :unread or phrasing_spec.is_one_phrase(written, piece.from, piece.to)
   }
 
   // Nor is a phrase that ends in a caveat and a colon, or the one that comes next.
   claim every piece in result {
     piece.source == :unread
-      or not (together.has_caveat_colon(written, piece.from, piece.to)
-        or together.is_headed_by_caveat(written, piece.from))
+      or not (phrasing_spec.has_caveat_colon(written, piece.from, piece.to)
+        or phrasing_spec.is_headed_by_caveat(written, piece.from))
   }
 
   // No standard phrase makes one bed out of a choice of two.
-  claim every piece in result { faithful.keeps_beds_apart(piece, written) }
+  claim every piece in result { reading_spec.keeps_beds_apart(piece, written) }
 
   // Each phrase that has an empty answer is marked so, and no other is.
   claim every at, piece in result {
-    piece.is_unanswered == faithful.is_unanswered(result, at, written, last_marks(text))
+    piece.is_unanswered == reading_spec.is_unanswered(result, at, written, last_marks(text))
   }
 
   claim every at, piece in result {
-    piece.may_be_heading == faithful.may_be_heading(result, at, written)
+    piece.may_be_heading == reading_spec.may_be_heading(result, at, written)
   }
 
   (tokens, end) = split(text)
   found = look_up(tokens, taught)
   untangled = with_tangles(tokens, found)
-  prove every at, part in untangled { not together.is_headed_by_caveat(tokens, part.from) } by {
+  prove every at, part in untangled {
+    not phrasing_spec.is_headed_by_caveat(tokens, part.from)
+  } by {
     if at > 0 {
-      together.no_caveat_is_passed(tokens, untangled, at - 1, part.from)
+      phrasing_spec.no_caveat_is_passed(tokens, untangled, at - 1, part.from)
     }
   }
 
   parts = with_open_denials(tokens, untangled)
   prove every part in parts {
     found.has(part)
-      or faithful.is_open_denial(part, tokens)
-      or faithful.is_tangle(part, tokens, found)
+      or reading_spec.is_open_denial(part, tokens)
+      or reading_spec.is_tangle(part, tokens, found)
   }
 
   pieces = with_empty_answers(tokens, end, parts)
   prove every at, piece in pieces {
-    if faithful.is_tangle(parts[at], tokens, found) { faithful.is_tangle(piece, tokens, found) }
+    if reading_spec.is_tangle(parts[at], tokens, found) {
+      reading_spec.is_tangle(piece, tokens, found)
+    }
   }
 
   prove every piece in pieces {
-    if faithful.is_tangle(piece, tokens, found) {
-      faithful.is_tangle_of_look_up(piece, tokens, taught)
+    if reading_spec.is_tangle(piece, tokens, found) {
+      reading_spec.is_tangle_of_look_up(piece, tokens, taught)
     }
   }
 
@@ -213,12 +219,12 @@ pub fn read(text: Str, taught: Glossary) -> List<Piece> {
 
 // `end` has the marks after the last word.
 fn with_empty_answers(tokens: [Token], end: Str, parts: [Piece]) -> List<Piece> {
-  proved require faithful.covers(parts, tokens.size)
+  proved require reading_spec.covers(parts, tokens.size)
   claim result.size == parts.size and every at, piece in result {
     piece == Piece {
       ..parts[at],
-      is_unanswered: faithful.is_unanswered(result, at, tokens, end),
-      may_be_heading: faithful.may_be_heading(result, at, tokens),
+      is_unanswered: reading_spec.is_unanswered(result, at, tokens, end),
+      may_be_heading: reading_spec.may_be_heading(result, at, tokens),
     }
   }
 
@@ -233,11 +239,11 @@ fn with_empty_answers(tokens: [Token], end: Str, parts: [Piece]) -> List<Piece> 
     }
 
     invariant every done in at + 1..parts.size {
-      pieces[done].is_unanswered == faithful.is_unanswered(pieces, done, tokens, end)
+      pieces[done].is_unanswered == reading_spec.is_unanswered(pieces, done, tokens, end)
     }
 
     invariant every done in at + 1..parts.size {
-      pieces[done].may_be_heading == faithful.may_be_heading(pieces, done, tokens)
+      pieces[done].may_be_heading == reading_spec.may_be_heading(pieces, done, tokens)
         and (pieces[done].is_unanswered or not pieces[done].may_be_heading)
     }
 
@@ -257,9 +263,9 @@ fn with_empty_answers(tokens: [Token], end: Str, parts: [Piece]) -> List<Piece> 
 }
 
 fn look_up(tokens: [Token], taught: Glossary) -> List<Piece> {
-  claim faithful.is_look_up(result, tokens, taught)
-  claim every piece in result { together.is_one_phrase(tokens, piece.from, piece.to) }
-  claim every piece in result { faithful.keeps_beds_apart(piece, tokens) }
+  claim reading_spec.is_look_up(result, tokens, taught)
+  claim every piece in result { phrasing_spec.is_one_phrase(tokens, piece.from, piece.to) }
+  claim every piece in result { reading_spec.keeps_beds_apart(piece, tokens) }
 
   var pieces = List<Piece>(), at = 0
   while at < tokens.size {
@@ -273,28 +279,36 @@ fn look_up(tokens: [Token], taught: Glossary) -> List<Piece> {
 
 // Two parts that can't safely be read apart become one unread piece.
 fn with_tangles(tokens: [Token], parts: [Piece]) -> List<Piece> {
-  proved require faithful.covers(parts, tokens.size)
-  claim faithful.covers(result, tokens.size)
-  claim every piece in result { parts.has(piece) or faithful.is_tangle(piece, tokens, parts) }
+  proved require reading_spec.covers(parts, tokens.size)
+  claim reading_spec.covers(result, tokens.size)
   claim every piece in result {
-    piece.source == :unread or not together.reaches_back(tokens, piece.from, piece.to)
+    parts.has(piece) or reading_spec.is_tangle(piece, tokens, parts)
   }
 
-  claim every piece in result { not together.leads_into_list(tokens, piece.from, piece.to) }
+  claim every piece in result {
+    piece.source == :unread or not phrasing_spec.reaches_back(tokens, piece.from, piece.to)
+  }
+
+  claim every piece in result {
+    not phrasing_spec.leads_into_list(tokens, piece.from, piece.to)
+  }
 
   var pieces = List<Piece>()
   for at, part in parts {
-    invariant faithful.covers(pieces, if at == 0 { 0 } else { parts[at - 1].to })
+    invariant reading_spec.covers(pieces, if at == 0 { 0 } else { parts[at - 1].to })
     invariant every done in 0..pieces.size - 1 {
-      not together.leads_into_list(tokens, pieces[done].from, pieces[done].to)
+      not phrasing_spec.leads_into_list(tokens, pieces[done].from, pieces[done].to)
     }
 
     var piece = copy part
     while pieces.last() is some(before) and phrasing.are_tangled(tokens, before, piece) {
-      invariant every done in pieces { parts.has(done) or faithful.is_tangle(done, tokens, parts) }
-      invariant parts.has(piece) or faithful.is_tangle(piece, tokens, parts)
+      invariant every done in pieces {
+        parts.has(done) or reading_spec.is_tangle(done, tokens, parts)
+      }
+
+      invariant parts.has(piece) or reading_spec.is_tangle(piece, tokens, parts)
       invariant every done in 0..pieces.size - 1 {
-        not together.leads_into_list(tokens, pieces[done].from, pieces[done].to)
+        not phrasing_spec.leads_into_list(tokens, pieces[done].from, pieces[done].to)
       }
 
       piece = unread_run(tokens, [before, piece])
@@ -310,19 +324,25 @@ fn with_tangles(tokens: [Token], parts: [Piece]) -> List<Piece> {
 // In "NO BALCONY AND SEA VIEW", or with a slash or a plus, there's no telling how far the NO
 // reaches. So a denial and all that's joined on to it become one unread piece.
 fn with_open_denials(tokens: [Token], parts: [Piece]) -> List<Piece> {
-  proved require faithful.covers(parts, tokens.size)
-  claim faithful.covers(result, tokens.size)
-  claim every piece in result { parts.has(piece) or faithful.is_open_denial(piece, tokens) }
+  proved require reading_spec.covers(parts, tokens.size)
+  claim reading_spec.covers(result, tokens.size)
   claim every piece in result {
-    piece.source == :unread or not faithful.runs_on(tokens, piece.from, piece.to)
+    parts.has(piece) or reading_spec.is_open_denial(piece, tokens)
+  }
+
+  claim every piece in result {
+    piece.source == :unread or not reading_spec.runs_on(tokens, piece.from, piece.to)
   }
 
   var pieces = List<Piece>(), at = 0
   while at < parts.size {
-    invariant faithful.covers(pieces, if at == 0 { 0 } else { parts[at - 1].to })
-    invariant every piece in pieces { parts.has(piece) or faithful.is_open_denial(piece, tokens) }
+    invariant reading_spec.covers(pieces, if at == 0 { 0 } else { parts[at - 1].to })
     invariant every piece in pieces {
-      piece.source == :unread or not faithful.runs_on(tokens, piece.from, piece.to)
+      parts.has(piece) or reading_spec.is_open_denial(piece, tokens)
+    }
+
+    invariant every piece in pieces {
+      piece.source == :unread or not reading_spec.runs_on(tokens, piece.from, piece.to)
     }
 
     first_end = phrase_end(tokens, parts, at)
@@ -330,24 +350,27 @@ fn with_open_denials(tokens: [Token], parts: [Piece]) -> List<Piece> {
     if denies(tokens, parts[at].from, parts[first_end - 1].to) {
       while end < parts.size and is_joined_on(tokens, parts[end].from) {
         invariant first_end <= end <= parts.size
-        invariant end == first_end or faithful.is_joined(tokens, parts[first_end - 1].to)
+        invariant end == first_end or reading_spec.is_joined(tokens, parts[first_end - 1].to)
 
         end = phrase_end(tokens, parts, end)
       }
     }
 
     if end > first_end {
-      prove faithful.runs_on(tokens, parts[at].from, parts[first_end - 1].to)
+      prove reading_spec.runs_on(tokens, parts[at].from, parts[first_end - 1].to)
       prove parts[at].from < parts[first_end - 1].to < parts[end - 1].to
       pieces.push(unread_run(tokens, parts[at..end]))
     } else {
-      prove every part in parts[at..end - 1] { not faithful.runs_on(tokens, part.from, part.to) }
-      prove if faithful.has_denial(tokens, parts[end - 1].from, parts[end - 1].to) {
-        faithful.has_denial(tokens, parts[at].from, parts[end - 1].to)
+      prove every part in parts[at..end - 1] {
+        not reading_spec.runs_on(tokens, part.from, part.to)
       }
 
-      prove not faithful.runs_on(tokens, parts[end - 1].from, parts[end - 1].to)
-      prove every part in parts[at..end] { not faithful.runs_on(tokens, part.from, part.to) }
+      prove if reading_spec.has_denial(tokens, parts[end - 1].from, parts[end - 1].to) {
+        reading_spec.has_denial(tokens, parts[at].from, parts[end - 1].to)
+      }
+
+      prove not reading_spec.runs_on(tokens, parts[end - 1].from, parts[end - 1].to)
+      prove every part in parts[at..end] { not reading_spec.runs_on(tokens, part.from, part.to) }
       pieces.extend(parts[at..end])
     }
 
@@ -360,10 +383,10 @@ fn with_open_denials(tokens: [Token], parts: [Piece]) -> List<Piece> {
 // A phrase is one part, except that NO TERRACE is two until it's taught.
 fn phrase_end(tokens: [Token], parts: [Piece], from: Size) -> Size {
   require from < parts.size
-  proved require faithful.covers(parts, tokens.size)
+  proved require reading_spec.covers(parts, tokens.size)
   claim from < result <= parts.size
   claim every part in parts[from..result - 1] {
-    not faithful.has_denial(tokens, part.from, part.to)
+    not reading_spec.has_denial(tokens, part.from, part.to)
   }
 
   var end = from + 1
@@ -385,7 +408,7 @@ fn only_begins_denial(phrase: [Token]) -> Bool {
 
 pub fn is_joined_on(tokens: [Token], at: Size) -> Bool {
   require 0 < at < tokens.size
-  claim result == faithful.is_joined(tokens, at)
+  claim result == reading_spec.is_joined(tokens, at)
 
   tokens[at - 1].word == "AND" or tokens[at].word == "AND" or tokens[at].has_joining_mark()
 }
@@ -393,7 +416,7 @@ pub fn is_joined_on(tokens: [Token], at: Size) -> Bool {
 // A denial is NO, WITHOUT or W/O with a word after it. A taught phrase may have others in front.
 fn denies(tokens: [Token], from: Size, to: Size) -> Bool {
   require to <= tokens.size
-  claim result == faithful.has_denial(tokens, from, to)
+  claim result == reading_spec.has_denial(tokens, from, to)
 
   for at in from..to - 1 {
     word = tokens[at].word
@@ -421,11 +444,11 @@ fn unread_run(tokens: [Token], parts: [Piece]) -> Piece {
 fn piece_at(tokens: [Token], from: Size, taught: Glossary) -> Piece {
   require from < tokens.size
   claim from == result.from < result.to <= tokens.size
-  claim faithful.is_looked_up(result, tokens, taught)
-    or faithful.is_other_form(result, tokens, taught)
-  claim faithful.skips_no_lesson(result, tokens, taught)
-  claim together.is_one_phrase(tokens, from, result.to)
-  claim faithful.keeps_beds_apart(result, tokens)
+  claim reading_spec.is_looked_up(result, tokens, taught)
+    or reading_spec.is_other_form(result, tokens, taught)
+  claim reading_spec.skips_no_lesson(result, tokens, taught)
+  claim phrasing_spec.is_one_phrase(tokens, from, result.to)
+  claim reading_spec.keeps_beds_apart(result, tokens)
 
   if longest_lesson(tokens, from, taught) is some(piece) { return piece }
   if longest_party(tokens, from, taught) is some(piece) { return piece }
@@ -449,14 +472,14 @@ fn longest_party(tokens: [Token], from: Size, taught: Glossary) -> Piece? {
   claim if result is some(piece) {
     from == piece.from < piece.to <= tokens.size
       and piece.source == :standard
-      and piece.phrase == faithful.spelled(tokens, from, piece.to)
+      and piece.phrase == reading_spec.spelled(tokens, from, piece.to)
       and piece.terms.size == 1
-      and faithful.is_party(tokens, from, piece.to, piece.terms[0])
-      and together.is_one_phrase(tokens, from, piece.to)
-      and faithful.keeps_beds_apart(piece, tokens)
-      and every at in from + 1..piece.to { not faithful.has_lesson(tokens, at, at, taught) }
+      and reading_spec.is_party(tokens, from, piece.to, piece.terms[0])
+      and phrasing_spec.is_one_phrase(tokens, from, piece.to)
+      and reading_spec.keeps_beds_apart(piece, tokens)
+      and every at in from + 1..piece.to { not reading_spec.has_lesson(tokens, at, at, taught) }
   } else {
-    every party: Term { not faithful.is_party(tokens, from, from + 1, party) }
+    every party: Term { not reading_spec.is_party(tokens, from, from + 1, party) }
   }
 
   for to in reverse from + 1..=min(tokens.size, from + parties.max_words) {
@@ -476,8 +499,8 @@ fn longest_party(tokens: [Token], from: Size, taught: Glossary) -> Piece? {
 fn is_interrupted(tokens: [Token], from: Size, to: Size, taught: Glossary) -> Bool {
   require to <= tokens.size
   claim result or every at in from + 1..to {
-    not faithful.has_lesson(tokens, at, at, taught)
-      and not faithful.is_choice(tokens[at - 1], tokens[at])
+    not reading_spec.has_lesson(tokens, at, at, taught)
+      and not reading_spec.is_choice(tokens[at - 1], tokens[at])
   }
 
   claim if to == from + 1 { not result }
@@ -494,7 +517,7 @@ fn is_interrupted(tokens: [Token], from: Size, to: Size, taught: Glossary) -> Bo
 
 // DBL KING is a king, but DBL/KING may be either bed. DBL/TWN has a term that says so by itself.
 fn is_choice_of_beds(left: Token, right: Token) -> Bool {
-  claim result == faithful.is_choice(left, right)
+  claim result == reading_spec.is_choice(left, right)
 
   right.gap.has('/')
     and glossary.is_bed(left.word)
@@ -508,8 +531,8 @@ fn longest_lesson(tokens: [Token], from: Size, taught: Glossary) -> Piece? {
   require from < tokens.size
   claim if result is some(piece) {
     from == piece.from < piece.to <= tokens.size
-      and faithful.is_taught(tokens, from, piece.to, taught)
-      and piece.phrase == faithful.form(tokens, from, piece.to)
+      and reading_spec.is_taught(tokens, from, piece.to, taught)
+      and piece.phrase == reading_spec.form(tokens, from, piece.to)
       and if piece.source == :taught {
         taught.get(piece.phrase) == piece.terms
       } else {
@@ -517,14 +540,14 @@ fn longest_lesson(tokens: [Token], from: Size, taught: Glossary) -> Piece? {
       }
   }
 
-  claim not faithful.has_lesson(tokens, from, result?.to else from, taught)
+  claim not reading_spec.has_lesson(tokens, from, result?.to else from, taught)
 
   var to = from, doubted = List<Term>()
   for known, terms in taught {
     invariant every passed, _ in taught {
       _rest.has(passed) or every end in to + 1..=tokens.size {
-        not (faithful.has_words(passed, tokens, from, end)
-          and together.is_one_phrase(tokens, from, end))
+        not (reading_spec.has_words(passed, tokens, from, end)
+          and phrasing_spec.is_one_phrase(tokens, from, end))
       }
     }
 
@@ -545,7 +568,8 @@ fn lesson_end(phrase: Str, tokens: [Token], from: Size) -> Size? {
   claim if result is some(end) { end <= tokens.size }
   claim every to in from + 1..=tokens.size {
     (result == to)
-      == (faithful.has_words(phrase, tokens, from, to) and together.is_one_phrase(tokens, from, to))
+      == (reading_spec.has_words(phrase, tokens, from, to)
+        and phrasing_spec.is_one_phrase(tokens, from, to))
   }
 
   if not phrase.starts_with(tokens[from].word) { return none }
@@ -596,7 +620,7 @@ pub fn facts_of(pieces: [Piece], answers: Terms) -> Facts {
       })
   }
 
-  claim result.needs_headcount == headcount.is_in_doubt(pieces, answers)
+  claim result.needs_headcount == parties_spec.is_in_doubt(pieces, answers)
 
   written = terms_written(pieces)
   unread = pieces.filter(piece => piece.source == :unread)
@@ -612,10 +636,10 @@ pub fn facts_of(pieces: [Piece], answers: Terms) -> Facts {
 // In SINGLE ROOM, QUEEN BED, the SINGLE may count the guests, and no answer about beds settles
 // that.
 fn may_be_for_one(pieces: [Piece], answers: Terms) -> Bool {
-  claim result == headcount.is_single_with_another_bed(pieces, answers)
+  claim result == parties_spec.is_single_with_another_bed(pieces, answers)
 
   said = terms_written(pieces) + answers
-  prove every term in said { headcount.says(pieces, answers, term) }
+  prove every term in said { parties_spec.says(pieces, answers, term) }
   said.has(:single)
     and not answers.has(:single)
     and said.any(term => term.aspect == :beds and term != :single)
@@ -624,7 +648,7 @@ fn may_be_for_one(pieces: [Piece], answers: Terms) -> Bool {
 
 // SINGLE USE: above a list can't be told from a field that was left blank.
 fn may_be_headed_by_party(pieces: [Piece], answers: Terms) -> Bool {
-  claim result == headcount.has_party_as_heading(pieces, answers)
+  claim result == parties_spec.has_party_as_heading(pieces, answers)
 
   terms.term_for(answers, :guests) is none
     and pieces.any(

@@ -1,6 +1,6 @@
 // The things that can be said about a room, and which of them can stand in for which.
 import json { Json }
-import ./guest
+import ./for_proofs/terms_spec
 
 // An aspect's weight is how much it counts when looking for an offer's likeliest room.
 pub table Aspect | label: Str     | weight: Int {
@@ -142,7 +142,7 @@ pub fn term_for(terms: [Term], aspect: Aspect) -> Term? {
 // The party that a room is taken to be for, if it names none.
 pub fn party_by_beds(promises: Terms) -> Term {
   claim result.aspect == :guests and result.children == 0
-  claim result.adults == guest.adults_by_beds(promises)
+  claim result.adults == terms_spec.adults_by_beds(promises)
 
   match term_for(promises, :beds) {
     none | some(:single) => :adults_1

@@ -1,6 +1,6 @@
 // The terms as a guest sees them. This is written apart from the ranks in terms.stet, and only
 // claims use it, so a slip in one of the two shows up as a claim that can't be proved.
-import ./terms { Term }
+import ../terms { Term }
 
 pub type Wish =
   | more_than_standard

@@ -1,9 +1,9 @@
 // The third rule, followed from a lesson to all that the page says about another supplier's offers.
 // Nothing calls these functions. They're here to be proved, for every desk and every lesson.
-import ./desk { Desk, Offer }
-import ./mapping_table
-import ./review { Review }
-import ./terms { Terms }
+import ../desk { Desk, Offer }
+import ../mapping_table
+import ../review { Review }
+import ../terms { Terms }
 
 pub type Change = teach(phrase: Text, meaning: Terms) | forget(phrase: Text)
 

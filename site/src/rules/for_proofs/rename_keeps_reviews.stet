@@ -1,7 +1,7 @@
 // A rename, followed to all that the page says about each offer, whoever's it is. Nothing calls
 // these functions. They're here to be proved, for every desk and every name.
-import ./desk { Desk }
-import ./review { Review }
+import ../desk { Desk }
+import ../review { Review }
 
 // An offer's row in the mapping table and its questions come from its review.
 pub fn keeps_review(before: Desk, supplier: Str, typed: Str, at: Size) -> Bool {

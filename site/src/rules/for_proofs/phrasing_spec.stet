@@ -1,9 +1,9 @@
 // Which words go together, said a second time for the claims, with word lists of its own. Like
-// faithful.stet it calls none of the reader's code, so never merge it with phrasing.stet.
+// reading_spec.stet it calls none of the reader's code, so never merge it with phrasing.stet.
 import unicode
-import ./faithful
-import ./glossary
-import ./reading { Piece, Token }
+import ../glossary
+import ../reading { Piece, Token }
+import ./reading_spec
 
 pub spec fn is_number(word: Str) -> Bool {
   word != "" and every c in word.bytes { '0' <= c <= '9' }
@@ -79,7 +79,7 @@ pub spec fn parts(tokens: [Token], from: Int, at: Int, to: Int) -> Bool {
   (at == from + 1
       and is_number(tokens[from].word)
       and not (is_number(tokens[at].word)
-        or faithful.is_joined(tokens, at)
+        or reading_spec.is_joined(tokens, at)
         or answers_no(tokens[at])
         or leads_into_list(tokens, at, at + 1)))
     or (only_qualify(tokens, from, at) and apart(tokens, from) <= apart(tokens, at))
@@ -96,7 +96,7 @@ pub spec fn is_one_phrase(tokens: [Token], from: Int, to: Int) -> Bool {
 pub spec fn reaches_back(tokens: [Token], from: Int, to: Int) -> Bool {
   0 < from
     and from + 1 < to <= tokens.size
-    and faithful.is_joined(tokens, from)
+    and reading_spec.is_joined(tokens, from)
     and (tokens[to - 1].word == "NO" or any at in from + 1..to { is_caveat(tokens[at].word) })
 }
 
@@ -144,7 +144,7 @@ pub spec fn is_headed_by_caveat(tokens: [Token], at: Int) -> Bool {
 // If a caveat headed the word at `colon`, the piece that it begins in would lead into a list. This
 // looks for that piece from the one at `at` backward.
 pub proof fn no_caveat_is_passed(tokens: [Token], pieces: [Piece], at: Size, colon: Int) {
-  require faithful.covers(pieces, tokens.size) and at < pieces.size and pieces[at].to <= colon
+  require reading_spec.covers(pieces, tokens.size) and at < pieces.size and pieces[at].to <= colon
   require every piece in pieces { not leads_into_list(tokens, piece.from, piece.to) }
   claim every caveat in 0..pieces[at].to { not begins_heading(tokens, caveat, colon) }
 
@@ -165,7 +165,7 @@ pub spec fn is_led_into(tokens: [Token], at: Int) -> Bool {
 // `left` says nothing against that.
 pub spec fn splits_a_phrase(tokens: [Token], left: Piece, right: Piece) -> Bool {
   is_one_phrase(tokens, left.to - 1, right.to)
-    and glossary.standard.get(faithful.spelled(tokens, left.to - 1, right.to)) is some(whole)
+    and glossary.standard.get(reading_spec.spelled(tokens, left.to - 1, right.to)) is some(whole)
     and any term in right.terms {
       (every meant in whole { not meant.keeps(term) })
         and every other in left.terms { other.aspect != term.aspect or other == term }

@@ -1,10 +1,10 @@
 // What makes a reading true to a description. Only claims use this, and it calls none of the
 // reader's code, so a slip in one of the two shows up as a claim that can't be proved.
-import ./glossary { Glossary }
-import ./headcount
-import ./reading { Piece, Token }
-import ./terms { Term }
-import ./together
+import ../glossary { Glossary }
+import ../reading { Piece, Token }
+import ../terms { Term }
+import ./parties_spec
+import ./phrasing_spec
 
 // Only these may be passed over. Any other mark, such as the star of SV*, may be a caveat.
 pub spec fn says_nothing(c: Char) -> Bool {
@@ -63,7 +63,7 @@ pub spec fn form(tokens: [Token], from: Int, to: Int) -> [u8] {
 
 spec fn step_of_form(tokens: [Token], from: Int, at: Int) -> [u8] {
   if not (0 <= at < tokens.size) { return "" }
-  colon: [u8] = if together.has_caveat_colon(tokens, from, at) { ":" } else { "" }
+  colon: [u8] = if phrasing_spec.has_caveat_colon(tokens, from, at) { ":" } else { "" }
   colon + kept_of(tokens[at].gap.bytes) + tokens[at].word.bytes
 }
 
@@ -88,13 +88,13 @@ pub spec fn is_looked_up(piece: Piece, tokens: [Token], taught: Glossary) -> Boo
 }
 
 pub spec fn is_party(tokens: [Token], from: Int, to: Int, party: Term) -> Bool {
-  0 <= from < to <= tokens.size and headcount.is_party(tokens[from..to], party)
+  0 <= from < to <= tokens.size and parties_spec.is_party(tokens[from..to], party)
 }
 
 // A lesson has the words `from..to`, in whatever form, and they hold together.
 pub spec fn is_taught(tokens: [Token], from: Int, to: Int, taught: Glossary) -> Bool {
   0 <= from < to <= tokens.size
-    and together.is_one_phrase(tokens, from, to)
+    and phrasing_spec.is_one_phrase(tokens, from, to)
     and any phrase, _ in taught { has_words(phrase, tokens, from, to) }
 }
 
@@ -194,7 +194,7 @@ pub spec fn is_tangle(piece: Piece, tokens: [Token], parts: [Piece]) -> Bool {
       and right.from < right.to == piece.to
       and (left.source == :unread or parts.has(left))
       and (right.source == :unread or parts.has(right))
-      and together.are_tangled(tokens, left, right)
+      and phrasing_spec.are_tangled(tokens, left, right)
   }
 }
 
@@ -212,10 +212,10 @@ pub spec fn is_open_denial(piece: Piece, tokens: [Token]) -> Bool {
 pub spec fn is_unanswered(pieces: [Piece], at: Int, tokens: [Token], end: Str) -> Bool {
   0 <= at < pieces.size
     and pieces[at].source != :unread
-    and (together.has_empty_answer(tokens, end, pieces[at])
+    and (phrasing_spec.has_empty_answer(tokens, end, pieces[at])
       or (at + 1 < pieces.size
         and pieces[at + 1].is_unanswered
-        and together.are_one_label(tokens, pieces[at], pieces[at + 1])))
+        and phrasing_spec.are_one_label(tokens, pieces[at], pieces[at + 1])))
 }
 
 // The same, where that answer stands before a word, and not at the description's end.
@@ -223,9 +223,9 @@ pub spec fn may_be_heading(pieces: [Piece], at: Int, tokens: [Token]) -> Bool {
   0 <= at < pieces.size
     and pieces[at].source != :unread
     and ((any word in pieces[at].from + 1..min(pieces[at].to + 1, tokens.size) {
-      together.is_empty_answer(tokens[word].gap)
+      phrasing_spec.is_empty_answer(tokens[word].gap)
     })
       or (at + 1 < pieces.size
         and pieces[at + 1].may_be_heading
-        and together.are_one_label(tokens, pieces[at], pieces[at + 1])))
+        and phrasing_spec.are_one_label(tokens, pieces[at], pieces[at + 1])))
 }
