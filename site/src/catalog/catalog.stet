@@ -2,7 +2,7 @@
 import icons { Icon }
 import ../parts/picture { Picture }
 import ../rules/desk { Room }
-import ../rules/reading { Facts }
+import ../rules/facts { Facts }
 import ../rules/terms { Aspect }
 import ../state
 import ./editing

@@ -3,7 +3,7 @@ import widgets/dialog
 import ../parts/name_field { NameField }
 import ../parts/picture { Picture }
 import ../rules/desk { Room, RoomDraft, RoomProblem }
-import ../rules/reading { Facts }
+import ../rules/facts { Facts }
 import ../rules/terms { Aspect, Term, Terms }
 import ../state
 import ./editing

@@ -1,7 +1,7 @@
 // A drawing of a room, made from what's said about it. What's in doubt is a dashed outline with a
 // question mark.
 import ../rules/compare
-import ../rules/reading { Facts }
+import ../rules/facts { Facts }
 import ../rules/terms { Aspect, Term }
 import ./furniture
 import ./outlooks

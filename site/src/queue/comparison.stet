@@ -4,7 +4,7 @@ import ../parts/answer_menu { AnswerMenu }
 import ../parts/marks { AspectIcon, VerdictIcon }
 import ../parts/picture { Picture }
 import ../rules/compare
-import ../rules/reading { Facts }
+import ../rules/facts { Facts }
 import ../rules/review { Candidate, Review }
 import ../rules/terms { Aspect }
 import ../rules/wording

@@ -1,6 +1,6 @@
 // A supplier's description, with what each piece means written under it.
 import icons { Icon }
-import ../rules/reading { Piece, Source }
+import ../rules/reading/pieces { Piece, Source }
 import ../rules/review { Review }
 import ../rules/wording
 import ./cursor

@@ -1,8 +1,9 @@
 // Decides whether an offer can be sold as a catalog room.
 import json { Json }
+import ./facts { Facts, facts_of }
 import ./for_proofs/parties_spec
 import ./for_proofs/terms_spec
-import ./reading { Facts, Piece }
+import ./reading/pieces { Piece }
 import ./terms { Aspect, Term, Terms }
 
 pub table Verdict | label: Str  | is_mapping: Bool {
@@ -173,7 +174,7 @@ pub proof fn no_party_is_too_small(facts: Facts, promises: Terms, party: Term) {
 pub proof fn no_single_is_sold_to_two(pieces: [Piece], answers: Terms, promises: Terms) {
   require any piece in pieces { not piece.is_unanswered and piece.terms.has(:single) }
 
-  spec facts = reading.facts_of(pieces, answers)
+  spec facts = facts_of(pieces, answers)
   spec is_for_two = (any promise in promises { promise.adults >= 2 })
     or (not names_party(promises) and terms_spec.adults_by_beds(promises) >= 2)
   claim if is_for_two and judge(facts, promises).is_mapping {
@@ -223,7 +224,7 @@ pub proof fn no_doubt_looks_settled(pieces: [Piece], answers: Terms, promises: T
   require any piece in pieces { piece.source == :unread and piece.terms.has(term) }
   require every answer in answers { answer.aspect != term.aspect }
 
-  spec facts = reading.facts_of(pieces, answers)
+  spec facts = facts_of(pieces, answers)
   claim stated(facts, term.aspect) == :in_doubt
   claim outcome(facts, promises, term.aspect)
     == if term.aspect == :guests and facts.needs_headcount { :uncounted } else { :in_doubt }
@@ -231,7 +232,7 @@ pub proof fn no_doubt_looks_settled(pieces: [Piece], answers: Terms, promises: T
 
 // An offer whose guests are in doubt is never mapped, and its row says so, beside any room.
 pub proof fn no_doubtful_party_is_mapped(pieces: [Piece], answers: Terms, promises: Terms) {
-  spec facts = reading.facts_of(pieces, answers)
+  spec facts = facts_of(pieces, answers)
   claim if stated(facts, :guests) == :in_doubt {
     not judge(facts, promises).is_mapping and outcome(facts, promises, :guests).label == "In doubt"
   }

@@ -2,9 +2,11 @@
 // verdict still stands isn't kept here. review.stet works that out afresh, so it can't go stale.
 import json { Json }
 import ./compare { Verdict }
+import ./facts { Facts, facts_of }
 import ./glossary { Glossary }
 import ./names
-import ./reading { Facts, Piece }
+import ./reading/pieces { Piece }
+import ./reading/reading
 import ./terms { Aspect, Term, Terms }
 
 pub data Room { key id: Int, hotel: Text, name: Text, promises: Terms }
@@ -286,9 +288,9 @@ pub fn Desk.read(self, supplier: Str, text: Str) -> List<Piece> {
 pub fn Desk.facts(self, offer: Offer) -> Facts {
   // An offer is read with its own supplier's lessons, and with nobody else's.
   spec own_lessons = @lessons.get(offer.supplier) else Glossary()
-  claim result == reading.facts_of(reading.read(offer.text, own_lessons), offer.answers)
+  claim result == facts_of(reading.read(offer.text, own_lessons), offer.answers)
 
-  reading.facts_of(@read(offer.supplier, offer.text), offer.answers)
+  facts_of(@read(offer.supplier, offer.text), offer.answers)
 }
 
 pub fn Desk.teach(edit self, supplier: Str, phrase: Str, meaning: Terms) {

@@ -1,10 +1,11 @@
+import ./facts { Facts, facts_of }
 import ./glossary { Glossary }
-import ./reading { Facts }
+import ./reading/reading
 import ./sheet
 import ./terms { Terms }
 
 pub fn facts_in(text: Str, taught: Glossary = Glossary(), answers: Terms = []) -> Facts {
-  reading.facts_of(reading.read(text, taught), answers)
+  facts_of(reading.read(text, taught), answers)
 }
 
 pub fn unread_in(text: Str, taught: Glossary = Glossary()) -> List<Text> {

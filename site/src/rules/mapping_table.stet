@@ -3,7 +3,7 @@ import csv
 import fields
 import ./compare
 import ./desk { Desk, Offer, Room }
-import ./reading { Facts }
+import ./facts { Facts }
 import ./review { Review }
 import ./wording
 

@@ -1,7 +1,9 @@
 // What to ask each supplier about the offers that are marked unclear.
 import ./compare
 import ./desk { Offer, Room }
-import ./reading { Facts, Piece }
+import ./facts { Facts }
+import ./reading/pieces { Piece }
+import ./reading/tokens { is_run }
 import ./review { Review }
 import ./terms { Aspect }
 
@@ -55,7 +57,7 @@ fn about_words(pieces: [Piece]) -> List<Question> {
 
 fn about_unread(phrases: [Text]) -> Text {
   quote = "“{phrases.join(" ")}”"
-  if phrases.any(phrase => reading.is_run(phrase)) {
+  if phrases.any(phrase => is_run(phrase)) {
     "In {quote}, what exactly is included, and what is ruled out?"
   } else {
     "What does {quote} mean here?"

@@ -1,7 +1,8 @@
 // Where each offer stands now. This is the only place that says an offer is mapped to a room.
 import ./compare { Verdict }
 import ./desk { Decision, Desk, Offer, Room }
-import ./reading { Facts, Piece }
+import ./facts { Facts, facts_of }
+import ./reading/pieces { Piece }
 
 // One of the rooms of an offer's hotel, with what the page finds when it compares the two.
 pub data Candidate { room: Room, found: Verdict, distance: Int }
@@ -57,7 +58,7 @@ pub fn Review.new(desk: Desk, offer: Offer) -> Review {
   }
 
   pieces = desk.read(offer.supplier, offer.text)
-  facts = reading.facts_of(pieces, offer.answers)
+  facts = facts_of(pieces, offer.answers)
   candidates = rank(desk.rooms, offer.hotel, facts)
   status = if offer.decision is some(decision) { recheck(decision, candidates) } else { :open }
   Review { offer, pieces, facts, candidates, status }

@@ -1,4 +1,4 @@
-import ./terms { Term, Terms }
+import ./terms { Aspect, Term, Terms }
 
 // Room 1 is a sea double, room 2 a garden double, and room 3 is in another hotel. Offer 4 is Ana's,
 // and offer 5 is Bo's. Both have this text.
@@ -106,13 +106,11 @@ test "nothing done for one supplier touches another, and a new verdict stands" (
 test "of rooms that differ only in their guests, one with the offer's own party is the likeliest" {
   var desk = Desk()
   desk.add_room("Miramar", "By its beds", [:double])
-  for party in terms.Aspect.guests.terms() {
-    desk.add_room("Miramar", party.label, [:double, party])
-  }
+  for party in Aspect.guests.terms() { desk.add_room("Miramar", party.label, [:double, party]) }
 
   offer = desk.add_offer("Ana", "Miramar", "A1", "DBL")
   expect reviews(desk)[0].shown()?.room.name == "By its beds"
-  for party in terms.Aspect.guests.terms() {
+  for party in Aspect.guests.terms() {
     desk.answer(offer, party)
     expect reviews(desk)[0].shown()?.room.name == party.label
   }

@@ -1,5 +1,6 @@
 // The words of a description that a lesson is about, which are always next to each other.
-import ./reading { Piece }
+import ./reading/pieces { Piece }
+import ./reading/reading
 
 pub type Selection { text: Text, pub readonly words: List<Text>, from: Int, to: Int }
   where 0 <= from < to <= words.size

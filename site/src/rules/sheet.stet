@@ -2,8 +2,8 @@
 import csv
 import unicode
 import ./names
-import ./phrasing
-import ./reading
+import ./reading/phrasing
+import ./reading/tokens { last_marks, words_of }
 
 pub data Line { supplier: Text, hotel: Text, code: Text, text: Text }
 
@@ -166,7 +166,7 @@ fn tidied(typed: [Line], supplier: Str, hotel: Str) -> List<Line> {
       names.spelling(if names.is_blank(line.supplier) { supplier } else { line.supplier })
     line.hotel = names.spelling(if names.is_blank(line.hotel) { hotel } else { line.hotel })
     (line.code, line.text) = (names.tidy(line.code), on_one_line(line.text))
-    if reading.words_of(line.text).is_empty() { fail Problem.no_description(at + 1) }
+    if words_of(line.text).is_empty() { fail Problem.no_description(at + 1) }
     if names.is_blank(line.supplier) { fail Problem.no_supplier }
     if names.is_blank(line.hotel) { fail Problem.no_hotel }
   }
@@ -194,8 +194,8 @@ fn on_one_line(description: Str) -> Text {
 }
 
 fn needs_bar(before: Str, after: Str) -> Bool {
-  marks = reading.last_marks(before)
-  phrasing.leans_on_neighbor(reading.words_of(before).last() else "")
+  marks = last_marks(before)
+  phrasing.leans_on_neighbor(words_of(before).last() else "")
     or (marks.has(':') and not phrasing.is_empty_answer(marks + after.first_chars(1)))
 }
 

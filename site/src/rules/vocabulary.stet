@@ -2,7 +2,8 @@
 import fields
 import ./desk { Desk }
 import ./glossary { Glossary }
-import ./reading { Source }
+import ./reading/pieces { Source }
+import ./reading/reading
 import ./review { Review }
 import ./terms { Term }
 import ./wording

@@ -1,8 +1,9 @@
 // Puts what the page finds into sentences.
 import ./compare { Outcome }
 import ./desk { Room }
+import ./facts { Facts }
 import ./glossary
-import ./reading { Facts }
+import ./reading/tokens { is_run, words_of }
 import ./review { Candidate, Status }
 import ./terms { Aspect, Term, Terms }
 
@@ -87,8 +88,8 @@ fn lacks(facts: Facts, room: Room) -> List<Text> {
 }
 
 fn doubts(facts: Facts, room: Room) -> List<Text> {
-  var sentences = facts.unread.filter(phrase => reading.is_run(phrase)).map(doubt_about)
-  words = facts.unread.filter(phrase => not reading.is_run(phrase))
+  var sentences = facts.unread.filter(phrase => is_run(phrase)).map(doubt_about)
+  words = facts.unread.filter(phrase => not is_run(phrase))
   if not words.is_empty() {
     verb = if words.size == 1 { "isn't" } else { "aren't" }
     sentences.push("{in_a_row(words)} {verb} understood yet.")
@@ -104,7 +105,7 @@ fn doubts(facts: Facts, room: Room) -> List<Text> {
 }
 
 fn doubt_about(run: Str) -> Text {
-  is_denial = reading.words_of(run).any(word => glossary.is_denial(word))
+  is_denial = words_of(run).any(word => glossary.is_denial(word))
   doubt = if is_denial { "how far the denial reaches" } else { "which words go together" }
   "It isn't clear {doubt} in “{run}”."
 }

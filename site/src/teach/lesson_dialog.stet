@@ -5,7 +5,7 @@ import widgets/dialog
 import ../rules/desk { Desk }
 import ../rules/effects { Effect }
 import ../rules/glossary { Glossary }
-import ../rules/reading
+import ../rules/reading/reading
 import ../rules/sample
 import ../rules/selection { Selection }
 import ../rules/terms { Term, Terms }

@@ -2,7 +2,8 @@
 import widgets/toasts
 import ../rules/desk { Desk, Offer }
 import ../rules/effects
-import ../rules/reading { Piece }
+import ../rules/reading/pieces { Piece }
+import ../rules/reading/tokens { words_of }
 import ../rules/selection { Selection }
 import ../rules/terms { Terms }
 import ../state
@@ -35,7 +36,7 @@ pub fn begin_with_phrase(supplier: Str, phrase: Str) {
     return begin(review.offer, position)
   }
 
-  whole = Piece { phrase, source: :taught, from: 0, to: reading.words_of(phrase).size }
+  whole = Piece { phrase, source: :taught, from: 0, to: words_of(phrase).size }
   @subject = Subject { supplier, selection: Selection(phrase, [whole], 0) }
 }
 

@@ -1,7 +1,8 @@
 // How a party may be written, and when it's in doubt, said a second time for the claims, with word
 // lists of its own. Like reading_spec.stet it calls none of the reader's code, so never merge it
 // with parties.stet.
-import ../reading { Piece, Token }
+import ../reading/pieces { Piece }
+import ../reading/tokens { Token }
 import ../terms { Term }
 
 pub spec fn is_for_adults(noun: [u8]) -> Bool {

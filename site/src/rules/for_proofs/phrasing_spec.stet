@@ -2,7 +2,8 @@
 // reading_spec.stet it calls none of the reader's code, so never merge it with phrasing.stet.
 import unicode
 import ../glossary
-import ../reading { Piece, Token }
+import ../reading/pieces { Piece }
+import ../reading/tokens { Token }
 import ./reading_spec
 
 pub spec fn is_number(word: Str) -> Bool {

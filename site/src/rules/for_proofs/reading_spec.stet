@@ -1,7 +1,8 @@
 // What makes a reading true to a description. Only claims use this, and it calls none of the
 // reader's code, so a slip in one of the two shows up as a claim that can't be proved.
 import ../glossary { Glossary }
-import ../reading { Piece, Token }
+import ../reading/pieces { Piece }
+import ../reading/tokens { Token }
 import ../terms { Term }
 import ./parties_spec
 import ./phrasing_spec

@@ -1,10 +1,11 @@
 // Sets a supplier's remarks side by side, and compares what's read with what they meant.
-import ./compare
-import ./glossary { Glossary }
-import ./helpers { facts_in, from_cell, lesson }
-import ./reading { Facts }
-import ./sheet
-import ./terms { Term, Terms }
+import ../compare
+import ../facts { Facts }
+import ../glossary { Glossary }
+import ../helpers { facts_in, from_cell, lesson }
+import ../sheet
+import ../terms { Term, Terms }
+import ./tokens { is_run, words_of }
 
 // Many of these end in a word that another begins with, or that would make a phrase with it.
 table Remark      | text: Str             | meant: Term?         | needs_lesson: Bool {
@@ -34,7 +35,7 @@ table Remark      | text: Str             | meant: Term?         | needs_lesson:
   line_three      | "3"                   | none                 | false
 }
 
-fn phrase_for(text: Str) -> Text { reading.phrase_in(text, 0, reading.words_of(text).size) }
+fn phrase_for(text: Str) -> Text { reading.phrase_in(text, 0, words_of(text).size) }
 
 fn lessons_for(remarks: [Remark]) -> Glossary {
   var taught = Glossary()
@@ -114,7 +115,7 @@ test "remarks with commas between them are read as they were meant" (drawn: List
 
 test "a lesson for the front of a standard phrase doesn't let the rest promise more" {
   for phrase, whole in glossary.standard {
-    words = reading.words_of(phrase)
+    words = words_of(phrase)
     for size in 1..words.size {
       for lead in ["", "XX "] {
         taught = lesson("{lead}{words[..size].join(" ")}", [])
@@ -156,7 +157,7 @@ table Caveat   | text: Str {
 test "only a lesson that has all that a caveat may cover settles it" {
   (caveat, joint) = (each(Caveat.all), each(" and ", " & ", "/", " / ", "+", ", and "))
   covered = "SV{joint}{each("", "BB/")}Parking{caveat.text}"
-  words = reading.words_of(covered)
+  words = words_of(covered)
   for from in 0..words.size {
     for to in from + 1..=words.size {
       var taught = lesson(phrase_for("Parking{caveat.text}"), [])
@@ -210,7 +211,7 @@ test "a caveat's colon takes in the next phrase and no more, and one lesson sett
   var taught = lesson(phrase_for("Balcony {caveat}"), [])
   pieces = reading.read(text, taught)
   expect pieces.map(piece => piece.phrase) == ["DBL", phrase_for(run), "HB"]
-  expect pieces.flat_map(piece => piece.words()) == reading.words_of(text)
+  expect pieces.flat_map(piece => piece.words()) == words_of(text)
   expect phrase_for(pieces[1].phrase) == pieces[1].phrase
   taught[pieces[1].phrase] = [:balcony]
 
@@ -241,7 +242,7 @@ test "a colon that comes after something else than the caveat makes no run" {
 // Whether the dialog would take a lesson that has all of the run, and the reader would then use it.
 fn can_be_taught(run: Piece, text: Str, lessons: Glossary) -> Bool {
   for from in reverse 0..=run.from {
-    for to in run.to..=reading.words_of(text).size {
+    for to in run.to..=words_of(text).size {
       phrase = reading.phrase_in(text, from, to)
       if glossary.only_qualifies(phrase) or not reading.is_one_phrase(text, from, to) { continue }
       var taught = copy lessons
@@ -258,7 +259,7 @@ fn can_be_taught(run: Piece, text: Str, lessons: Glossary) -> Bool {
 
 fn dead_ends(text: Str, taught: Glossary) -> List<Text> {
   reading.read(text, taught)
-    .filter(piece => piece.source == :unread and reading.is_run(piece.phrase))
+    .filter(piece => piece.source == :unread and is_run(piece.phrase))
     .filter(run => not can_be_taught(run, text, taught))
     .map(run => run.phrase)
 }

@@ -1,7 +1,7 @@
 // Reads a party from its numbers, as in 2AD, 2A+1C or MAX 2 ADULTS AND 1 CHILD.
-import ./for_proofs/parties_spec
-import ./reading { Token }
-import ./terms { Term }
+import ../for_proofs/parties_spec
+import ../terms { Term }
+import ./tokens { Token }
 
 // As in the last of those.
 pub const max_words = 6

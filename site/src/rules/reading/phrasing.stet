@@ -1,8 +1,10 @@
 // Which words of a description belong together, going by the marks between them.
 import unicode
-import ./for_proofs/phrasing_spec
-import ./glossary
-import ./reading { Piece, Token }
+import ../for_proofs/phrasing_spec
+import ../glossary
+import ./pieces { Piece }
+import ./reading
+import ./tokens { Token }
 
 // How far the word at `at` stands from the one before it. A space or a hyphen is 0, a comma, a
 // semicolon or a bar is 2, and any other mark is 1. Each end of the description is further still.

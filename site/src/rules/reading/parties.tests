@@ -1,9 +1,10 @@
 // Writes parties out in the ways that a supplier may, and reads them back.
-import ./compare
-import ./glossary { Glossary }
-import ./helpers { facts_in, from_cell, lesson }
-import ./reading { Facts }
-import ./terms { Aspect, Terms }
+import ../compare
+import ../facts { Facts, facts_of }
+import ../glossary { Glossary }
+import ../helpers { facts_in, from_cell, lesson }
+import ../terms { Aspect, Terms }
+import ./reading
 
 const adult_nouns: List<Text> = ["AD", "adt", "Adult", "ADULTS"]
 const child_nouns: List<Text> = ["C", "ch", "CHD", "Child", "CHILDREN"]
@@ -150,7 +151,7 @@ test "a party's empty answer needs a word after it to be a doubt, and only a rec
     expect facts_in(from_cell("BB\n{label}:\n-"), taught: party_lessons)
       == Facts { terms: [:breakfast] }
     pieces = reading.read("{label}: - Balcony: - 2 adults", party_lessons)
-    expect reading.facts_of(pieces, [:single]).needs_headcount
-    expect reading.facts_of(pieces, [:adults_3]) == Facts { terms: [:adults_3] }
+    expect facts_of(pieces, [:single]).needs_headcount
+    expect facts_of(pieces, [:adults_3]) == Facts { terms: [:adults_3] }
   }
 }

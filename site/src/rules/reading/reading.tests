@@ -1,5 +1,8 @@
-import ./helpers { facts_in, lesson, unread_in }
-import ./selection { Selection }
+import ../facts { Facts }
+import ../helpers { facts_in, lesson, unread_in }
+import ../selection { Selection }
+import ../terms { Terms }
+import ./tokens { words_of }
 
 fn terms_in(text: Str, taught: Glossary = Glossary()) -> List<Term> {
   facts_in(text, taught: taught).terms

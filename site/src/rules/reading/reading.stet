@@ -1,104 +1,15 @@
 // Reads a supplier's description. It never guesses: a word that's in no glossary stays unread.
 import unicode
-import ./for_proofs/parties_spec
-import ./for_proofs/phrasing_spec
-import ./for_proofs/reading_spec
-import ./glossary { Glossary }
+import ../for_proofs/phrasing_spec
+import ../for_proofs/reading_spec
+import ../glossary { Glossary }
+import ../terms { Term }
 import ./parties
 import ./phrasing
-import ./terms { Aspect, Term, Terms }
+import ./pieces { Piece }
+import ./tokens { Token, last_marks, tokens_of }
 
 const max_standard_words = 4
-
-pub type Source = standard | taught | unread
-
-// One word or phrase of a description, and what it was read as. A run of words that's in doubt,
-// such as NO BALC/SV, is one unread piece, with the terms of both its sides. It has the
-// description's words `from..to`. If it has an empty answer, it states none of its terms. If any
-// word comes after that answer, it may be a heading instead.
-pub data Piece {
-  phrase: Text,
-  source: Source,
-  terms: List<Term> = [],
-  from: Size,
-  to: Size,
-  is_unanswered: Bool = false,
-  may_be_heading: Bool = false,
-}
-
-pub fn Piece.words(self) -> List<Text> {
-  unicode.split_where(@phrase, is_separator).filter(word => word != "").map(word => Text(word))
-}
-
-// Anything else that's unread is a single word.
-pub fn is_run(unread_phrase: Str) -> Bool { unread_phrase.chars.any(is_separator) }
-
-// Marks such as * and ? aren't among these, since "SV*" may well promise less than "SV" does.
-fn is_separator(c: Char) -> Bool {
-  claim result == reading_spec.says_nothing(c)
-
-  c.is_space()
-    or c == '\u{a0}'
-    or c is ',' | ';' | ':' | '.' | '/' | '|' | '+' | '_' | '-' | '–' | '—' | '(' | ')' | '[' | ']'
-}
-
-// A word, with the separators that come before it.
-pub data Token { gap: Text, word: Text }
-
-fn tokens_of(text: Str) -> List<Token> { split(text).0 }
-
-// The separators after the last word.
-pub fn last_marks(text: Str) -> Text { split(text).1 }
-
-fn split(text: Str) -> (List<Token>, Text) {
-  claim reading_spec.is_split(
-    unicode.upper(unicode.nfc(text)).replace("&", " AND "),
-    result.0,
-    result.1,
-  )
-
-  capitals = unicode.upper(unicode.nfc(text)).replace("&", " AND ")
-  var tokens = List<Token>(), rest: Str = capitals
-  loop {
-    invariant capitals == reading_spec.rejoined(tokens) + rest
-    invariant every token in tokens { reading_spec.is_word(token) }
-    invariant tokens.is_empty() or rest == "" or reading_spec.begins_with_separator(rest)
-
-    (gap, after_gap) = split_run(rest, true)
-    (word, after_word) = split_run(after_gap, false)
-    if word == "" { return (tokens, gap) }
-    tokens.push(Token { gap, word })
-    rest = after_word
-  }
-}
-
-// Splits `text` after the separators that it begins with, or else after the word.
-fn split_run(text: Str, of_separators: Bool) -> (Str, Str) {
-  claim text == result.0 + result.1
-  claim every c in result.0.chars { reading_spec.says_nothing(c) == of_separators }
-  claim result.1 == "" or reading_spec.begins_with_separator(result.1) != of_separators
-
-  var size = 0
-  for c in text.chars {
-    invariant size == text.size - _rest.size and text.bytes[size..] == _rest
-
-    // The steps below add one character to this run.
-    invariant every passed in text[..size].chars {
-      reading_spec.says_nothing(passed) == of_separators
-    }
-
-    if is_separator(c) != of_separators { break }
-    proof utf8_one(Int(c))
-    proof utf8_chars_join(text.bytes[..size], utf8_of(Int(c)))
-    prove text.bytes[..size + c.utf8_size()] == text.bytes[..size] + utf8_of(Int(c))
-    size += c.utf8_size()
-  }
-
-  (text[..size], text[size..])
-}
-
-// Whether a slash or a plus sign joins this word to the one before, and no comma comes first.
-fn Token.has_joining_mark(self) -> Bool { @gap.bytes.cut(',').0.any(c => c is '/' | '+') }
 
 // The words as a lesson has them. The only marks are slashes, plus signs and a caveat's colon.
 fn form_of(tokens: [Token], from: Size, to: Size) -> Text {
@@ -124,8 +35,6 @@ fn kept_marks(gap: Str) -> Text {
 
 // What a lesson for the words `from..to` of `text` is kept under.
 pub fn phrase_in(text: Str, from: Int, to: Int) -> Text { form_of(tokens_of(text), from, to) }
-
-pub fn words_of(text: Str) -> List<Text> { tokens_of(text).map(token => token.word) }
 
 // Whether a lesson for the words `from..to` of `text` could apply there.
 pub fn is_one_phrase(text: Str, from: Int, to: Int) -> Bool {
@@ -183,7 +92,7 @@ pub fn read(text: Str, taught: Glossary) -> List<Piece> {
     piece.may_be_heading == reading_spec.may_be_heading(result, at, written)
   }
 
-  (tokens, end) = split(text)
+  (tokens, end) = tokens.split(text)
   found = look_up(tokens, taught)
   untangled = with_tangles(tokens, found)
   prove every at, part in untangled {
@@ -577,104 +486,4 @@ fn lesson_end(phrase: Str, tokens: [Token], from: Size) -> Size? {
   to = from + words.size
   if to > tokens.size or words != tokens[from..to].map(token => token.word[..]) { return none }
   if phrasing.holds_together(tokens, from, to) { to } else { none }
-}
-
-// All that an offer says, which may be nothing about an aspect, or two things at once.
-// `in_doubt` has the aspects that a run in doubt speaks of. Their terms only help to rank the
-// rooms. If it needs a headcount, its guests are in doubt until the supplier's answer is recorded.
-pub data Facts {
-  terms: List<Term>,
-  unread: List<Text> = [],
-  in_doubt: List<Aspect> = [],
-  needs_headcount: Bool = false,
-} where in_doubt.is_empty() or not unread.is_empty()
-
-// `answers` are what the supplier has said when asked. They take the place of whatever the
-// description says about the same aspects.
-pub fn facts_of(pieces: [Piece], answers: Terms) -> Facts {
-  // Nothing is made up or taken from an empty answer, and no unread word is passed over.
-  claim every term in result.terms {
-    answers.has(term) or any piece in pieces { not piece.is_unanswered and piece.terms.has(term) }
-  }
-
-  claim result.unread.is_empty() == every piece in pieces { piece.source != :unread }
-
-  // Nothing else that was written is dropped, unless the supplier has answered for that aspect.
-  claim every piece in pieces {
-    piece.is_unanswered or every term in piece.terms {
-      result.terms.has(term) or any answer in answers { answer.aspect == term.aspect }
-    }
-  }
-
-  // An answer is all that's said about its aspect.
-  claim every answer in answers {
-    result.terms.has(answer)
-      and every term in result.terms { term.aspect != answer.aspect or term == answer }
-  }
-
-  // An aspect is in doubt just if a run speaks of it, and the supplier hasn't answered for it.
-  claim every aspect: Aspect {
-    result.in_doubt.has(aspect)
-      == ((every answer in answers { answer.aspect != aspect }) and any piece in pieces {
-        piece.source == :unread and any term in piece.terms { term.aspect == aspect }
-      })
-  }
-
-  claim result.needs_headcount == parties_spec.is_in_doubt(pieces, answers)
-
-  written = terms_written(pieces)
-  unread = pieces.filter(piece => piece.source == :unread)
-  doubted = unread.flat_map(piece => piece.terms)
-  Facts {
-    terms: written.filter(term => answers.all(answer => answer.aspect != term.aspect)) + answers,
-    unread: unread.map(piece => piece.phrase),
-    in_doubt: aspects_in_doubt(doubted, answers),
-    needs_headcount: may_be_for_one(pieces, answers) or may_be_headed_by_party(pieces, answers),
-  }
-}
-
-// In SINGLE ROOM, QUEEN BED, the SINGLE may count the guests, and no answer about beds settles
-// that.
-fn may_be_for_one(pieces: [Piece], answers: Terms) -> Bool {
-  claim result == parties_spec.is_single_with_another_bed(pieces, answers)
-
-  said = terms_written(pieces) + answers
-  prove every term in said { parties_spec.says(pieces, answers, term) }
-  said.has(:single)
-    and not answers.has(:single)
-    and said.any(term => term.aspect == :beds and term != :single)
-    and said.all(term => term.aspect != :guests)
-}
-
-// SINGLE USE: above a list can't be told from a field that was left blank.
-fn may_be_headed_by_party(pieces: [Piece], answers: Terms) -> Bool {
-  claim result == parties_spec.has_party_as_heading(pieces, answers)
-
-  terms.term_for(answers, :guests) is none
-    and pieces.any(
-      piece => piece.may_be_heading and terms.term_for(piece.terms, :guests) is not none
-    )
-}
-
-fn terms_written(pieces: [Piece]) -> List<Term> {
-  claim every term: Term {
-    result.has(term) == any piece in pieces { not piece.is_unanswered and piece.terms.has(term) }
-  }
-
-  pieces.filter(piece => not piece.is_unanswered).flat_map(piece => piece.terms)
-}
-
-fn aspects_in_doubt(doubted: [Term], answers: Terms) -> List<Aspect> {
-  claim every aspect: Aspect {
-    result.has(aspect)
-      == ((every answer in answers { answer.aspect != aspect })
-        and any term in doubted { term.aspect == aspect })
-  }
-
-  claim if doubted.is_empty() { result.is_empty() }
-
-  Aspect.all.filter(
-    aspect => doubted.any(term => term.aspect == aspect)
-      and answers.all(answer => answer.aspect != aspect)
-  )
 }

@@ -1,0 +1,104 @@
+// What an offer says, going by its description and its supplier's answers.
+import ./for_proofs/parties_spec
+import ./reading/pieces { Piece }
+import ./terms { Aspect, Term, Terms }
+
+// All that an offer says, which may be nothing about an aspect, or two things at once.
+// `in_doubt` has the aspects that a run in doubt speaks of. Their terms only help to rank the
+// rooms. If it needs a headcount, its guests are in doubt until the supplier's answer is recorded.
+pub data Facts {
+  terms: List<Term>,
+  unread: List<Text> = [],
+  in_doubt: List<Aspect> = [],
+  needs_headcount: Bool = false,
+} where in_doubt.is_empty() or not unread.is_empty()
+
+// `answers` are what the supplier has said when asked. They take the place of whatever the
+// description says about the same aspects.
+pub fn facts_of(pieces: [Piece], answers: Terms) -> Facts {
+  // Nothing is made up or taken from an empty answer, and no unread word is passed over.
+  claim every term in result.terms {
+    answers.has(term) or any piece in pieces { not piece.is_unanswered and piece.terms.has(term) }
+  }
+
+  claim result.unread.is_empty() == every piece in pieces { piece.source != :unread }
+
+  // Nothing else that was written is dropped, unless the supplier has answered for that aspect.
+  claim every piece in pieces {
+    piece.is_unanswered or every term in piece.terms {
+      result.terms.has(term) or any answer in answers { answer.aspect == term.aspect }
+    }
+  }
+
+  // An answer is all that's said about its aspect.
+  claim every answer in answers {
+    result.terms.has(answer)
+      and every term in result.terms { term.aspect != answer.aspect or term == answer }
+  }
+
+  // An aspect is in doubt just if a run speaks of it, and the supplier hasn't answered for it.
+  claim every aspect: Aspect {
+    result.in_doubt.has(aspect)
+      == ((every answer in answers { answer.aspect != aspect }) and any piece in pieces {
+        piece.source == :unread and any term in piece.terms { term.aspect == aspect }
+      })
+  }
+
+  claim result.needs_headcount == parties_spec.is_in_doubt(pieces, answers)
+
+  written = terms_written(pieces)
+  unread = pieces.filter(piece => piece.source == :unread)
+  doubted = unread.flat_map(piece => piece.terms)
+  Facts {
+    terms: written.filter(term => answers.all(answer => answer.aspect != term.aspect)) + answers,
+    unread: unread.map(piece => piece.phrase),
+    in_doubt: aspects_in_doubt(doubted, answers),
+    needs_headcount: may_be_for_one(pieces, answers) or may_be_headed_by_party(pieces, answers),
+  }
+}
+
+// In SINGLE ROOM, QUEEN BED, the SINGLE may count the guests, and no answer about beds settles
+// that.
+fn may_be_for_one(pieces: [Piece], answers: Terms) -> Bool {
+  claim result == parties_spec.is_single_with_another_bed(pieces, answers)
+
+  said = terms_written(pieces) + answers
+  prove every term in said { parties_spec.says(pieces, answers, term) }
+  said.has(:single)
+    and not answers.has(:single)
+    and said.any(term => term.aspect == :beds and term != :single)
+    and said.all(term => term.aspect != :guests)
+}
+
+// SINGLE USE: above a list can't be told from a field that was left blank.
+fn may_be_headed_by_party(pieces: [Piece], answers: Terms) -> Bool {
+  claim result == parties_spec.has_party_as_heading(pieces, answers)
+
+  terms.term_for(answers, :guests) is none
+    and pieces.any(
+      piece => piece.may_be_heading and terms.term_for(piece.terms, :guests) is not none
+    )
+}
+
+fn terms_written(pieces: [Piece]) -> List<Term> {
+  claim every term: Term {
+    result.has(term) == any piece in pieces { not piece.is_unanswered and piece.terms.has(term) }
+  }
+
+  pieces.filter(piece => not piece.is_unanswered).flat_map(piece => piece.terms)
+}
+
+fn aspects_in_doubt(doubted: [Term], answers: Terms) -> List<Aspect> {
+  claim every aspect: Aspect {
+    result.has(aspect)
+      == ((every answer in answers { answer.aspect != aspect })
+        and any term in doubted { term.aspect == aspect })
+  }
+
+  claim if doubted.is_empty() { result.is_empty() }
+
+  Aspect.all.filter(
+    aspect => doubted.any(term => term.aspect == aspect)
+      and answers.all(answer => answer.aspect != aspect)
+  )
+}
