@@ -1,4 +1,5 @@
 // The words of a description that a lesson is about, which are always next to each other.
+import ./reading/phrasing
 import ./reading/pieces { Piece }
 import ./reading/reading
 
@@ -17,9 +18,9 @@ pub fn Selection.has(self, at: Int) -> Bool { @from <= at < @to }
 
 fn Selection.size(self) -> Int { @to - @from }
 
-pub fn Selection.phrase(self) -> Text { reading.phrase_in(@text, @from, @to) }
+pub fn Selection.phrase(self) -> Text { phrasing.phrase_in(@text, @from, @to) }
 
-pub fn Selection.is_one_phrase(self) -> Bool { reading.is_one_phrase(@text, @from, @to) }
+pub fn Selection.is_one_phrase(self) -> Bool { phrasing.is_one_phrase(@text, @from, @to) }
 
 // A word outside is taken in, with those between. One inside is let go, with those beyond it.
 pub fn Selection.toggled(self, at: Size) -> Selection {

@@ -3,7 +3,7 @@ import csv
 import unicode
 import ./names
 import ./reading/phrasing
-import ./reading/tokens { last_marks, words_of }
+import ./reading/tokens { words_of }
 
 pub data Line { supplier: Text, hotel: Text, code: Text, text: Text }
 
@@ -183,7 +183,7 @@ fn on_one_line(description: Str) -> Text {
     words = names.tidy(part)
     if words == "" { continue }
     if before != "" {
-      text += if needs_bar(before, words) { " | " } else { " " }
+      text += if phrasing.needs_bar(before, words) { " | " } else { " " }
     }
 
     text += words
@@ -191,12 +191,6 @@ fn on_one_line(description: Str) -> Text {
   }
 
   text
-}
-
-fn needs_bar(before: Str, after: Str) -> Bool {
-  marks = last_marks(before)
-  phrasing.leans_on_neighbor(words_of(before).last() else "")
-    or (marks.has(':') and not phrasing.is_empty_answer(marks + after.first_chars(1)))
 }
 
 spec fn is_tidied(line: Line, typed: Line) -> Bool {

@@ -1,14 +1,15 @@
-// Which words of a description belong together, going by the marks between them.
+// What the marks between a description's words mean. The reader's steps ask here, and don't look at
+// a mark themselves. Only a party has its own rules, in parties.stet.
 import unicode
 import ../for_proofs/phrasing_spec
+import ../for_proofs/reading_spec
 import ../glossary
 import ./pieces { Piece }
-import ./reading
-import ./tokens { Token }
+import ./tokens { Token, last_marks, tokens_of, words_of }
 
 // How far the word at `at` stands from the one before it. A space or a hyphen is 0, a comma, a
 // semicolon or a bar is 2, and any other mark is 1. Each end of the description is further still.
-fn distance(tokens: [Token], at: Int) -> Int {
+pub fn distance(tokens: [Token], at: Int) -> Int {
   claim result == phrasing_spec.apart(tokens, at)
 
   if at <= 0 or at >= tokens.size { return 3 }
@@ -18,18 +19,23 @@ fn distance(tokens: [Token], at: Int) -> Int {
   if gap.bytes.any(c => c is ',' | ';' | '|') { 2 } else { 1 }
 }
 
-pub fn is_number(word: Str) -> Bool {
+pub fn is_joined_on(tokens: [Token], at: Size) -> Bool {
+  require 0 < at < tokens.size
+  claim result == reading_spec.is_joined(tokens, at)
+
+  tokens[at - 1].word == "AND" or tokens[at].word == "AND" or has_joining_mark(tokens[at])
+}
+
+// Whether a slash or a plus sign joins this word to the one before, and no comma comes first.
+fn has_joining_mark(token: Token) -> Bool { token.gap.bytes.cut(',').0.any(c => c is '/' | '+') }
+
+fn is_number(word: Str) -> Bool {
   claim result == phrasing_spec.is_number(word)
 
   word != "" and word.bytes.all(c => c.is_digit())
 }
 
-// Whether what a word means depends on which of its neighbors it goes with.
-pub fn leans_on_neighbor(word: Str) -> Bool {
-  is_number(word) or glossary.is_denial(word) or glossary.is_caveat(word)
-}
-
-fn only_qualify(tokens: [Token], from: Size, to: Size) -> Bool {
+pub fn only_qualify(tokens: [Token], from: Size, to: Size) -> Bool {
   require from <= to <= tokens.size
   claim result == phrasing_spec.only_qualify(tokens, from, to)
 
@@ -45,6 +51,11 @@ pub fn holds_together(tokens: [Token], from: Int, to: Int) -> Bool {
   }
 
   0 <= from and to <= tokens.size and not is_cut(tokens, from, to)
+}
+
+// Whether a lesson for the words `from..to` of `text` could apply there.
+pub fn is_one_phrase(text: Str, from: Int, to: Int) -> Bool {
+  holds_together(tokens_of(text), from, to)
 }
 
 fn is_cut(tokens: [Token], from: Size, to: Int) -> Bool {
@@ -74,47 +85,38 @@ fn may_follow_number(tokens: [Token], at: Size) -> Bool {
   require 0 < at < tokens.size
 
   is_number(tokens[at].word)
-    or reading.is_joined_on(tokens, at)
+    or is_joined_on(tokens, at)
     or may_answer(tokens[at])
     or leads_into_list(tokens, at, at + 1)
 }
 
-// Whether a word in one of two neighboring pieces may be about the other.
-pub fn are_tangled(tokens: [Token], left: Piece, right: Piece) -> Bool {
-  require left.from < left.to and left.to == right.from and right.from < right.to <= tokens.size
-  claim result == phrasing_spec.are_tangled(tokens, left, right)
-
-  if is_taught_alone(tokens, left) or is_taught_alone(tokens, right) { return true }
-  if right.source != :unread and may_answer(tokens[right.from]) { return true }
-  if reaches_back(tokens, right) or leads_into_list(tokens, left.from, left.to) { return true }
-  left.source == :taught and (leads_on(tokens, left.to) or frees_a_promise(tokens, left, right))
+// A standard phrase stops at a choice of beds, at an empty answer, and at the slash of 2/DBL.
+pub fn stops_standard_phrase(left: Token, right: Token) -> Bool {
+  is_choice_of_beds(left, right)
+    or is_empty_answer(right.gap)
+    or (is_number(left.word) and has_joining_mark(right))
 }
 
-// The page refuses a lesson for NOT GUARANTEED alone, but saved work may have one.
-fn is_taught_alone(tokens: [Token], piece: Piece) -> Bool {
-  piece.source == :taught and only_qualify(tokens, piece.from, piece.to)
+// DBL KING is a king, but DBL/KING may be either bed. DBL/TWN has a term that says so by itself.
+fn is_choice_of_beds(left: Token, right: Token) -> Bool {
+  claim result == reading_spec.is_choice(left, right)
+
+  right.gap.has('/')
+    and glossary.is_bed(left.word)
+    and glossary.is_bed(right.word)
+    and glossary.standard.get("{left.word} {right.word}")?.first() != :double_or_twin
 }
 
 // In SEA VIEW: NO BALCONY: YES, the NO of NO BALCONY is an answer about the view.
-fn may_answer(token: Token) -> Bool {
+pub fn may_answer(token: Token) -> Bool {
   claim result == phrasing_spec.answers_no(token)
 
   token.word == "NO" and token.gap.has(':') and not is_empty_answer(token.gap)
 }
 
-// In SEA VIEW AND BALCONY ON REQUEST, the view may be on request too.
-fn reaches_back(tokens: [Token], piece: Piece) -> Bool {
-  claim result == phrasing_spec.reaches_back(tokens, piece.from, piece.to)
-
-  if not (0 < piece.from < piece.to <= tokens.size) { return false }
-  after_first = tokens[piece.from + 1..piece.to]
-  (after_first.any(token => glossary.is_caveat(token.word)) or after_first.last()?.word == "NO")
-    and reading.is_joined_on(tokens, piece.from)
-}
-
 // In BALCONY. ON REQUEST: SEA VIEW, the caveat may be about either. It may be several pieces, as ON
 // REQUEST is until it's taught, and then each of them leads into what follows.
-fn leads_into_list(tokens: [Token], from: Size, to: Size) -> Bool {
+pub fn leads_into_list(tokens: [Token], from: Size, to: Size) -> Bool {
   require from < to
   claim result == phrasing_spec.leads_into_list(tokens, from, to)
 
@@ -130,7 +132,7 @@ fn leads_into_list(tokens: [Token], from: Size, to: Size) -> Bool {
 }
 
 // Whether the words `from..to` end in a caveat, and a colon stands between that and the next word.
-pub fn has_caveat_colon(tokens: [Token], from: Size, to: Size) -> Bool {
+fn has_caveat_colon(tokens: [Token], from: Size, to: Size) -> Bool {
   require from < to < tokens.size
   claim result == phrasing_spec.has_caveat_colon(tokens, from, to)
 
@@ -146,31 +148,8 @@ pub fn has_caveat_colon(tokens: [Token], from: Size, to: Size) -> Bool {
   false
 }
 
-// In PETS NO SV, nothing shows whether the NO is about the pets or the view.
-fn leads_on(tokens: [Token], at: Int) -> Bool {
-  if distance(tokens, at) != 0 { return false }
-  word = tokens[at - 1].word
-  if word == "O" { return at > 1 and tokens[at - 2].word == "W" }
-  word == "OR" or glossary.is_denial(word)
-}
-
-// A lesson for EN would leave EN SUITE a suite. One that speaks of the same aspect does no such
-// harm, since the two terms then conflict.
-fn frees_a_promise(tokens: [Token], left: Piece, right: Piece) -> Bool {
-  require 0 < left.to < right.to <= tokens.size
-  claim result == phrasing_spec.splits_a_phrase(tokens, left, right)
-
-  phrase = tokens[left.to - 1..right.to].map(token => token.word[..]).join(" ")
-  whole = glossary.standard.get(phrase) else return false
-  holds_together(tokens, left.to - 1, right.to)
-    and right.terms.any(
-      term => not whole.any(meant => meant.keeps(term))
-        and not left.terms.any(taught => taught.aspect == term.aspect and taught != term)
-    )
-}
-
 // Whether the marks between two words have a colon, and then a dash or the end of the remark.
-pub fn is_empty_answer(marks: Str) -> Bool {
+fn is_empty_answer(marks: Str) -> Bool {
   claim result == phrasing_spec.is_empty_answer(marks)
 
   chars = marks.chars.list()
@@ -195,4 +174,38 @@ pub fn are_one_label(tokens: [Token], left: Piece, right: Piece) -> Bool {
   if glossary.only_completes(right.phrase) { return distance(tokens, right.from) == 0 }
   tokens[right.from].gap.has('/')
     and left.terms.any(term => right.terms.any(other => other.aspect == term.aspect))
+}
+
+// The words as a lesson has them. The only marks are slashes, plus signs and a caveat's colon.
+pub fn form_of(tokens: [Token], from: Size, to: Size) -> Text {
+  require from < to <= tokens.size
+  claim result == reading_spec.form(tokens, from, to)
+
+  var form = copy tokens[from].word
+  for at in from + 1..to {
+    if has_caveat_colon(tokens, from, at) { form += ":" }
+    form += kept_marks(tokens[at].gap)
+    form += tokens[at].word
+  }
+
+  form
+}
+
+fn kept_marks(gap: Str) -> Text {
+  claim result == reading_spec.kept_of(gap.bytes)
+
+  marks = gap.bytes.filter(c => c is '/' | '+')
+  if marks.is_empty() { " " } else { marks.utf8_lossy() }
+}
+
+// What a lesson for the words `from..to` of `text` is kept under.
+pub fn phrase_in(text: Str, from: Int, to: Int) -> Text { form_of(tokens_of(text), from, to) }
+
+// Whether a space between two cells would join a number, a NO, a caveat or a colon to the second.
+pub fn needs_bar(before: Str, after: Str) -> Bool {
+  (word, marks) = (words_of(before).last() else "", last_marks(before))
+  is_number(word)
+    or glossary.is_denial(word)
+    or glossary.is_caveat(word)
+    or (marks.has(':') and not is_empty_answer(marks + after.first_chars(1)))
 }

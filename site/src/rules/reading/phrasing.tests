@@ -5,7 +5,8 @@ import ../glossary { Glossary }
 import ../helpers { facts_in, from_cell, lesson }
 import ../sheet
 import ../terms { Term, Terms }
-import ./tokens { is_run, words_of }
+import ./reading
+import ./tokens { is_run }
 
 // Many of these end in a word that another begins with, or that would make a phrase with it.
 table Remark      | text: Str             | meant: Term?         | needs_lesson: Bool {
@@ -35,7 +36,7 @@ table Remark      | text: Str             | meant: Term?         | needs_lesson:
   line_three      | "3"                   | none                 | false
 }
 
-fn phrase_for(text: Str) -> Text { reading.phrase_in(text, 0, words_of(text).size) }
+fn phrase_for(text: Str) -> Text { phrase_in(text, 0, words_of(text).size) }
 
 fn lessons_for(remarks: [Remark]) -> Glossary {
   var taught = Glossary()
@@ -161,7 +162,7 @@ test "only a lesson that has all that a caveat may cover settles it" {
   for from in 0..words.size {
     for to in from + 1..=words.size {
       var taught = lesson(phrase_for("Parking{caveat.text}"), [])
-      taught[reading.phrase_in(covered, from, to)] = []
+      taught[phrase_in(covered, from, to)] = []
       expect facts_in("DBL, {covered}, HB", taught: taught).unread.is_empty()
         == (from == 0 and to == words.size)
     }
@@ -243,8 +244,8 @@ test "a colon that comes after something else than the caveat makes no run" {
 fn can_be_taught(run: Piece, text: Str, lessons: Glossary) -> Bool {
   for from in reverse 0..=run.from {
     for to in run.to..=words_of(text).size {
-      phrase = reading.phrase_in(text, from, to)
-      if glossary.only_qualifies(phrase) or not reading.is_one_phrase(text, from, to) { continue }
+      phrase = phrase_in(text, from, to)
+      if glossary.only_qualifies(phrase) or not is_one_phrase(text, from, to) { continue }
       var taught = copy lessons
       taught[phrase] = []
       if reading.read(text, taught)

@@ -1,7 +1,9 @@
+import unicode
 import ../facts { Facts }
 import ../helpers { facts_in, lesson, unread_in }
 import ../selection { Selection }
-import ../terms { Terms }
+import ../terms { Term, Terms }
+import ./phrasing
 import ./tokens { words_of }
 
 fn terms_in(text: Str, taught: Glossary = Glossary()) -> List<Term> {
@@ -194,7 +196,7 @@ test "only a lesson that has both sides settles a denial" (denial: Said, gap: Ga
   for from in 0..words.size {
     for to in from + 1..=words.size {
       var taught = lessons_for_sayings()
-      taught[phrase_in(text, from, to)] = [:no_balcony]
+      taught[phrasing.phrase_in(text, from, to)] = [:no_balcony]
       is_understood = unread_in(text, taught: taught).is_empty()
       if from == 0 and to == words.size { expect is_understood }
       if from >= denial_size or to <= next_start { expect not is_understood }

@@ -69,7 +69,4 @@ fn split_run(text: Str, of_separators: Bool) -> (Str, Str) {
   (text[..size], text[size..])
 }
 
-// Whether a slash or a plus sign joins this word to the one before, and no comma comes first.
-pub fn Token.has_joining_mark(self) -> Bool { @gap.bytes.cut(',').0.any(c => c is '/' | '+') }
-
 pub fn words_of(text: Str) -> List<Text> { tokens_of(text).map(token => token.word) }
