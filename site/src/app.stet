@@ -15,8 +15,8 @@ import ./output/mappings { Mappings }
 import ./queue/cursor
 import ./queue/queue { Queue }
 import ./rules/desk
-import ./rules/glossary
 import ./rules/intake
+import ./rules/reading/qualifiers
 import ./rules/sample
 import ./screens { Screen }
 import ./state
@@ -51,7 +51,7 @@ claim never uses desk.Desk.rename_supplier except [rename_dialog.save]
 
 // A word such as NO is never taught by itself, which would leave NO SEA VIEW a sea view. The
 // dialog's preview teaches a copy of the desk, and saves nothing.
-claim before teaching.teach(_, phrase, _) { not glossary.only_qualifies(phrase) }
+claim before teaching.teach(_, phrase, _) { not qualifiers.cant_be_taught_alone(phrase) }
 
 claim never uses desk.Desk.teach except [
   teaching.teach,

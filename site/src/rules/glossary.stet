@@ -79,43 +79,3 @@ pub fn is_bed(word: Str) -> Bool { standard.get(word)?.first()?.aspect == :beds 
 pub fn only_completes(word: Str) -> Bool {
   word is "ROOM" | "RM" | "BED" | "BEDS" | "INCL" | "INCLUDED" | "RATE"
 }
-
-// Whether a word takes back what comes after it. The O is that of W/O.
-pub fn is_denial(word: Str) -> Bool {
-  word is "NO" | "NON" | "NOT" | "WITHOUT" | "O" | "SIN" | "OHNE" | "SANS"
-}
-
-// Whether a word takes back what came before it, or puts that in doubt.
-pub fn is_caveat(word: Str) -> Bool {
-  word is "NOT" | "EXCL" | "EXCLUDED" | "OPTIONAL" | "EXTRA" | "REQUEST" | "REQ" | "RQ"
-    or word is "AVAILABILITY" | "AVAILABLE" | "POSSIBLE"
-}
-
-fn is_qualifier(word: Str) -> Bool {
-  is_denial(word)
-    or is_caveat(word)
-    or word is "INCL" | "INCLUDED" | "AND" | "OR" | "ON" | "SUBJECT" | "TO"
-    or word is "PARTIAL" | "SIDE" | "LIMITED" | "SHARED"
-}
-
-// These are harmless by themselves, but are no more than the rest of a qualifier when they're with
-// one, as in NOT GUARANTEED.
-pub fn is_companion(word: Str) -> Bool {
-  word is "GUARANTEED" | "CONFIRMED" | "INC" | "UPON" | "BY" | "ONLY" | "IF" | "WHEN" | "WHERE"
-    or word is "AT" | "FOR" | "AN" | "CHARGE" | "COST" | "FEE"
-}
-
-pub fn is_listed(word: Str) -> Bool { is_qualifier(word) or is_companion(word) }
-
-// Whether a phrase only changes the words beside it, as NO and ON REQUEST do. Giving it a meaning
-// of its own would leave "NO SEA VIEW" reading as a sea view.
-pub fn only_qualifies(phrase: Str) -> Bool { only_qualify(words_in(phrase)) }
-
-pub fn only_qualify(words: [Str]) -> Bool {
-  for at, word in words {
-    begins_without = word == "W" and words.get(at + 1) == "O"
-    if not (is_listed(word) or begins_without) { return false }
-  }
-
-  words.any(is_qualifier)
-}

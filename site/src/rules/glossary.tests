@@ -6,27 +6,6 @@ test "no phrase is given two meanings" {
   expect standard.size == listed + fillers.split_text(", ").list().size + with_two_terms
 }
 
-test "a qualifier needs the word that it changes" {
-  expect only_qualifies("NO") and only_qualifies("ON REQUEST") and only_qualifies("NOT INCLUDED")
-  expect not only_qualifies("SV ON REQUEST")
-}
-
-test "no word that takes a promise back can be taught by itself" {
-  denials = "NON, NOT, EXCL, EXCLUDED, SIN, OHNE, SANS, NOT INCL"
-  doubts =
-    "OR, RQ, REQUEST, SUBJECT TO AVAILABILITY, OPTIONAL, EXTRA, PARTIAL, SIDE, LIMITED, SHARED"
-  for phrase in "{denials}, {doubts}".split_text(", ") { expect only_qualifies(phrase) }
-}
-
-test "a slash or a plus sign between qualifiers doesn't let them be taught by themselves" {
-  expect only_qualifies(each("W/O", "ON/REQUEST", "NOT+INCLUDED", "NO//NOT"))
-}
-
-test "no way to begin a denial can be taught by itself, though the W of W/BALC can" {
-  expect only_qualifies(each("NO", "WITHOUT", "W O"))
-  expect not only_qualifies("W") and not only_qualifies("W O TERR")
-}
-
 // A second account of the glossary, which doesn't name its terms. First each short form is spelled
 // out, and then the plain words are matched with the label that an agent sees.
 table spelled_out(word: Str) -> Text {
@@ -141,26 +120,4 @@ test "no standard phrase ends where a denial begins" {
   for phrase, _ in standard {
     expect phrase.words().list().last() is some(word) and word is not "NO" | "WITHOUT" | "W" | "O"
   }
-}
-
-test "no caveat can be taught by itself, however it's put together" {
-  ways = [
-    ("NOT, NON", "GUARANTEED, AVAILABLE, CONFIRMED, INCLUDED, INC"),
-    ("ON, UPON, BY, ONLY ON, AVAILABLE ON", "REQUEST, REQ, RQ, REQUEST ONLY"),
-    ("IF, WHEN, WHERE", "AVAILABLE, POSSIBLE"),
-    ("SUBJECT TO, ON, UPON", "AVAILABILITY"),
-    ("EXTRA, AT EXTRA, FOR AN EXTRA, AT AN EXTRA", "CHARGE, COST, FEE"),
-  ]
-  for (fronts, backs) in ways {
-    for front in fronts.split_text(", ") {
-      for back in backs.split_text(", ") {
-        expect (front, back, only_qualifies("{front} {back}")) == (front, back, true)
-        expect not only_qualifies("SV {front} {back}")
-      }
-    }
-  }
-}
-
-test "a word that takes nothing back by itself can still be taught" {
-  expect not only_qualifies(each("GUARANTEED", "ONLY", "FEE", "INC"))
 }

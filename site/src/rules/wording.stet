@@ -2,7 +2,7 @@
 import ./compare { Outcome }
 import ./desk { Room }
 import ./facts { Facts }
-import ./glossary
+import ./reading/qualifiers
 import ./reading/tokens { is_run, words_of }
 import ./review { Candidate, Status }
 import ./terms { Aspect, Term, Terms }
@@ -105,8 +105,8 @@ fn doubts(facts: Facts, room: Room) -> List<Text> {
 }
 
 fn doubt_about(run: Str) -> Text {
-  is_denial = words_of(run).any(word => glossary.is_denial(word))
-  doubt = if is_denial { "how far the denial reaches" } else { "which words go together" }
+  has_negation = words_of(run).any(word => qualifiers.is_negation(word))
+  doubt = if has_negation { "how far the denial reaches" } else { "which words go together" }
   "It isn't clear {doubt} in “{run}”."
 }
 

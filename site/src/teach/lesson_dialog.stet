@@ -5,6 +5,7 @@ import widgets/dialog
 import ../rules/desk { Desk }
 import ../rules/effects { Effect }
 import ../rules/glossary { Glossary }
+import ../rules/reading/qualifiers
 import ../rules/reading/reading
 import ../rules/sample
 import ../rules/selection { Selection }
@@ -66,7 +67,7 @@ fn obstacle_to(subject: Subject, desk: Desk) -> Text? {
   }
 
   selection = subject.selection
-  if glossary.only_qualifies(selection.phrase()) {
+  if qualifiers.cant_be_taught_alone(selection.phrase()) {
     return "{selection.phrase()} changes the words beside it. Select those too, and teach them together."
   }
 

@@ -10,7 +10,7 @@ pub spec fn is_number(word: Str) -> Bool {
   word != "" and every c in word.bytes { '0' <= c <= '9' }
 }
 
-spec fn is_denial(word: Str) -> Bool {
+spec fn is_negation(word: Str) -> Bool {
   word is "NO" | "NON" | "NOT" | "O" | "OHNE" | "SANS" | "SIN" | "WITHOUT"
 }
 
@@ -20,7 +20,7 @@ spec fn is_caveat(word: Str) -> Bool {
 }
 
 spec fn is_qualifier(word: Str) -> Bool {
-  is_denial(word)
+  is_negation(word)
     or is_caveat(word)
     or word is "AND" | "INCL" | "INCLUDED" | "LIMITED" | "ON" | "OR" | "PARTIAL" | "SHARED"
     or word is "SIDE" | "SUBJECT" | "TO"
@@ -82,7 +82,7 @@ pub spec fn parts(tokens: [Token], from: Int, at: Int, to: Int) -> Bool {
       and not (is_number(tokens[at].word)
         or reading_spec.is_joined(tokens, at)
         or answers_no(tokens[at])
-        or leads_into_list(tokens, at, at + 1)))
+        or leads_to_caveat_colon(tokens, at, at + 1)))
     or (only_qualify(tokens, from, at) and apart(tokens, from) <= apart(tokens, at))
     or (only_qualify(tokens, at, to) and apart(tokens, to) < apart(tokens, at))
 }
@@ -121,7 +121,7 @@ pub spec fn has_caveat_colon(tokens: [Token], from: Int, to: Int) -> Bool {
 spec fn is_listed(word: Str) -> Bool { is_qualifier(word) or is_companion(word) }
 
 // Such a colon follows the words `from..to`, or follows more listed words that run on from them.
-pub spec fn leads_into_list(tokens: [Token], from: Int, to: Int) -> Bool {
+pub spec fn leads_to_caveat_colon(tokens: [Token], from: Int, to: Int) -> Bool {
   0 < to and any colon in to..tokens.size {
     has_caveat_colon(tokens, from, colon) and every at in to..colon {
       is_near(tokens, at) and is_listed(tokens[at - 1].word) and is_listed(tokens[at].word)
@@ -142,11 +142,11 @@ pub spec fn is_headed_by_caveat(tokens: [Token], at: Int) -> Bool {
   any caveat in 0..at { begins_heading(tokens, caveat, at) }
 }
 
-// If a caveat headed the word at `colon`, the piece that it begins in would lead into a list. This
-// looks for that piece from the one at `at` backward.
+// If a caveat headed the word at `colon`, the piece that it begins in would lead to its colon.
+// This looks for that piece from the one at `at` backward.
 pub proof fn no_caveat_is_passed(tokens: [Token], pieces: [Piece], at: Size, colon: Int) {
   require reading_spec.covers(pieces, tokens.size) and at < pieces.size and pieces[at].to <= colon
-  require every piece in pieces { not leads_into_list(tokens, piece.from, piece.to) }
+  require every piece in pieces { not leads_to_caveat_colon(tokens, piece.from, piece.to) }
   claim every caveat in 0..pieces[at].to { not begins_heading(tokens, caveat, colon) }
 
   if at > 0 { no_caveat_is_passed(tokens, pieces, at - 1, colon) }
@@ -155,10 +155,10 @@ pub proof fn no_caveat_is_passed(tokens: [Token], pieces: [Piece], at: Size, col
   }
 }
 
-// A denial or an OR comes just before the word at `at`. An O only counts as that of W/O.
+// A negation or an OR comes just before the word at `at`. An O only counts as that of W/O.
 pub spec fn is_led_into(tokens: [Token], at: Int) -> Bool {
   is_near(tokens, at)
-    and (is_denial(tokens[at - 1].word) or tokens[at - 1].word == "OR")
+    and (is_negation(tokens[at - 1].word) or tokens[at - 1].word == "OR")
     and (tokens[at - 1].word != "O" or (at > 1 and tokens[at - 2].word == "W"))
 }
 
@@ -176,7 +176,7 @@ pub spec fn splits_a_phrase(tokens: [Token], left: Piece, right: Piece) -> Bool 
 // These are all the reasons for which two neighboring pieces can't be read apart.
 pub spec fn are_tangled(tokens: [Token], left: Piece, right: Piece) -> Bool {
   reaches_back(tokens, right.from, right.to)
-    or leads_into_list(tokens, left.from, left.to)
+    or leads_to_caveat_colon(tokens, left.from, left.to)
     or (right.source != :unread and right.from < tokens.size and answers_no(tokens[right.from]))
     or (right.source == :taught and only_qualify(tokens, right.from, right.to))
     or (left.source == :taught

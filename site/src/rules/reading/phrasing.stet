@@ -5,6 +5,7 @@ import ../for_proofs/phrasing_spec
 import ../for_proofs/reading_spec
 import ../glossary
 import ./pieces { Piece }
+import ./qualifiers
 import ./tokens { Token, last_marks, tokens_of, words_of }
 
 // How far the word at `at` stands from the one before it. A space or a hyphen is 0, a comma, a
@@ -33,13 +34,6 @@ fn is_number(word: Str) -> Bool {
   claim result == phrasing_spec.is_number(word)
 
   word != "" and word.bytes.all(c => c.is_digit())
-}
-
-pub fn only_qualify(tokens: [Token], from: Size, to: Size) -> Bool {
-  require from <= to <= tokens.size
-  claim result == phrasing_spec.only_qualify(tokens, from, to)
-
-  glossary.only_qualify(tokens[from..to].map(token => token.word[..]))
 }
 
 // Whether the words `from..to` may be read as one phrase. A mark may part a phrase's words, as in
@@ -72,8 +66,11 @@ fn is_cut(tokens: [Token], from: Size, to: Int) -> Bool {
     }
 
     // In "SEA VIEW: NO, BALCONY" the NO is about the view, and in "PETS, NO SEA VIEW" it is too.
-    if inside >= distance(tokens, from) and only_qualify(tokens, from, at) { return true }
-    if inside > distance(tokens, to) and only_qualify(tokens, at, to) { return true }
+    if inside >= distance(tokens, from) and qualifiers.only_qualify(tokens, from, at) {
+      return true
+    }
+
+    if inside > distance(tokens, to) and qualifiers.only_qualify(tokens, at, to) { return true }
   }
 
   false
@@ -87,7 +84,7 @@ fn may_follow_number(tokens: [Token], at: Size) -> Bool {
   is_number(tokens[at].word)
     or is_joined_on(tokens, at)
     or may_answer(tokens[at])
-    or leads_into_list(tokens, at, at + 1)
+    or leads_to_caveat_colon(tokens, at, at + 1)
 }
 
 // A standard phrase stops at a choice of beds, at an empty answer, and at the slash of 2/DBL.
@@ -115,16 +112,16 @@ pub fn may_answer(token: Token) -> Bool {
 }
 
 // In BALCONY. ON REQUEST: SEA VIEW, the caveat may be about either. It may be several pieces, as ON
-// REQUEST is until it's taught, and then each of them leads into what follows.
-pub fn leads_into_list(tokens: [Token], from: Size, to: Size) -> Bool {
+// REQUEST is until it's taught, and then each of them leads to its colon.
+pub fn leads_to_caveat_colon(tokens: [Token], from: Size, to: Size) -> Bool {
   require from < to
-  claim result == phrasing_spec.leads_into_list(tokens, from, to)
+  claim result == phrasing_spec.leads_to_caveat_colon(tokens, from, to)
 
   for at in to..tokens.size {
     if has_caveat_colon(tokens, from, at) { return true }
     is_same_caveat = distance(tokens, at) == 0
-      and glossary.is_listed(tokens[at - 1].word)
-      and glossary.is_listed(tokens[at].word)
+      and qualifiers.is_listed(tokens[at - 1].word)
+      and qualifiers.is_listed(tokens[at].word)
     if not is_same_caveat { return false }
   }
 
@@ -140,9 +137,9 @@ fn has_caveat_colon(tokens: [Token], from: Size, to: Size) -> Bool {
   if to > from + 1 and tokens[to - 1].word == "NO" { return true }
   for at in reverse from..to {
     word = tokens[at].word
-    if glossary.is_caveat(word) { return true }
+    if qualifiers.is_caveat(word) { return true }
     is_not_included = word is "INCL" | "INCLUDED" and at > 0 and tokens[at - 1].word == "NOT"
-    if not (is_not_included or glossary.is_companion(word)) { return false }
+    if not (is_not_included or qualifiers.is_companion(word)) { return false }
   }
 
   false
@@ -205,7 +202,7 @@ pub fn phrase_in(text: Str, from: Int, to: Int) -> Text { form_of(tokens_of(text
 pub fn needs_bar(before: Str, after: Str) -> Bool {
   (word, marks) = (words_of(before).last() else "", last_marks(before))
   is_number(word)
-    or glossary.is_denial(word)
-    or glossary.is_caveat(word)
+    or qualifiers.is_negation(word)
+    or qualifiers.is_caveat(word)
     or (marks.has(':') and not is_empty_answer(marks + after.first_chars(1)))
 }

@@ -245,7 +245,7 @@ fn can_be_taught(run: Piece, text: Str, lessons: Glossary) -> Bool {
   for from in reverse 0..=run.from {
     for to in run.to..=words_of(text).size {
       phrase = phrase_in(text, from, to)
-      if glossary.only_qualifies(phrase) or not is_one_phrase(text, from, to) { continue }
+      if qualifiers.cant_be_taught_alone(phrase) or not is_one_phrase(text, from, to) { continue }
       var taught = copy lessons
       taught[phrase] = []
       if reading.read(text, taught)

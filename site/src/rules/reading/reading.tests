@@ -4,6 +4,7 @@ import ../helpers { facts_in, lesson, unread_in }
 import ../selection { Selection }
 import ../terms { Term, Terms }
 import ./phrasing
+import ./qualifiers
 import ./tokens { words_of }
 
 fn terms_in(text: Str, taught: Glossary = Glossary()) -> List<Term> {
@@ -120,7 +121,7 @@ test "every standard phrase reads back whole, and none that promises something o
   for phrase, terms in glossary.standard {
     whole = Piece { phrase, source: :standard, terms, from: 0, to: phrase.words().list().size }
     expect read(phrase, Glossary()) == [whole]
-    expect terms.is_empty() or not glossary.only_qualifies(phrase)
+    expect terms.is_empty() or not qualifiers.cant_be_taught_alone(phrase)
   }
 }
 

@@ -4,6 +4,7 @@ import ../for_proofs/reading_spec
 import ../glossary
 import ./phrasing
 import ./pieces { Piece }
+import ./qualifiers
 import ./tokens { Token }
 
 // Two parts that can't safely be read apart become one unread piece.
@@ -19,14 +20,14 @@ pub fn with_tangles(tokens: [Token], parts: [Piece]) -> List<Piece> {
   }
 
   claim every piece in result {
-    not phrasing_spec.leads_into_list(tokens, piece.from, piece.to)
+    not phrasing_spec.leads_to_caveat_colon(tokens, piece.from, piece.to)
   }
 
   var pieces = List<Piece>()
   for at, part in parts {
     invariant reading_spec.covers(pieces, if at == 0 { 0 } else { parts[at - 1].to })
     invariant every done in 0..pieces.size - 1 {
-      not phrasing_spec.leads_into_list(tokens, pieces[done].from, pieces[done].to)
+      not phrasing_spec.leads_to_caveat_colon(tokens, pieces[done].from, pieces[done].to)
     }
 
     var piece = copy part
@@ -37,7 +38,7 @@ pub fn with_tangles(tokens: [Token], parts: [Piece]) -> List<Piece> {
 
       invariant parts.has(piece) or reading_spec.is_tangle(piece, tokens, parts)
       invariant every done in 0..pieces.size - 1 {
-        not phrasing_spec.leads_into_list(tokens, pieces[done].from, pieces[done].to)
+        not phrasing_spec.leads_to_caveat_colon(tokens, pieces[done].from, pieces[done].to)
       }
 
       piece = unread_run(tokens, [before, piece])
@@ -57,7 +58,7 @@ fn are_tangled(tokens: [Token], left: Piece, right: Piece) -> Bool {
 
   if is_taught_alone(tokens, left) or is_taught_alone(tokens, right) { return true }
   if right.source != :unread and phrasing.may_answer(tokens[right.from]) { return true }
-  if reaches_back(tokens, right) or phrasing.leads_into_list(tokens, left.from, left.to) {
+  if reaches_back(tokens, right) or phrasing.leads_to_caveat_colon(tokens, left.from, left.to) {
     return true
   }
 
@@ -66,7 +67,7 @@ fn are_tangled(tokens: [Token], left: Piece, right: Piece) -> Bool {
 
 // The page refuses a lesson for NOT GUARANTEED alone, but saved work may have one.
 fn is_taught_alone(tokens: [Token], piece: Piece) -> Bool {
-  piece.source == :taught and phrasing.only_qualify(tokens, piece.from, piece.to)
+  piece.source == :taught and qualifiers.only_qualify(tokens, piece.from, piece.to)
 }
 
 // In SEA VIEW AND BALCONY ON REQUEST, the view may be on request too.
@@ -75,16 +76,14 @@ fn reaches_back(tokens: [Token], piece: Piece) -> Bool {
 
   if not (0 < piece.from < piece.to <= tokens.size) { return false }
   after_first = tokens[piece.from + 1..piece.to]
-  (after_first.any(token => glossary.is_caveat(token.word)) or after_first.last()?.word == "NO")
+  (after_first.any(token => qualifiers.is_caveat(token.word)) or after_first.last()?.word == "NO")
     and phrasing.is_joined_on(tokens, piece.from)
 }
 
 // In PETS NO SV, nothing shows whether the NO is about the pets or the view.
-fn leads_on(tokens: [Token], at: Int) -> Bool {
-  if phrasing.distance(tokens, at) != 0 { return false }
-  word = tokens[at - 1].word
-  if word == "O" { return at > 1 and tokens[at - 2].word == "W" }
-  word == "OR" or glossary.is_denial(word)
+fn leads_on(tokens: [Token], at: Size) -> Bool {
+  phrasing.distance(tokens, at) == 0
+    and (tokens[at - 1].word == "OR" or qualifiers.negates(tokens, at - 1))
 }
 
 // A lesson for EN would leave EN SUITE a suite. One that speaks of the same aspect does no such
@@ -128,7 +127,7 @@ pub fn with_open_denials(tokens: [Token], parts: [Piece]) -> List<Piece> {
 
     first_end = phrase_end(tokens, parts, at)
     var end = first_end
-    if denies(tokens, parts[at].from, parts[first_end - 1].to) {
+    if has_denial(tokens, parts[at].from, parts[first_end - 1].to) {
       while end < parts.size and phrasing.is_joined_on(tokens, parts[end].from) {
         invariant first_end <= end <= parts.size
         invariant end == first_end or reading_spec.is_joined(tokens, parts[first_end - 1].to)
@@ -171,32 +170,21 @@ fn phrase_end(tokens: [Token], parts: [Piece], from: Size) -> Size {
   }
 
   var end = from + 1
-  while end < parts.size and only_begins_denial(tokens[parts[end - 1].from..parts[end - 1].to]) {
+  while end < parts.size
+      and qualifiers.only_begin_denial(tokens, parts[end - 1].from, parts[end - 1].to) {
     end += 1
   }
 
   end
 }
 
-// Whether what's denied is still to come. W/O is read as two words.
-fn only_begins_denial(phrase: [Token]) -> Bool {
-  match phrase {
-    [only] => only.word is "NO" | "WITHOUT" | "W" | "O"
-    [first, second] => first.word == "W" and second.word == "O"
-    else => false
-  }
-}
-
 // A denial is NO, WITHOUT or W/O with a word after it. A taught phrase may have others in front.
-fn denies(tokens: [Token], from: Size, to: Size) -> Bool {
+fn has_denial(tokens: [Token], from: Size, to: Size) -> Bool {
   require to <= tokens.size
   claim result == reading_spec.has_denial(tokens, from, to)
 
   for at in from..to - 1 {
-    word = tokens[at].word
-    if word is "NO" | "WITHOUT" or (word == "O" and at > 0 and tokens[at - 1].word == "W") {
-      return true
-    }
+    if qualifiers.begins_denial(tokens, at) { return true }
   }
 
   false
