@@ -6,9 +6,10 @@ import ../terms { Term }
 import ./parties
 import ./phrasing
 import ./pieces { Piece }
-import ./tokens { Token }
+import ./tokens { Token, spelled }
 
-const max_standard_words = 4
+const max_glossary_words = 4
+const max_standard_words = max(max_glossary_words, parties.max_words)
 
 pub fn look_up(tokens: [Token], taught: Glossary) -> List<Piece> {
   claim reading_spec.is_look_up(result, tokens, taught)
@@ -36,46 +37,47 @@ fn piece_at(tokens: [Token], from: Size, taught: Glossary) -> Piece {
   claim reading_spec.keeps_beds_apart(result, tokens)
 
   if longest_lesson(tokens, from, taught) is some(piece) { return piece }
-  if longest_party(tokens, from, taught) is some(piece) { return piece }
 
   for to in reverse from + 1..=min(tokens.size, from + max_standard_words) {
     invariant to > from or not glossary.standard.has(tokens[from].word)
+    invariant to > from
+      or every party: Term { not reading_spec.is_party(tokens, from, from + 1, party) }
 
-    phrase = tokens[from..to].map(token => token.word[..]).join(" ")
-    terms = glossary.standard.get(phrase) else continue
+    piece = standard_piece(tokens, from, to) else continue
     if phrasing.holds_together(tokens, from, to) and not is_interrupted(tokens, from, to, taught) {
-      return Piece { phrase, source: :standard, terms, from, to }
+      return piece
     }
   }
 
   Piece { phrase: tokens[from].word, source: :unread, from, to: from + 1 }
 }
 
-// A party is a standard phrase, though no glossary could list every way to write one.
-fn longest_party(tokens: [Token], from: Size, taught: Glossary) -> Piece? {
-  require from < tokens.size
+// The words `from..to` as a standard phrase, whatever marks are between them. A party is one,
+// though no glossary could list every way to write it.
+fn standard_piece(tokens: [Token], from: Size, to: Size) -> Piece? {
+  require from < to <= tokens.size
   claim if result is some(piece) {
-    from == piece.from < piece.to <= tokens.size
+    piece.from == from
+      and piece.to == to
       and piece.source == :standard
-      and piece.phrase == reading_spec.spelled(tokens, from, piece.to)
-      and piece.terms.size == 1
-      and reading_spec.is_party(tokens, from, piece.to, piece.terms[0])
-      and phrasing_spec.is_one_phrase(tokens, from, piece.to)
-      and reading_spec.keeps_beds_apart(piece, tokens)
-      and every at in from + 1..piece.to { not reading_spec.has_lesson(tokens, at, at, taught) }
+      and piece.phrase == reading_spec.spelled(tokens, from, to)
+      and (glossary.standard.get(piece.phrase) == piece.terms
+        or (piece.terms.size == 1 and reading_spec.is_party(tokens, from, to, piece.terms[0])))
   } else {
-    every party: Term { not reading_spec.is_party(tokens, from, from + 1, party) }
+    every party: Term { not reading_spec.is_party(tokens, from, to, party) }
   }
 
-  for to in reverse from + 1..=min(tokens.size, from + parties.max_words) {
-    party = parties.party_in(tokens[from..to]) else continue
-    if phrasing.holds_together(tokens, from, to) and not is_interrupted(tokens, from, to, taught) {
-      phrase = tokens[from..to].map(token => token.word[..]).join(" ")
-      return Piece { phrase, source: :standard, terms: [party], from, to }
-    }
+  claim if result is none and to == from + 1 { not glossary.standard.has(tokens[from].word) }
+
+  words = tokens[from..to]
+  if parties.party_in(words) is some(party) {
+    return Piece { phrase: spelled(words), source: :standard, terms: [party], from, to }
   }
 
-  none
+  if words.size > max_glossary_words { return none }
+  phrase = spelled(words)
+  terms = try glossary.standard.get(phrase)
+  Piece { phrase, source: :standard, terms, from, to }
 }
 
 // A standard phrase stops short of the next taught one. Otherwise PARTIAL SV would still be a view

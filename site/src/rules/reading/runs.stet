@@ -5,7 +5,7 @@ import ../glossary
 import ./phrasing
 import ./pieces { Piece }
 import ./qualifiers
-import ./tokens { Token }
+import ./tokens { Token, spelled }
 
 // Two parts that can't safely be read apart become one unread piece.
 pub fn with_tangles(tokens: [Token], parts: [Piece]) -> List<Piece> {
@@ -92,8 +92,7 @@ fn frees_a_promise(tokens: [Token], left: Piece, right: Piece) -> Bool {
   require 0 < left.to < right.to <= tokens.size
   claim result == phrasing_spec.splits_a_phrase(tokens, left, right)
 
-  phrase = tokens[left.to - 1..right.to].map(token => token.word[..]).join(" ")
-  whole = glossary.standard.get(phrase) else return false
+  whole = glossary.standard.get(spelled(tokens[left.to - 1..right.to])) else return false
   phrasing.holds_together(tokens, left.to - 1, right.to)
     and right.terms.any(
       term => not whole.any(meant => meant.keeps(term))

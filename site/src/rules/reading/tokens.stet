@@ -19,6 +19,9 @@ pub data Token { gap: Text, word: Text }
 
 pub fn tokens_of(text: Str) -> List<Token> { split(text).0 }
 
+// The words with a space between each two, as the standard glossary has them.
+pub fn spelled(tokens: [Token]) -> Text { tokens.map(token => token.word[..]).join(" ") }
+
 // The separators after the last word.
 pub fn last_marks(text: Str) -> Text { split(text).1 }
 
