@@ -37,7 +37,7 @@ view Word(piece: Piece, on.teach) {
     class="plain word"
     aria-label="{piece.phrase}: {meaning}"
     data-source={piece.source.name}
-    data-aspect={if piece.is_unanswered { none } else { piece.terms.first()?.aspect }}
+    data-aspect={if piece.role == :statement { piece.terms.first()?.aspect } else { none }}
     data-tip={tip(piece.source)}
     on.click={on.teach()}
   >
@@ -51,7 +51,7 @@ view Word(piece: Piece, on.teach) {
 
 fn meaning_of(piece: Piece) -> Text {
   if piece.source == :unread { return "Teach this" }
-  if piece.is_unanswered { "Left unanswered" } else { wording.meaning(piece.terms) }
+  if piece.role == :statement { wording.meaning(piece.terms) } else { "Left unanswered" }
 }
 
 table tip(source: Source) -> Literal {

@@ -172,7 +172,7 @@ pub proof fn no_party_is_too_small(facts: Facts, promises: Terms, party: Term) {
 // Whatever has been answered since, an offer that was described as a single is only sold as a room
 // for two or more if its supplier has named a party that large.
 pub proof fn no_single_is_sold_to_two(pieces: [Piece], answers: Terms, promises: Terms) {
-  require any piece in pieces { not piece.is_unanswered and piece.terms.has(:single) }
+  require any piece in pieces { piece.role == :statement and piece.terms.has(:single) }
 
   spec facts = facts_of(pieces, answers)
   spec is_for_two = (any promise in promises { promise.adults >= 2 })

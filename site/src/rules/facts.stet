@@ -18,14 +18,14 @@ pub data Facts {
 pub fn facts_of(pieces: [Piece], answers: Terms) -> Facts {
   // Nothing is made up or taken from an empty answer, and no unread word is passed over.
   claim every term in result.terms {
-    answers.has(term) or any piece in pieces { not piece.is_unanswered and piece.terms.has(term) }
+    answers.has(term) or any piece in pieces { piece.role == :statement and piece.terms.has(term) }
   }
 
   claim result.unread.is_empty() == every piece in pieces { piece.source != :unread }
 
   // Nothing else that was written is dropped, unless the supplier has answered for that aspect.
   claim every piece in pieces {
-    piece.is_unanswered or every term in piece.terms {
+    piece.role != :statement or every term in piece.terms {
       result.terms.has(term) or any answer in answers { answer.aspect == term.aspect }
     }
   }
@@ -76,16 +76,16 @@ fn may_be_headed_by_party(pieces: [Piece], answers: Terms) -> Bool {
 
   terms.term_for(answers, :guests) is none
     and pieces.any(
-      piece => piece.may_be_heading and terms.term_for(piece.terms, :guests) is not none
+      piece => piece.role == :blank_or_heading and terms.term_for(piece.terms, :guests) is not none
     )
 }
 
 fn terms_written(pieces: [Piece]) -> List<Term> {
   claim every term: Term {
-    result.has(term) == any piece in pieces { not piece.is_unanswered and piece.terms.has(term) }
+    result.has(term) == any piece in pieces { piece.role == :statement and piece.terms.has(term) }
   }
 
-  pieces.filter(piece => not piece.is_unanswered).flat_map(piece => piece.terms)
+  pieces.filter(piece => piece.role == :statement).flat_map(piece => piece.terms)
 }
 
 fn aspects_in_doubt(doubted: [Term], answers: Terms) -> List<Aspect> {

@@ -83,7 +83,7 @@ pub spec fn is_party(words: [Token], party: Term) -> Bool {
 pub spec fn says(pieces: [Piece], answers: [Term], term: Term) -> Bool {
   opaque
 
-  answers.has(term) or any piece in pieces { not piece.is_unanswered and piece.terms.has(term) }
+  answers.has(term) or any piece in pieces { piece.role == :statement and piece.terms.has(term) }
 }
 
 // The offer names no party, and says single as well as another bed, in its description or an
@@ -100,7 +100,7 @@ pub spec fn is_single_with_another_bed(pieces: [Piece], answers: [Term]) -> Bool
 // A phrase that names a party has an empty answer and then a word, and no party has been recorded.
 pub spec fn has_party_as_heading(pieces: [Piece], answers: [Term]) -> Bool {
   (any piece in pieces {
-    piece.may_be_heading and any term in piece.terms { term.aspect == :guests }
+    piece.role == :blank_or_heading and any term in piece.terms { term.aspect == :guests }
   }) and every answer in answers { answer.aspect != :guests }
 }
 

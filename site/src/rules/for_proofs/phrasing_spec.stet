@@ -192,6 +192,10 @@ pub spec fn has_empty_answer(tokens: [Token], end: Str, piece: Piece) -> Bool {
   }
 }
 
+pub spec fn has_word_after_empty_answer(tokens: [Token], piece: Piece) -> Bool {
+  any at in piece.from + 1..min(piece.to + 1, tokens.size) { is_empty_answer(tokens[at].gap) }
+}
+
 // The right piece only rounds off the left one, or a slash makes them a choice in one aspect.
 pub spec fn are_one_label(tokens: [Token], left: Piece, right: Piece) -> Bool {
   if right.phrase is "BED" | "BEDS" | "INCL" | "INCLUDED" | "RATE" | "RM" | "ROOM" {

@@ -1,7 +1,7 @@
 // What makes a reading true to a description. Only claims use this, and it calls none of the
 // reader's code, so a slip in one of the two shows up as a claim that can't be proved.
 import ../glossary { Glossary }
-import ../reading/pieces { Piece }
+import ../reading/pieces { Piece, Role }
 import ../reading/tokens { Token }
 import ../terms { Term }
 import ./parties_spec
@@ -210,23 +210,26 @@ pub spec fn is_open_denial(piece: Piece, tokens: [Token]) -> Bool {
 }
 
 // The piece at `at` is understood, and has an empty answer of its own or shares the next one's.
-pub spec fn is_unanswered(pieces: [Piece], at: Int, tokens: [Token], end: Str) -> Bool {
+spec fn is_unanswered(pieces: [Piece], at: Int, tokens: [Token], end: Str) -> Bool {
   0 <= at < pieces.size
     and pieces[at].source != :unread
     and (phrasing_spec.has_empty_answer(tokens, end, pieces[at])
       or (at + 1 < pieces.size
-        and pieces[at + 1].is_unanswered
+        and pieces[at + 1].role != :statement
         and phrasing_spec.are_one_label(tokens, pieces[at], pieces[at + 1])))
 }
 
 // The same, where that answer stands before a word, and not at the description's end.
-pub spec fn may_be_heading(pieces: [Piece], at: Int, tokens: [Token]) -> Bool {
+spec fn may_be_heading(pieces: [Piece], at: Int, tokens: [Token]) -> Bool {
   0 <= at < pieces.size
     and pieces[at].source != :unread
-    and ((any word in pieces[at].from + 1..min(pieces[at].to + 1, tokens.size) {
-      phrasing_spec.is_empty_answer(tokens[word].gap)
-    })
+    and (phrasing_spec.has_word_after_empty_answer(tokens, pieces[at])
       or (at + 1 < pieces.size
-        and pieces[at + 1].may_be_heading
+        and pieces[at + 1].role == :blank_or_heading
         and phrasing_spec.are_one_label(tokens, pieces[at], pieces[at + 1])))
+}
+
+pub spec fn role(pieces: [Piece], at: Int, tokens: [Token], end: Str) -> Role {
+  if may_be_heading(pieces, at, tokens) { return :blank_or_heading }
+  if is_unanswered(pieces, at, tokens, end) { :blank_field } else { :statement }
 }

@@ -1,50 +1,42 @@
 // The reader's last step, which marks each phrase that has an empty answer, as in `Sea view: -`.
 import ../for_proofs/reading_spec
 import ./phrasing
-import ./pieces { Piece }
+import ./pieces { Piece, Role }
 import ./tokens { Token }
 
 // `end` has the marks after the last word.
 pub fn with_empty_answers(tokens: [Token], end: Str, parts: [Piece]) -> List<Piece> {
   proved require reading_spec.covers(parts, tokens.size)
   claim result.size == parts.size and every at, piece in result {
-    piece == Piece {
-      ..parts[at],
-      is_unanswered: reading_spec.is_unanswered(result, at, tokens, end),
-      may_be_heading: reading_spec.may_be_heading(result, at, tokens),
-    }
+    piece == Piece { ..parts[at], role: reading_spec.role(result, at, tokens, end) }
   }
 
   var pieces: List<Piece> = copy parts
   for at in reverse 0..parts.size {
     invariant pieces.size == parts.size and every other, piece in pieces {
-      parts[other] == Piece {
-        ..piece,
-        is_unanswered: parts[other].is_unanswered,
-        may_be_heading: parts[other].may_be_heading,
-      }
+      parts[other] == Piece { ..piece, role: parts[other].role }
     }
 
     invariant every done in at + 1..parts.size {
-      pieces[done].is_unanswered == reading_spec.is_unanswered(pieces, done, tokens, end)
+      pieces[done].role == reading_spec.role(pieces, done, tokens, end)
     }
 
-    invariant every done in at + 1..parts.size {
-      pieces[done].may_be_heading == reading_spec.may_be_heading(pieces, done, tokens)
-        and (pieces[done].is_unanswered or not pieces[done].may_be_heading)
-    }
-
-    shares_one = pieces.get(at + 1) is some(next)
-      and next.is_unanswered
-      and phrasing.are_one_label(tokens, parts[at], next)
-    pieces[at].is_unanswered = parts[at].source != :unread
-      and (shares_one or phrasing.has_empty_answer(tokens, end, parts[at]))
-
-    // An answer that a word follows isn't among the marks at the end.
-    pieces[at].may_be_heading = parts[at].source != :unread
-      and ((shares_one and pieces[at + 1].may_be_heading)
-        or phrasing.has_empty_answer(tokens, "", parts[at]))
+    pieces[at].role = role_of(tokens, end, parts[at], pieces.get(at + 1))
   }
 
   pieces
+}
+
+// In BREAKFAST INCLUDED: -, the BREAKFAST shares the next piece's empty answer.
+fn role_of(tokens: [Token], end: Str, piece: Piece, next: read Piece?) -> Role {
+  if piece.source == :unread { return :statement }
+  own = phrasing.own_role(tokens, end, piece)
+  if own == :statement
+      and next is some(after)
+      and after.role != :statement
+      and phrasing.are_one_label(tokens, piece, after) {
+    return after.role
+  }
+
+  own
 }

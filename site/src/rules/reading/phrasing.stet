@@ -4,7 +4,7 @@ import unicode
 import ../for_proofs/phrasing_spec
 import ../for_proofs/reading_spec
 import ../glossary
-import ./pieces { Piece }
+import ./pieces { Piece, Role }
 import ./qualifiers
 import ./tokens { Token, last_marks, tokens_of, words_of }
 
@@ -154,13 +154,16 @@ fn is_empty_answer(marks: Str) -> Bool {
   chars[colon..].any(c => c is '-' | '–' | '—' | ',' | ';' | '|')
 }
 
-// Whether one comes after any of a piece's words. `end` has the marks after the description's last.
-pub fn has_empty_answer(tokens: [Token], end: Str, piece: Piece) -> Bool {
+// What the marks after a piece's own words make of it. `end` has those after the description's
+// last.
+pub fn own_role(tokens: [Token], end: Str, piece: Piece) -> Role {
   require piece.from < piece.to <= tokens.size
-  claim result == phrasing_spec.has_empty_answer(tokens, end, piece)
+  claim (result != :statement) == phrasing_spec.has_empty_answer(tokens, end, piece)
+  claim (result == :blank_or_heading) == phrasing_spec.has_word_after_empty_answer(tokens, piece)
 
-  tokens[piece.from + 1..min(piece.to + 1, tokens.size)].any(token => is_empty_answer(token.gap))
-    or (piece.to == tokens.size and end.has(':'))
+  later = tokens[piece.from + 1..min(piece.to + 1, tokens.size)]
+  if later.any(token => is_empty_answer(token.gap)) { return :blank_or_heading }
+  if piece.to == tokens.size and end.has(':') { :blank_field } else { :statement }
 }
 
 // Whether the colon after `right` is `left`'s too, as in BREAKFAST INCLUDED: and in SV/GV:.

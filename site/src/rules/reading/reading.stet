@@ -53,11 +53,7 @@ pub fn read(text: Str, taught: Glossary) -> List<Piece> {
 
   // Each phrase that has an empty answer is marked so, and no other is.
   claim every at, piece in result {
-    piece.is_unanswered == reading_spec.is_unanswered(result, at, written, last_marks(text))
-  }
-
-  claim every at, piece in result {
-    piece.may_be_heading == reading_spec.may_be_heading(result, at, written)
+    piece.role == reading_spec.role(result, at, written, last_marks(text))
   }
 
   (tokens, end) = tokens.split(text)
