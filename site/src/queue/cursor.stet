@@ -110,7 +110,7 @@ pub fn teach(position: Size) {
 }
 
 pub fn teach_first_unread() {
-  if @current?.pieces.find_where(piece => piece.source == :unread) is some(at) { teach(at) }
+  if @current?.pieces.find_where(piece => piece.source.is_unread()) is some(at) { teach(at) }
 }
 
 pub fn add_room_like_offer() {

@@ -36,7 +36,7 @@ view Word(piece: Piece, on.teach) {
   <button
     class="plain word"
     aria-label="{piece.phrase}: {meaning}"
-    data-source={piece.source.name}
+    data-source={if piece.source.is_unread() { "unread" } else { piece.source.name }}
     data-aspect={if piece.role == :statement { piece.terms.first()?.aspect } else { none }}
     data-tip={tip(piece.source)}
     on.click={on.teach()}
@@ -50,12 +50,12 @@ view Word(piece: Piece, on.teach) {
 }
 
 fn meaning_of(piece: Piece) -> Text {
-  if piece.source == :unread { return "Teach this" }
+  if piece.source.is_unread() { return "Teach this" }
   if piece.role == :statement { wording.meaning(piece.terms) } else { "Left unanswered" }
 }
 
 table tip(source: Source) -> Literal {
-  :standard => "From the standard glossary. Click if this supplier means something else."
-  :taught   => "Taught for this supplier. Click to change it."
-  :unread   => "The offer can't be mapped until this is understood."
+  :standard                      => "From the standard glossary. Click if this supplier means something else."
+  :taught                        => "Taught for this supplier. Click to change it."
+  :unknown_word or :run_in_doubt => "The offer can't be mapped until this is understood."
 }

@@ -89,7 +89,8 @@ pub fn outcome(facts: Facts, promises: Terms, aspect: Aspect) -> Outcome {
 // party and the offer does, it names just one, with an adult's place for each that the room's beds
 // are for.
 pub spec fn is_safe_to_sell(facts: Facts, promises: [Term]) -> Bool {
-  facts.unread.is_empty()
+  facts.unknown_words.is_empty()
+    and facts.runs.is_empty()
     and not facts.needs_headcount
     and (every promise in promises {
       any term in facts.terms {
@@ -133,7 +134,7 @@ pub fn judge(facts: Facts, promises: Terms) -> Verdict {
   if Aspect.all.any(aspect => outcome(facts, promises, aspect).is_open()) { return :unclear }
 
   // An unread word could take back any of the promises, as the NO of "NO SV" does.
-  if not facts.unread.is_empty() { return :unclear }
+  if not facts.are_all_read() { return :unclear }
 
   has_upgrade = Aspect.all.any(aspect => outcome(facts, promises, aspect) == :upgrade)
   if has_upgrade { :better } else { :equal }
@@ -221,7 +222,7 @@ pub proof fn no_upgrade_runs_backward(a: Facts, b: Facts) {
 // What a run in doubt speaks of is never shown as settled, for better or worse, until the supplier
 // has answered for it. Every row and picture goes by `stated` and `outcome`.
 pub proof fn no_doubt_looks_settled(pieces: [Piece], answers: Terms, promises: Terms, term: Term) {
-  require any piece in pieces { piece.source == :unread and piece.terms.has(term) }
+  require any piece in pieces { piece.source == :run_in_doubt and piece.terms.has(term) }
   require every answer in answers { answer.aspect != term.aspect }
 
   spec facts = facts_of(pieces, answers)

@@ -8,10 +8,13 @@ import ./terms { Aspect, Term, Terms }
 // rooms. If it needs a headcount, its guests are in doubt until the supplier's answer is recorded.
 pub data Facts {
   terms: List<Term>,
-  unread: List<Text> = [],
+  unknown_words: List<Text> = [],
+  runs: List<Text> = [],
   in_doubt: List<Aspect> = [],
   needs_headcount: Bool = false,
-} where in_doubt.is_empty() or not unread.is_empty()
+} where in_doubt.is_empty() or not runs.is_empty()
+
+pub fn Facts.are_all_read(self) -> Bool { @unknown_words.is_empty() and @runs.is_empty() }
 
 // `answers` are what the supplier has said when asked. They take the place of whatever the
 // description says about the same aspects.
@@ -21,7 +24,8 @@ pub fn facts_of(pieces: [Piece], answers: Terms) -> Facts {
     answers.has(term) or any piece in pieces { piece.role == :statement and piece.terms.has(term) }
   }
 
-  claim result.unread.is_empty() == every piece in pieces { piece.source != :unread }
+  claim result.unknown_words.is_empty() == every piece in pieces { piece.source != :unknown_word }
+  claim result.runs.is_empty() == every piece in pieces { piece.source != :run_in_doubt }
 
   // Nothing else that was written is dropped, unless the supplier has answered for that aspect.
   claim every piece in pieces {
@@ -40,18 +44,19 @@ pub fn facts_of(pieces: [Piece], answers: Terms) -> Facts {
   claim every aspect: Aspect {
     result.in_doubt.has(aspect)
       == ((every answer in answers { answer.aspect != aspect }) and any piece in pieces {
-        piece.source == :unread and any term in piece.terms { term.aspect == aspect }
+        piece.source == :run_in_doubt and any term in piece.terms { term.aspect == aspect }
       })
   }
 
   claim result.needs_headcount == parties_spec.is_in_doubt(pieces, answers)
 
   written = terms_written(pieces)
-  unread = pieces.filter(piece => piece.source == :unread)
-  doubted = unread.flat_map(piece => piece.terms)
+  runs = pieces.filter(piece => piece.source == :run_in_doubt)
+  doubted = runs.flat_map(piece => piece.terms)
   Facts {
     terms: written.filter(term => answers.all(answer => answer.aspect != term.aspect)) + answers,
-    unread: unread.map(piece => piece.phrase),
+    unknown_words: pieces.filter(piece => piece.source == :unknown_word).map(piece => piece.phrase),
+    runs: runs.map(piece => piece.phrase),
     in_doubt: aspects_in_doubt(doubted, answers),
     needs_headcount: may_be_for_one(pieces, answers) or may_be_headed_by_party(pieces, answers),
   }

@@ -110,7 +110,7 @@ test "no standard phrase promises anything once it's denied or put in doubt" {
   for phrase, _ in standard {
     for text in before.map(word => "{word}{phrase}") + after.map(word => "{phrase}{word}") {
       facts = facts_in(text)
-      expect not facts.unread.is_empty() or facts.terms.all(term => term.rank == 0)
+      expect not facts.are_all_read() or facts.terms.all(term => term.rank == 0)
     }
   }
 }

@@ -8,8 +8,10 @@ pub fn facts_in(text: Str, taught: Glossary = Glossary(), answers: Terms = []) -
   facts_of(reading.read(text, taught), answers)
 }
 
+// The unknown words, and then the runs in doubt.
 pub fn unread_in(text: Str, taught: Glossary = Glossary()) -> List<Text> {
-  facts_in(text, taught: taught).unread
+  facts = facts_in(text, taught: taught)
+  facts.unknown_words + facts.runs
 }
 
 pub fn lesson(phrase: Str, meaning: Terms) -> Glossary {

@@ -3,7 +3,6 @@ import ./compare
 import ./desk { Offer, Room }
 import ./facts { Facts }
 import ./reading/pieces { Piece }
-import ./reading/tokens { is_run }
 import ./review { Review }
 import ./terms { Aspect }
 
@@ -46,18 +45,18 @@ fn questions_about(review: Review, room: Room) -> List<Question> {
 fn about_words(pieces: [Piece]) -> List<Question> {
   var questions = List<Question>()
   for at, piece in pieces {
-    if piece.source != :unread or (at > 0 and pieces[at - 1].source == :unread) { continue }
-    size = pieces[at..].find_where(next => next.source != :unread) else (pieces.size - at)
-    text = about_unread(pieces[at..at + size].map(it => it.phrase))
+    if not piece.source.is_unread() or (at > 0 and pieces[at - 1].source.is_unread()) { continue }
+    size = pieces[at..].find_where(next => not next.source.is_unread()) else (pieces.size - at)
+    text = about_unread(pieces[at..at + size])
     questions.push(Question { text, remedy: :lesson(at) })
   }
 
   questions
 }
 
-fn about_unread(phrases: [Text]) -> Text {
-  quote = "“{phrases.join(" ")}”"
-  if phrases.any(phrase => is_run(phrase)) {
+fn about_unread(pieces: [Piece]) -> Text {
+  quote = "“{pieces.map(piece => piece.phrase).join(" ")}”"
+  if pieces.any(piece => piece.source == :run_in_doubt) {
     "In {quote}, what exactly is included, and what is ruled out?"
   } else {
     "What does {quote} mean here?"

@@ -26,7 +26,7 @@ pub fn entries(desk: Desk, reviews: [Review]) -> List<Entry> {
   uses = count_uses(reviews)
   var list = List<Entry>()
   for (source, supplier, phrase), offers in uses {
-    if source == :unread { list.push(Entry { phrase, supplier, meaning: none, offers }) }
+    if source.is_unread() { list.push(Entry { phrase, supplier, meaning: none, offers }) }
   }
 
   for supplier, taught in desk.lessons {

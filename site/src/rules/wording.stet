@@ -3,7 +3,7 @@ import ./compare { Outcome }
 import ./desk { Room }
 import ./facts { Facts }
 import ./reading/qualifiers
-import ./reading/tokens { is_run, words_of }
+import ./reading/tokens { words_of }
 import ./review { Candidate, Status }
 import ./terms { Aspect, Term, Terms }
 
@@ -88,8 +88,8 @@ fn lacks(facts: Facts, room: Room) -> List<Text> {
 }
 
 fn doubts(facts: Facts, room: Room) -> List<Text> {
-  var sentences = facts.unread.filter(phrase => is_run(phrase)).map(doubt_about)
-  words = facts.unread.filter(phrase => not is_run(phrase))
+  var sentences = facts.runs.map(doubt_about)
+  words = facts.unknown_words
   if not words.is_empty() {
     verb = if words.size == 1 { "isn't" } else { "aren't" }
     sentences.push("{in_a_row(words)} {verb} understood yet.")

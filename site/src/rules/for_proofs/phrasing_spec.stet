@@ -177,7 +177,9 @@ pub spec fn splits_a_phrase(tokens: [Token], left: Piece, right: Piece) -> Bool 
 pub spec fn are_tangled(tokens: [Token], left: Piece, right: Piece) -> Bool {
   reaches_back(tokens, right.from, right.to)
     or leads_to_caveat_colon(tokens, left.from, left.to)
-    or (right.source != :unread and right.from < tokens.size and answers_no(tokens[right.from]))
+    or (not reading_spec.is_unread(right)
+      and right.from < tokens.size
+      and answers_no(tokens[right.from]))
     or (right.source == :taught and only_qualify(tokens, right.from, right.to))
     or (left.source == :taught
       and (only_qualify(tokens, left.from, left.to)

@@ -45,6 +45,8 @@ pub spec fn covers(pieces: [Piece], word_count: Int) -> Bool {
     and (every at in 1..pieces.size { pieces[at].from == pieces[at - 1].to })
 }
 
+pub spec fn is_unread(piece: Piece) -> Bool { piece.source is not :standard | :taught }
+
 pub spec fn spelled(tokens: [Token], from: Int, to: Int) -> [u8] {
   if not (0 <= from <= to <= tokens.size) { return "" }
   tokens[from..to].map(token => token.word.bytes).join(" ")
@@ -69,7 +71,7 @@ spec fn step_of_form(tokens: [Token], from: Int, at: Int) -> [u8] {
 }
 
 // A piece that's understood has its own words as its phrase, and just the meaning that's listed for
-// them, or the party that they count. An unread one is a single word that no glossary lists, and
+// them, or the party that they count. An unknown one is a single word that no glossary lists, and
 // that's no party.
 pub spec fn is_looked_up(piece: Piece, tokens: [Token], taught: Glossary) -> Bool {
   match piece.source {
@@ -79,7 +81,8 @@ pub spec fn is_looked_up(piece: Piece, tokens: [Token], taught: Glossary) -> Boo
       and (glossary.standard.get(piece.phrase) == piece.terms
         or (piece.terms.size == 1 and is_party(tokens, piece.from, piece.to, piece.terms[0])))
       and not has_lesson(tokens, piece.from, piece.from, taught)
-    :unread => piece.phrase == spelled(tokens, piece.from, piece.to)
+    :run_in_doubt => false
+    :unknown_word => piece.phrase == spelled(tokens, piece.from, piece.to)
       and piece.to == piece.from + 1
       and piece.terms.is_empty()
       and not has_lesson(tokens, piece.from, piece.from, taught)
@@ -122,9 +125,9 @@ pub spec fn skips_no_lesson(piece: Piece, tokens: [Token], taught: Glossary) -> 
   every at in piece.from..piece.to { not has_lesson(tokens, at, at, taught) }
 }
 
-// An unread piece's words have been taught, but not in the form that they have.
+// A run's words have been taught, but not in the form that they have.
 pub spec fn is_other_form(piece: Piece, tokens: [Token], taught: Glossary) -> Bool {
-  piece.source == :unread
+  piece.source == :run_in_doubt
     and is_taught(tokens, piece.from, piece.to, taught)
     and piece.phrase == form(tokens, piece.from, piece.to)
     and not taught.has(piece.phrase)
@@ -187,14 +190,14 @@ pub spec fn is_look_up(parts: [Piece], tokens: [Token], taught: Glossary) -> Boo
   }
 }
 
-// An unread piece has two sides that can't be read apart. Each is one of `parts`, or is unread too.
+// A run has two sides that can't be read apart. Each is one of `parts`, or is a run too.
 pub spec fn is_tangle(piece: Piece, tokens: [Token], parts: [Piece]) -> Bool {
-  piece.source == :unread and any left: Piece, right: Piece {
+  piece.source == :run_in_doubt and any left: Piece, right: Piece {
     piece.from == left.from < left.to
       and left.to == right.from
       and right.from < right.to == piece.to
-      and (left.source == :unread or parts.has(left))
-      and (right.source == :unread or parts.has(right))
+      and (left.source == :run_in_doubt or parts.has(left))
+      and (right.source == :run_in_doubt or parts.has(right))
       and phrasing_spec.are_tangled(tokens, left, right)
   }
 }
@@ -206,13 +209,14 @@ pub spec fn is_tangle_of_look_up(piece: Piece, tokens: [Token], taught: Glossary
 }
 
 pub spec fn is_open_denial(piece: Piece, tokens: [Token]) -> Bool {
-  piece.source == :unread and any end in piece.from..piece.to { runs_on(tokens, piece.from, end) }
+  piece.source == :run_in_doubt
+    and any end in piece.from..piece.to { runs_on(tokens, piece.from, end) }
 }
 
 // The piece at `at` is understood, and has an empty answer of its own or shares the next one's.
 spec fn is_unanswered(pieces: [Piece], at: Int, tokens: [Token], end: Str) -> Bool {
   0 <= at < pieces.size
-    and pieces[at].source != :unread
+    and not is_unread(pieces[at])
     and (phrasing_spec.has_empty_answer(tokens, end, pieces[at])
       or (at + 1 < pieces.size
         and pieces[at + 1].role != :statement
@@ -222,7 +226,7 @@ spec fn is_unanswered(pieces: [Piece], at: Int, tokens: [Token], end: Str) -> Bo
 // The same, where that answer stands before a word, and not at the description's end.
 spec fn may_be_heading(pieces: [Piece], at: Int, tokens: [Token]) -> Bool {
   0 <= at < pieces.size
-    and pieces[at].source != :unread
+    and not is_unread(pieces[at])
     and (phrasing_spec.has_word_after_empty_answer(tokens, pieces[at])
       or (at + 1 < pieces.size
         and pieces[at + 1].role == :blank_or_heading

@@ -29,7 +29,7 @@ pub fn with_empty_answers(tokens: [Token], end: Str, parts: [Piece]) -> List<Pie
 
 // In BREAKFAST INCLUDED: -, the BREAKFAST shares the next piece's empty answer.
 fn role_of(tokens: [Token], end: Str, piece: Piece, next: read Piece?) -> Role {
-  if piece.source == :unread { return :statement }
+  if piece.source.is_unread() { return :statement }
   own = phrasing.own_role(tokens, end, piece)
   if own == :statement
       and next is some(after)

@@ -49,7 +49,7 @@ fn piece_at(tokens: [Token], from: Size, taught: Glossary) -> Piece {
     }
   }
 
-  Piece { phrase: tokens[from].word, source: :unread, from, to: from + 1 }
+  Piece { phrase: tokens[from].word, source: :unknown_word, from, to: from + 1 }
 }
 
 // The words `from..to` as a standard phrase, whatever marks are between them. A party is one,
@@ -110,7 +110,7 @@ fn longest_lesson(tokens: [Token], from: Size, taught: Glossary) -> Piece? {
       and if piece.source == :taught {
         taught.get(piece.phrase) == piece.terms
       } else {
-        piece.source == :unread and not taught.has(piece.phrase)
+        piece.source == :run_in_doubt and not taught.has(piece.phrase)
       }
   }
 
@@ -132,7 +132,8 @@ fn longest_lesson(tokens: [Token], from: Size, taught: Glossary) -> Piece? {
 
   if to == from { return none }
   phrase = phrasing.form_of(tokens, from, to)
-  terms = taught.get(phrase) else return Piece { phrase, source: :unread, terms: doubted, from, to }
+  terms = taught.get(phrase)
+    else return Piece { phrase, source: :run_in_doubt, terms: doubted, from, to }
   Piece { phrase, source: :taught, terms, from, to }
 }
 

@@ -2,7 +2,7 @@
 import ../compare
 import ../facts { Facts, facts_of }
 import ../glossary { Glossary }
-import ../helpers { facts_in, from_cell, lesson }
+import ../helpers { facts_in, from_cell, lesson, unread_in }
 import ../terms { Aspect, Terms }
 import ./reading
 
@@ -45,8 +45,8 @@ test "numbers are read just if they're in range" {
   for adults in 0..=12 {
     for children in 0..=12 {
       facts = facts_in("{adults}{noun}{children}CH")
-      expect facts.unread.is_empty() == (1 <= adults <= 6 and children <= 4)
-      if facts.unread.is_empty() {
+      expect facts.are_all_read() == (1 <= adults <= 6 and children <= 4)
+      if facts.are_all_read() {
         expect facts.terms.map(it => (it.adults, it.children)) == [(adults, children)]
       }
     }
@@ -85,14 +85,14 @@ test "what doesn't say how many are adults has no party, and stays unread" {
     "TPL",
     "QUAD",
   )
-  expect facts_in(text).terms == [] and not facts_in(text).unread.is_empty()
+  expect facts_in(text).terms == [] and not facts_in(text).are_all_read()
 }
 
 test "any other mark parts a number from its noun, and children from their adults" {
   mark = each(". ", "/", " - ", ": ", "; ", " | ", " (", "_", "–", ": -, ", "/ and ", " and (")
-  expect facts_in("2{mark}ADULTS") == Facts { terms: [], unread: ["2", "ADULTS"] }
-  expect facts_in("2AD+1{mark}CH") == Facts { terms: [:adults_2], unread: ["1", "CH"] }
-  expect facts_in("2AD{mark}1CH").unread == ["1CH"]
+  expect facts_in("2{mark}ADULTS") == Facts { terms: [], unknown_words: ["2", "ADULTS"] }
+  expect facts_in("2AD+1{mark}CH") == Facts { terms: [:adults_2], unknown_words: ["1", "CH"] }
+  expect unread_in("2AD{mark}1CH") == ["1CH"]
 }
 
 test "children only count straight after adults" {
@@ -105,12 +105,12 @@ test "children only count straight after adults" {
     "DUS+1CH",
     "SGL USE+1CH",
   )
-  expect facts_in(text).unread == ["1CH"]
+  expect unread_in(text) == ["1CH"]
 }
 
 test "a party is denied, put in doubt and left unanswered as any other phrase is" {
-  expect facts_in("NO 2AD").unread == ["NO"] and facts_in("2AD+1CH RQ").unread == ["RQ"]
-  expect facts_in("NO BALC+2AD+1CH").unread == ["NO BALC+2AD+1CH"]
+  expect unread_in("NO 2AD") == ["NO"] and unread_in("2AD+1CH RQ") == ["RQ"]
+  expect unread_in("NO BALC+2AD+1CH") == ["NO BALC+2AD+1CH"]
   expect facts_in("2AD+1CH RQ", taught: lesson("1CH RQ", [])).in_doubt == [:guests]
   for label in ["3 adults", "Max 2 adults, 1 child", "1AD/2AD", "Single use", "DUS"] {
     expect facts_in("BB, {label}: -") == Facts { terms: [:breakfast] }
@@ -121,10 +121,11 @@ test "a party is denied, put in doubt and left unanswered as any other phrase is
 test "a lesson for any of a party's words comes first" {
   expect facts_in("1AD", taught: lesson("1AD", [])) == Facts { terms: [] }
   expect facts_in("2AD+1CH", taught: lesson("1CH", [])) == Facts { terms: [:adults_2] }
-  expect facts_in("2A+1CH", taught: lesson("1CH", [])) == Facts { terms: [], unread: ["2A"] }
-  expect facts_in("2AD+1CH", taught: lesson("2AD", [])) == Facts { terms: [], unread: ["1CH"] }
+  expect facts_in("2A+1CH", taught: lesson("1CH", [])) == Facts { terms: [], unknown_words: ["2A"] }
+  expect facts_in("2AD+1CH", taught: lesson("2AD", []))
+    == Facts { terms: [], unknown_words: ["1CH"] }
   expect facts_in("MAX 2AD", taught: lesson("MAX", [])) == Facts { terms: [:adults_2] }
-  expect facts_in("2AD+1CH", taught: lesson("2AD 1CH", [])).unread == ["2AD+1CH"]
+  expect unread_in("2AD+1CH", taught: lesson("2AD 1CH", [])) == ["2AD+1CH"]
 }
 
 const party_labels: List<Text> = Aspect.guests.terms().map(party => Text(party.label))

@@ -2,11 +2,10 @@
 import ../compare
 import ../facts { Facts }
 import ../glossary { Glossary }
-import ../helpers { facts_in, from_cell, lesson }
+import ../helpers { facts_in, from_cell, lesson, unread_in }
 import ../sheet
 import ../terms { Term, Terms }
 import ./reading
-import ./tokens { is_run }
 
 // Many of these end in a word that another begins with, or that would make a phrase with it.
 table Remark      | text: Str             | meant: Term?         | needs_lesson: Bool {
@@ -53,7 +52,7 @@ const lesson_sets: List<Glossary> =
 
 // What the offer could be sold on, though none of its remarks promised that much.
 fn made_up(facts: Facts, remarks: [Remark]) -> List<Term> {
-  if not facts.unread.is_empty() { return [] }
+  if not facts.are_all_read() { return [] }
   meant = remarks.filter_map(remark => remark.meant)
   facts.terms.filter(term => term.rank > 0 and not meant.any(it => it.keeps(term)))
 }
@@ -122,7 +121,7 @@ test "a lesson for the front of a standard phrase doesn't let the rest promise m
         taught = lesson("{lead}{words[..size].join(" ")}", [])
         facts = facts_in("{lead}{phrase}", taught: taught)
         extra = facts.terms.filter(term => term.rank > 0 and not whole.any(it => it.keeps(term)))
-        if facts.unread.is_empty() { expect (phrase, extra) == (phrase, []) }
+        if facts.are_all_read() { expect (phrase, extra) == (phrase, []) }
       }
     }
   }
@@ -163,7 +162,7 @@ test "only a lesson that has all that a caveat may cover settles it" {
     for to in from + 1..=words.size {
       var taught = lesson(phrase_for("Parking{caveat.text}"), [])
       taught[phrase_in(covered, from, to)] = []
-      expect facts_in("DBL, {covered}, HB", taught: taught).unread.is_empty()
+      expect facts_in("DBL, {covered}, HB", taught: taught).are_all_read()
         == (from == 0 and to == words.size)
     }
   }
@@ -225,7 +224,7 @@ test "a caveat that no lesson has is in the run whole" {
   caveat = each("ON REQUEST", "NOT INCLUDED", "SUBJECT TO AVAILABILITY", "AT EXTRA COST")
   expect facts_in("DBL, {caveat}: SV, BB") == Facts {
     terms: [:double, :sea_view, :breakfast],
-    unread: ["{caveat}: SV"],
+    runs: ["{caveat}: SV"],
     in_doubt: [:outlook],
   }
 }
@@ -260,7 +259,7 @@ fn can_be_taught(run: Piece, text: Str, lessons: Glossary) -> Bool {
 
 fn dead_ends(text: Str, taught: Glossary) -> List<Text> {
   reading.read(text, taught)
-    .filter(piece => piece.source == :unread and is_run(piece.phrase))
+    .filter(piece => piece.source == :run_in_doubt)
     .filter(run => not can_be_taught(run, text, taught))
     .map(run => run.phrase)
 }
@@ -304,7 +303,7 @@ test "whatever an empty answer follows states nothing, and the rest reads as it 
         facts = facts_in(text, taught: label_lessons)
         if label is "BREAKFAST NOT INCLUDED" | "SEA VIEW ON REQUEST" {
           // The caveat may be at the head of the rest.
-          expect facts.unread == ["{label}: {rest.upper_ascii()}"]
+          expect unread_in(text, taught: label_lessons) == ["{label}: {rest.upper_ascii()}"]
         } else {
           needs_headcount = label is "SGL USE" | "SINGLE USE" | "DUS" | "Max 3 adults" | "2A+1C"
           expect (text, facts) == (text, Facts { ..alone, needs_headcount })
@@ -344,11 +343,11 @@ test "an empty answer takes nothing from another phrase, and leaves an unread wo
       == (text, Facts { terms: [:sea_view] })
   }
 
-  expect facts_in("SV, Pets: -").unread == ["PETS"]
+  expect unread_in("SV, Pets: -") == ["PETS"]
 }
 
 test "an empty answer doesn't end a denial that a slash follows" {
-  expect facts_in("No balcony: -/SV").unread == ["NO BALCONY/SV"]
+  expect unread_in("No balcony: -/SV") == ["NO BALCONY/SV"]
 }
 
 test "a colon that a word follows, and a dash that no colon comes before, change nothing" {

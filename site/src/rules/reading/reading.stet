@@ -24,26 +24,26 @@ pub fn read(text: Str, taught: Glossary) -> List<Piece> {
 
   // A lesson comes before the standard glossary.
   claim every piece in result {
-    piece.source == :unread or reading_spec.skips_no_lesson(piece, written, taught)
+    reading_spec.is_unread(piece) or reading_spec.skips_no_lesson(piece, written, taught)
   }
 
   // Whatever has been taught, no denial is understood while more is joined on to it.
   claim every piece in result {
-    piece.source == :unread or not reading_spec.runs_on(written, piece.from, piece.to)
+    reading_spec.is_unread(piece) or not reading_spec.runs_on(written, piece.from, piece.to)
   }
 
   // Nor is a caveat while it's joined on to what came before, or a phrase that a mark parts.
   claim every piece in result {
-    piece.source == :unread or not phrasing_spec.reaches_back(written, piece.from, piece.to)
+    reading_spec.is_unread(piece) or not phrasing_spec.reaches_back(written, piece.from, piece.to)
   }
 
   claim every piece in result {
-    piece.source == :unread or phrasing_spec.is_one_phrase(written, piece.from, piece.to)
+    reading_spec.is_unread(piece) or phrasing_spec.is_one_phrase(written, piece.from, piece.to)
   }
 
   // Nor is a phrase that ends in a caveat and a colon, or the one that comes next.
   claim every piece in result {
-    piece.source == :unread
+    reading_spec.is_unread(piece)
       or not (phrasing_spec.has_caveat_colon(written, piece.from, piece.to)
         or phrasing_spec.is_headed_by_caveat(written, piece.from))
   }

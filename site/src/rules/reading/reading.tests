@@ -227,7 +227,8 @@ test "joining a standard phrase on to others never shows more than it says, or l
     text = "VM, VM{joint}VM{joint}{phrase}"
     facts = facts_in(text, taught: lesson("VM", []))
     expect (text, facts.terms) == (text, meant)
-    expect (text, facts.unread.filter(it => not it.starts_with("VM"))) == (text, [])
+    expect (text, unread_in(text, taught: lesson("VM", [])).filter(it => not it.starts_with("VM")))
+      == (text, [])
   }
 }
 

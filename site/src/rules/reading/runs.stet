@@ -7,7 +7,7 @@ import ./pieces { Piece }
 import ./qualifiers
 import ./tokens { Token, spelled }
 
-// Two parts that can't safely be read apart become one unread piece.
+// Two parts that can't safely be read apart become one run in doubt.
 pub fn with_tangles(tokens: [Token], parts: [Piece]) -> List<Piece> {
   proved require reading_spec.covers(parts, tokens.size)
   claim reading_spec.covers(result, tokens.size)
@@ -16,7 +16,7 @@ pub fn with_tangles(tokens: [Token], parts: [Piece]) -> List<Piece> {
   }
 
   claim every piece in result {
-    piece.source == :unread or not phrasing_spec.reaches_back(tokens, piece.from, piece.to)
+    reading_spec.is_unread(piece) or not phrasing_spec.reaches_back(tokens, piece.from, piece.to)
   }
 
   claim every piece in result {
@@ -41,7 +41,7 @@ pub fn with_tangles(tokens: [Token], parts: [Piece]) -> List<Piece> {
         not phrasing_spec.leads_to_caveat_colon(tokens, pieces[done].from, pieces[done].to)
       }
 
-      piece = unread_run(tokens, [before, piece])
+      piece = run_of(tokens, [before, piece])
       _ = pieces.pop()
     }
 
@@ -57,7 +57,7 @@ fn are_tangled(tokens: [Token], left: Piece, right: Piece) -> Bool {
   claim result == phrasing_spec.are_tangled(tokens, left, right)
 
   if is_taught_alone(tokens, left) or is_taught_alone(tokens, right) { return true }
-  if right.source != :unread and phrasing.may_answer(tokens[right.from]) { return true }
+  if not right.source.is_unread() and phrasing.may_answer(tokens[right.from]) { return true }
   if reaches_back(tokens, right) or phrasing.leads_to_caveat_colon(tokens, left.from, left.to) {
     return true
   }
@@ -101,7 +101,7 @@ fn frees_a_promise(tokens: [Token], left: Piece, right: Piece) -> Bool {
 }
 
 // In "NO BALCONY AND SEA VIEW", or with a slash or a plus, there's no telling how far the NO
-// reaches. So a denial and all that's joined on to it become one unread piece.
+// reaches. So a denial and all that's joined on to it become one run in doubt.
 pub fn with_open_denials(tokens: [Token], parts: [Piece]) -> List<Piece> {
   proved require reading_spec.covers(parts, tokens.size)
   claim reading_spec.covers(result, tokens.size)
@@ -110,7 +110,7 @@ pub fn with_open_denials(tokens: [Token], parts: [Piece]) -> List<Piece> {
   }
 
   claim every piece in result {
-    piece.source == :unread or not reading_spec.runs_on(tokens, piece.from, piece.to)
+    reading_spec.is_unread(piece) or not reading_spec.runs_on(tokens, piece.from, piece.to)
   }
 
   var pieces = List<Piece>(), at = 0
@@ -121,7 +121,7 @@ pub fn with_open_denials(tokens: [Token], parts: [Piece]) -> List<Piece> {
     }
 
     invariant every piece in pieces {
-      piece.source == :unread or not reading_spec.runs_on(tokens, piece.from, piece.to)
+      reading_spec.is_unread(piece) or not reading_spec.runs_on(tokens, piece.from, piece.to)
     }
 
     first_end = phrase_end(tokens, parts, at)
@@ -138,7 +138,7 @@ pub fn with_open_denials(tokens: [Token], parts: [Piece]) -> List<Piece> {
     if end > first_end {
       prove reading_spec.runs_on(tokens, parts[at].from, parts[first_end - 1].to)
       prove parts[at].from < parts[first_end - 1].to < parts[end - 1].to
-      pieces.push(unread_run(tokens, parts[at..end]))
+      pieces.push(run_of(tokens, parts[at..end]))
     } else {
       prove every part in parts[at..end - 1] {
         not reading_spec.runs_on(tokens, part.from, part.to)
@@ -190,13 +190,13 @@ fn has_denial(tokens: [Token], from: Size, to: Size) -> Bool {
 }
 
 // Its phrase keeps the marks that a lesson would, so that it can be quoted to the supplier.
-fn unread_run(tokens: [Token], parts: [Piece]) -> Piece {
+fn run_of(tokens: [Token], parts: [Piece]) -> Piece {
   require not parts.is_empty()
-  claim result.source == :unread
+  claim result.source == :run_in_doubt
     and result.from == parts[0].from
     and result.to == parts[parts.size - 1].to
 
   (from, to) = (parts[0].from, parts[parts.size - 1].to)
   phrase = phrasing.form_of(tokens, from, to)
-  Piece { phrase, source: :unread, terms: parts.flat_map(part => part.terms), from, to }
+  Piece { phrase, source: :run_in_doubt, terms: parts.flat_map(part => part.terms), from, to }
 }

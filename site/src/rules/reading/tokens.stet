@@ -2,9 +2,6 @@
 import unicode
 import ../for_proofs/reading_spec
 
-// Anything else that's unread is a single word.
-pub fn is_run(unread_phrase: Str) -> Bool { unread_phrase.chars.any(is_separator) }
-
 // Marks such as * and ? aren't among these, since "SV*" may well promise less than "SV" does.
 pub fn is_separator(c: Char) -> Bool {
   claim result == reading_spec.says_nothing(c)
