@@ -28,8 +28,8 @@
 
 [data-verdict="unclear"],
 [data-outcome="unstated"],
-[data-outcome="in_doubt"],
-[data-outcome="uncounted"],
+[data-outcome="awaits_lesson"],
+[data-outcome="awaits_answer"],
 [data-outcome="too_loose"],
 [data-outcome="conflict"] {
   --tone: var(--warning);

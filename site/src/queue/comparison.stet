@@ -73,7 +73,7 @@ view AspectRow(review: Review, candidate: Candidate, aspect: Aspect) {
     <div class="offer-side">
       <span
         class="offered"
-        class.silent={compare.stated(review.facts, aspect) is :nothing | :in_doubt}
+        class.silent={compare.stated(review.facts, aspect) is :nothing | :in_doubt(_)}
       >
         {wording.offered(review.facts, aspect)}
       </span>

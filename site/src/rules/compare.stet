@@ -1,6 +1,6 @@
 // Decides whether an offer can be sold as a catalog room.
 import json { Json }
-import ./facts { Facts, facts_of }
+import ./facts { Awaited, Facts, facts_of }
 import ./for_proofs/parties_spec
 import ./for_proofs/terms_spec
 import ./reading/pieces { Piece }
@@ -16,7 +16,7 @@ pub table Verdict | label: Str  | is_mapping: Bool {
 pub Verdict is Json
 
 // What an offer says about one aspect.
-pub type Stated = nothing | in_doubt | one(Term) | conflict(Term, Term)
+pub type Stated = nothing | in_doubt(Awaited) | one(Term) | conflict(Term, Term)
 
 pub fn stated(facts: Facts, aspect: Aspect) -> Stated {
   claim if result is :one(term) {
@@ -25,31 +25,28 @@ pub fn stated(facts: Facts, aspect: Aspect) -> Stated {
       and every other in facts.terms { other.aspect != aspect or other == term }
   }
 
-  if facts.in_doubt.has(aspect) or is_uncounted(facts, aspect) { return :in_doubt }
+  if facts.awaited(aspect) is some(awaited) { return :in_doubt(awaited) }
   first = facts.terms.first_where(term => term.aspect == aspect) else return :nothing
   other = facts.terms.first_where(term => term.aspect == aspect and term != first)
   if other is some(second) { :conflict(first, second) } else { :one(first) }
 }
 
-fn is_uncounted(facts: Facts, aspect: Aspect) -> Bool {
-  aspect == :guests and facts.needs_headcount
+// How an offer measures up to a room in one aspect, and what would settle that if it's unclear. The
+// distance says how unlike it makes them.
+pub table Outcome | label: Str     | awaits: Awaited? | distance: Int {
+  same            | "Same"         | none             | 0
+  not_promised    | "Not promised" | none             | 0
+  upgrade         | "Upgrade"      | none             | 2
+  too_loose       | "Too loose"    | :answer          | 2
+  conflict        | "Says both"    | :answer          | 3
+  unstated        | "Unstated"     | :answer          | 3
+  awaits_answer   | "In doubt"     | :answer          | 3
+  awaits_lesson   | "In doubt"     | :lesson          | 3
+  lacking         | "Lacking"      | none             | 5
 }
 
-// How an offer measures up to a room in one aspect. The distance says how unlike that makes them.
-pub table Outcome | label: Str     | is_kept: Bool | distance: Int {
-  same            | "Same"         | true          | 0
-  not_promised    | "Not promised" | true          | 0
-  upgrade         | "Upgrade"      | true          | 2
-  too_loose       | "Too loose"    | false         | 2
-  conflict        | "Says both"    | false         | 3
-  unstated        | "Unstated"     | false         | 3
-  in_doubt        | "In doubt"     | false         | 3
-  uncounted       | "In doubt"     | false         | 3
-  lacking         | "Lacking"      | false         | 5
-}
-
-// Whether an answer about that aspect could settle the matter. A run in doubt needs a lesson.
-pub fn Outcome.is_open(self) -> Bool { self is :too_loose | :conflict | :unstated | :uncounted }
+// Whether it's a question for the supplier, whose answer can be recorded.
+pub fn Outcome.is_open(self) -> Bool { @awaits == :answer }
 
 // What the offer is held to in one aspect. A room that names no party goes by its beds, but only
 // beside an offer that speaks of guests.
@@ -66,32 +63,28 @@ pub fn outcome(facts: Facts, promises: Terms, aspect: Aspect) -> Outcome {
     stated(facts, aspect) is :one(term) and term.rank > 0 and not is_promised(term, promises)
   }
 
-  if is_uncounted(facts, aspect) { return :uncounted }
-  offered = stated(facts, aspect)
-  promise = promise_for(facts, promises, aspect) else {
-    if offered == :in_doubt { return :in_doubt }
-    return if offered is :one(term) and term.rank > 0 { :upgrade } else { :not_promised }
-  }
-
-  match offered {
-    :nothing => :unstated
-    :in_doubt => :in_doubt
-    :conflict(_, _) => :conflict
-    :one(term) if term == promise => :same
-    :one(term) if term.keeps(promise) => :upgrade
-    :one(term) if term.leaves_open(promise) => :too_loose
-    :one(_) => :lacking
+  match (stated(facts, aspect), promise_for(facts, promises, aspect)) {
+    (:in_doubt(:answer), _) => :awaits_answer
+    (:in_doubt(:lesson), _) => :awaits_lesson
+    (:one(term), none) if term.rank > 0 => :upgrade
+    (_, none) => :not_promised
+    (:nothing, some(_)) => :unstated
+    (:conflict(_, _), some(_)) => :conflict
+    (:one(term), some(promise)) if term == promise => :same
+    (:one(term), some(promise)) if term.keeps(promise) => :upgrade
+    (:one(term), some(promise)) if term.leaves_open(promise) => :too_loose
+    (:one(_), some(_)) => :lacking
   }
 }
 
-// The first rule. Every word of the offer is understood, its guests aren't in doubt, and for each
+// The first rule. Every word of the offer is understood, nothing is in doubt, and for each
 // of the room's promises the offer states one thing, which is that or better. If the room names no
 // party and the offer does, it names just one, with an adult's place for each that the room's beds
 // are for.
 pub spec fn is_safe_to_sell(facts: Facts, promises: [Term]) -> Bool {
   facts.unknown_words.is_empty()
     and facts.runs.is_empty()
-    and not facts.needs_headcount
+    and facts.doubts.is_empty()
     and (every promise in promises {
       any term in facts.terms {
         term.keeps(promise)
@@ -226,21 +219,25 @@ pub proof fn no_doubt_looks_settled(pieces: [Piece], answers: Terms, promises: T
   require every answer in answers { answer.aspect != term.aspect }
 
   spec facts = facts_of(pieces, answers)
-  claim stated(facts, term.aspect) == :in_doubt
+  claim stated(facts, term.aspect) is :in_doubt(_)
   claim outcome(facts, promises, term.aspect)
-    == if term.aspect == :guests and facts.needs_headcount { :uncounted } else { :in_doubt }
+    == if term.aspect == :guests and parties_spec.is_in_doubt(pieces, answers) {
+      :awaits_answer
+    } else {
+      :awaits_lesson
+    }
 }
 
 // An offer whose guests are in doubt is never mapped, and its row says so, beside any room.
 pub proof fn no_doubtful_party_is_mapped(pieces: [Piece], answers: Terms, promises: Terms) {
   spec facts = facts_of(pieces, answers)
-  claim if stated(facts, :guests) == :in_doubt {
+  claim if stated(facts, :guests) is :in_doubt(_) {
     not judge(facts, promises).is_mapping and outcome(facts, promises, :guests).label == "In doubt"
   }
 
   // It's a question for the supplier, unless only a run in doubt speaks of them.
   claim if parties_spec.is_in_doubt(pieces, answers) {
-    stated(facts, :guests) == :in_doubt and outcome(facts, promises, :guests).is_open()
+    stated(facts, :guests) is :in_doubt(_) and outcome(facts, promises, :guests).is_open()
   }
 }
 

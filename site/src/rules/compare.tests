@@ -69,7 +69,7 @@ test "a choice of two beds is only sold as what the guest would get with either"
 test "a run in doubt makes an offer neither lack a promise nor keep one" {
   expect verdict_on("DBL DLX BB NO BALC/GV") == :unclear
   expect verdict_on("DBL DLX RO NO BALC/SV") == :different
-  expect outcome(facts_in("SV, NO BALC/SV"), sea_double, :outlook) == :in_doubt
+  expect outcome(facts_in("SV, NO BALC/SV"), sea_double, :outlook) == :awaits_lesson
   expect outcome(facts_in("DBL NO BALC/SV"), sea_double, :meals) == :unstated
 }
 
@@ -121,7 +121,8 @@ test "a single that's also said to have another bed fits no room, even one that 
     ("DLX SGL KING, 2 adults:", Terms([:king])),
   )
   facts = facts_in(text, answers: answers)
-  expect outcome(facts, [:deluxe], :guests) == :uncounted and judge(facts, [:deluxe]) == :unclear
+  expect outcome(facts, [:deluxe], :guests) == :awaits_answer
+    and judge(facts, [:deluxe]) == :unclear
 }
 
 test "two single beds, or a single that's left unanswered, put no guests in doubt" {

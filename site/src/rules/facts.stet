@@ -3,16 +3,28 @@ import ./for_proofs/parties_spec
 import ./reading/pieces { Piece }
 import ./terms { Aspect, Term, Terms }
 
-// All that an offer says, which may be nothing about an aspect, or two things at once.
-// `in_doubt` has the aspects that a run in doubt speaks of. Their terms only help to rank the
-// rooms. If it needs a headcount, its guests are in doubt until the supplier's answer is recorded.
+// What an offer is waiting for: a lesson for some of its words, or its supplier's answer.
+pub type Awaited = lesson | answer
+
+// An aspect awaits a lesson if a run in doubt speaks of it. Guests await an answer if the words are
+// understood, and still don't show how many the room is for.
+pub data Doubt { aspect: Aspect, awaits: Awaited }
+
+// All that an offer says, which may be nothing about an aspect, or two things at once. The terms of
+// an aspect that's in doubt only help to rank the rooms.
 pub data Facts {
   terms: List<Term>,
   unknown_words: List<Text> = [],
   runs: List<Text> = [],
-  in_doubt: List<Aspect> = [],
-  needs_headcount: Bool = false,
-} where in_doubt.is_empty() or not runs.is_empty()
+  doubts: List<Doubt> = [],
+} where not runs.is_empty() or doubts.all(doubt => doubt.awaits == :answer)
+
+// If an aspect awaits both, the answer comes first, so that its supplier is asked.
+pub fn Facts.awaited(self, aspect: Aspect) -> Awaited? {
+  if @doubts.is_empty() { return none }
+  if @doubts.has(Doubt { aspect, awaits: :answer }) { return :answer }
+  if @doubts.has(Doubt { aspect, awaits: :lesson }) { :lesson } else { none }
+}
 
 pub fn Facts.are_all_read(self) -> Bool { @unknown_words.is_empty() and @runs.is_empty() }
 
@@ -40,25 +52,31 @@ pub fn facts_of(pieces: [Piece], answers: Terms) -> Facts {
       and every term in result.terms { term.aspect != answer.aspect or term == answer }
   }
 
-  // An aspect is in doubt just if a run speaks of it, and the supplier hasn't answered for it.
+  // An aspect awaits a lesson just if a run speaks of it, and the supplier hasn't answered for it.
   claim every aspect: Aspect {
-    result.in_doubt.has(aspect)
+    result.doubts.has(Doubt { aspect, awaits: :lesson })
       == ((every answer in answers { answer.aspect != aspect }) and any piece in pieces {
         piece.source == :run_in_doubt and any term in piece.terms { term.aspect == aspect }
       })
   }
 
-  claim result.needs_headcount == parties_spec.is_in_doubt(pieces, answers)
+  claim every aspect: Aspect {
+    result.doubts.has(Doubt { aspect, awaits: :answer })
+      == (aspect == :guests and parties_spec.is_in_doubt(pieces, answers))
+  }
 
   written = terms_written(pieces)
   runs = pieces.filter(piece => piece.source == :run_in_doubt)
-  doubted = runs.flat_map(piece => piece.terms)
+  var doubts = doubts_about(runs.flat_map(piece => piece.terms), answers)
+  if may_be_for_one(pieces, answers) or may_be_headed_by_party(pieces, answers) {
+    doubts.push(Doubt { aspect: :guests, awaits: :answer })
+  }
+
   Facts {
     terms: written.filter(term => answers.all(answer => answer.aspect != term.aspect)) + answers,
     unknown_words: pieces.filter(piece => piece.source == :unknown_word).map(piece => piece.phrase),
     runs: runs.map(piece => piece.phrase),
-    in_doubt: aspects_in_doubt(doubted, answers),
-    needs_headcount: may_be_for_one(pieces, answers) or may_be_headed_by_party(pieces, answers),
+    doubts,
   }
 }
 
@@ -93,17 +111,20 @@ fn terms_written(pieces: [Piece]) -> List<Term> {
   pieces.filter(piece => piece.role == :statement).flat_map(piece => piece.terms)
 }
 
-fn aspects_in_doubt(doubted: [Term], answers: Terms) -> List<Aspect> {
-  claim every aspect: Aspect {
-    result.has(aspect)
-      == ((every answer in answers { answer.aspect != aspect })
-        and any term in doubted { term.aspect == aspect })
+fn doubts_about(in_runs: [Term], answers: Terms) -> List<Doubt> {
+  claim every doubt: Doubt {
+    result.has(doubt)
+      == (doubt.awaits == :lesson
+        and (every answer in answers { answer.aspect != doubt.aspect })
+        and any term in in_runs { term.aspect == doubt.aspect })
   }
 
-  claim if doubted.is_empty() { result.is_empty() }
+  claim if in_runs.is_empty() { result.is_empty() }
 
-  Aspect.all.filter(
-    aspect => doubted.any(term => term.aspect == aspect)
-      and answers.all(answer => answer.aspect != aspect)
-  )
+  Aspect.all
+    .filter(
+      aspect => in_runs.any(term => term.aspect == aspect)
+        and answers.all(answer => answer.aspect != aspect)
+    )
+    .map(aspect => Doubt { aspect, awaits: :lesson })
 }

@@ -1,8 +1,11 @@
-import ./facts { Facts, facts_of }
+import ./facts { Doubt, Facts, facts_of }
 import ./glossary { Glossary }
 import ./reading/reading
 import ./sheet
 import ./terms { Terms }
+
+// The supplier has to say how many the room is for.
+pub const doubt_of_guests = Doubt { aspect: :guests, awaits: :answer }
 
 pub fn facts_in(text: Str, taught: Glossary = Glossary(), answers: Terms = []) -> Facts {
   facts_of(reading.read(text, taught), answers)

@@ -66,7 +66,7 @@ fn about_unread(pieces: [Piece]) -> Text {
 fn about_aspect(facts: Facts, aspect: Aspect) -> Text {
   question = plain_question(aspect)
   match compare.stated(facts, aspect) {
-    :nothing | :in_doubt => question
+    :nothing | :in_doubt(_) => question
     :one(term) => "We read it as {term.label.lower_ascii()}. {question}"
     :conflict(first, second) => {
       "It says both {first.label.lower_ascii()} and {second.label.lower_ascii()}. {question}"

@@ -23,7 +23,7 @@ pub fn meaning(terms: [Term]) -> Text {
 pub fn offered(facts: Facts, aspect: Aspect) -> Text {
   match compare.stated(facts, aspect) {
     :nothing => "Not stated"
-    :in_doubt => "Not settled"
+    :in_doubt(_) => "Not settled"
     :one(term) => term.label
     :conflict(first, second) => "{first.label} or {second.label.lower_ascii()}?"
   }

@@ -1,8 +1,8 @@
 // Writes parties out in the ways that a supplier may, and reads them back.
 import ../compare
-import ../facts { Facts, facts_of }
+import ../facts { Doubt, Facts, facts_of }
 import ../glossary { Glossary }
-import ../helpers { facts_in, from_cell, lesson, unread_in }
+import ../helpers { doubt_of_guests, facts_in, from_cell, lesson, unread_in }
 import ../terms { Aspect, Terms }
 import ./reading
 
@@ -111,10 +111,11 @@ test "children only count straight after adults" {
 test "a party is denied, put in doubt and left unanswered as any other phrase is" {
   expect unread_in("NO 2AD") == ["NO"] and unread_in("2AD+1CH RQ") == ["RQ"]
   expect unread_in("NO BALC+2AD+1CH") == ["NO BALC+2AD+1CH"]
-  expect facts_in("2AD+1CH RQ", taught: lesson("1CH RQ", [])).in_doubt == [:guests]
+  expect facts_in("2AD+1CH RQ", taught: lesson("1CH RQ", [])).doubts
+    == [Doubt { aspect: :guests, awaits: :lesson }]
   for label in ["3 adults", "Max 2 adults, 1 child", "1AD/2AD", "Single use", "DUS"] {
     expect facts_in("BB, {label}: -") == Facts { terms: [:breakfast] }
-    expect facts_in("{label}: -, BB") == Facts { terms: [:breakfast], needs_headcount: true }
+    expect facts_in("{label}: -, BB") == Facts { terms: [:breakfast], doubts: [doubt_of_guests] }
   }
 }
 
@@ -152,7 +153,7 @@ test "a party's empty answer needs a word after it to be a doubt, and only a rec
     expect facts_in(from_cell("BB\n{label}:\n-"), taught: party_lessons)
       == Facts { terms: [:breakfast] }
     pieces = reading.read("{label}: - Balcony: - 2 adults", party_lessons)
-    expect facts_of(pieces, [:single]).needs_headcount
+    expect facts_of(pieces, [:single]).doubts.has(doubt_of_guests)
     expect facts_of(pieces, [:adults_3]) == Facts { terms: [:adults_3] }
   }
 }

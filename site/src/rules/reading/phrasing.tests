@@ -1,8 +1,8 @@
 // Sets a supplier's remarks side by side, and compares what's read with what they meant.
 import ../compare
-import ../facts { Facts }
+import ../facts { Doubt, Facts }
 import ../glossary { Glossary }
-import ../helpers { facts_in, from_cell, lesson, unread_in }
+import ../helpers { doubt_of_guests, facts_in, from_cell, lesson, unread_in }
 import ../sheet
 import ../terms { Term, Terms }
 import ./reading
@@ -106,11 +106,12 @@ test "several remarks never promise more than was meant, whichever are taught" (
 test "remarks with commas between them are read as they were meant" (drawn: List<Remark>) {
   said = drawn.filter(remark => remark is not :line_two | :line_three)
   text = said.map(remark => Text(remark.text)).join(", ")
-  needs_headcount = said.has(:single)
+  may_be_for_one = said.has(:single)
     and said.any(remark => remark is :double | :matr | :two_matr)
     and not said.any(remark => remark is :couple | :family)
+  doubts: List<Doubt> = if may_be_for_one { [doubt_of_guests] } else { [] }
   expect facts_in(text, taught: lessons_for(Remark.all))
-    == Facts { terms: said.filter_map(remark => remark.meant), needs_headcount }
+    == Facts { terms: said.filter_map(remark => remark.meant), doubts }
 }
 
 test "a lesson for the front of a standard phrase doesn't let the rest promise more" {
@@ -225,7 +226,7 @@ test "a caveat that no lesson has is in the run whole" {
   expect facts_in("DBL, {caveat}: SV, BB") == Facts {
     terms: [:double, :sea_view, :breakfast],
     runs: ["{caveat}: SV"],
-    in_doubt: [:outlook],
+    doubts: [Doubt { aspect: :outlook, awaits: :lesson }],
   }
 }
 
@@ -305,8 +306,9 @@ test "whatever an empty answer follows states nothing, and the rest reads as it 
           // The caveat may be at the head of the rest.
           expect unread_in(text, taught: label_lessons) == ["{label}: {rest.upper_ascii()}"]
         } else {
-          needs_headcount = label is "SGL USE" | "SINGLE USE" | "DUS" | "Max 3 adults" | "2A+1C"
-          expect (text, facts) == (text, Facts { ..alone, needs_headcount })
+          is_party = label is "SGL USE" | "SINGLE USE" | "DUS" | "Max 3 adults" | "2A+1C"
+          doubts: List<Doubt> = if is_party { [doubt_of_guests] } else { [] }
+          expect (text, facts) == (text, Facts { ..alone, doubts })
         }
       }
     }
