@@ -1,6 +1,7 @@
 // Reads the offers in what an agent has pasted, or in a CSV file.
 import csv
 import unicode
+import ./for_proofs/sheet_spec
 import ./names
 import ./reading/phrasing
 import ./reading/tokens { words_of }
@@ -20,7 +21,7 @@ pub type Sheet {
 }
 
 // The first column with each of these headings is read.
-type Field = supplier | hotel | code | description
+pub type Field = supplier | hotel | code | description
 
 // A row is counted from 1, without the header or blank lines.
 pub type Problem =
@@ -35,68 +36,27 @@ pub type Problem =
   | no_hotel
   | code_reused(Text)
 
-// The line's field that a heading names has that cell, as a name, a code or a description.
-spec fn has_kept(line: Line, heading: Str, name: Str, code: Str, description: Str) -> Bool {
-  (names.are_same(heading, "supplier") and line.supplier == name)
-    or (names.are_same(heading, "hotel") and line.hotel == name)
-    or (names.are_same(heading, "code") and line.code == code)
-    or (names.are_same(heading, "description") and line.text == description)
-}
-
-// Each cell is blank, is in the row's line, or is in a column that's listed as left out.
-spec fn loses_no_cell(header: [Text], row: [Text], line: Line, left_out: [Column]) -> Bool {
-  row.size <= header.size and every at, cell in row {
-    cell.is_blank()
-      or names.tidy(cell) == ""
-      or (names.is_blank(cell)
-        and (names.are_same(header[at], "supplier") or names.are_same(header[at], "hotel")))
-      or has_kept(line, header[at], names.spelling(cell), names.tidy(cell), on_one_line(cell))
-      or left_out.has(Column { number: at + 1, heading: names.tidy(header[at]) })
-  }
-}
-
-// A name is that of the line's own row. It's the dialog's only if no row of the sheet has one.
-spec fn is_own_name(name: Str, rows: [List<Text>], at: Int, field: Field, dialogs: Str) -> Bool {
-  0 < at < rows.size
-    and if every row in rows[1..] { names.is_blank(cell(rows[0], row, field)) } {
-      name == names.spelling(dialogs)
-    } else {
-      not names.is_blank(cell(rows[0], rows[at], field))
-        and name == names.spelling(cell(rows[0], rows[at], field))
-    }
-}
-
-// All of a pasted line is in the description, but for a code and a tab in front.
-spec fn loses_no_word(pasted: Str, line: Line) -> Bool {
-  any typed: Line { is_cut_from(typed, pasted) and is_tidied(line, typed) }
-}
-
-// A code is blank, or is one word with a digit in it. It has been tidied, so any space is inside.
-spec fn is_plain_code(code: Str) -> Bool {
-  code == "" or ((any c in code.bytes { '0' <= c <= '9' }) and every c in code.bytes { c != ' ' })
-}
-
 // `supplier` and `hotel` are for a sheet that names none of its own.
 pub fn parse(text: Str, supplier: Str, hotel: Str) -> Sheet {
   claim if succeeds and has_header(text) {
     filled_rows(text) returns rows
       and rows.size == result.lines.size + 1
       and every at, line in result.lines {
-        loses_no_cell(rows[0], rows[at + 1], line, result.left_out)
+        sheet_spec.loses_no_cell(rows[0], rows[at + 1], line, result.left_out)
       }
   }
 
   // No offer is filed under a supplier or a hotel that it may not belong to.
   claim if succeeds and has_header(text) {
     filled_rows(text) returns rows and every at, line in result.lines {
-      is_own_name(line.supplier, rows, at + 1, :supplier, supplier)
-        and is_own_name(line.hotel, rows, at + 1, :hotel, hotel)
+      sheet_spec.is_own_name(line.supplier, rows, at + 1, :supplier, supplier)
+        and sheet_spec.is_own_name(line.hotel, rows, at + 1, :hotel, hotel)
     }
   }
 
   claim if succeeds and not has_header(text) {
     every pasted in text.lines() {
-      pasted.is_blank() or any line in result.lines { loses_no_word(pasted, line) }
+      pasted.is_blank() or any line in result.lines { sheet_spec.loses_no_word(pasted, line) }
     }
   }
 
@@ -104,9 +64,9 @@ pub fn parse(text: Str, supplier: Str, hotel: Str) -> Sheet {
   claim if succeeds {
     match result.odd_code {
       some(code) => not has_header(text)
-        and not is_plain_code(code)
+        and not sheet_spec.is_plain_code(code)
         and any line in result.lines { line.code == code }
-      none => has_header(text) or every line in result.lines { is_plain_code(line.code) }
+      none => has_header(text) or every line in result.lines { sheet_spec.is_plain_code(line.code) }
     }
   }
 
@@ -124,7 +84,9 @@ pub fn parse(text: Str, supplier: Str, hotel: Str) -> Sheet {
   check_names(typed)
   lines = tidied(typed, supplier, hotel)
   left_out = unread_columns(rows[0], rows[1..])
-  prove every at, line in lines { loses_no_cell(rows[0], rows[at + 1], line, left_out) }
+  prove every at, line in lines {
+    sheet_spec.loses_no_cell(rows[0], rows[at + 1], line, left_out)
+  }
 
   Sheet { lines, left_out }
 }
@@ -153,7 +115,7 @@ fn may_be_remark(code: Str) -> Bool {
 fn tidied(typed: [Line], supplier: Str, hotel: Str) -> List<Line> {
   claim if succeeds {
     result.size == typed.size > 0 and every at, line in result {
-      is_tidied(line, typed[at])
+      sheet_spec.is_tidied(line, typed[at])
         and (if names.is_blank(typed[at].supplier) { line.supplier == names.spelling(supplier) })
         and (if names.is_blank(typed[at].hotel) { line.hotel == names.spelling(hotel) })
     }
@@ -177,7 +139,7 @@ fn tidied(typed: [Line], supplier: Str, hotel: Str) -> List<Line> {
 // A description may come from several cells or lines. A bar shows where one ended, if a space would
 // join a NO, a number or a colon to the next. There's none elsewhere, since a sheet that's sent
 // again has to match the descriptions that are already saved.
-fn on_one_line(description: Str) -> Text {
+pub fn on_one_line(description: Str) -> Text {
   var text = "", before = ""
   for part in unicode.split_where(description, c => c is '\t' | '\n' | '\r') {
     words = names.tidy(part)
@@ -191,13 +153,6 @@ fn on_one_line(description: Str) -> Text {
   }
 
   text
-}
-
-spec fn is_tidied(line: Line, typed: Line) -> Bool {
-  (names.is_blank(typed.supplier) or line.supplier == names.spelling(typed.supplier))
-    and (names.is_blank(typed.hotel) or line.hotel == names.spelling(typed.hotel))
-    and line.code == names.tidy(typed.code)
-    and line.text == on_one_line(typed.text)
 }
 
 fn has_header(text: Str) -> Bool {
@@ -215,18 +170,14 @@ fn is_header_with_ditto(line: Str) -> Bool {
 // Each line is a description, or a code, a tab and a description, as a spreadsheet copies them.
 fn read_plain(text: Str) -> List<Line> {
   claim every pasted in text.lines() {
-    pasted.is_blank() or any line in result { is_cut_from(line, pasted) }
+    pasted.is_blank() or any line in result { sheet_spec.is_cut_from(line, pasted) }
   }
 
   text.lines().filter(line => not line.is_blank()).map(plain_line)
 }
 
-spec fn is_cut_from(line: Line, pasted: Str) -> Bool {
-  pasted == "{line.code}\t{line.text}" or (line.code == "" and pasted == line.text)
-}
-
 fn plain_line(pasted: Str) -> Line {
-  claim is_cut_from(result, pasted)
+  claim sheet_spec.is_cut_from(result, pasted)
 
   // A code isn't read, so it mustn't have anything from a later cell.
   claim pasted.cut('\t').0.contains(result.code)
@@ -272,7 +223,7 @@ fn filled_rows(text: Str) -> List<List<Text>> {
 fn read_csv(rows: [List<Text>]) -> List<Line> {
   claim if succeeds and not result.is_empty() {
     rows.size == result.size + 1
-      and every at, line in result { takes_cells(line, rows[0], rows[at + 1]) }
+      and every at, line in result { sheet_spec.takes_cells(line, rows[0], rows[at + 1]) }
   }
 
   claim if succeeds {
@@ -295,7 +246,7 @@ fn read_csv(rows: [List<Text>]) -> List<Line> {
 
 fn line_from(header: [Text], row: [Text]) -> Line {
   require row.size <= header.size
-  claim takes_cells(result, header, row)
+  claim sheet_spec.takes_cells(result, header, row)
 
   Line {
     supplier: cell(header, row, :supplier),
@@ -305,37 +256,17 @@ fn line_from(header: [Text], row: [Text]) -> Line {
   }
 }
 
-spec fn is_read(header: [Text], at: Int) -> Bool {
-  any field in Field.all { position(header, field) == at }
-}
-
-// Each cell that's in a column which is read has gone to the field that its heading names.
-spec fn takes_cells(line: Line, header: [Text], row: [Text]) -> Bool {
-  row.size <= header.size and every at, cell in row {
-    not is_read(header, at) or has_kept(line, header[at], cell, cell, cell)
-  }
-}
-
-fn position(header: [Text], field: Field) -> Size? {
+pub fn position(header: [Text], field: Field) -> Size? {
   header.find_where(heading => names.are_same(heading, field.name))
 }
 
-fn cell(header: [Text], row: [Text], field: Field) -> Text {
+pub fn cell(header: [Text], row: [Text], field: Field) -> Text {
   at = position(header, field) else return ""
   row.get(at) else ""
 }
 
-// Each cell that's in a column which isn't read is blank, or else that column is listed.
-spec fn names_unread_cells(left_out: [Column], header: [Text], row: [Text]) -> Bool {
-  every at in 0..min(header.size, row.size) {
-    is_read(header, at)
-      or names.tidy(row[at]) == ""
-      or left_out.has(Column { number: at + 1, heading: names.tidy(header[at]) })
-  }
-}
-
 fn unread_columns(header: [Text], rows: [List<Text>]) -> List<Column> {
-  claim every row in rows { names_unread_cells(result, header, row) }
+  claim every row in rows { sheet_spec.names_unread_cells(result, header, row) }
 
   read = Field.all.filter_map(field => position(header, field))
   var columns = List<Column>()
