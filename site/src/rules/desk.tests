@@ -104,12 +104,12 @@ test "no way of giving a name makes one that looks blank" {
     expect rename_refusal(edit desk, "Bedbridge", name) == :no_name
     expect room_refusal(edit desk, name, "Attic") == :no_hotel
     expect room_refusal(edit desk, "Hotel Miramar", name) == :no_name
-    expect sheet_refusal("DBL", supplier: name) == :no_supplier
-    expect sheet_refusal("DBL", hotel: name) == :no_hotel
+    expect sheet_refusal("DBL", supplier: name) == :sheet_lacks_supplier
+    expect sheet_refusal("DBL", hotel: name) == :sheet_lacks_hotel
     blank_row = "Description,Supplier,Hotel\nDBL,{name},{name}"
     expect sheet.parse(blank_row, "Ana", "Playa").lines.map(it => (it.supplier, it.hotel))
       == [("Ana", "Playa")]
-    expect sheet_refusal("{blank_row}\nTWN,Bo,") == :blank_supplier(1)
-    expect sheet_refusal("{blank_row}\nTWN,,Alpina") == :blank_hotel(1)
+    expect sheet_refusal("{blank_row}\nTWN,Bo,") == :row_lacks_supplier(1)
+    expect sheet_refusal("{blank_row}\nTWN,,Alpina") == :row_lacks_hotel(1)
   }
 }

@@ -16,7 +16,7 @@ fn key(name: Str) -> Text { unicode.name_key(as_shown(name)) }
 
 pub fn are_same(a: Str, b: Str) -> Bool { key(a) == key(b) }
 
-pub fn is_blank(name: Str) -> Bool { as_shown(name) == "" }
+pub fn is_blank(name: Str) -> Bool { name == "" or as_shown(name) == "" }
 
 // Drops the spaces at each end, and leaves one between words.
 pub fn tidy(typed: Str) -> Text { unicode.words(typed).join(" ") }

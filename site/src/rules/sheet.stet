@@ -23,17 +23,18 @@ pub type Sheet {
 // The first column with each of these headings is read.
 pub type Field = supplier | hotel | code | description
 
-// A row is counted from 1, without the header or blank lines.
+// A row is counted from 1, without the header or blank lines. It lacks a name if other rows have
+// one. The sheet lacks one if no row has it, and the dialog doesn't either.
 pub type Problem =
   | no_offers
   | broken_csv(line: Int)
   | ditto_mark(line: Int)
   | extra_cells(row: Int)
   | no_description(row: Int)
-  | blank_supplier(row: Int)
-  | blank_hotel(row: Int)
-  | no_supplier
-  | no_hotel
+  | row_lacks_supplier(row: Int)
+  | row_lacks_hotel(row: Int)
+  | sheet_lacks_supplier
+  | sheet_lacks_hotel
   | code_reused(Text)
 
 // `supplier` and `hotel` are for a sheet that names none of its own.
@@ -71,7 +72,7 @@ pub fn parse(text: Str, supplier: Str, hotel: Str) -> Sheet {
   }
 
   if not has_header(text) {
-    plain = tidied(read_plain(text), supplier, hotel)
+    plain = finished(read_plain(text), supplier, hotel)
     return Sheet {
       lines: plain,
       odd_code: plain.first_where(line => may_be_remark(line.code))?.code,
@@ -80,9 +81,7 @@ pub fn parse(text: Str, supplier: Str, hotel: Str) -> Sheet {
 
   if first_ditto_line(text) is some(number) { fail Problem.ditto_mark(number) }
   rows = filled_rows(text)
-  typed = read_csv(rows)
-  check_names(typed)
-  lines = tidied(typed, supplier, hotel)
+  lines = finished(read_csv(rows), supplier, hotel)
   left_out = unread_columns(rows[0], rows[1..])
   prove every at, line in lines {
     sheet_spec.loses_no_cell(rows[0], rows[at + 1], line, left_out)
@@ -91,28 +90,13 @@ pub fn parse(text: Str, supplier: Str, hotel: Str) -> Sheet {
   Sheet { lines, left_out }
 }
 
-// A blank cell among filled ones may mean the name above it, or the dialog's, or neither.
-fn check_names(typed: [Line]) {
-  claim succeeds == every a in typed {
-    every b in typed {
-      names.is_blank(a.supplier) == names.is_blank(b.supplier)
-        and names.is_blank(a.hotel) == names.is_blank(b.hotel)
-    }
-  }
-
-  names_suppliers = typed.any(line => not names.is_blank(line.supplier))
-  names_hotels = typed.any(line => not names.is_blank(line.hotel))
-  for at, line in typed {
-    if names_suppliers and names.is_blank(line.supplier) { fail Problem.blank_supplier(at + 1) }
-    if names_hotels and names.is_blank(line.hotel) { fail Problem.blank_hotel(at + 1) }
-  }
-}
-
 fn may_be_remark(code: Str) -> Bool {
   code != "" and (code.has(' ') or not code.bytes.any(c => c.is_digit()))
 }
 
-fn tidied(typed: [Line], supplier: Str, hotel: Str) -> List<Line> {
+// The lines as the desk will have them. If several things are wrong, this order says which is
+// named.
+fn finished(typed: [Line], supplier: Str, hotel: Str) -> List<Line> {
   claim if succeeds {
     result.size == typed.size > 0 and every at, line in result {
       sheet_spec.is_tidied(line, typed[at])
@@ -121,19 +105,46 @@ fn tidied(typed: [Line], supplier: Str, hotel: Str) -> List<Line> {
     }
   }
 
+  claim if succeeds { sheet_spec.has_no_gaps_in_names(typed) }
+
   if typed.is_empty() { fail Problem.no_offers }
+  refuse_gaps_in_names(typed)
   var lines: List<Line> = copy typed
   for at, edit line in lines {
-    line.supplier =
-      names.spelling(if names.is_blank(line.supplier) { supplier } else { line.supplier })
-    line.hotel = names.spelling(if names.is_blank(line.hotel) { hotel } else { line.hotel })
-    (line.code, line.text) = (names.tidy(line.code), on_one_line(line.text))
-    if words_of(line.text).is_empty() { fail Problem.no_description(at + 1) }
-    if names.is_blank(line.supplier) { fail Problem.no_supplier }
-    if names.is_blank(line.hotel) { fail Problem.no_hotel }
+    fill_in_names(edit line, supplier, hotel)
+    tidy(edit line)
+    refuse_if_incomplete(line, at + 1)
   }
 
   lines
+}
+
+// A blank cell among filled ones may mean the name above it, or the dialog's, or neither.
+fn refuse_gaps_in_names(typed: [Line]) {
+  claim succeeds == sheet_spec.has_no_gaps_in_names(typed)
+
+  names_suppliers = typed.any(line => not names.is_blank(line.supplier))
+  names_hotels = typed.any(line => not names.is_blank(line.hotel))
+  for at, line in typed {
+    if names_suppliers and names.is_blank(line.supplier) { fail Problem.row_lacks_supplier(at + 1) }
+    if names_hotels and names.is_blank(line.hotel) { fail Problem.row_lacks_hotel(at + 1) }
+  }
+}
+
+fn fill_in_names(edit line: Line, supplier: Str, hotel: Str) {
+  if names.is_blank(line.supplier) { line.supplier = supplier }
+  if names.is_blank(line.hotel) { line.hotel = hotel }
+}
+
+fn tidy(edit line: Line) {
+  (line.supplier, line.hotel) = (names.spelling(line.supplier), names.spelling(line.hotel))
+  (line.code, line.text) = (names.tidy(line.code), on_one_line(line.text))
+}
+
+fn refuse_if_incomplete(line: Line, row: Int) {
+  if words_of(line.text).is_empty() { fail Problem.no_description(row) }
+  if names.is_blank(line.supplier) { fail Problem.sheet_lacks_supplier }
+  if names.is_blank(line.hotel) { fail Problem.sheet_lacks_hotel }
 }
 
 // A description may come from several cells or lines. A bar shows where one ended, if a space would
@@ -293,12 +304,12 @@ pub fn Problem.sentence(self) -> Text {
     :extra_cells(row) =>
       "Offer {row} has more cells than the header. Put its description in quotes."
     :no_description(row) => "Offer {row} has no description."
-    :blank_supplier(row) =>
+    :row_lacks_supplier(row) =>
       "Offer {row} has no supplier, though others do. Fill in the supplier on every row."
-    :blank_hotel(row) =>
+    :row_lacks_hotel(row) =>
       "Offer {row} has no hotel, though others do. Fill in the hotel on every row."
-    :no_supplier => "Say which supplier these offers are from."
-    :no_hotel => "Say which hotel these offers are for."
+    :sheet_lacks_supplier => "Say which supplier these offers are from."
+    :sheet_lacks_hotel => "Say which hotel these offers are for."
     :code_reused(code) => "The code {code} is given to two different descriptions."
   }
 }

@@ -42,9 +42,9 @@ test "a CSV file names its columns, in any order, and may leave one to the form"
 
 test "the first row that lacks a name which another has is the one that's named" {
   (rows, problem) = each(
-    ("DBL,,Playa\nTWN,Bo,Playa", Problem.blank_supplier(1)),
-    ("DBL,Bo,Playa\n\n,,\nTWN,Bo, \nSGL,,Playa", Problem.blank_hotel(2)),
-    ("DBL,,Playa\nTWN", Problem.blank_hotel(2)),
+    ("DBL,,Playa\nTWN,Bo,Playa", Problem.row_lacks_supplier(1)),
+    ("DBL,Bo,Playa\n\n,,\nTWN,Bo, \nSGL,,Playa", Problem.row_lacks_hotel(2)),
+    ("DBL,,Playa\nTWN", Problem.row_lacks_hotel(2)),
   )
   expect sheet_refusal("Description,Supplier,Hotel\n{rows}") == problem
 }
@@ -67,8 +67,8 @@ test "a description is never cut short" {
 test "a sheet that can't be used says why" {
   expect parse(" \n", "Ana", "Miramar") fails Problem.no_offers
   expect parse("DBL\n---", "Ana", "Miramar") fails Problem.no_description(2)
-  expect parse("DBL", "", "Miramar") fails Problem.no_supplier
-  expect parse("DBL", "Ana", " ") fails Problem.no_hotel
+  expect parse("DBL", "", "Miramar") fails Problem.sheet_lacks_supplier
+  expect parse("DBL", "Ana", " ") fails Problem.sheet_lacks_hotel
   expect parse("code,description\nA1,\"DBL", "Ana", "Miramar") fails Problem.broken_csv(2)
 }
 
@@ -108,7 +108,7 @@ test "each cell is kept, or else its column is named" (extra: List<(Heading, Fil
     name => extra.first_where(it => it.0 == name)?.1 is some(:first | :second)
   )
   if has_gap {
-    expect sheet_refusal(rows.join("\n")) is some(:blank_supplier(_) | :blank_hotel(_))
+    expect sheet_refusal(rows.join("\n")) is some(:row_lacks_supplier(_) | :row_lacks_hotel(_))
     return
   }
 

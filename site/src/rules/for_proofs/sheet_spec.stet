@@ -60,6 +60,16 @@ pub spec fn is_own_name(
     }
 }
 
+// Every line has a supplier or else none has, and likewise with hotels.
+pub spec fn has_no_gaps_in_names(typed: [Line]) -> Bool {
+  every a in typed {
+    every b in typed {
+      names.is_blank(a.supplier) == names.is_blank(b.supplier)
+        and names.is_blank(a.hotel) == names.is_blank(b.hotel)
+    }
+  }
+}
+
 // All of a pasted line is in the description, but for a code and a tab in front.
 pub spec fn loses_no_word(pasted: Str, line: Line) -> Bool {
   any typed: Line { is_cut_from(typed, pasted) and is_tidied(line, typed) }
