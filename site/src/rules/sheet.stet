@@ -79,7 +79,6 @@ pub fn parse(text: Str, supplier: Str, hotel: Str) -> Sheet {
     }
   }
 
-  if first_ditto_line(text) is some(number) { fail Problem.ditto_mark(number) }
   rows = filled_rows(text)
   lines = finished(read_csv(rows), supplier, hotel)
   left_out = unread_columns(rows[0], rows[1..])
@@ -166,15 +165,21 @@ pub fn on_one_line(description: Str) -> Text {
   text
 }
 
+// This guesses a separator from the first line alone. The whole sheet's may be another, if its
+// descriptions have more commas than the header has semicolons, and would hide the header.
 fn has_header(text: Str) -> Bool {
   first = text.lines().first_where(line => not line.is_blank()) else return false
   cells = csv.rows(first, csv.guess_separator(first)) catch _ { return is_header_with_ditto(first) }
   cells.any(row => row.any(cell => names.are_same(cell, "description")))
 }
 
-// Such a header isn't valid CSV, but its sheet has to be refused, and not read as plain lines.
+// Each character that the CSV library may guess, found by asking it.
+const any_separator = ascii_set_where(c => csv.guess_separator("a{Char(c)}b") == c)
+
+// Such a header isn't valid CSV, but its sheet has to be refused, and not read as plain lines. The
+// mark can hide its separator, so any will do.
 fn is_header_with_ditto(line: Str) -> Bool {
-  cells = unicode.split_where(line, c => c is ',' | ';' | '\t' | '|')
+  cells = line.split_in(any_separator)
   cells.any(cell => cell.trim() == `"`) and cells.any(cell => names.are_same(cell, "description"))
 }
 
@@ -203,8 +208,7 @@ fn plain_line(pasted: Str) -> Line {
 
 // A cell that opens with a quotation mark and nothing else may be a ditto mark. The CSV reader
 // would run it on to the next one, and swallow the rows between.
-fn first_ditto_line(text: Str) -> Int? {
-  separator = csv.guess_separator(text)
+fn first_ditto_line(text: Str, separator: csv.Separator) -> Int? {
   var is_in_quotes = false
   for at, line in text.lines() {
     for part in line.split(separator) {
@@ -227,7 +231,9 @@ fn filled_rows(text: Str) -> List<List<Text>> {
     }
   }
 
-  rows = csv.rows(text, csv.guess_separator(text)) catch e { fail Problem.broken_csv(e.line) }
+  separator = csv.guess_separator(text)
+  if first_ditto_line(text, separator) is some(number) { fail Problem.ditto_mark(number) }
+  rows = csv.rows(text, separator) catch e { fail Problem.broken_csv(e.line) }
   rows.filter(row => row.any(cell => not cell.is_blank()))
 }
 

@@ -180,3 +180,12 @@ test "a ditto mark in the header is refused too" {
   text = each("Code#Description#\"", "\"#Description#Price").replace("#", each("\t", ",", ";"))
   expect sheet_refusal("\n{text}\nDBL") is some(:ditto_mark(2) | :broken_csv(2))
 }
+
+test "a header with a ditto mark is split at tabs, commas, semicolons and bars" {
+  expect List.filled_by(128, at => u8(at)).filter(c => any_separator.has(c)) == "\t,;|".bytes
+}
+
+test "a header is found even if the rows below it suggest another separator" {
+  text = "Code;Description\nA1;DBL, SV\nTWN, GV\nSGL, BB\nKING, HB"
+  expect csv.guess_separator(text) == ',' and sheet_refusal(text) == :extra_cells(1)
+}
