@@ -136,19 +136,20 @@ pub fn Desk.suppliers(self) -> List<Text> {
 
 pub type RenameProblem = gone | no_name | same_name | name_taken
 
-// Returns the new name, which is what was typed with its spaces tidied.
+// Returns the new name, which is what was typed with its spaces tidied and any byte-order mark
+// dropped. It keeps its other unseen characters, though a change to those alone is refused.
 pub fn Desk.rename_supplier(edit self, supplier: Str, typed: Str) -> ignorable Text {
-  claim if fails { identical(self, old self) } else { result == names.spelling(typed) }
+  claim if fails { identical(self, old self) } else { result == names.as_saved(typed) }
 
   // It's refused just if the supplier is gone, or the name is blank, no change or someone else's.
   claim succeeds
     == ((old self).has_supplier(supplier)
-      and not names.is_blank(names.spelling(typed))
-      and names.as_shown(names.spelling(typed)) != names.as_shown(supplier)
+      and not names.is_blank(names.as_saved(typed))
+      and names.as_shown(names.as_saved(typed)) != names.as_shown(supplier)
       and every other: Text {
         other == supplier
           or not (old self).has_supplier(other)
-          or not names.are_same(other, names.spelling(typed))
+          or not names.are_same(other, names.as_saved(typed))
       })
 
   // Each offer keeps its place, its answers, its verdict and its note.
@@ -171,7 +172,7 @@ pub fn Desk.rename_supplier(edit self, supplier: Str, typed: Str) -> ignorable T
     }
   }
 
-  (name, known) = (names.spelling(typed), @suppliers())
+  (name, known) = (names.as_saved(typed), @suppliers())
   if not known.has(supplier) { fail RenameProblem.gone }
   if names.is_blank(name) { fail RenameProblem.no_name }
 
@@ -244,7 +245,7 @@ pub fn Desk.save_room(edit self, draft: RoomDraft) {
   claim every room in old @rooms { @rooms.has(room) or room == draft.was }
 
   var hotels = names.Spellings(@hotels())
-  (hotel, name) = (draft.was?.hotel else hotels.settle(draft.hotel), names.spelling(draft.name))
+  (hotel, name) = (draft.was?.hotel else hotels.settle(draft.hotel), names.as_saved(draft.name))
   if draft.was is none and names.is_blank(hotel) { fail RoomProblem.no_hotel }
   if names.is_blank(name) { fail RoomProblem.no_name }
   if draft.promises.is_empty() { fail RoomProblem.no_promises }

@@ -99,8 +99,8 @@ fn finished(typed: [Line], supplier: Str, hotel: Str) -> List<Line> {
   claim if succeeds {
     result.size == typed.size > 0 and every at, line in result {
       sheet_spec.is_tidied(line, typed[at])
-        and (if names.is_blank(typed[at].supplier) { line.supplier == names.spelling(supplier) })
-        and (if names.is_blank(typed[at].hotel) { line.hotel == names.spelling(hotel) })
+        and (if names.is_blank(typed[at].supplier) { line.supplier == names.as_saved(supplier) })
+        and (if names.is_blank(typed[at].hotel) { line.hotel == names.as_saved(hotel) })
     }
   }
 
@@ -136,8 +136,8 @@ fn fill_in_names(edit line: Line, supplier: Str, hotel: Str) {
 }
 
 fn tidy(edit line: Line) {
-  (line.supplier, line.hotel) = (names.spelling(line.supplier), names.spelling(line.hotel))
-  (line.code, line.text) = (names.tidy(line.code), on_one_line(line.text))
+  (line.supplier, line.hotel) = (names.as_saved(line.supplier), names.as_saved(line.hotel))
+  (line.code, line.text) = (names.tidy_spaces(line.code), on_one_line(line.text))
 }
 
 fn refuse_if_incomplete(line: Line, row: Int) {
@@ -152,7 +152,7 @@ fn refuse_if_incomplete(line: Line, row: Int) {
 pub fn on_one_line(description: Str) -> Text {
   var text = "", before = ""
   for part in unicode.split_where(description, c => c is '\t' | '\n' | '\r') {
-    words = names.tidy(part)
+    words = names.tidy_spaces(part)
     if words == "" { continue }
     if before != "" {
       text += if phrasing.needs_bar(before, words) { " | " } else { " " }
@@ -288,8 +288,9 @@ fn unread_columns(header: [Text], rows: [List<Text>]) -> List<Column> {
   read = Field.all.filter_map(field => position(header, field))
   var columns = List<Column>()
   for at, heading in header {
-    if not read.has(at) and rows.any(row => row.get(at) is some(text) and names.tidy(text) != "") {
-      columns.push(Column { number: at + 1, heading: names.tidy(heading) })
+    if not read.has(at)
+        and rows.any(row => row.get(at) is some(text) and names.tidy_spaces(text) != "") {
+      columns.push(Column { number: at + 1, heading: names.tidy_spaces(heading) })
     }
   }
 

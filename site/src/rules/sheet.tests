@@ -15,7 +15,7 @@ test "a blank cell at either end of a plain line leaves the rest as its descript
 // The claims on a sheet take this on trust.
 test "a description that's put on one line keeps every word" (parts: List<Text>) {
   description = parts.join(each("\t", "\n", " NO\r\n", " 2\t\t"))
-  expect words_of(on_one_line(description)) == words_of(names.tidy(description))
+  expect words_of(on_one_line(description)) == words_of(names.tidy_spaces(description))
 }
 
 test "a bar ends a cell or a line after a number or a NO, and not after any word" {

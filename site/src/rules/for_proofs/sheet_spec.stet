@@ -24,8 +24,8 @@ spec fn text_in(line: Line, field: Field) -> Str {
 // A cell as its field keeps it.
 spec fn as_kept(cell: Str, field: Field) -> Text {
   match field {
-    :supplier | :hotel => names.spelling(cell)
-    :code => names.tidy(cell)
+    :supplier | :hotel => names.as_saved(cell)
+    :code => names.tidy_spaces(cell)
     :description => sheet.on_one_line(cell)
   }
 }
@@ -34,12 +34,12 @@ spec fn as_kept(cell: Str, field: Field) -> Text {
 pub spec fn loses_no_cell(header: [Text], row: [Text], line: Line, left_out: [Column]) -> Bool {
   row.size <= header.size and every at, cell in row {
     cell.is_blank()
-      or names.tidy(cell) == ""
+      or names.tidy_spaces(cell) == ""
       or (names.is_blank(cell) and (heads(header[at], :supplier) or heads(header[at], :hotel)))
       or (any field in Field.all {
         heads(header[at], field) and text_in(line, field) == as_kept(cell, field)
       })
-      or left_out.has(Column { number: at + 1, heading: names.tidy(header[at]) })
+      or left_out.has(Column { number: at + 1, heading: names.tidy_spaces(header[at]) })
   }
 }
 
@@ -53,10 +53,10 @@ pub spec fn is_own_name(
 ) -> Bool {
   0 < at < rows.size
     and if every row in rows[1..] { names.is_blank(sheet.cell(rows[0], row, field)) } {
-      name == names.spelling(dialogs)
+      name == names.as_saved(dialogs)
     } else {
       not names.is_blank(sheet.cell(rows[0], rows[at], field))
-        and name == names.spelling(sheet.cell(rows[0], rows[at], field))
+        and name == names.as_saved(sheet.cell(rows[0], rows[at], field))
     }
 }
 
@@ -81,9 +81,9 @@ pub spec fn is_plain_code(code: Str) -> Bool {
 }
 
 pub spec fn is_tidied(line: Line, typed: Line) -> Bool {
-  (names.is_blank(typed.supplier) or line.supplier == names.spelling(typed.supplier))
-    and (names.is_blank(typed.hotel) or line.hotel == names.spelling(typed.hotel))
-    and line.code == names.tidy(typed.code)
+  (names.is_blank(typed.supplier) or line.supplier == names.as_saved(typed.supplier))
+    and (names.is_blank(typed.hotel) or line.hotel == names.as_saved(typed.hotel))
+    and line.code == names.tidy_spaces(typed.code)
     and line.text == sheet.on_one_line(typed.text)
 }
 
@@ -107,7 +107,7 @@ pub spec fn takes_cells(line: Line, header: [Text], row: [Text]) -> Bool {
 pub spec fn names_unread_cells(left_out: [Column], header: [Text], row: [Text]) -> Bool {
   every at in 0..min(header.size, row.size) {
     is_read(header, at)
-      or names.tidy(row[at]) == ""
-      or left_out.has(Column { number: at + 1, heading: names.tidy(header[at]) })
+      or names.tidy_spaces(row[at]) == ""
+      or left_out.has(Column { number: at + 1, heading: names.tidy_spaces(header[at]) })
   }
 }
