@@ -45,7 +45,7 @@ test "saved work opens with its lessons, and a mapping that rested on a slash is
   }
 
   open_offer(tab, "DBL DLX VM AD")
-  expect tab.is_visible("AD: Breakfast")
+  expect tab.is_visible("AD: Breakfast") and tab.has_text(css(".tour p"), "Costa Camas writes")
   open_screen(tab, "Mapping table")
   expect tab.texts(css(".sold-as")) == ["Alpine Single", "Deluxe Sea View"]
 }

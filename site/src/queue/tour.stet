@@ -15,15 +15,15 @@ pub view Tour() {
   <div class="tour">
     <Icon name={icons.mail}/>
     <p><b>"Try the sample. "</b> "{offer.supplier} writes: “{hint.message}”"</p>
-    <button class="small" on.click={follow(hint)}>"Teach {hint.phrase}"</button>
+    <button class="small" on.click={follow(hint, offer.id)}>"Teach {hint.phrase}"</button>
     <button class="ghost icon small" aria-label="Hide these hints" on.click={@is_hidden.set(true)}>
       <Icon name={icons.x}/>
     </button>
   </div>
 }
 
-fn follow(hint: Hint) {
-  cursor.open(hint.offer_id)
+fn follow(hint: Hint, offer_id: Int) {
+  cursor.open(offer_id)
   if cursor.current?.pieces.find_where(piece => piece.phrase == hint.phrase) is some(position) {
     cursor.teach(position)
   }

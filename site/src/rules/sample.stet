@@ -56,28 +56,35 @@ fn add_offers(edit desk: Desk) {
   desk.add_offer(bedbridge, alpenhof, "BR-106", "2 DBL STD BB CXL 14D")
 }
 
+fn with_code(offers: [Offer], code: Str) -> Offer {
+  offers.first_where(offer => offer.code == code) else panic("no such sample offer")
+}
+
 fn mark(edit desk: Desk, code: Str, verdict: Verdict) {
-  offer = desk.offers.first_where(offer => offer.code == code) else panic("no such sample offer")
+  offer = with_code(desk.offers, code)
   likeliest = Review(desk, offer).shown() else panic("a sample offer has no room")
   desk.mark(offer.id, likeliest.room.id, verdict) catch _ { panic("a sample verdict is refused") }
 }
 
-// What one of the sample's suppliers says about a phrase in one of its offers.
-pub table Hint | offer_id: Int | hotel: Str | code: Str | phrase: Str | message: Str {
-  sea          | 12            | miramar    | "CC-21"   | "VM"        | "Our VM is vista mar, a sea view."
-  mountain     | 14            | alpenhof   | "VN-71"   | "VM"        | "Our VM is vista montagna, a mountain view."
-  side         | 11            | miramar    | "BR-102"  | "SV"        | "Careful, our SV is only a side sea view."
+// What one of the sample's suppliers says about a phrase in the offer that has this code.
+pub table Hint | code: Str | phrase: Str | message: Str {
+  sea          | "CC-21"   | "VM"        | "Our VM is vista mar, a sea view."
+  mountain     | "VN-71"   | "VM"        | "Our VM is vista montagna, a mountain view."
+  side         | "BR-102"  | "SV"        | "Careful, our SV is only a side sea view."
 }
 
-// The supplier may have been renamed, so the offer isn't known by that.
-fn Hint.is_about(self, offer: Offer) -> Bool {
-  offer.id == @offer_id and offer.hotel == @hotel and offer.code == @code
+const sample_offers: List<Offer> = sample_desk().offers
+
+// The supplier may have been renamed, so the offer is known by its id, its hotel and its code.
+fn is_same_offer(a: Offer, b: Offer) -> Bool {
+  a.id == b.id and a.hotel == b.hotel and a.code == b.code
 }
 
 // The first hint that hasn't been taught, with the offer that it's about.
 pub fn next_hint(desk: Desk) -> (Hint, Offer)? {
   for hint in Hint.all {
-    offer = desk.offers.first_where(offer => hint.is_about(offer)) else continue
+    original = with_code(sample_offers, hint.code)
+    offer = desk.offers.first_where(offer => is_same_offer(offer, original)) else continue
     if not desk.taught(offer.supplier).has(hint.phrase) { return (hint, offer) }
   }
 
